@@ -1,0 +1,49 @@
+# Notes
+
+## Open questions
+The brief doesn't settle these, so the app does what's said here until the owner decides.
+
+- **Is the chart public while a round is open?** No. It would give the sealed offers away, so it appears at closing. It has no names, but in a round with few offers a step may be one boat's.
+- **May officers see offers before closing?** No. They see only how many boats have made one.
+- **May an officer close a round early?** Yes, after confirming. The round then shows that it closed early.
+- **When does a lease end?** Never, since the app knows no fishing year. An officer records landings and each new year's allowance by deducting and adding quota.
+- **Who collects the money?** The office, outside the app. The app says what each boat pays or receives, in pounds sterling.
+
+## Rules that must always hold
+
+### Who may see and do what
+- **Anyone,** signed in or not, sees the rounds, and each closed round's price, weight and chart.
+- **A boat owner** also sees their own boat, quota, offers and results, and nobody else's. Once an officer has registered their boat, they can make, change and withdraw their own offers.
+- **An officer** lists species, registers boats, adds and deducts quota, invites and disables owners, and opens, moves, closes and cancels rounds. They see every boat's quota, and everyone's offers in a round that has closed. They can't make offers, or adjust their own quota.
+- **An admin** is an officer who also gives out roles.
+
+### The auction
+1. The kilograms leased out in a round equal the kilograms taken on.
+2. Everyone in a round trades at the same price, and nobody at a price worse than their limit.
+3. The price is the offered price that trades the most weight. If several trade the same weight, it's the lowest of them.
+4. The best-priced offers are filled first, and then the earliest. Nobody trades more than they offered.
+
+### Offers
+5. Nobody can see another person's offer before the round closes. A canceled round's offers stay sealed for good.
+6. Only its owner can make, change or withdraw an offer, and only before the closing time.
+7. Nobody offers to lease out more than they hold, and nobody's quota goes below zero.
+8. Nobody trades with themselves.
+
+### The record
+9. A species has one open round at most.
+10. A round is settled once. Once it's closed or canceled, nothing about it changes.
+11. Quota only moves by a trade or by an officer's adjustment, and neither is ever edited or removed.
+
+## Other rules that you'd notice
+- Anyone can create an account. An account has one boat, which can be registered once its owner has joined or accepted their invitation.
+- No two boats have the same registration, and no two species the same name, whatever the capitals.
+- Weights are whole kilograms, up to 10,000,000. A limit is from £0.01 to £1,000.00 a kilogram, in whole pence.
+- A round closes by itself at its closing time, which has to be within the next 31 days. Once that has passed, the round can't be moved or canceled.
+- If no offers meet, the round closes with no price, and nothing moves.
+- An offer can be partly filled. What's left of it lapses, and isn't carried into the next round.
+- A boat can have ten offers in a round. It can be on both sides, if all its limits to take on are below all its limits to lease out.
+- Changing an offer makes it the latest, so it loses its place among offers at the same price.
+- Quota that's taken on can be leased out in a later round.
+- A species' quota can't be deducted while its round is open, since sealed offers may rest on it. It can be added at any time.
+- An offer stands if its owner's account is disabled, or they become an officer.
+- Times are shown and entered in the time zone of the reader's device.
