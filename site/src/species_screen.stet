@@ -1,0 +1,65 @@
+// The officers' list of species.
+import editing { Draft }
+import ../../src/species { Species }
+import ./layout { Shell }
+
+view SpeciesScreen() at "/species" in Shell {
+  live listed = await Server.species.list()
+
+  <title>"Species"</title>
+  <header>
+    <hgroup>
+      <h1>"Species"</h1>
+      <p>"If a species has separate quota in each sea area, list it once for each."</p>
+    </hgroup>
+  </header>
+  <form
+    class="row short-form"
+    on.submit={
+      await Server.species.add(form)
+      form.reset()
+    }
+  >
+    <div><input name="name" aria-label="New species" placeholder="North Sea cod" required/></div>
+    <button class="primary">"Add species"</button>
+  </form>
+  if @listed.is_empty() {
+    <p class="empty">"No species are listed yet. Add one, and you can open a round for it."</p>
+  }
+  <ul class="list short-form">
+    for species in @listed { <SpeciesRow species={species}/> }
+  </ul>
+}
+
+view SpeciesRow(species: Species) {
+  var is_renaming = false
+
+  <li tabindex="-1">
+    if @is_renaming {
+      <RenameForm species={species} on.close={@is_renaming = false}/>
+    } else {
+      <div><strong>{species.name}</strong></div>
+      <button class="small ghost" aria-label="Rename {species.name}" on.click={@is_renaming = true}>
+        "Rename"
+      </button>
+    }
+  </li>
+}
+
+view RenameForm(species: Species, on.close) {
+  var draft = Draft.of(species.name)
+
+  <form
+    class="row"
+    edits={edit @draft}
+    key={species.id}
+    on.submit={
+      await Server.species.rename(species.id, form)
+      on.close()
+    }
+  >
+    <div><input aria-label="Name" value={edit @draft} required autofocus/></div>
+    <button>"Save"</button>
+    <button type="button" class="ghost" on.click={on.close()}>"Cancel"</button>
+  </form>
+}

@@ -1,0 +1,17 @@
+// The rules that every change to the saved data has to keep. Each is tested as a change is saved,
+// and one that's followed by `proved require` is also proved for every mutation and job. The
+// mutations still refuse a mistake themselves, so that they can say what's wrong.
+import server/saved_state { Tx }
+import ./roles { Role }
+import ./state { State }
+
+fn is_by_officer(tx: Tx) -> Bool { tx.role >= Role.officer.rank() }
+
+pub fn keep_register(before: State, after: State, edit tx: Tx) {
+  only_own_name = after.names.all_changes(before.names, (id, _, _) => id == tx.user_id)
+  tx.guard_rule("only an officer sets someone else's name", only_own_name or is_by_officer(tx))
+
+  by_office = after.species.all_changes(before.species, (_, _, _) => is_by_officer(tx))
+  kept_by_office = tx.keeps_rule("only an officer changes the register", by_office)
+  proved require kept_by_office
+}
