@@ -1,0 +1,185 @@
+// The auction, which turns a round's offers into one price and a weight for each. It knows nothing
+// of owners or of the store, and its claims are the brief's rules, proved for any list of offers.
+import ../share/terms { Price, Side, Terms }
+
+// An earlier offer has a lower `place`.
+pub data Order { place: Int, terms: Terms }
+
+pub data Fill { order: Order, kilograms: Int }
+
+// Each list has every order on its side, best first.
+pub data Settlement { price: Price, leased_out: List<Fill>, taken_on: List<Fill> }
+
+// ## The rules, as the brief words them
+
+spec fn supply(orders: [Order], price: Price) -> Int {
+  orders.sum(it => if it.terms.side is :lease_out and it.terms.limit <= price {
+    it.terms.kilograms
+  } else {
+    0
+  })
+}
+
+spec fn demand(orders: [Order], price: Price) -> Int {
+  orders.sum(it => if it.terms.side is :take_on and it.terms.limit >= price {
+    it.terms.kilograms
+  } else {
+    0
+  })
+}
+
+spec fn tradable(orders: [Order], price: Price) -> Int {
+  min(supply(orders, price), demand(orders, price))
+}
+
+spec fn is_best_price(orders: [Order], price: Price) -> Bool {
+  (any order in orders { order.terms.limit == price }) and every other in orders {
+    tradable(orders, other.terms.limit) < tradable(orders, price)
+      or (tradable(orders, other.terms.limit) == tradable(orders, price)
+        and price <= other.terms.limit)
+  }
+}
+
+spec fn goes_before(a: Order, b: Order) -> Bool {
+  if a.terms.limit == b.terms.limit { return a.place < b.place }
+  if a.terms.side is :lease_out {
+    a.terms.limit < b.terms.limit
+  } else {
+    a.terms.limit > b.terms.limit
+  }
+}
+
+// Nobody gets anything while an order that goes before theirs is still short.
+spec fn is_in_turn(fills: [Fill]) -> Bool {
+  every a in fills {
+    every b in fills {
+      if goes_before(a.order, b.order) and b.kilograms > 0 {
+        a.kilograms == a.order.terms.kilograms
+      }
+    }
+  }
+}
+
+// One side's orders share all that can be traded, in turn, and each within its terms.
+spec fn is_filled_fairly(fills: [Fill], orders: [Order], side: Side, price: Price) -> Bool {
+  is_permutation(fills.map(it => it.order), orders.filter(it => it.terms.side == side))
+    and fills.sum(it => it.kilograms) == tradable(orders, price)
+    and fills.all(it => 0 <= it.kilograms <= it.order.terms.kilograms)
+    and fills.all(it => it.kilograms == 0 or it.order.terms.accepts(price))
+    and is_in_turn(fills)
+}
+
+// ## Settling
+
+// Returns none if no offers meet.
+pub fn settle(orders: [Order]) -> Settlement? {
+  claim (result is none) == (every order in orders { tradable(orders, order.terms.limit) == 0 })
+  claim if result is some(settled) {
+    is_best_price(orders, settled.price)
+      and is_filled_fairly(settled.leased_out, orders, :lease_out, settled.price)
+      and is_filled_fairly(settled.taken_on, orders, :take_on, settled.price)
+  }
+
+  // No quota is made or lost, and nobody trades at a price that's worse than their limit.
+  claim if result is some(Settlement { price, leased_out, taken_on }) {
+    leased_out.sum(it => it.kilograms) == taken_on.sum(it => it.kilograms)
+      and leased_out.all(it => it.kilograms == 0 or price >= it.order.terms.limit)
+      and taken_on.all(it => it.kilograms == 0 or price <= it.order.terms.limit)
+  }
+
+  price = try best_price(orders)
+  Settlement {
+    price,
+    leased_out: fill_side(orders, :lease_out, price),
+    taken_on: fill_side(orders, :take_on, price),
+  }
+}
+
+// ## Finding the price
+
+fn willing(terms: Terms, price: Price) -> Int {
+  if terms.accepts(price) { terms.kilograms } else { 0 }
+}
+
+// The kilograms that one side would trade at this price.
+pub fn offered_at(orders: [Order], side: Side, price: Price) -> Int {
+  claim result == if side is :lease_out { supply(orders, price) } else { demand(orders, price) }
+
+  orders.sum(order => if order.terms.side == side { willing(order.terms, price) } else { 0 })
+}
+
+fn weight_at(orders: [Order], price: Price) -> Int {
+  claim result == tradable(orders, price) and result >= 0
+
+  min(offered_at(orders, :lease_out, price), offered_at(orders, :take_on, price))
+}
+
+// Each price that was offered, once, from the lowest up.
+pub fn offered_prices(orders: [Order]) -> List<Price> {
+  claim every order in orders { result.has(order.terms.limit) }
+  claim every price in result { orders.any(order => order.terms.limit == price) }
+
+  var prices = List<Price>()
+  for order in orders {
+    if not prices.has(order.terms.limit) { prices.push(order.terms.limit) }
+  }
+
+  prices.sort()
+  prices
+}
+
+fn best_price(orders: [Order]) -> Price? {
+  claim if result is some(price) {
+    is_best_price(orders, price) and tradable(orders, price) > 0
+  } else {
+    every order in orders { tradable(orders, order.terms.limit) == 0 }
+  }
+
+  price = try offered_prices(orders).min_by(it => (-weight_at(orders, it), it.units))
+  if weight_at(orders, price) > 0 { price } else { none }
+}
+
+// ## Filling the orders
+
+fn fill_side(orders: [Order], side: Side, price: Price) -> List<Fill> {
+  claim is_filled_fairly(result, orders, side, price)
+  claim every fill in result { fill.order.terms.side == side }
+
+  fill_in_turn(queue(orders, side), price, weight_at(orders, price))
+}
+
+// One side's orders, with the best price first, and then the earliest.
+fn queue(orders: [Order], side: Side) -> List<Order> {
+  claim is_permutation(result, orders.filter(it => it.terms.side == side))
+  claim every order in result { order.terms.side == side }
+  claim every j in 0..result.size {
+    every i in 0..=j { not goes_before(result[j], result[i]) }
+  }
+
+  orders.filter(order => order.terms.side == side).sorted_by(order => {
+    pence = order.terms.limit.units
+    (if side is :lease_out { pence } else { -pence }, order.place)
+  })
+}
+
+// Hands out `weight` from the front of the queue, to the orders that accept the price.
+fn fill_in_turn(queued: [Order], price: Price, weight: Int) -> List<Fill> {
+  proved require weight >= 0
+  claim result.map(it => it.order) == queued
+  claim result.sum(it => it.kilograms) == min(weight, queued.sum(it => willing(it.terms, price)))
+  claim every fill in result { 0 <= fill.kilograms <= willing(fill.order.terms, price) }
+  claim every j in 0..result.size {
+    every i in 0..j {
+      result[j].kilograms == 0 or result[i].kilograms == willing(result[i].order.terms, price)
+    }
+  }
+
+  var fills = List<Fill>(), left = weight
+  for order in queued {
+    kilograms = min(left, willing(order.terms, price))
+    fills.push(Fill { order, kilograms })
+    left -= kilograms
+  }
+
+  fills
+}
