@@ -8,6 +8,8 @@
 .brand { font-family: var(--font-heading); font-size: 1.1rem; white-space: nowrap }
 .account-links { flex-wrap: nowrap }
 .account-links > a:not(.button) { display: flex; align-items: center; gap: 0.5rem; color: inherit; text-decoration: none }
+.form-dialog { width: 28rem }
+.form-dialog > h2 { margin-block-end: 1rem }
 .short-form { max-width: 32rem }
 
 .sign-in { width: 100%; max-width: 24rem; margin-inline: auto }

@@ -12,6 +12,7 @@ pub fn keep_register(before: State, after: State, edit tx: Tx) {
   tx.guard_rule("only an officer sets someone else's name", only_own_name or is_by_officer(tx))
 
   by_office = after.species.all_changes(before.species, (_, _, _) => is_by_officer(tx))
+    and after.boats.all_changes(before.boats, (_, _, _) => is_by_officer(tx))
   kept_by_office = tx.keeps_rule("only an officer changes the register", by_office)
   proved require kept_by_office
 }

@@ -1,7 +1,7 @@
 // These tests break each rule on purpose. The mutations never do, so nothing else would notice if a
 // rule were weakened or removed.
 import server/saved_state
-import ./state { Species }
+import ./state { Boat, Species }
 
 // Returns the name of the rule that stops this edit, or none if it's allowed. Olga is the officer.
 fn broken_by(user_id: Str, make_edit: fn(edit State)) -> Text? {
@@ -23,4 +23,8 @@ test "only an officer changes the register" {
   hake = Species { name: "Hake" }
   expect broken_by("olga", db => db.species.put(2, hake)) is none
   expect broken_by("ann", db => db.species.put(2, hake)) == "only an officer changes the register"
+
+  boat = Boat { name: "Tern", registration: "PD 1" }
+  expect broken_by("olga", db => db.boats.put("ann", boat)) is none
+  expect broken_by("ann", db => db.boats.put("ann", boat)) == "only an officer changes the register"
 }

@@ -23,11 +23,26 @@ pub SpeciesIndexes is store.Indexes<Int, Species> {
   }
 }
 
+pub type Registration = Text
+  where not it.is_blank() and it.char_count() <= 12, "Enter a registration, such as PD 340."
+
+pub data Boat { name: Name, registration: Registration }
+pub data BoatIndexes { registration: store.Index<Text> }
+
+// People write PD 340, PD-340 and pd340 for the same boat.
+pub BoatIndexes is store.Indexes<Text, Boat> {
+  fn add_keys(edit self, _owner: Text, boat: Boat) {
+    @registration.add_unique(unicode.name_key(boat.registration.replace(" ", "").replace("-", "")))
+  }
+}
+
 pub type State {
   // By user id. Show these to others, and not email addresses.
   pub names: store.Table<Text, UserName> = store.Table(),
   // Numbered from 1, in the order that they were listed.
   pub species: store.Table<Int, Species, store.InMemory, SpeciesIndexes> = store.Table(),
+  // By their owner's user id.
+  pub boats: store.Table<Text, Boat, store.InMemory, BoatIndexes> = store.Table(),
 }
 
 pub State is store.Tables
@@ -54,7 +69,7 @@ pub State is saved_state.Stored {
   // nothing is saved.
   fn rules(before: State, after: State, edit tx: saved_state.Tx) {
     // A new table won't compile until it's listed here, as a reminder to give it a rule.
-    State { names: _, species: _ } = after
+    State { names: _, species: _, boats: _ } = after
 
     rules.keep_register(before, after, edit tx)
   }

@@ -4,6 +4,8 @@ import ./layout { Doorway }
 import ./account_screen
 import ./people_screen
 import ./reset_screens
+import ./boat_screen
+import ./fleet_screen
 import ./market_screen
 import ./species_screen
 import ./sign_in { SignInForm }

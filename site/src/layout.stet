@@ -41,6 +41,7 @@ pub view Shell(children: view()) in Layout {
       <nav>
         <NavLink path="" icon={icons.scale}>"Market"</NavLink>
         if @me?.is_officer == true {
+          <NavLink path="fleet" icon={icons.ship}>"Fleet"</NavLink>
           <NavLink path="species" icon={icons.fish}>"Species"</NavLink>
           <NavLink path="people" icon={icons.users}>"People"</NavLink>
         }
@@ -80,3 +81,19 @@ view AccountLinks(me: Me?) {
 // An input and its label. If what's typed is refused, Stet puts the reason after the label, inside
 // the div.
 pub view Field(label: Str, ...input) {<div><label>{label} <input .../></label></div>}
+
+// A dialog with a heading, for a form.
+pub view FormDialog(title: Str, on.close, children: view()) {
+  <dialog.Dialog class="form-dialog" aria-label={title} on.close={on.close()}>
+    <h2>{title}</h2>
+    children()
+  </dialog.Dialog>
+}
+
+// The last row of a form that's in a dialog.
+pub view FormButtons(submit: Str, on.cancel) {
+  <footer>
+    <button class="primary">{submit}</button>
+    <button type="button" class="ghost" on.click={on.cancel()}>"Cancel"</button>
+  </footer>
+}

@@ -1,0 +1,78 @@
+// The office's register of boats. Only officers can call these.
+import calls { Edit }
+import fields
+import server/backend { Staff, Tx }
+import server/members
+import ./account
+import ./roles
+import ./state { database, Name, Registration, State }
+
+pub data Details { name: Name, registration: Registration }
+
+pub data Boat { key owner_id: Text, owner_name: Text, details: Details }
+pub Boat is fields.Fields
+
+// An owner who has an account, and no boat yet.
+pub data Newcomer { key id: Text, name: Text, email: Text }
+
+fn find(db: State, owner_id: Str) -> Boat {
+  saved = db.boats.get(owner_id) else fail calls.not_found("There's no such boat.")
+  details = Details { name: saved.name, registration: saved.registration }
+  Boat { owner_id, owner_name: account.name_of(db, owner_id), details }
+}
+
+export query list(_: Staff, db: State) -> List<Boat> {
+  db.boats.all().keys().map(id => find(db, id))
+}
+
+export query one(_: Staff, db: State, owner_id: Text) -> Boat { find(db, owner_id) }
+
+// An invitation can still be withdrawn, which would leave a boat with no owner.
+fn can_have_boat(member: members.Member) -> Bool {
+  roles.with_rank(member.role) is :owner and not member.invited and not member.disabled
+}
+
+export query newcomers(_: Staff) -> List<Newcomer> {
+  db = database.state()
+  database.members()
+    .list().items
+    .filter(member => can_have_boat(member) and not db.boats.has(member.id))
+    .map(member => Newcomer {
+      id: member.id,
+      name: account.name_of(db, member.id),
+      email: member.name,
+    })
+}
+
+export mutation register(_: Staff, edit db: State, edit tx: Tx, owner_id: Text, details: Details) {
+  member = tx.members.get(owner_id) else fail calls.not_found("There's no such account.")
+  if not can_have_boat(member) {
+    fail calls.invalid("A boat can only be registered to an owner whose account is in use.")
+  }
+
+  if db.boats.has(owner_id) {
+    fail calls.invalid("A boat has already been registered to them.")
+  }
+
+  save(edit db, owner_id, details)
+}
+
+export mutation correct(
+  _: Staff,
+  edit db: State,
+  owner_id: Text,
+  change: Edit<Details>,
+) -> Details {
+  details = change.over(find(db, owner_id).details)
+  save(edit db, owner_id, details)
+  details
+}
+
+fn save(edit db: State, owner_id: Str, details: Details) {
+  boat = state.Boat { name: details.name, registration: details.registration }
+  if db.boats.has_conflict(owner_id, boat) {
+    fail calls.invalid("Another boat is registered as {boat.registration}.", field: "registration")
+  }
+
+  db.boats.put(owner_id, boat)
+}

@@ -1,0 +1,54 @@
+import test_tabs { css }
+import server/scenarios
+import ./account { joined, signed_in }
+import ./helpers { owner, table_rows }
+import ./main { play }
+import ./people { id_of }
+
+with scenarios
+
+test "an officer registers a newcomer's boat, and corrects its name" with test_tabs {
+  play(() => {
+    (_, tab) = (joined("ann"), signed_in("admin").open_tab("/fleet"))
+    tab.click("Register a boat for ann@example.com")
+    tab.type("Boat's name", "Turn")
+    tab.type("Registration", "PD 340")
+    tab.click("Register")
+    tab.click("Edit details")
+    tab.type("Boat's name", "Tern")
+    tab.click("Save")
+    tab.click("Fleet")
+    expect table_rows(tab, "Boats") == ["Tern | PD 340 | ann"]
+    expect not tab.has_text(css("main"), "Waiting")
+  })
+}
+
+test "a registration is one boat's however it's written, and an owner has one boat" {
+  play(() => {
+    office = signed_in("admin")
+    (_, _) = (owner(office, "ann"), joined("bo"))
+    again = Details { name: "Tern", registration: "pd-ANN" }
+    expect office.send(Server.fleet.register(id_of(office, "bo"), again)) fails e
+      and e.message == "Another boat is registered as pd-ANN."
+    second = Details { name: "Tern", registration: "PD 2" }
+    expect office.send(Server.fleet.register(id_of(office, "ann"), second)) fails e
+      and e.message == "A boat has already been registered to them."
+  })
+}
+
+test "a boat isn't registered to an officer, to someone who is only invited, or by its owner" {
+  play(() => {
+    (office, ann) = (signed_in("admin"), joined("ann"))
+    office.send(Server.people.invite("bo", "bo@example.com", :owner))
+    expect office.send(Server.fleet.newcomers()).map(it => it.name) == ["ann"]
+
+    tern = Details { name: "Tern", registration: "PD 340" }
+    for name in ["admin", "bo"] {
+      expect office.send(Server.fleet.register(id_of(office, name), tern)) fails e
+        and e.message.contains("an owner whose account is in use")
+    }
+
+    expect ann.send(Server.fleet.register(id_of(office, "ann"), tern)) fails e
+      and e.kind is :forbidden
+  })
+}
