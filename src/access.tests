@@ -2,6 +2,7 @@ import server/access_test { Customer }
 import server/scenarios { anonymous }
 import server/two_worlds
 import ./account { joined, signed_in }
+import ./helpers { add_species, grant, owner }
 import ./main { play }
 import ./people { invited }
 
@@ -39,14 +40,19 @@ const only_for_admins = """
 // This is called for each of two users, on one server. If the test can't make an export work, it
 // prints a line to add here, and a release waits for that.
 fn set_up_users(name: Str) -> Customer {
-  (user, signed_out, admin) = (joined(name), joined("old-{name}"), signed_in("admin"))
+  admin = signed_in("admin")
+  (user, signed_out) = (owner(admin, name), joined("old-{name}"))
   expect signed_out.post("/_calls/sign_out", "").status() == 204
   ((clerk, _), (leaver, leaver_id)) =
     (invited("clerk-{name}", :officer), invited("left-{name}", :officer))
+  grant(admin, name, add_species(admin, "{name} fish"), 1_000)
   Customer {
     people: [user],
     staff: [copy admin, copy clerk],  // They may see every user's data.
-    staff_only: ["/_calls/fleet/*", "/_calls/people/*", "/_calls/species/*"],
+    staff_only: [
+      "/_calls/fleet/*", "/_calls/people/*", "/_calls/quota/adjust", "/_calls/quota/of_boat",
+      "/_calls/species/*",
+    ],
     refused: [(signed_out, "/_calls/account/is_admin"), (clerk, only_for_admins)],
     leavers: [(leaver, admin.new_call(Server.people.set_disabled(leaver_id, true)))],
   }

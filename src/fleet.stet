@@ -9,16 +9,18 @@ import ./state { database, Name, Registration, State }
 
 pub data Details { name: Name, registration: Registration }
 
-pub data Boat { key owner_id: Text, owner_name: Text, details: Details }
+// `held` is the kilograms of all species together.
+pub data Boat { key owner_id: Text, owner_name: Text, details: Details, held: Int }
 pub Boat is fields.Fields
 
 // An owner who has an account, and no boat yet.
 pub data Newcomer { key id: Text, name: Text, email: Text }
 
-fn find(db: State, owner_id: Str) -> Boat {
+pub fn find(db: State, owner_id: Str) -> Boat {
   saved = db.boats.get(owner_id) else fail calls.not_found("There's no such boat.")
   details = Details { name: saved.name, registration: saved.registration }
-  Boat { owner_id, owner_name: account.name_of(db, owner_id), details }
+  held = db.species.all().keys().sum(species => db.held(owner_id, species))
+  Boat { owner_id, owner_name: account.name_of(db, owner_id), details, held }
 }
 
 export query list(_: Staff, db: State) -> List<Boat> {

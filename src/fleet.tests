@@ -18,7 +18,7 @@ test "an officer registers a newcomer's boat, and corrects its name" with test_t
     tab.type("Boat's name", "Tern")
     tab.click("Save")
     tab.click("Fleet")
-    expect table_rows(tab, "Boats") == ["Tern | PD 340 | ann"]
+    expect table_rows(tab, "Boats") == ["Tern | PD 340 | ann | 0 kg"]
     expect not tab.has_text(css("main"), "Waiting")
   })
 }

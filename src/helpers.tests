@@ -1,9 +1,12 @@
 // What the scenes share.
 import test_tabs { BrowserTab, css }
 import server/scenarios { TestClient }
+import ../share/terms { Kilograms }
 import ./account { joined }
 import ./fleet
 import ./people { id_of }
+import ./quota
+import ./species
 
 // Has someone join, and registers a boat for them. Ann's is the "ann's boat", or "PD ann".
 pub fn owner(office: TestClient, name: Str) -> TestClient {
@@ -11,6 +14,17 @@ pub fn owner(office: TestClient, name: Str) -> TestClient {
   details = fleet.Details { name: "{name}'s boat", registration: "PD {name}" }
   office.send(Server.fleet.register(id_of(office, name), details))
   client
+}
+
+// Returns the species' id.
+pub fn add_species(office: TestClient, name: Str) -> Int {
+  office.send(Server.species.add(name))
+  office.send(Server.species.list()).size
+}
+
+pub fn grant(office: TestClient, name: Str, species: Int, kilograms: Kilograms) {
+  entry = quota.Entry { species, direction: :add, kilograms, reason: "This year's allowance" }
+  office.send(Server.quota.adjust(id_of(office, name), entry))
 }
 
 // Returns a table's rows as the page shows them, with " | " between the cells.

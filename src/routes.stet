@@ -5,6 +5,7 @@ import ./account
 import ./account_mail
 import ./fleet
 import ./people
+import ./quota
 import ./reset
 import ./species
 import ./state { database }
@@ -21,6 +22,7 @@ pub fn add(edit router: backend.Router) {
   account.add_routes(edit router)
   fleet.add_routes(edit router)
   people.add_routes(edit router)
+  quota.add_routes(edit router)
   reset.add_routes(edit router)
   species.add_routes(edit router)
   backend.add_sign_out(edit router, database)

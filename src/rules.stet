@@ -16,3 +16,23 @@ pub fn keep_register(before: State, after: State, edit tx: Tx) {
   kept_by_office = tx.keeps_rule("only an officer changes the register", by_office)
   proved require kept_by_office
 }
+
+pub fn keep_quota(before: State, after: State, edit tx: Tx) {
+  is_fixed = after.adjustments.all_old_rows(before.adjustments, _ => false)
+  kept_is_fixed = tx.keeps_rule("an adjustment is never edited or removed", is_fixed)
+  proved require kept_is_fixed
+
+  by_office = after.adjustments.all_changes(before.adjustments, (key, _, _) => {
+    is_by_officer(tx) and key.0 != tx.user_id
+  })
+
+  kept_by_office = tx.keeps_rule("only an officer adjusts quota, and never their own", by_office)
+  proved require kept_by_office
+
+  not_overdrawn = after.adjustments.all_changes(before.adjustments, (key, _, row) => {
+    adjustment = row else return true
+    after.held(key.0, adjustment.species) >= 0
+  })
+
+  tx.guard_rule("nobody's quota goes below zero", not_overdrawn)
+}

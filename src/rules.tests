@@ -1,11 +1,32 @@
 // These tests break each rule on purpose. The mutations never do, so nothing else would notice if a
 // rule were weakened or removed.
 import server/saved_state
-import ./state { Boat, Species }
+import ../share/terms { Kilograms }
+import ./state { Adjustment, Boat, Direction, Species }
+
+const cod = 1
+
+fn adjustment(direction: Direction, kilograms: Kilograms) -> Adjustment {
+  Adjustment {
+    species: cod,
+    direction,
+    kilograms,
+    reason: "Test",
+    officer_id: "olga",
+    at: Moment.epoch(),
+  }
+}
+
+// Ann holds 100 kg of cod.
+fn sample_state() -> State {
+  var db = State {}
+  db.adjustments.put(("ann", 1), adjustment(:add, 100))
+  db
+}
 
 // Returns the name of the rule that stops this edit, or none if it's allowed. Olga is the officer.
 fn broken_by(user_id: Str, make_edit: fn(edit State)) -> Text? {
-  before = State {}
+  before = sample_state()
   role = if user_id == "olga" { Role.officer } else { Role.owner }
   var after = copy before, tx = saved_state.fake_tx(user_id, Moment.epoch(), role.rank())
   make_edit(edit after)
@@ -27,4 +48,23 @@ test "only an officer changes the register" {
   boat = Boat { name: "Tern", registration: "PD 1" }
   expect broken_by("olga", db => db.boats.put("ann", boat)) is none
   expect broken_by("ann", db => db.boats.put("ann", boat)) == "only an officer changes the register"
+}
+
+test "an adjustment is never edited or removed" {
+  rule = "an adjustment is never edited or removed"
+  expect broken_by("olga", db => db.adjustments.remove(("ann", 1))) == rule
+  expect broken_by("olga", db => db.adjustments.put(("ann", 1), adjustment(:add, 200))) == rule
+}
+
+test "only an officer adjusts quota, and never their own" {
+  expect broken_by("olga", db => db.adjustments.put(("bo", 1), adjustment(:add, 5))) is none
+  (user, owner) = each(("ann", "bo"), ("olga", "olga"))
+  expect broken_by(user, db => db.adjustments.put((owner, 1), adjustment(:add, 5)))
+    == "only an officer adjusts quota, and never their own"
+}
+
+test "nobody's quota goes below zero" {
+  expect broken_by("olga", db => db.adjustments.put(("ann", 2), adjustment(:deduct, 100))) is none
+  expect broken_by("olga", db => db.adjustments.put(("ann", 2), adjustment(:deduct, 101)))
+    == "nobody's quota goes below zero"
 }

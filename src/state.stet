@@ -4,6 +4,7 @@ import unicode
 import server/members
 import server/saved_state
 import server/store
+import ../share/terms { Kilograms }
 import ./roles { Role }
 import ./rules
 
@@ -36,6 +37,34 @@ pub BoatIndexes is store.Indexes<Text, Boat> {
   }
 }
 
+pub type Reason = Text
+  where not it.is_blank() and it.char_count() <= 200, "Give a reason, in up to 200 characters."
+
+pub type Direction = add | deduct
+
+// A change that an officer made to a boat's quota, as for a year's allowance or a landing.
+pub data Adjustment {
+  species: Int,
+  direction: Direction,
+  kilograms: Kilograms,
+  reason: Reason,
+  officer_id: Text,
+  at: Moment,
+}
+
+// The kilograms that each owner has gained and lost of each species. The store keeps these totals,
+// so a boat's quota is never saved by itself, and can't disagree with its statement.
+pub data Totals { gained: store.Index<(Text, Int)>, lost: store.Index<(Text, Int)> }
+
+pub Totals is store.Indexes<(Text, Int), Adjustment> {
+  fn add_keys(edit self, key: (Text, Int), adjustment: Adjustment) {
+    match adjustment.direction {
+      :add => @gained.add_amount((key.0, adjustment.species), adjustment.kilograms)
+      :deduct => @lost.add_amount((key.0, adjustment.species), adjustment.kilograms)
+    }
+  }
+}
+
 pub type State {
   // By user id. Show these to others, and not email addresses.
   pub names: store.Table<Text, UserName> = store.Table(),
@@ -43,9 +72,17 @@ pub type State {
   pub species: store.Table<Int, Species, store.InMemory, SpeciesIndexes> = store.Table(),
   // By their owner's user id.
   pub boats: store.Table<Text, Boat, store.InMemory, BoatIndexes> = store.Table(),
+  // By owner, and numbered from 1 for each.
+  pub adjustments: store.Table<(Text, Int), Adjustment, store.InMemory, Totals> = store.Table(),
 }
 
 pub State is store.Tables
+
+// The kilograms of a species that an owner holds.
+pub fn State.held(self, owner_id: Str, species: Int) -> Int {
+  key: (Text, Int) = (owner_id, species)
+  Int(@adjustments.sum_by(it => it.gained, key)) - @adjustments.sum_by(it => it.lost, key)
+}
 
 pub const database = saved_state.Database<State>.new()
 
@@ -69,8 +106,9 @@ pub State is saved_state.Stored {
   // nothing is saved.
   fn rules(before: State, after: State, edit tx: saved_state.Tx) {
     // A new table won't compile until it's listed here, as a reminder to give it a rule.
-    State { names: _, species: _, boats: _ } = after
+    State { names: _, species: _, boats: _, adjustments: _ } = after
 
     rules.keep_register(before, after, edit tx)
+    rules.keep_quota(before, after, edit tx)
   }
 }

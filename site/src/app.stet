@@ -3,6 +3,7 @@ import calls { CallError }
 import ./layout { Doorway }
 import ./account_screen
 import ./people_screen
+import ./quota_screen
 import ./reset_screens
 import ./boat_screen
 import ./fleet_screen

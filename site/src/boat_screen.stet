@@ -1,11 +1,18 @@
 // One boat, as an officer sees it.
 import editing { Draft }
 import ../../src/fleet { Boat }
+import ../../src/quota
+import ../../src/species { Species }
 import ./layout { Field, FormButtons, FormDialog, Shell }
+import ./species_screen { SpeciesField }
+import ./statement { Holdings, StatementTable }
 
 view BoatScreen(owner_id: Text) at "/fleet/{owner_id}" in Shell {
   live boat = await Server.fleet.one(owner_id)
+  live statement = await Server.quota.of_boat(owner_id)
+  live all_species = await Server.species.list()
   var is_correcting = false
+  var is_adjusting = false
 
   <title>{@boat.details.name}</title>
   <header>
@@ -14,7 +21,13 @@ view BoatScreen(owner_id: Text) at "/fleet/{owner_id}" in Shell {
       <p>"{@boat.details.registration} · Owned by {@boat.owner_name}"</p>
     </hgroup>
     <button class="ghost" on.click={@is_correcting = true}>"Edit details"</button>
+    <button class="primary" on.click={@is_adjusting = true}>"Adjust quota"</button>
   </header>
+  <Holdings holdings={@statement.holdings}/>
+  <StatementTable lines={@statement.lines}/>
+  if @is_adjusting {
+    <AdjustDialog boat={@boat} all_species={@all_species} on.close={@is_adjusting = false}/>
+  }
   if @is_correcting {
     <DetailsDialog boat={@boat} on.close={@is_correcting = false}/>
   }
@@ -34,6 +47,35 @@ view DetailsDialog(boat: Boat, on.close) {
     >
       <Field label="Boat's name" value={edit @draft.name} required/>
       <Field label="Registration" value={edit @draft.registration} required/>
+      <FormButtons submit="Save" on.cancel={on.close()}/>
+    </form>
+  </FormDialog>
+}
+
+view AdjustDialog(boat: Boat, all_species: List<Species>, on.close) {
+  <FormDialog title="Adjust {boat.details.name}'s quota" on.close={on.close()}>
+    <form
+      key={boat.owner_id}
+      on.submit={
+        await Server.quota.adjust(boat.owner_id, form)
+        on.close()
+      }
+    >
+      <SpeciesField choices={all_species}/>
+      <label>
+        "Change"
+        <select name="direction">
+          <option value="add">"Add quota"</option>
+          <option value="deduct">"Deduct quota"</option>
+        </select>
+      </label>
+      <Field label="Kilograms" name="kilograms" inputmode="numeric" required autocomplete="off"/>
+      <Field
+        label="Reason"
+        name="reason"
+        required
+        placeholder="This year's allowance, or a landing"
+      />
       <FormButtons submit="Save" on.cancel={on.close()}/>
     </form>
   </FormDialog>

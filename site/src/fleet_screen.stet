@@ -1,6 +1,7 @@
 // The officers' register of boats, and the owners who are waiting to be added to it.
 import router
 import extra/data_table { DataTable, column }
+import ../../share/amounts { kg }
 import ../../src/fleet { Newcomer }
 import ./layout { Field, FormButtons, FormDialog, Shell }
 
@@ -11,6 +12,7 @@ view FleetScreen() at "/fleet" in Shell {
     column("details.name", "Boat"),
     column("details.registration", "Registration"),
     column("owner_name", "Owner"),
+    column("held", "Quota held"),
   ]
   live table =
     data_table.table(@boats, boat => boat.owner_id, @columns, default_sort: "details.name")
@@ -35,6 +37,7 @@ view FleetScreen() at "/fleet" in Shell {
     view cell(boat, field) {
       match field {
         "details.name" => <a class="row-link" href="/fleet/{boat.owner_id}">{boat.details.name}</a>
+        "held" => "{kg(boat.held)}"
         else => "{@table.cell_text(boat, field)}"
       }
     }

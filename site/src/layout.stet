@@ -44,6 +44,8 @@ pub view Shell(children: view()) in Layout {
           <NavLink path="fleet" icon={icons.ship}>"Fleet"</NavLink>
           <NavLink path="species" icon={icons.fish}>"Species"</NavLink>
           <NavLink path="people" icon={icons.users}>"People"</NavLink>
+        } else if @me is not none {
+          <NavLink path="quota" icon={icons.ship}>"My quota"</NavLink>
         }
       </nav>
       <AccountLinks me={@me}/>

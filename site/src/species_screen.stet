@@ -63,3 +63,19 @@ view RenameForm(species: Species, on.close) {
     <button type="button" class="ghost" on.click={on.close()}>"Cancel"</button>
   </form>
 }
+
+// A form's choice of species. None is chosen at first, so that one isn't saved by accident.
+pub view SpeciesField(choices: List<Species>) {
+  <div>
+    <label>
+      "Species"
+      <select name="species" required>
+        <option value="">"Choose a species"</option>
+        for choice in choices { <option value="{choice.id}">{choice.name}</option> }
+      </select>
+    </label>
+    if choices.is_empty() {
+      <small>"There's none to choose. " <a href="/species">"List a species"</a></small>
+    }
+  </div>
+}

@@ -1,0 +1,13 @@
+// How weights and money are written, on the page and in the server's messages.
+import ./terms { Money }
+
+pub fn kg(kilograms: Int) -> Text { "{kilograms.with_commas()} kg" }
+
+pub fn signed_kg(kilograms: Int) -> Text {
+  if kilograms < 0 { "−{kg(-kilograms)}" } else { "+{kg(kilograms)}" }
+}
+
+pub fn pounds(amount: Money) -> Text { "£{amount.text().with_commas()}" }
+
+expect kg(12_500) == "12,500 kg" and signed_kg(-40) == "−40 kg" and signed_kg(40) == "+40 kg"
+expect pounds(1234.5) == "£1,234.50"

@@ -1,0 +1,50 @@
+// A boat's quota, as its owner and the officers both see it.
+import locale
+import extra/data_table
+import extra/data_table { DataTable, column }
+import ../../share/amounts { kg, signed_kg }
+import ../../src/quota { Cause, Holding, Line }
+
+pub view Holdings(holdings: List<Holding>) {
+  if not holdings.is_empty() {
+    <dl class="stats holdings">
+      for holding in holdings {
+        <div><dt>{holding.species}</dt><dd>{kg(holding.kilograms)}</dd></div>
+      }
+    </dl>
+  }
+}
+
+pub view StatementTable(lines: List<Line>) {
+  live columns = [
+    column("at", "Date"),
+    column("species", "Species", filter: true),
+    column("why", "What happened", cell_class: "wrap", has_data: false),
+    column("change", "Change"),
+    column("balance", "Balance", sortable: false),
+  ]
+  live table = data_table.table(lines, line => "{line.number}", @columns)
+
+  <h2>"Statement"</h2>
+  <DataTable
+    table={@table}
+    label="Statement"
+    empty="The office hasn't given this boat any quota yet."
+  >
+    view cell(line, field) {
+      match field {
+        "at" => "{locale.moment_date(line.at)}"
+        "species" => "{line.species}"
+        "why" => <CauseText cause={line.cause}/>
+        "change" => "{signed_kg(line.change)}"
+        else => "{kg(line.balance)}"
+      }
+    }
+  </DataTable>
+}
+
+view CauseText(cause: Cause) {
+  match cause {
+    :adjusted(reason, officer) => <span>{reason} <span class="muted">" ({officer})"</span></span>
+  }
+}

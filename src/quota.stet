@@ -1,0 +1,89 @@
+// What each boat holds, and the statement of how it came to.
+import calls
+import fields
+import server/backend { Staff, Tx, User }
+import ../share/amounts { kg }
+import ../share/terms { Kilograms }
+import ./access
+import ./account
+import ./fleet
+import ./species
+import ./state { Adjustment, Direction, Reason, State }
+
+pub data Holding { key species_id: Int, species: Text, kilograms: Int }
+
+pub type Cause = adjusted(reason: Text, officer: Text)
+
+// `change` is negative if quota left the boat, and `balance` is what it then held of that species.
+pub data Line {
+  key number: Int = 0,
+  at: Moment,
+  species: Text,
+  cause: Cause,
+  change: Int,
+  balance: Int = 0,
+}
+
+pub Line is fields.Fields
+
+// The newest line is first.
+pub data Statement { boat: fleet.Details, holdings: List<Holding>, lines: List<Line> }
+
+// Returns none until an officer has registered their boat.
+export query mine(user: User, db: State) -> Statement? {
+  if db.boats.has(user.id) { statement(db, user.id) } else { none }
+}
+
+export query of_boat(_: Staff, db: State, owner_id: Text) -> Statement { statement(db, owner_id) }
+
+fn statement(db: State, owner_id: Str) -> Statement {
+  boat = fleet.find(db, owner_id).details
+  var lines = db.adjustments.all().under(owner_id).values().map(it => adjustment_line(db, it))
+  add_balances(edit lines)
+  holdings = species.all(db)
+    .filter(it => lines.any(line => line.species == it.name))
+    .map(it => Holding { species_id: it.id, species: it.name, kilograms: db.held(owner_id, it.id) })
+  Statement { boat, holdings, lines: lines.reversed() }
+}
+
+fn adjustment_line(db: State, adjustment: Adjustment) -> Line {
+  kilograms: Int = adjustment.kilograms
+  Line {
+    at: adjustment.at,
+    species: species.name_of(db, adjustment.species),
+    cause: :adjusted(adjustment.reason, account.name_of(db, adjustment.officer_id)),
+    change: if adjustment.direction is :add { kilograms } else { -kilograms },
+  }
+}
+
+fn add_balances(edit lines: List<Line>) {
+  var balances = Map<Text, Int>()
+  for index, edit line in lines {
+    edit balance = balances.get_or_insert(line.species, 0)
+    balance += line.change
+    line.number = index + 1
+    line.balance = balance
+  }
+}
+
+pub data Entry { species: Int, direction: Direction, kilograms: Kilograms, reason: Reason }
+
+export mutation adjust(_: Staff, edit db: State, edit tx: Tx, owner_id: Text, entry: Entry) {
+  access.check_may_adjust(tx, owner_id)
+  if not db.boats.has(owner_id) { fail calls.not_found("There's no such boat.") }
+  name = species.name_of(db, entry.species)
+  held = db.held(owner_id, entry.species)
+  if entry.direction is :deduct and entry.kilograms > held {
+    fail calls.invalid("This boat holds only {kg(held)} of {name}.", field: "kilograms")
+  }
+
+  Entry { species: species_id, direction, kilograms, reason } = entry
+  db.adjustments.insert((owner_id, db.adjustments.count_under(owner_id) + 1), Adjustment {
+    species: species_id,
+    direction,
+    kilograms,
+    reason,
+    officer_id: tx.user_id,
+    at: tx.now,
+  })
+}

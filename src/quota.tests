@@ -1,0 +1,68 @@
+import test_tabs { css }
+import server/scenarios
+import ./account { joined, signed_in }
+import ./helpers { add_species, grant, owner, table_rows }
+import ./main { play }
+import ./people { id_of }
+
+with scenarios
+
+test "an officer deducts a landing, and the owner's statement adds up" with test_tabs {
+  play(() => {
+    office = signed_in("admin")
+    (ann, _) = (owner(office, "ann"), owner(office, "bo"))
+    (hake, cod, _) =
+      (add_species(office, "Hake"), add_species(office, "Cod"), add_species(office, "Ling"))
+    grant(office, "ann", cod, 5_000)
+    grant(office, "ann", hake, 700)
+    grant(office, "bo", cod, 90)
+
+    tab = office.open_tab("/fleet")
+    tab.click("ann's boat")
+    tab.click("Adjust quota")
+    tab.type("Species", "Cod")
+    tab.type("Change", "Deduct quota")
+    tab.type("Kilograms", "5001")
+    tab.type("Reason", "Landed")
+    tab.click("Save")
+    expect tab.is_visible("This boat holds only 5,000 kg of Cod.")
+    tab.type("Kilograms", "1200")
+    tab.click("Save")
+    tab.click("Fleet")
+    expect table_rows(tab, "Boats")
+      == ["ann's boat | PD ann | ann | 4,500 kg", "bo's boat | PD bo | bo | 90 kg"]
+
+    own = ann.open_tab("/quota")
+    expect own.texts(css(".holdings div > *")) == ["Cod", "3,800 kg", "Hake", "700 kg"]
+    expect table_rows(own, "Statement") == [
+      "Mar 1, 2027 | Cod | Landed (Admin) | −1,200 kg | 3,800 kg",
+      "Mar 1, 2027 | Hake | This year's allowance (Admin) | +700 kg | 700 kg",
+      "Mar 1, 2027 | Cod | This year's allowance (Admin) | +5,000 kg | 5,000 kg",
+    ]
+  })
+}
+
+test "someone with no boat is told why they have no quota" with test_tabs {
+  play(() => {
+    expect joined("ann").open_tab("/quota").has_text(css(".empty"), "registered your boat")
+  })
+}
+
+test "nobody gives themselves quota, even once they're an officer" {
+  play(() => {
+    office = signed_in("admin")
+    (ann, id) = (owner(office, "ann"), id_of(office, "ann"))
+    gift = Entry {
+      species: add_species(office, "Cod"),
+      direction: :add,
+      kilograms: 9,
+      reason: "Mine",
+    }
+
+    expect ann.send(Server.quota.adjust(id, gift)) fails e and e.kind is :forbidden
+    expect ann.send(Server.quota.of_boat(id)) fails e and e.kind is :forbidden
+    office.send(Server.people.set_role(id, :officer))
+    expect signed_in("ann").send(Server.quota.adjust(id, gift)) fails e
+      and e.message == "Another officer has to adjust your own quota."
+  })
+}
