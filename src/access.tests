@@ -2,7 +2,7 @@ import server/access_test { Customer }
 import server/scenarios { anonymous }
 import server/two_worlds
 import ./account { joined, signed_in }
-import ./helpers { add_species, grant, owner }
+import ./helpers { add_species, grant, open_round, owner }
 import ./main { play }
 import ./people { invited }
 
@@ -12,6 +12,7 @@ test "each route keeps users apart" with scenarios {
   set_time_limit(5m)
   access_test.run(play, set_up_users, [
     :shared("/_calls/account/join"),
+    :shared("/_calls/market/*"),
     :shared("/_calls/reset/*"),
   ])
 }
@@ -45,13 +46,15 @@ fn set_up_users(name: Str) -> Customer {
   expect signed_out.post("/_calls/sign_out", "").status() == 204
   ((clerk, _), (leaver, leaver_id)) =
     (invited("clerk-{name}", :officer), invited("left-{name}", :officer))
-  grant(admin, name, add_species(admin, "{name} fish"), 1_000)
+  fish = add_species(admin, "{name} fish")
+  grant(admin, name, fish, 1_000)
+  _ = open_round(admin, fish)
   Customer {
     people: [user],
     staff: [copy admin, copy clerk],  // They may see every user's data.
     staff_only: [
       "/_calls/fleet/*", "/_calls/people/*", "/_calls/quota/adjust", "/_calls/quota/of_boat",
-      "/_calls/species/*",
+      "/_calls/rounds/*", "/_calls/species/*",
     ],
     refused: [(signed_out, "/_calls/account/is_admin"), (clerk, only_for_admins)],
     leavers: [(leaver, admin.new_call(Server.people.set_disabled(leaver_id, true)))],

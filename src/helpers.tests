@@ -1,11 +1,14 @@
 // What the scenes share.
+import calls { Seen }
 import test_tabs { BrowserTab, css }
 import server/scenarios { TestClient }
 import ../share/terms { Kilograms }
 import ./account { joined }
 import ./fleet
+import ./market
 import ./people { id_of }
 import ./quota
+import ./rounds
 import ./species
 
 // Has someone join, and registers a boat for them. Ann's is the "ann's boat", or "PD ann".
@@ -23,8 +26,24 @@ pub fn add_species(office: TestClient, name: Str) -> Int {
 }
 
 pub fn grant(office: TestClient, name: Str, species: Int, kilograms: Kilograms) {
-  entry = quota.Entry { species, direction: :add, kilograms, reason: "This year's allowance" }
+  entry = quota.Entry {
+    species_id: species,
+    direction: :add,
+    kilograms,
+    reason: "This year's allowance",
+  }
+
   office.send(Server.quota.adjust(id_of(office, name), entry))
+}
+
+// Opens a round that closes in a day, and returns its number.
+pub fn open_round(office: TestClient, species: Int) -> Int {
+  office.send(Server.rounds.open(species, Clock.now() + 24h))
+}
+
+// The round as an officer who is about to decide on it sees it now.
+pub fn seen_round(office: TestClient, number: Int) -> Seen<market.Round> {
+  Seen.of(office.send(Server.market.round(number)))
 }
 
 // Returns a table's rows as the page shows them, with " | " between the cells.

@@ -66,18 +66,15 @@ fn add_balances(edit lines: List<Line>) {
   }
 }
 
-pub data Entry { species: Int, direction: Direction, kilograms: Kilograms, reason: Reason }
+pub data Entry { species_id: Int, direction: Direction, kilograms: Kilograms, reason: Reason }
 
 export mutation adjust(_: Staff, edit db: State, edit tx: Tx, owner_id: Text, entry: Entry) {
   access.check_may_adjust(tx, owner_id)
   if not db.boats.has(owner_id) { fail calls.not_found("There's no such boat.") }
-  name = species.name_of(db, entry.species)
-  held = db.held(owner_id, entry.species)
-  if entry.direction is :deduct and entry.kilograms > held {
-    fail calls.invalid("This boat holds only {kg(held)} of {name}.", field: "kilograms")
-  }
+  name = species.name_of(db, entry.species_id)
+  if entry.direction is :deduct { check_deduction(db, owner_id, entry, name) }
 
-  Entry { species: species_id, direction, kilograms, reason } = entry
+  Entry { species_id, direction, kilograms, reason } = entry
   db.adjustments.insert((owner_id, db.adjustments.count_under(owner_id) + 1), Adjustment {
     species: species_id,
     direction,
@@ -86,4 +83,18 @@ export mutation adjust(_: Staff, edit db: State, edit tx: Tx, owner_id: Text, en
     officer_id: tx.user_id,
     at: tx.now,
   })
+}
+
+fn check_deduction(db: State, owner_id: Str, entry: Entry, name: Str) {
+  // This doesn't ask whether the owner has made an offer, since the answer would unseal it.
+  if db.open_round(entry.species_id) is some((number, _)) {
+    fail calls.invalid(
+      "{name} can't be deducted until round {number} is over, since offers may rest on it."
+    )
+  }
+
+  held = db.held(owner_id, entry.species_id)
+  if entry.kilograms > held {
+    fail calls.invalid("This boat holds only {kg(held)} of {name}.", field: "kilograms")
+  }
 }

@@ -53,7 +53,7 @@ test "nobody gives themselves quota, even once they're an officer" {
     office = signed_in("admin")
     (ann, id) = (owner(office, "ann"), id_of(office, "ann"))
     gift = Entry {
-      species: add_species(office, "Cod"),
+      species_id: add_species(office, "Cod"),
       direction: :add,
       kilograms: 9,
       reason: "Mine",

@@ -4,9 +4,11 @@ import server/http
 import ./account
 import ./account_mail
 import ./fleet
+import ./market
 import ./people
 import ./quota
 import ./reset
+import ./rounds
 import ./species
 import ./state { database }
 
@@ -21,9 +23,11 @@ pub fn config() -> http.Config {
 pub fn add(edit router: backend.Router) {
   account.add_routes(edit router)
   fleet.add_routes(edit router)
+  market.add_routes(edit router)
   people.add_routes(edit router)
   quota.add_routes(edit router)
   reset.add_routes(edit router)
+  rounds.add_routes(edit router)
   species.add_routes(edit router)
   backend.add_sign_out(edit router, database)
   router.background(() => account_mail.send_codes(database))

@@ -36,3 +36,24 @@ pub fn keep_quota(before: State, after: State, edit tx: Tx) {
 
   tx.guard_rule("nobody's quota goes below zero", not_overdrawn)
 }
+
+pub fn keep_rounds(before: State, after: State, edit tx: Tx) {
+  is_final = after.rounds.all_old_rows(before.rounds, round => round.status is :open)
+  kept_is_final = tx.keeps_rule("a round that's over never changes", is_final)
+  proved require kept_is_final
+
+  keeps_species = after.rounds.all_changes(before.rounds, (_, old_round, new_round) => {
+    old_round is none or old_round?.species == new_round?.species
+  })
+
+  kept_species = tx.keeps_rule("a round is never removed, or given another species", keeps_species)
+  proved require kept_species
+
+  by_office = after.rounds.all_changes(before.rounds, (_, old_round, _) => {
+    is_by_officer(tx)
+      and (old_round is none or (old_round is some(round) and tx.now < round.closes_at))
+  })
+
+  kept_by_office = tx.keeps_rule("only an officer changes a round, and only in time", by_office)
+  proved require kept_by_office
+}

@@ -2,7 +2,7 @@
 // rule were weakened or removed.
 import server/saved_state
 import ../share/terms { Kilograms }
-import ./state { Adjustment, Boat, Direction, Species }
+import ./state { Adjustment, Boat, Direction, Round, Species }
 
 const cod = 1
 
@@ -17,18 +17,23 @@ fn adjustment(direction: Direction, kilograms: Kilograms) -> Adjustment {
   }
 }
 
-// Ann holds 100 kg of cod.
+const cod_round = Round { species: cod, opened_at: Moment.epoch(), closes_at: Moment.epoch() + 24h }
+const canceled_round = Round { ..cod_round, status: :canceled(Moment.epoch(), "Storm") }
+
+// Ann holds 100 kg of cod. Round 1 was canceled, and round 2 is open for a day.
 fn sample_state() -> State {
   var db = State {}
   db.adjustments.put(("ann", 1), adjustment(:add, 100))
+  db.rounds.put(1, canceled_round)
+  db.rounds.put(2, cod_round)
   db
 }
 
 // Returns the name of the rule that stops this edit, or none if it's allowed. Olga is the officer.
-fn broken_by(user_id: Str, make_edit: fn(edit State)) -> Text? {
+fn broken_by(user_id: Str, delay: Duration = 0s, make_edit: fn(edit State)) -> Text? {
   before = sample_state()
   role = if user_id == "olga" { Role.officer } else { Role.owner }
-  var after = copy before, tx = saved_state.fake_tx(user_id, Moment.epoch(), role.rank())
+  var after = copy before, tx = saved_state.fake_tx(user_id, Moment.epoch() + delay, role.rank())
   make_edit(edit after)
   saved_state.run_rules(before, after, edit tx)
   tx.broken_rule.map(rule => "{rule.text()}")
@@ -67,4 +72,22 @@ test "nobody's quota goes below zero" {
   expect broken_by("olga", db => db.adjustments.put(("ann", 2), adjustment(:deduct, 100))) is none
   expect broken_by("olga", db => db.adjustments.put(("ann", 2), adjustment(:deduct, 101)))
     == "nobody's quota goes below zero"
+}
+
+test "a round that's over never changes" {
+  reworded = Round { ..cod_round, status: :canceled(Moment.epoch(), "Fog") }
+  expect broken_by("olga", db => db.rounds.put(1, reworded)) == "a round that's over never changes"
+}
+
+test "a round is never removed, or given another species" {
+  rule = "a round is never removed, or given another species"
+  expect broken_by("olga", db => db.rounds.remove(2)) == rule
+  expect broken_by("olga", db => db.rounds.put(2, Round { ..cod_round, species: 2 })) == rule
+}
+
+test "only an officer changes a round, and only in time" {
+  rule = "only an officer changes a round, and only in time"
+  expect broken_by("olga", db => db.rounds.put(2, canceled_round)) is none
+  expect broken_by("ann", db => db.rounds.put(each(2, 3), canceled_round)) == rule
+  expect broken_by("olga", delay: 24h, db => db.rounds.put(2, canceled_round)) == rule
 }

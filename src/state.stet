@@ -65,6 +65,21 @@ pub Totals is store.Indexes<(Text, Int), Adjustment> {
   }
 }
 
+pub type Status = open | canceled(at: Moment, reason: Reason)
+
+pub data Round { species: Int, opened_at: Moment, closes_at: Moment, status: Status = :open }
+
+pub fn Round.takes_offers(self, now: Moment) -> Bool { @status is :open and now < @closes_at }
+
+// `open` has the species of each open round, so no species can have two.
+pub data RoundIndexes { open: store.Index<Int> }
+
+pub RoundIndexes is store.Indexes<Int, Round> {
+  fn add_keys(edit self, _number: Int, round: Round) {
+    if round.status is :open { @open.add_unique(round.species) }
+  }
+}
+
 pub type State {
   // By user id. Show these to others, and not email addresses.
   pub names: store.Table<Text, UserName> = store.Table(),
@@ -74,6 +89,8 @@ pub type State {
   pub boats: store.Table<Text, Boat, store.InMemory, BoatIndexes> = store.Table(),
   // By owner, and numbered from 1 for each.
   pub adjustments: store.Table<(Text, Int), Adjustment, store.InMemory, Totals> = store.Table(),
+  // Numbered from 1, in the order that they were opened.
+  pub rounds: store.Table<Int, Round, store.InMemory, RoundIndexes> = store.Table(),
 }
 
 pub State is store.Tables
@@ -82,6 +99,10 @@ pub State is store.Tables
 pub fn State.held(self, owner_id: Str, species: Int) -> Int {
   key: (Text, Int) = (owner_id, species)
   Int(@adjustments.sum_by(it => it.gained, key)) - @adjustments.sum_by(it => it.lost, key)
+}
+
+pub fn State.open_round(self, species: Int) -> (Int, Round)? {
+  @rounds.find(it => it.open, species)
 }
 
 pub const database = saved_state.Database<State>.new()
@@ -106,9 +127,10 @@ pub State is saved_state.Stored {
   // nothing is saved.
   fn rules(before: State, after: State, edit tx: saved_state.Tx) {
     // A new table won't compile until it's listed here, as a reminder to give it a rule.
-    State { names: _, species: _, boats: _, adjustments: _ } = after
+    State { names: _, species: _, boats: _, adjustments: _, rounds: _ } = after
 
     rules.keep_register(before, after, edit tx)
     rules.keep_quota(before, after, edit tx)
+    rules.keep_rounds(before, after, edit tx)
   }
 }

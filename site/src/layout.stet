@@ -39,13 +39,13 @@ pub view Shell(children: view()) in Layout {
     <header>
       <Brand/>
       <nav>
-        <NavLink path="" icon={icons.scale}>"Market"</NavLink>
+        <NavLink href="/" icon={icons.scale}>"Market"</NavLink>
         if @me?.is_officer == true {
-          <NavLink path="fleet" icon={icons.ship}>"Fleet"</NavLink>
-          <NavLink path="species" icon={icons.fish}>"Species"</NavLink>
-          <NavLink path="people" icon={icons.users}>"People"</NavLink>
+          <NavLink href="/fleet" icon={icons.ship}>"Fleet"</NavLink>
+          <NavLink href="/species" icon={icons.fish}>"Species"</NavLink>
+          <NavLink href="/people" icon={icons.users}>"People"</NavLink>
         } else if @me is not none {
-          <NavLink path="quota" icon={icons.ship}>"My quota"</NavLink>
+          <NavLink href="/quota" icon={icons.ship}>"My quota"</NavLink>
         }
       </nav>
       <AccountLinks me={@me}/>
@@ -58,10 +58,10 @@ view Brand() {
   <a class="brand" href="/"><Icon name={icons.anchor}/>"One Price for Quota"</a>
 }
 
-view NavLink(path: Str, icon: icons.Drawing, children: view()) {
-  live is_current = (router.segments().first() else "") == path
+view NavLink(href: Href, icon: icons.Drawing, children: view()) {
+  live is_current = "/{router.segments().first() else ""}" == "{href}"
 
-  <a href="/{path}" aria-current={if @is_current { "page" }}>
+  <a href={href} aria-current={if @is_current { "page" }}>
     <Icon name={icon}/>children()
   </a>
 }

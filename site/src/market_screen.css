@@ -12,3 +12,20 @@
 .welcome p, .welcome li { color: #cfe4f1 }
 .welcome ol { display: grid; gap: 0.9rem; margin: 0.5rem 0 0; padding-inline-start: 1.3rem }
 .welcome strong { display: block; color: #fff }
+
+.tiles {
+  display: grid;
+  grid-template-columns: repeat(auto-fill, minmax(min(17rem, 100%), 1fr));
+  gap: 1rem;
+  padding: 0;
+  list-style: none;
+}
+.tile { position: relative; display: flex; flex-direction: column; gap: 0.3rem; margin: 0 }
+.tile:hover { border-color: var(--primary) }
+.tile > * { margin: 0 }
+.tile h3 { font-size: 1.2rem }
+.tile h3 a { color: inherit; text-decoration: none }
+/* The link covers its whole tile. */
+.tile h3 a::after { content: ""; position: absolute; inset: 0 }
+.tile .muted { font-size: 0.875rem }
+.figure { font-weight: 600; color: var(--primary-text) }

@@ -1,12 +1,40 @@
-// The first screen.
+// The first screen, with the rounds that are open.
+import locale
+import widgets/relative_time { RelativeTime }
 import ../../src/account
+import ../../src/market { Round }
 import ./layout { Shell }
+import ./round_controls { OpenRoundButton }
 import ./sign_in { SignInForm }
 
 view MarketScreen() at "/" in Shell {
   live me = await Server.account.me()
+  live open = await Server.market.open_rounds()
 
-  if @me is none { <Welcome/> } else { <h1>"This week's market"</h1> }
+  if @me is some(person) {
+    <header>
+      <hgroup>
+        <h1>"This week's market"</h1>
+        <p>"Offers stay sealed until a round closes. Then everyone trades at one price."</p>
+      </hgroup>
+      if person.is_officer { <OpenRoundButton/> }
+    </header>
+  } else {
+    <Welcome/>
+  }
+  <h2>"Open rounds"</h2>
+  if @open.is_empty() { <p class="empty">"No round is open just now."</p> }
+  <ul class="tiles" aria-label="Open rounds">
+    for round in @open { <RoundTile round={round}/> }
+  </ul>
+}
+
+view RoundTile(round: Round) {
+  <li class="card tile">
+    <h3><a href="/rounds/{round.number}">{round.species}</a></h3>
+    <p class="figure">"Closes " <RelativeTime at={round.closes_at}/></p>
+    <p class="muted">"Round {round.number} · {locale.date_time(round.closes_at)}"</p>
+  </li>
 }
 
 view Welcome() {

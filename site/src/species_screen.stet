@@ -69,7 +69,7 @@ pub view SpeciesField(choices: List<Species>) {
   <div>
     <label>
       "Species"
-      <select name="species" required>
+      <select name="species_id" required>
         <option value="">"Choose a species"</option>
         for choice in choices { <option value="{choice.id}">{choice.name}</option> }
       </select>
