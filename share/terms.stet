@@ -20,3 +20,16 @@ pub fn Terms.accepts(self, price: Price) -> Bool {
     :take_on => price <= @limit
   }
 }
+
+// Whether these two could trade with each other.
+pub fn Terms.meets(self, other: Terms) -> Bool {
+  claim result
+    == (@side != other.side and any price: Price { @accepts(price) and other.accepts(price) })
+
+  @side != other.side and @accepts(other.limit)
+}
+
+// The kilograms that these offers would lease out if they were all filled.
+pub fn leased_out(offers: [Terms]) -> Int {
+  offers.sum(offer => if offer.side is :lease_out { offer.kilograms } else { 0 })
+}

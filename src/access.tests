@@ -2,9 +2,11 @@ import server/access_test { Customer }
 import server/scenarios { anonymous }
 import server/two_worlds
 import ./account { joined, signed_in }
-import ./helpers { add_species, grant, open_round, owner }
+import ./helpers { add_species, grant, harbor, Harbor, lease, open_round, owner, seen_round, want }
 import ./main { play }
+import ./offers
 import ./people { invited }
+import ./rounds
 
 // This fails if a user can see or change what's another's, or use what's only for staff. It finds
 // each export by itself. What's meant for everyone is listed as shared.
@@ -32,6 +34,37 @@ test "only staff can tell what a member's email address is" with scenarios {
   })
 }
 
+test "no other owner or visitor can tell that an offer has been made" with scenarios {
+  set_time_limit(5m)
+  two_worlds.run(play, worlds => {
+    Harbor { ann, bo, .. } = harbor()
+    _ = worlds.secretly(
+      owner: ann,
+      outsiders: [copy bo, anonymous()],
+      () => ann.post_call(Server.offers.make(1, lease(400, 2.50))),
+    )
+    bo.send(Server.offers.make(1, lease(100, 2.50)))
+  })
+}
+
+test "not even an officer can tell what an offer says, or can once they've canceled"
+    with scenarios {
+  set_time_limit(5m)
+  is_canceled = each(false, true)
+  two_worlds.run(play, worlds => {
+    Harbor { office, ann, .. } = harbor()
+    _ = worlds.secretly_either(
+      owner: ann,
+      outsiders: [copy office],
+      () => ann.post_call(Server.offers.make(1, lease(1_000, 2.50))),
+      () => ann.post_call(Server.offers.make(1, want(70, 4.00))),
+    )
+    if is_canceled {
+      office.send(Server.rounds.cancel(seen_round(office, 1), "Storm"))
+    }
+  })
+}
+
 // List what a lower role may use after `except`, so that a route that's added later is refused too.
 const only_for_admins = """
   /_calls/people/* except /_calls/people/list /_calls/people/invite /_calls/people/withdraw
@@ -48,7 +81,7 @@ fn set_up_users(name: Str) -> Customer {
     (invited("clerk-{name}", :officer), invited("left-{name}", :officer))
   fish = add_species(admin, "{name} fish")
   grant(admin, name, fish, 1_000)
-  _ = open_round(admin, fish)
+  user.send(Server.offers.make(open_round(admin, fish), lease(400, 2.50)))
   Customer {
     people: [user],
     staff: [copy admin, copy clerk],  // They may see every user's data.

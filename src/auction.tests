@@ -1,10 +1,4 @@
-import ../share/terms { Kilograms }
-
-fn lease(kilograms: Kilograms, limit: Price) -> Terms {
-  Terms { side: :lease_out, kilograms, limit }
-}
-
-fn want(kilograms: Kilograms, limit: Price) -> Terms { Terms { side: :take_on, kilograms, limit } }
+import ./helpers { lease, want }
 
 // Settles offers that were made in this order, and returns the price and what each one traded.
 fn outcome(offers: [Terms]) -> (Price?, List<Int>) {

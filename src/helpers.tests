@@ -2,8 +2,8 @@
 import calls { Seen }
 import test_tabs { BrowserTab, css }
 import server/scenarios { TestClient }
-import ../share/terms { Kilograms }
-import ./account { joined }
+import ../share/terms { Kilograms, Price, Terms }
+import ./account { joined, signed_in }
 import ./fleet
 import ./market
 import ./people { id_of }
@@ -39,6 +39,31 @@ pub fn grant(office: TestClient, name: Str, species: Int, kilograms: Kilograms) 
 // Opens a round that closes in a day, and returns its number.
 pub fn open_round(office: TestClient, species: Int) -> Int {
   office.send(Server.rounds.open(species, Clock.now() + 24h))
+}
+
+pub fn lease(kilograms: Kilograms, limit: Price) -> Terms {
+  Terms { side: :lease_out, kilograms, limit }
+}
+
+pub fn want(kilograms: Kilograms, limit: Price) -> Terms {
+  Terms { side: :take_on, kilograms, limit }
+}
+
+// Round 1 is open, for cod. Ann and Bo each hold 1,000 kg of it, and Cy has none.
+pub type Harbor {
+  pub office: TestClient,
+  pub ann: TestClient,
+  pub bo: TestClient,
+  pub cy: TestClient,
+}
+
+pub fn harbor() -> Harbor {
+  office = signed_in("admin")
+  (ann, bo, cy) = (owner(office, "ann"), owner(office, "bo"), owner(office, "cy"))
+  cod = add_species(office, "Cod")
+  for name in ["ann", "bo"] { grant(office, name, cod, 1_000) }
+  _ = open_round(office, cod)
+  Harbor { office, ann, bo, cy }
 }
 
 // The round as an officer who is about to decide on it sees it now.

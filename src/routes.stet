@@ -5,6 +5,7 @@ import ./account
 import ./account_mail
 import ./fleet
 import ./market
+import ./offers
 import ./people
 import ./quota
 import ./reset
@@ -24,6 +25,7 @@ pub fn add(edit router: backend.Router) {
   account.add_routes(edit router)
   fleet.add_routes(edit router)
   market.add_routes(edit router)
+  offers.add_routes(edit router)
   people.add_routes(edit router)
   quota.add_routes(edit router)
   reset.add_routes(edit router)

@@ -1,11 +1,19 @@
 // The rules that every change to the saved data has to keep. Each is tested as a change is saved,
 // and one that's followed by `proved require` is also proved for every mutation and job. The
 // mutations still refuse a mistake themselves, so that they can say what's wrong.
+import server/private_rows
+import server/private_rows { Private }
 import server/saved_state { Tx }
+import ../share/terms { leased_out }
 import ./roles { Role }
 import ./state { State }
 
 fn is_by_officer(tx: Tx) -> Bool { tx.role >= Role.officer.rank() }
+
+// main.stet only lets `State.rules` get here, so no query can use this to look inside a row.
+fn unsealed<T: Copy>(stored: Private<T>) -> T {
+  copy (stored.read(private_rows.read_as(stored.owner)) else panic("the reader is its owner's"))
+}
 
 pub fn keep_register(before: State, after: State, edit tx: Tx) {
   only_own_name = after.names.all_changes(before.names, (id, _, _) => id == tx.user_id)
@@ -35,6 +43,13 @@ pub fn keep_quota(before: State, after: State, edit tx: Tx) {
   })
 
   tx.guard_rule("nobody's quota goes below zero", not_overdrawn)
+
+  between_rounds = after.adjustments.all_changes(before.adjustments, (_, _, row) => {
+    adjustment = row else return true
+    adjustment.direction is :add or after.open_round(adjustment.species) is none
+  })
+
+  tx.guard_rule("quota isn't deducted while its round is open", between_rounds)
 }
 
 pub fn keep_rounds(before: State, after: State, edit tx: Tx) {
@@ -56,4 +71,46 @@ pub fn keep_rounds(before: State, after: State, edit tx: Tx) {
 
   kept_by_office = tx.keeps_rule("only an officer changes a round, and only in time", by_office)
   proved require kept_by_office
+}
+
+pub fn keep_offers(before: State, after: State, edit tx: Tx) {
+  only_own = after.offers.all_changes(before.offers, (key, _, row) => {
+    key.1 == tx.user_id and (row is none or row?.owner == tx.user_id)
+  })
+
+  kept_only_own = tx.keeps_rule("only its owner makes, changes or withdraws an offer", only_own)
+  proved require kept_only_own
+
+  in_time = after.offers.all_changes(before.offers, (key, _, _) => {
+    before.rounds.get(key.0) is some(round) and round.status is :open and tx.now < round.closes_at
+  })
+
+  kept_in_time = tx.keeps_rule("an offer only changes before its round closes", in_time)
+  proved require kept_in_time
+
+  by_boat_owner = after.offers.all_changes(before.offers, (_, _, row) => {
+    row is none or (before.boats.has(tx.user_id) and not is_by_officer(tx))
+  })
+
+  kept_by_boat_owner =
+    tx.keeps_rule("only a boat's owner makes offers, and no officer", by_boat_owner)
+  proved require kept_by_boat_owner
+
+  goes_last = after.offers.all_changes(before.offers, (_, _, row) => {
+    stored = row else return true
+    before.last_place < unsealed(stored).place <= after.last_place
+  })
+
+  tx.guard_rule("nobody jumps the queue", goes_last and after.last_place >= before.last_place)
+
+  can_be_met =
+    after.offers.all_changes(before.offers, (key, _, _) => can_meet_offers(after, key.0, key.1))
+  tx.guard_rule("nobody offers more than they hold, or to trade with themselves", can_be_met)
+}
+
+fn can_meet_offers(db: State, number: Int, owner_id: Str) -> Bool {
+  round = db.rounds.get(number) else return false
+  offers = db.offers.all().under((number, owner_id)).values().map(stored => unsealed(stored).terms)
+  leased_out(offers) <= db.held(owner_id, round.species)
+    and not offers.any(a => offers.any(b => a.meets(b)))
 }

@@ -1,8 +1,9 @@
 // These tests break each rule on purpose. The mutations never do, so nothing else would notice if a
 // rule were weakened or removed.
 import server/saved_state
-import ../share/terms { Kilograms }
-import ./state { Adjustment, Boat, Direction, Round, Species }
+import ../share/terms { Kilograms, Terms }
+import ./helpers { lease, want }
+import ./state { Adjustment, Boat, Direction, Offer, Round, Species }
 
 const cod = 1
 
@@ -20,12 +21,28 @@ fn adjustment(direction: Direction, kilograms: Kilograms) -> Adjustment {
 const cod_round = Round { species: cod, opened_at: Moment.epoch(), closes_at: Moment.epoch() + 24h }
 const canceled_round = Round { ..cod_round, status: :canceled(Moment.epoch(), "Storm") }
 
-// Ann holds 100 kg of cod. Round 1 was canceled, and round 2 is open for a day.
+// Saves an offer in round 2 at the back of the queue, without any of the mutations' checks.
+fn force_offer(edit db: State, owner: Str, number: Int, terms: Terms) {
+  db.last_place += 1
+  db.offers.put((2, owner, number), Private(owner, Offer {
+    terms,
+    place: db.last_place,
+    made_at: Moment.epoch(),
+  }))
+}
+
+// Round 1 was canceled, and round 2 is open for a day. Ann holds 100 kg of cod, and has offered to
+// lease out 60 at £2. Bo and Olga have boats too.
 fn sample_state() -> State {
   var db = State {}
   db.adjustments.put(("ann", 1), adjustment(:add, 100))
   db.rounds.put(1, canceled_round)
   db.rounds.put(2, cod_round)
+  for owner in ["ann", "bo", "olga"] {
+    db.boats.put(owner, Boat { name: "Tern", registration: owner })
+  }
+
+  force_offer(edit db, "ann", 1, lease(60, 2.00))
   db
 }
 
@@ -68,10 +85,20 @@ test "only an officer adjusts quota, and never their own" {
     == "only an officer adjusts quota, and never their own"
 }
 
+fn cancel_and_deduct(edit db: State, kilograms: Kilograms) {
+  db.rounds.put(2, canceled_round)
+  db.adjustments.put(("ann", 2), adjustment(:deduct, kilograms))
+}
+
 test "nobody's quota goes below zero" {
-  expect broken_by("olga", db => db.adjustments.put(("ann", 2), adjustment(:deduct, 100))) is none
-  expect broken_by("olga", db => db.adjustments.put(("ann", 2), adjustment(:deduct, 101)))
+  expect broken_by("olga", db => cancel_and_deduct(edit db, 100)) is none
+  expect broken_by("olga", db => cancel_and_deduct(edit db, 101))
     == "nobody's quota goes below zero"
+}
+
+test "quota isn't deducted while its round is open" {
+  expect broken_by("olga", db => db.adjustments.put(("ann", 2), adjustment(:deduct, 1)))
+    == "quota isn't deducted while its round is open"
 }
 
 test "a round that's over never changes" {
@@ -90,4 +117,42 @@ test "only an officer changes a round, and only in time" {
   expect broken_by("olga", db => db.rounds.put(2, canceled_round)) is none
   expect broken_by("ann", db => db.rounds.put(each(2, 3), canceled_round)) == rule
   expect broken_by("olga", delay: 24h, db => db.rounds.put(2, canceled_round)) == rule
+}
+
+test "only its owner makes, changes or withdraws an offer" {
+  rule = "only its owner makes, changes or withdraws an offer"
+  expect broken_by("ann", db => db.offers.remove((2, "ann", 1))) is none
+  expect broken_by(each("bo", "olga"), db => db.offers.remove((2, "ann", 1))) == rule
+  expect broken_by("bo", db => force_offer(edit db, "ann", each(1, 2), lease(1, 2.00))) == rule
+}
+
+test "an offer only changes before its round closes" {
+  rule = "an offer only changes before its round closes"
+  expect broken_by("bo", delay: 24h - 1ms, db => force_offer(edit db, "bo", 1, want(1, 2.00)))
+    is none
+  expect broken_by("bo", delay: 24h, db => force_offer(edit db, "bo", 1, want(1, 2.00))) == rule
+  expect broken_by("ann", delay: 24h, db => db.offers.remove((2, "ann", 1))) == rule
+}
+
+test "only a boat's owner makes offers, and no officer" {
+  user = each("stranger", "olga")
+  expect broken_by(user, db => force_offer(edit db, user, 1, want(1, 2.00)))
+    == "only a boat's owner makes offers, and no officer"
+}
+
+test "nobody jumps the queue" {
+  early = Offer { terms: want(1, 2.00), place: 1, made_at: Moment.epoch() }
+  expect broken_by("bo", db => db.offers.put((2, "bo", 1), Private("bo", early)))
+    == "nobody jumps the queue"
+}
+
+test "nobody offers more than they hold, or to trade with themselves" {
+  expect broken_by(
+    "ann",
+    db => force_offer(edit db, "ann", 2, each(lease(40, 1.00), want(500, 1.99))),
+  ) is none
+  expect broken_by(
+    "ann",
+    db => force_offer(edit db, "ann", 2, each(lease(41, 1.00), want(1, 2.00))),
+  ) == "nobody offers more than they hold, or to trade with themselves"
 }

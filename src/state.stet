@@ -2,9 +2,10 @@
 // the reply is sent. rules.stet has what every change has to keep to.
 import unicode
 import server/members
+import server/private_rows { Private }
 import server/saved_state
 import server/store
-import ../share/terms { Kilograms }
+import ../share/terms { Kilograms, Terms }
 import ./roles { Role }
 import ./rules
 
@@ -80,6 +81,14 @@ pub RoundIndexes is store.Indexes<Int, Round> {
   }
 }
 
+// A round's number, an owner's id, and a number that tells their offers in that round apart. That's
+// counted for each owner, so it says nothing of how many offers other people have made.
+pub type OfferKey = (Int, Text, Int)
+
+// `place` says which of two offers came first, even if the server's clock was changed. It counts
+// everyone's offers, so it's never sent to the page.
+pub data Offer { terms: Terms, place: Int, made_at: Moment }
+
 pub type State {
   // By user id. Show these to others, and not email addresses.
   pub names: store.Table<Text, UserName> = store.Table(),
@@ -91,6 +100,8 @@ pub type State {
   pub adjustments: store.Table<(Text, Int), Adjustment, store.InMemory, Totals> = store.Table(),
   // Numbered from 1, in the order that they were opened.
   pub rounds: store.Table<Int, Round, store.InMemory, RoundIndexes> = store.Table(),
+  pub offers: store.Table<OfferKey, Private<Offer>> = store.Table(),
+  pub last_place: Int = 0,
 }
 
 pub State is store.Tables
@@ -127,10 +138,12 @@ pub State is saved_state.Stored {
   // nothing is saved.
   fn rules(before: State, after: State, edit tx: saved_state.Tx) {
     // A new table won't compile until it's listed here, as a reminder to give it a rule.
-    State { names: _, species: _, boats: _, adjustments: _, rounds: _ } = after
+    State { names: _, species: _, boats: _, adjustments: _, rounds: _, offers: _, last_place: _ } =
+      after
 
     rules.keep_register(before, after, edit tx)
     rules.keep_quota(before, after, edit tx)
     rules.keep_rounds(before, after, edit tx)
+    rules.keep_offers(before, after, edit tx)
   }
 }

@@ -1,0 +1,108 @@
+// An owner's sealed offers. Nothing here depends on anyone else's, so no answer or refusal can give
+// one away.
+import calls { Edit, Seen }
+import server/backend { Tx, User }
+import server/private_rows { Private }
+import ../share/amounts { kg, pounds }
+import ../share/terms { leased_out, Terms }
+import ./access
+import ./market
+import ./rounds
+import ./state { State }
+
+// This keeps one boat from making a round slow to settle.
+const max_offers = 10
+
+pub data Offer { round: Int, key number: Int, terms: Terms, made_at: Moment }
+
+// Where the user stands in a round. `refusal` says why they can't make offers, if they can't.
+pub data Position { refusal: Text?, held: Int, offers: List<Offer> }
+
+fn listed(db: State, user: User, round: Int) -> List<Offer> {
+  access.own_offers(db, user, round)
+    .map((number, saved) => Offer { round, number, terms: saved.terms, made_at: saved.made_at })
+}
+
+export query position(user: User, db: State, round: Int) -> Position {
+  Position {
+    refusal: access.offer_refusal(db, user.id, user.role).map(reason => Text(reason)),
+    held: db.held(user.id, market.saved_round(db, round).species),
+    offers: listed(db, user, round),
+  }
+}
+
+// The user's offers in all the rounds that are open.
+export query standing(user: User, db: State) -> List<Offer> {
+  db.rounds.all_by(it => it.open).keys().flat_map(round => listed(db, user, round))
+}
+
+export mutation make(user: User, edit db: State, edit tx: Tx, round: Int, terms: Terms) {
+  number = (listed(db, user, round).last()?.number else 0) + 1
+  save(user, edit db, tx, round, number, terms)
+}
+
+export mutation change(
+  user: User,
+  edit db: State,
+  edit tx: Tx,
+  round: Int,
+  number: Int,
+  terms: Edit<Terms>,
+) -> Terms {
+  saved = find(db, user, round, number).terms
+  new_terms = terms.over(saved)
+
+  // Saving the form as it was mustn't cost them their place.
+  if new_terms != saved { save(user, edit db, tx, round, number, new_terms) }
+  new_terms
+}
+
+export mutation withdraw(user: User, edit db: State, edit tx: Tx, seen: Seen<Offer>) {
+  (round, number) = (seen.value.round, seen.value.number)
+  _ = rounds.still_open(db, round, tx.now)
+  seen.check_unchanged(find(db, user, round, number))
+  db.offers.remove((round, tx.user_id, number))
+}
+
+fn find(db: State, user: User, round: Int, number: Int) -> Offer {
+  copy (listed(db, user, round).first_where(offer => offer.number == number)
+    else fail calls.not_found("You no longer have that offer."))
+}
+
+// Saves an offer at the back of the queue.
+fn save(user: User, edit db: State, tx: Tx, round: Int, number: Int, terms: Terms) {
+  access.check_may_offer(db, tx)
+  species = rounds.still_open(db, round, tx.now).species
+  others = listed(db, user, round).filter(offer => offer.number != number).map(offer => offer.terms)
+  check_fits(terms, others, db.held(tx.user_id, species))
+
+  db.last_place += 1
+  offer = state.Offer { terms, place: db.last_place, made_at: tx.now }
+  db.offers.put((round, tx.user_id, number), Private(tx.user_id, offer))
+}
+
+// Refuses an offer that doesn't fit beside its owner's others. The saved data's rules would hold
+// even if every offer were refused, so this claims exactly when one is accepted.
+fn check_fits(terms: Terms, others: [Terms], held: Int) {
+  claim succeeds
+    == (others.size < 10
+      and (terms.side is :take_on or leased_out(others) + terms.kilograms <= held)
+      and every other in others { not terms.meets(other) })
+
+  if others.size >= max_offers {
+    fail calls.invalid("You can have {max_offers} offers in a round. Change or withdraw one.")
+  }
+
+  spare = held - leased_out(others)
+  if terms.side is :lease_out and terms.kilograms > spare {
+    fail calls.invalid("You have {kg(spare)} left to lease out.", field: "kilograms")
+  }
+
+  if others.first_where(other => terms.meets(other)) is some(other) {
+    bound = if terms.side is :lease_out { "above" } else { "below" }
+    fail calls.invalid(
+      "That could trade with your own offer. Choose a limit {bound} {pounds(other.limit)}.",
+      field: "limit",
+    )
+  }
+}
