@@ -1,5 +1,5 @@
 // How weights and money are written, on the page and in the server's messages.
-import ./terms { Money }
+import ./terms { Money, Terms }
 
 pub fn kg(kilograms: Int) -> Text { "{kilograms.with_commas()} kg" }
 
@@ -8,6 +8,13 @@ pub fn signed_kg(kilograms: Int) -> Text {
 }
 
 pub fn pounds(amount: Money) -> Text { "£{amount.text().with_commas()}" }
+
+pub fn describe(terms: Terms) -> Text {
+  match terms.side {
+    :lease_out => "Lease out {kg(terms.kilograms)} at {pounds(terms.limit)} or more"
+    :take_on => "Take on {kg(terms.kilograms)} at {pounds(terms.limit)} or less"
+  }
+}
 
 expect kg(12_500) == "12,500 kg" and signed_kg(-40) == "−40 kg" and signed_kg(40) == "+40 kg"
 expect pounds(1234.5) == "£1,234.50"

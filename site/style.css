@@ -3,13 +3,25 @@
 /* The build works out the page's colors from this one, a deep harbor blue. */
 @palette { color: #11587c }
 
-:root { --font-heading: Charter, "Bitstream Charter", "Iowan Old Style", Georgia, serif }
+:root {
+  --font-heading: Charter, "Bitstream Charter", "Iowan Old Style", Georgia, serif;
+
+  /* Each side of the market has one color, wherever it appears. */
+  --lease-out: light-dark(#b4530a, #f5a55b);
+  --take-on: light-dark(#0b6fa8, #6cc0f2);
+}
+.lease_out { --side: var(--lease-out) }
+.take_on { --side: var(--take-on) }
+.side-mark { border-inline-start: 4px solid var(--side); padding-inline-start: 0.75rem }
 
 .brand { font-family: var(--font-heading); font-size: 1.1rem; white-space: nowrap }
 .account-links { flex-wrap: nowrap }
 .account-links > a:not(.button) { display: flex; align-items: center; gap: 0.5rem; color: inherit; text-decoration: none }
 .form-dialog { width: 28rem }
 .form-dialog > h2 { margin-block-end: 1rem }
+.facts { display: grid; grid-template-columns: 1fr auto; gap: 0.5rem 1rem; margin: 0 }
+.facts dt { margin: 0; color: var(--muted-foreground); font-weight: 400 }
+.facts dd { margin: 0; font-weight: 600; font-variant-numeric: tabular-nums; text-align: end }
 .short-form { max-width: 32rem }
 
 .sign-in { width: 100%; max-width: 24rem; margin-inline: auto }

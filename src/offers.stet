@@ -23,7 +23,9 @@ fn listed(db: State, user: User, round: Int) -> List<Offer> {
     .map((number, saved) => Offer { round, number, terms: saved.terms, made_at: saved.made_at })
 }
 
-export query position(user: User, db: State, round: Int) -> Position {
+// Returns none for a visitor.
+export query position(visitor: User?, db: State, round: Int) -> Position? by anyone {
+  user = try visitor
   Position {
     refusal: access.offer_refusal(db, user.id, user.role).map(reason => Text(reason)),
     held: db.held(user.id, market.saved_round(db, round).species),
@@ -32,7 +34,8 @@ export query position(user: User, db: State, round: Int) -> Position {
 }
 
 // The user's offers in all the rounds that are open.
-export query standing(user: User, db: State) -> List<Offer> {
+export query standing(visitor: User?, db: State) -> List<Offer> by anyone {
+  user = visitor else return []
   db.rounds.all_by(it => it.open).keys().flat_map(round => listed(db, user, round))
 }
 

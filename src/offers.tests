@@ -1,3 +1,4 @@
+import test_tabs { BrowserTab, css }
 import server/scenarios { TestClient, anonymous, wait }
 import ./account { joined }
 import ./helpers { harbor, Harbor, lease, seen_round, want }
@@ -5,7 +6,90 @@ import ./main { play }
 
 with scenarios
 
-pub fn offers_of(owner: TestClient) -> List<Offer> { owner.send(Server.offers.position(1)).offers }
+pub fn offers_of(owner: TestClient) -> List<Offer> {
+  owner.send(Server.offers.position(1))?.offers else []
+}
+
+// ## Through the page
+
+pub fn fill_in_offer(tab: BrowserTab, side: Str, kilograms: Str, limit: Str) {
+  tab.click(side)
+  tab.type("Kilograms", kilograms)
+  tab.type(
+    if side == "Lease out" { "Lowest price, in £ per kg" } else { "Highest price, in £ per kg" },
+    limit,
+  )
+}
+
+test "an owner makes, changes and withdraws offers, and sees what they've committed"
+    with test_tabs {
+  play(() => {
+    tab = harbor().ann.open_tab("/rounds/1")
+    fill_in_offer(tab, "Lease out", "600", "2.50")
+    expect tab.texts(css("output")) == ["If it's all filled, you'll receive at least £1,500.00."]
+    tab.click("Make a sealed offer")
+    fill_in_offer(tab, "Take on", "250", "1.10")
+    expect tab.texts(css("output")) == ["If it's all filled, you'll pay at most £275.00."]
+    tab.click("Make a sealed offer")
+    expect tab.texts(css(".offers strong"))
+      == ["Lease out 600 kg at £2.50 or more", "Take on 250 kg at £1.10 or less"]
+    expect tab.texts(css(".position dd")) == ["1,000 kg", "600 kg", "400 kg"]
+
+    tab.click("Market")
+    expect tab.texts(css(".tile .badge")) == ["You've made 2 offers"]
+    tab.click("Cod")
+    tab.click("Change: Lease out 600 kg at £2.50 or more")
+    tab.type(css("dialog [inputmode=numeric]"), "900")
+    tab.click("Save")
+    tab.click("Withdraw: Take on 250 kg at £1.10 or less")
+    tab.click("Withdraw it")
+    expect tab.texts(css(".offers strong")) == ["Lease out 900 kg at £2.50 or more"]
+    expect tab.texts(css(".position dd")) == ["1,000 kg", "900 kg", "100 kg"]
+  })
+}
+
+test "a mistake in an offer is explained, and what was typed stays" with test_tabs {
+  (kilograms, limit, message) = each(
+    ("0", "2", "Enter a whole number of kilograms, from 1 to 10,000,000."),
+    ("10", "0", "Enter a price from £0.01 to £1,000."),
+    ("1001", "2", "You have 1,000 kg left to lease out."),
+  )
+  play(() => {
+    ann = harbor().ann
+    tab = ann.open_tab("/rounds/1")
+    fill_in_offer(tab, "Lease out", kilograms, limit)
+    tab.click("Make a sealed offer")
+    expect tab.is_visible(message) and tab.value("Kilograms") == kilograms
+    expect offers_of(ann).is_empty()
+  })
+}
+
+test "an offer is made once, whatever the network does" with test_tabs {
+  play(() => {
+    ann = harbor().ann
+    tab = ann.open_tab("/rounds/1")
+    fill_in_offer(tab, "Lease out", "100", "2")
+    tab.set_network(each(:lost_request(1), :lost_reply(1), :repeat(5s)))
+    tab.click("Make a sealed offer")
+    wait(45s)
+    expect offers_of(ann).size == 1 and tab.value("Kilograms") == ""
+  })
+}
+
+test "those who can't make an offer get no form, and are told why" with test_tabs {
+  play(() => {
+    office = harbor().office
+    (client, words) = each(
+      (anonymous(), "Sign in to make an offer"),
+      (joined("di"), "once the office has registered your boat"),
+      (office, "Run this round"),
+    )
+    tab = client.open_tab("/rounds/1")
+    expect tab.has_text(css("main"), words) and not tab.is_visible("Make a sealed offer")
+  })
+}
+
+// ## Without the page
 
 test "an owner's offers together can't lease out more than they hold" {
   play(() => {

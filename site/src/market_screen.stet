@@ -3,6 +3,7 @@ import locale
 import widgets/relative_time { RelativeTime }
 import ../../src/account
 import ../../src/market { Round }
+import ../../src/offers
 import ./layout { Shell }
 import ./round_controls { OpenRoundButton }
 import ./sign_in { SignInForm }
@@ -10,6 +11,7 @@ import ./sign_in { SignInForm }
 view MarketScreen() at "/" in Shell {
   live me = await Server.account.me()
   live open = await Server.market.open_rounds()
+  live my_offers = await Server.offers.standing()
 
   if @me is some(person) {
     <header>
@@ -25,15 +27,22 @@ view MarketScreen() at "/" in Shell {
   <h2>"Open rounds"</h2>
   if @open.is_empty() { <p class="empty">"No round is open just now."</p> }
   <ul class="tiles" aria-label="Open rounds">
-    for round in @open { <RoundTile round={round}/> }
+    for round in @open {
+      <RoundTile round={round} offer_count={@my_offers.count(it => it.round == round.number)}/>
+    }
   </ul>
 }
 
-view RoundTile(round: Round) {
+view RoundTile(round: Round, offer_count: Int) {
   <li class="card tile">
     <h3><a href="/rounds/{round.number}">{round.species}</a></h3>
     <p class="figure">"Closes " <RelativeTime at={round.closes_at}/></p>
     <p class="muted">"Round {round.number} · {locale.date_time(round.closes_at)}"</p>
+    if offer_count > 0 {
+      <p>
+        <span class="badge primary">"You've made {offer_count.with_noun("offer", "offers")}"</span>
+      </p>
+    }
   </li>
 }
 

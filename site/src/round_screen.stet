@@ -3,12 +3,14 @@ import locale
 import widgets/relative_time { RelativeTime }
 import ../../src/account
 import ../../src/market { Round }
+import ../../src/offers
 import ./layout { Shell }
-import ./round_controls { RoundControls }
+import ./open_round { OpenRound }
 
 view RoundScreen(number: Int) at "/rounds/{number}" in Shell {
   live me = await Server.account.me()
   live round = await Server.market.round(number)
+  live position = await Server.offers.position(number)
 
   <title>"{@round.species}, round {number}"</title>
   <header>
@@ -19,7 +21,7 @@ view RoundScreen(number: Int) at "/rounds/{number}" in Shell {
     <StatusBadge status={@round.status}/>
   </header>
   match @round.status {
-    :open => if @me?.is_officer == true { <RoundControls round={@round}/> }
+    :open => <OpenRound round={@round} position={@position} is_officer={@me?.is_officer == true}/>
     :canceled(_, reason) => {
       <p class="alert warning">"The office canceled this round, so nothing was traded: {reason}"</p>
     }
