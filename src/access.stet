@@ -5,7 +5,7 @@ import server/backend { Tx, User }
 import server/private_rows
 import server/private_rows { Private }
 import ./roles { Role }
-import ./state { Offer, State }
+import ./state { Offer, OfferKey, State, Trade }
 
 pub fn is_officer(user: User) -> Bool { user.role >= Role.officer.rank() }
 
@@ -51,4 +51,10 @@ pub fn own_offers(db: State, user: User, round: Int) -> Map<Int, Offer> {
   }
 
   offers
+}
+
+// Returns none if the offer traded nothing, or is someone else's.
+pub fn own_trade(db: State, user: User, key: OfferKey) -> Trade? {
+  stored = try db.trades.get(key)
+  copy (try own(user, stored))
 }

@@ -51,7 +51,7 @@ test "not even an officer can tell what an offer says, or can once they've cance
     with scenarios {
   set_time_limit(5m)
   is_canceled = each(false, true)
-  two_worlds.run(play, worlds => {
+  two_worlds.run(play, except: ["POST /_calls/rounds/close"], worlds => {
     Harbor { office, ann, .. } = harbor()
     _ = worlds.secretly_either(
       owner: ann,

@@ -10,6 +10,11 @@ pub data Fill { order: Order, kilograms: Int }
 // Each list has every order on its side, best first.
 pub data Settlement { price: Price, leased_out: List<Fill>, taken_on: List<Fill> }
 
+// The orders that traded something.
+pub fn Settlement.filled(self) -> List<Fill> {
+  (@leased_out + @taken_on).filter(fill => fill.kilograms > 0)
+}
+
 // ## The rules, as the brief words them
 
 spec fn supply(orders: [Order], price: Price) -> Int {

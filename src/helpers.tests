@@ -71,6 +71,10 @@ pub fn seen_round(office: TestClient, number: Int) -> Seen<market.Round> {
   Seen.of(office.send(Server.market.round(number)))
 }
 
+pub fn close_round(office: TestClient, number: Int) {
+  office.send(Server.rounds.close(seen_round(office, number)))
+}
+
 // Returns a table's rows as the page shows them, with " | " between the cells.
 pub fn table_rows(tab: BrowserTab, label: Str) -> List<Text> {
   table = "table[aria-label=\"{label}\"]"

@@ -13,13 +13,14 @@ import server/http
 import server/private_rows
 import server/saved_state
 import ./access
+import ./closing
 import ./people
 import ./routes
 import ./state { database }
 
-// These are the only ways to look inside a sealed row. The first reads the user's own, and the
-// rules return nothing. This doesn't cover a copy that one of them has made.
-claim never uses private_rows.read_as except [access.own, state.State.rules]
+// These are the only ways to look inside a sealed row. `own` reads the user's own, and the others
+// return nothing. This doesn't cover a copy that one of them has made.
+claim never uses private_rows.read_as except [access.own, closing.settle, state.State.rules]
 
 fn main() {
   system.private_file_modes()  // so that this machine's other users can't read what it saves

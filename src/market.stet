@@ -4,6 +4,7 @@ import ./species
 import ./state { State }
 
 pub type Status = state.Status
+pub type Outcome = state.Outcome
 
 pub data Round {
   key number: Int,

@@ -13,14 +13,20 @@ import ./state { State }
 // This keeps one boat from making a round slow to settle.
 const max_offers = 10
 
-pub data Offer { round: Int, key number: Int, terms: Terms, made_at: Moment }
+// `traded` is the kilograms that were filled, once the round has closed.
+pub data Offer { round: Int, key number: Int, terms: Terms, made_at: Moment, traded: Int }
 
 // Where the user stands in a round. `refusal` says why they can't make offers, if they can't.
 pub data Position { refusal: Text?, held: Int, offers: List<Offer> }
 
 fn listed(db: State, user: User, round: Int) -> List<Offer> {
-  access.own_offers(db, user, round)
-    .map((number, saved) => Offer { round, number, terms: saved.terms, made_at: saved.made_at })
+  access.own_offers(db, user, round).map((number, saved) => Offer {
+    round,
+    number,
+    terms: saved.terms,
+    made_at: saved.made_at,
+    traded: access.own_trade(db, user, (round, user.id, number))?.kilograms else 0,
+  })
 }
 
 // Returns none for a visitor.

@@ -1,6 +1,7 @@
 // How officers run a round.
 import calls { Edit, Seen }
 import server/backend { Staff, Tx }
+import ./closing
 import ./market
 import ./species
 import ./state { Reason, Round, State }
@@ -71,4 +72,12 @@ export mutation cancel(
   round = still_open(db, number, tx.now)
   seen.check_unchanged(market.shown(db, number))
   db.rounds.put(number, Round { ..round, status: :canceled(tx.now, reason) })
+}
+
+// Closes a round before its time.
+export mutation close(_: Staff, edit db: State, edit tx: Tx, seen: Seen<market.Round>) {
+  number = seen.value.number
+  _ = still_open(db, number, tx.now)
+  seen.check_unchanged(market.shown(db, number))
+  closing.settle(edit db, edit tx, number)
 }

@@ -3,6 +3,7 @@ import server/backend
 import server/http
 import ./account
 import ./account_mail
+import ./closing
 import ./fleet
 import ./market
 import ./offers
@@ -32,6 +33,7 @@ pub fn add(edit router: backend.Router) {
   rounds.add_routes(edit router)
   species.add_routes(edit router)
   backend.add_sign_out(edit router, database)
+  router.background(() => closing.close_when_due())
   router.background(() => account_mail.send_codes(database))
   router.background(() => account_mail.send_links(database))
 }

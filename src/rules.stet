@@ -5,8 +5,9 @@ import server/private_rows
 import server/private_rows { Private }
 import server/saved_state { Tx }
 import ../share/terms { leased_out }
+import ./auction
 import ./roles { Role }
-import ./state { State }
+import ./state { Outcome, State }
 
 fn is_by_officer(tx: Tx) -> Bool { tx.role >= Role.officer.rank() }
 
@@ -42,7 +43,12 @@ pub fn keep_quota(before: State, after: State, edit tx: Tx) {
     after.held(key.0, adjustment.species) >= 0
   })
 
-  tx.guard_rule("nobody's quota goes below zero", not_overdrawn)
+  not_overleased = after.trades.all_changes(before.trades, (key, _, row) => {
+    stored = row else return true
+    after.held(key.1, unsealed(stored).species) >= 0
+  })
+
+  tx.guard_rule("nobody's quota goes below zero", not_overdrawn and not_overleased)
 
   between_rounds = after.adjustments.all_changes(before.adjustments, (_, _, row) => {
     adjustment = row else return true
@@ -64,12 +70,16 @@ pub fn keep_rounds(before: State, after: State, edit tx: Tx) {
   kept_species = tx.keeps_rule("a round is never removed, or given another species", keeps_species)
   proved require kept_species
 
-  by_office = after.rounds.all_changes(before.rounds, (_, old_round, _) => {
-    is_by_officer(tx)
-      and (old_round is none or (old_round is some(round) and tx.now < round.closes_at))
+  by_office = after.rounds.all_changes(before.rounds, (_, old_round, new_round) => {
+    if old_round is some(round) and tx.now >= round.closes_at {
+      new_round?.status is some(:closed(_))
+    } else {
+      is_by_officer(tx)
+    }
   })
 
-  kept_by_office = tx.keeps_rule("only an officer changes a round, and only in time", by_office)
+  kept_by_office =
+    tx.keeps_rule("only an officer changes a round, and a due one can only close", by_office)
   proved require kept_by_office
 }
 
@@ -113,4 +123,58 @@ fn can_meet_offers(db: State, number: Int, owner_id: Str) -> Bool {
   offers = db.offers.all().under((number, owner_id)).values().map(stored => unsealed(stored).terms)
   leased_out(offers) <= db.held(owner_id, round.species)
     and not offers.any(a => offers.any(b => a.meets(b)))
+}
+
+pub fn keep_trades(before: State, after: State, edit tx: Tx) {
+  is_fixed = after.trades.all_old_rows(before.trades, _ => false)
+  kept_is_fixed = tx.keeps_rule("a trade is never edited or removed", is_fixed)
+  proved require kept_is_fixed
+
+  at_closing = after.trades.all_changes(before.trades, (key, _, _) => {
+    before.rounds.get(key.0)?.status is some(:open)
+      and after.rounds.get(key.0)?.status is some(:closed(_))
+  })
+
+  kept_at_closing = tx.keeps_rule("trades are only made as their round closes", at_closing)
+  proved require kept_at_closing
+
+  is_balanced = after.rounds.all_changes(before.rounds, (number, _, _) => {
+    after.trades.all().under(number).values().sum(stored => unsealed(stored).change()) == 0
+  })
+
+  tx.guard_rule("the kilograms leased out equal the kilograms taken on", is_balanced)
+
+  by_auction = after.rounds.all_changes(before.rounds, (number, _, row) => {
+    if row is some(round) and round.status is :closed(outcome) {
+      follows_auction(after, number, round.species, outcome)
+    } else {
+      true
+    }
+  })
+
+  tx.guard_rule(
+    "a round closes with just the price and the trades that the auction gives",
+    by_auction,
+  )
+}
+
+// This settles the round a second time, and compares the answer with what's about to be saved.
+fn follows_auction(db: State, number: Int, species: Int, outcome: Outcome) -> Bool {
+  offers = db.offers.all().under(number).to_list().map(((key, stored)) => (key, unsealed(stored)))
+  settlement =
+    auction.settle(offers.map(((_, it)) => auction.Order { place: it.place, terms: it.terms }))
+  fills = settlement.map(it => it.filled()) else []
+  due = Map.of(fills, fill => (fill.order.place, fill.kilograms))
+
+  outcome.price == settlement?.price
+    and outcome.kilograms * 2 == fills.sum(fill => fill.kilograms)
+    and db.trades.count_under(number) == fills.size
+    and offers.all(((key, offer)) => {
+      stored = db.trades.get(key) else return not due.has(offer.place)
+      trade = unsealed(stored)
+      stored.owner == key.1
+        and (trade.species, trade.terms) == (species, offer.terms)
+        and outcome.price == trade.price
+        and due.get(offer.place) == Int(trade.kilograms)
+    })
 }

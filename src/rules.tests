@@ -1,9 +1,9 @@
 // These tests break each rule on purpose. The mutations never do, so nothing else would notice if a
 // rule were weakened or removed.
 import server/saved_state
-import ../share/terms { Kilograms, Terms }
+import ../share/terms { Kilograms, Price, Terms }
 import ./helpers { lease, want }
-import ./state { Adjustment, Boat, Direction, Offer, Round, Species }
+import ./state { Adjustment, Boat, Direction, Offer, Round, Species, Trade }
 
 const cod = 1
 
@@ -32,7 +32,7 @@ fn force_offer(edit db: State, owner: Str, number: Int, terms: Terms) {
 }
 
 // Round 1 was canceled, and round 2 is open for a day. Ann holds 100 kg of cod, and has offered to
-// lease out 60 at £2. Bo and Olga have boats too.
+// lease out 60 at £2. Bo would take on 50 at £3. Olga has a boat too.
 fn sample_state() -> State {
   var db = State {}
   db.adjustments.put(("ann", 1), adjustment(:add, 100))
@@ -43,6 +43,7 @@ fn sample_state() -> State {
   }
 
   force_offer(edit db, "ann", 1, lease(60, 2.00))
+  force_offer(edit db, "bo", 1, want(50, 3.00))
   db
 }
 
@@ -112,8 +113,8 @@ test "a round is never removed, or given another species" {
   expect broken_by("olga", db => db.rounds.put(2, Round { ..cod_round, species: 2 })) == rule
 }
 
-test "only an officer changes a round, and only in time" {
-  rule = "only an officer changes a round, and only in time"
+test "only an officer changes a round, and a due one can only close" {
+  rule = "only an officer changes a round, and a due one can only close"
   expect broken_by("olga", db => db.rounds.put(2, canceled_round)) is none
   expect broken_by("ann", db => db.rounds.put(each(2, 3), canceled_round)) == rule
   expect broken_by("olga", delay: 24h, db => db.rounds.put(2, canceled_round)) == rule
@@ -155,4 +156,62 @@ test "nobody offers more than they hold, or to trade with themselves" {
     "ann",
     db => force_offer(edit db, "ann", 2, each(lease(41, 1.00), want(1, 2.00))),
   ) == "nobody offers more than they hold, or to trade with themselves"
+}
+
+// Closes round 2 by hand, with Ann leasing out `leased` and Bo taking on `taken`.
+fn force_close(edit db: State, price: Price, leased: Kilograms, taken: Kilograms) {
+  at = Moment.epoch()
+  for (owner, terms, kilograms) in [
+    ("ann", lease(60, 2.00), leased),
+    ("bo", want(50, 3.00), taken),
+  ] {
+    db.trades.put((2, owner, 1), Private(owner, Trade {
+      species: cod,
+      terms,
+      price,
+      kilograms,
+      at,
+    }))
+  }
+
+  db.rounds.put(2, Round { ..cod_round, status: :closed(Outcome { at, price, kilograms: taken }) })
+}
+
+test "only an officer closes a round before it's due" {
+  expect broken_by("olga", db => force_close(edit db, 2.00, 50, 50)) is none
+  expect broken_by("", delay: 24h, db => force_close(edit db, 2.00, 50, 50)) is none
+  expect broken_by(each("", "ann"), db => force_close(edit db, 2.00, 50, 50))
+    == "only an officer changes a round, and a due one can only close"
+}
+
+test "the kilograms leased out equal the kilograms taken on" {
+  expect broken_by("olga", db => force_close(edit db, 2.00, each(49, 51), 50))
+    == "the kilograms leased out equal the kilograms taken on"
+}
+
+test "a round closes with just the price and the trades that the auction gives" {
+  rule = "a round closes with just the price and the trades that the auction gives"
+  expect broken_by("olga", db => force_close(edit db, 3.00, 50, 50)) == rule
+  expect broken_by("olga", db => force_close(edit db, 2.00, 40, 40)) == rule
+  no_trade = Outcome { at: Moment.epoch(), price: none, kilograms: 0 }
+  expect broken_by("olga", db => db.rounds.put(2, Round { ..cod_round, status: :closed(no_trade) }))
+    == rule
+}
+
+test "trades are only made as their round closes" {
+  broken = broken_by("olga", db => {
+    force_close(edit db, 2.00, 50, 50)
+    db.rounds.put(2, each(cod_round, canceled_round))
+  })
+
+  expect broken == "trades are only made as their round closes"
+}
+
+test "a trade is never edited or removed" {
+  var before = sample_state()
+  force_close(edit before, 2.00, 50, 50)
+  var after = copy before, tx = saved_state.fake_tx("olga", Moment.epoch(), Role.officer.rank())
+  after.trades.remove((2, "bo", 1))
+  saved_state.run_rules(before, after, edit tx)
+  expect tx.broken_rule.map(rule => "{rule.text()}") == "a trade is never edited or removed"
 }

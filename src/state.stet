@@ -5,7 +5,7 @@ import server/members
 import server/private_rows { Private }
 import server/saved_state
 import server/store
-import ../share/terms { Kilograms, Terms }
+import ../share/terms { Kilograms, Price, Terms }
 import ./roles { Role }
 import ./rules
 
@@ -66,18 +66,23 @@ pub Totals is store.Indexes<(Text, Int), Adjustment> {
   }
 }
 
-pub type Status = open | canceled(at: Moment, reason: Reason)
+// `price` is none if no offers met.
+pub data Outcome { at: Moment, price: Price?, kilograms: Int }
+
+pub type Status = open | closed(Outcome) | canceled(at: Moment, reason: Reason)
 
 pub data Round { species: Int, opened_at: Moment, closes_at: Moment, status: Status = :open }
 
 pub fn Round.takes_offers(self, now: Moment) -> Bool { @status is :open and now < @closes_at }
 
 // `open` has the species of each open round, so no species can have two.
-pub data RoundIndexes { open: store.Index<Int> }
+pub data RoundIndexes { open: store.Index<Int>, due: store.Due }
 
 pub RoundIndexes is store.Indexes<Int, Round> {
   fn add_keys(edit self, _number: Int, round: Round) {
-    if round.status is :open { @open.add_unique(round.species) }
+    if round.status is not :open { return }
+    @open.add_unique(round.species)
+    @due.add(round.closes_at)
   }
 }
 
@@ -88,6 +93,26 @@ pub type OfferKey = (Int, Text, Int)
 // `place` says which of two offers came first, even if the server's clock was changed. It counts
 // everyone's offers, so it's never sent to the page.
 pub data Offer { terms: Terms, place: Int, made_at: Moment }
+
+// What an offer traded. One that's for more than was offered, or at a price that's worse than its
+// limit, can't be made or saved.
+pub data Trade { species: Int, terms: Terms, price: Price, kilograms: Kilograms, at: Moment }
+  where kilograms <= terms.kilograms and terms.accepts(price)
+
+// The change to its owner's quota.
+pub fn Trade.change(self) -> Int {
+  if @terms.side is :take_on { @kilograms } else { -Int(@kilograms) }
+}
+
+pub Totals is store.Indexes<OfferKey, Private<Trade>> {
+  fn add_keys(edit self, key: OfferKey, stored: Private<Trade>) {
+    trade = stored.read_for_index(@gained)
+    match trade.terms.side {
+      :take_on => @gained.add_amount((key.1, trade.species), trade.kilograms)
+      :lease_out => @lost.add_amount((key.1, trade.species), trade.kilograms)
+    }
+  }
+}
 
 pub type State {
   // By user id. Show these to others, and not email addresses.
@@ -102,6 +127,8 @@ pub type State {
   pub rounds: store.Table<Int, Round, store.InMemory, RoundIndexes> = store.Table(),
   pub offers: store.Table<OfferKey, Private<Offer>> = store.Table(),
   pub last_place: Int = 0,
+  // Under the key of the offer that was filled.
+  pub trades: store.Table<OfferKey, Private<Trade>, store.InMemory, Totals> = store.Table(),
 }
 
 pub State is store.Tables
@@ -109,7 +136,9 @@ pub State is store.Tables
 // The kilograms of a species that an owner holds.
 pub fn State.held(self, owner_id: Str, species: Int) -> Int {
   key: (Text, Int) = (owner_id, species)
-  Int(@adjustments.sum_by(it => it.gained, key)) - @adjustments.sum_by(it => it.lost, key)
+  gained: Int = @adjustments.sum_by(it => it.gained, key) + @trades.sum_by(it => it.gained, key)
+  lost: Int = @adjustments.sum_by(it => it.lost, key) + @trades.sum_by(it => it.lost, key)
+  gained - lost
 }
 
 pub fn State.open_round(self, species: Int) -> (Int, Round)? {
@@ -138,12 +167,21 @@ pub State is saved_state.Stored {
   // nothing is saved.
   fn rules(before: State, after: State, edit tx: saved_state.Tx) {
     // A new table won't compile until it's listed here, as a reminder to give it a rule.
-    State { names: _, species: _, boats: _, adjustments: _, rounds: _, offers: _, last_place: _ } =
-      after
+    State {
+      names: _,
+      species: _,
+      boats: _,
+      adjustments: _,
+      rounds: _,
+      offers: _,
+      last_place: _,
+      trades: _,
+    } = after
 
     rules.keep_register(before, after, edit tx)
     rules.keep_quota(before, after, edit tx)
     rules.keep_rounds(before, after, edit tx)
     rules.keep_offers(before, after, edit tx)
+    rules.keep_trades(before, after, edit tx)
   }
 }

@@ -5,6 +5,7 @@ import icons { Icon }
 import locale
 import router
 import time
+import widgets/dialog
 import ../../src/market { Round }
 import ../../src/rounds
 import ../../src/species
@@ -62,6 +63,20 @@ pub view RoundControls(round: Round) {
   <div class="card stack">
     <h2>"Run this round"</h2>
     <div class="row">
+      <button
+        on.click={
+          detail = "Owners who haven't made an offer yet will miss it. Quota moves at once, and this can't be undone."
+          if await dialog.confirm(
+            "Close round {round.number} early?",
+            detail: detail,
+            accept: "Close and settle",
+          ) {
+            await Server.rounds.close(@decision.seen)
+          }
+        }
+      >
+        "Close it now"
+      </button>
       <button on.click={@step = :moving}>"Change the closing time"</button>
       <button class="ghost" on.click={@step = :canceling}>"Cancel the round"</button>
     </div>

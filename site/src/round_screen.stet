@@ -4,6 +4,7 @@ import widgets/relative_time { RelativeTime }
 import ../../src/account
 import ../../src/market { Round }
 import ../../src/offers
+import ./closed_round { ClosedRound }
 import ./layout { Shell }
 import ./open_round { OpenRound }
 
@@ -22,6 +23,7 @@ view RoundScreen(number: Int) at "/rounds/{number}" in Shell {
   </header>
   match @round.status {
     :open => <OpenRound round={@round} position={@position} is_officer={@me?.is_officer == true}/>
+    :closed(outcome) => <ClosedRound outcome={outcome}/>
     :canceled(_, reason) => {
       <p class="alert warning">"The office canceled this round, so nothing was traded: {reason}"</p>
     }
@@ -33,6 +35,10 @@ view Timing(round: Round) {
 
   match round.status {
     :open => <span>"Closes " <RelativeTime at={round.closes_at}/> ", on {@closing_time}"</span>
+    :closed(outcome)
+      if outcome.at
+        < round.closes_at => "Closed early by the office, on {locale.date_time(outcome.at)}"
+    :closed(_) => "Closed on {@closing_time}"
     :canceled(at, _) => "Canceled on {locale.date_time(at)}"
   }
 }
@@ -40,6 +46,7 @@ view Timing(round: Round) {
 view StatusBadge(status: market.Status) {
   match status {
     :open => <span class="badge success">"Open for offers"</span>
+    :closed(_) => <span class="badge">"Closed"</span>
     :canceled(..) => <span class="badge warning">"Canceled"</span>
   }
 }

@@ -1,0 +1,15 @@
+// A round's result.
+import ../../share/amounts { kg, pounds }
+import ../../src/market { Outcome }
+
+pub view ClosedRound(outcome: Outcome) {
+  if outcome.price is some(price) {
+    <dl class="stats outcome">
+      <div><dt>"Price per kg"</dt><dd>{pounds(price)}</dd></div>
+      <div><dt>"Weight traded"</dt><dd>{kg(outcome.kilograms)}</dd></div>
+      <div><dt>"Value"</dt><dd>{pounds(price * outcome.kilograms)}</dd></div>
+    </dl>
+  } else {
+    <p class="alert">"No offers met, so there's no price and nothing was traded."</p>
+  }
+}

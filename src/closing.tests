@@ -1,0 +1,161 @@
+import calls { Edit }
+import tasks
+import test_tabs { css }
+import server/scenarios { TestClient, anonymous, becomes_true, kill, start, wait }
+import ./helpers { close_round, harbor, Harbor, lease, open_round, seen_round, want }
+import ./main { play }
+import ./market
+import ./offers { offers_of }
+import ./rounds
+
+with scenarios
+
+fn traded(owner: TestClient) -> List<Int> { offers_of(owner).map(offer => offer.traded) }
+
+fn held(owner: TestClient) -> Int? { owner.send(Server.offers.position(1))?.held }
+
+fn price_and_weight(number: Int) -> (Price?, Int)? {
+  :closed(outcome) = anonymous().send(Server.market.round(number)).status else return none
+  (outcome.price, outcome.kilograms)
+}
+
+// At £2.50, 900 kg are on offer and 800 are wanted, which beats the 500 at £2.00 and 600 at £3.00.
+pub fn busy_harbor() -> Harbor {
+  people = harbor()
+  people.ann.send(Server.offers.make(1, lease(500, 2.00)))
+  people.bo.send(Server.offers.make(1, lease(400, 2.50)))
+  people.bo.send(Server.offers.make(1, lease(300, 3.20)))
+  people.cy.send(Server.offers.make(1, want(600, 3.00)))
+  people.cy.send(Server.offers.make(1, want(200, 2.50)))
+  people.cy.send(Server.offers.make(1, want(900, 2.00)))
+  people
+}
+
+test "a round closes by itself at its time, and quota moves" {
+  play(() => {
+    Harbor { ann, bo, cy, .. } = busy_harbor()
+    wait(24h - 1m)
+    expect price_and_weight(1) is none and held(ann) == 1_000
+    wait(1m)
+    expect price_and_weight(1) == (2.50, 800)
+    expect (traded(ann), traded(bo), traded(cy)) == ([500], [300, 0], [600, 200, 0])
+    expect (held(ann), held(bo), held(cy)) == (500, 700, 800)
+  })
+}
+
+test "an officer closes a round early, and an owner who is watching sees the price" with test_tabs {
+  play(() => {
+    Harbor { office, ann, .. } = busy_harbor()
+    (watcher, desk) = (ann.open_tab("/rounds/1"), office.open_tab("/rounds/1"))
+    desk.click("Close it now")
+    desk.click("Close and settle")
+    expect becomes_true(5s, () => watcher.has_text(css("hgroup"), "Closed early by the office"))
+    expect watcher.texts(css(".outcome dd")) == ["£2.50", "800 kg", "£2,000.00"]
+    expect not watcher.is_visible("Make a sealed offer")
+  })
+}
+
+test "an owner can't close a round, and an officer can't close one twice" {
+  play(() => {
+    Harbor { office, ann, .. } = busy_harbor()
+    close = Server.rounds.close(seen_round(office, 1))
+    expect ann.send(close) fails e and e.kind is :forbidden
+    office.send(close)
+    expect office.send(close) fails e and e.message == "Round 1 has closed."
+    wait(25h)
+    expect held(ann) == 500
+  })
+}
+
+test "a round whose offers don't meet closes with no price" with test_tabs {
+  play(() => {
+    Harbor { office, ann, cy, .. } = harbor()
+    ann.send(Server.offers.make(1, lease(500, 2.01)))
+    cy.send(Server.offers.make(1, want(500, 2.00)))
+    close_round(office, 1)
+    expect price_and_weight(1) == (none, 0) and held(ann) == 1_000
+    expect ann.open_tab("/rounds/1").has_text(css("main"), "No offers met")
+  })
+}
+
+test "the earlier of two equal offers is filled first, unless it has been changed since" {
+  play(() => {
+    Harbor { office, ann, bo, cy } = harbor()
+    bo.send(Server.offers.make(1, lease(300, 2.00)))
+    ann.send(Server.offers.make(1, lease(300, 2.00)))
+    cy.send(Server.offers.make(1, want(400, 2.00)))
+    (resaved, expected) = each((lease(300, 2.00), [100, 300]), (lease(301, 2.00), [300, 100]))
+    _ = bo.send(Server.offers.change(1, 1, Edit.of(lease(300, 2.00), resaved)))
+    close_round(office, 1)
+    expect traded(ann) + traded(bo) == expected
+  })
+}
+
+test "the next round starts empty, with the quota that the last one left" {
+  play(() => {
+    Harbor { office, ann, cy, .. } = busy_harbor()
+    close_round(office, 1)
+    next = open_round(office, 1)
+    expect ann.send(Server.offers.make(next, lease(501, 2.00))) fails e
+      and e.message == "You have 500 kg left to lease out."
+    cy.send(Server.offers.make(next, lease(800, 1.00)))
+    ann.send(Server.offers.make(next, want(50, 9.00)))
+    close_round(office, next)
+    expect price_and_weight(next) == (1.00, 50) and (held(ann), held(cy)) == (550, 750)
+  })
+}
+
+test "a round that falls due while the server is down is settled when it starts" {
+  play(() => {
+    cy = busy_harbor().cy
+    kill()
+    wait(30h)
+    start([])
+    expect cy.send(Server.offers.make(1, want(900, 9.00))) fails e
+      and e.message == "Round 1 has closed."
+    expect becomes_true(5s, () => price_and_weight(1) == (2.50, 800))
+    round = anonymous().send(Server.market.round(1))
+    expect round.status is :closed(outcome) and outcome.at == round.closes_at
+  })
+}
+
+test "a round is settled once and in full, even if the server crashes or its disk fails" {
+  play(() => {
+    Harbor { office, ann, bo, cy } = busy_harbor()
+    close = Server.rounds.close(seen_round(office, 1))
+    same_call = office.with_header("idempotency-key", "closing")
+    _ = simulate(() => same_call.post_call(close))
+    same_call.send(close)
+    expect (held(ann), held(bo), held(cy)) == (500, 700, 800)
+  })
+}
+
+test "an offer that races the closing is either refused or counted" {
+  play(() => {
+    simulate(only: [], () => {
+      Harbor { office, ann, bo, cy } = harbor()
+      cy.send(Server.offers.make(1, want(900, 3.00)))
+      close = Server.rounds.close(seen_round(office, 1))
+      statuses = tasks.map_index(3, i => match i {
+        0 => ann.post_call(Server.offers.make(1, lease(100, 2.00))).status()
+        1 => office.post_call(close).status()
+        else => bo.post_call(Server.offers.make(1, lease(20, 2.00))).status()
+      })
+
+      (anns, bos) =
+        (if statuses[0] == 200 { 100 } else { 0 }, if statuses[2] == 200 { 20 } else { 0 })
+      expect statuses[1] == 200
+      expect (held(ann), held(bo), held(cy)) == (1_000 - anns, 1_000 - bos, anns + bos)
+    })
+  })
+}
+
+test "of an owner's offers from several devices at once, only those that they can meet are taken" {
+  play(() => {
+    simulate(only: [], () => {
+      ann = harbor().ann
+      replies = tasks.map_index(4, _ => ann.post_call(Server.offers.make(1, lease(400, 2.00))))
+      expect replies.count(reply => reply.status() == 200) == 2 and offers_of(ann).size == 2
+    })
+  })
+}
