@@ -1,13 +1,17 @@
 // What the server saves. Rows are held in memory, and each change is synced to a log on disk before
 // the reply is sent. rules.stet has what every change has to keep to.
+part rules
+
 import unicode
 import server/members
+import server/private_rows
 import server/private_rows { Private }
 import server/saved_state
+import server/saved_state { Tx }
 import server/store
-import ../share/terms { Kilograms, Price, Terms }
+import ../share/terms { leased_out, Kilograms, Price, Terms }
+import ./auction
 import ./roles { Role }
-import ./rules
 
 // A form shows the message that follows each `where`.
 pub type UserName = Text
@@ -156,32 +160,4 @@ pub const store_options: saved_state.Options = saved_state.Options {
     // the rest, so say that in your README.
     top_role: Role.admin.rank(),
   },
-}
-
-pub State is saved_state.Stored {
-  keeps_members = true
-  keeps_jobs = true
-  staff_role = Role.officer.rank()  // The lowest rank for an export that takes `Staff`.
-
-  // This runs after every change, whichever mutation, job or sign-up made it. If a rule is broken,
-  // nothing is saved.
-  fn rules(before: State, after: State, edit tx: saved_state.Tx) {
-    // A new table won't compile until it's listed here, as a reminder to give it a rule.
-    State {
-      names: _,
-      species: _,
-      boats: _,
-      adjustments: _,
-      rounds: _,
-      offers: _,
-      last_place: _,
-      trades: _,
-    } = after
-
-    rules.keep_register(before, after, edit tx)
-    rules.keep_quota(before, after, edit tx)
-    rules.keep_rounds(before, after, edit tx)
-    rules.keep_offers(before, after, edit tx)
-    rules.keep_trades(before, after, edit tx)
-  }
 }

@@ -54,6 +54,7 @@ view DetailsDialog(boat: Boat, on.close) {
 
 view AdjustDialog(boat: Boat, all_species: List<Species>, on.close) {
   <FormDialog title="Adjust {boat.details.name}'s quota" on.close={on.close()}>
+    // allow(unchecked-edit): it adds a line to the statement, and replaces nothing.
     <form
       key={boat.owner_id}
       on.submit={

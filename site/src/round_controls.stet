@@ -32,6 +32,7 @@ view OpenRoundDialog(choices: List<species.Species>, on.close) {
   var closes_at = noon_next_week(Clock.now())
 
   <FormDialog title="Open a round" on.close={on.close()}>
+    // allow(unchecked-edit): the closing time is only a suggestion, and replaces nothing.
     <form
       on.submit={
         number = await Server.rounds.open(form)

@@ -1,9 +1,6 @@
 // These tests break each rule on purpose. The mutations never do, so nothing else would notice if a
 // rule were weakened or removed.
-import server/saved_state
-import ../share/terms { Kilograms, Price, Terms }
 import ./helpers { lease, want }
-import ./state { Adjustment, Boat, Direction, Offer, Round, Species, Trade }
 
 const cod = 1
 
@@ -74,7 +71,7 @@ test "only an officer changes the register" {
 }
 
 test "an adjustment is never edited or removed" {
-  rule = "an adjustment is never edited or removed"
+  rule = "an adjustment or a trade is never edited or removed"
   expect broken_by("olga", db => db.adjustments.remove(("ann", 1))) == rule
   expect broken_by("olga", db => db.adjustments.put(("ann", 1), adjustment(:add, 200))) == rule
 }
@@ -213,5 +210,6 @@ test "a trade is never edited or removed" {
   var after = copy before, tx = saved_state.fake_tx("olga", Moment.epoch(), Role.officer.rank())
   after.trades.remove((2, "bo", 1))
   saved_state.run_rules(before, after, edit tx)
-  expect tx.broken_rule.map(rule => "{rule.text()}") == "a trade is never edited or removed"
+  expect tx.broken_rule.map(rule => "{rule.text()}")
+    == "an adjustment or a trade is never edited or removed"
 }
