@@ -1,7 +1,7 @@
 // Who may see and do what. An export that takes `Staff` is only for officers, and every other test
 // of who the user is lives here.
 import calls
-import server/backend { Tx, User }
+import server/backend { Staff, Tx, User }
 import server/private_rows
 import server/private_rows { Private }
 import ./roles { Role }
@@ -57,4 +57,20 @@ pub fn own_offers(db: State, user: User, round: Int) -> Map<Int, Offer> {
 pub fn own_trade(db: State, user: User, key: OfferKey) -> Trade? {
   stored = try db.trades.get(key)
   copy (try own(user, stored))
+}
+
+// Officers may see everyone's rows in a round, but only once it has closed.
+pub fn once_closed<T>(db: State, _officer: Staff, round: Int, stored: Private<T>) -> read T? {
+  from stored
+
+  claim (result is not none) == (db.rounds.row(round)?.status is some(:closed(_)))
+
+  if db.rounds.get(round)?.status is not some(:closed(_)) { return none }
+  stored.read(private_rows.read_as(stored.owner))
+}
+
+// Returns none if the offer traded nothing.
+pub fn any_trade(db: State, officer: Staff, key: OfferKey) -> Trade? {
+  stored = try db.trades.get(key)
+  copy (try once_closed(db, officer, key.0, stored))
 }

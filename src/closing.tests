@@ -2,7 +2,7 @@ import calls { Edit }
 import tasks
 import test_tabs { css }
 import server/scenarios { TestClient, anonymous, becomes_true, kill, start, wait }
-import ./helpers { close_round, harbor, Harbor, lease, open_round, seen_round, want }
+import ./helpers { busy_harbor, close_round, harbor, Harbor, lease, open_round, seen_round, want }
 import ./main { play }
 import ./market
 import ./offers { offers_of }
@@ -17,18 +17,6 @@ fn held(owner: TestClient) -> Int? { owner.send(Server.offers.position(1))?.held
 fn price_and_weight(number: Int) -> (Price?, Int)? {
   :closed(outcome) = anonymous().send(Server.market.round(number)).status else return none
   (outcome.price, outcome.kilograms)
-}
-
-// At £2.50, 900 kg are on offer and 800 are wanted, which beats the 500 at £2.00 and 600 at £3.00.
-pub fn busy_harbor() -> Harbor {
-  people = harbor()
-  people.ann.send(Server.offers.make(1, lease(500, 2.00)))
-  people.bo.send(Server.offers.make(1, lease(400, 2.50)))
-  people.bo.send(Server.offers.make(1, lease(300, 3.20)))
-  people.cy.send(Server.offers.make(1, want(600, 3.00)))
-  people.cy.send(Server.offers.make(1, want(200, 2.50)))
-  people.cy.send(Server.offers.make(1, want(900, 2.00)))
-  people
 }
 
 test "a round closes by itself at its time, and quota moves" {

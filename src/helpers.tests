@@ -6,6 +6,7 @@ import ../share/terms { Kilograms, Price, Terms }
 import ./account { joined, signed_in }
 import ./fleet
 import ./market
+import ./offers
 import ./people { id_of }
 import ./quota
 import ./rounds
@@ -64,6 +65,18 @@ pub fn harbor() -> Harbor {
   for name in ["ann", "bo"] { grant(office, name, cod, 1_000) }
   _ = open_round(office, cod)
   Harbor { office, ann, bo, cy }
+}
+
+// At £2.50, 900 kg are on offer and 800 are wanted, which beats the 500 at £2.00 and 600 at £3.00.
+pub fn busy_harbor() -> Harbor {
+  people = harbor()
+  people.ann.send(Server.offers.make(1, lease(500, 2.00)))
+  people.bo.send(Server.offers.make(1, lease(400, 2.50)))
+  people.bo.send(Server.offers.make(1, lease(300, 3.20)))
+  people.cy.send(Server.offers.make(1, want(600, 3.00)))
+  people.cy.send(Server.offers.make(1, want(200, 2.50)))
+  people.cy.send(Server.offers.make(1, want(900, 2.00)))
+  people
 }
 
 // The round as an officer who is about to decide on it sees it now.

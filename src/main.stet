@@ -18,9 +18,14 @@ import ./people
 import ./routes
 import ./state { database }
 
-// These are the only ways to look inside a sealed row. `own` reads the user's own, and the others
-// return nothing. This doesn't cover a copy that one of them has made.
-claim never uses private_rows.read_as except [access.own, closing.settle, state.State.rules]
+// These are the only ways to look inside a sealed row. The first two each have a claim about whom
+// they read for, and the others return nothing. This doesn't cover a copy that they've made.
+claim never uses private_rows.read_as except [
+  access.own,
+  access.once_closed,
+  closing.settle,
+  state.State.rules,
+]
 
 fn main() {
   system.private_file_modes()  // so that this machine's other users can't read what it saves

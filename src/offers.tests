@@ -1,7 +1,7 @@
 import test_tabs { BrowserTab, css }
 import server/scenarios { TestClient, anonymous, wait }
 import ./account { joined }
-import ./helpers { harbor, Harbor, lease, seen_round, want }
+import ./helpers { busy_harbor, close_round, harbor, Harbor, lease, seen_round, want }
 import ./main { play }
 
 with scenarios
@@ -168,5 +168,47 @@ test "an offer can't be made, changed or withdrawn once its round is over" {
     expect ann.send(Server.offers.change(1, 1, Edit.of(lease(600, 2.00), lease(1, 2.00)))) fails e
       and e.message == refusal
     expect ann.send(Server.offers.withdraw(seen)) fails e and e.message == refusal
+  })
+}
+
+// ## After closing
+
+test "each owner sees what became of their own offers, and why" with test_tabs {
+  play(() => {
+    Harbor { office, ann, bo, cy } = busy_harbor()
+    close_round(office, 1)
+    result = css(".own-result h2, .own-result small, .own-result .badge")
+    expect ann.open_tab("/rounds/1", browser: "ann").texts(result) == [
+      "You leased out 500 kg, and receive £1,250.00",
+      "That's £250.00 better than your limit, in all.",
+      "Filled",
+    ]
+    expect bo.open_tab("/rounds/1", browser: "bo").texts(result) == [
+      "You leased out 300 kg, and receive £750.00",
+      "The other side ran out at this price. The best-priced offers went first, then the earliest.",
+      "300 kg filled",
+      "The price was below your limit.",
+      "Not filled",
+    ]
+    expect cy.open_tab("/rounds/1", browser: "cy").texts(result) == [
+      "You took on 800 kg, and pay £2,000.00",
+      "That's £300.00 better than your limit, in all.",
+      "Filled",
+      "The price was just at your limit.",
+      "Filled",
+      "The price was above your limit.",
+      "Not filled",
+    ]
+    expect anonymous().open_tab("/rounds/1", browser: "visitor").texts(result).is_empty()
+  })
+}
+
+test "an owner whose offer met no other is told so" with test_tabs {
+  play(() => {
+    Harbor { office, ann, .. } = harbor()
+    ann.send(Server.offers.make(1, lease(600, 2.00)))
+    close_round(office, 1)
+    expect ann.open_tab("/rounds/1").texts(css(".own-result h2, .own-result small"))
+      == ["You didn't trade in this round", "Nobody on the other side met your limit."]
   })
 }

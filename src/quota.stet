@@ -3,16 +3,16 @@ import calls
 import fields
 import server/backend { Staff, Tx, User }
 import ../share/amounts { kg }
-import ../share/terms { Kilograms }
+import ../share/terms { Kilograms, Price }
 import ./access
 import ./account
 import ./fleet
 import ./species
-import ./state { Adjustment, Direction, Reason, State }
+import ./state { Adjustment, Direction, OfferKey, Reason, State, Trade }
 
 pub data Holding { key species_id: Int, species: Text, kilograms: Int }
 
-pub type Cause = adjusted(reason: Text, officer: Text)
+pub type Cause = adjusted(reason: Text, officer: Text) | traded(round: Int, price: Price)
 
 // `change` is negative if quota left the boat, and `balance` is what it then held of that species.
 pub data Line {
@@ -31,14 +31,23 @@ pub data Statement { boat: fleet.Details, holdings: List<Holding>, lines: List<L
 
 // Returns none until an officer has registered their boat.
 export query mine(user: User, db: State) -> Statement? {
-  if db.boats.has(user.id) { statement(db, user.id) } else { none }
+  if not db.boats.has(user.id) { return none }
+  statement(db, user.id, key => access.own_trade(db, user, key))
 }
 
-export query of_boat(_: Staff, db: State, owner_id: Text) -> Statement { statement(db, owner_id) }
+export query of_boat(officer: Staff, db: State, owner_id: Text) -> Statement {
+  statement(db, owner_id, key => access.any_trade(db, officer, key))
+}
 
-fn statement(db: State, owner_id: Str) -> Statement {
+fn statement(db: State, owner_id: Str, read_trade: fn(OfferKey) -> Trade?) -> Statement {
   boat = fleet.find(db, owner_id).details
   var lines = db.adjustments.all().under(owner_id).values().map(it => adjustment_line(db, it))
+  for key in db.trade_keys(owner_id) {
+    trade = read_trade(key) else panic("its owner and the officers may all read a trade")
+    lines.push(trade_line(db, key.0, trade))
+  }
+
+  lines.sort_by(line => line.at)
   add_balances(edit lines)
   holdings = species.all(db)
     .filter(it => lines.any(line => line.species == it.name))
@@ -53,6 +62,15 @@ fn adjustment_line(db: State, adjustment: Adjustment) -> Line {
     species: species.name_of(db, adjustment.species),
     cause: :adjusted(adjustment.reason, account.name_of(db, adjustment.officer_id)),
     change: if adjustment.direction is :add { kilograms } else { -kilograms },
+  }
+}
+
+fn trade_line(db: State, round: Int, trade: Trade) -> Line {
+  Line {
+    at: trade.at,
+    species: species.name_of(db, trade.species),
+    cause: :traded(round, trade.price),
+    change: trade.change(),
   }
 }
 

@@ -1,7 +1,7 @@
 import test_tabs { css }
-import server/scenarios
+import server/scenarios { wait }
 import ./account { joined, signed_in }
-import ./helpers { add_species, grant, owner, table_rows }
+import ./helpers { add_species, busy_harbor, grant, Harbor, owner, table_rows }
 import ./main { play }
 import ./people { id_of }
 
@@ -64,5 +64,25 @@ test "nobody gives themselves quota, even once they're an officer" {
     office.send(Server.people.set_role(id, :officer))
     expect signed_in("ann").send(Server.quota.adjust(id, gift)) fails e
       and e.message == "Another officer has to adjust your own quota."
+  })
+}
+
+test "trades are on the statement, in order, for the owner and for officers" with test_tabs {
+  play(() => {
+    Harbor { office, bo, cy, .. } = busy_harbor()
+    wait(25h)
+    grant(office, "bo", 1, 50)
+    expected: List<Text> = [
+      "Mar 2, 2027 | Cod | This year's allowance (Admin) | +50 kg | 750 kg",
+      "Mar 2, 2027 | Cod | Leased out at £2.50, for £750.00, in round 1 | −300 kg | 700 kg",
+      "Mar 1, 2027 | Cod | This year's allowance (Admin) | +1,000 kg | 1,000 kg",
+    ]
+    expect table_rows(bo.open_tab("/quota"), "Statement") == expected
+    expect table_rows(office.open_tab("/fleet/{id_of(office, "bo")}"), "Statement") == expected
+
+    tab = cy.open_tab("/quota")
+    expect tab.texts(css(".holdings dd")) == ["800 kg"]
+    expect table_rows(tab, "Statement")[0]
+      == "Mar 2, 2027 | Cod | Took on at £2.50, for £500.00, in round 1 | +200 kg | 800 kg"
   })
 }

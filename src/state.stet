@@ -145,6 +145,12 @@ pub fn State.held(self, owner_id: Str, species: Int) -> Int {
   gained - lost
 }
 
+// The keys of an owner's trades, from the first round on.
+pub fn State.trade_keys(self, owner_id: Str) -> List<OfferKey> {
+  gains = @trades.all_by(it => it.gained).under(owner_id).keys()
+  (gains + @trades.all_by(it => it.lost).under(owner_id).keys()).sorted()
+}
+
 pub fn State.open_round(self, species: Int) -> (Int, Round)? {
   @rounds.find(it => it.open, species)
 }

@@ -1,8 +1,10 @@
 // A round's result.
 import ../../share/amounts { kg, pounds }
 import ../../src/market { Outcome }
+import ../../src/offers { Offer }
+import ./own_result { OwnResult }
 
-pub view ClosedRound(outcome: Outcome) {
+pub view ClosedRound(outcome: Outcome, own_offers: List<Offer>) {
   if outcome.price is some(price) {
     <dl class="stats outcome">
       <div><dt>"Price per kg"</dt><dd>{pounds(price)}</dd></div>
@@ -12,4 +14,5 @@ pub view ClosedRound(outcome: Outcome) {
   } else {
     <p class="alert">"No offers met, so there's no price and nothing was traded."</p>
   }
+  if not own_offers.is_empty() { <OwnResult offers={own_offers} price={outcome.price}/> }
 }

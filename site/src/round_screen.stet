@@ -23,7 +23,7 @@ view RoundScreen(number: Int) at "/rounds/{number}" in Shell {
   </header>
   match @round.status {
     :open => <OpenRound round={@round} position={@position} is_officer={@me?.is_officer == true}/>
-    :closed(outcome) => <ClosedRound outcome={outcome}/>
+    :closed(outcome) => <ClosedRound outcome={outcome} own_offers={@position?.offers else []}/>
     :canceled(_, reason) => {
       <p class="alert warning">"The office canceled this round, so nothing was traded: {reason}"</p>
     }

@@ -2,8 +2,8 @@
 import locale
 import extra/data_table
 import extra/data_table { DataTable, column }
-import ../../share/amounts { kg, signed_kg }
-import ../../src/quota { Cause, Holding, Line }
+import ../../share/amounts { kg, pounds, signed_kg }
+import ../../src/quota { Holding, Line }
 
 pub view Holdings(holdings: List<Holding>) {
   if not holdings.is_empty() {
@@ -35,7 +35,7 @@ pub view StatementTable(lines: List<Line>) {
       match field {
         "at" => "{locale.moment_date(line.at)}"
         "species" => "{line.species}"
-        "why" => <CauseText cause={line.cause}/>
+        "why" => <CauseText line={line}/>
         "change" => "{signed_kg(line.change)}"
         else => "{kg(line.balance)}"
       }
@@ -43,8 +43,15 @@ pub view StatementTable(lines: List<Line>) {
   </DataTable>
 }
 
-view CauseText(cause: Cause) {
-  match cause {
+view CauseText(line: Line) {
+  match line.cause {
     :adjusted(reason, officer) => <span>{reason} <span class="muted">" ({officer})"</span></span>
+    :traded(round, price) => {
+      verb = if line.change < 0 { "Leased out" } else { "Took on" }
+      <span>
+        "{verb} at {pounds(price)}, for {pounds(price * line.change.abs())}, in "
+        <a href="/rounds/{round}">"round {round}"</a>
+      </span>
+    }
   }
 }
