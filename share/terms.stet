@@ -1,4 +1,6 @@
 // What an offer says, in the types that the server and the page both use.
+import fields
+import json { Json }
 
 pub type Money = Decimal(2)
 
@@ -33,3 +35,10 @@ pub fn Terms.meets(self, other: Terms) -> Bool {
 pub fn leased_out(offers: [Terms]) -> Int {
   offers.sum(offer => if offer.side is :lease_out { offer.kilograms } else { 0 })
 }
+
+// The kilograms that all the owners together would lease out, and take on, at one price.
+pub data Level { price: Price, supply: Int, demand: Int }
+pub Level is fields.Fields
+pub Level is Json  // All of it is public.
+
+pub fn Level.tradable(self) -> Int { min(@supply, @demand) }

@@ -24,6 +24,8 @@
 .facts dd { margin: 0; font-weight: 600; font-variant-numeric: tabular-nums; text-align: end }
 .short-form { max-width: 32rem }
 
+tr:has(.chosen-price) { --row-background: color-mix(in srgb, var(--primary) 12%, var(--background)); font-weight: 600 }
+
 .sign-in { width: 100%; max-width: 24rem; margin-inline: auto }
 .signed-out { visibility: hidden }
 .sign-in-again { width: 26rem; border: 0; background: none; box-shadow: none }

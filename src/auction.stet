@@ -1,6 +1,6 @@
 // The auction, which turns a round's offers into one price and a weight for each. It knows nothing
 // of owners or of the store, and its claims are the brief's rules, proved for any list of offers.
-import ../share/terms { Price, Side, Terms }
+import ../share/terms { Level, Price, Side, Terms }
 
 // An earlier offer has a lower `place`.
 pub data Order { place: Int, terms: Terms }
@@ -107,7 +107,7 @@ fn willing(terms: Terms, price: Price) -> Int {
 }
 
 // The kilograms that one side would trade at this price.
-pub fn offered_at(orders: [Order], side: Side, price: Price) -> Int {
+fn offered_at(orders: [Order], side: Side, price: Price) -> Int {
   claim result == if side is :lease_out { supply(orders, price) } else { demand(orders, price) }
 
   orders.sum(order => if order.terms.side == side { willing(order.terms, price) } else { 0 })
@@ -120,7 +120,7 @@ fn weight_at(orders: [Order], price: Price) -> Int {
 }
 
 // Each price that was offered, once, from the lowest up.
-pub fn offered_prices(orders: [Order]) -> List<Price> {
+fn offered_prices(orders: [Order]) -> List<Price> {
   claim every order in orders { result.has(order.terms.limit) }
   claim every price in result { orders.any(order => order.terms.limit == price) }
 
@@ -142,6 +142,20 @@ fn best_price(orders: [Order]) -> Price? {
 
   price = try offered_prices(orders).min_by(it => (-weight_at(orders, it), it.units))
   if weight_at(orders, price) > 0 { price } else { none }
+}
+
+// Supply and demand at each price that was offered, from the lowest up.
+pub fn levels(orders: [Order]) -> List<Level> {
+  claim every order in orders { result.any(level => level.price == order.terms.limit) }
+  claim every level in result {
+    level.supply == supply(orders, level.price) and level.demand == demand(orders, level.price)
+  }
+
+  offered_prices(orders).map(price => Level {
+    price,
+    supply: offered_at(orders, :lease_out, price),
+    demand: offered_at(orders, :take_on, price),
+  })
 }
 
 // ## Filling the orders

@@ -34,6 +34,7 @@ pub fn settle(edit db: State, edit tx: Tx, number: Int) {
     }
   }
 
+  db.charts.insert(number, auction.levels(orders))
   db.rounds.put(number, Round { ..round, status: :closed(outcome) })
 }
 

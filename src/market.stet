@@ -1,5 +1,6 @@
 // What anyone may see of the rounds, without signing in. Nothing here reads an offer.
 import calls
+import ../share/terms { Level }
 import ./species
 import ./state { State }
 
@@ -32,4 +33,9 @@ export query open_rounds(db: State) -> List<Round> by anyone {
     .keys()
     .map(number => shown(db, number))
     .sorted_by(it => it.closes_at)
+}
+
+// This is empty until the round has closed.
+export query chart(db: State, number: Int) -> List<Level> by anyone {
+  db.charts.get(number) else []
 }

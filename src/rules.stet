@@ -10,7 +10,8 @@ pub State is saved_state.Stored {
 
   fn rules(before: State, after: State, edit tx: Tx) {
     // A new table won't compile until it's listed here, as a reminder to give it a rule.
-    State { names, species, boats, adjustments, rounds, offers, last_place: _, trades } = after
+    State { names, species, boats, adjustments, rounds, offers, last_place: _, trades, charts } =
+      after
     is_officer = tx.role >= Role.officer.rank()
 
     // ## The register
@@ -94,12 +95,10 @@ pub State is saved_state.Stored {
 
     // ## Trades
 
-    at_closing = trades.all_changes(before.trades, (key, _, _) => {
-      before.rounds.get(key.0)?.status is some(:open)
-        and rounds.get(key.0)?.status is some(:closed(_))
-    })
-
-    kept_closing = tx.keeps_rule("trades are only made as their round closes", at_closing)
+    at_closing = trades.all_changes(before.trades, (key, _, _) => is_closing(before, after, key.0))
+      and charts.all_changes(before.charts, (number, _, _) => is_closing(before, after, number))
+    kept_closing =
+      tx.keeps_rule("trades and charts are only made as their round closes", at_closing)
     proved require kept_closing
 
     is_balanced = rounds.all_changes(before.rounds, (number, _, _) => {
@@ -151,6 +150,11 @@ fn can_meet_offers(db: State, number: Int, owner_id: Str) -> Bool {
   offers = db.offers.all().under((number, owner_id)).values().map(stored => unsealed(stored).terms)
   leased_out(offers) <= db.held(owner_id, round.species)
     and not offers.any(a => offers.any(b => a.meets(b)))
+}
+
+fn is_closing(before: State, after: State, number: Int) -> Bool {
+  before.rounds.get(number)?.status is some(:open)
+    and after.rounds.get(number)?.status is some(:closed(_))
 }
 
 // This settles a closed round a second time, and compares that with what's about to be saved.

@@ -9,7 +9,7 @@ import server/private_rows { Private }
 import server/saved_state
 import server/saved_state { Tx }
 import server/store
-import ../share/terms { leased_out, Kilograms, Price, Terms }
+import ../share/terms { leased_out, Kilograms, Level, Price, Terms }
 import ./auction
 import ./roles { Role }
 
@@ -133,6 +133,8 @@ pub type State {
   pub last_place: Int = 0,
   // Under the key of the offer that was filled.
   pub trades: store.Table<OfferKey, Private<Trade>, store.InMemory, Totals> = store.Table(),
+  // Each closed round's supply and demand. It names nobody, and anyone may see it.
+  pub charts: store.Table<Int, List<Level>> = store.Table(),
 }
 
 pub State is store.Tables

@@ -195,13 +195,14 @@ test "a round closes with just the price and the trades that the auction gives" 
     == rule
 }
 
-test "trades are only made as their round closes" {
+test "trades and charts are only made as their round closes" {
   broken = broken_by("olga", db => {
     force_close(edit db, 2.00, 50, 50)
     db.rounds.put(2, each(cod_round, canceled_round))
   })
 
-  expect broken == "trades are only made as their round closes"
+  rule = "trades and charts are only made as their round closes"
+  expect broken == rule and broken_by("olga", db => db.charts.put(each(1, 2), [])) == rule
 }
 
 test "a trade is never edited or removed" {

@@ -12,6 +12,7 @@ view RoundScreen(number: Int) at "/rounds/{number}" in Shell {
   live me = await Server.account.me()
   live round = await Server.market.round(number)
   live position = await Server.offers.position(number)
+  live levels = await Server.market.chart(number)
 
   <title>"{@round.species}, round {number}"</title>
   <header>
@@ -23,7 +24,11 @@ view RoundScreen(number: Int) at "/rounds/{number}" in Shell {
   </header>
   match @round.status {
     :open => <OpenRound round={@round} position={@position} is_officer={@me?.is_officer == true}/>
-    :closed(outcome) => <ClosedRound outcome={outcome} own_offers={@position?.offers else []}/>
+    :closed(outcome) => <ClosedRound
+      outcome={outcome}
+      levels={@levels}
+      own_offers={@position?.offers else []}
+    />
     :canceled(_, reason) => {
       <p class="alert warning">"The office canceled this round, so nothing was traded: {reason}"</p>
     }
