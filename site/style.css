@@ -12,6 +12,7 @@
 }
 .lease_out { --side: var(--lease-out) }
 .take_on { --side: var(--take-on) }
+.side-text { color: var(--side); font-weight: 500 }
 .side-mark { border-inline-start: 4px solid var(--side); padding-inline-start: 0.75rem }
 
 .brand { font-family: var(--font-heading); font-size: 1.1rem; white-space: nowrap }

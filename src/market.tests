@@ -1,8 +1,12 @@
 import test_tabs { css }
-import server/scenarios { anonymous }
-import ./helpers { busy_harbor, close_round, harbor, Harbor, lease, table_rows, want }
+import server/scenarios { anonymous, wait }
+import ./helpers {
+  add_species, busy_harbor, close_round, harbor, Harbor, lease, open_round, seen_round, table_rows,
+  want,
+}
 import ./main { play }
 import ./offers
+import ./rounds
 
 with scenarios
 
@@ -53,5 +57,58 @@ test "a round with no offers has no chart" with test_tabs {
     close_round(harbor().office, 1)
     tab = anonymous().open_tab("/rounds/1")
     expect tab.has_text(css("main"), "No offers met") and tab.count(css("figure")) == 0
+  })
+}
+
+// Cod goes for £2.50, is canceled, goes for £3.10 and then £2.90, and is open again. Hake has one
+// round, with no trade.
+fn six_rounds() -> Harbor {
+  people = busy_harbor()
+  wait(24h)
+  people.office.send(
+    Server.rounds.cancel(seen_round(people.office, open_round(people.office, 1)), "Storm")
+  )
+  prices: List<Price> = [3.10, 2.90]
+  for price in prices {
+    number = open_round(people.office, 1)
+    people.cy.send(Server.offers.make(number, lease(40, price)))
+    people.bo.send(Server.offers.make(number, want(70, 4.00)))
+    wait(24h)
+  }
+
+  close_round(people.office, open_round(people.office, add_species(people.office, "Hake")))
+  _ = open_round(people.office, 1)
+  people
+}
+
+test "the results list every round that's over, with the owner's own part in each" with test_tabs {
+  play(() => {
+    people = six_rounds()
+    expect table_rows(people.cy.open_tab("/results"), "Results") == [
+      "Round 5 | Hake | Mar 4, 2027 | No trade | 0 kg | –",
+      "Round 4 | Cod | Mar 4, 2027 | £2.90 | 40 kg | Leased out 40 kg",
+      "Round 3 | Cod | Mar 3, 2027 | £3.10 | 40 kg | Leased out 40 kg",
+      "Round 2 | Cod | Mar 2, 2027 | Canceled | 0 kg | –",
+      "Round 1 | Cod | Mar 2, 2027 | £2.50 | 800 kg | Took on 800 kg",
+    ]
+    expect table_rows(anonymous().open_tab("/results", browser: "visitor"), "Results")[4]
+      == "Round 1 | Cod | Mar 2, 2027 | £2.50 | 800 kg"
+  })
+}
+
+test "the market shows each species' latest price, and how it has moved" with test_tabs {
+  play(() => {
+    tab = six_rounds().ann.open_tab("/")
+    expect tab.texts(css(".price-tile h3, .price-tile p, .price-change"))
+      == ["Cod", "£2.90 per kg", "▼ Down £0.20 from last time", "40 kg traded on Mar 4, 2027"]
+    expect tab.attribute(css(".sparkline polyline"), "points") == "0,30 50,0 100,10"
+    tab.click("Cod")
+    expect tab.texts(css(".recent-prices dd")) == ["£2.90", "£3.10", "£2.50"]
+  })
+}
+
+test "a new exchange has no results" with test_tabs {
+  play(() => {
+    expect anonymous().open_tab("/results").is_visible("No round has closed yet.")
   })
 }

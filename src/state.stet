@@ -79,11 +79,13 @@ pub data Round { species: Int, opened_at: Moment, closes_at: Moment, status: Sta
 
 pub fn Round.takes_offers(self, now: Moment) -> Bool { @status is :open and now < @closes_at }
 
-// `open` has the species of each open round, so no species can have two.
-pub data RoundIndexes { open: store.Index<Int>, due: store.Due }
+// `open` has the species of each open round, so no species can have two. `priced` has the
+// species of each round that set a price.
+pub data RoundIndexes { open: store.Index<Int>, due: store.Due, priced: store.Index<Int> }
 
 pub RoundIndexes is store.Indexes<Int, Round> {
   fn add_keys(edit self, _number: Int, round: Round) {
+    if round.status is :closed(Outcome { price: some(_), .. }) { @priced.add(round.species) }
     if round.status is not :open { return }
     @open.add_unique(round.species)
     @due.add(round.closes_at)

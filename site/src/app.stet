@@ -8,6 +8,7 @@ import ./reset_screens
 import ./boat_screen
 import ./fleet_screen
 import ./market_screen
+import ./results_screen
 import ./round_screen
 import ./species_screen
 import ./sign_in { SignInForm }

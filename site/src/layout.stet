@@ -40,6 +40,7 @@ pub view Shell(children: view()) in Layout {
       <Brand/>
       <nav>
         <NavLink href="/" icon={icons.scale}>"Market"</NavLink>
+        <NavLink href="/results" icon={icons.chart_line}>"Results"</NavLink>
         if @me?.is_officer == true {
           <NavLink href="/fleet" icon={icons.ship}>"Fleet"</NavLink>
           <NavLink href="/species" icon={icons.fish}>"Species"</NavLink>

@@ -29,3 +29,6 @@
 .tile h3 a::after { content: ""; position: absolute; inset: 0 }
 .tile .muted { font-size: 0.875rem }
 .figure { font-weight: 600; color: var(--primary-text) }
+.price-row { display: flex; align-items: center; justify-content: space-between; gap: 1rem }
+.price-row p { margin: 0; color: var(--muted-foreground); white-space: nowrap }
+.price-row strong { font-size: 1.75rem; font-variant-numeric: tabular-nums; color: var(--foreground) }

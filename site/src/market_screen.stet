@@ -1,17 +1,20 @@
 // The first screen, with the rounds that are open.
 import locale
 import widgets/relative_time { RelativeTime }
+import ../../share/amounts { kg, pounds }
 import ../../src/account
-import ../../src/market { Round }
+import ../../src/market { Round, Trend }
 import ../../src/offers
 import ./layout { Shell }
 import ./round_controls { OpenRoundButton }
 import ./sign_in { SignInForm }
+import ./trends { PriceChange, Sparkline }
 
 view MarketScreen() at "/" in Shell {
   live me = await Server.account.me()
   live open = await Server.market.open_rounds()
   live my_offers = await Server.offers.standing()
+  live trends = await Server.market.trends()
 
   if @me is some(person) {
     <header>
@@ -31,6 +34,30 @@ view MarketScreen() at "/" in Shell {
       <RoundTile round={round} offer_count={@my_offers.count(it => it.round == round.number)}/>
     }
   </ul>
+  if not @trends.is_empty() {
+    <h2>"Latest prices"</h2>
+    <ul class="tiles" aria-label="Latest prices">
+      for trend in @trends { <PriceTile trend={trend}/> }
+    </ul>
+  }
+}
+
+view PriceTile(trend: Trend) {
+  latest = trend.points.first() else return
+
+  <li class="card tile price-tile">
+    <h3>
+      <a href="/rounds/{latest.round}" aria-label="{trend.species}'s last result">
+        {trend.species}
+      </a>
+    </h3>
+    <div class="price-row">
+      <p><strong>{pounds(latest.price)}</strong> " per kg"</p>
+      <Sparkline points={trend.points}/>
+    </div>
+    <PriceChange points={trend.points}/>
+    <p class="muted">"{kg(latest.kilograms)} traded on {locale.moment_date(latest.at)}"</p>
+  </li>
 }
 
 view RoundTile(round: Round, offer_count: Int) {

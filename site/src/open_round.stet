@@ -5,13 +5,14 @@ import locale
 import widgets/dialog
 import ../../share/amounts { describe, kg }
 import ../../share/terms { leased_out }
-import ../../src/market { Round }
+import ../../src/market { Round, Trend }
 import ../../src/offers { Offer, Position }
 import ./offer_forms { ChangeOfferDialog, NewOfferForm }
 import ./round_controls { RoundControls }
+import ./trends { RecentPrices }
 
 // `position` is none for a visitor.
-pub view OpenRound(round: Round, position: Position?, is_officer: Bool) {
+pub view OpenRound(round: Round, trend: Trend?, position: Position?, is_officer: Bool) {
   <div class="columns">
     <div class="wide stack">
       if is_officer { <RoundControls round={round}/> }
@@ -22,6 +23,7 @@ pub view OpenRound(round: Round, position: Position?, is_officer: Bool) {
     </div>
     <aside class="stack">
       if position is some(own) and own.refusal is none { <QuotaSummary position={own}/> }
+      if trend is some(known) { <RecentPrices points={known.points}/> }
       <div class="card stack">
         <h2 class="row"><Icon name={icons.lock}/>"Sealed until closing"</h2>
         <p class="muted">

@@ -13,6 +13,8 @@ view RoundScreen(number: Int) at "/rounds/{number}" in Shell {
   live round = await Server.market.round(number)
   live position = await Server.offers.position(number)
   live levels = await Server.market.chart(number)
+  live trends = await Server.market.trends()
+  live trend: market.Trend? = @trends.first_where(it => it.species == @round.species)
 
   <title>"{@round.species}, round {number}"</title>
   <header>
@@ -23,7 +25,12 @@ view RoundScreen(number: Int) at "/rounds/{number}" in Shell {
     <StatusBadge status={@round.status}/>
   </header>
   match @round.status {
-    :open => <OpenRound round={@round} position={@position} is_officer={@me?.is_officer == true}/>
+    :open => <OpenRound
+      round={@round}
+      trend={@trend}
+      position={@position}
+      is_officer={@me?.is_officer == true}
+    />
     :closed(outcome) => <ClosedRound
       outcome={outcome}
       levels={@levels}
