@@ -12,6 +12,11 @@ pub type Kilograms = Int
 
 pub type Side = lease_out | take_on
 
+pub table Side.label(self) -> Str {
+  :lease_out => "Lease out"
+  :take_on   => "Take on"
+}
+
 // `limit` is for one kilogram. It's the least that they'd lease out for, or the most that they'd
 // pay to take on.
 pub data Terms { side: Side, kilograms: Kilograms, limit: Price }

@@ -1,8 +1,11 @@
+import calls { Edit }
 import server/access_test { Customer }
-import server/scenarios { anonymous }
+import server/scenarios { anonymous, TestClient }
 import server/two_worlds
 import ./account { joined, signed_in }
-import ./helpers { add_species, grant, harbor, Harbor, lease, open_round, owner, seen_round, want }
+import ./helpers {
+  add_species, close_round, grant, harbor, Harbor, lease, open_round, owner, seen_round, want,
+}
 import ./main { play }
 import ./offers
 import ./people { invited }
@@ -16,6 +19,7 @@ test "each route keeps users apart" with scenarios {
     :shared("/_calls/account/join"),
     :shared("/_calls/market/*"),
     :shared("/_calls/reset/*"),
+    :shared_input("POST /_calls/offers/*", "round"),  // Every owner offers in the same rounds.
   ])
 }
 
@@ -44,6 +48,21 @@ test "no other owner or visitor can tell that an offer has been made" with scena
       () => ann.post_call(Server.offers.make(1, lease(400, 2.50))),
     )
     bo.send(Server.offers.make(1, lease(100, 2.50)))
+  })
+}
+
+test "after closing, the chart doesn't tell other owners whose offer was whose" with scenarios {
+  set_time_limit(5m)
+  two_worlds.run(play, worlds => {
+    Harbor { office, ann, bo, cy } = harbor()
+    _ = worlds.secretly_either(
+      owner: ann,
+      outsiders: [copy cy, anonymous()],
+      () => ann.post_call(Server.offers.make(1, lease(400, 2.50))),
+      () => bo.post_call(Server.offers.make(1, lease(400, 2.50))),
+    )
+    cy.send(Server.offers.make(1, want(100, 3.00)))
+    close_round(office, 1)
   })
 }
 
@@ -79,17 +98,30 @@ fn set_up_users(name: Str) -> Customer {
   expect signed_out.post("/_calls/sign_out", "").status() == 204
   ((clerk, _), (leaver, leaver_id)) =
     (invited("clerk-{name}", :officer), invited("left-{name}", :officer))
-  fish = add_species(admin, "{name} fish")
-  grant(admin, name, fish, 1_000)
-  user.send(Server.offers.make(open_round(admin, fish), lease(400, 2.50)))
+  trade_and_offer(admin, user, name)
   Customer {
     people: [user],
     staff: [copy admin, copy clerk],  // They may see every user's data.
     staff_only: [
-      "/_calls/fleet/*", "/_calls/people/*", "/_calls/quota/adjust", "/_calls/quota/of_boat",
-      "/_calls/rounds/*", "/_calls/species/*",
+      "/rounds/*", "/_calls/book/*", "/_calls/fleet/*", "/_calls/people/*", "/_calls/quota/adjust",
+      "/_calls/quota/of_boat", "/_calls/rounds/*", "/_calls/species/*",
     ],
     refused: [(signed_out, "/_calls/account/is_admin"), (clerk, only_for_admins)],
     leavers: [(leaver, admin.new_call(Server.people.set_disabled(leaver_id, true)))],
   }
+}
+
+// Gives an owner a trade in one round, and an offer in the next.
+fn trade_and_offer(admin: TestClient, user: TestClient, name: Str) {
+  fish = add_species(admin, "{name} fish")
+  grant(admin, name, fish, 1_000)
+  first = open_round(admin, fish)
+  user.send(Server.offers.make(first, lease(300, 2.00)))
+  owner(admin, "z{name[..4]}").send(Server.offers.make(first, want(300, 2.00)))
+  close_round(admin, first)
+
+  second = open_round(admin, fish)
+  user.send(Server.offers.make(second, lease(400, 2.50)))
+  _ = user.send(Server.offers.change(second, 1, Edit.of(lease(400, 2.50), lease(350, 2.60))))
+  user.send(Server.offers.make(second, want(20, 1.00)))
 }

@@ -3,6 +3,7 @@ import server/backend
 import server/http
 import ./account
 import ./account_mail
+import ./book
 import ./closing
 import ./fleet
 import ./market
@@ -24,6 +25,8 @@ pub fn config() -> http.Config {
 // A file's add_routes serves its queries and mutations.
 pub fn add(edit router: backend.Router) {
   account.add_routes(edit router)
+  book.add_routes(edit router)
+  book.add_download(edit router)
   fleet.add_routes(edit router)
   market.add_routes(edit router)
   offers.add_routes(edit router)

@@ -53,7 +53,7 @@ view TermsFields(edit terms: Draft<Terms>) {
     for side in Side.all key side {
       <label class={side.name}>
         <input type="radio" value={side.name} checked={edit @terms.side}/>
-        if side is :lease_out { "Lease out" } else { "Take on" }
+        {side.label()}
       </label>
     }
   </fieldset>

@@ -6,6 +6,7 @@ import locale
 import router
 import time
 import widgets/dialog
+import ../../src/book
 import ../../src/market { Round }
 import ../../src/rounds
 import ../../src/species
@@ -59,10 +60,19 @@ type Step = moving | canceling
 
 pub view RoundControls(round: Round) {
   live decision = calls.deciding_on(round)
+  live turnout = Server.book.turnout(round.number)
   var step: Step? = none
 
   <div class="card stack">
     <h2>"Run this round"</h2>
+    <p class="turnout">
+      match @turnout {
+        none => "Counting the offers…"
+        some(0) => "No boat has made an offer yet."
+        some(1) => "One boat has made an offer."
+        some(boats) => "{boats} boats have made offers."
+      }
+    </p>
     <div class="row">
       <button
         on.click={

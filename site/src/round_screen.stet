@@ -4,12 +4,14 @@ import widgets/relative_time { RelativeTime }
 import ../../src/account
 import ../../src/market { Round }
 import ../../src/offers
+import ./book_table { BookTable }
 import ./closed_round { ClosedRound }
 import ./layout { Shell }
 import ./open_round { OpenRound }
 
 view RoundScreen(number: Int) at "/rounds/{number}" in Shell {
   live me = await Server.account.me()
+  live is_officer = @me?.is_officer == true
   live round = await Server.market.round(number)
   live position = await Server.offers.position(number)
   live levels = await Server.market.chart(number)
@@ -29,7 +31,7 @@ view RoundScreen(number: Int) at "/rounds/{number}" in Shell {
       round={@round}
       trend={@trend}
       position={@position}
-      is_officer={@me?.is_officer == true}
+      is_officer={@is_officer}
     />
     :closed(outcome) => <ClosedRound
       outcome={outcome}
@@ -40,6 +42,7 @@ view RoundScreen(number: Int) at "/rounds/{number}" in Shell {
       <p class="alert warning">"The office canceled this round, so nothing was traded: {reason}"</p>
     }
   }
+  if @is_officer and @round.status is :closed(_) { <BookTable number={number}/> }
 }
 
 view Timing(round: Round) {

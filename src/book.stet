@@ -1,0 +1,105 @@
+// What officers may see of a round's offers. That's a count while it's open, and everything once it
+// has closed, so that they can collect and pay out the money.
+import calls
+import csv
+import fields
+import server/backend
+import server/backend { Staff }
+import server/http
+import server/http { Request }
+import server/sheets
+import server/verbs { Verbs }
+import ../share/terms { Money, Price, Side }
+import ./access
+import ./market
+import ./state { database, Offer, OfferKey, State }
+
+// One offer. `order` counts from the round's earliest, and `amount` is what's paid or received.
+pub data Entry {
+  key order: Int,
+  owner_id: Text,
+  boat: Text,
+  registration: Text,
+  side: Side,
+  limit: Price,
+  offered: Int,
+  traded: Int,
+  amount: Money,
+}
+
+pub Entry is fields.Fields
+
+// How many boats have an offer in the round.
+export query turnout(_: Staff, db: State, number: Int) -> Int {
+  Set.of(db.offers.all().under(number).keys().map(key => key.1)).size
+}
+
+export query entries(officer: Staff, db: State, number: Int) -> List<Entry> {
+  if market.saved_round(db, number).status is not :closed(_) {
+    fail calls.forbidden("Offers stay sealed unless their round has closed.")
+  }
+
+  var offers = List<(OfferKey, Offer)>()
+  for (key, stored) in db.offers.all().under(number).to_list() {
+    if access.once_closed(db, officer, number, stored) is some(offer) { offers.push((key, offer)) }
+  }
+
+  offers.sort_by(((_, offer)) => offer.place)
+  List.filled_by(offers.size, i => entry(db, officer, i + 1, offers[i].0, offers[i].1))
+}
+
+fn entry(db: State, officer: Staff, order: Int, key: OfferKey, offer: Offer) -> Entry {
+  boat = db.boats.get(key.1) else panic("only a boat's owner makes offers")
+  trade = access.any_trade(db, officer, key)
+  Entry {
+    order,
+    owner_id: key.1,
+    boat: boat.name,
+    registration: boat.registration,
+    side: offer.terms.side,
+    limit: offer.terms.limit,
+    offered: offer.terms.kilograms,
+    traded: trade?.kilograms else 0,
+    amount: trade.map(it => it.price * it.kilograms) else 0,
+  }
+}
+
+pub fn add_download(edit router: backend.Router) {
+  router.read("GET /rounds/:number/offers.csv", (officer: Staff, request: Request, number: Int) => {
+    database.read(request, db => {
+      book = entries(officer, db, number) catch calls.CallError(refusal) {
+        return http.text(if refusal.kind is :not_found { 404 } else { 403 }, refusal.message)
+      }
+
+      sheets.download("round-{number}.csv", spreadsheet(book))
+    })
+  })
+}
+
+fn spreadsheet(book: [Entry]) -> csv.Writer {
+  var sheet = csv.Writer.for_people(',', [:words, :words, :words])
+  sheet.write_row([
+    "Boat", "Registration", "Side", "Limit (GBP per kg)", "Offered (kg)", "Traded (kg)",
+    "Pays (GBP)", "Receives (GBP)",
+  ])
+  for it in book {
+    (pays, receives): (Money, Money) = if it.side is :take_on {
+      (it.amount, 0)
+    } else {
+      (0, it.amount)
+    }
+
+    sheet.write_row([
+      it.boat,
+      it.registration,
+      it.side.label(),
+      "{it.limit}",
+      "{it.offered}",
+      "{it.traded}",
+      "{pays}",
+      "{receives}",
+    ])
+  }
+
+  sheet
+}

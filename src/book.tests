@@ -1,0 +1,67 @@
+import test_tabs { css }
+import server/scenarios { anonymous }
+import ./helpers { busy_harbor, close_round, harbor, Harbor, lease, seen_round, table_rows, want }
+import ./main { play }
+import ./offers
+import ./rounds
+
+with scenarios
+
+test "an officer sees how many boats have offered, and after closing sees every offer"
+    with test_tabs {
+  play(() => {
+    Harbor { office, ann, .. } = busy_harbor()
+    ann.send(Server.offers.make(1, lease(5, 9.00)))
+    tab = office.open_tab("/rounds/1")
+    expect tab.texts(css(".turnout")) == ["3 boats have made offers."]
+    tab.click("Close it now")
+    tab.click("Close and settle")
+    expect table_rows(tab, "Offers") == [
+      "ann's boat (PD ann) | 1 | Lease out | £2.00 | 500 kg | 500 kg | Receives £1,250.00",
+      "bo's boat (PD bo) | 2 | Lease out | £2.50 | 400 kg | 300 kg | Receives £750.00",
+      "bo's boat (PD bo) | 3 | Lease out | £3.20 | 300 kg | 0 kg | –",
+      "cy's boat (PD cy) | 4 | Take on | £3.00 | 600 kg | 600 kg | Pays £1,500.00",
+      "cy's boat (PD cy) | 5 | Take on | £2.50 | 200 kg | 200 kg | Pays £500.00",
+      "cy's boat (PD cy) | 6 | Take on | £2.00 | 900 kg | 0 kg | –",
+      "ann's boat (PD ann) | 7 | Lease out | £9.00 | 5 kg | 0 kg | –",
+    ]
+    expect not ann.open_tab("/rounds/1", browser: "ann").is_visible("Every offer")
+  })
+}
+
+test "the spreadsheet says what each boat pays or receives" {
+  play(() => {
+    Harbor { office, ann, cy, .. } = harbor()
+    ann.send(Server.offers.make(1, lease(500, 2.00)))
+    cy.send(Server.offers.make(1, want(300, 2.40)))
+    close_round(office, 1)
+    lines = office.get("/rounds/1/offers.csv").body.replace("\"", "").lines()
+    expect lines[1..] == [
+      "ann's boat,PD ann,Lease out,2.00,500,300,0.00,600.00",
+      "cy's boat,PD cy,Take on,2.40,300,300,600.00,0.00",
+    ]
+  })
+}
+
+test "an officer can't read the offers of an open or a canceled round" {
+  play(() => {
+    office = busy_harbor().office
+    if each(false, true) {
+      office.send(Server.rounds.cancel(seen_round(office, 1), "Storm"))
+    }
+
+    expect office.send(Server.book.entries(1)) fails e and e.message.contains("stay sealed")
+    expect office.get("/rounds/1/offers.csv").status() == 403
+  })
+}
+
+test "an owner or a visitor can't read everyone's offers, even after closing" {
+  play(() => {
+    Harbor { office, ann, .. } = busy_harbor()
+    expect ann.send(Server.book.turnout(1)) fails e and e.kind is :forbidden
+    close_round(office, 1)
+    expect ann.send(Server.book.entries(1)) fails e and e.kind is :forbidden
+    expect ann.get("/rounds/1/offers.csv").status() == 403
+    expect anonymous().get("/rounds/1/offers.csv").status() == 401
+  })
+}
