@@ -5,6 +5,7 @@
 
 :root {
   --font-heading: Charter, "Bitstream Charter", "Iowan Old Style", Georgia, serif;
+  --font-size: 15px;
 
   /* Each side of the market has one color, wherever it appears. */
   --lease-out: light-dark(#b4530a, #f5a55b);
@@ -20,9 +21,18 @@
 .account-links > a:not(.button) { display: flex; align-items: center; gap: 0.5rem; color: inherit; text-decoration: none }
 .form-dialog { width: 28rem }
 .form-dialog > h2 { margin-block-end: 1rem }
-.facts { display: grid; grid-template-columns: 1fr auto; gap: 0.5rem 1rem; margin: 0 }
+.side-mark small { white-space: normal }
+.stats { margin-block-end: 2rem }
+.card.stack:has(> .list) { --gap: 0.5rem }
+.own-result { border-color: transparent; background: color-mix(in srgb, var(--primary) 7%, var(--card)) }
+.own-result h2 { font-size: 1.3rem }
+.turnout { font-family: var(--font-heading); font-size: 1.6rem; font-weight: 700 }
+.facts { display: grid; grid-template-columns: 1fr auto; align-items: baseline; gap: 0.5rem 1rem; margin: 0 }
 .facts dt { margin: 0; color: var(--muted-foreground); font-weight: 400 }
 .facts dd { margin: 0; font-weight: 600; font-variant-numeric: tabular-nums; text-align: end }
+.people { align-items: start }
+.people li { flex-wrap: wrap }
+.people li > div { flex-basis: 14rem }
 .short-form { max-width: 32rem }
 
 tr:has(.chosen-price) { --row-background: color-mix(in srgb, var(--primary) 12%, var(--background)); font-weight: 600 }

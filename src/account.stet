@@ -11,11 +11,15 @@ pub type UserName = state.UserName
 
 pub fn name_of(db: State, user_id: Str) -> Text { db.names.get(user_id) else "" }
 
-pub data Me { name: Text, is_officer: Bool }
+pub data Me { name: Text, is_officer: Bool, has_boat: Bool }
 
 // Returns none for a visitor.
 export query me(user: User?, db: State) -> Me? by anyone {
-  user.map(it => Me { name: name_of(db, it.id), is_officer: access.is_officer(it) })
+  user.map(it => Me {
+    name: name_of(db, it.id),
+    is_officer: access.is_officer(it),
+    has_boat: db.boats.has(it.id),
+  })
 }
 
 export query is_admin(user: User) -> Bool { user.role >= Role.admin.rank() }

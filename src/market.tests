@@ -1,5 +1,6 @@
 import test_tabs { css }
 import server/scenarios { anonymous, wait }
+import ./account { joined, signed_in }
 import ./helpers {
   add_species, busy_harbor, close_round, harbor, Harbor, lease, open_round, seen_round, table_rows,
   want,
@@ -27,7 +28,7 @@ test "a visitor sees a round's chart and its figures, once it has closed" with t
       == "0.0,75.0 25.0,75.0 25.0,50.0 45.0,50.0 45.0,15.0 60.0,15.0 60.0,0.0"
     expect tab.attribute(css("polyline.take_on"), "points")
       == "0.0,25.0 30.0,25.0 30.0,50.0 40.0,50.0 40.0,75.0 85.0,75.0 85.0,100.0"
-    expect tab.texts(css(".crossing")) == ["800 kg at £2.50"]
+    expect tab.texts(css(".settled")) == ["Traded: 800 kg at £2.50"]
     expect tab.attribute(css(".crossing"), "style") == "width: 40%; height: 50%;"
 
     tab.click("See the figures at each price")
@@ -85,14 +86,14 @@ test "the results list every round that's over, with the owner's own part in eac
   play(() => {
     people = six_rounds()
     expect table_rows(people.cy.open_tab("/results"), "Results") == [
-      "Round 5 | Hake | Mar 4, 2027 | No trade | 0 kg | –",
-      "Round 4 | Cod | Mar 4, 2027 | £2.90 | 40 kg | Leased out 40 kg",
-      "Round 3 | Cod | Mar 3, 2027 | £3.10 | 40 kg | Leased out 40 kg",
-      "Round 2 | Cod | Mar 2, 2027 | Canceled | 0 kg | –",
-      "Round 1 | Cod | Mar 2, 2027 | £2.50 | 800 kg | Took on 800 kg",
+      "Hake | 5 | Mar 4, 2027 | No trade | 0 kg | –",
+      "Cod | 4 | Mar 4, 2027 | £2.90 | 40 kg | Leased out 40 kg",
+      "Cod | 3 | Mar 3, 2027 | £3.10 | 40 kg | Leased out 40 kg",
+      "Cod | 2 | Mar 2, 2027 | Canceled | 0 kg | –",
+      "Cod | 1 | Mar 2, 2027 | £2.50 | 800 kg | Took on 800 kg",
     ]
     expect table_rows(anonymous().open_tab("/results", browser: "visitor"), "Results")[4]
-      == "Round 1 | Cod | Mar 2, 2027 | £2.50 | 800 kg"
+      == "Cod | 1 | Mar 2, 2027 | £2.50 | 800 kg"
   })
 }
 
@@ -104,6 +105,14 @@ test "the market shows each species' latest price, and how it has moved" with te
     expect tab.attribute(css(".sparkline polyline"), "points") == "0,30 50,0 100,10"
     tab.click("Cod")
     expect tab.texts(css(".recent-prices dd")) == ["£2.90", "£3.10", "£2.50"]
+  })
+}
+
+test "on a new exchange, the market tells each person what comes next" with test_tabs {
+  play(() => {
+    expect joined("ann").open_tab("/").has_text(css(".alert"), "registered your boat")
+    expect signed_in("admin").open_tab("/", browser: "office").texts(css(".alert a"))
+      == ["list a species", "1 owner is waiting for a boat to be registered"]
   })
 }
 

@@ -21,7 +21,7 @@
   list-style: none;
 }
 .tile { position: relative; display: flex; flex-direction: column; gap: 0.3rem; margin: 0 }
-.tile:hover { border-color: var(--primary) }
+li.tile:hover { border-color: var(--primary) }
 .tile > * { margin: 0 }
 .tile h3 { font-size: 1.2rem }
 .tile h3 a { color: inherit; text-decoration: none }
@@ -32,3 +32,6 @@
 .price-row { display: flex; align-items: center; justify-content: space-between; gap: 1rem }
 .price-row p { margin: 0; color: var(--muted-foreground); white-space: nowrap }
 .price-row strong { font-size: 1.75rem; font-variant-numeric: tabular-nums; color: var(--foreground) }
+.round-tile { border-color: color-mix(in srgb, var(--primary) 25%, var(--card)); background: color-mix(in srgb, var(--primary) 7%, var(--card)) }
+.round-tile .badge { background: var(--primary); color: var(--primary-foreground) }
+.price-row :global(svg) { min-width: 0 }

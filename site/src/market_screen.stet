@@ -3,8 +3,10 @@ import locale
 import widgets/relative_time { RelativeTime }
 import ../../share/amounts { kg, pounds }
 import ../../src/account
+import ../../src/fleet
 import ../../src/market { Round, Trend }
 import ../../src/offers
+import ../../src/species
 import ./layout { Shell }
 import ./round_controls { OpenRoundButton }
 import ./sign_in { SignInForm }
@@ -24,6 +26,13 @@ view MarketScreen() at "/" in Shell {
       </hgroup>
       if person.is_officer { <OpenRoundButton/> }
     </header>
+    if person.is_officer {
+      <OfficeReminders/>
+    } else if not person.has_boat {
+      <p class="alert">
+        "Your account is ready. You can make offers once the office has registered your boat."
+      </p>
+    }
   } else {
     <Welcome/>
   }
@@ -39,6 +48,28 @@ view MarketScreen() at "/" in Shell {
     <ul class="tiles" aria-label="Latest prices">
       for trend in @trends { <PriceTile trend={trend}/> }
     </ul>
+  }
+}
+
+view OfficeReminders() {
+  live listed = Server.species.list()
+  live newcomers = Server.fleet.newcomers()
+
+  if @listed?.size == 0 {
+    <p class="alert">
+      <span>
+        "To begin, "
+        <a href="/species">"list a species"</a>
+        ". Then register the boats, and give each its quota."
+      </span>
+    </p>
+  }
+  if @newcomers?.size is some(count) and count > 0 {
+    <p class="alert">
+      <a href="/fleet">
+        "{count.with_noun("owner is", "owners are")} waiting for a boat to be registered"
+      </a>
+    </p>
   }
 }
 
@@ -61,7 +92,7 @@ view PriceTile(trend: Trend) {
 }
 
 view RoundTile(round: Round, offer_count: Int) {
-  <li class="card tile">
+  <li class="card tile round-tile">
     <h3><a href="/rounds/{round.number}">{round.species}</a></h3>
     <p class="figure">"Closes " <RelativeTime at={round.closes_at}/></p>
     <p class="muted">"Round {round.number} · {locale.date_time(round.closes_at)}"</p>

@@ -40,9 +40,9 @@ pub fn Plot.of(levels: [Level], chosen: Level?) -> Plot {
     none => (most_weight, highest)
   }
 
-  // The margin keeps the first and last steps off the frame.
+  // The margins keep the first and last steps off the frame.
   margin = (highest_shown - lowest) / 20 + 1
-  weight = Axis.covering(0, weight_shown)
+  weight = Axis.covering(0, weight_shown + 1)
   price = Axis.covering(max(0, lowest - margin), highest_shown + margin)
   Plot { weight, price, is_cropped: most_weight > weight.high or highest > price.high }
 }

@@ -8,7 +8,7 @@ test "a side with no offers has no line" {
   levels = [Level { price: 2.00, supply: 100, demand: 0 }]
   plot = Plot.of(levels, none)
   expect plot.line(levels, :take_on) == ""
-  expect plot.line(levels, :lease_out) == "0.0,50.0 100.0,50.0 100.0,0.0"
+  expect plot.line(levels, :lease_out) == "0.0,50.0 66.7,50.0 66.7,0.0"
 }
 
 test "one wild offer doesn't squash the crossing" {
@@ -16,5 +16,5 @@ test "one wild offer doesn't squash the crossing" {
   cheap = Level { price: 0.01, supply: 0, demand: 9_000_000 }
   dear = Level { price: 1_000.00, supply: 100, demand: 1 }
   plot = Plot.of([cheap, crossing, dear], crossing)
-  expect (plot.weight.high, plot.price.high, plot.is_cropped) == (500, 800, true)
+  expect (plot.weight.high, plot.price.high, plot.is_cropped) == (600, 800, true)
 }

@@ -12,8 +12,8 @@ view ResultsScreen() at "/results" in Shell {
   live totals = await Server.quota.round_totals()
   live my_changes = Map.of(@totals, total => (total.round, total.change))
   live columns = [
-    column("number", "Round"),
     column("species", "Species", filter: true),
+    column("number", "Round"),
     column("ended_at", "Ended"),
     column("price", "Price per kg"),
     column("kilograms", "Traded"),
@@ -31,8 +31,8 @@ view ResultsScreen() at "/results" in Shell {
   <DataTable table={@table} label="Results" empty="No round has closed yet.">
     view cell(round, field) {
       match field {
-        "number" => <a class="row-link" href="/rounds/{round.number}">"Round {round.number}"</a>
-        "species" => "{round.species}"
+        "species" => <a class="row-link" href="/rounds/{round.number}">{round.species}</a>
+        "number" => "{round.number}"
         "ended_at" => "{locale.moment_date(round.ended_at)}"
         "price" => <PriceCell round={round}/>
         "kilograms" => "{kg(round.kilograms)}"

@@ -73,6 +73,9 @@ pub view RoundControls(round: Round) {
         some(boats) => "{boats} boats have made offers."
       }
     </p>
+    <p class="muted">
+      "You needn't do anything, since the round settles by itself at its closing time."
+    </p>
     <div class="row">
       <button
         on.click={

@@ -20,7 +20,14 @@ view SpeciesScreen() at "/species" in Shell {
       form.reset()
     }
   >
-    <div><input name="name" aria-label="New species" placeholder="North Sea cod" required/></div>
+    <div>
+      <input
+        name="name"
+        aria-label="New species"
+        placeholder="A name, such as North Sea cod"
+        required
+      />
+    </div>
     <button class="primary">"Add species"</button>
   </form>
   if @listed.is_empty() {

@@ -3,6 +3,8 @@ figure > small { text-align: center }
 figcaption { gap: 0.25rem 1.5rem; margin: 0; font-size: 0.875rem }
 .key { color: var(--side); font-weight: 600 }
 .key::before { content: ""; display: inline-block; width: 1.5rem; margin-inline-end: 0.5rem; border-top: 3px solid; vertical-align: middle }
+.key.settled { color: var(--foreground) }
+.key.settled::before { width: 0.65rem; height: 0.65rem; border: 0; border-radius: 50%; background: currentColor }
 
 /* The labels are HTML, so they stay readable however narrow the drawing gets. */
 .plot {
@@ -39,16 +41,3 @@ polyline { fill: none; stroke: var(--side); stroke-width: 3; stroke-linejoin: ro
   border-radius: 50%;
   background: var(--foreground);
 }
-.crossing strong {
-  position: absolute;
-  bottom: calc(100% + 0.8rem);
-  right: 0;
-  translate: 50%;
-  padding: 0.2rem 0.55rem;
-  border-radius: var(--radius);
-  background: var(--foreground);
-  color: var(--background);
-  font-size: 0.8125rem;
-  white-space: nowrap;
-}
-.crossing.far-right strong { translate: 1rem }

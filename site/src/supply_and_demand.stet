@@ -40,6 +40,9 @@ view Chart(levels: List<Level>, chosen: Level?) {
     <figcaption class="row">
       <span class="key lease_out">"Supply: offers to lease out"</span>
       <span class="key take_on">"Demand: offers to take on"</span>
+      if chosen is some(level) {
+        <span class="key settled">"Traded: {kg(level.tradable())} at {pounds(level.price)}"</span>
+      }
     </figcaption>
     <div class="plot" role="img" aria-label="A chart of the figures at each price, which follow it">
       for pence in @plot.price.ticks() key pence {
@@ -68,16 +71,11 @@ view Chart(levels: List<Level>, chosen: Level?) {
 
 // A box from the origin, whose far corner is where the round settled.
 view Crossing(plot: Plot, level: Level) {
-  live across = plot.weight.percent(level.tradable())
-
   <div
     class="crossing"
-    class.far-right={@across > 65.0}
-    style.width="{@across.round_to(1)}%"
+    style.width="{plot.weight.percent(level.tradable()).round_to(1)}%"
     style.height="{plot.price.percent(level.price.units).round_to(1)}%"
-  >
-    <strong>"{kg(level.tradable())} at {pounds(level.price)}"</strong>
-  </div>
+  ></div>
 }
 
 view LevelTable(levels: List<Level>, price: Price?) {
