@@ -46,4 +46,5 @@ The brief doesn't settle these, so the app does what's said here until the owner
 - Quota that's taken on can be leased out in a later round.
 - A species' quota can't be deducted while its round is open, since sealed offers may rest on it. It can be added at any time.
 - An offer stands if its owner's account is disabled, or they become an officer.
+- When a round closes or is canceled, each owner with an offer in it is sent one email, unless they've been disabled. It has the price and a link, and nothing private.
 - Times are shown and entered in the time zone of the reader's device.

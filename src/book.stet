@@ -30,9 +30,7 @@ pub data Entry {
 pub Entry is fields.Fields
 
 // How many boats have an offer in the round.
-export query turnout(_: Staff, db: State, number: Int) -> Int {
-  Set.of(db.offers.all().under(number).keys().map(key => key.1)).size
-}
+export query turnout(_: Staff, db: State, number: Int) -> Int { db.owners_in(number).size }
 
 export query entries(officer: Staff, db: State, number: Int) -> List<Entry> {
   if market.saved_round(db, number).status is not :closed(_) {

@@ -8,6 +8,7 @@ import ../share/terms { Kilograms, Price }
 import ./auction
 import ./auction { Fill, Order }
 import ./roles { Role }
+import ./round_mail
 import ./state { database, OfferKey, Outcome, Round, State, Trade }
 
 // Runs until the server stops. A round that fell due while it was down is closed as it starts.
@@ -36,6 +37,7 @@ pub fn settle(edit db: State, edit tx: Tx, number: Int) {
 
   db.charts.insert(number, auction.levels(orders))
   db.rounds.put(number, Round { ..round, status: :closed(outcome) })
+  round_mail.announce(db, edit tx, number)
 }
 
 // Returns a round's offers as the auction takes them, and each one's key by its place.

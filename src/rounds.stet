@@ -3,6 +3,7 @@ import calls { Edit, Seen }
 import server/backend { Staff, Tx }
 import ./closing
 import ./market
+import ./round_mail
 import ./species
 import ./state { Reason, Round, State }
 
@@ -72,6 +73,7 @@ export mutation cancel(
   round = still_open(db, number, tx.now)
   seen.check_unchanged(market.shown(db, number))
   db.rounds.put(number, Round { ..round, status: :canceled(tx.now, reason) })
+  round_mail.announce(db, edit tx, number)
 }
 
 // Closes a round before its time.

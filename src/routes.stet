@@ -11,6 +11,7 @@ import ./offers
 import ./people
 import ./quota
 import ./reset
+import ./round_mail
 import ./rounds
 import ./species
 import ./state { database }
@@ -37,6 +38,7 @@ pub fn add(edit router: backend.Router) {
   species.add_routes(edit router)
   backend.add_sign_out(edit router, database)
   router.background(() => closing.close_when_due())
+  router.background(() => round_mail.send_notices())
   router.background(() => account_mail.send_codes(database))
   router.background(() => account_mail.send_links(database))
 }

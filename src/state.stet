@@ -149,6 +149,11 @@ pub fn State.held(self, owner_id: Str, species: Int) -> Int {
   gained - lost
 }
 
+// The ids of the owners who have an offer in a round.
+pub fn State.owners_in(self, round: Int) -> Set<Text> {
+  Set.of(@offers.all().under(round).keys().map(key => key.1))
+}
+
 // The keys of an owner's trades, from the first round on.
 pub fn State.trade_keys(self, owner_id: Str) -> List<OfferKey> {
   gains = @trades.all_by(it => it.gained).under(owner_id).keys()
