@@ -1,7 +1,8 @@
-import calls { Edit }
+import calls { Edit, Seen }
 import tasks
 import test_tabs { css }
 import server/scenarios { TestClient, anonymous, becomes_true, kill, start, wait }
+import ../share/terms { Side, Terms }
 import ./helpers { busy_harbor, close_round, harbor, Harbor, lease, open_round, seen_round, want }
 import ./main { play }
 import ./market
@@ -146,4 +147,61 @@ test "of an owner's offers from several devices at once, only those that they ca
       expect replies.count(reply => reply.status() == 200) == 2 and offers_of(ann).size == 2
     })
   })
+}
+
+type Person = Int where 0 <= it <= 2
+type Small = Int where 1 <= it <= 6
+
+type Step =
+  | offers([(Person, Side, Small, Small); 4])
+  | withdraw(Person)
+  | close
+  | cancel
+  | let_it_fall_due
+
+test "whatever people do, no quota is made or lost, and each boat's follows its trades" (
+  steps: [Step; 10],
+) {
+  set_time_limit(5m)
+  play(() => {
+    Harbor { office, ann, bo, cy } = harbor()
+    owners = [ann, bo, cy]
+    var round = 1, expected = [1_000, 1_000, 0]
+    for step in steps {
+      if not take_step(office, owners, round, step) { continue }
+      for i, owner in owners {
+        for offer in owner.send(Server.offers.position(round))?.offers else [] {
+          expected[i] += if offer.terms.side is :take_on { offer.traded } else { -offer.traded }
+        }
+
+        expect held(owner) == expected[i] and expected[i] >= 0
+      }
+
+      expect expected.sum() == 2_000
+      round = open_round(office, 1)
+    }
+  })
+}
+
+// Returns whether that ended the round.
+fn take_step(office: TestClient, owners: [TestClient], round: Int, step: Step) -> Bool {
+  match step {
+    :offers(drawn) => for (person, side, weight, pence) in drawn {
+      terms = Terms { side, kilograms: weight * 150, limit: Price.units(pence) }
+
+      // It may be more than they hold, or meet their own, but it mustn't reach the store's rules.
+      expect owners[person].post_call(Server.offers.make(round, terms)).status() is 200 | 400
+    }
+    :withdraw(person) => {
+      offers = owners[person].send(Server.offers.position(round))?.offers else []
+      if offers.first() is some(offer) {
+        owners[person].send(Server.offers.withdraw(Seen.of(offer)))
+      }
+    }
+    :close => close_round(office, round)
+    :cancel => office.send(Server.rounds.cancel(seen_round(office, round), "Storm"))
+    :let_it_fall_due => wait(24h + 1s)
+  }
+
+  step is :close | :cancel | :let_it_fall_due
 }

@@ -76,6 +76,30 @@ test "an offer is made once, whatever the network does" with test_tabs {
   })
 }
 
+test "an offer that arrives just too late is refused, and its owner is told" with test_tabs {
+  play(() => {
+    Harbor { office, ann, .. } = harbor()
+    tab = ann.open_tab("/rounds/1")
+    fill_in_offer(tab, "Lease out", "100", "2")
+    tab.set_network(:late_request(2s))
+    tab.click("Make a sealed offer")
+    close_round(office, 1)
+    wait(5s)
+    expect tab.has_text(css("body"), "Round 1 has closed.") and offers_of(ann).is_empty()
+    expect not tab.has_text(css("body"), "Your offer is in")
+  })
+}
+
+test "a weight can be typed as the page writes it" with test_tabs {
+  play(() => {
+    ann = harbor().ann
+    tab = ann.open_tab("/rounds/1")
+    fill_in_offer(tab, "Lease out", "1,000", "2.5")
+    tab.click("Make a sealed offer")
+    expect offers_of(ann).map(it => it.terms) == [lease(1_000, 2.50)]
+  })
+}
+
 test "those who can't make an offer get no form, and are told why" with test_tabs {
   play(() => {
     office = harbor().office
