@@ -18,8 +18,8 @@ pub fn close_when_due() {
 
 pub fn settle(edit db: State, edit tx: Tx, number: Int) {
   round = db.rounds.get(number) else panic("only a round that exists is closed")
-  if round.status is not :open
-      or not (tx.now >= round.closes_at or tx.role >= Role.officer.rank()) {
+  may_close = tx.now >= round.closes_at or tx.role >= Role.officer.rank()
+  if round.status is not :open or not may_close {
     panic("only an open round is closed, when it's due or by an officer")
   }
 

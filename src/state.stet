@@ -1,5 +1,6 @@
 // What the server saves. Rows are held in memory, and each change is synced to a log on disk before
-// the reply is sent. rules.stet has what every change has to keep to.
+// the reply is sent. rows.stet has the tables' rows, and rules.stet what every change keeps to.
+part rows
 part rules
 
 import unicode
@@ -12,113 +13,6 @@ import server/store
 import ../share/terms { leased_out, Kilograms, Level, Price, Terms }
 import ./auction
 import ./roles { Role }
-
-// A form shows the message that follows each `where`.
-pub type UserName = Text
-  where not it.is_blank() and it.char_count() <= 100, "Enter a name of up to 100 characters."
-
-pub type Name = Text
-  where not it.is_blank() and it.char_count() <= 40, "Enter a name of up to 40 characters."
-
-pub data Species { name: Name }
-pub data SpeciesIndexes { name: store.Index<Text> }
-
-pub SpeciesIndexes is store.Indexes<Int, Species> {
-  fn add_keys(edit self, _id: Int, species: Species) {
-    @name.add_unique(unicode.name_key(species.name))
-  }
-}
-
-pub type Registration = Text
-  where not it.is_blank() and it.char_count() <= 12, "Enter a registration, such as PD 340."
-
-pub data Boat { name: Name, registration: Registration }
-pub data BoatIndexes { registration: store.Index<Text> }
-
-// People write PD 340, PD-340 and pd340 for the same boat.
-pub BoatIndexes is store.Indexes<Text, Boat> {
-  fn add_keys(edit self, _owner: Text, boat: Boat) {
-    @registration.add_unique(unicode.name_key(boat.registration.replace(" ", "").replace("-", "")))
-  }
-}
-
-pub type Reason = Text
-  where not it.is_blank() and it.char_count() <= 200, "Give a reason, in up to 200 characters."
-
-pub type Direction = add | deduct
-
-// A change that an officer made to a boat's quota, as for a year's allowance or a landing.
-pub data Adjustment {
-  species: Int,
-  direction: Direction,
-  kilograms: Kilograms,
-  reason: Reason,
-  officer_id: Text,
-  at: Moment,
-}
-
-// The kilograms that each owner has gained and lost of each species. The store keeps these totals,
-// so a boat's quota is never saved by itself, and can't disagree with its statement.
-pub data Totals { gained: store.Index<(Text, Int)>, lost: store.Index<(Text, Int)> }
-
-pub Totals is store.Indexes<(Text, Int), Adjustment> {
-  fn add_keys(edit self, key: (Text, Int), adjustment: Adjustment) {
-    match adjustment.direction {
-      :add => @gained.add_amount((key.0, adjustment.species), adjustment.kilograms)
-      :deduct => @lost.add_amount((key.0, adjustment.species), adjustment.kilograms)
-    }
-  }
-}
-
-// `price` is none if no offers met.
-pub data Outcome { at: Moment, price: Price?, kilograms: Int }
-
-pub type Status = open | closed(Outcome) | canceled(at: Moment, reason: Reason)
-
-pub data Round { species: Int, opened_at: Moment, closes_at: Moment, status: Status = :open }
-
-pub fn Round.takes_offers(self, now: Moment) -> Bool { @status is :open and now < @closes_at }
-
-// `open` has the species of each open round, so no species can have two. `priced` has the
-// species of each round that set a price.
-pub data RoundIndexes { open: store.Index<Int>, due: store.Due, priced: store.Index<Int> }
-
-pub RoundIndexes is store.Indexes<Int, Round> {
-  fn add_keys(edit self, _number: Int, round: Round) {
-    if round.status is :closed(Outcome { price: some(_), .. }) { @priced.add(round.species) }
-    if round.status is not :open { return }
-    @open.add_unique(round.species)
-    @due.add(round.closes_at)
-  }
-}
-
-// A round's number, an owner's id, and a number that tells their offers in that round apart. That's
-// counted for each owner, so it says nothing of how many offers other people have made.
-pub type OfferKey = (Int, Text, Int)
-
-// `place` says which of two offers came first, even if the server's clock was changed. It counts
-// everyone's offers, so it's never sent to the page.
-pub data Offer { terms: Terms, place: Int, made_at: Moment }
-
-// What an offer traded. One that's for more than was offered, or at a price that's worse than its
-// limit, can't be made or saved.
-pub data Trade { species: Int, terms: Terms, price: Price, kilograms: Kilograms, at: Moment }
-  where kilograms <= terms.kilograms and terms.accepts(price)
-
-// The change to its owner's quota.
-pub fn Trade.change(self) -> Int {
-  if @terms.side is :take_on { @kilograms } else { -Int(@kilograms) }
-}
-
-pub Totals is store.Indexes<OfferKey, Private<Trade>> {
-  fn add_keys(edit self, key: OfferKey, stored: Private<Trade>) {
-    trade = stored.read_for_index(@gained)
-    match trade.terms.side {
-      :take_on => @gained.add_amount((key.1, trade.species), trade.kilograms)
-      :lease_out => @lost.add_amount((key.1, trade.species), trade.kilograms)
-    }
-  }
-}
 
 pub type State {
   // By user id. Show these to others, and not email addresses.
@@ -172,7 +66,7 @@ pub const store_options: saved_state.Options = saved_state.Options {
     token_transport: :cookie,
     names: :confirmed_emails,
     // So that an admin who leaves can be removed by another. Any admin can then demote or disable
-    // the rest, so say that in your README.
+    // the rest.
     top_role: Role.admin.rank(),
   },
 }
