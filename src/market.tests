@@ -108,6 +108,21 @@ test "the market shows each species' latest price, and how it has moved" with te
   })
 }
 
+test "one species' offers, quota and prices don't show on another's round" with test_tabs {
+  play(() => {
+    Harbor { office, ann, .. } = six_rounds()
+    wait(1m)
+    hake_round = open_round(office, 2)
+    ann.send(Server.offers.make(6, lease(10, 2.00)))
+    tab = ann.open_tab("/")
+    expect tab.texts(css(".round-tile h3, .round-tile .badge"))
+      == ["Cod", "You've made 1 offer", "Hake"]
+    tab.visit("/rounds/{hake_round}")
+    expect tab.texts(css(".position dd")) == ["0 kg", "0 kg", "0 kg"]
+    expect not tab.is_visible("Recent prices") and not tab.is_visible("Your offers")
+  })
+}
+
 test "on a new exchange, the market tells each person what comes next" with test_tabs {
   play(() => {
     expect joined("ann").open_tab("/").has_text(css(".alert"), "registered your boat")
