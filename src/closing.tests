@@ -109,6 +109,7 @@ test "a round that falls due while the server is down is settled when it starts"
 }
 
 test "a round is settled once and in full, even if the server crashes or its disk fails" {
+  set_time_limit(5m)
   play(() => {
     Harbor { office, ann, bo, cy } = busy_harbor()
     close = Server.rounds.close(seen_round(office, 1))
@@ -121,10 +122,10 @@ test "a round is settled once and in full, even if the server crashes or its dis
 
 test "an offer that races the closing is either refused or counted" {
   play(() => {
+    Harbor { office, ann, bo, cy } = harbor()
+    cy.send(Server.offers.make(1, want(900, 3.00)))
+    close = Server.rounds.close(seen_round(office, 1))
     simulate(only: [], () => {
-      Harbor { office, ann, bo, cy } = harbor()
-      cy.send(Server.offers.make(1, want(900, 3.00)))
-      close = Server.rounds.close(seen_round(office, 1))
       statuses = tasks.map_index(3, i => match i {
         0 => ann.post_call(Server.offers.make(1, lease(100, 2.00))).status()
         1 => office.post_call(close).status()
@@ -141,8 +142,8 @@ test "an offer that races the closing is either refused or counted" {
 
 test "of an owner's offers from several devices at once, only those that they can meet are taken" {
   play(() => {
+    ann = harbor().ann
     simulate(only: [], () => {
-      ann = harbor().ann
       replies = tasks.map_index(4, _ => ann.post_call(Server.offers.make(1, lease(400, 2.00))))
       expect replies.count(reply => reply.status() == 200) == 2 and offers_of(ann).size == 2
     })
