@@ -12,6 +12,16 @@ pub data Settlement { price: Price, leased_out: List<Fill>, taken_on: List<Fill>
 
 // The orders that traded something.
 pub fn Settlement.filled(self) -> List<Fill> {
+  // No fill is dropped, repeated or made up.
+  claim every fill: Fill {
+    result.count(it => it == fill)
+      == if fill.kilograms > 0 {
+        @leased_out.count(it => it == fill) + @taken_on.count(it => it == fill)
+      } else {
+        0
+      }
+  }
+
   (@leased_out + @taken_on).filter(fill => fill.kilograms > 0)
 }
 
@@ -74,6 +84,18 @@ spec fn is_filled_fairly(fills: [Fill], orders: [Order], side: Side, price: Pric
     and is_in_turn(fills)
 }
 
+// A chart has each offered price once, from the lowest up, with the supply and demand there.
+spec fn is_chart_of(chart: [Level], orders: [Order]) -> Bool {
+  (every order in orders { chart.any(level => level.price == order.terms.limit) })
+    and (every level in chart { orders.any(order => order.terms.limit == level.price) })
+    and (every j in 0..chart.size {
+      every i in 0..j { chart[i].price < chart[j].price }
+    })
+    and every level in chart {
+      level.supply == supply(orders, level.price) and level.demand == demand(orders, level.price)
+    }
+}
+
 // ## Settling
 
 // Returns none if no offers meet.
@@ -123,9 +145,14 @@ fn weight_at(orders: [Order], price: Price) -> Int {
 fn offered_prices(orders: [Order]) -> List<Price> {
   claim every order in orders { result.has(order.terms.limit) }
   claim every price in result { orders.any(order => order.terms.limit == price) }
+  claim every j in 0..result.size {
+    every i in 0..j { result[i] < result[j] }
+  }
 
   var prices = List<Price>()
   for order in orders {
+    invariant prices.all_distinct(price => price)
+
     if not prices.has(order.terms.limit) { prices.push(order.terms.limit) }
   }
 
@@ -146,10 +173,7 @@ fn best_price(orders: [Order]) -> Price? {
 
 // Supply and demand at each price that was offered, from the lowest up.
 pub fn levels(orders: [Order]) -> List<Level> {
-  claim every order in orders { result.any(level => level.price == order.terms.limit) }
-  claim every level in result {
-    level.supply == supply(orders, level.price) and level.demand == demand(orders, level.price)
-  }
+  claim is_chart_of(result, orders)
 
   offered_prices(orders).map(price => Level {
     price,

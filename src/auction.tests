@@ -74,3 +74,11 @@ test "it agrees with pairing off single kilograms" (drawn: List<(Side, Small, Sm
 
   expect outcome(offers) == (price, traded)
 }
+
+test "the chart has each offered price once, from the lowest up" {
+  offers = [want(70, 3.00), lease(100, 2.50), want(5, 1.00), lease(20, 3.00), want(1, 2.50)]
+  orders = List.filled_by(offers.size, place => Order { place, terms: offers[place] })
+  expect levels(orders).map(it => (it.price, it.supply, it.demand))
+    == [(1.00, 0, 76), (2.50, 100, 71), (3.00, 120, 70)]
+  expect levels([]).is_empty()
+}
