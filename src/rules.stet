@@ -17,7 +17,8 @@ pub State is saved_state.Stored {
     // ## The register
 
     own_name = names.all_changes(before.names, (id, _, _) => id == tx.user_id)
-    tx.guard_rule("only an officer sets someone else's name", own_name or is_officer)
+    kept_name = tx.keeps_rule("only an officer sets someone else's name", own_name or is_officer)
+    proved require kept_name
 
     by_office = species.all_changes(before.species, (_, _, _) => is_officer)
       and boats.all_changes(before.boats, (_, _, _) => is_officer)
@@ -37,10 +38,10 @@ pub State is saved_state.Stored {
     proved require kept_adjuster
 
     tx.guard_rule("nobody's quota goes below zero", is_never_overdrawn(before, after))
-    tx.guard_rule(
-      "quota isn't deducted while its round is open",
-      deducts_between_rounds(before, after),
-    )
+
+    between_rounds = deducts_between_rounds(before, after)
+    kept_backing = tx.keeps_rule("quota isn't deducted while its round is open", between_rounds)
+    proved require kept_backing
 
     // ## Rounds
 
@@ -87,7 +88,8 @@ pub State is saved_state.Stored {
     kept_offerer = tx.keeps_rule("only a boat's owner makes offers, and no officer", may_offer)
     proved require kept_offerer
 
-    tx.guard_rule("nobody jumps the queue", offers_go_last(before, after))
+    kept_queue = tx.keeps_rule("nobody jumps the queue", offers_go_last(before, after))
+    proved require kept_queue
 
     can_be_met =
       offers.all_changes(before.offers, (key, _, _) => can_meet_offers(after, key.0, key.1))
