@@ -25,6 +25,12 @@ pub State is saved_state.Stored {
     kept_register = tx.keeps_rule("only an officer changes the register", by_office)
     proved require kept_register
 
+    // Quota, offers and trades refer to these, and a new species is numbered by counting the rest.
+    stays_listed = species.all_changes(before.species, (_, _, row) => row is not none)
+      and boats.all_changes(before.boats, (_, _, row) => row is not none)
+    kept_listing = tx.keeps_rule("a species or a boat is never removed", stays_listed)
+    proved require kept_listing
+
     // ## Quota
 
     is_fixed = adjustments.all_old_rows(before.adjustments, _ => false)
@@ -36,6 +42,13 @@ pub State is saved_state.Stored {
       adjustments.all_changes(before.adjustments, (key, _, _) => is_officer and key.0 != tx.user_id)
     kept_adjuster = tx.keeps_rule("only an officer adjusts quota, and never their own", for_another)
     proved require kept_adjuster
+
+    is_signed = adjustments.all_changes(before.adjustments, (_, _, row) => {
+      row is some(adjustment) and adjustment.officer_id == tx.user_id and adjustment.at == tx.now
+    })
+
+    kept_signature = tx.keeps_rule("an adjustment says who made it, and when", is_signed)
+    proved require kept_signature
 
     tx.guard_rule("nobody's quota goes below zero", is_never_overdrawn(before, after))
 
@@ -114,6 +127,39 @@ pub State is saved_state.Stored {
       "a round closes with just the price and the trades that the auction gives",
       by_auction,
     )
+  }
+
+  // These are also tested of all the rows when a release starts on data that another one saved.
+  // `rules` sees to it that nothing which they refer to is removed.
+  fn invariants(before: State, after: State, edit checks: saved_state.Checks) {
+    State { species, boats, adjustments, rounds, offers, .. } = after
+
+    is_registered = adjustments.all_changes(before.adjustments, (key, _, row) => {
+      adjustment = row else return true
+      boats.has(key.0) and species.has(adjustment.species)
+    })
+
+    kept_quota = checks.keeps_rule("an adjustment's boat and species exist", is_registered)
+    proved require kept_quota
+
+    is_listed = rounds.all_new_values(before.rounds, round => round.species, id => species.has(id))
+    kept_round = checks.keeps_rule("a round's species exists", is_listed)
+    proved require kept_round
+
+    is_placed = offers.all_changes(before.offers, (key, _, row) => {
+      row is none or (rounds.has(key.0) and boats.has(key.1))
+    })
+
+    kept_offer = checks.keeps_rule("an offer's round and boat exist", is_placed)
+    proved require kept_offer
+
+    is_alone = rounds.all_changes(before.rounds, (_, old_round, new_round) => {
+      round = new_round else return true
+      old_round is not none or rounds.count_by(it => it.open, round.species) <= 1
+    })
+
+    kept_alone = checks.keeps_rule("a species has one open round at most", is_alone)
+    proved require kept_alone
   }
 }
 

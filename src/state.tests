@@ -32,6 +32,7 @@ fn force_offer(edit db: State, owner: Str, number: Int, terms: Terms) {
 // lease out 60 at £2. Bo would take on 50 at £3. Olga has a boat too.
 fn sample_state() -> State {
   var db = State {}
+  db.species.put(cod, Species { name: "Cod" })
   db.adjustments.put(("ann", 1), adjustment(:add, 100))
   db.rounds.put(1, canceled_round)
   db.rounds.put(2, cod_round)
@@ -70,6 +71,12 @@ test "only an officer changes the register" {
   expect broken_by("ann", db => db.boats.put("ann", boat)) == "only an officer changes the register"
 }
 
+test "a species or a boat is never removed" {
+  rule = "a species or a boat is never removed"
+  expect broken_by("olga", db => db.species.remove(cod)) == rule
+  expect broken_by("olga", db => db.boats.remove(each("ann", "bo"))) == rule
+}
+
 test "an adjustment is never edited or removed" {
   rule = "an adjustment or a trade is never edited or removed"
   expect broken_by("olga", db => db.adjustments.remove(("ann", 1))) == rule
@@ -81,6 +88,23 @@ test "only an officer adjusts quota, and never their own" {
   (user, owner) = each(("ann", "bo"), ("olga", "olga"))
   expect broken_by(user, db => db.adjustments.put((owner, 1), adjustment(:add, 5)))
     == "only an officer adjusts quota, and never their own"
+}
+
+test "an adjustment says who made it, and when" {
+  forged = each(
+    Adjustment { ..adjustment(:add, 5), officer_id: "oscar" },
+    Adjustment { ..adjustment(:add, 5), at: Moment.epoch() - 1ms },
+    Adjustment { ..adjustment(:add, 5), at: Moment.epoch() + 1ms },
+  )
+  expect broken_by("olga", db => db.adjustments.put(("bo", 1), forged))
+    == "an adjustment says who made it, and when"
+}
+
+test "an adjustment's boat and species exist" {
+  (owner, species) = each(("stranger", cod), ("bo", 2))
+  added = Adjustment { ..adjustment(:add, 5), species }
+  expect broken_by("olga", db => db.adjustments.put((owner, 1), added))
+    == "an adjustment's boat and species exist"
 }
 
 fn cancel_and_deduct(edit db: State, kilograms: Kilograms) {
@@ -108,6 +132,20 @@ test "a round is never removed, or given another species" {
   rule = "a round is never removed, or given another species"
   expect broken_by("olga", db => db.rounds.remove(2)) == rule
   expect broken_by("olga", db => db.rounds.put(2, Round { ..cod_round, species: 2 })) == rule
+}
+
+test "a round's species exists" {
+  expect broken_by("olga", db => db.rounds.put(3, Round { ..cod_round, species: 2 }))
+    == "a round's species exists"
+}
+
+test "a species has one open round at most" {
+  expect broken_by("olga", db => db.rounds.put(3, cod_round))
+    == "a species has one open round at most"
+  expect broken_by("olga", db => {
+    db.rounds.put(2, canceled_round)
+    db.rounds.put(3, cod_round)
+  }) is none
 }
 
 test "only an officer changes a round, and a due one can only close" {
