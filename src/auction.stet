@@ -2,25 +2,22 @@
 // of owners or of the store, and its claims are the brief's rules, proved for any list of offers.
 import ../share/terms { Level, Price, Side, Terms }
 
-// An earlier offer has a lower `place`.
-pub data Order { place: Int, terms: Terms }
+// `id` tells the caller which offer this is, and an earlier offer has a lower `place`.
+pub data Order { id: Int, place: Int, terms: Terms }
 
 pub data Fill { order: Order, kilograms: Int }
 
 // Each list has every order on its side, best first.
 pub data Settlement { price: Price, leased_out: List<Fill>, taken_on: List<Fill> }
 
+pub spec fn Settlement.fills(self) -> [Fill] { @leased_out + @taken_on }
+
 // The orders that traded something.
 pub fn Settlement.filled(self) -> List<Fill> {
-  // No fill is dropped, repeated or made up.
-  claim every fill: Fill {
-    result.count(it => it == fill)
-      == if fill.kilograms > 0 {
-        @leased_out.count(it => it == fill) + @taken_on.count(it => it == fill)
-      } else {
-        0
-      }
-  }
+  // No fill is dropped, made up or repeated.
+  claim every fill in @fills() { fill.kilograms <= 0 or result.has(fill) }
+  claim every fill in result { fill.kilograms > 0 and @fills().has(fill) }
+  claim every fill in result { result.count_of(fill) == @fills().count_of(fill) }
 
   (@leased_out + @taken_on).filter(fill => fill.kilograms > 0)
 }
@@ -84,8 +81,42 @@ spec fn is_filled_fairly(fills: [Fill], orders: [Order], side: Side, price: Pric
     and is_in_turn(fills)
 }
 
+pub spec fn is_settlement_of(settled: Settlement, orders: [Order]) -> Bool {
+  is_best_price(orders, settled.price)
+    and tradable(orders, settled.price) > 0
+    and is_filled_fairly(settled.leased_out, orders, :lease_out, settled.price)
+    and is_filled_fairly(settled.taken_on, orders, :take_on, settled.price)
+}
+
+// The whole brief, for a round that set `price`, traded `weight`, and gave each order `traded`.
+pub spec fn is_fair(orders: [Order], price: Price?, weight: Int, traded: fn(Order) -> Int) -> Bool {
+  chosen = price
+    else return weight == 0 and every order in orders {
+      traded(order) == 0 and tradable(orders, order.terms.limit) == 0
+    }
+
+  is_best_price(orders, chosen)
+    and weight == tradable(orders, chosen)
+    and weight > 0
+    and is_fair_to(:lease_out, orders, chosen, traded)
+    and is_fair_to(:take_on, orders, chosen, traded)
+}
+
+spec fn is_fair_to(side: Side, orders: [Order], price: Price, traded: fn(Order) -> Int) -> Bool {
+  rivals = orders.filter(it => it.terms.side == side)
+  rivals.sum(traded) == tradable(orders, price) and every order in rivals {
+    0 <= traded(order) <= order.terms.kilograms
+      and (traded(order) == 0 or order.terms.accepts(price))
+      and every later in rivals {
+        if goes_before(order, later) and traded(later) > 0 {
+          traded(order) == order.terms.kilograms
+        }
+      }
+  }
+}
+
 // A chart has each offered price once, from the lowest up, with the supply and demand there.
-spec fn is_chart_of(chart: [Level], orders: [Order]) -> Bool {
+pub spec fn is_chart_of(chart: [Level], orders: [Order]) -> Bool {
   (every order in orders { chart.any(level => level.price == order.terms.limit) })
     and (every level in chart { orders.any(order => order.terms.limit == level.price) })
     and (every j in 0..chart.size {
@@ -101,11 +132,7 @@ spec fn is_chart_of(chart: [Level], orders: [Order]) -> Bool {
 // Returns none if no offers meet.
 pub fn settle(orders: [Order]) -> Settlement? {
   claim (result is none) == (every order in orders { tradable(orders, order.terms.limit) == 0 })
-  claim if result is some(settled) {
-    is_best_price(orders, settled.price)
-      and is_filled_fairly(settled.leased_out, orders, :lease_out, settled.price)
-      and is_filled_fairly(settled.taken_on, orders, :take_on, settled.price)
-  }
+  claim if result is some(settled) { is_settlement_of(settled, orders) }
 
   // No quota is made or lost, and nobody trades at a price that's worse than their limit.
   claim if result is some(Settlement { price, leased_out, taken_on }) {
@@ -225,4 +252,45 @@ fn fill_in_turn(queued: [Order], price: Price, weight: Int) -> List<Fill> {
   }
 
   fills
+}
+
+// ## Lemmas for the code that saves a settlement
+
+// If what's recorded of each order is what the settlement gave it, that record is fair too.
+pub proof fn record_is_fair(orders: [Order], settled: Settlement, recorded: fn(Order) -> Int) {
+  require is_settlement_of(settled, orders)
+  require every fill in settled.fills() { recorded(fill.order) == fill.kilograms }
+
+  claim is_fair(orders, settled.price, settled.taken_on.sum(it => it.kilograms), recorded)
+
+  side_is_recorded(orders, settled.leased_out, :lease_out, settled.price, recorded)
+  side_is_recorded(orders, settled.taken_on, :take_on, settled.price, recorded)
+}
+
+proof fn side_is_recorded(
+  orders: [Order],
+  fills: [Fill],
+  side: Side,
+  price: Price,
+  recorded: fn(Order) -> Int,
+) {
+  require is_filled_fairly(fills, orders, side, price)
+  require every fill in fills { recorded(fill.order) == fill.kilograms }
+  claim is_fair_to(side, orders, price, recorded)
+
+  rivals = orders.filter(it => it.terms.side == side)
+  permutation_sum(fills.map(it => it.order), rivals, recorded)
+  prove every order in rivals {
+    any fill in fills { fill.order == order }
+  }
+}
+
+pub proof fn each_order_has_one_fill(orders: [Order], settled: Settlement) {
+  require is_settlement_of(settled, orders)
+  require orders.all_distinct(it => it.id)
+  claim settled.fills().all_distinct(it => it.order.id)
+  claim every fill in settled.fills() { orders.has(fill.order) }
+
+  permutation_partition(orders, it => it.terms.side == :lease_out, it => it.terms.side == :take_on)
+  prove is_permutation(settled.fills().map(it => it.order), orders)
 }

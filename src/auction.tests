@@ -3,7 +3,9 @@ import ./helpers { lease, want }
 // Settles offers that were made in this order, and returns the price and what each one traded.
 fn outcome(offers: [Terms]) -> (Price?, List<Int>) {
   // The auction gets them back to front, so that it has to go by their places.
-  orders = List.filled_by(offers.size, place => Order { place, terms: offers[place] }).reversed()
+  orders = List
+    .filled_by(offers.size, place => Order { id: place, place, terms: offers[place] })
+    .reversed()
   var traded = List.filled(offers.size, 0)
   settlement = settle(orders) else return (none, traded)
   for fill in settlement.leased_out + settlement.taken_on {
@@ -77,7 +79,7 @@ test "it agrees with pairing off single kilograms" (drawn: List<(Side, Small, Sm
 
 test "the chart has each offered price once, from the lowest up" {
   offers = [want(70, 3.00), lease(100, 2.50), want(5, 1.00), lease(20, 3.00), want(1, 2.50)]
-  orders = List.filled_by(offers.size, place => Order { place, terms: offers[place] })
+  orders = List.filled_by(offers.size, place => Order { id: place, place, terms: offers[place] })
   expect levels(orders).map(it => (it.price, it.supply, it.demand))
     == [(1.00, 0, 76), (2.50, 100, 71), (3.00, 120, 70)]
   expect levels([]).is_empty()

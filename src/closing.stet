@@ -6,10 +6,13 @@ import server/private_rows { Private }
 import server/saved_state { Tx }
 import ../share/terms { Kilograms, Price }
 import ./auction
-import ./auction { Fill, Order }
+import ./auction { Fill, Order, Settlement }
 import ./roles { Role }
 import ./round_mail
-import ./state { database, OfferKey, Outcome, Round, State, Trade }
+import ./state {
+  as_orders, database, is_own_trade, saved_weight, OfferKey, OfferRow, Outcome, Round, State, Trade,
+  Trades,
+}
 
 // Runs until the server stops. A round that fell due while it was down is closed as it starts.
 pub fn close_when_due() {
@@ -17,22 +20,30 @@ pub fn close_when_due() {
 }
 
 pub fn settle(edit db: State, edit tx: Tx, number: Int) {
+  claim db.is_settled(number)
+
   round = db.rounds.get(number) else panic("only a round that exists is closed")
   may_close = tx.now >= round.closes_at or tx.role >= Role.officer.rank()
   if round.status is not :open or not may_close {
     panic("only an open round is closed, when it's due or by an officer")
   }
 
-  (orders, keys) = unseal(db, number)
+  if db.trades.count_under(number) > 0 { panic("an open round has no trades") }
+
+  rows = db.offers.all().under(number).to_list()
+  orders = unseal(rows)
   var outcome = Outcome { at: min(tx.now, round.closes_at), price: none, kilograms: 0 }
+  prove every key: OfferKey {
+    if key.0 == number { db.trades.row(key) is none }
+  }
+
+  prove rows.all_distinct(row => row.0)
+  prove every (key, _) in rows { key.0 == number }
   if auction.settle(orders) is some(settlement) {
     outcome.price = settlement.price
     outcome.kilograms = settlement.taken_on.sum(fill => fill.kilograms)
-    for fill in settlement.filled() {
-      (_, owner_id, offer_number) = keys.get(fill.order.place) else panic("each order has a key")
-      trade = trade_for(fill, round.species, settlement.price, outcome.at)
-      db.trades.insert((number, owner_id, offer_number), Private(owner_id, trade))
-    }
+    save_trades(edit db.trades, rows, settlement, round.species, outcome)
+    proof auction.record_is_fair(orders, settlement, order => saved_weight(db.trades, rows, order))
   }
 
   db.charts.insert(number, auction.levels(orders))
@@ -40,16 +51,66 @@ pub fn settle(edit db: State, edit tx: Tx, number: Int) {
   round_mail.announce(db, edit tx, number)
 }
 
-// Returns a round's offers as the auction takes them, and each one's key by its place.
-fn unseal(db: State, number: Int) -> (List<Order>, Map<Int, OfferKey>) {
-  var orders = List<Order>(), keys = Map<Int, OfferKey>()
-  for (key, stored) in db.offers.all().under(number).to_list() {
+// Returns these offers as the auction takes them. Each order's id is its row's index.
+fn unseal(rows: [OfferRow]) -> List<Order> {
+  claim result == as_orders(rows)
+
+  List.filled_by(rows.size, id => {
+    stored = rows[id].1
     offer = stored.read(private_rows.read_as(stored.owner)) else panic("the reader is its owner's")
-    orders.push(Order { place: offer.place, terms: offer.terms })
-    keys[offer.place] = key
+    Order { id, place: offer.place, terms: offer.terms }
+  })
+}
+
+// Saves a trade for each offer that was filled, and no others.
+fn save_trades(
+  edit trades: Trades,
+  rows: [OfferRow],
+  settlement: Settlement,
+  species: Int,
+  outcome: Outcome,
+) {
+  proved require auction.is_settlement_of(settlement, as_orders(rows))
+  proved require outcome.price == settlement.price
+  proved require rows.all_distinct(row => row.0)
+  proved require every (key, _) in rows { trades.row(key) is none }
+  claim every fill in settlement.fills() {
+    saved_weight(trades, rows, fill.order) == fill.kilograms
   }
 
-  (orders, keys)
+  claim every key: OfferKey {
+    identical(trades.row(key), (old trades).row(key))
+      or is_own_trade(trades.row(key), key, rows, species, outcome)
+  }
+
+  proof auction.each_order_has_one_fill(as_orders(rows), settlement)
+  prove every fill in settlement.fills() {
+    0 <= fill.order.id < rows.size and fill.order == as_orders(rows)[fill.order.id]
+  }
+
+  filled = settlement.filled()
+  prove every fill in filled {
+    0 <= fill.order.id < rows.size and fill.order == as_orders(rows)[fill.order.id]
+  }
+
+  for done, fill in filled {
+    invariant every i in 0..done {
+      saved_weight(trades, rows, filled[i].order) == filled[i].kilograms
+    }
+
+    invariant every other in settlement.fills() {
+      other.kilograms > 0 or saved_weight(trades, rows, other.order) == 0
+    }
+
+    invariant every key: OfferKey {
+      identical(trades.row(key), (old trades).row(key))
+        or is_own_trade(trades.row(key), key, rows, species, outcome)
+    }
+
+    key = rows[fill.order.id].0
+    trades.insert(key, Private(key.1, trade_for(fill, species, settlement.price, outcome.at)))
+    prove is_own_trade(trades.row(key), key, rows, species, outcome)
+  }
 }
 
 fn trade_for(fill: Fill, species: Int, price: Price, at: Moment) -> Trade {

@@ -95,11 +95,14 @@ pub type OfferKey = (Int, Text, Int)
 // `place` says which of two offers came first, even if the server's clock was changed. It counts
 // everyone's offers, so it's never sent to the page.
 pub data Offer { terms: Terms, place: Int, made_at: Moment }
+pub type OfferRow = (OfferKey, Private<Offer>)
 
 // What an offer traded. One that's for more than was offered, or at a price that's worse than its
 // limit, can't be made or saved.
 pub data Trade { species: Int, terms: Terms, price: Price, kilograms: Kilograms, at: Moment }
   where kilograms <= terms.kilograms and terms.accepts(price)
+
+pub type Trades = store.Table<OfferKey, Private<Trade>, store.InMemory, Totals>
 
 // The change to its owner's quota.
 pub fn Trade.change(self) -> Int {

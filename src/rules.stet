@@ -127,6 +127,15 @@ pub State is saved_state.Stored {
       "a round closes with just the price and the trades that the auction gives",
       by_auction,
     )
+
+    // Those two are checked as a round closes. This says all that they do, and is proved.
+    if not tx.skips_proof {
+      proved require every number: Int {
+        if rounds.row(number)?.status is some(:closed(_)) {
+          before.rounds.row(number)?.status is some(:closed(_)) or after.is_settled(number)
+        }
+      }
+    }
   }
 
   // These are also tested of all the rows when a release starts on data that another one saved.
@@ -205,24 +214,32 @@ fn is_closing(before: State, after: State, number: Int) -> Bool {
     and after.rounds.get(number)?.status is some(:closed(_))
 }
 
-// This settles a closed round a second time, and compares that with what's about to be saved.
+// Each order's id is its row's index.
+fn orders_of(rows: [OfferRow]) -> List<auction.Order> {
+  List.filled_by(rows.size, id => {
+    offer = unsealed(rows[id].1)
+    auction.Order { id, place: offer.place, terms: offer.terms }
+  })
+}
+
+// This settles a closed round a second time, and compares that with what's about to be saved. It
+// doesn't call `Settlement.filled`, since the closing does.
 fn follows_auction(db: State, number: Int) -> Bool {
   some(Round { species, status: :closed(outcome), .. }) = db.rounds.get(number) else return true
-  offers = db.offers.all().under(number).to_list().map(((key, stored)) => (key, unsealed(stored)))
-  settlement =
-    auction.settle(offers.map(((_, it)) => auction.Order { place: it.place, terms: it.terms }))
-  fills = settlement.map(it => it.filled()) else []
-  due = Map.of(fills, fill => (fill.order.place, fill.kilograms))
+  rows = db.offers.all().under(number).to_list()
+  settlement = auction.settle(orders_of(rows))
+  fills = settlement.map(it => it.leased_out + it.taken_on) else []
 
   outcome.price == settlement?.price
     and outcome.kilograms * 2 == fills.sum(fill => fill.kilograms)
-    and db.trades.count_under(number) == fills.size
-    and offers.all(((key, offer)) => {
-      stored = db.trades.get(key) else return not due.has(offer.place)
+    and db.trades.count_under(number) == fills.count(fill => fill.kilograms > 0)
+    and fills.all(fill => {
+      key = rows[fill.order.id].0
+      stored = db.trades.get(key) else return fill.kilograms == 0
       trade = unsealed(stored)
       stored.owner == key.1
-        and (trade.species, trade.terms) == (species, offer.terms)
+        and (trade.species, trade.terms) == (species, fill.order.terms)
         and outcome.price == trade.price
-        and due.get(offer.place) == Int(trade.kilograms)
+        and trade.kilograms == fill.kilograms
     })
 }

@@ -2,6 +2,7 @@
 // the reply is sent. rows.stet has the tables' rows, and rules.stet what every change keeps to.
 part rows
 part rules
+part settled
 
 import unicode
 import server/members
