@@ -128,7 +128,10 @@ pub State is saved_state.Stored {
       by_auction,
     )
 
-    // Those two are checked as a round closes. This says all that they do, and is proved.
+    is_charted = rounds.all_changes(before.rounds, (number, _, _) => has_own_chart(after, number))
+    tx.guard_rule("a round closes with the chart of its own offers", is_charted)
+
+    // Those three are checked as a round closes, and this proves the same of every change.
     if not tx.skips_proof {
       proved require every number: Int {
         if rounds.row(number)?.status is some(:closed(_)) {
@@ -242,4 +245,9 @@ fn follows_auction(db: State, number: Int) -> Bool {
         and outcome.price == trade.price
         and trade.kilograms == fill.kilograms
     })
+}
+
+fn has_own_chart(db: State, number: Int) -> Bool {
+  if db.rounds.get(number)?.status is not some(:closed(_)) { return true }
+  db.charts.get(number) == auction.levels(orders_of(db.offers.all().under(number).to_list()))
 }

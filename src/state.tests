@@ -193,6 +193,11 @@ test "nobody offers more than they hold, or to trade with themselves" {
   ) == "nobody offers more than they hold, or to trade with themselves"
 }
 
+const cod_chart: List<Level> = [
+  Level { price: 2.00, supply: 60, demand: 50 },
+  Level { price: 3.00, supply: 60, demand: 50 },
+]
+
 // Closes round 2 by hand, with Ann leasing out `leased` and Bo taking on `taken`.
 fn force_close(edit db: State, price: Price, leased: Kilograms, taken: Kilograms) {
   at = Moment.epoch()
@@ -209,6 +214,7 @@ fn force_close(edit db: State, price: Price, leased: Kilograms, taken: Kilograms
     }))
   }
 
+  db.charts.put(2, cod_chart)
   db.rounds.put(2, Round { ..cod_round, status: :closed(Outcome { at, price, kilograms: taken }) })
 }
 
@@ -231,6 +237,47 @@ test "a round closes with just the price and the trades that the auction gives" 
   no_trade = Outcome { at: Moment.epoch(), price: none, kilograms: 0 }
   expect broken_by("olga", db => db.rounds.put(2, Round { ..cod_round, status: :closed(no_trade) }))
     == rule
+}
+
+test "a trade is saved for its own offer, and the round's outcome is what was traded" {
+  at = Moment.epoch()
+  trade = Trade { species: cod, terms: want(50, 3.00), price: 2.00, kilograms: 50, at }
+  (number, owner, forged, weight) = each(
+    (2, "bo", trade, 50),
+    (1, "olga", trade, 50),
+    (1, "bo", Trade { ..trade, species: 2 }, 50),
+    (1, "bo", Trade { ..trade, terms: want(50, 9.00) }, 50),
+    (1, "bo", Trade { ..trade, price: 2.01 }, 50),
+    (1, "bo", trade, 51),
+  )
+  broken = broken_by("olga", db => {
+    force_close(edit db, 2.00, 50, 50)
+    db.trades.remove((2, "bo", 1))
+    db.trades.put((2, "bo", number), Private(owner, forged))
+    outcome = Outcome { at, price: 2.00, kilograms: weight }
+    db.rounds.put(2, Round { ..cod_round, status: :closed(outcome) })
+  })
+
+  expect broken == "a round closes with just the price and the trades that the auction gives"
+}
+
+test "a round closes with the chart of its own offers" {
+  (low, high) = (cod_chart[0], cod_chart[1])
+  chart: List<Level>? = each(
+    none,
+    [low],
+    [high, low],
+    [low, low, high],
+    [low, Level { ..low, price: 2.50 }, high],
+    [low, Level { ..high, supply: 61 }],
+    [Level { ..low, demand: 0 }, high],
+  )
+  broken = broken_by("olga", db => {
+    force_close(edit db, 2.00, 50, 50)
+    if chart is some(levels) { db.charts.put(2, levels) } else { db.charts.remove(2) }
+  })
+
+  expect broken == "a round closes with the chart of its own offers"
 }
 
 test "trades and charts are only made as their round closes" {
