@@ -16,6 +16,7 @@ import ./access
 import ./closing
 import ./people
 import ./routes
+import ./secrecy
 import ./state { database }
 
 // These are the only ways to look inside a sealed row. The first two each have a claim about whom

@@ -96,6 +96,7 @@ pub type OfferKey = (Int, Text, Int)
 // everyone's offers, so it's never sent to the page.
 pub data Offer { terms: Terms, place: Int, made_at: Moment }
 pub type OfferRow = (OfferKey, Private<Offer>)
+pub type Offers = store.Table<OfferKey, Private<Offer>>
 
 // What an offer traded. One that's for more than was offered, or at a price that's worse than its
 // limit, can't be made or saved.
