@@ -3,6 +3,7 @@
 // line here for each new export that takes `db`.
 //
 // `book.turnout` is left out, since it's meant to tell officers how many boats have offered.
+import calls { Edit, Seen }
 import server/backend { Staff, Tx, User }
 import ./access
 import ./account
@@ -10,9 +11,12 @@ import ./book
 import ./fleet
 import ./market
 import ./offers
+import ./people
 import ./quota
+import ./roles { Role }
+import ./rounds
 import ./species
-import ./state { OfferKey, Offers, State }
+import ./state { OfferKey, Offers, Reason, State }
 
 // Another history of the sealed offers, in which any of them was made, changed or withdrawn.
 pub data Sealed { offers: Offers, last_place: Int }
@@ -74,4 +78,61 @@ pub fn book_waits_for_closing(db: State, sealed: Sealed, officer: Staff, number:
 
   if db.rounds.get(number)?.status is some(:closed(_)) { return proof_only(true) }
   is_blind(db, sealed, it => book.entries(officer, it, number))
+}
+
+// ## Officers' changes
+
+// Makes a change to a copy, and returns what its caller is told, and the copy.
+fn tried<T: Owned, E: Owned>(db: State, tx: Tx, mutation: fn(edit State, edit Tx) -> T fails E) -> (Outcome<T, E>, State, Tx) {
+  var after = copy db, own_tx = copy tx
+  told = outcome(() => mutation(edit after, edit own_tx))
+  (told, after, own_tx)
+}
+
+// The caller is told the same, and the same is saved, so no later query can show a difference.
+fn acts_blindly<T: Owned, E: Owned>(db: State, sealed: Sealed, tx: Tx, mutation: fn(edit State, edit Tx) -> T fails E) -> ProofOnly<Bool> {
+  (told, after, _) = tried(db, tx, mutation)
+  (other_told, other_after, _) = tried(swapped(db, sealed), tx, mutation)
+  proof_only(identical(told, other_told) and identical(other_after, swapped(after, sealed)))
+}
+
+// Every mutation of an officer's that takes `db`, apart from closing a round.
+pub type Decision =
+  | add_species(species.Name)
+  | rename_species(id: Int, change: Edit<species.Name>)
+  | register(owner_id: Text, details: fleet.Details)
+  | correct(owner_id: Text, change: Edit<fleet.Details>)
+  | adjust(owner_id: Text, entry: quota.Entry)
+  | open(species_id: Int, closes_at: Moment)
+  | move(number: Int, closes_at: Edit<Moment>)
+  | cancel(seen: Seen<market.Round>, reason: Reason)
+  | uninvite(id: Text)
+  | set_role(id: Text, role: Role)
+  | set_disabled(id: Text, is_disabled: Bool)
+
+pub fn no_decision_depends_on_offers(db: State, sealed: Sealed, officer: Staff, tx: Tx, decision: Decision) -> ProofOnly<Bool> fails nothing {
+  claim result
+
+  match decision {
+    :add_species(name) => acts_blindly(db, sealed, tx, (it, _) => species.add(officer, edit it, name))
+    :rename_species(id, change) => acts_blindly(db, sealed, tx, (it, _) => species.rename(officer, edit it, id, change))
+    :register(id, details) => acts_blindly(db, sealed, tx, (it, its_tx) => fleet.register(officer, edit it, edit its_tx, id, details))
+    :correct(id, change) => acts_blindly(db, sealed, tx, (it, _) => fleet.correct(officer, edit it, id, change))
+    :adjust(id, entry) => acts_blindly(db, sealed, tx, (it, its_tx) => quota.adjust(officer, edit it, edit its_tx, id, entry))
+    :open(id, at) => acts_blindly(db, sealed, tx, (it, its_tx) => rounds.open(officer, edit it, edit its_tx, id, at))
+    :move(number, at) => acts_blindly(db, sealed, tx, (it, its_tx) => rounds.move(officer, edit it, edit its_tx, number, at))
+    :cancel(seen, reason) => acts_blindly(db, sealed, tx, (it, its_tx) => rounds.cancel(officer, edit it, edit its_tx, seen, reason))
+    :uninvite(id) => acts_blindly(db, sealed, tx, (it, its_tx) => people.withdraw(officer, edit it, edit its_tx, id))
+    :set_role(id, role) => acts_blindly(db, sealed, tx, (it, its_tx) => people.set_role(officer, edit it, edit its_tx, id, role))
+    :set_disabled(id, is_disabled) => acts_blindly(db, sealed, tx, (it, its_tx) => people.set_disabled(officer, edit it, edit its_tx, id, is_disabled))
+  }
+}
+
+// Closing unseals the offers, but whether it's refused says nothing of them.
+pub fn closing_is_refused_blindly(db: State, sealed: Sealed, officer: Staff, tx: Tx, seen: Seen<market.Round>) -> ProofOnly<Bool> fails nothing {
+  claim result
+
+  (told, _, _) = tried(db, tx, (it, its_tx) => rounds.close(officer, edit it, edit its_tx, seen))
+  (other_told, _, _) = tried(swapped(db, sealed), tx, (it, its_tx) => rounds.close(officer, edit it, edit its_tx, seen))
+  proof_only(identical(told, other_told))
 }
