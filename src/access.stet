@@ -4,8 +4,9 @@ import calls
 import server/backend { Staff, Tx, User }
 import server/private_rows
 import server/private_rows { Private }
+import ../share/terms { Terms }
 import ./roles { Role }
-import ./state { Offer, OfferKey, State, Trade }
+import ./state { OfferKey, Offers, State, Trade }
 
 pub fn is_officer(user: User) -> Bool { user.role >= Role.officer.rank() }
 
@@ -42,15 +43,30 @@ pub fn own<T>(user: User, stored: Private<T>) -> read T? {
   stored.read(private_rows.read_as(user.id))
 }
 
-// The user's offers in one round, by their numbers.
-pub fn own_offers(db: State, user: User, round: Int) -> Map<Int, Offer> {
-  var offers = Map<Int, Offer>()
-  for row in db.offers.all().under((round, user.id)) {
-    stored = row.value()
-    if own(user, stored) is some(offer) { offers[row.key().2] = offer }
-  }
+// What its owner may know of an offer. That leaves out its place, which counts everyone's offers.
+pub data OwnOffer { round: Int, number: Int, terms: Terms, made_at: Moment }
 
-  offers
+// The user's offers in one round, in the order of their numbers.
+pub fn own_offers(db: State, user: User, round: Int) -> List<OwnOffer> {
+  claim identical(result, offers_made(db.offers, user.id, round))
+
+  keys = db.offers.keys_in(:under((round, user.id)))
+  spec wanted = keys_of(db.offers, user.id, round)
+  prove every key in keys { wanted.has(key) }
+  prove every key in wanted { keys.has(key) }
+  proof same_members_sorted(keys, wanted, (a, b) => a < b)
+  keys.filter_map(key => {
+    stored = try db.offers.get(key)
+    offer = try own(user, stored)
+    OwnOffer { round: key.0, number: key.2, terms: offer.terms, made_at: offer.made_at }
+  })
+}
+
+// The same for several rounds.
+pub fn own_offers_in(db: State, user: User, rounds: [Int]) -> List<OwnOffer> {
+  claim identical(result, rounds.flat_map(round => offers_made(db.offers, user.id, round)))
+
+  rounds.flat_map(round => own_offers(db, user, round))
 }
 
 // Returns none if the offer traded nothing, or is someone else's.
@@ -73,4 +89,30 @@ pub fn once_closed<T>(db: State, _officer: Staff, round: Int, stored: Private<T>
 pub fn any_trade(db: State, officer: Staff, key: OfferKey) -> Trade? {
   stored = try db.trades.get(key)
   copy (try once_closed(db, officer, key.0, stored))
+}
+
+// ## What an owner has offered, for proofs
+
+pub spec fn keys_of(offers: Offers, user_id: Str, round: Int) -> [OfferKey] {
+  claim every key in result {
+    key.0 == round and key.1 == user_id and offers.row(key) is not none
+  }
+
+  claim every key: OfferKey {
+    if key.0 == round and key.1 == user_id and offers.row(key) is not none { result.has(key) }
+  }
+
+  claim result.strictly_sorted((a, b) => a < b)
+
+  offers.entries().map(row => row.0).filter(key => key.0 == round and key.1 == user_id)
+}
+
+pub spec fn offers_made(offers: Offers, user_id: Str, round: Int) -> [OwnOffer] {
+  keys_of(offers, user_id, round).filter_map(key => offer_made(offers, user_id, key))
+}
+
+pub spec fn offer_made(offers: Offers, user_id: Str, key: OfferKey) -> OwnOffer? {
+  stored = try offers.row(key)
+  offer = try stored.read(private_rows.read_as(user_id))
+  OwnOffer { round: key.0, number: key.2, terms: offer.terms, made_at: offer.made_at }
 }

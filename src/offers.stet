@@ -20,13 +20,13 @@ pub data Offer { round: Int, key number: Int, terms: Terms, made_at: Moment, tra
 pub data Position { refusal: Text?, held: Int, offers: List<Offer> }
 
 fn listed(db: State, user: User, round: Int) -> List<Offer> {
-  access.own_offers(db, user, round).map((number, saved) => Offer {
-    round,
-    number,
-    terms: saved.terms,
-    made_at: saved.made_at,
-    traded: access.own_trade(db, user, (round, user.id, number))?.kilograms else 0,
-  })
+  access.own_offers(db, user, round).map(saved => shown(db, user, saved))
+}
+
+fn shown(db: State, user: User, saved: access.OwnOffer) -> Offer {
+  access.OwnOffer { round, number, terms, made_at } = saved
+  traded = access.own_trade(db, user, (round, user.id, number))?.kilograms else 0
+  Offer { round, number, terms, made_at, traded }
 }
 
 // Returns none for a visitor.
@@ -42,7 +42,8 @@ export query position(visitor: User?, db: State, round: Int) -> Position? by any
 // The user's offers in all the rounds that are open.
 export query standing(visitor: User?, db: State) -> List<Offer> by anyone {
   user = visitor else return []
-  db.rounds.all_by(it => it.open).keys().flat_map(round => listed(db, user, round))
+  open_rounds = db.rounds.all_by(it => it.open).keys()
+  access.own_offers_in(db, user, open_rounds).map(saved => shown(db, user, saved))
 }
 
 export mutation make(user: User, edit db: State, edit tx: Tx, round: Int, terms: Terms) {
@@ -80,6 +81,15 @@ fn find(db: State, user: User, round: Int, number: Int) -> Offer {
 
 // Saves an offer at the back of the queue.
 fn save(user: User, edit db: State, tx: Tx, round: Int, number: Int, terms: Terms) {
+  // What's saved is what was asked for, and no other offer changes.
+  claim if succeeds {
+    db.offers.differs_only_at((old db).offers, (round, tx.user_id, number))
+      and access.offer_made(db.offers, tx.user_id, (round, tx.user_id, number))
+        == access.OwnOffer { round, number, terms, made_at: tx.now }
+  } else {
+    identical(db, old db)
+  }
+
   access.check_may_offer(db, tx)
   species = rounds.still_open(db, round, tx.now).species
   others = listed(db, user, round).filter(offer => offer.number != number).map(offer => offer.terms)

@@ -5,6 +5,7 @@
 // `book.turnout` is left out, since it's meant to tell officers how many boats have offered.
 import calls { Edit, Seen }
 import server/backend { Staff, Tx, User }
+import ../share/terms { Terms }
 import ./access
 import ./account
 import ./book
@@ -16,7 +17,7 @@ import ./quota
 import ./roles { Role }
 import ./rounds
 import ./species
-import ./state { OfferKey, Offers, Reason, State }
+import ./state { Offer, OfferKey, Offers, Reason, State }
 
 // Another history of the sealed offers, in which any of them was made, changed or withdrawn.
 pub data Sealed { offers: Offers, last_place: Int }
@@ -34,10 +35,17 @@ fn outcome<T, E>(call: fn() -> T fails E) -> Outcome<T, E> {
   :replied(call() catch failure { return :refused(failure) })
 }
 
-fn is_blind<T: Owned, E: Owned>(db: State, sealed: Sealed, query: fn(State) -> T fails E) -> ProofOnly<Bool> {
+// The query gives the same answer, or the same refusal, whichever offers there are.
+fn is_blind<T: Owned, E: Owned>(
+  db: State,
+  sealed: Sealed,
+  query: fn(State) -> T fails E,
+) -> ProofOnly<Bool> {
   (here, there) = (outcome(() => query(db)), outcome(() => query(swapped(db, sealed))))
   proof_only(identical(here, there))
 }
+
+// ## Queries
 
 // Every query that has no business with offers, with its arguments.
 pub type Query =
@@ -54,7 +62,14 @@ pub type Query =
   | boat(owner_id: Text)
   | boat_quota(owner_id: Text)
 
-pub fn no_query_depends_on_offers(db: State, sealed: Sealed, query: Query, visitor: User?, user: User, officer: Staff) -> ProofOnly<Bool> fails nothing {
+pub fn no_query_depends_on_offers(
+  db: State,
+  sealed: Sealed,
+  query: Query,
+  visitor: User?,
+  user: User,
+  officer: Staff,
+) -> ProofOnly<Bool> fails nothing {
   claim result
 
   match query {
@@ -73,7 +88,12 @@ pub fn no_query_depends_on_offers(db: State, sealed: Sealed, query: Query, visit
   }
 }
 
-pub fn book_waits_for_closing(db: State, sealed: Sealed, officer: Staff, number: Int) -> ProofOnly<Bool> fails nothing {
+pub fn book_waits_for_closing(
+  db: State,
+  sealed: Sealed,
+  officer: Staff,
+  number: Int,
+) -> ProofOnly<Bool> fails nothing {
   claim result
 
   if db.rounds.get(number)?.status is some(:closed(_)) { return proof_only(true) }
@@ -82,15 +102,24 @@ pub fn book_waits_for_closing(db: State, sealed: Sealed, officer: Staff, number:
 
 // ## Officers' changes
 
-// Makes a change to a copy, and returns what its caller is told, and the copy.
-fn tried<T: Owned, E: Owned>(db: State, tx: Tx, mutation: fn(edit State, edit Tx) -> T fails E) -> (Outcome<T, E>, State, Tx) {
+// Makes a change to copies of `db` and `tx`, and returns them after what its caller is told.
+fn tried<T: Owned, E: Owned>(
+  db: State,
+  tx: Tx,
+  mutation: fn(edit State, edit Tx) -> T fails E,
+) -> (Outcome<T, E>, State, Tx) {
   var after = copy db, own_tx = copy tx
   told = outcome(() => mutation(edit after, edit own_tx))
   (told, after, own_tx)
 }
 
 // The caller is told the same, and the same is saved, so no later query can show a difference.
-fn acts_blindly<T: Owned, E: Owned>(db: State, sealed: Sealed, tx: Tx, mutation: fn(edit State, edit Tx) -> T fails E) -> ProofOnly<Bool> {
+fn acts_blindly<T: Owned, E: Owned>(
+  db: State,
+  sealed: Sealed,
+  tx: Tx,
+  mutation: fn(edit State, edit Tx) -> T fails E,
+) -> ProofOnly<Bool> {
   (told, after, _) = tried(db, tx, mutation)
   (other_told, other_after, _) = tried(swapped(db, sealed), tx, mutation)
   proof_only(identical(told, other_told) and identical(other_after, swapped(after, sealed)))
@@ -110,29 +139,240 @@ pub type Decision =
   | set_role(id: Text, role: Role)
   | set_disabled(id: Text, is_disabled: Bool)
 
-pub fn no_decision_depends_on_offers(db: State, sealed: Sealed, officer: Staff, tx: Tx, decision: Decision) -> ProofOnly<Bool> fails nothing {
+pub fn no_decision_depends_on_offers(
+  db: State,
+  sealed: Sealed,
+  officer: Staff,
+  tx: Tx,
+  decision: Decision,
+) -> ProofOnly<Bool> fails nothing {
   claim result
 
   match decision {
-    :add_species(name) => acts_blindly(db, sealed, tx, (it, _) => species.add(officer, edit it, name))
-    :rename_species(id, change) => acts_blindly(db, sealed, tx, (it, _) => species.rename(officer, edit it, id, change))
-    :register(id, details) => acts_blindly(db, sealed, tx, (it, its_tx) => fleet.register(officer, edit it, edit its_tx, id, details))
-    :correct(id, change) => acts_blindly(db, sealed, tx, (it, _) => fleet.correct(officer, edit it, id, change))
-    :adjust(id, entry) => acts_blindly(db, sealed, tx, (it, its_tx) => quota.adjust(officer, edit it, edit its_tx, id, entry))
-    :open(id, at) => acts_blindly(db, sealed, tx, (it, its_tx) => rounds.open(officer, edit it, edit its_tx, id, at))
-    :move(number, at) => acts_blindly(db, sealed, tx, (it, its_tx) => rounds.move(officer, edit it, edit its_tx, number, at))
-    :cancel(seen, reason) => acts_blindly(db, sealed, tx, (it, its_tx) => rounds.cancel(officer, edit it, edit its_tx, seen, reason))
-    :uninvite(id) => acts_blindly(db, sealed, tx, (it, its_tx) => people.withdraw(officer, edit it, edit its_tx, id))
-    :set_role(id, role) => acts_blindly(db, sealed, tx, (it, its_tx) => people.set_role(officer, edit it, edit its_tx, id, role))
-    :set_disabled(id, is_disabled) => acts_blindly(db, sealed, tx, (it, its_tx) => people.set_disabled(officer, edit it, edit its_tx, id, is_disabled))
+    :add_species(name) =>
+      acts_blindly(db, sealed, tx, (it, _) => species.add(officer, edit it, name))
+    :rename_species(id, change) =>
+      acts_blindly(db, sealed, tx, (it, _) => species.rename(officer, edit it, id, change))
+    :register(id, details) => acts_blindly(
+      db,
+      sealed,
+      tx,
+      (it, its_tx) => fleet.register(officer, edit it, edit its_tx, id, details),
+    )
+    :correct(id, change) =>
+      acts_blindly(db, sealed, tx, (it, _) => fleet.correct(officer, edit it, id, change))
+    :adjust(id, entry) => acts_blindly(
+      db,
+      sealed,
+      tx,
+      (it, its_tx) => quota.adjust(officer, edit it, edit its_tx, id, entry),
+    )
+    :open(id, at) => acts_blindly(
+      db,
+      sealed,
+      tx,
+      (it, its_tx) => rounds.open(officer, edit it, edit its_tx, id, at),
+    )
+    :move(number, at) => acts_blindly(
+      db,
+      sealed,
+      tx,
+      (it, its_tx) => rounds.move(officer, edit it, edit its_tx, number, at),
+    )
+    :cancel(seen, reason) => acts_blindly(
+      db,
+      sealed,
+      tx,
+      (it, its_tx) => rounds.cancel(officer, edit it, edit its_tx, seen, reason),
+    )
+    :uninvite(id) => acts_blindly(
+      db,
+      sealed,
+      tx,
+      (it, its_tx) => people.withdraw(officer, edit it, edit its_tx, id),
+    )
+    :set_role(id, role) => acts_blindly(
+      db,
+      sealed,
+      tx,
+      (it, its_tx) => people.set_role(officer, edit it, edit its_tx, id, role),
+    )
+    :set_disabled(id, is_disabled) => acts_blindly(
+      db,
+      sealed,
+      tx,
+      (it, its_tx) => people.set_disabled(officer, edit it, edit its_tx, id, is_disabled),
+    )
   }
 }
 
 // Closing unseals the offers, but whether it's refused says nothing of them.
-pub fn closing_is_refused_blindly(db: State, sealed: Sealed, officer: Staff, tx: Tx, seen: Seen<market.Round>) -> ProofOnly<Bool> fails nothing {
+pub fn closing_is_refused_blindly(
+  db: State,
+  sealed: Sealed,
+  officer: Staff,
+  tx: Tx,
+  seen: Seen<market.Round>,
+) -> ProofOnly<Bool> fails nothing {
   claim result
 
   (told, _, _) = tried(db, tx, (it, its_tx) => rounds.close(officer, edit it, edit its_tx, seen))
-  (other_told, _, _) = tried(swapped(db, sealed), tx, (it, its_tx) => rounds.close(officer, edit it, edit its_tx, seen))
+  (other_told, _, _) = tried(
+    swapped(db, sealed),
+    tx,
+    (it, its_tx) => rounds.close(officer, edit it, edit its_tx, seen),
+  )
   proof_only(identical(told, other_told))
+}
+
+// ## Owners' own offers
+
+// Two sets of offers that may differ in anything but what this user offered, and when. Even their
+// own offers' places may differ.
+spec fn have_same_own(a: Offers, b: Offers, user_id: Str) -> Bool {
+  every key: OfferKey {
+    key.1 != user_id
+      or ((a.row(key) is none) == (b.row(key) is none)
+        and identical(access.offer_made(a, user_id, key), access.offer_made(b, user_id, key)))
+  }
+}
+
+pub fn position_is_own(db: State, sealed: Sealed, visitor: User?, round: Int) -> ProofOnly<Bool>
+    fails nothing {
+  proved require if visitor is some(user) { have_same_own(db.offers, sealed.offers, user.id) }
+  claim result
+
+  proof if visitor is some(user) { own_offers_agree(db.offers, sealed.offers, user.id, round) }
+  is_blind(db, sealed, it => offers.position(visitor, it, round))
+}
+
+pub fn standing_is_own(db: State, sealed: Sealed, visitor: User?) -> ProofOnly<Bool> fails nothing {
+  proved require if visitor is some(user) { have_same_own(db.offers, sealed.offers, user.id) }
+  claim result
+
+  open_rounds = db.rounds.all_by(it => it.open).keys()
+  proof if visitor is some(user) {
+    all_own_offers_agree(db.offers, sealed.offers, user.id, open_rounds)
+  }
+
+  is_blind(db, sealed, it => offers.standing(visitor, it))
+}
+
+// The owner is told the same, their own offers end up the same, and nothing else is touched. So
+// the offer isn't copied to where someone else could see it.
+fn offers_blindly<T: Owned, E: Owned>(
+  db: State,
+  sealed: Sealed,
+  user: User,
+  tx: Tx,
+  mutation: fn(edit State, edit Tx) -> T fails E,
+) -> ProofOnly<Bool> {
+  (told, after, _) = tried(db, tx, mutation)
+  (other_told, other_after, _) = tried(swapped(db, sealed), tx, mutation)
+  (rest_before, rest_after) = (swapped(db, sealed), swapped(after, sealed))
+  proof_only(
+    identical(told, other_told)
+      and have_same_own(after.offers, other_after.offers, user.id)
+      and identical(rest_before, rest_after)
+  )
+}
+
+pub fn making_is_own(
+  db: State,
+  sealed: Sealed,
+  user: User,
+  tx: Tx,
+  round: Int,
+  terms: Terms,
+) -> ProofOnly<Bool> fails nothing {
+  proved require have_same_own(db.offers, sealed.offers, user.id)
+  claim result
+
+  proof own_offers_agree(db.offers, sealed.offers, user.id, round)
+  offers_blindly(
+    db,
+    sealed,
+    user,
+    tx,
+    (it, its_tx) => offers.make(user, edit it, edit its_tx, round, terms),
+  )
+}
+
+pub fn changing_is_own(
+  db: State,
+  sealed: Sealed,
+  user: User,
+  tx: Tx,
+  round: Int,
+  number: Int,
+  terms: Edit<Terms>,
+) -> ProofOnly<Bool> fails nothing {
+  proved require have_same_own(db.offers, sealed.offers, user.id)
+  claim result
+
+  proof own_offers_agree(db.offers, sealed.offers, user.id, round)
+  offers_blindly(
+    db,
+    sealed,
+    user,
+    tx,
+    (it, its_tx) => offers.change(user, edit it, edit its_tx, round, number, terms),
+  )
+}
+
+pub fn withdrawing_is_own(
+  db: State,
+  sealed: Sealed,
+  user: User,
+  tx: Tx,
+  seen: Seen<offers.Offer>,
+) -> ProofOnly<Bool> fails nothing {
+  proved require have_same_own(db.offers, sealed.offers, user.id)
+  claim result
+
+  proof own_offers_agree(db.offers, sealed.offers, user.id, seen.value.round)
+  offers_blindly(
+    db,
+    sealed,
+    user,
+    tx,
+    (it, its_tx) => offers.withdraw(user, edit it, edit its_tx, seen),
+  )
+}
+
+// ## Lemmas
+
+proof fn own_offers_agree(a: Offers, b: Offers, user_id: Str, round: Int) {
+  require have_same_own(a, b, user_id)
+  claim identical(access.offers_made(a, user_id, round), access.offers_made(b, user_id, round))
+
+  keys = access.keys_of(a, user_id, round)
+  other_keys = access.keys_of(b, user_id, round)
+  prove every key in keys { other_keys.has(key) }
+  prove every key in other_keys { keys.has(key) }
+  same_members_sorted(keys, other_keys, (x, y) => x < y)
+  prove every key in keys {
+    identical(access.offer_made(a, user_id, key), access.offer_made(b, user_id, key))
+  }
+}
+
+proof fn all_own_offers_agree(a: Offers, b: Offers, user_id: Str, rounds: [Int]) {
+  require have_same_own(a, b, user_id)
+  claim identical(
+    rounds.flat_map(round => access.offers_made(a, user_id, round)),
+    rounds.flat_map(round => access.offers_made(b, user_id, round)),
+  )
+
+  prove every round in rounds {
+    identical(access.offers_made(a, user_id, round), access.offers_made(b, user_id, round))
+  } by {
+    own_offers_agree(a, b, user_id, round)
+  }
+
+  flat_map_same(
+    rounds,
+    round => access.offers_made(a, user_id, round),
+    rounds,
+    round => access.offers_made(b, user_id, round),
+  )
 }
