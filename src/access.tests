@@ -1,15 +1,18 @@
-import calls { Edit }
+import calls { Edit, Seen }
 import server/access_test { Customer }
-import server/scenarios { anonymous, TestClient }
+import server/scenarios { anonymous, checkpoint, Reply, TestClient }
 import server/two_worlds
-import ./account { joined, signed_in }
+import ../share/terms { Kilograms }
+import ./account { joined, mailed_code, signed_in }
 import ./helpers {
   add_species, close_round, grant, harbor, Harbor, lease, open_round, owner, seen_round, want,
 }
 import ./main { play }
-import ./offers
-import ./people { invited }
+import ./offers { offers_of }
+import ./people { id_of, invited }
+import ./quota
 import ./rounds
+import ./reset
 
 // This fails if a user can see or change what's another's, or use what's only for staff. It finds
 // each export by itself. What's meant for everyone is listed as shared.
@@ -38,6 +41,19 @@ test "only staff can tell what a member's email address is" with scenarios {
   })
 }
 
+// What Ann does in secret, once she has offered `first_offer`.
+type Move = make | change | withdraw
+
+const first_offer = lease(400, 2.50)
+
+fn make_move(client: TestClient, move: Move, seen: Seen<offers.Offer>) -> Reply {
+  match move {
+    :make => client.post_call(Server.offers.make(1, lease(600, 2.00)))
+    :change => client.post_call(Server.offers.change(1, 1, Edit.of(first_offer, want(70, 4.00))))
+    :withdraw => client.post_call(Server.offers.withdraw(seen))
+  }
+}
+
 test "no other owner or visitor can tell that an offer has been made" with scenarios {
   set_time_limit(5m)
   two_worlds.run(play, worlds => {
@@ -48,6 +64,29 @@ test "no other owner or visitor can tell that an offer has been made" with scena
       () => ann.post_call(Server.offers.make(1, lease(400, 2.50))),
     )
     bo.send(Server.offers.make(1, lease(100, 2.50)))
+    use_passwords([bo, anonymous()])
+  })
+}
+
+test "no other owner can tell that an offer was added to, changed or withdrawn, even by guessing"
+    with scenarios {
+  set_time_limit(5m)
+  secret = each(Move.make, :change, :withdraw)
+  two_worlds.run(play, worlds => {
+    Harbor { ann, bo, .. } = harbor()
+    ann.send(Server.offers.make(1, first_offer))
+    seen = Seen.of(offers_of(ann)[0])
+    _ = worlds.secretly(
+      owner: ann,
+      outsiders: [copy bo, anonymous()],
+      () => make_move(ann, secret, seen),
+    )
+
+    // Bo names Ann's offer exactly, first with no offer of his own and then with one just like it.
+    for move in [Move.change, :withdraw] { expect make_move(bo, move, seen).status() == 404 }
+    bo.send(Server.offers.make(1, first_offer))
+    for move in Move.all { _ = make_move(bo, move, seen) }
+    use_passwords([bo, anonymous()])
   })
 }
 
@@ -63,6 +102,7 @@ test "after closing, the chart doesn't tell other owners whose offer was whose" 
     )
     cy.send(Server.offers.make(1, want(100, 3.00)))
     close_round(office, 1)
+    use_passwords([cy, anonymous()])
   })
 }
 
@@ -78,10 +118,77 @@ test "not even an officer can tell what an offer says, or can once they've cance
       () => ann.post_call(Server.offers.make(1, lease(1_000, 2.50))),
       () => ann.post_call(Server.offers.make(1, want(70, 4.00))),
     )
-    if is_canceled {
-      office.send(Server.rounds.cancel(seen_round(office, 1), "Storm"))
-    }
+    probe_as_officer(office, is_canceled)
   })
+}
+
+test "an officer can't tell which boat made an offer" with scenarios {
+  set_time_limit(5m)
+  is_canceled = each(false, true)
+  two_worlds.run(play, except: ["POST /_calls/rounds/close"], worlds => {
+    Harbor { office, ann, bo, .. } = harbor()
+    _ = worlds.secretly_either(
+      owner: ann,
+      outsiders: [copy office],
+      () => ann.post_call(Server.offers.make(1, lease(1_000, 2.50))),
+      () => bo.post_call(Server.offers.make(1, lease(1_000, 2.50))),
+    )
+    probe_as_officer(office, is_canceled)
+  })
+}
+
+// Ann has a second offer throughout, since officers may know how many boats have one.
+test "an officer can't tell that an offer was added to, changed or withdrawn" with scenarios {
+  set_time_limit(5m)
+  secret = each(Move.make, :change, :withdraw)
+  two_worlds.run(play, except: ["POST /_calls/rounds/close"], worlds => {
+    Harbor { office, ann, .. } = harbor()
+    ann.send(Server.offers.make(1, first_offer))
+    ann.send(Server.offers.make(1, want(10, 1.00)))
+    seen = Seen.of(offers_of(ann)[0])
+    _ = worlds.secretly(owner: ann, outsiders: [copy office], () => make_move(ann, secret, seen))
+    probe_as_officer(office, is_canceled: false)
+  })
+}
+
+// Tries what an officer might to feel out round 1's offers. The two worlds compare each reply.
+fn probe_as_officer(office: TestClient, is_canceled: Bool) {
+  closes_at = seen_round(office, 1).value.closes_at
+  _ = office.send(Server.rounds.move(1, Edit.of(closes_at, closes_at - 23h)))
+  if is_canceled {
+    office.send(Server.rounds.cancel(seen_round(office, 1), "Storm"))
+  }
+
+  // A boat that has offered all that it holds has nothing to spare, and one that hasn't does.
+  expected = if is_canceled { 200 } else { 400 }
+  for name in ["ann", "bo"] {
+    weights: List<Kilograms> = [1, 500, 499]
+    for kilograms in weights {
+      deduction = Server.quota.adjust(id_of(office, name), landing(1, kilograms))
+      expect office.post_call(deduction).status() == expected
+    }
+  }
+
+  expect office.post_call(Server.rounds.open(1, closes_at)).status() == expected
+  _ = open_round(office, add_species(office, "Hake"))
+  office.send(Server.people.invite("Di", "di@example.com", :owner))
+  office.send(Server.people.withdraw(id_of(office, "di")))
+  use_passwords([office])
+}
+
+fn landing(species_id: Int, kilograms: Kilograms) -> quota.Entry {
+  quota.Entry { species_id, direction: :deduct, kilograms, reason: "Landed" }
+}
+
+// two_worlds can't make up these routes' arguments by itself.
+fn use_passwords(outsiders: [TestClient]) {
+  admin = signed_in("admin")
+  for i, client in outsiders {
+    since = checkpoint()
+    admin.send(Server.people.invite("Guest", "guest{i}@example.com", :owner))
+    client.send(Server.reset.set_password(mailed_code("guest{i}", since), "a-password"))
+    _ = client.post_call(Server.account.change_password("a-wrong-one", "a-password"))
+  }
 }
 
 // List what a lower role may use after `except`, so that a route that's added later is refused too.
@@ -99,6 +206,11 @@ fn set_up_users(name: Str) -> Customer {
   ((clerk, _), (leaver, leaver_id)) =
     (invited("clerk-{name}", :officer), invited("left-{name}", :officer))
   trade_and_offer(admin, user, name)
+
+  // This species has no round, so the test can open one, and can deduct from it.
+  crab = add_species(admin, "{name} crab")
+  grant(admin, name, crab, 1_000)
+  admin.send(Server.quota.adjust(id_of(admin, name), landing(crab, 10)))
   Customer {
     people: [user],
     staff: [copy admin, copy clerk],  // They may see every user's data.
@@ -124,4 +236,5 @@ fn trade_and_offer(admin: TestClient, user: TestClient, name: Str) {
   user.send(Server.offers.make(second, lease(400, 2.50)))
   _ = user.send(Server.offers.change(second, 1, Edit.of(lease(400, 2.50), lease(350, 2.60))))
   user.send(Server.offers.make(second, want(20, 1.00)))
+  _ = user.send(Server.offers.change(second, 2, Edit.of(want(20, 1.00), want(30, 1.10))))
 }
