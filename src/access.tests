@@ -170,7 +170,9 @@ fn probe_as_officer(office: TestClient, is_canceled: Bool) {
   }
 
   expect office.post_call(Server.rounds.open(1, closes_at)).status() == expected
-  _ = open_round(office, add_species(office, "Hake"))
+
+  // A closed round's book mustn't show another round's offers.
+  close_round(office, open_round(office, add_species(office, "Hake")))
   office.send(Server.people.invite("Di", "di@example.com", :owner))
   office.send(Server.people.withdraw(id_of(office, "di")))
   use_passwords([office])

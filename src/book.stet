@@ -37,20 +37,28 @@ export query entries(officer: Staff, db: State, number: Int) -> List<Entry> {
     fail calls.forbidden("Offers stay sealed unless their round has closed.")
   }
 
-  var offers = List<(OfferKey, Offer)>()
-  for (key, stored) in db.offers.all().under(number).to_list() {
-    if access.once_closed(db, officer, number, stored) is some(offer) { offers.push((key, offer)) }
-  }
+  offers = db.offers.all().under(number).to_list().map(((key, stored)) => {
+    offer = access.once_closed(db, officer, number, stored) else panic("the round has closed")
+    (key, copy offer)
+  })
 
-  offers.sort_by(((_, offer)) => offer.place)
-  List.filled_by(offers.size, i => entry(db, officer, i + 1, offers[i].0, offers[i].1))
+  var book = offers
+    .sorted_by(((_, offer)) => offer.place)
+    .map(((key, offer)) => entry(db, officer, key, offer))
+  number_entries(edit book)
+  book
 }
 
-fn entry(db: State, officer: Staff, order: Int, key: OfferKey, offer: Offer) -> Entry {
+// The proof in secrecy.stet can't compare two runs of a loop in `entries` itself.
+fn number_entries(edit book: List<Entry>) {
+  for index, edit it in book { it.order = index + 1 }
+}
+
+fn entry(db: State, officer: Staff, key: OfferKey, offer: Offer) -> Entry {
   boat = db.boats.get(key.1) else panic("only a boat's owner makes offers")
   trade = access.any_trade(db, officer, key)
   Entry {
-    order,
+    order: 0,
     owner_id: key.1,
     boat: boat.name,
     registration: boat.registration,

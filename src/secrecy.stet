@@ -1,6 +1,6 @@
 // Proves that no answer or refusal gives a sealed offer away. Each proof runs an export on two
 // states whose offers differ, and compares what the caller gets. Nothing calls this code, so add a
-// line here for each new export that takes `db`.
+// case here for each new export that takes `db`.
 //
 // `book.turnout` is left out, since it's meant to tell officers how many boats have offered.
 import calls { Edit, Seen }
@@ -88,16 +88,26 @@ pub fn no_query_depends_on_offers(
   }
 }
 
+// A round's book depends on no offers until it has closed, and never on another round's.
 pub fn book_waits_for_closing(
   db: State,
   sealed: Sealed,
   officer: Staff,
   number: Int,
 ) -> ProofOnly<Bool> fails nothing {
+  proved require not is_closed(db, number) or have_same_round(db.offers, sealed.offers, number)
   claim result
 
-  if db.rounds.get(number)?.status is some(:closed(_)) { return proof_only(true) }
+  proof if is_closed(db, number) { rounds_rows_agree(db.offers, sealed.offers, number) }
   is_blind(db, sealed, it => book.entries(officer, it, number))
+}
+
+spec fn is_closed(db: State, number: Int) -> Bool {
+  db.rounds.row(number)?.status is some(:closed(_))
+}
+
+spec fn have_same_round(a: Offers, b: Offers, number: Int) -> Bool {
+  every key: OfferKey { key.0 != number or identical(a.row(key), b.row(key)) }
 }
 
 // ## Officers' changes
@@ -125,66 +135,52 @@ fn acts_blindly<T: Owned, E: Owned>(
   proof_only(identical(told, other_told) and identical(other_after, swapped(after, sealed)))
 }
 
-// Every mutation of an officer's that takes `db`, apart from closing a round.
-pub type Decision =
+pub type RegisterChange =
   | add_species(species.Name)
-  | rename_species(id: Int, change: Edit<species.Name>)
+  | rename_species(id: Int, name: Edit<species.Name>)
   | register(owner_id: Text, details: fleet.Details)
-  | correct(owner_id: Text, change: Edit<fleet.Details>)
-  | adjust(owner_id: Text, entry: quota.Entry)
-  | open(species_id: Int, closes_at: Moment)
-  | move(number: Int, closes_at: Edit<Moment>)
-  | cancel(seen: Seen<market.Round>, reason: Reason)
-  | uninvite(id: Text)
-  | set_role(id: Text, role: Role)
-  | set_disabled(id: Text, is_disabled: Bool)
+  | correct(owner_id: Text, details: Edit<fleet.Details>)
 
-pub fn no_decision_depends_on_offers(
+pub fn register_ignores_offers(
   db: State,
   sealed: Sealed,
   officer: Staff,
   tx: Tx,
-  decision: Decision,
+  change: RegisterChange,
 ) -> ProofOnly<Bool> fails nothing {
   claim result
 
-  match decision {
+  match change {
     :add_species(name) =>
       acts_blindly(db, sealed, tx, (it, _) => species.add(officer, edit it, name))
-    :rename_species(id, change) =>
-      acts_blindly(db, sealed, tx, (it, _) => species.rename(officer, edit it, id, change))
+    :rename_species(id, name) =>
+      acts_blindly(db, sealed, tx, (it, _) => species.rename(officer, edit it, id, name))
     :register(id, details) => acts_blindly(
       db,
       sealed,
       tx,
       (it, its_tx) => fleet.register(officer, edit it, edit its_tx, id, details),
     )
-    :correct(id, change) =>
-      acts_blindly(db, sealed, tx, (it, _) => fleet.correct(officer, edit it, id, change))
-    :adjust(id, entry) => acts_blindly(
-      db,
-      sealed,
-      tx,
-      (it, its_tx) => quota.adjust(officer, edit it, edit its_tx, id, entry),
-    )
-    :open(id, at) => acts_blindly(
-      db,
-      sealed,
-      tx,
-      (it, its_tx) => rounds.open(officer, edit it, edit its_tx, id, at),
-    )
-    :move(number, at) => acts_blindly(
-      db,
-      sealed,
-      tx,
-      (it, its_tx) => rounds.move(officer, edit it, edit its_tx, number, at),
-    )
-    :cancel(seen, reason) => acts_blindly(
-      db,
-      sealed,
-      tx,
-      (it, its_tx) => rounds.cancel(officer, edit it, edit its_tx, seen, reason),
-    )
+    :correct(id, details) =>
+      acts_blindly(db, sealed, tx, (it, _) => fleet.correct(officer, edit it, id, details))
+  }
+}
+
+pub type AccountChange =
+  | uninvite(id: Text)
+  | set_role(id: Text, role: Role)
+  | set_disabled(id: Text, is_disabled: Bool)
+
+pub fn accounts_ignore_offers(
+  db: State,
+  sealed: Sealed,
+  officer: Staff,
+  tx: Tx,
+  change: AccountChange,
+) -> ProofOnly<Bool> fails nothing {
+  claim result
+
+  match change {
     :uninvite(id) => acts_blindly(
       db,
       sealed,
@@ -202,6 +198,60 @@ pub fn no_decision_depends_on_offers(
       sealed,
       tx,
       (it, its_tx) => people.set_disabled(officer, edit it, edit its_tx, id, is_disabled),
+    )
+  }
+}
+
+pub fn adjusting_ignores_offers(
+  db: State,
+  sealed: Sealed,
+  officer: Staff,
+  tx: Tx,
+  owner_id: Text,
+  entry: quota.Entry,
+) -> ProofOnly<Bool> fails nothing {
+  claim result
+
+  acts_blindly(
+    db,
+    sealed,
+    tx,
+    (it, its_tx) => quota.adjust(officer, edit it, edit its_tx, owner_id, entry),
+  )
+}
+
+pub type RoundChange =
+  | open(species_id: Int, closes_at: Moment)
+  | move(number: Int, closes_at: Edit<Moment>)
+  | cancel(seen: Seen<market.Round>, reason: Reason)
+
+pub fn rounds_ignore_offers(
+  db: State,
+  sealed: Sealed,
+  officer: Staff,
+  tx: Tx,
+  change: RoundChange,
+) -> ProofOnly<Bool> fails nothing {
+  claim result
+
+  match change {
+    :open(id, at) => acts_blindly(
+      db,
+      sealed,
+      tx,
+      (it, its_tx) => rounds.open(officer, edit it, edit its_tx, id, at),
+    )
+    :move(number, at) => acts_blindly(
+      db,
+      sealed,
+      tx,
+      (it, its_tx) => rounds.move(officer, edit it, edit its_tx, number, at),
+    )
+    :cancel(seen, reason) => acts_blindly(
+      db,
+      sealed,
+      tx,
+      (it, its_tx) => rounds.cancel(officer, edit it, edit its_tx, seen, reason),
     )
   }
 }
@@ -341,6 +391,25 @@ pub fn withdrawing_is_own(
 }
 
 // ## Lemmas
+
+proof fn rounds_rows_agree(a: Offers, b: Offers, number: Int) {
+  require have_same_round(a, b, number)
+  claim identical(a.all().under(number).to_list(), b.all().under(number).to_list())
+
+  rows = a.all().under(number).to_list()
+  other_rows = b.all().under(number).to_list()
+  prove every (key, row) in rows { key.0 == number and identical(b.row(key), some(row)) }
+  prove every (key, row) in other_rows { key.0 == number and identical(a.row(key), some(row)) }
+  prove every x in rows {
+    any y in other_rows { identical(x, y) }
+  }
+
+  prove every y in other_rows {
+    any x in rows { identical(x, y) }
+  }
+
+  same_members_sorted(rows, other_rows, (x, y) => x.0 < y.0)
+}
 
 proof fn own_offers_agree(a: Offers, b: Offers, user_id: Str, round: Int) {
   require have_same_own(a, b, user_id)
