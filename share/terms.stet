@@ -38,6 +38,8 @@ pub fn Terms.meets(self, other: Terms) -> Bool {
 
 // The kilograms that these offers would lease out if they were all filled.
 pub fn leased_out(offers: [Terms]) -> Int {
+  claim result == offers.filter(offer => offer.side is :lease_out).sum(offer => offer.kilograms)
+
   offers.sum(offer => if offer.side is :lease_out { offer.kilograms } else { 0 })
 }
 

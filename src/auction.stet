@@ -106,12 +106,20 @@ spec fn is_fair_to(side: Side, orders: [Order], price: Price, traded: fn(Order) 
   rivals = orders.filter(it => it.terms.side == side)
   rivals.sum(traded) == tradable(orders, price) and every order in rivals {
     0 <= traded(order) <= order.terms.kilograms
-      and (traded(order) == 0 or order.terms.accepts(price))
+      and (traded(order) == 0 or is_within_limit(order, price))
       and every later in rivals {
         if goes_before(order, later) and traded(later) > 0 {
           traded(order) == order.terms.kilograms
         }
       }
+  }
+}
+
+spec fn is_within_limit(order: Order, price: Price) -> Bool {
+  if order.terms.side is :lease_out {
+    price >= order.terms.limit
+  } else {
+    price <= order.terms.limit
   }
 }
 
