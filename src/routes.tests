@@ -1,0 +1,224 @@
+// The whole server against a plain model of NOTES.md. The saved data's rules would hold of a server
+// that refused everything, so this also expects exactly which calls are accepted.
+import calls { Edit, Seen }
+import server/scenarios { TestClient, anonymous, kill, start, wait }
+import ../share/terms { Level, Price, Side, Terms }
+import ./helpers { add_species, harbor, Harbor, seen_round }
+import ./main { play }
+import ./people { id_of }
+
+// Weights are in lots of 250 kg, and prices in pence. With so few, ties and exact fits are common.
+const lot = 250
+type Lots = Int where 1 <= it <= 4
+type Pence = Int where 1 <= it <= 3
+type Person = ann | bo | cy
+type Fish = cod | hake
+
+data Wish { person: Person, side: Side, lots: Lots, pence: Pence }
+
+type Ending = close | cancel | fall_due | fall_due_while_down
+
+// What happens in a species' round, and just after it.
+data Week {
+  fish: Fish,
+  made: [Wish; 6],
+  changed: [Wish; 2],
+  withdrawn_by: Person,
+  ending: Ending,
+  adjusted: [(Person, state.Direction, Lots); 2],
+}
+
+fn Wish.terms(self) -> Terms {
+  Terms { side: @side, kilograms: @lots * lot, limit: Price.units(@pence) }
+}
+
+// ## The model
+
+// `offers` are those of the open round, with the earliest first.
+type Model { held: Map<(Person, Fish), Int>, offers: List<Wish> = [] }
+
+fn Model.lots(self, person: Person, fish: Fish) -> Int { @held.get((person, fish)) else 0 }
+
+fn Model.can_meet(self, person: Person, fish: Fish, offers: [Wish]) -> Bool {
+  leasing = offers.filter(it => it.person == person and it.side is :lease_out)
+  taking = offers.filter(it => it.person == person and it.side is :take_on)
+  leasing.sum(it => it.lots) <= @lots(person, fish)
+    and leasing.all(leased => taking.all(taken => taken.pence < leased.pence))
+}
+
+// Pairs off the two sides' best lots until a pair can't agree. Returns the last price that was
+// needed, and the lots that each offer traded.
+fn paired_off(offers: [Wish]) -> (Price?, List<Int>) {
+  var leasing = List<(Int, Int)>(), taking = List<(Int, Int)>()
+  for i, offer in offers {
+    for _ in 0..offer.lots {
+      if offer.side is :lease_out {
+        leasing.push((offer.pence, i))
+      } else {
+        taking.push((-offer.pence, i))
+      }
+    }
+  }
+
+  leasing.sort()
+  taking.sort()
+  var price: Price? = none, traded = List.filled(offers.size, 0)
+  for i in 0..min(leasing.size, taking.size) {
+    ((least, leaser), (minus_most, taker)) = (leasing[i], taking[i])
+    if least > -minus_most { break }
+    price = Price.units(least)
+    traded[leaser] += 1
+    traded[taker] += 1
+  }
+
+  (price, traded)
+}
+
+fn chart_of(offers: [Wish]) -> List<Level> {
+  [1, 2, 3].filter(pence => offers.any(it => it.pence == pence)).map(pence => Level {
+    price: Price.units(pence),
+    supply: lot
+      * offers.filter(it => it.side is :lease_out and it.pence <= pence).sum(it => it.lots),
+    demand: lot * offers.filter(it => it.side is :take_on and it.pence >= pence).sum(it => it.lots),
+  })
+}
+
+// ## The server beside it
+
+type Run {
+  office: TestClient,
+  owners: List<TestClient>,
+  model: Model,
+  fish: Fish = :cod,
+  round: Int = 1,
+}
+
+fn Run.offers_of(self, person: Person) -> List<offers.Offer> {
+  @owners[Int(person)].send(Server.offers.position(@round))?.offers else []
+}
+
+fn Run.make(edit self, wish: Wish) {
+  wanted = @model.offers + [wish]
+  is_allowed = @model.can_meet(wish.person, @fish, wanted)
+  reply = @owners[Int(wish.person)].post_call(Server.offers.make(@round, wish.terms()))
+  expect reply.status() == if is_allowed { 200 } else { 400 }
+  if is_allowed { @model.offers = wanted }
+}
+
+// Returns the server's copy of someone's earliest offer, and where the model has it.
+fn Run.earliest(self, person: Person) -> (offers.Offer, Int)? {
+  index = try @model.offers.find_where(it => it.person == person)
+  (copy (try @offers_of(person).min_by(it => it.made_at)), index)
+}
+
+fn Run.change(edit self, wish: Wish) {
+  (offer, index) = @earliest(wish.person) else return
+  var wanted = copy @model.offers
+  if wanted[index] != wish {
+    wanted.remove(index)
+    wanted.push(wish)
+  }
+
+  is_allowed = @model.can_meet(wish.person, @fish, wanted)
+  call = Server.offers.change(@round, offer.number, Edit.of(offer.terms, wish.terms()))
+  expect @owners[Int(wish.person)].post_call(call).status() == if is_allowed { 200 } else { 400 }
+  if is_allowed { @model.offers = wanted }
+}
+
+fn Run.withdraw(edit self, person: Person) {
+  (offer, index) = @earliest(person) else return
+  @owners[Int(person)].send(Server.offers.withdraw(Seen.of(offer)))
+  @model.offers.remove(index)
+}
+
+fn Run.adjust(edit self, person: Person, direction: state.Direction, lots: Lots) {
+  left = @model.lots(person, @fish) + if direction is :add { lots } else { -lots }
+  entry = quota.Entry {
+    species_id: Int(@fish) + 1,
+    direction,
+    kilograms: lots * lot,
+    reason: "Test",
+  }
+
+  reply = @office.post_call(Server.quota.adjust(id_of(@office, person.name), entry))
+  expect reply.status() == if left >= 0 { 200 } else { 400 }
+  if left >= 0 { @model.held[(person, @fish)] = left }
+}
+
+fn Run.end(self, ending: Ending) {
+  match ending {
+    :close => @office.send(Server.rounds.close(seen_round(@office, @round)))
+    :cancel => @office.send(Server.rounds.cancel(seen_round(@office, @round), "Storm"))
+    :fall_due => wait(24h + 1s)
+    :fall_due_while_down => {
+      kill()
+      wait(25h)
+      start([])
+      wait(5s)
+    }
+  }
+}
+
+// Settles the model's round, and expects everyone to see the same of the server's.
+fn Run.compare_results(edit self, is_canceled: Bool) {
+  made = replace(edit @model.offers, [])
+  (price, traded) = if is_canceled { (none, List.filled(made.size, 0)) } else { paired_off(made) }
+  past = anonymous().send(Server.market.past_rounds())[0]
+  expect (past.number, past.price, past.kilograms * 2) == (@round, price, traded.sum() * lot)
+  expect anonymous().send(Server.market.chart(@round))
+    == chart_of(if is_canceled { [] } else { made })
+
+  for person in Person.all {
+    var expected = List<(Terms, Int)>()
+    for i, wish in made {
+      if wish.person != person { continue }
+      expected.push((wish.terms(), traded[i] * lot))
+      @model.held.get_or_insert((person, @fish), 0) += if wish.side is :take_on {
+        traded[i]
+      } else {
+        -traded[i]
+      }
+    }
+
+    expect @offers_of(person).sorted_by(it => it.made_at).map(it => (it.terms, it.traded))
+      == expected
+  }
+}
+
+// Each boat's holding, and the last balance on its statement, are the model's.
+fn Run.compare_quota(self) {
+  for person in Person.all {
+    statement = @owners[Int(person)].send(Server.quota.mine()) else panic("they have a boat")
+    expect statement.lines.all(line => line.balance >= 0)
+    for (fish, name) in [(Fish.cod, "Cod"), (Fish.hake, "Hake")] {
+      holding = statement.holdings.first_where(it => it.species == name)?.kilograms else 0
+      balance = statement.lines.first_where(it => it.species == name)?.balance else 0
+      expect holding == @model.lots(person, fish) * lot and balance == holding
+    }
+  }
+}
+
+test "the server accepts, settles and accounts for just what a plain model does" (weeks: [Week; 3])
+    with scenarios {
+  set_time_limit(5m)
+  play(() => {
+    Harbor { office, ann, bo, cy } = harbor()
+    _ = add_species(office, "Hake")
+    model = Model { held: Map.of([Person.ann, :bo], person => ((person, Fish.cod), 4)) }
+    var run = Run { office, owners: [ann, bo, cy], model, fish: :hake }
+    for person in [Person.bo, :cy] { run.adjust(person, :add, 4) }
+    run.end(:cancel)
+
+    for week in weeks {
+      run.fish = week.fish
+      run.round = run.office.send(Server.rounds.open(Int(week.fish) + 1, Clock.now() + 24h))
+      for wish in week.made { run.make(wish) }
+      for wish in week.changed { run.change(wish) }
+      run.withdraw(week.withdrawn_by)
+      run.end(week.ending)
+      run.compare_results(week.ending is :cancel)
+      for (person, direction, lots) in week.adjusted { run.adjust(person, direction, lots) }
+      run.compare_quota()
+    }
+  })
+}
