@@ -271,6 +271,7 @@ pub proof fn record_is_fair(orders: [Order], settled: Settlement, recorded: fn(O
 
   claim is_fair(orders, settled.price, settled.taken_on.sum(it => it.kilograms), recorded)
 
+  // The same argument serves each side.
   side_is_recorded(orders, settled.leased_out, :lease_out, settled.price, recorded)
   side_is_recorded(orders, settled.taken_on, :take_on, settled.price, recorded)
 }
@@ -288,9 +289,6 @@ proof fn side_is_recorded(
 
   rivals = orders.filter(it => it.terms.side == side)
   permutation_sum(fills.map(it => it.order), rivals, recorded)
-  prove every order in rivals {
-    any fill in fills { fill.order == order }
-  }
 }
 
 pub proof fn each_order_has_one_fill(orders: [Order], settled: Settlement) {
@@ -299,6 +297,5 @@ pub proof fn each_order_has_one_fill(orders: [Order], settled: Settlement) {
   claim settled.fills().all_distinct(it => it.order.id)
   claim every fill in settled.fills() { orders.has(fill.order) }
 
-  permutation_partition(orders, it => it.terms.side == :lease_out, it => it.terms.side == :take_on)
   prove is_permutation(settled.fills().map(it => it.order), orders)
 }

@@ -28,6 +28,7 @@ pub fn settle(edit db: State, edit tx: Tx, number: Int) {
     panic("only an open round is closed, when it's due or by an officer")
   }
 
+  // The rules see to this, but a proof starts from any saved rows at all.
   if db.trades.count_under(number) > 0 { panic("an open round has no trades") }
 
   rows = db.offers.all().under(number).to_list()
@@ -83,6 +84,7 @@ fn save_trades(
       or is_own_trade(trades.row(key), key, rows, species, outcome)
   }
 
+  // Each fill leads back to a row of its own, so no trade is saved over another.
   proof auction.each_order_has_one_fill(as_orders(rows), settlement)
   prove every fill in settlement.fills() {
     0 <= fill.order.id < rows.size and fill.order == as_orders(rows)[fill.order.id]

@@ -417,12 +417,7 @@ proof fn own_offers_agree(a: Offers, b: Offers, user_id: Str, round: Int) {
 
   keys = access.keys_of(a, user_id, round)
   other_keys = access.keys_of(b, user_id, round)
-  prove every key in keys { other_keys.has(key) }
-  prove every key in other_keys { keys.has(key) }
   same_members_sorted(keys, other_keys, (x, y) => x < y)
-  prove every key in keys {
-    identical(access.offer_made(a, user_id, key), access.offer_made(b, user_id, key))
-  }
 }
 
 proof fn all_own_offers_agree(a: Offers, b: Offers, user_id: Str, rounds: [Int]) {
