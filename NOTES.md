@@ -4,7 +4,7 @@
 The brief doesn't settle these, so the app does what's said here until the owner decides.
 
 - **Is the chart public while a round is open?** No. It would give the sealed offers away, so it appears at closing. It has no names, but in a round with few offers a step may be one boat's.
-- **May officers see offers before closing?** No. They see only how many boats have made one.
+- **May officers see offers before closing?** No. They see only how many boats have made one. That count still says who, if every boat has, or if there's only one.
 - **May an officer close a round early?** Yes, after confirming. The round then shows that it closed early.
 - **When does a lease end?** Never, since the app knows no fishing year. An officer records landings and each new year's allowance by deducting and adding quota.
 - **Who collects the money?** The office, outside the app. The app says what each boat pays or receives, in pounds sterling.
@@ -24,7 +24,7 @@ The brief doesn't settle these, so the app does what's said here until the owner
 4. The best-priced offers are filled first, and then the earliest. Nobody trades more than they offered.
 
 ### Offers
-5. Nobody can see another person's offer before the round closes. A canceled round's offers stay sealed for good.
+5. Nobody can see another person's offer before the round closes, or tell that it was made, changed or withdrawn, beyond the officers' count of boats. A canceled round's offers stay sealed for good.
 6. Only its owner can make, change or withdraw an offer, and only before the closing time.
 7. Nobody offers to lease out more than they hold, and nobody's quota goes below zero.
 8. Nobody trades with themselves.
@@ -32,7 +32,9 @@ The brief doesn't settle these, so the app does what's said here until the owner
 ### The record
 9. A species has one open round at most.
 10. A round is settled once. Once it's closed or canceled, nothing about it changes.
-11. Quota only moves by a trade or by an officer's adjustment, and neither is ever edited or removed.
+11. Quota only moves by a trade or by an officer's adjustment, and neither is ever edited or removed. An adjustment says which officer made it, and when.
+12. A closed round's trades and chart are those of its own offers.
+13. A boat or a species is never removed.
 
 ## Other rules that you'd notice
 - Anyone can create an account. An account has one boat, which can be registered once its owner has joined or accepted their invitation.
