@@ -247,7 +247,25 @@ fn follows_auction(db: State, number: Int) -> Bool {
     })
 }
 
+// This works the chart out another way than `auction.levels` does, in one pass from the lowest
+// price.
 fn has_own_chart(db: State, number: Int) -> Bool {
   if db.rounds.get(number)?.status is not some(:closed(_)) { return true }
-  db.charts.get(number) == auction.levels(orders_of(db.offers.all().under(number).to_list()))
+  offers = db.offers.all().under(number).values().map(stored => unsealed(stored).terms)
+  var chart = List<Level>(), supply = 0
+  var demand = offers.sum(offer => if offer.side is :take_on { offer.kilograms } else { 0 })
+  for offer in offers.sorted_by(it => it.limit.units) {
+    if chart.last()?.price != offer.limit {
+      chart.push(Level { price: offer.limit, supply, demand })
+    }
+
+    match offer.side {
+      :lease_out => supply += offer.kilograms
+      :take_on => demand -= offer.kilograms
+    }
+
+    chart[chart.size - 1].supply = supply
+  }
+
+  db.charts.get(number) == chart
 }
