@@ -23,13 +23,19 @@ test "an officer registers a newcomer's boat, and corrects its name" with test_t
   })
 }
 
+// Text that's pasted from a document often has a no-break space or a long dash.
+const respellings: List<Registration> = ["pd-ANN", "PD\u{a0}ann", "PD–ann", "PD.ann"]
+
 test "a registration is one boat's however it's written, and an owner has one boat" {
   play(() => {
     office = signed_in("admin")
     (_, _) = (owner(office, "ann"), joined("bo"))
-    again = Details { name: "Tern", registration: "pd-ANN" }
-    expect office.send(Server.fleet.register(id_of(office, "bo"), again)) fails e
-      and e.message == "Another boat is registered as pd-ANN."
+    for registration in respellings {
+      again = Details { name: "Tern", registration }
+      expect office.send(Server.fleet.register(id_of(office, "bo"), again)) fails e
+        and e.message == "Another boat is registered as {registration}."
+    }
+
     second = Details { name: "Tern", registration: "PD 2" }
     expect office.send(Server.fleet.register(id_of(office, "ann"), second)) fails e
       and e.message == "A boat has already been registered to them."

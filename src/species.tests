@@ -29,3 +29,12 @@ test "an owner can't list a species" {
     expect joined("ann").send(Server.species.add("Kraken")) fails e and e.kind is :forbidden
   })
 }
+
+test "a stray space doesn't list a species twice" {
+  play(() => {
+    office = signed_in("admin")
+    office.send(Server.species.add("North Sea cod"))
+    expect office.send(Server.species.add("North  Sea cod")) fails e
+      and e.message.ends_with("is already listed.")
+  })
+}
