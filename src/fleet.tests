@@ -1,7 +1,7 @@
 import test_tabs { css }
-import server/scenarios
+import server/scenarios { TestClient }
 import ./account { joined, signed_in }
-import ./helpers { owner, table_rows }
+import ./helpers { owner, Spelling, table_rows }
 import ./main { play }
 import ./people { id_of }
 
@@ -57,4 +57,27 @@ test "a boat isn't registered to an officer, to someone who is only invited, or 
     expect ann.send(Server.fleet.register(id_of(office, "ann"), tern)) fails e
       and e.kind is :forbidden
   })
+}
+
+test "a registration is refused just if another boat's has the same letters and digits" (
+  first: Spelling,
+  others: [Spelling; 6],
+) {
+  play(() => {
+    office = signed_in("admin")
+    (_, _) = (owner(office, "ann"), owner(office, "bo"))
+    expect set_registration(office, "ann", first.of(3)) == 200
+    for other in others {
+      expect set_registration(office, "bo", other.of(3)) == 400
+      expect set_registration(office, "bo", other.of(34)) == 200
+      expect set_registration(office, "ann", other.of(3)) == 200
+    }
+  })
+}
+
+// Returns the reply's status.
+fn set_registration(office: TestClient, name: Str, registration: Registration) -> Int {
+  boat = office.send(Server.fleet.one(id_of(office, name)))
+  change = Edit.of(boat.details, Details { name: "Tern", registration })
+  office.post_call(Server.fleet.correct(boat.owner_id, change)).status()
 }

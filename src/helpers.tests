@@ -1,6 +1,7 @@
 // What the scenes share.
 import calls { Seen }
 import test_tabs { BrowserTab, css }
+import unicode
 import server/scenarios { TestClient }
 import ../share/terms { Kilograms, Price, Terms }
 import ./account { joined, signed_in }
@@ -95,4 +96,28 @@ pub fn table_rows(tab: BrowserTab, label: Str) -> List<Text> {
   var rows = List<Text>()
   for row in cells.chunks(tab.count(css("{table} thead th"))) { rows.push(row.join(" | ")) }
   rows
+}
+
+// What someone might type, or paste, between two words.
+pub table Gap | text: Str {
+  space       | " "
+  two_spaces  | "  "
+  tab         | "\t"
+  no_break    | "\u{a0}"
+  narrow      | "\u{202f}"
+  hidden_mark | "\u{200b} "
+  hyphen      | "-"
+  hard_hyphen | "\u{2011}"
+  long_dash   | "–"
+  dot         | "."
+  nothing     | ""
+}
+
+// One way to write a name such as "Pé 3".
+pub data Spelling { gap: Gap, is_capitals: Bool, is_accent_apart: Bool, has_trailing_space: Bool }
+
+pub fn Spelling.of(self, number: Int) -> Text {
+  word = if @is_accent_apart { "Pe\u{301}" } else { "Pé" }
+  name: Text = "{word}{@gap.text}{number}{if @has_trailing_space { " " } else { "" }}"
+  if @is_capitals { unicode.upper(name) } else { name }
 }

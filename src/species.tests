@@ -1,6 +1,7 @@
 import test_tabs { css }
 import server/scenarios
 import ./account { joined, signed_in }
+import ./helpers { Gap, Spelling }
 import ./main { play }
 
 with scenarios
@@ -36,5 +37,28 @@ test "a stray space doesn't list a species twice" {
     office.send(Server.species.add("North Sea cod"))
     expect office.send(Server.species.add("North  Sea cod")) fails e
       and e.message.ends_with("is already listed.")
+  })
+}
+
+// How a gap looks on the page.
+table look(gap: Gap) -> Str {
+  :hyphen or :hard_hyphen or :long_dash => "-"
+  :dot                                  => "."
+  :nothing                              => ""
+  else                                  => " "
+}
+
+test "a species is refused just if one that's listed reads the same" (
+  drawn: [(Spelling, Bool); 12],
+) {
+  play(() => {
+    office = signed_in("admin")
+    var listed = Set<(Text, Int)>()
+    for (spelling, is_other) in drawn {
+      number = if is_other { 4 } else { 3 }
+      is_new = listed.add((look(spelling.gap), number))
+      reply = office.post_call(Server.species.add(spelling.of(number)))
+      expect reply.status() == if is_new { 200 } else { 400 }
+    }
   })
 }
