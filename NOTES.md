@@ -38,7 +38,7 @@ The brief doesn't settle these, so the app does what's said here until the owner
 
 ## Other rules that you'd notice
 - Anyone can create an account. An account has one boat, which can be registered once its owner has joined or accepted their invitation.
-- No two boats have the same registration, and no two species the same name, whatever the capitals.
+- No two boats have the same registration, counting only its letters and digits. No two species have the same name, whatever its capitals, or its kinds of space and dash.
 - Weights are whole kilograms, up to 10,000,000. A limit is from £0.01 to £1,000.00 a kilogram, in whole pence.
 - A round closes by itself at its closing time, which has to be within the next 31 days. Once that has passed, the round can't be moved or canceled.
 - If no offers meet, the round closes with no price, and nothing moves.

@@ -72,7 +72,8 @@ export mutation correct(
 
 fn save(edit db: State, owner_id: Str, details: Details) {
   boat = state.Boat { name: details.name, registration: details.registration }
-  if db.boats.has_conflict(owner_id, boat) {
+  alike = db.boats.all_with_key(it => it.registration, boat.key()).keys()
+  if alike.any(other => other != owner_id) {
     fail calls.invalid("Another boat is registered as {boat.registration}.", field: "registration")
   }
 

@@ -13,10 +13,21 @@ pub type Name = Text
 pub data Species { name: Name }
 pub data SpeciesIndexes { name: store.Index<Text> }
 
-pub SpeciesIndexes is store.Indexes<Int, Species> {
-  fn add_keys(edit self, _id: Int, species: Species) {
-    @name.add_unique(unicode.name_key(species.name))
+// Names that read the same have one key, whichever spaces and dashes they were typed with.
+pub fn Species.key(self) -> Text {
+  var plain = ""
+  for c in unicode.nfkc(@name).chars {
+    if unicode.is_default_ignorable(c) { continue }
+    plain.push_char(if unicode.category(c) is :dash_punctuation { '-' } else { c })
   }
+
+  unicode.name_key(unicode.words(plain).join(" "))
+}
+
+// A rule keeps these keys apart, and the boats' too. With `add_unique`, the server wouldn't start
+// on data that already has two alike, so nobody could correct one.
+pub SpeciesIndexes is store.Indexes<Int, Species> {
+  fn add_keys(edit self, _id: Int, species: Species) { @name.add(species.key()) }
 }
 
 pub type Registration = Text
@@ -25,11 +36,18 @@ pub type Registration = Text
 pub data Boat { name: Name, registration: Registration }
 pub data BoatIndexes { registration: store.Index<Text> }
 
-// People write PD 340, PD-340 and pd340 for the same boat.
-pub BoatIndexes is store.Indexes<Text, Boat> {
-  fn add_keys(edit self, _owner: Text, boat: Boat) {
-    @registration.add_unique(unicode.name_key(boat.registration.replace(" ", "").replace("-", "")))
+// Only letters and digits count, since people write PD 340, PD-340 and pd.340 for the same boat.
+pub fn Boat.key(self) -> Text {
+  var plain = ""
+  for c in unicode.nfkc(@registration).chars {
+    if unicode.is_letter(c) or unicode.is_digit(c) { plain.push_char(c) }
   }
+
+  unicode.name_key(plain)
+}
+
+pub BoatIndexes is store.Indexes<Text, Boat> {
+  fn add_keys(edit self, _owner: Text, boat: Boat) { @registration.add(boat.key()) }
 }
 
 // ## Quota

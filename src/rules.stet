@@ -31,6 +31,8 @@ pub State is saved_state.Stored {
     kept_listing = tx.keeps_rule("a species or a boat is never removed", stays_listed)
     proved require kept_listing
 
+    tx.guard_rule("a species or a boat is only listed once", lists_no_double(before, after))
+
     // ## Quota
 
     is_fixed = adjustments.all_old_rows(before.adjustments, _ => false)
@@ -178,6 +180,17 @@ pub State is saved_state.Stored {
 // main.stet only lets `State.rules` get here, so no query can use this to look inside a row.
 fn unsealed<T: Copy>(stored: Private<T>) -> T {
   copy (stored.read(private_rows.read_as(stored.owner)) else panic("the reader is its owner's"))
+}
+
+fn lists_no_double(before: State, after: State) -> Bool {
+  after.species.all_changes(before.species, (_, _, row) => {
+    species = row else return true
+    after.species.count_by(it => it.name, species.key()) == 1
+  })
+    and after.boats.all_changes(before.boats, (_, _, row) => {
+      boat = row else return true
+      after.boats.count_by(it => it.registration, boat.key()) == 1
+    })
 }
 
 fn is_never_overdrawn(before: State, after: State) -> Bool {

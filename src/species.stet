@@ -33,6 +33,7 @@ export mutation rename(_: Staff, edit db: State, id: Int, change: Edit<Name>) ->
 
 fn save(edit db: State, id: Int, name: Name) {
   species = state.Species { name }
-  if db.species.has_conflict(id, species) { fail calls.invalid("{name} is already listed.") }
+  alike = db.species.all_with_key(it => it.name, species.key()).keys()
+  if alike.any(other => other != id) { fail calls.invalid("{name} is already listed.") }
   db.species.put(id, species)
 }

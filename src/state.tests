@@ -77,6 +77,13 @@ test "a species or a boat is never removed" {
   expect broken_by("olga", db => db.boats.remove(each("ann", "bo"))) == rule
 }
 
+test "a species or a boat is only listed once" {
+  rule = "a species or a boat is only listed once"
+  expect broken_by("olga", db => db.species.put(2, Species { name: "COD" })) == rule
+  expect broken_by("olga", db => db.boats.put("bo", Boat { name: "Gull", registration: "A.N.N" }))
+    == rule
+}
+
 test "an adjustment is never edited or removed" {
   rule = "an adjustment or a trade is never edited or removed"
   expect broken_by("olga", db => db.adjustments.remove(("ann", 1))) == rule
