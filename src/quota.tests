@@ -1,7 +1,7 @@
 import test_tabs { css }
-import server/scenarios { wait }
+import server/scenarios { move_clock, wait }
 import ./account { joined, signed_in }
-import ./helpers { add_species, busy_harbor, grant, Harbor, owner, table_rows }
+import ./helpers { add_species, busy_harbor, close_round, grant, Harbor, owner, table_rows }
 import ./main { play }
 import ./people { id_of }
 
@@ -84,5 +84,19 @@ test "trades are on the statement, in order, for the owner and for officers" wit
     expect tab.texts(css(".holdings dd")) == ["800 kg"]
     expect table_rows(tab, "Statement")[0]
       == "Mar 2, 2027 | Cod | Took on at £2.50, for £500.00, in round 1 | +200 kg | 800 kg"
+  })
+}
+
+// The store's time stands still through a small step back, and follows a large one.
+test "a landing follows the trade that it rests on, even if the server's clock was set back" {
+  play(() => {
+    Harbor { office, cy, .. } = busy_harbor()
+    move_clock(-30s)
+    close_round(office, 1)
+    move_clock(each(0s, -1h))
+    landing = Entry { species_id: 1, direction: :deduct, kilograms: 700, reason: "Landed" }
+    office.send(Server.quota.adjust(id_of(office, "cy"), landing))
+    lines = cy.send(Server.quota.mine())?.lines else []
+    expect lines.map(line => (line.change, line.balance)) == [(-700, 100), (200, 800), (600, 600)]
   })
 }
