@@ -1,8 +1,12 @@
 import test_tabs { css }
 import server/scenarios { move_clock, wait }
 import ./account { joined, signed_in }
-import ./helpers { add_species, busy_harbor, close_round, grant, Harbor, owner, table_rows }
+import ./helpers {
+  add_species, busy_harbor, close_round, grant, harbor, Harbor, lease, open_round, owner,
+  table_rows, want,
+}
 import ./main { play }
+import ./offers
 import ./people { id_of }
 
 with scenarios
@@ -98,5 +102,68 @@ test "a landing follows the trade that it rests on, even if the server's clock w
     office.send(Server.quota.adjust(id_of(office, "cy"), landing))
     lines = cy.send(Server.quota.mine())?.lines else []
     expect lines.map(line => (line.change, line.balance)) == [(-700, 100), (200, 800), (600, 600)]
+  })
+}
+
+type Event = added | deducted | leased_out | taken_on
+type Fish = cod | hake
+
+table Jump     | by: Duration {
+  steady       | 0s
+  forward      | 1h
+  back_a_touch | -30s
+  back         | -1h
+}
+
+// Changes Ann's quota of a species, and returns by how much. Bo takes the other side of a trade.
+fn bring_about(people: Harbor, event: Event, species_id: Int, kilograms: Kilograms) -> Int {
+  if event is :added | :deducted {
+    direction = if event is :added { Direction.add } else { Direction.deduct }
+    entry = Entry { species_id, direction, kilograms, reason: "Test" }
+    people.office.send(Server.quota.adjust(id_of(people.office, "ann"), entry))
+  } else {
+    (leaser, taker) = if event is :leased_out {
+      (people.ann, people.bo)
+    } else {
+      (people.bo, people.ann)
+    }
+
+    round = open_round(people.office, species_id)
+    leaser.send(Server.offers.make(round, lease(kilograms, 2.00)))
+    taker.send(Server.offers.make(round, want(kilograms, 2.00)))
+    close_round(people.office, round)
+  }
+
+  if event is :added | :taken_on { kilograms } else { -Int(kilograms) }
+}
+
+test "a statement has each species' changes as they happened, whatever the clock did" (
+  steps: [(Jump, Event, Fish); 8],
+) {
+  set_time_limit(2m)
+  play(() => {
+    people = harbor()
+    close_round(people.office, 1)
+    hake = add_species(people.office, "Hake")
+    for name in ["ann", "bo"] { grant(people.office, name, hake, 1_000) }
+
+    // Each species' changes and balances, with the newest first.
+    var expected: List<List<(Int, Int)>> = [[(1_000, 1_000)], [(1_000, 1_000)]]
+    for i, (jump, event, fish) in steps {
+      move_clock(jump.by)
+      change = bring_about(people, event, Int(fish) + 1, Kilograms(i + 1))
+      edit history = expected[Int(fish)]
+      history.insert(0, (change, history[0].1 + change))
+    }
+
+    lines = people.ann.send(Server.quota.mine())?.lines else []
+    for i, name in ["Cod", "Hake"] {
+      expect lines.filter(it => it.species == name).map(it => (it.change, it.balance))
+        == expected[i]
+    }
+
+    if steps.all(step => step.0.by >= 0s) {
+      expect lines.reversed().map(it => it.at) == lines.map(it => it.at).sorted()
+    }
   })
 }
