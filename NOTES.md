@@ -47,6 +47,7 @@ The brief doesn't settle these, so the app does what's said here until the owner
 - Changing an offer makes it the latest, so it loses its place among offers at the same price.
 - Quota that's taken on can be leased out in a later round.
 - A species' quota can't be deducted while its round is open, since sealed offers may rest on it. It can be added at any time.
+- A statement lists each species' changes in the order that they happened, even if the server's clock was set back.
 - An offer stands if its owner's account is disabled, or they become an officer.
 - When a round closes or is canceled, each owner with an offer in it is sent one email, unless they've been disabled. It has the price and a link, and nothing private.
 - Times are shown and entered in the time zone of the reader's device.

@@ -41,18 +41,54 @@ export query of_boat(officer: Staff, db: State, owner_id: Text) -> Statement {
 
 fn statement(db: State, owner_id: Str, read_trade: fn(OfferKey) -> Trade?) -> Statement {
   boat = fleet.find(db, owner_id).details
-  var lines = db.adjustments.all().under(owner_id).values().map(it => adjustment_line(db, it))
-  for key in db.trade_keys(owner_id) {
+  adjustments = db.adjustments.all()
+    .under(owner_id)
+    .values()
+    .map(it => (adjustment_line(db, it), it.trades_before))
+  trades = db.trade_keys(owner_id).map(key => {
     trade = read_trade(key) else panic("its owner and the officers may all read a trade")
-    lines.push(trade_line(db, key.0, trade))
-  }
+    trade_line(db, key.0, trade)
+  })
 
-  lines.sort_by(line => line.at)
+  all_species = species.all(db)
+  var lines = by_date(all_species.map(it => history(it.name, adjustments, trades)))
   add_balances(edit lines)
-  holdings = species.all(db)
+  holdings = all_species
     .filter(it => lines.any(line => line.species == it.name))
     .map(it => Holding { species_id: it.id, species: it.name, kilograms: db.held(owner_id, it.id) })
   Statement { boat, holdings, lines: lines.reversed() }
+}
+
+// One species' lines, in the order that they happened. Each adjustment has its `trades_before`.
+fn history(name: Str, adjustments: [(Line, Int?)], all_trades: [Line]) -> List<Line> {
+  trades = all_trades.filter(line => line.species == name)
+  var lines = List<Line>(), trades_listed = 0
+  for (line, trades_before) in adjustments {
+    if line.species != name { continue }
+    place = trades_before else trades.count(trade => trade.at < line.at)
+    while trades_listed < place {
+      lines.push(trades[trades_listed])
+      trades_listed += 1
+    }
+
+    lines.push(line)
+  }
+
+  lines + trades[trades_listed..]
+}
+
+// Interleaves the species' histories, and keeps each in its own order even where its dates go back.
+fn by_date(histories: [List<Line>]) -> List<Line> {
+  var dated = List<(Moment, Line)>()
+  for lines in histories {
+    var latest = Moment.epoch()
+    for line in lines {
+      latest = max(latest, line.at)
+      dated.push((latest, line))
+    }
+  }
+
+  dated.sorted_by(it => it.0).map(it => copy it.1)
 }
 
 fn adjustment_line(db: State, adjustment: Adjustment) -> Line {
@@ -100,6 +136,7 @@ export mutation adjust(_: Staff, edit db: State, edit tx: Tx, owner_id: Text, en
     reason,
     officer_id: tx.user_id,
     at: tx.now,
+    trades_before: db.trade_count(owner_id, species_id),
   })
 }
 

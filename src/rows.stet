@@ -58,6 +58,8 @@ pub type Reason = Text
 pub type Direction = add | deduct
 
 // A change that an officer made to a boat's quota, as for a year's allowance or a landing.
+// `trades_before` is how many trades the boat had made in that species, which places it on the
+// statement even if the server's clock was changed. The first release didn't save that.
 pub data Adjustment {
   species: Int,
   direction: Direction,
@@ -65,6 +67,7 @@ pub data Adjustment {
   reason: Reason,
   officer_id: Text,
   at: Moment,
+  trades_before: Int? = none,
 }
 
 // The kilograms that each owner has gained and lost of each species. The store keeps these totals,

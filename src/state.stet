@@ -44,6 +44,12 @@ pub fn State.held(self, owner_id: Str, species: Int) -> Int {
   gained - lost
 }
 
+// How many trades an owner has made in a species.
+pub fn State.trade_count(self, owner_id: Str, species: Int) -> Int {
+  key: (Text, Int) = (owner_id, species)
+  @trades.count_by(it => it.gained, key) + @trades.count_by(it => it.lost, key)
+}
+
 // The ids of the owners who have an offer in a round.
 pub fn State.owners_in(self, round: Int) -> Set<Text> {
   Set.of(@offers.all().under(round).keys().map(key => key.1))
