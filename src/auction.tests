@@ -84,3 +84,12 @@ test "the chart has each offered price once, from the lowest up" {
     == [(1.00, 0, 76), (2.50, 100, 71), (3.00, 120, 70)]
   expect levels([]).is_empty()
 }
+
+test "a round with an offer at every price settles in good time" {
+  orders = List.filled_by(100_000, i => {
+    limit = Price.units(i + 1)
+    Order { id: i, place: i, terms: if i % 2 == 0 { lease(10, limit) } else { want(10, limit) } }
+  })
+
+  expect settle(orders)?.price == 499.99 and levels(orders).size == 100_000
+}
