@@ -1,5 +1,6 @@
 // These tests break each rule on purpose. The mutations never do, so nothing else would notice if a
 // rule were weakened or removed.
+import ./closing
 import ./helpers { lease, want }
 
 const cod = 1
@@ -305,4 +306,27 @@ test "a trade is never edited or removed" {
   saved_state.run_rules(before, after, edit tx)
   expect tx.broken_rule.map(rule => "{rule.text()}")
     == "an adjustment or a trade is never edited or removed"
+}
+
+// Every other save waits for a closing. If any part of it, or of the rules, does work for each pair
+// of offers or of boats, this runs out of steps.
+test "10,000 boats' offers, all at different prices, are settled and saved in one change" {
+  var before = sample_state()
+  for owner in ["ann", "bo"] { before.offers.remove((2, owner, 1)) }
+  for boat in 0..10_000 {
+    owner: Text = "{boat}"
+    before.adjustments.put((owner, 1), adjustment(:add, 100))
+    for number in 1..=10 {
+      limit = Price.units(boat * 10 + number)
+      terms = if boat % 2 == 0 { lease(10, limit) } else { want(10, limit) }
+      force_offer(edit before, owner, number, terms)
+    }
+  }
+
+  var after = copy before, tx = saved_state.fake_tx("olga", Moment.epoch(), Role.officer.rank())
+  closing.settle(edit after, edit tx, 2)
+  saved_state.run_rules(before, after, edit tx)
+  expect tx.broken_rule is none
+  expect after.rounds.get(2)?.status
+    == :closed(Outcome { at: Moment.epoch(), price: 499.90, kilograms: 250_000 })
 }
