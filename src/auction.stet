@@ -185,12 +185,7 @@ fn offered_prices(orders: [Order]) -> List<Price> {
   }
 
   var prices = List<Price>()
-  for order in orders {
-    invariant prices.all_distinct(price => price)
-
-    if not prices.has(order.terms.limit) { prices.push(order.terms.limit) }
-  }
-
+  for price in Set.of(orders.map(order => order.terms.limit)) { prices.push(price) }
   prices.sort()
   prices
 }
@@ -202,19 +197,74 @@ fn best_price(orders: [Order]) -> Price? {
     every order in orders { tradable(orders, order.terms.limit) == 0 }
   }
 
-  price = try offered_prices(orders).min_by(it => (-weight_at(orders, it), it.units))
-  if weight_at(orders, price) > 0 { price } else { none }
+  best = copy (try levels(orders).min_by(it => (-it.tradable(), it.price.units)))
+  if best.tradable() > 0 { best.price } else { none }
 }
 
 // Supply and demand at each price that was offered, from the lowest up.
 pub fn levels(orders: [Order]) -> List<Level> {
   claim is_chart_of(result, orders)
 
-  offered_prices(orders).map(price => Level {
-    price,
-    supply: offered_at(orders, :lease_out, price),
-    demand: offered_at(orders, :take_on, price),
+  // Adding up all the orders again at each price would take seconds for a large fleet.
+  (leasing, taking) = (weights_by_limit(orders, :lease_out), weights_by_limit(orders, :take_on))
+  prices = offered_prices(orders)
+  var chart = List<Level>(), on_offer = 0, wanted = offered_at(orders, :take_on, 0.01)
+  proof if prices.size > 0 { at_lowest_price(orders, prices[0]) }
+  for at, price in prices {
+    invariant chart.map(it => it.price) == prices[..at]
+    invariant every level in chart {
+      level.supply == supply(orders, level.price) and level.demand == demand(orders, level.price)
+    }
+
+    invariant if at < prices.size {
+      on_offer + with_limit(orders, :lease_out, prices[at]) == supply(orders, prices[at])
+        and wanted == demand(orders, prices[at])
+    }
+
+    proof if at + 1 < prices.size { at_next_price(orders, price, prices[at + 1]) }
+    on_offer += leasing.get(price) else 0
+    chart.push(Level { price, supply: on_offer, demand: wanted })
+    wanted -= taking.get(price) else 0
+  }
+
+  chart
+}
+
+// The kilograms that one side has offered with each limit.
+fn weights_by_limit(orders: [Order], side: Side) -> Map<Price, Int> {
+  claim every price: Price {
+    (result.get(price) else 0) == with_limit(orders, side, price)
+  }
+
+  var weights = Map<Price, Int>()
+  for order in orders {
+    if order.terms.side == side {
+      weights.get_or_insert(order.terms.limit, 0) += order.terms.kilograms
+    }
+  }
+
+  weights
+}
+
+spec fn with_limit(orders: [Order], side: Side, price: Price) -> Int {
+  orders.sum(it => if it.terms.side == side and it.terms.limit == price {
+    it.terms.kilograms
+  } else {
+    0
   })
+}
+
+proof fn at_lowest_price(orders: [Order], price: Price) {
+  require every order in orders { order.terms.limit >= price }
+  claim supply(orders, price) == with_limit(orders, :lease_out, price)
+  claim demand(orders, price) == demand(orders, 0.01)
+}
+
+proof fn at_next_price(orders: [Order], price: Price, next: Price) {
+  require price < next
+  require every order in orders { order.terms.limit <= price or order.terms.limit >= next }
+  claim supply(orders, next) == supply(orders, price) + with_limit(orders, :lease_out, next)
+  claim demand(orders, next) == demand(orders, price) - with_limit(orders, :take_on, price)
 }
 
 // ## Filling the orders
