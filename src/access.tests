@@ -5,7 +5,8 @@ import server/two_worlds
 import ../share/terms { Kilograms }
 import ./account { joined, mailed_code, signed_in }
 import ./helpers {
-  add_species, close_round, grant, harbor, Harbor, lease, open_round, owner, seen_round, want,
+  add_species, busy_harbor, close_round, grant, harbor, Harbor, lease, open_round, owner,
+  seen_round, want,
 }
 import ./main { play }
 import ./offers { offers_of }
@@ -151,10 +152,30 @@ test "an officer can't tell that an offer was added to, changed or withdrawn" wi
   })
 }
 
+// The other secrets are all in the exchange's first round, so they'd miss a leak that needs a past.
+test "nobody can tell what an offer says in a later week, after a round has traded" with scenarios {
+  set_time_limit(5m)
+  two_worlds.run(play, except: ["POST /_calls/rounds/close"], worlds => {
+    Harbor { office, ann, bo, .. } = busy_harbor()
+    close_round(office, 1)
+    round = open_round(office, 1)
+    _ = worlds.secretly_either(
+      owner: ann,
+      outsiders: [copy office, copy bo],
+      () => ann.post_call(Server.offers.make(round, lease(500, 2.50))),
+      () => ann.post_call(Server.offers.make(round, want(70, 4.00))),
+    )
+    bo.send(Server.offers.make(round, lease(100, 2.50)))
+    bring_forward(office, round)
+    invite_and_withdraw(office)
+    use_passwords([office, bo])
+  })
+}
+
 // Tries what an officer might to feel out round 1's offers. The two worlds compare each reply.
 fn probe_as_officer(office: TestClient, is_canceled: Bool) {
   closes_at = seen_round(office, 1).value.closes_at
-  _ = office.send(Server.rounds.move(1, Edit.of(closes_at, closes_at - 23h)))
+  bring_forward(office, 1)
   if is_canceled {
     office.send(Server.rounds.cancel(seen_round(office, 1), "Storm"))
   }
@@ -173,9 +194,18 @@ fn probe_as_officer(office: TestClient, is_canceled: Bool) {
 
   // A closed round's book mustn't show another round's offers.
   close_round(office, open_round(office, add_species(office, "Hake")))
+  invite_and_withdraw(office)
+  use_passwords([office])
+}
+
+fn bring_forward(office: TestClient, round: Int) {
+  closes_at = seen_round(office, round).value.closes_at
+  _ = office.send(Server.rounds.move(round, Edit.of(closes_at, closes_at - 23h)))
+}
+
+fn invite_and_withdraw(office: TestClient) {
   office.send(Server.people.invite("Di", "di@example.com", :owner))
   office.send(Server.people.withdraw(id_of(office, "di")))
-  use_passwords([office])
 }
 
 fn landing(species_id: Int, kilograms: Kilograms) -> quota.Entry {
