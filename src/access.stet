@@ -6,7 +6,7 @@ import server/private_rows
 import server/private_rows { Private }
 import ../share/terms { Terms }
 import ./roles { Role }
-import ./state { OfferKey, Offers, State, Trade }
+import ./state { Offer, OfferKey, Offers, State, Trade }
 
 pub fn is_officer(user: User) -> Bool { user.role >= Role.officer.rank() }
 
@@ -75,20 +75,32 @@ pub fn own_trade(db: State, user: User, key: OfferKey) -> Trade? {
   copy (try own(user, stored))
 }
 
-// Officers may see everyone's rows in a round, but only once it has closed.
-pub fn once_closed<T>(db: State, _officer: Staff, round: Int, stored: Private<T>) -> read T? {
-  from stored
+// Officers may see everyone's offers in a round, but only once it has closed. This takes a key and
+// not a row, so that a caller can't name a closed round and pass another round's offer.
+pub fn any_offer(db: State, _officer: Staff, key: OfferKey) -> Offer? {
+  claim result == if has_closed(db, key.0) { contents(db.offers.row(key)) } else { none }
 
-  claim (result is not none) == (db.rounds.row(round)?.status is some(:closed(_)))
-
-  if db.rounds.get(round)?.status is not some(:closed(_)) { return none }
-  stored.read(private_rows.read_as(stored.owner))
+  if db.rounds.get(key.0)?.status is not some(:closed(_)) { return none }
+  stored = try db.offers.get(key)
+  copy (try stored.read(private_rows.read_as(stored.owner)))
 }
 
 // Returns none if the offer traded nothing.
-pub fn any_trade(db: State, officer: Staff, key: OfferKey) -> Trade? {
+pub fn any_trade(db: State, _officer: Staff, key: OfferKey) -> Trade? {
+  claim result == if has_closed(db, key.0) { contents(db.trades.row(key)) } else { none }
+
+  if db.rounds.get(key.0)?.status is not some(:closed(_)) { return none }
   stored = try db.trades.get(key)
-  copy (try once_closed(db, officer, key.0, stored))
+  copy (try stored.read(private_rows.read_as(stored.owner)))
+}
+
+pub spec fn has_closed(db: State, round: Int) -> Bool {
+  db.rounds.row(round)?.status is some(:closed(_))
+}
+
+spec fn contents<T>(row: Private<T>?) -> T? {
+  stored = try row
+  try stored.read(private_rows.read_as(stored.owner))
 }
 
 // ## What an owner has offered, for proofs

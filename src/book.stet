@@ -37,9 +37,9 @@ export query entries(officer: Staff, db: State, number: Int) -> List<Entry> {
     fail calls.forbidden("Offers stay sealed unless their round has closed.")
   }
 
-  offers = db.offers.all().under(number).to_list().map(((key, stored)) => {
-    offer = access.once_closed(db, officer, number, stored) else panic("the round has closed")
-    (key, copy offer)
+  offers = db.offers.all().under(number).to_list().map(((key, _)) => {
+    offer = access.any_offer(db, officer, key) else panic("the round has closed")
+    (key, offer)
   })
 
   var book = offers

@@ -19,11 +19,13 @@ import ./routes
 import ./secrecy
 import ./state { database }
 
-// These are the only ways to look inside a sealed row. The first two each have a claim about whom
-// they read for, and the others return nothing. This doesn't cover a copy that they've made.
+// These are the only ways to look inside a sealed row, apart from an index. The first three each
+// have a claim about what they read, and the others return nothing. This doesn't cover a copy that
+// they've made.
 claim never uses private_rows.read_as except [
   access.own,
-  access.once_closed,
+  access.any_offer,
+  access.any_trade,
   closing.settle,
   state.State.rules,
 ]

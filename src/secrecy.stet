@@ -95,15 +95,12 @@ pub fn book_waits_for_closing(
   officer: Staff,
   number: Int,
 ) -> ProofOnly<Bool> fails nothing {
-  proved require not is_closed(db, number) or have_same_round(db.offers, sealed.offers, number)
+  proved require not access.has_closed(db, number)
+    or have_same_round(db.offers, sealed.offers, number)
   claim result
 
-  proof if is_closed(db, number) { rounds_rows_agree(db.offers, sealed.offers, number) }
+  proof if access.has_closed(db, number) { rounds_rows_agree(db.offers, sealed.offers, number) }
   is_blind(db, sealed, it => book.entries(officer, it, number))
-}
-
-spec fn is_closed(db: State, number: Int) -> Bool {
-  db.rounds.row(number)?.status is some(:closed(_))
 }
 
 spec fn have_same_round(a: Offers, b: Offers, number: Int) -> Bool {
