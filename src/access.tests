@@ -255,18 +255,22 @@ fn set_up_users(name: Str) -> Customer {
   }
 }
 
-// Gives an owner a trade in one round, and an offer in the next.
+// Gives an owner a trade in one round, and offers in another that's still open.
 fn trade_and_offer(admin: TestClient, user: TestClient, name: Str) {
   fish = add_species(admin, "{name} fish")
   grant(admin, name, fish, 1_000)
   first = open_round(admin, fish)
   user.send(Server.offers.make(first, lease(300, 2.00)))
   owner(admin, "z{name[..4]}").send(Server.offers.make(first, want(300, 2.00)))
-  close_round(admin, first)
 
-  second = open_round(admin, fish)
+  eel = add_species(admin, "{name} eel")
+  grant(admin, name, eel, 1_000)
+  second = open_round(admin, eel)
   user.send(Server.offers.make(second, lease(400, 2.50)))
   _ = user.send(Server.offers.change(second, 1, Edit.of(lease(400, 2.50), lease(350, 2.60))))
   user.send(Server.offers.make(second, want(20, 1.00)))
   _ = user.send(Server.offers.change(second, 2, Edit.of(want(20, 1.00), want(30, 1.10))))
+
+  // This only works once, so it comes last, when the test can have the owner try it first.
+  close_round(admin, first)
 }
