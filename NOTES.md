@@ -3,9 +3,12 @@
 ## Open questions
 The brief doesn't settle these, so the app does what's said here until the owner decides.
 
+- **How is a landing recorded while its species' round is open?** It can't be, until the round is over. So a boat can land its quota and lease out the same kilograms, and the office then can't deduct them, since the boat holds none. A mistyped allowance can be leased out in the same way, unless the round is canceled. The alternative is to allow the deduction, and cut that boat's offers down at closing.
+- **May an officer run a round in which they have an offer?** Yes. An owner who is made an officer keeps their offers. They can then watch the count of boats, and close, move or cancel the round when it suits them. The alternative is that an officer's offers lapse at closing.
+- **Does a disabled owner's offer still trade?** Yes. They can't withdraw it and get no email, but their quota moves and they may owe money. The alternative is that it lapses at closing.
 - **Is the chart public while a round is open?** No. It would give the sealed offers away, so it appears at closing. It has no names, but in a round with few offers a step may be one boat's.
-- **May officers see offers before closing?** No. They see only how many boats have made one. That count still says who, if every boat has, or if there's only one.
-- **May an officer close a round early?** Yes, after confirming. The round then shows that it closed early.
+- **May officers see offers before closing?** No. They see only how many boats have made one. That count still says who, if every boat has, or if there's only one. An officer can also disable the other owners and watch it rise. The alternative is to show no count.
+- **May an officer close a round early?** Yes, after confirming. The round then shows that it closed early. But they can also move its closing time to a moment from now. Owners aren't told of a move, and that round shows as having closed on time. The alternative is that a closing time can only be put later.
 - **When does a lease end?** Never, since the app knows no fishing year. An officer records landings and each new year's allowance by deducting and adding quota.
 - **Who collects the money?** The office, outside the app. The app says what each boat pays or receives, in pounds sterling.
 
@@ -48,6 +51,6 @@ The brief doesn't settle these, so the app does what's said here until the owner
 - Quota that's taken on can be leased out in a later round.
 - A species' quota can't be deducted while its round is open, since sealed offers may rest on it. It can be added at any time.
 - A statement lists each species' changes in the order that they happened, even if the server's clock was set back.
-- An offer stands if its owner's account is disabled, or they become an officer.
+- Renaming a species or a boat changes how it's shown everywhere, including in open and past rounds.
 - When a round closes or is canceled, each owner with an offer in it is sent one email, unless they've been disabled. It has the price and a link, and nothing private.
 - Times are shown and entered in the time zone of the reader's device.
