@@ -66,6 +66,25 @@ test "a round isn't opened for the past, the far future, or a species that has o
   })
 }
 
+const only_later = "A closing time can only be put later. You can close the round early instead."
+
+test "a closing time can be kept or put later, and never brought forward" {
+  play(() => {
+    office = signed_in("admin")
+    number = office.send(Server.rounds.open(add_species(office, "Cod"), Clock.now() + 24h * 7))
+    due = seen_round(office, number).value.closes_at
+    for earlier in [Clock.now() + 2s, Clock.now() + 24h * 6, due - 1ms] {
+      expect office.send(Server.rounds.move(number, Edit.of(due, earlier))) fails e
+        and e.message == only_later
+    }
+
+    for allowed in [due, due + 24h] {
+      _ = office.send(Server.rounds.move(number, Edit.of(due, allowed)))
+      expect seen_round(office, number).value.closes_at == allowed
+    }
+  })
+}
+
 test "a round isn't moved or canceled by an owner, from an old screen, or once it's due" {
   play(() => {
     (office, ann) = (signed_in("admin"), joined("ann"))
