@@ -80,6 +80,14 @@ pub State is saved_state.Stored {
       tx.keeps_rule("only an officer changes a round, and a due one can only close", is_allowed)
     proved require kept_runner
 
+    only_later = rounds.all_changes(before.rounds, (_, old_round, new_round) => {
+      (some(was), some(round)) = (old_round, new_round) else return true
+      round.closes_at >= was.closes_at
+    })
+
+    kept_notice = tx.keeps_rule("a closing time is never brought forward", only_later)
+    proved require kept_notice
+
     // ## Offers
 
     own_offers = offers.all_changes(before.offers, (key, _, row) => {

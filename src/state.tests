@@ -163,6 +163,16 @@ test "only an officer changes a round, and a due one can only close" {
   expect broken_by("olga", delay: 24h, db => db.rounds.put(2, canceled_round)) == rule
 }
 
+fn move_round(edit db: State, by: Duration) {
+  db.rounds.put(2, Round { ..cod_round, closes_at: cod_round.closes_at + by })
+}
+
+test "a closing time is never brought forward" {
+  expect broken_by("olga", db => move_round(edit db, each(0ms, 1ms))) is none
+  expect broken_by("olga", db => move_round(edit db, -1ms))
+    == "a closing time is never brought forward"
+}
+
 test "only its owner makes, changes or withdraws an offer" {
   rule = "only its owner makes, changes or withdraws an offer"
   expect broken_by("ann", db => db.offers.remove((2, "ann", 1))) is none
