@@ -6,7 +6,6 @@ The brief doesn't settle these, so the app does what's said here until the owner
 - **How is a landing recorded while its species' round is open?** It can't be, until the round is over. So a boat can land its quota and lease out the same kilograms, and the office then can't deduct them, since the boat holds none. A mistyped allowance can be leased out in the same way, unless the round is canceled. The alternative is to allow the deduction, and cut that boat's offers down at closing.
 - **May an officer run a round in which they have an offer?** Yes. An owner who is made an officer keeps their offers. They can then watch the count of boats, and close, move or cancel the round when it suits them. The alternative is that an officer's offers lapse at closing.
 - **Does a disabled owner's offer still trade?** Yes. They can't withdraw it and get no email, but their quota moves and they may owe money. The alternative is that it lapses at closing.
-- **May an officer close a round early?** Yes, after confirming. The round then shows that it closed early. But they can also move its closing time to a moment from now. Owners aren't told of a move, and that round shows as having closed on time. The alternative is that a closing time can only be put later.
 - **When does a lease end?** Never, since the app knows no fishing year. An officer records landings and each new year's allowance by deducting and adding quota.
 
 ## Rules that must always hold
@@ -35,12 +34,14 @@ The brief doesn't settle these, so the app does what's said here until the owner
 11. Quota only moves by a trade or by an officer's adjustment, and neither is ever edited or removed. An adjustment says which officer made it, and when.
 12. A closed round's trades and chart are those of its own offers.
 13. A boat or a species is never removed.
+14. A closing time is never brought forward.
 
 ## Other rules that you'd notice
 - Anyone can create an account. An account has one boat, which can be registered once its owner has joined or accepted their invitation.
 - No two boats have the same registration, counting only its letters and digits. No two species have the same name, whatever its capitals, or its kinds of space and dash.
 - Weights are whole kilograms, up to 10,000,000. A limit is from £0.01 to £1,000.00 a kilogram, in whole pence.
 - A round closes by itself at its closing time, which has to be within the next 31 days. Once that has passed, the round can't be moved or canceled.
+- An officer may close a round early, after confirming. The round then shows that it closed early.
 - The chart appears only at closing. It has no names, but in a round with few offers a step may be one boat's.
 - Until a round closes, officers see only how many boats have made an offer.
 - The office collects the money, outside the app. The app says what each boat pays or receives, in pounds sterling.

@@ -166,7 +166,7 @@ test "nobody can tell what an offer says in a later week, after a round has trad
       () => ann.post_call(Server.offers.make(round, want(70, 4.00))),
     )
     bo.send(Server.offers.make(round, lease(100, 2.50)))
-    bring_forward(office, round)
+    put_off(office, round)
     invite_and_withdraw(office)
     use_passwords([office, bo])
   })
@@ -175,7 +175,7 @@ test "nobody can tell what an offer says in a later week, after a round has trad
 // Tries what an officer might to feel out round 1's offers. The two worlds compare each reply.
 fn probe_as_officer(office: TestClient, is_canceled: Bool) {
   closes_at = seen_round(office, 1).value.closes_at
-  bring_forward(office, 1)
+  put_off(office, 1)
   if is_canceled {
     office.send(Server.rounds.cancel(seen_round(office, 1), "Storm"))
   }
@@ -198,9 +198,9 @@ fn probe_as_officer(office: TestClient, is_canceled: Bool) {
   use_passwords([office])
 }
 
-fn bring_forward(office: TestClient, round: Int) {
+fn put_off(office: TestClient, round: Int) {
   closes_at = seen_round(office, round).value.closes_at
-  _ = office.send(Server.rounds.move(round, Edit.of(closes_at, closes_at - 23h)))
+  _ = office.send(Server.rounds.move(round, Edit.of(closes_at, closes_at + 1h)))
 }
 
 fn invite_and_withdraw(office: TestClient) {

@@ -57,6 +57,13 @@ export mutation move(
 ) -> Moment {
   round = still_open(db, number, tx.now)
   new_time = closes_at.over(round.closes_at)
+  if new_time < round.closes_at {
+    fail calls.invalid(
+      "A closing time can only be put later. You can close the round early instead.",
+      field: "closes_at",
+    )
+  }
+
   check_closing_time(new_time, tx.now)
   db.rounds.put(number, Round { ..round, closes_at: new_time })
   new_time

@@ -8,6 +8,8 @@ import ./quota
 
 with scenarios
 
+const only_later = "A closing time can only be put later. You can close the round early instead."
+
 test "an officer opens a round in their own time zone, and the market lists it" with test_tabs {
   play(() => {
     office = signed_in("admin")
@@ -37,9 +39,18 @@ test "an officer moves a round's closing time, and then cancels it" with test_ta
     office = signed_in("admin")
     tab = office.open_tab("/rounds/{open_round(office, add_species(office, "Cod"))}")
     tab.click("Change the closing time")
-    tab.type("Closing time", "2027-02-28T12:00")
+
+    // The field doesn't show the saved time's seconds, and mustn't drop them.
     tab.click("Save")
-    expect tab.is_visible("That time has already passed.")
+    expect not tab.is_visible("Save")
+
+    tab.click("Change the closing time")
+    for earlier in ["2027-02-28T12:00", "2027-03-02T08:59"] {
+      tab.type("Closing time", earlier)
+      tab.click("Save")
+      expect tab.is_visible(only_later)
+    }
+
     tab.type("Closing time", "2027-03-04T12:00")
     tab.click("Save")
     expect tab.has_text(css("hgroup"), "Closes in 3 days, on Mar 4, 2027, 12:00 PM")
@@ -65,8 +76,6 @@ test "a round isn't opened for the past, the far future, or a species that has o
     expect open_round(office, cod) fails e and e.message == "Round 1 is already open for Cod."
   })
 }
-
-const only_later = "A closing time can only be put later. You can close the round early instead."
 
 test "a closing time can be kept or put later, and never brought forward" {
   play(() => {
