@@ -34,13 +34,13 @@ The brief doesn't settle these, so the app does what's said here until the owner
 11. Quota only moves by a trade or by an officer's adjustment, and neither is ever edited or removed. An adjustment says which officer made it, and when.
 12. A closed round's trades and chart are those of its own offers.
 13. A boat or a species is never removed.
-14. A closing time is never brought forward.
+14. A closing time is within the 31 days after it's set, and is never brought forward.
 
 ## Other rules that you'd notice
 - Anyone can create an account. An account has one boat, which can be registered once its owner has joined or accepted their invitation.
 - No two boats have the same registration, counting only its letters and digits. No two species have the same name, whatever its capitals, or its kinds of space and dash.
 - Weights are whole kilograms, up to 10,000,000. A limit is from £0.01 to £1,000.00 a kilogram, in whole pence.
-- A round closes by itself at its closing time, which has to be within the next 31 days. Once that has passed, the round can't be moved or canceled.
+- A round closes by itself at its closing time. Once that has passed, the round can't be moved or canceled.
 - An officer may close a round early, after confirming. The round then shows that it closed early.
 - The chart appears only at closing. It has no names, but in a round with few offers a step may be one boat's.
 - Until a round closes, officers see only how many boats have made an offer.

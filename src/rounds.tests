@@ -77,7 +77,7 @@ test "a round isn't opened for the past, the far future, or a species that has o
   })
 }
 
-test "a closing time can be kept or put later, and never brought forward" {
+test "a closing time can be kept, or put up to 31 days ahead, and never brought forward" {
   play(() => {
     office = signed_in("admin")
     number = office.send(Server.rounds.open(add_species(office, "Cod"), Clock.now() + 24h * 7))
@@ -87,6 +87,8 @@ test "a closing time can be kept or put later, and never brought forward" {
         and e.message == only_later
     }
 
+    expect office.send(Server.rounds.move(number, Edit.of(due, Clock.now() + 24h * 32))) fails e
+      and e.message == "Choose a time within the next 31 days."
     for allowed in [due, due + 24h] {
       _ = office.send(Server.rounds.move(number, Edit.of(due, allowed)))
       expect seen_round(office, number).value.closes_at == allowed

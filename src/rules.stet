@@ -88,6 +88,15 @@ pub State is saved_state.Stored {
     kept_notice = tx.keeps_rule("a closing time is never brought forward", only_later)
     proved require kept_notice
 
+    is_near = rounds.all_new_values(
+      before.rounds,
+      round => round.closes_at,
+      closes_at => tx.now < closes_at and closes_at <= tx.now + 24h * 31,
+    )
+
+    kept_near = tx.keeps_rule("a closing time is within the next 31 days", is_near)
+    proved require kept_near
+
     // ## Offers
 
     own_offers = offers.all_changes(before.offers, (key, _, row) => {

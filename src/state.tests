@@ -173,6 +173,16 @@ test "a closing time is never brought forward" {
     == "a closing time is never brought forward"
 }
 
+test "a closing time is within the next 31 days" {
+  rule = "a closing time is within the next 31 days"
+  expect broken_by("olga", db => move_round(edit db, 24h * 30)) is none
+  expect broken_by("olga", db => move_round(edit db, 24h * 30 + 1ms)) == rule
+  expect broken_by("olga", db => {
+    db.rounds.put(2, canceled_round)
+    db.rounds.put(3, Round { ..cod_round, closes_at: Moment.epoch() + each(0ms, 24h * 31 + 1ms) })
+  }) == rule
+}
+
 test "only its owner makes, changes or withdraws an offer" {
   rule = "only its owner makes, changes or withdraws an offer"
   expect broken_by("ann", db => db.offers.remove((2, "ann", 1))) is none
