@@ -35,6 +35,7 @@ The brief doesn't settle these, so the app does what's said here until the owner
 12. A closed round's trades and chart are those of its own offers.
 13. A boat or a species is never removed.
 14. A closing time is within the 31 days after it's set, and is never brought forward.
+15. A round and its trades are dated when it closed. That's its closing time, unless an officer closed it early.
 
 ## Other rules that you'd notice
 - Anyone can create an account. An account has one boat, which can be registered once its owner has joined or accepted their invitation.

@@ -8,6 +8,7 @@ import ./main { play }
 import ./market
 import ./offers { offers_of }
 import ./rounds
+import ./quota
 
 with scenarios
 
@@ -41,6 +42,26 @@ test "an officer closes a round early, and an owner who is watching sees the pri
     expect becomes_true(5s, () => watcher.has_text(css("hgroup"), "Closed early by the office"))
     expect watcher.texts(css(".outcome dd")) == ["£2.50", "800 kg", "£2,000.00"]
     expect not watcher.is_visible("Make a sealed offer")
+  })
+}
+
+test "a round that's closed early, and its trades, are dated when it closed" with test_tabs {
+  play(() => {
+    Harbor { office, ann, cy, .. } = harbor()
+    close_round(office, 1)
+    round = office.send(Server.rounds.open(1, Clock.now() + 24h * 4))
+    ann.send(Server.offers.make(round, lease(500, 2.00)))
+    cy.send(Server.offers.make(round, want(500, 2.00)))
+    wait(24h * 2 + 5h)  // from Monday at 09:00 to Wednesday at 14:00
+    close_round(office, round)
+
+    expect ann.open_tab("/rounds/{round}")
+      .has_text(css("main"), "Closed early by the office, on Mar 3, 2027, 2:00 PM")
+    for owner in [ann, cy] {
+      lines = owner.send(Server.quota.mine())?.lines else []
+      expect lines[0].cause == :traded(round, 2.00)
+      expect "{lines[0].at}".starts_with("2027-03-03T14:00:")
+    }
   })
 }
 

@@ -97,6 +97,15 @@ pub State is saved_state.Stored {
     kept_near = tx.keeps_rule("a closing time is within the next 31 days", is_near)
     proved require kept_near
 
+    // One that fell due while the server was down stopped taking offers at its closing time.
+    is_dated = rounds.all_changes(before.rounds, (_, old_round, new_round) => {
+      some(Round { status: :closed(outcome), .. }) = new_round else return true
+      old_round is some(was) and outcome.at == min(tx.now, was.closes_at)
+    })
+
+    kept_date = tx.keeps_rule("a round is dated when it closed", is_dated)
+    proved require kept_date
+
     // ## Offers
 
     own_offers = offers.all_changes(before.offers, (key, _, row) => {

@@ -227,8 +227,14 @@ const cod_chart: List<Level> = [
 ]
 
 // Closes round 2 by hand, with Ann leasing out `leased` and Bo taking on `taken`.
-fn force_close(edit db: State, price: Price, leased: Kilograms, taken: Kilograms) {
-  at = Moment.epoch()
+fn force_close(
+  edit db: State,
+  price: Price,
+  leased: Kilograms,
+  taken: Kilograms,
+  delay: Duration = 0s,
+) {
+  at = Moment.epoch() + delay
   for (owner, terms, kilograms) in [
     ("ann", lease(60, 2.00), leased),
     ("bo", want(50, 3.00), taken),
@@ -248,9 +254,16 @@ fn force_close(edit db: State, price: Price, leased: Kilograms, taken: Kilograms
 
 test "only an officer closes a round before it's due" {
   expect broken_by("olga", db => force_close(edit db, 2.00, 50, 50)) is none
-  expect broken_by("", delay: 24h, db => force_close(edit db, 2.00, 50, 50)) is none
+  expect broken_by("", delay: 24h, db => force_close(edit db, 2.00, 50, 50, delay: 24h)) is none
   expect broken_by(each("", "ann"), db => force_close(edit db, 2.00, 50, 50))
     == "only an officer changes a round, and a due one can only close"
+}
+
+test "a round is dated when it closed" {
+  (delay, right, wrong) = each((5h, 5h, 0h), (5h, 5h, 24h), (30h, 24h, 30h))
+  expect broken_by("olga", delay, db => force_close(edit db, 2.00, 50, 50, delay: right)) is none
+  expect broken_by("olga", delay, db => force_close(edit db, 2.00, 50, 50, delay: wrong))
+    == "a round is dated when it closed"
 }
 
 test "the kilograms leased out equal the kilograms taken on" {
