@@ -3,7 +3,9 @@ import tasks
 import test_tabs { css }
 import server/scenarios { TestClient, anonymous, becomes_true, kill, start, wait }
 import ../share/terms { Side, Terms }
-import ./helpers { busy_harbor, close_round, harbor, Harbor, lease, open_round, seen_round, want }
+import ./helpers {
+  busy_harbor, close_round, deduct, harbor, Harbor, lease, open_round, seen_round, want,
+}
 import ./main { play }
 import ./market
 import ./offers { offers_of }
@@ -19,6 +21,11 @@ fn held(owner: TestClient) -> Int? { owner.send(Server.offers.position(1))?.held
 fn price_and_weight(number: Int) -> (Price?, Int)? {
   :closed(outcome) = anonymous().send(Server.market.round(number)).status else return none
   (outcome.price, outcome.kilograms)
+}
+
+// Round 1's supply and demand at each price.
+fn chart() -> List<(Price, Int, Int)> {
+  anonymous().send(Server.market.chart(1)).map(it => (it.price, it.supply, it.demand))
 }
 
 test "a round closes by itself at its time, and quota moves" {
@@ -98,6 +105,26 @@ test "the earlier of two equal offers is filled first, unless it has been change
     _ = bo.send(Server.offers.change(1, 1, Edit.of(lease(300, 2.00), resaved)))
     close_round(office, 1)
     expect traded(ann) + traded(bo) == expected
+  })
+}
+
+test "what a boat lands while a round is open isn't leased out as well" {
+  play(() => {
+    Harbor { office, ann, cy, .. } = harbor()
+    ann.send(Server.offers.make(1, lease(1_000, 2.00)))
+    cy.send(Server.offers.make(1, want(1_000, 3.00)))
+
+    // Bo has made no offer, and the words are the same.
+    for name in ["ann", "bo"] {
+      expect deduct(office, name, 1_001) fails e
+        and e.message == "This boat holds only 1,000 kg of Cod."
+    }
+
+    deduct(office, "ann", 800)
+    expect offers_of(ann).map(it => it.terms) == [lease(1_000, 2.00)]
+    close_round(office, 1)
+    expect price_and_weight(1) == (2.00, 200) and (held(ann), held(cy)) == (0, 200)
+    expect chart() == [(2.00, 200, 1_000), (3.00, 200, 1_000)]
   })
 }
 

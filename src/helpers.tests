@@ -38,6 +38,12 @@ pub fn grant(office: TestClient, name: Str, species: Int, kilograms: Kilograms) 
   office.send(Server.quota.adjust(id_of(office, name), entry))
 }
 
+// Records a landing of cod.
+pub fn deduct(office: TestClient, name: Str, kilograms: Kilograms) {
+  entry = quota.Entry { species_id: 1, direction: :deduct, kilograms, reason: "Landed" }
+  office.send(Server.quota.adjust(id_of(office, name), entry))
+}
+
 // Opens a round that closes in a day, and returns its number.
 pub fn open_round(office: TestClient, species: Int) -> Int {
   office.send(Server.rounds.open(species, Clock.now() + 24h))
