@@ -22,6 +22,8 @@ type Ending = close | cancel | fall_due | fall_due_while_down
 data Week {
   fish: Fish,
   made: [Wish; 6],
+  landed: [(Person, Lots); 3],
+  granted: (Person, Lots)?,
   changed: [Wish; 2],
   withdrawn_by: Person,
   ending: Ending,
@@ -39,16 +41,35 @@ type Model { held: Map<(Person, Fish), Int>, offers: List<Wish> = [] }
 
 fn Model.lots(self, person: Person, fish: Fish) -> Int { @held.get((person, fish)) else 0 }
 
-fn Model.can_meet(self, person: Person, fish: Fish, offers: [Wish]) -> Bool {
-  leasing = offers.filter(it => it.person == person and it.side is :lease_out)
-  taking = offers.filter(it => it.person == person and it.side is :take_on)
-  leasing.sum(it => it.lots) <= @lots(person, fish)
+// Whether someone may make this offer, which is the last of `offers`.
+fn Model.allows(self, wish: Wish, fish: Fish, offers: [Wish]) -> Bool {
+  leasing = offers.filter(it => it.person == wish.person and it.side is :lease_out)
+  taking = offers.filter(it => it.person == wish.person and it.side is :take_on)
+  (wish.side is :take_on or leasing.sum(it => it.lots) <= @lots(wish.person, fish))
     and leasing.all(leased => taking.all(taken => taken.pence < leased.pence))
+}
+
+// What's left of an offer at closing, which may be no lots at all.
+data Stood { side: Side, lots: Int, pence: Pence }
+
+// Each boat puts its lots behind its offers to lease out, from the lowest price up.
+fn Model.at_closing(self, fish: Fish) -> List<Stood> {
+  var stood = @offers.map(it => Stood { side: it.side, lots: it.lots, pence: it.pence })
+  var left = Person.all.map(person => @lots(person, fish))
+  for pence in 1..=3 {
+    for i, offer in @offers {
+      if offer.side is :take_on or offer.pence != pence { continue }
+      stood[i].lots = min(stood[i].lots, left[Int(offer.person)])
+      left[Int(offer.person)] -= stood[i].lots
+    }
+  }
+
+  stood
 }
 
 // Pairs off the two sides' best lots until a pair can't agree. Returns the last price that was
 // needed, and the lots that each offer traded.
-fn paired_off(offers: [Wish]) -> (Price?, List<Int>) {
+fn paired_off(offers: [Stood]) -> (Price?, List<Int>) {
   var leasing = List<(Int, Int)>(), taking = List<(Int, Int)>()
   for i, offer in offers {
     for _ in 0..offer.lots {
@@ -74,13 +95,16 @@ fn paired_off(offers: [Wish]) -> (Price?, List<Int>) {
   (price, traded)
 }
 
-fn chart_of(offers: [Wish]) -> List<Level> {
-  [1, 2, 3].filter(pence => offers.any(it => it.pence == pence)).map(pence => Level {
-    price: Price.units(pence),
-    supply: lot
-      * offers.filter(it => it.side is :lease_out and it.pence <= pence).sum(it => it.lots),
-    demand: lot * offers.filter(it => it.side is :take_on and it.pence >= pence).sum(it => it.lots),
-  })
+fn chart_of(offers: [Stood]) -> List<Level> {
+  [1, 2, 3]
+    .filter(pence => offers.any(it => it.pence == pence and it.lots > 0))
+    .map(pence => Level {
+      price: Price.units(pence),
+      supply: lot
+        * offers.filter(it => it.side is :lease_out and it.pence <= pence).sum(it => it.lots),
+      demand: lot
+        * offers.filter(it => it.side is :take_on and it.pence >= pence).sum(it => it.lots),
+    })
 }
 
 // ## The server beside it
@@ -99,7 +123,7 @@ fn Run.offers_of(self, person: Person) -> List<offers.Offer> {
 
 fn Run.make(edit self, wish: Wish) {
   wanted = @model.offers + [wish]
-  is_allowed = @model.can_meet(wish.person, @fish, wanted)
+  is_allowed = @model.allows(wish, @fish, wanted)
   reply = @owners[Int(wish.person)].post_call(Server.offers.make(@round, wish.terms()))
   expect reply.status() == if is_allowed { 200 } else { 400 }
   if is_allowed { @model.offers = wanted }
@@ -114,12 +138,13 @@ fn Run.earliest(self, person: Person) -> (offers.Offer, Int)? {
 fn Run.change(edit self, wish: Wish) {
   (offer, index) = @earliest(wish.person) else return
   var wanted = copy @model.offers
-  if wanted[index] != wish {
+  is_unchanged = wanted[index] == wish
+  if not is_unchanged {
     wanted.remove(index)
     wanted.push(wish)
   }
 
-  is_allowed = @model.can_meet(wish.person, @fish, wanted)
+  is_allowed = is_unchanged or @model.allows(wish, @fish, wanted)
   call = Server.offers.change(@round, offer.number, Edit.of(offer.terms, wish.terms()))
   expect @owners[Int(wish.person)].post_call(call).status() == if is_allowed { 200 } else { 400 }
   if is_allowed { @model.offers = wanted }
@@ -161,12 +186,13 @@ fn Run.end(self, ending: Ending) {
 
 // Settles the model's round, and expects everyone to see the same of the server's.
 fn Run.compare_results(edit self, is_canceled: Bool) {
+  stood = @model.at_closing(@fish)
   made = replace(edit @model.offers, [])
-  (price, traded) = if is_canceled { (none, List.filled(made.size, 0)) } else { paired_off(made) }
+  (price, traded) = if is_canceled { (none, List.filled(made.size, 0)) } else { paired_off(stood) }
   past = anonymous().send(Server.market.past_rounds())[0]
   expect (past.number, past.price, past.kilograms * 2) == (@round, price, traded.sum() * lot)
   expect anonymous().send(Server.market.chart(@round))
-    == chart_of(if is_canceled { [] } else { made })
+    == chart_of(if is_canceled { [] } else { stood })
 
   for person in Person.all {
     var expected = List<(Terms, Int)>()
@@ -213,6 +239,8 @@ test "the server accepts, settles and accounts for just what a plain model does"
       run.fish = week.fish
       run.round = run.office.send(Server.rounds.open(Int(week.fish) + 1, Clock.now() + 24h))
       for wish in week.made { run.make(wish) }
+      for (person, lots) in week.landed { run.adjust(person, :deduct, lots) }
+      if week.granted is some((person, lots)) { run.adjust(person, :add, lots) }
       for wish in week.changed { run.change(wish) }
       run.withdraw(week.withdrawn_by)
       run.end(week.ending)
