@@ -3,7 +3,6 @@
 ## Open questions
 The brief doesn't settle these, so the app does what's said here until the owner decides.
 
-- **How is a landing recorded while its species' round is open?** It can't be, until the round is over. So a boat can land its quota and lease out the same kilograms, and the office then can't deduct them, since the boat holds none. A mistyped allowance can be leased out in the same way, unless the round is canceled. The alternative is to allow the deduction, and cut that boat's offers down at closing.
 - **May an officer run a round in which they have an offer?** Yes. An owner who is made an officer keeps their offers. They can then watch the count of boats, and close, move or cancel the round when it suits them. The alternative is that an officer's offers lapse at closing.
 - **Does a disabled owner's offer still trade?** Yes. They can't withdraw it and get no email, but their quota moves and they may owe money. The alternative is that it lapses at closing.
 - **When does a lease end?** Never, since the app knows no fishing year. An officer records landings and each new year's allowance by deducting and adding quota.
@@ -17,22 +16,23 @@ The brief doesn't settle these, so the app does what's said here until the owner
 - **An admin** is an officer who also gives out roles.
 
 ### The auction
+These hold of the offers that stood at closing.
 1. The kilograms leased out in a round equal the kilograms taken on.
 2. Everyone in a round trades at the same price, and nobody at a price worse than their limit.
 3. The price is the offered price that trades the most weight. If several trade the same weight, it's the lowest of them.
 4. The best-priced offers are filled first, and then the earliest. Nobody trades more than they offered.
 
 ### Offers
-5. Nobody can see another person's offer before the round closes, or tell that it was made, changed or withdrawn, beyond the officers' count of boats. A canceled round's offers stay sealed for good.
+5. Nobody can see another person's offer before the round closes, or tell that it was made, changed or withdrawn, beyond the officers' count of boats. That includes what an officer is told on deducting quota or changing an account. A canceled round's offers stay sealed for good.
 6. Only its owner can make, change or withdraw an offer, and only before the closing time.
-7. Nobody offers to lease out more than they hold, and nobody's quota goes below zero.
+7. A new or changed offer to lease out has to fit, with the boat's others, in what it holds. No boat leases out more than it holds at closing, and nobody's quota goes below zero.
 8. Nobody trades with themselves.
 
 ### The record
 9. A species has one open round at most.
 10. A round is settled once. Once it's closed or canceled, nothing about it changes.
 11. Quota only moves by a trade or by an officer's adjustment, and neither is ever edited or removed. An adjustment says which officer made it, and when.
-12. A closed round's trades and chart are those of its own offers.
+12. A closed round's price, trades and chart are those of its own offers, as they stood.
 13. A boat or a species is never removed.
 14. A closing time is within the 31 days after it's set, and is never brought forward.
 15. A round and its trades are dated when it closed. That's its closing time, unless an officer closed it early.
@@ -51,7 +51,8 @@ The brief doesn't settle these, so the app does what's said here until the owner
 - A boat can have ten offers in a round. It can be on both sides, if all its limits to take on are below all its limits to lease out.
 - Changing an offer makes it the latest, so it loses its place among offers at the same price.
 - Quota that's taken on can be leased out in a later round.
-- A species' quota can't be deducted while its round is open, since sealed offers may rest on it. It can be added at any time.
+- An officer can add quota, or deduct up to what a boat holds, at any time. That changes no offer, and its owner can still withdraw any offer, and make or change offers to take on.
+- At closing, a boat's offers to lease out stand only up to what it then holds: its lowest limit first, and then its earliest. An offer that's cut keeps its place. If nothing of it stood, its limit isn't an offered price.
 - A statement lists each species' changes in the order that they happened, even if the server's clock was set back.
 - Renaming a species or a boat changes how it's shown everywhere, including in open and past rounds.
 - When a round closes or is canceled, each owner with an offer in it is sent one email, unless they've been disabled. It has the price and a link, and nothing private.

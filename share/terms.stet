@@ -43,6 +43,17 @@ pub fn leased_out(offers: [Terms]) -> Int {
   offers.sum(offer => if offer.side is :lease_out { offer.kilograms } else { 0 })
 }
 
+// Why less of an offer stood at closing than was offered.
+pub type Cut = not_held(stood: Int)
+
+// The kilograms that stood. An offer with no cut stood in full.
+pub fn Terms.stood(self, cut: Cut?) -> Int {
+  match cut {
+    none => @kilograms
+    some(:not_held(stood)) => stood
+  }
+}
+
 // The kilograms that all the owners together would lease out, and take on, at one price.
 pub data Level { price: Price, supply: Int, demand: Int }
 pub Level is fields.Fields

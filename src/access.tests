@@ -181,15 +181,15 @@ fn probe_as_officer(office: TestClient, is_canceled: Bool) {
   }
 
   // A boat that has offered all that it holds has nothing to spare, and one that hasn't does.
-  expected = if is_canceled { 200 } else { 400 }
   for name in ["ann", "bo"] {
-    weights: List<Kilograms> = [1, 500, 499]
-    for kilograms in weights {
+    tries: List<(Kilograms, Int)> = [(1_001, 400), (1, 200), (500, 200), (499, 200), (1, 400)]
+    for (kilograms, status) in tries {
       deduction = Server.quota.adjust(id_of(office, name), landing(1, kilograms))
-      expect office.post_call(deduction).status() == expected
+      expect office.post_call(deduction).status() == status
     }
   }
 
+  expected = if is_canceled { 200 } else { 400 }
   expect office.post_call(Server.rounds.open(1, closes_at)).status() == expected
 
   // A closed round's book mustn't show another round's offers.
@@ -239,7 +239,7 @@ fn set_up_users(name: Str) -> Customer {
     (invited("clerk-{name}", :officer), invited("left-{name}", :officer))
   trade_and_offer(admin, user, name)
 
-  // This species has no round, so the test can open one, and can deduct from it.
+  // This species has no round, so the test can open one.
   crab = add_species(admin, "{name} crab")
   grant(admin, name, crab, 1_000)
   admin.send(Server.quota.adjust(id_of(admin, name), landing(crab, 10)))

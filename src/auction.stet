@@ -276,6 +276,17 @@ fn fill_side(orders: [Order], side: Side, price: Price) -> List<Fill> {
   fill_in_turn(queue(orders, side), price, weight_at(orders, price))
 }
 
+// Shares what a boat holds among its own orders to lease out, in the turn that they'd be filled.
+pub fn share_out(held: Int, own: [Order]) -> List<Fill> {
+  require held >= 0
+  claim is_permutation(result.map(it => it.order), own.filter(it => it.terms.side is :lease_out))
+  claim result.sum(it => it.kilograms) == min(held, result.sum(it => it.order.terms.kilograms))
+  claim result.all(it => 0 <= it.kilograms <= it.order.terms.kilograms) and is_in_turn(result)
+
+  // Every order to lease out accepts the highest price that there is.
+  fill_in_turn(queue(own, :lease_out), 1_000, held)
+}
+
 // One side's orders, with the best price first, and then the earliest.
 fn queue(orders: [Order], side: Side) -> List<Order> {
   claim is_permutation(result, orders.filter(it => it.terms.side == side))

@@ -1,5 +1,5 @@
-// Closing a round. Its offers are unsealed, settled and saved as trades in one change, so a crash
-// can't leave it half done.
+// Closing a round. Its offers are unsealed, cut to what can be honored, settled and saved as trades
+// in one change, so a crash can't leave it half done.
 import server/jobs
 import server/private_rows
 import server/private_rows { Private }
@@ -10,8 +10,8 @@ import ./auction { Fill, Order, Settlement }
 import ./roles { Role }
 import ./round_mail
 import ./state {
-  as_orders, database, is_own_trade, saved_weight, OfferKey, OfferRow, Outcome, Round, State, Trade,
-  Trades,
+  as_orders, database, is_own_trade, saved_weight, standing, Cuts, OfferKey, OfferRow, Outcome,
+  Round, State, Trade, Trades,
 }
 
 // Runs until the server stops. A round that fell due while it was down is closed as it starts.
@@ -31,7 +31,8 @@ pub fn settle(edit db: State, edit tx: Tx, number: Int) {
   // The rules see to this, but a proof starts from any saved rows at all.
   if db.trades.count_under(number) > 0 { panic("an open round has no trades") }
 
-  rows = db.offers.all().under(number).to_list()
+  cut_offers(edit db, number, round.species)
+  rows = standing_rows(db, number)
   orders = unseal(rows)
   var outcome = Outcome { at: min(tx.now, round.closes_at), price: none, kilograms: 0 }
   prove every key: OfferKey {
@@ -52,13 +53,44 @@ pub fn settle(edit db: State, edit tx: Tx, number: Int) {
   round_mail.announce(db, edit tx, number)
 }
 
+// Saves a cut for each of the round's offers that can't be honored in full.
+fn cut_offers(edit db: State, number: Int, species: Int) {
+  for owner_id in db.owners_in(number) {
+    own = db.offers.all().under((number, owner_id)).to_list()
+    cut_to_fit(edit db.cuts, own, db.held(owner_id, species))
+  }
+}
+
+fn cut_to_fit(edit cuts: Cuts, own: [OfferRow], held: Int) {
+  for share in auction.share_out(held, unseal(own)) {
+    if share.kilograms == share.order.terms.kilograms { continue }
+    key = own[share.order.id].0
+    cuts.insert(key, Private(key.1, :not_held(share.kilograms)))
+  }
+}
+
+// The round's offers as they stood, leaving out those of which nothing did.
+fn standing_rows(db: State, number: Int) -> List<OfferRow> {
+  claim identical(result, standing(db.offers, db.cuts, number))
+
+  db.offers.all().under(number).to_list().filter_map(((key, stored)) => {
+    cut = db.cuts.get(key) else return (key, stored)
+    var offer = opened(stored)
+    offer.terms.kilograms = try Kilograms.of(offer.terms.stood(opened(cut)))
+    (key, Private(stored.owner, offer))
+  })
+}
+
+fn opened<T: Copy>(stored: Private<T>) -> T {
+  copy (stored.read(private_rows.read_as(stored.owner)) else panic("the reader is its owner's"))
+}
+
 // Returns these offers as the auction takes them. Each order's id is its row's index.
 fn unseal(rows: [OfferRow]) -> List<Order> {
   claim result == as_orders(rows)
 
   List.filled_by(rows.size, id => {
-    stored = rows[id].1
-    offer = stored.read(private_rows.read_as(stored.owner)) else panic("the reader is its owner's")
+    offer = opened(rows[id].1)
     Order { id, place: offer.place, terms: offer.terms }
   })
 }

@@ -4,12 +4,13 @@ import test_tabs { css }
 import server/scenarios { TestClient, anonymous, becomes_true, kill, start, wait }
 import ../share/terms { Side, Terms }
 import ./helpers {
-  busy_harbor, close_round, deduct, harbor, Harbor, lease, open_round, seen_round, want,
+  busy_harbor, close_round, deduct, grant, harbor, Harbor, lease, open_round, seen_round, want,
 }
 import ./main { play }
 import ./market
 import ./offers { offers_of }
 import ./rounds
+import ./people { id_of }
 import ./quota
 
 with scenarios
@@ -128,6 +129,35 @@ test "what a boat lands while a round is open isn't leased out as well" {
   })
 }
 
+test "a boat's lowest limit stands first, and then its earliest offer" {
+  play(() => {
+    Harbor { office, ann, cy, .. } = harbor()
+    for terms in [lease(300, 2.50), lease(400, 1.00), lease(200, 2.50), lease(100, 2.80)] {
+      ann.send(Server.offers.make(1, terms))
+    }
+
+    cy.send(Server.offers.make(1, want(1_000, 3.00)))
+    deduct(office, "ann", 450)
+    close_round(office, 1)
+    expect price_and_weight(1) == (2.50, 550) and traded(ann) == [150, 400, 0, 0]
+    expect chart() == [(1.00, 400, 1_000), (2.50, 550, 1_000), (3.00, 550, 1_000)]
+  })
+}
+
+test "an offer that's cut keeps its place, and isn't cut if the quota is back in time" {
+  play(() => {
+    Harbor { office, ann, bo, cy } = harbor()
+    for name in ["ann", "bo"] { deduct(office, name, 500) }
+    for owner in [ann, bo] { owner.send(Server.offers.make(1, lease(500, 2.00))) }
+    cy.send(Server.offers.make(1, want(400, 2.00)))
+    deduct(office, "ann", 200)
+    (is_added_back, expected) = each((false, [300, 100]), (true, [400, 0]))
+    if is_added_back { grant(office, "ann", 1, 200) }
+    close_round(office, 1)
+    expect traded(ann) + traded(bo) == expected
+  })
+}
+
 test "the next round starts empty, with the quota that the last one left" {
   play(() => {
     Harbor { office, ann, cy, .. } = busy_harbor()
@@ -184,6 +214,23 @@ test "an offer that races the closing is either refused or counted" {
         (if statuses[0] == 200 { 100 } else { 0 }, if statuses[2] == 200 { 20 } else { 0 })
       expect statuses[1] == 200
       expect (held(ann), held(bo), held(cy)) == (1_000 - anns, 1_000 - bos, anns + bos)
+    })
+  })
+}
+
+test "a landing that races the closing is either refused or cuts the offer" {
+  play(() => {
+    Harbor { office, ann, cy, .. } = harbor()
+    ann.send(Server.offers.make(1, lease(1_000, 2.00)))
+    cy.send(Server.offers.make(1, want(1_000, 3.00)))
+    entry = quota.Entry { species_id: 1, direction: :deduct, kilograms: 400, reason: "Landed" }
+    landing = Server.quota.adjust(id_of(office, "ann"), entry)
+    close = Server.rounds.close(seen_round(office, 1))
+    simulate(only: [], () => {
+      statuses = tasks.map([landing, close, landing], call => office.post_call(call).status())
+      landed = 400 * [statuses[0], statuses[2]].count(status => status == 200)
+      expect statuses[1] == 200 and statuses.all(status => status is 200 | 400)
+      expect (held(ann), held(cy)) == (0, 1_000 - landed)
     })
   })
 }

@@ -112,7 +112,8 @@ fn check_fits(terms: Terms, others: [Terms], held: Int) {
     fail calls.invalid("You can have {max_offers} offers in a round. Change or withdraw one.")
   }
 
-  spare = held - leased_out(others)
+  // After a deduction, the others may come to more than the boat holds.
+  spare = max(held - leased_out(others), 0)
   if terms.side is :lease_out and terms.kilograms > spare {
     fail calls.invalid("You have {kg(spare)} left to lease out.", field: "kilograms")
   }

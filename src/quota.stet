@@ -140,14 +140,9 @@ export mutation adjust(_: Staff, edit db: State, edit tx: Tx, owner_id: Text, en
   })
 }
 
+// This doesn't ask what the owner has offered, since the answer would unseal it. The closing cuts
+// any offers that the boat can no longer meet.
 fn check_deduction(db: State, owner_id: Str, entry: Entry, name: Str) {
-  // This doesn't ask whether the owner has made an offer, since the answer would unseal it.
-  if db.open_round(entry.species_id) is some((number, _)) {
-    fail calls.invalid(
-      "{name} can't be deducted until round {number} is over, since offers may rest on it."
-    )
-  }
-
   held = db.held(owner_id, entry.species_id)
   if entry.kilograms > held {
     fail calls.invalid("This boat holds only {kg(held)} of {name}.", field: "kilograms")

@@ -7,7 +7,7 @@ import ./round_mail
 import ./species
 import ./state { Reason, Round, State }
 
-// A mistyped year would otherwise tie up a species' quota unnoticed.
+// A mistyped year would otherwise leave a round open unnoticed.
 const longest_round = 24h * 31
 
 // Returns the round if there's still time to change it or its offers. The clock decides, since a

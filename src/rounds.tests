@@ -3,8 +3,6 @@ import server/scenarios { anonymous, wait }
 import ./account { joined, sign_in_by_form, signed_in }
 import ./helpers { add_species, grant, open_round, owner, seen_round }
 import ./main { play }
-import ./people { id_of }
-import ./quota
 
 with scenarios
 
@@ -114,19 +112,5 @@ test "a round isn't moved or canceled by an owner, from an old screen, or once i
       and e.message == "Round 1 has closed."
     expect office.send(Server.rounds.cancel(seen_round(office, number), "No")) fails e
       and e.message == "Round 1 has closed."
-  })
-}
-
-test "quota isn't deducted while its round is open" {
-  play(() => {
-    office = signed_in("admin")
-    (_, cod) = (owner(office, "ann"), add_species(office, "Cod"))
-    number = open_round(office, cod)
-    grant(office, "ann", cod, 100)
-    landing = quota.Entry { species_id: cod, direction: :deduct, kilograms: 100, reason: "Landed" }
-    deduct = Server.quota.adjust(id_of(office, "ann"), landing)
-    expect office.send(deduct) fails e and e.message.contains("until round 1 is over")
-    office.send(Server.rounds.cancel(seen_round(office, number), "Storm"))
-    office.send(deduct)
   })
 }

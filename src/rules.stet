@@ -10,8 +10,19 @@ pub State is saved_state.Stored {
 
   fn rules(before: State, after: State, edit tx: Tx) {
     // A new table won't compile until it's listed here, as a reminder to give it a rule.
-    State { names, species, boats, adjustments, rounds, offers, last_place: _, trades, charts } =
-      after
+    State {
+      names,
+      species,
+      boats,
+      adjustments,
+      rounds,
+      offers,
+      last_place: _,
+      cuts,
+      trades,
+      charts,
+    } = after
+
     is_officer = tx.role >= Role.officer.rank()
 
     // ## The register
@@ -53,10 +64,6 @@ pub State is saved_state.Stored {
     proved require kept_signature
 
     tx.guard_rule("nobody's quota goes below zero", is_never_overdrawn(before, after))
-
-    between_rounds = deducts_between_rounds(before, after)
-    kept_backing = tx.keeps_rule("quota isn't deducted while its round is open", between_rounds)
-    proved require kept_backing
 
     // ## Rounds
 
@@ -132,8 +139,7 @@ pub State is saved_state.Stored {
     kept_queue = tx.keeps_rule("nobody jumps the queue", offers_go_last(before, after))
     proved require kept_queue
 
-    can_be_met =
-      offers.all_changes(before.offers, (key, _, _) => can_meet_offers(after, key.0, key.1))
+    can_be_met = offers.all_changes(before.offers, (key, _, _) => can_meet_offer(after, key))
     tx.guard_rule("nobody offers more than they hold, or to trade with themselves", can_be_met)
 
     // ## Trades
@@ -143,6 +149,14 @@ pub State is saved_state.Stored {
     kept_closing =
       tx.keeps_rule("trades and charts are only made as their round closes", at_closing)
     proved require kept_closing
+
+    cut_at_closing = cuts.all_changes(before.cuts, (key, _, _) => is_closing(before, after, key.0))
+    kept_cuts = tx.keeps_rule("an offer is only cut as its round closes", cut_at_closing)
+    proved require kept_cuts
+
+    is_cut =
+      rounds.all_changes(before.rounds, (number, _, _) => has_due_cuts(before, after, number))
+    tx.guard_rule("just what can be honored stands at closing", is_cut)
 
     is_balanced = rounds.all_changes(before.rounds, (number, _, _) => {
       trades.all().under(number).values().sum(stored => unsealed(stored).change()) == 0
@@ -230,13 +244,6 @@ fn is_never_overdrawn(before: State, after: State) -> Bool {
     })
 }
 
-fn deducts_between_rounds(before: State, after: State) -> Bool {
-  after.adjustments.all_changes(before.adjustments, (_, _, row) => {
-    adjustment = row else return true
-    adjustment.direction is :add or after.open_round(adjustment.species) is none
-  })
-}
-
 fn offers_go_last(before: State, after: State) -> Bool {
   after.last_place >= before.last_place and after.offers.all_changes(before.offers, (_, _, row) => {
     stored = row else return true
@@ -244,16 +251,55 @@ fn offers_go_last(before: State, after: State) -> Bool {
   })
 }
 
-fn can_meet_offers(db: State, number: Int, owner_id: Str) -> Bool {
+// A deduction may have left the owner's other offers at more than they hold. That only stops a new
+// or changed offer to lease out.
+fn can_meet_offer(db: State, key: OfferKey) -> Bool {
+  (number, owner_id, _) = key
   round = db.rounds.get(number) else return false
+  side = unsealed(db.offers.get(key) else return true).terms.side
   offers = db.offers.all().under((number, owner_id)).values().map(stored => unsealed(stored).terms)
-  leased_out(offers) <= db.held(owner_id, round.species)
+  (side is :take_on or leased_out(offers) <= db.held(owner_id, round.species))
     and not offers.any(a => offers.any(b => a.meets(b)))
 }
 
 fn is_closing(before: State, after: State, number: Int) -> Bool {
   before.rounds.get(number)?.status is some(:open)
     and after.rounds.get(number)?.status is some(:closed(_))
+}
+
+// This works the cuts out another way than the closing does, for each offer by itself.
+fn has_due_cuts(before: State, after: State, number: Int) -> Bool {
+  some(Round { species, status: :closed(_), .. }) = after.rounds.get(number) else return true
+  after.owners_in(number).all(owner_id => {
+    rows = after.offers.all().under((number, owner_id)).to_list()
+    (own, held) = (orders_of(rows), before.held(owner_id, species))
+    own.all(order => {
+      due = due_cut(order, own, held)
+      after.cuts.get(rows[order.id].0) == due.map(cut => Private(owner_id, cut))
+    })
+  })
+}
+
+fn due_cut(order: auction.Order, own: [auction.Order], held: Int) -> Cut? {
+  if order.terms.side is :take_on { return none }
+  left = held - own.sum(it => {
+    is_ahead = (it.terms.limit, it.place) < (order.terms.limit, order.place)
+    if it.terms.side is :lease_out and is_ahead { it.terms.kilograms } else { 0 }
+  })
+
+  if left < order.terms.kilograms { :not_held(max(left, 0)) } else { none }
+}
+
+// A closed round's offers as they stood, leaving out those of which nothing did.
+fn rows_that_stood(db: State, number: Int) -> List<OfferRow> {
+  db.offers.all().under(number).to_list().filter_map(row => as_it_stood(row, db.cuts.get(row.0)))
+}
+
+fn as_it_stood(row: OfferRow, cut: Private<Cut>?) -> OfferRow? {
+  :not_held(stood) = unsealed(cut else return copy row)
+  offer = unsealed(row.1)
+  terms = Terms { ..offer.terms, kilograms: try Kilograms.of(stood) }
+  (row.0, Private(row.1.owner, Offer { ..offer, terms }))
 }
 
 // Each order's id is its row's index.
@@ -268,7 +314,7 @@ fn orders_of(rows: [OfferRow]) -> List<auction.Order> {
 // doesn't call `Settlement.filled`, since the closing does.
 fn follows_auction(db: State, number: Int) -> Bool {
   some(Round { species, status: :closed(outcome), .. }) = db.rounds.get(number) else return true
-  rows = db.offers.all().under(number).to_list()
+  rows = rows_that_stood(db, number)
   settlement = auction.settle(orders_of(rows))
   fills = settlement.map(it => it.leased_out + it.taken_on) else []
 
@@ -290,7 +336,7 @@ fn follows_auction(db: State, number: Int) -> Bool {
 // price.
 fn has_own_chart(db: State, number: Int) -> Bool {
   if db.rounds.get(number)?.status is not some(:closed(_)) { return true }
-  offers = db.offers.all().under(number).values().map(stored => unsealed(stored).terms)
+  offers = rows_that_stood(db, number).map(row => unsealed(row.1).terms)
   var chart = List<Level>(), supply = 0
   var demand = offers.sum(offer => if offer.side is :take_on { offer.kilograms } else { 0 })
   for offer in offers.sorted_by(it => it.limit.units) {

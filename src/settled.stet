@@ -2,11 +2,12 @@
 // code with the closing that it judges. rules.stet has it proved of any change that closes a round.
 part of state
 
-// The round's saved price, weight, trades and chart are what the brief says for its saved offers.
+// The round's saved price, weight, trades and chart are what the brief says for the offers that
+// stood.
 pub spec fn State.is_settled(self, number: Int) -> Bool {
   some(Round { species, status: :closed(outcome), .. }) = @rounds.row(number) else return false
   chart = @charts.row(number) else return false
-  rows = @offers.all().under(number).to_list()
+  rows = standing(@offers, @cuts, number)
   orders = as_orders(rows)
   auction.is_fair(
     orders,
@@ -20,6 +21,10 @@ pub spec fn State.is_settled(self, number: Int) -> Bool {
         or @trades.row(key) is none
         or is_own_trade(@trades.row(key), key, rows, species, outcome)
     }
+}
+
+pub spec fn standing(offers: Offers, cuts: Cuts, number: Int) -> [OfferRow] {
+  offers.all().under(number).to_list().filter_map(row => as_it_stood(row, cuts.row(row.0)))
 }
 
 // Each order's id is its row's index.

@@ -11,7 +11,7 @@ import server/private_rows { Private }
 import server/saved_state
 import server/saved_state { Tx }
 import server/store
-import ../share/terms { leased_out, Kilograms, Level, Price, Terms }
+import ../share/terms { leased_out, Cut, Kilograms, Level, Price, Terms }
 import ./auction
 import ./roles { Role }
 
@@ -28,6 +28,8 @@ pub type State {
   pub rounds: store.Table<Int, Round, store.InMemory, RoundIndexes> = store.Table(),
   pub offers: store.Table<OfferKey, Private<Offer>> = store.Table(),
   pub last_place: Int = 0,
+  // Under the key of each offer that didn't stand in full when its round closed.
+  pub cuts: store.Table<OfferKey, Private<Cut>> = store.Table(),
   // Under the key of the offer that was filled.
   pub trades: store.Table<OfferKey, Private<Trade>, store.InMemory, Totals> = store.Table(),
   // Each closed round's supply and demand. It names nobody, and anyone may see it.

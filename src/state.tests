@@ -47,8 +47,15 @@ fn sample_state() -> State {
 }
 
 // Returns the name of the rule that stops this edit, or none if it's allowed. Olga is the officer.
-fn broken_by(user_id: Str, delay: Duration = 0s, make_edit: fn(edit State)) -> Text? {
-  before = sample_state()
+// `landed` has already been deducted from Ann.
+fn broken_by(
+  user_id: Str,
+  delay: Duration = 0s,
+  landed: Kilograms? = none,
+  make_edit: fn(edit State),
+) -> Text? {
+  var before = sample_state()
+  if landed is some(kilograms) { land(edit before, kilograms) }
   role = if user_id == "olga" { Role.officer } else { Role.owner }
   var after = copy before, tx = saved_state.fake_tx(user_id, Moment.epoch() + delay, role.rank())
   make_edit(edit after)
@@ -115,20 +122,13 @@ test "an adjustment's boat and species exist" {
     == "an adjustment's boat and species exist"
 }
 
-fn cancel_and_deduct(edit db: State, kilograms: Kilograms) {
-  db.rounds.put(2, canceled_round)
+fn land(edit db: State, kilograms: Kilograms) {
   db.adjustments.put(("ann", 2), adjustment(:deduct, kilograms))
 }
 
 test "nobody's quota goes below zero" {
-  expect broken_by("olga", db => cancel_and_deduct(edit db, 100)) is none
-  expect broken_by("olga", db => cancel_and_deduct(edit db, 101))
-    == "nobody's quota goes below zero"
-}
-
-test "quota isn't deducted while its round is open" {
-  expect broken_by("olga", db => db.adjustments.put(("ann", 2), adjustment(:deduct, 1)))
-    == "quota isn't deducted while its round is open"
+  expect broken_by("olga", db => land(edit db, 100)) is none
+  expect broken_by("olga", db => land(edit db, 101)) == "nobody's quota goes below zero"
 }
 
 test "a round that's over never changes" {
@@ -218,6 +218,16 @@ test "nobody offers more than they hold, or to trade with themselves" {
   expect broken_by(
     "ann",
     db => force_offer(edit db, "ann", 2, each(lease(41, 1.00), want(1, 2.00))),
+  ) == "nobody offers more than they hold, or to trade with themselves"
+}
+
+test "after a deduction, only a new or changed offer to lease out has to fit" {
+  expect broken_by("ann", landed: 70, db => force_offer(edit db, "ann", 2, want(5, 1.00))) is none
+  expect broken_by("ann", landed: 70, db => force_offer(edit db, "ann", 1, lease(30, 2.00))) is none
+  expect broken_by(
+    "ann",
+    landed: 70,
+    db => force_offer(edit db, "ann", each(1, 2), lease(31, 2.00)),
   ) == "nobody offers more than they hold, or to trade with themselves"
 }
 
@@ -329,6 +339,46 @@ test "trades and charts are only made as their round closes" {
 
   rule = "trades and charts are only made as their round closes"
   expect broken == rule and broken_by("olga", db => db.charts.put(each(1, 2), [])) == rule
+}
+
+fn force_cut(edit db: State, owner: Str, cut: Cut) {
+  db.cuts.put((2, owner, 1), Private(owner, cut))
+}
+
+test "an offer is only cut as its round closes" {
+  expect broken_by("olga", landed: 70, db => force_cut(edit db, "ann", :not_held(30)))
+    == "an offer is only cut as its round closes"
+}
+
+// Closes round 2 as it should be once Ann has landed 70 kg, and then makes the edit.
+fn broken_after_cutting(make_edit: fn(edit State)) -> Text? {
+  broken_by("olga", landed: 70, db => {
+    force_close(edit db, 2.00, 30, 30)
+    force_cut(edit db, "ann", :not_held(30))
+    trade = Trade {
+      species: cod,
+      terms: lease(30, 2.00),
+      price: 2.00,
+      kilograms: 30,
+      at: Moment.epoch(),
+    }
+
+    db.trades.put((2, "ann", 1), Private("ann", trade))
+    db.charts.put(2, cod_chart.map(level => Level { ..level, supply: 30 }))
+    make_edit(edit db)
+  })
+}
+
+test "just what can be honored stands at closing, and the chart has only that" {
+  rule = "just what can be honored stands at closing"
+  expect broken_after_cutting(_ => {}) is none
+  expect broken_after_cutting(db => db.cuts.remove((2, "ann", 1))) == rule
+  expect broken_after_cutting(db => force_cut(edit db, "ann", :not_held(each(29, 31)))) == rule
+  expect broken_after_cutting(db => force_cut(edit db, "bo", :not_held(30))) == rule
+  expect broken_after_cutting(db => db.cuts.put((2, "ann", 1), Private("bo", :not_held(30))))
+    == rule
+  expect broken_after_cutting(db => db.charts.put(2, cod_chart))
+    == "a round closes with the chart of its own offers"
 }
 
 test "a trade is never edited or removed" {
