@@ -52,6 +52,7 @@ These hold of the offers that stood at closing.
 - Changing an offer makes it the latest, so it loses its place among offers at the same price.
 - Quota that's taken on can be leased out in a later round.
 - An officer can add quota, or deduct up to what a boat holds, at any time. That changes no offer, and its owner can still withdraw any offer, and make or change offers to take on.
+- While a boat's offers to lease out come to more than it holds, the round's page tells its owner by how much, and that they'll be cut.
 - At closing, a boat's offers to lease out stand only up to what it then holds: its lowest limit first, and then its earliest. An offer that's cut keeps its place. If nothing of it stood, its limit isn't an offered price.
 - A statement lists each species' changes in the order that they happened, even if the server's clock was set back.
 - Renaming a species or a boat changes how it's shown everywhere, including in open and past rounds.

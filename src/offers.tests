@@ -1,7 +1,7 @@
 import test_tabs { BrowserTab, css }
-import server/scenarios { TestClient, anonymous, wait }
+import server/scenarios { TestClient, anonymous, becomes_true, wait }
 import ./account { joined }
-import ./helpers { busy_harbor, close_round, harbor, Harbor, lease, seen_round, want }
+import ./helpers { busy_harbor, close_round, deduct, harbor, Harbor, lease, seen_round, want }
 import ./main { play }
 
 with scenarios
@@ -45,6 +45,43 @@ test "an owner makes, changes and withdraws offers, and sees what they've commit
     tab.click("Withdraw it")
     expect tab.texts(css(".offers strong")) == ["Lease out 900 kg at £2.50 or more"]
     expect tab.texts(css(".position dd")) == ["1,000 kg", "900 kg", "100 kg"]
+  })
+}
+
+fn warning(excess: Str) -> List<Text> {
+  [
+    "You've offered to lease out {excess} more than your boat holds. At closing, your offers will be cut to what it then holds, from the highest limit down.",
+  ]
+}
+
+test "an owner who is watching is warned when a landing leaves their offer short" with test_tabs {
+  play(() => {
+    Harbor { office, ann, .. } = harbor()
+    ann.send(Server.offers.make(1, lease(1_000, 2.00)))
+    tab = ann.open_tab("/rounds/1")
+    expect tab.count(css(".alert")) == 0
+    deduct(office, "ann", 800)
+    expect becomes_true(5s, () => tab.texts(css(".alert")) == warning("800 kg"))
+    expect tab.texts(css(".position dd")) == ["200 kg", "1,000 kg", "0 kg"]
+  })
+}
+
+test "an owner whose offers are short can take on, withdraw, and make them fit" with test_tabs {
+  play(() => {
+    Harbor { office, ann, .. } = harbor()
+    for terms in [lease(600, 2.00), lease(400, 2.50)] { ann.send(Server.offers.make(1, terms)) }
+    deduct(office, "ann", 900)
+    shrink = Server.offers.change(1, 1, Edit.of(lease(600, 2.00), lease(100, 2.00)))
+    expect ann.send(shrink) fails e and e.message == "You have 0 kg left to lease out."
+    ann.send(Server.offers.make(1, want(500, 1.50)))
+
+    tab = ann.open_tab("/rounds/1")
+    expect tab.texts(css(".alert")) == warning("900 kg")
+    tab.click("Withdraw: Lease out 400 kg at £2.50 or more")
+    tab.click("Withdraw it")
+    expect tab.texts(css(".alert")) == warning("500 kg")
+    _ = ann.send(shrink)
+    expect becomes_true(5s, () => tab.count(css(".alert")) == 0)
   })
 }
 

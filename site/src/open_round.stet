@@ -35,9 +35,16 @@ pub view OpenRound(round: Round, trend: Trend?, position: Position?, is_officer:
 }
 
 view OwnOffers(round: Int, position: Position, is_officer: Bool) {
+  live excess = leased_out(position.offers.map(offer => offer.terms)) - position.held
+
   if not position.offers.is_empty() {
     <div class="card stack">
       <h2>"Your offers"</h2>
+      if @excess > 0 {
+        <p class="alert warning">
+          "You've offered to lease out {kg(@excess)} more than your boat holds. At closing, your offers will be cut to what it then holds, from the highest limit down."
+        </p>
+      }
       <ul class="list offers" tabindex="-1">
         for offer in position.offers {
           <OfferRow offer={offer} may_change={position.refusal is none}/>
@@ -99,7 +106,7 @@ view QuotaSummary(position: Position) {
       <dt>"Offered to lease out"</dt>
       <dd>{kg(@offered)}</dd>
       <dt>"Left to offer"</dt>
-      <dd>{kg(position.held - @offered)}</dd>
+      <dd>{kg(max(position.held - @offered, 0))}</dd>
     </dl>
   </div>
 }
