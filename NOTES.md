@@ -54,6 +54,7 @@ These hold of the offers that stood at closing.
 - An officer can add quota, or deduct up to what a boat holds, at any time. That changes no offer, and its owner can still withdraw any offer, and make or change offers to take on.
 - While a boat's offers to lease out come to more than it holds, the round's page tells its owner by how much, and that they'll be cut.
 - At closing, a boat's offers to lease out stand only up to what it then holds: its lowest limit first, and then its earliest. An offer that's cut keeps its place. If nothing of it stood, its limit isn't an offered price.
+- An owner's result, the officers' table and the spreadsheet show what was offered and, where less stood, how much and why. Rounds that closed before offers could be cut stood in full.
 - A statement lists each species' changes in the order that they happened, even if the server's clock was set back.
 - Renaming a species or a boat changes how it's shown everywhere, including in open and past rounds.
 - When a round closes or is canceled, each owner with an offer in it is sent one email, unless they've been disabled. It has the price and a link, and nothing private.

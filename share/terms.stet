@@ -46,6 +46,8 @@ pub fn leased_out(offers: [Terms]) -> Int {
 // Why less of an offer stood at closing than was offered.
 pub type Cut = not_held(stood: Int)
 
+pub table Cut.reason(self) -> Str { :not_held(_) => "The boat held too little at closing" }
+
 // The kilograms that stood. An offer with no cut stood in full.
 pub fn Terms.stood(self, cut: Cut?) -> Int {
   match cut {

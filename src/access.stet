@@ -4,7 +4,7 @@ import calls
 import server/backend { Staff, Tx, User }
 import server/private_rows
 import server/private_rows { Private }
-import ../share/terms { Terms }
+import ../share/terms { Cut, Terms }
 import ./roles { Role }
 import ./state { Offer, OfferKey, Offers, State, Trade }
 
@@ -75,6 +75,12 @@ pub fn own_trade(db: State, user: User, key: OfferKey) -> Trade? {
   copy (try own(user, stored))
 }
 
+// Returns none if the offer wasn't cut, or is someone else's.
+pub fn own_cut(db: State, user: User, key: OfferKey) -> Cut? {
+  stored = try db.cuts.get(key)
+  try own(user, stored)
+}
+
 // Officers may see everyone's offers in a round, but only once it has closed. This takes a key and
 // not a row, so that a caller can't name a closed round and pass another round's offer.
 pub fn any_offer(db: State, _officer: Staff, key: OfferKey) -> Offer? {
@@ -92,6 +98,15 @@ pub fn any_trade(db: State, _officer: Staff, key: OfferKey) -> Trade? {
   if db.rounds.get(key.0)?.status is not some(:closed(_)) { return none }
   stored = try db.trades.get(key)
   copy (try stored.read(private_rows.read_as(stored.owner)))
+}
+
+// Returns none if the offer wasn't cut.
+pub fn any_cut(db: State, _officer: Staff, key: OfferKey) -> Cut? {
+  claim result == if has_closed(db, key.0) { contents(db.cuts.row(key)) } else { none }
+
+  if db.rounds.get(key.0)?.status is not some(:closed(_)) { return none }
+  stored = try db.cuts.get(key)
+  try stored.read(private_rows.read_as(stored.owner))
 }
 
 pub spec fn has_closed(db: State, round: Int) -> Bool {

@@ -15,6 +15,7 @@ import ./market
 import ./state { database, Offer, OfferKey, State }
 
 // One offer. `order` counts from the round's earliest, and `amount` is what's paid or received.
+// `why_cut` is blank if it stood in full.
 pub data Entry {
   key order: Int,
   owner_id: Text,
@@ -23,6 +24,8 @@ pub data Entry {
   side: Side,
   limit: Price,
   offered: Int,
+  stood: Int,
+  why_cut: Text,
   traded: Int,
   amount: Money,
 }
@@ -56,7 +59,7 @@ fn number_entries(edit book: List<Entry>) {
 
 fn entry(db: State, officer: Staff, key: OfferKey, offer: Offer) -> Entry {
   boat = db.boats.get(key.1) else panic("only a boat's owner makes offers")
-  trade = access.any_trade(db, officer, key)
+  (cut, trade) = (access.any_cut(db, officer, key), access.any_trade(db, officer, key))
   Entry {
     order: 0,
     owner_id: key.1,
@@ -65,6 +68,8 @@ fn entry(db: State, officer: Staff, key: OfferKey, offer: Offer) -> Entry {
     side: offer.terms.side,
     limit: offer.terms.limit,
     offered: offer.terms.kilograms,
+    stood: offer.terms.stood(cut),
+    why_cut: cut?.reason() else "",
     traded: trade?.kilograms else 0,
     amount: trade.map(it => it.price * it.kilograms) else 0,
   }
@@ -86,7 +91,7 @@ fn spreadsheet(book: [Entry]) -> csv.Writer {
   var sheet = csv.Writer.for_people(',', [:words, :words, :words])
   sheet.write_row([
     "Boat", "Registration", "Side", "Limit (GBP per kg)", "Offered (kg)", "Traded (kg)",
-    "Pays (GBP)", "Receives (GBP)",
+    "Pays (GBP)", "Receives (GBP)", "Stood (kg)", "Why cut",
   ])
   for it in book {
     (pays, receives): (Money, Money) = if it.side is :take_on {
@@ -104,6 +109,8 @@ fn spreadsheet(book: [Entry]) -> csv.Writer {
       "{it.traded}",
       "{pays}",
       "{receives}",
+      "{it.stood}",
+      it.why_cut,
     ])
   }
 

@@ -1,6 +1,8 @@
 import test_tabs { css }
 import server/scenarios { anonymous }
-import ./helpers { busy_harbor, close_round, harbor, Harbor, lease, seen_round, table_rows, want }
+import ./helpers {
+  busy_harbor, close_round, deduct, grant, harbor, Harbor, lease, seen_round, table_rows, want,
+}
 import ./main { play }
 import ./offers
 import ./rounds
@@ -17,13 +19,13 @@ test "an officer sees how many boats have offered, and after closing sees every 
     tab.click("Close it now")
     tab.click("Close and settle")
     expect table_rows(tab, "Offers") == [
-      "ann's boat (PD ann) | 1 | Lease out | £2.00 | 500 kg | 500 kg | Receives £1,250.00",
-      "bo's boat (PD bo) | 2 | Lease out | £2.50 | 400 kg | 300 kg | Receives £750.00",
-      "bo's boat (PD bo) | 3 | Lease out | £3.20 | 300 kg | 0 kg | –",
-      "cy's boat (PD cy) | 4 | Take on | £3.00 | 600 kg | 600 kg | Pays £1,500.00",
-      "cy's boat (PD cy) | 5 | Take on | £2.50 | 200 kg | 200 kg | Pays £500.00",
-      "cy's boat (PD cy) | 6 | Take on | £2.00 | 900 kg | 0 kg | –",
-      "ann's boat (PD ann) | 7 | Lease out | £9.00 | 5 kg | 0 kg | –",
+      "ann's boat (PD ann) | 1 | Lease out | £2.00 | 500 kg | 500 kg | 500 kg | Receives £1,250.00",
+      "bo's boat (PD bo) | 2 | Lease out | £2.50 | 400 kg | 400 kg | 300 kg | Receives £750.00",
+      "bo's boat (PD bo) | 3 | Lease out | £3.20 | 300 kg | 300 kg | 0 kg | –",
+      "cy's boat (PD cy) | 4 | Take on | £3.00 | 600 kg | 600 kg | 600 kg | Pays £1,500.00",
+      "cy's boat (PD cy) | 5 | Take on | £2.50 | 200 kg | 200 kg | 200 kg | Pays £500.00",
+      "cy's boat (PD cy) | 6 | Take on | £2.00 | 900 kg | 900 kg | 0 kg | –",
+      "ann's boat (PD ann) | 7 | Lease out | £9.00 | 5 kg | 5 kg | 0 kg | –",
     ]
     expect not ann.open_tab("/rounds/1", browser: "ann").is_visible("Every offer")
   })
@@ -37,8 +39,30 @@ test "the spreadsheet says what each boat pays or receives" {
     close_round(office, 1)
     lines = office.get("/rounds/1/offers.csv").body.replace("\"", "").lines()
     expect lines[1..] == [
-      "ann's boat,PD ann,Lease out,2.00,500,300,0.00,600.00",
-      "cy's boat,PD cy,Take on,2.40,300,300,600.00,0.00",
+      "ann's boat,PD ann,Lease out,2.00,500,300,0.00,600.00,500,",
+      "cy's boat,PD cy,Take on,2.40,300,300,600.00,0.00,300,",
+    ]
+  })
+}
+
+test "the table and the spreadsheet say how much of a cut offer stood, and why" with test_tabs {
+  play(() => {
+    Harbor { office, ann, cy, .. } = harbor()
+    ann.send(Server.offers.make(1, lease(1_000, 2.00)))
+    cy.send(Server.offers.make(1, want(1_000, 3.00)))
+    deduct(office, "ann", 800)
+    close_round(office, 1)
+    grant(office, "ann", 1, 5_000)  // This is too late to change what stood.
+
+    expect table_rows(office.open_tab("/rounds/1"), "Offers") == [
+      "ann's boat (PD ann) | 1 | Lease out | £2.00 | 1,000 kg | 200 kg The boat held too little at closing | 200 kg | Receives £400.00",
+      "cy's boat (PD cy) | 2 | Take on | £3.00 | 1,000 kg | 1,000 kg | 200 kg | Pays £400.00",
+    ]
+    lines = office.get("/rounds/1/offers.csv").body.replace("\"", "").lines()
+    expect lines[0].ends_with(",Receives (GBP),Stood (kg),Why cut")
+    expect lines[1..] == [
+      "ann's boat,PD ann,Lease out,2.00,1000,200,0.00,400.00,200,The boat held too little at closing",
+      "cy's boat,PD cy,Take on,3.00,1000,200,400.00,0.00,1000,",
     ]
   })
 }

@@ -139,6 +139,7 @@ test "a boat's lowest limit stands first, and then its earliest offer" {
     cy.send(Server.offers.make(1, want(1_000, 3.00)))
     deduct(office, "ann", 450)
     close_round(office, 1)
+    expect offers_of(ann).map(it => it.terms.stood(it.cut)) == [150, 400, 0, 0]
     expect price_and_weight(1) == (2.50, 550) and traded(ann) == [150, 400, 0, 0]
     expect chart() == [(1.00, 400, 1_000), (2.50, 550, 1_000), (3.00, 550, 1_000)]
   })

@@ -19,13 +19,14 @@ import ./routes
 import ./secrecy
 import ./state { database }
 
-// These are the only ways to look inside a sealed row, apart from an index. The first three each
+// These are the only ways to look inside a sealed row, apart from an index. The first four each
 // have a claim about what they read, and the others return nothing. This doesn't cover a copy that
 // they've made.
 claim never uses private_rows.read_as except [
   access.own,
   access.any_offer,
   access.any_trade,
+  access.any_cut,
   closing.settle,
   state.State.rules,
 ]

@@ -4,17 +4,25 @@ import calls { Edit, Seen }
 import server/backend { Tx, User }
 import server/private_rows { Private }
 import ../share/amounts { kg, pounds }
-import ../share/terms { leased_out, Terms }
+import ../share/terms { leased_out, Cut, Terms }
 import ./access
 import ./market
 import ./rounds
-import ./state { State }
+import ./state { OfferKey, State }
 
 // This keeps one boat from making a round slow to settle.
 const max_offers = 10
 
-// `traded` is the kilograms that were filled, once the round has closed.
-pub data Offer { round: Int, key number: Int, terms: Terms, made_at: Moment, traded: Int }
+// Once the round has closed, `cut` says if less of it stood, and `traded` is the kilograms that
+// were filled.
+pub data Offer {
+  round: Int,
+  key number: Int,
+  terms: Terms,
+  made_at: Moment,
+  cut: Cut?,
+  traded: Int,
+}
 
 // Where the user stands in a round. `refusal` says why they can't make offers, if they can't.
 pub data Position { refusal: Text?, held: Int, offers: List<Offer> }
@@ -25,8 +33,9 @@ fn listed(db: State, user: User, round: Int) -> List<Offer> {
 
 fn shown(db: State, user: User, saved: access.OwnOffer) -> Offer {
   access.OwnOffer { round, number, terms, made_at } = saved
-  traded = access.own_trade(db, user, (round, user.id, number))?.kilograms else 0
-  Offer { round, number, terms, made_at, traded }
+  key: OfferKey = (round, user.id, number)
+  traded = access.own_trade(db, user, key)?.kilograms else 0
+  Offer { round, number, terms, made_at, cut: access.own_cut(db, user, key), traded }
 }
 
 // Returns none for a visitor.

@@ -273,3 +273,22 @@ test "an owner whose offer met no other is told so" with test_tabs {
       == ["You didn't trade in this round", "Nobody on the other side met your limit."]
   })
 }
+
+test "an owner whose offers were cut sees how much of each stood, and why" with test_tabs {
+  play(() => {
+    Harbor { office, bo, .. } = busy_harbor()
+    deduct(office, "bo", 800)
+    close_round(office, 1)
+    expect bo.open_tab("/rounds/1")
+        .texts(css(".own-result li strong, .own-result small, .own-result .badge"))
+      == [
+        "Lease out 400 kg at £2.50 or more",
+        "The boat held too little at closing, so only 200 kg stood.",
+        "The price was just at your limit.",
+        "200 kg filled",
+        "Lease out 300 kg at £3.20 or more",
+        "The boat held too little at closing, so none of it stood.",
+        "Not filled",
+      ]
+  })
+}

@@ -2,7 +2,7 @@
 // that refused everything, so this also expects exactly which calls are accepted.
 import calls { Edit, Seen }
 import server/scenarios { TestClient, anonymous, kill, start, wait }
-import ../share/terms { Level, Price, Side, Terms }
+import ../share/terms { Cut, Level, Price, Side, Terms }
 import ./helpers { add_species, harbor, Harbor, seen_round }
 import ./main { play }
 import ./people { id_of }
@@ -65,6 +65,10 @@ fn Model.at_closing(self, fish: Fish) -> List<Stood> {
   }
 
   stood
+}
+
+fn cut_of(offer: Wish, stood: Stood) -> Cut? {
+  if stood.lots < offer.lots { :not_held(stood.lots * lot) } else { none }
 }
 
 // Pairs off the two sides' best lots until a pair can't agree. Returns the last price that was
@@ -195,10 +199,11 @@ fn Run.compare_results(edit self, is_canceled: Bool) {
     == chart_of(if is_canceled { [] } else { stood })
 
   for person in Person.all {
-    var expected = List<(Terms, Int)>()
+    var expected = List<(Terms, Cut?, Int)>()
     for i, wish in made {
       if wish.person != person { continue }
-      expected.push((wish.terms(), traded[i] * lot))
+      cut = if is_canceled { none } else { cut_of(wish, stood[i]) }
+      expected.push((wish.terms(), cut, traded[i] * lot))
       @model.held.get_or_insert((person, @fish), 0) += if wish.side is :take_on {
         traded[i]
       } else {
@@ -206,7 +211,7 @@ fn Run.compare_results(edit self, is_canceled: Bool) {
       }
     }
 
-    expect @offers_of(person).sorted_by(it => it.made_at).map(it => (it.terms, it.traded))
+    expect @offers_of(person).sorted_by(it => it.made_at).map(it => (it.terms, it.cut, it.traded))
       == expected
   }
 }

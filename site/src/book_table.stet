@@ -13,6 +13,7 @@ pub view BookTable(number: Int) {
     column("side", "Side"),
     column("limit", "Limit"),
     column("offered", "Offered"),
+    column("stood", "Stood", also_shows: ["why_cut"]),
     column("traded", "Traded"),
     column("amount", "Money"),
   ]
@@ -36,6 +37,12 @@ pub view BookTable(number: Int) {
           "side" => <span class="side-text {entry.side.name}">{entry.side.label()}</span>
           "limit" => "{pounds(entry.limit)}"
           "offered" => "{kg(entry.offered)}"
+          "stood" => {
+            "{kg(entry.stood)}"
+            if not entry.why_cut.is_empty() {
+              " " <small class="why-cut muted">{entry.why_cut}</small>
+            }
+          }
           "traded" => "{kg(entry.traded)}"
           else => "{money_due(entry)}"
         }

@@ -1,6 +1,6 @@
 // What became of an owner's offers, and why.
 import ../../share/amounts { describe, kg, pounds }
-import ../../share/terms { Price }
+import ../../share/terms { Cut, Price }
 import ../../src/offers { Offer }
 
 // `price` is none if no offers met.
@@ -15,7 +15,8 @@ pub view OwnResult(offers: List<Offer>, price: Price?) {
         <li class={offer.terms.side.name}>
           <div class="side-mark">
             <strong>{describe(offer.terms)}</strong>
-            <small>{explanation(offer, price)}</small>
+            if offer.cut is some(cut) { <small>{what_stood(offer, cut)}</small> }
+            if offer.terms.stood(offer.cut) > 0 { <small>{explanation(offer, price)}</small> }
           </div>
           <FillBadge offer={offer}/>
         </li>
@@ -45,6 +46,16 @@ fn headline(offers: [Offer], round_price: Price?) -> Text {
   }
 }
 
+fn what_stood(offer: Offer, cut: Cut) -> Text {
+  stood = offer.terms.stood(cut)
+  if stood == 0 {
+    "{cut.reason()}, so none of it stood."
+  } else {
+    "{cut.reason()}, so only {kg(stood)} stood."
+  }
+}
+
+// What became of the part that stood.
 fn explanation(offer: Offer, round_price: Price?) -> Text {
   price = round_price else return "Nobody on the other side met your limit."
   terms = offer.terms
@@ -52,7 +63,7 @@ fn explanation(offer: Offer, round_price: Price?) -> Text {
     return "The price was {if price < terms.limit { "below" } else { "above" }} your limit."
   }
 
-  if offer.traded < terms.kilograms {
+  if offer.traded < terms.stood(offer.cut) {
     return "The other side ran out at this price. The best-priced offers went first, then the earliest."
   }
 
