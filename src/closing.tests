@@ -4,7 +4,8 @@ import test_tabs { css }
 import server/scenarios { TestClient, anonymous, becomes_true, kill, start, wait }
 import ../share/terms { Side, Terms }
 import ./helpers {
-  busy_harbor, close_round, deduct, grant, harbor, Harbor, lease, open_round, seen_round, want,
+  Bar, busy_harbor, close_round, deduct, grant, harbor, Harbor, impose, lease, open_round, restore,
+  seen_round, want,
 }
 import ./main { play }
 import ./market
@@ -12,6 +13,7 @@ import ./offers { offers_of }
 import ./rounds
 import ./people { id_of }
 import ./quota
+import ./book
 
 with scenarios
 
@@ -156,6 +158,27 @@ test "an offer that's cut keeps its place, and isn't cut if the quota is back in
     if is_added_back { grant(office, "ann", 1, 200) }
     close_round(office, 1)
     expect traded(ann) + traded(bo) == expected
+  })
+}
+
+// Ann's offer undercuts Bo's.
+fn rival_harbor() -> Harbor {
+  people = harbor()
+  people.ann.send(Server.offers.make(1, lease(1_000, 1.00)))
+  people.bo.send(Server.offers.make(1, lease(600, 2.00)))
+  people.cy.send(Server.offers.make(1, want(600, 3.00)))
+  people
+}
+
+test "an officer's, an admin's or a disabled owner's offers lapse, though they're still counted" {
+  (bar, is_early) = (each(Bar.made_officer, :made_admin, :disabled), each(false, true))
+  play(() => {
+    Harbor { office, bo, cy, .. } = rival_harbor()
+    impose(office, "ann", bar)
+    expect office.send(Server.book.turnout(1)) == 3
+    if is_early { close_round(office, 1) } else { wait(24h) }
+    expect price_and_weight(1) == (2.00, 600) and chart() == [(2.00, 600, 600), (3.00, 600, 600)]
+    expect (held(restore(office, "ann")), held(bo), held(cy)) == (1_000, 400, 600)
   })
 }
 

@@ -44,6 +44,26 @@ pub fn deduct(office: TestClient, name: Str, kilograms: Kilograms) {
   office.send(Server.quota.adjust(id_of(office, name), entry))
 }
 
+// A change to an owner's account that has their offers lapse.
+pub type Bar = made_officer | made_admin | disabled
+
+pub fn impose(office: TestClient, name: Str, bar: Bar) {
+  id = id_of(office, name)
+  match bar {
+    :made_officer => office.send(Server.people.set_role(id, :officer))
+    :made_admin => office.send(Server.people.set_role(id, :admin))
+    :disabled => office.send(Server.people.set_disabled(id, true))
+  }
+}
+
+// Undoes any of those, and signs the owner in again.
+pub fn restore(office: TestClient, name: Str) -> TestClient {
+  id = id_of(office, name)
+  office.send(Server.people.set_disabled(id, false))
+  office.send(Server.people.set_role(id, :owner))
+  signed_in(name)
+}
+
 // Opens a round that closes in a day, and returns its number.
 pub fn open_round(office: TestClient, species: Int) -> Int {
   office.send(Server.rounds.open(species, Clock.now() + 24h))
