@@ -3,7 +3,7 @@
 import calls { Edit, Seen }
 import server/scenarios { TestClient, anonymous, kill, start, wait }
 import ../share/terms { Cut, Level, Price, Side, Terms }
-import ./helpers { add_species, harbor, Harbor, seen_round }
+import ./helpers { add_species, Bar, harbor, Harbor, impose, restore, seen_round }
 import ./main { play }
 import ./people { id_of }
 
@@ -26,6 +26,8 @@ data Week {
   granted: (Person, Lots)?,
   changed: [Wish; 2],
   withdrawn_by: Person,
+  barred: (Person, Bar)?,
+  is_restored_in_time: Bool,
   ending: Ending,
   adjusted: [(Person, state.Direction, Lots); 2],
 }
@@ -37,7 +39,11 @@ fn Wish.terms(self) -> Terms {
 // ## The model
 
 // `offers` are those of the open round, with the earliest first.
-type Model { held: Map<(Person, Fish), Int>, offers: List<Wish> = [] }
+type Model {
+  held: Map<(Person, Fish), Int>,
+  offers: List<Wish> = [],
+  barred: (Person, Bar)? = none,
+}
 
 fn Model.lots(self, person: Person, fish: Fish) -> Int { @held.get((person, fish)) else 0 }
 
@@ -62,6 +68,10 @@ fn Model.at_closing(self, fish: Fish) -> List<Stood> {
       stood[i].lots = min(stood[i].lots, left[Int(offer.person)])
       left[Int(offer.person)] -= stood[i].lots
     }
+  }
+
+  for i, offer in @offers {
+    if @barred?.0 == offer.person { stood[i].lots = 0 }
   }
 
   stood
@@ -174,6 +184,16 @@ fn Run.adjust(edit self, person: Person, direction: state.Direction, lots: Lots)
   if left >= 0 { @model.held[(person, @fish)] = left }
 }
 
+fn Run.bar(edit self, person: Person, bar: Bar) {
+  impose(@office, person.name, bar)
+  @model.barred = (person, bar)
+}
+
+// This leaves the model as it is, since it may be too late for the round.
+fn Run.restore_account(edit self) {
+  if @model.barred is some((person, _)) { @owners[Int(person)] = restore(@office, person.name) }
+}
+
 fn Run.end(self, ending: Ending) {
   match ending {
     :close => @office.send(Server.rounds.close(seen_round(@office, @round)))
@@ -248,8 +268,16 @@ test "the server accepts, settles and accounts for just what a plain model does"
       if week.granted is some((person, lots)) { run.adjust(person, :add, lots) }
       for wish in week.changed { run.change(wish) }
       run.withdraw(week.withdrawn_by)
+      if week.barred is some((person, bar)) { run.bar(person, bar) }
+      if week.is_restored_in_time {
+        run.restore_account()
+        run.model.barred = none
+      }
+
       run.end(week.ending)
+      run.restore_account()
       run.compare_results(week.ending is :cancel)
+      run.model.barred = none
       for (person, direction, lots) in week.adjusted { run.adjust(person, direction, lots) }
       run.compare_quota()
     }

@@ -158,6 +158,13 @@ pub State is saved_state.Stored {
       rounds.all_changes(before.rounds, (number, _, _) => has_due_cuts(before, after, number))
     tx.guard_rule("just what can be honored stands at closing", is_cut)
 
+    by_owners = trades.all_changes(before.trades, (key, _, _) => {
+      member = tx.members.get(key.1) else return true
+      member.role < Role.officer.rank() and not member.disabled
+    })
+
+    tx.guard_rule("no officer or disabled owner trades", by_owners)
+
     is_balanced = rounds.all_changes(before.rounds, (number, _, _) => {
       trades.all().under(number).values().sum(stored => unsealed(stored).change()) == 0
     })

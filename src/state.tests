@@ -381,6 +381,34 @@ test "just what can be honored stands at closing, and the chart has only that" {
     == "a round closes with the chart of its own offers"
 }
 
+// Gives Bo's offer to someone who has an account, and has Olga close the round. `change_account`
+// comes after the closing has looked at the accounts, as if it hadn't.
+fn broken_by_account(limit: Price, change_account: fn(edit Tx, Str)) -> Text? {
+  var before = sample_state(), tx = saved_state.fake_tx("olga", Moment.epoch(), Role.officer.rank())
+  id = members.add_account(edit tx, "cy", members.no_password(), database).to_member().id
+  before.offers.remove((2, "bo", 1))
+  force_offer(edit before, id, 1, want(50, limit))
+  var after = copy before
+  closing.settle(edit after, edit tx, 2)
+  change_account(edit tx, id)
+  saved_state.run_rules(before, after, edit tx)
+  tx.broken_rule.map(rule => "{rule.text()}")
+}
+
+fn bar_account(edit tx: Tx, id: Str, is_disabled: Bool) {
+  if is_disabled {
+    members.disable(edit tx, id, members.allowed_by_app(), database)
+  } else {
+    members.set_role(edit tx, id, Role.officer.rank(), members.allowed_by_app(), database)
+  }
+}
+
+test "no officer or disabled owner trades" {
+  expect broken_by_account(3.00, (_, _) => {}) is none
+  expect broken_by_account(3.00, (tx, id) => bar_account(edit tx, id, each(false, true)))
+    == "no officer or disabled owner trades"
+}
+
 test "a trade is never edited or removed" {
   var before = sample_state()
   force_close(edit before, 2.00, 50, 50)
