@@ -1,10 +1,8 @@
 # Notes
 
 ## Open questions
-The brief doesn't settle these, so the app does what's said here until the owner decides.
+The brief doesn't settle this, so the app does what's said here until the owner decides.
 
-- **May an officer run a round in which they have an offer?** Yes. An owner who is made an officer keeps their offers. They can then watch the count of boats, and close, move or cancel the round when it suits them. The alternative is that an officer's offers lapse at closing.
-- **Does a disabled owner's offer still trade?** Yes. They can't withdraw it and get no email, but their quota moves and they may owe money. The alternative is that it lapses at closing.
 - **When does a lease end?** Never, since the app knows no fishing year. An officer records landings and each new year's allowance by deducting and adding quota.
 
 ## Rules that must always hold
@@ -26,7 +24,7 @@ These hold of the offers that stood at closing.
 5. Nobody can see another person's offer before the round closes, or tell that it was made, changed or withdrawn, beyond the officers' count of boats. That includes what an officer is told on deducting quota or changing an account. A canceled round's offers stay sealed for good.
 6. Only its owner can make, change or withdraw an offer, and only before the closing time.
 7. A new or changed offer to lease out has to fit, with the boat's others, in what it holds. No boat leases out more than it holds at closing, and nobody's quota goes below zero.
-8. Nobody trades with themselves.
+8. Nobody trades with themselves. If an owner is an officer, an admin or disabled when the round closes, all their offers in it lapse.
 
 ### The record
 9. A species has one open round at most.
@@ -44,7 +42,7 @@ These hold of the offers that stood at closing.
 - A round closes by itself at its closing time. Once that has passed, the round can't be moved or canceled.
 - An officer may close a round early, after confirming. The round then shows that it closed early.
 - The chart appears only at closing. It has no names, but in a round with few offers a step may be one boat's.
-- Until a round closes, officers see only how many boats have made an offer.
+- Until a round closes, officers see only how many boats have made an offer. That includes boats whose offers would be cut or lapse.
 - The office collects the money, outside the app. The app says what each boat pays or receives, in pounds sterling.
 - If no offers meet, the round closes with no price, and nothing moves.
 - An offer can be partly filled. What's left of it lapses, and isn't carried into the next round.
@@ -54,6 +52,8 @@ These hold of the offers that stood at closing.
 - An officer can add quota, or deduct up to what a boat holds, at any time. That changes no offer, and its owner can still withdraw any offer, and make or change offers to take on.
 - While a boat's offers to lease out come to more than it holds, the round's page tells its owner by how much, and that they'll be cut.
 - At closing, a boat's offers to lease out stand only up to what it then holds: its lowest limit first, and then its earliest. An offer that's cut keeps its place. If nothing of it stood, its limit isn't an offered price.
+- If an owner is enabled or made an owner again before closing, their offers stand in their old places. An admin's offers, and a disabled officer's, are shown as having lapsed because the owner was an officer.
+- Holdings and accounts are read as the round is settled. For one that falls due, that's just after its closing time, or as the server starts if it was down.
 - An owner's result, the officers' table and the spreadsheet show what was offered and, where less stood, how much and why. Rounds that closed before offers could be cut stood in full.
 - A statement lists each species' changes in the order that they happened, even if the server's clock was set back.
 - Renaming a species or a boat changes how it's shown everywhere, including in open and past rounds.

@@ -43,16 +43,22 @@ pub fn leased_out(offers: [Terms]) -> Int {
   offers.sum(offer => if offer.side is :lease_out { offer.kilograms } else { 0 })
 }
 
-// Why less of an offer stood at closing than was offered.
-pub type Cut = not_held(stood: Int)
+// Why less of an offer stood at closing than was offered. An officer's or a disabled owner's
+// lapses.
+pub type Cut = not_held(stood: Int) | officer | disabled
 
-pub table Cut.reason(self) -> Str { :not_held(_) => "The boat held too little at closing" }
+pub table Cut.reason(self) -> Str {
+  :not_held(_) => "The boat held too little at closing"
+  :officer     => "Lapsed: the owner was an officer at closing"
+  :disabled    => "Lapsed: the owner's account was disabled at closing"
+}
 
 // The kilograms that stood. An offer with no cut stood in full.
 pub fn Terms.stood(self, cut: Cut?) -> Int {
   match cut {
     none => @kilograms
     some(:not_held(stood)) => stood
+    some(:officer | :disabled) => 0
   }
 }
 

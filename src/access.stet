@@ -2,6 +2,7 @@
 // of who the user is lives here.
 import calls
 import server/backend { Staff, Tx, User }
+import server/members { Members }
 import server/private_rows
 import server/private_rows { Private }
 import ../share/terms { Cut, Terms }
@@ -32,6 +33,13 @@ pub fn offer_refusal(db: State, user_id: Str, rank: Int) -> Str? {
 
 pub fn check_may_offer(db: State, tx: Tx) {
   if offer_refusal(db, tx.user_id, tx.role) is some(reason) { fail calls.forbidden(reason) }
+}
+
+// Returns why this owner's offers would lapse if their round closed now, or none if they wouldn't.
+pub fn lapse(accounts: Members, owner_id: Str) -> Cut? {
+  member = try accounts.get(owner_id)
+  if member.role >= Role.officer.rank() { return :officer }
+  if member.disabled { :disabled } else { none }
 }
 
 // Returns none if the row is someone else's.

@@ -5,8 +5,8 @@ import server/two_worlds
 import ../share/terms { Kilograms }
 import ./account { joined, mailed_code, signed_in }
 import ./helpers {
-  add_species, busy_harbor, close_round, grant, harbor, Harbor, lease, open_round, owner,
-  seen_round, want,
+  add_species, Bar, busy_harbor, close_round, grant, harbor, Harbor, impose, lease, open_round,
+  owner, seen_round, want,
 }
 import ./main { play }
 import ./offers { offers_of }
@@ -14,6 +14,7 @@ import ./people { id_of, invited }
 import ./quota
 import ./rounds
 import ./reset
+import ./book
 
 // This fails if a user can see or change what's another's, or use what's only for staff. It finds
 // each export by itself. What's meant for everyone is listed as shared.
@@ -135,6 +136,25 @@ test "an officer can't tell which boat made an offer" with scenarios {
       () => bo.post_call(Server.offers.make(1, lease(1_000, 2.50))),
     )
     probe_as_officer(office, is_canceled)
+  })
+}
+
+test "changing an owner's account doesn't tell an officer whether they've offered" with scenarios {
+  set_time_limit(5m)
+  two_worlds.run(play, except: ["POST /_calls/rounds/close"], worlds => {
+    Harbor { office, ann, bo, .. } = harbor()
+    _ = worlds.secretly_either(
+      owner: ann,
+      outsiders: [copy office],
+      () => ann.post_call(Server.offers.make(1, lease(1_000, 2.50))),
+      () => bo.post_call(Server.offers.make(1, lease(1_000, 2.50))),
+    )
+    for bar in Bar.all {
+      impose(office, "bo", bar)
+      expect office.send(Server.book.turnout(1)) == 1
+    }
+
+    probe_as_officer(office, is_canceled: false)
   })
 }
 

@@ -1,7 +1,8 @@
 import test_tabs { css }
 import server/scenarios { anonymous }
 import ./helpers {
-  busy_harbor, close_round, deduct, grant, harbor, Harbor, lease, seen_round, table_rows, want,
+  busy_harbor, close_round, deduct, grant, harbor, Harbor, impose, lease, restore, seen_round,
+  table_rows, want,
 }
 import ./main { play }
 import ./offers
@@ -63,6 +64,23 @@ test "the table and the spreadsheet say how much of a cut offer stood, and why" 
     expect lines[1..] == [
       "ann's boat,PD ann,Lease out,2.00,1000,200,0.00,400.00,200,The boat held too little at closing",
       "cy's boat,PD cy,Take on,3.00,1000,200,400.00,0.00,1000,",
+    ]
+  })
+}
+
+test "a closed round stays as it stood, whatever then happens to its owners' accounts" {
+  play(() => {
+    office = busy_harbor().office
+    impose(office, "ann", :disabled)
+    close_round(office, 1)
+    shown = (office.send(Server.market.round(1)), office.send(Server.market.chart(1)))
+    _ = restore(office, "ann")
+    impose(office, "bo", :disabled)
+
+    expect (office.send(Server.market.round(1)), office.send(Server.market.chart(1))) == shown
+    expect office.get("/rounds/1/offers.csv").body.replace("\"", "").lines()[1..3] == [
+      "ann's boat,PD ann,Lease out,2.00,500,0,0.00,0.00,0,Lapsed: the owner's account was disabled at closing",
+      "bo's boat,PD bo,Lease out,2.50,400,400,0.00,1000.00,400,",
     ]
   })
 }

@@ -1,10 +1,12 @@
 // Closing a round. Its offers are unsealed, cut to what can be honored, settled and saved as trades
 // in one change, so a crash can't leave it half done.
 import server/jobs
+import server/members { Members }
 import server/private_rows
 import server/private_rows { Private }
 import server/saved_state { Tx }
 import ../share/terms { Kilograms, Price }
+import ./access
 import ./auction
 import ./auction { Fill, Order, Settlement }
 import ./roles { Role }
@@ -31,7 +33,7 @@ pub fn settle(edit db: State, edit tx: Tx, number: Int) {
   // The rules see to this, but a proof starts from any saved rows at all.
   if db.trades.count_under(number) > 0 { panic("an open round has no trades") }
 
-  cut_offers(edit db, number, round.species)
+  cut_offers(edit db, tx.members, number, round.species)
   rows = standing_rows(db, number)
   orders = unseal(rows)
   var outcome = Outcome { at: min(tx.now, round.closes_at), price: none, kilograms: 0 }
@@ -54,10 +56,14 @@ pub fn settle(edit db: State, edit tx: Tx, number: Int) {
 }
 
 // Saves a cut for each of the round's offers that can't be honored in full.
-fn cut_offers(edit db: State, number: Int, species: Int) {
+fn cut_offers(edit db: State, accounts: Members, number: Int, species: Int) {
   for owner_id in db.owners_in(number) {
     own = db.offers.all().under((number, owner_id)).to_list()
-    cut_to_fit(edit db.cuts, own, db.held(owner_id, species))
+    if access.lapse(accounts, owner_id) is some(cut) {
+      for (key, _) in own { db.cuts.insert(key, Private(key.1, cut)) }
+    } else {
+      cut_to_fit(edit db.cuts, own, db.held(owner_id, species))
+    }
   }
 }
 

@@ -5,7 +5,7 @@ import server/scenarios { TestClient, anonymous, becomes_true, kill, start, wait
 import ../share/terms { Side, Terms }
 import ./helpers {
   Bar, busy_harbor, close_round, deduct, grant, harbor, Harbor, impose, lease, open_round, restore,
-  seen_round, want,
+  seen_round, table_rows, want,
 }
 import ./main { play }
 import ./market
@@ -13,6 +13,7 @@ import ./offers { offers_of }
 import ./rounds
 import ./people { id_of }
 import ./quota
+import ./account { signed_in }
 import ./book
 
 with scenarios
@@ -179,6 +180,42 @@ test "an officer's, an admin's or a disabled owner's offers lapse, though they'r
     if is_early { close_round(office, 1) } else { wait(24h) }
     expect price_and_weight(1) == (2.00, 600) and chart() == [(2.00, 600, 600), (3.00, 600, 600)]
     expect (held(restore(office, "ann")), held(bo), held(cy)) == (1_000, 400, 600)
+  })
+}
+
+test "an owner whose account is restored before closing keeps their offers, and their places" {
+  play(() => {
+    Harbor { office, bo, .. } = rival_harbor()
+    impose(office, "ann", each(Bar.made_officer, :made_admin, :disabled))
+    bo.send(Server.offers.make(1, lease(400, 1.00)))
+    ann = restore(office, "ann")
+    close_round(office, 1)
+    expect price_and_weight(1) == (1.00, 600) and (traded(ann), traded(bo)) == ([600], [0, 0])
+  })
+}
+
+test "a round has no price if the only offer to take on lapses" {
+  play(() => {
+    office = rival_harbor().office
+    impose(office, "cy", :disabled)
+    close_round(office, 1)
+    expect price_and_weight(1) == (none, 0) and chart() == [(1.00, 1_000, 0), (2.00, 1_600, 0)]
+  })
+}
+
+test "a new officer who closes the round sees that their own offer lapsed" with test_tabs {
+  play(() => {
+    impose(rival_harbor().office, "ann", :made_officer)
+    tab = signed_in("ann").open_tab("/rounds/1")
+    tab.click("Close it now")
+    tab.click("Close and settle")
+    expect tab.texts(css(".own-result h2, .own-result small, .own-result .badge")) == [
+      "You didn't trade in this round",
+      "Lapsed: the owner was an officer at closing, so none of it stood.",
+      "Lapsed",
+    ]
+    expect table_rows(tab, "Offers")[0]
+      .ends_with("£1.00 | 1,000 kg | 0 kg Lapsed: the owner was an officer at closing | 0 kg | –")
   })
 }
 

@@ -77,7 +77,11 @@ fn Model.at_closing(self, fish: Fish) -> List<Stood> {
   stood
 }
 
-fn cut_of(offer: Wish, stood: Stood) -> Cut? {
+fn Model.cut_of(self, offer: Wish, stood: Stood) -> Cut? {
+  if @barred is some((person, bar)) and person == offer.person {
+    return if bar is :disabled { :disabled } else { :officer }
+  }
+
   if stood.lots < offer.lots { :not_held(stood.lots * lot) } else { none }
 }
 
@@ -222,7 +226,7 @@ fn Run.compare_results(edit self, is_canceled: Bool) {
     var expected = List<(Terms, Cut?, Int)>()
     for i, wish in made {
       if wish.person != person { continue }
-      cut = if is_canceled { none } else { cut_of(wish, stood[i]) }
+      cut = if is_canceled { none } else { @model.cut_of(wish, stood[i]) }
       expected.push((wish.terms(), cut, traded[i] * lot))
       @model.held.get_or_insert((person, @fish), 0) += if wish.side is :take_on {
         traded[i]

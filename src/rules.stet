@@ -150,20 +150,22 @@ pub State is saved_state.Stored {
       tx.keeps_rule("trades and charts are only made as their round closes", at_closing)
     proved require kept_closing
 
-    cut_at_closing = cuts.all_changes(before.cuts, (key, _, _) => is_closing(before, after, key.0))
-    kept_cuts = tx.keeps_rule("an offer is only cut as its round closes", cut_at_closing)
-    proved require kept_cuts
-
-    is_cut =
-      rounds.all_changes(before.rounds, (number, _, _) => has_due_cuts(before, after, number))
-    tx.guard_rule("just what can be honored stands at closing", is_cut)
-
     by_owners = trades.all_changes(before.trades, (key, _, _) => {
       member = tx.members.get(key.1) else return true
       member.role < Role.officer.rank() and not member.disabled
     })
 
     tx.guard_rule("no officer or disabled owner trades", by_owners)
+
+    cut_at_closing = cuts.all_changes(before.cuts, (key, _, _) => is_closing(before, after, key.0))
+    kept_cuts = tx.keeps_rule("an offer is only cut as its round closes", cut_at_closing)
+    proved require kept_cuts
+
+    is_cut = rounds.all_changes(
+      before.rounds,
+      (number, _, _) => has_due_cuts(before, after, tx.members, number),
+    )
+    tx.guard_rule("just what can be honored stands at closing", is_cut)
 
     is_balanced = rounds.all_changes(before.rounds, (number, _, _) => {
       trades.all().under(number).values().sum(stored => unsealed(stored).change()) == 0
@@ -275,19 +277,22 @@ fn is_closing(before: State, after: State, number: Int) -> Bool {
 }
 
 // This works the cuts out another way than the closing does, for each offer by itself.
-fn has_due_cuts(before: State, after: State, number: Int) -> Bool {
+fn has_due_cuts(before: State, after: State, accounts: members.Members, number: Int) -> Bool {
   some(Round { species, status: :closed(_), .. }) = after.rounds.get(number) else return true
   after.owners_in(number).all(owner_id => {
     rows = after.offers.all().under((number, owner_id)).to_list()
     (own, held) = (orders_of(rows), before.held(owner_id, species))
+    owner = accounts.get(owner_id)
     own.all(order => {
-      due = due_cut(order, own, held)
+      due = due_cut(order, own, held, owner)
       after.cuts.get(rows[order.id].0) == due.map(cut => Private(owner_id, cut))
     })
   })
 }
 
-fn due_cut(order: auction.Order, own: [auction.Order], held: Int) -> Cut? {
+fn due_cut(order: auction.Order, own: [auction.Order], held: Int, owner: members.Member?) -> Cut? {
+  if owner is some(member) and member.role >= Role.officer.rank() { return :officer }
+  if owner?.disabled == true { return :disabled }
   if order.terms.side is :take_on { return none }
   left = held - own.sum(it => {
     is_ahead = (it.terms.limit, it.place) < (order.terms.limit, order.place)
@@ -303,7 +308,8 @@ fn rows_that_stood(db: State, number: Int) -> List<OfferRow> {
 }
 
 fn as_it_stood(row: OfferRow, cut: Private<Cut>?) -> OfferRow? {
-  :not_held(stood) = unsealed(cut else return copy row)
+  stored = cut else return copy row
+  :not_held(stood) = unsealed(stored) else return none
   offer = unsealed(row.1)
   terms = Terms { ..offer.terms, kilograms: try Kilograms.of(stood) }
   (row.0, Private(row.1.owner, Offer { ..offer, terms }))

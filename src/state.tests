@@ -409,6 +409,11 @@ test "no officer or disabled owner trades" {
     == "no officer or disabled owner trades"
 }
 
+test "an officer's or a disabled owner's offer doesn't stand, even if it trades nothing" {
+  expect broken_by_account(1.00, (tx, id) => bar_account(edit tx, id, each(false, true)))
+    == "just what can be honored stands at closing"
+}
+
 test "a trade is never edited or removed" {
   var before = sample_state()
   force_close(edit before, 2.00, 50, 50)

@@ -15,7 +15,7 @@ pub view OwnResult(offers: List<Offer>, price: Price?) {
         <li class={offer.terms.side.name}>
           <div class="side-mark">
             <strong>{describe(offer.terms)}</strong>
-            if offer.cut is some(cut) { <small>{what_stood(offer, cut)}</small> }
+            if offer.cut is some(cut) { <small>{what_stood(cut)}</small> }
             if offer.terms.stood(offer.cut) > 0 { <small>{explanation(offer, price)}</small> }
           </div>
           <FillBadge offer={offer}/>
@@ -30,6 +30,8 @@ view FillBadge(offer: Offer) {
     <span class="badge success">"Filled"</span>
   } else if offer.traded > 0 {
     <span class="badge warning">"{kg(offer.traded)} filled"</span>
+  } else if offer.cut is some(:officer | :disabled) {
+    <span class="badge">"Lapsed"</span>
   } else {
     <span class="badge">"Not filled"</span>
   }
@@ -46,12 +48,10 @@ fn headline(offers: [Offer], round_price: Price?) -> Text {
   }
 }
 
-fn what_stood(offer: Offer, cut: Cut) -> Text {
-  stood = offer.terms.stood(cut)
-  if stood == 0 {
-    "{cut.reason()}, so none of it stood."
-  } else {
-    "{cut.reason()}, so only {kg(stood)} stood."
+fn what_stood(cut: Cut) -> Text {
+  match cut {
+    :not_held(stood) if stood > 0 => "{cut.reason()}, so only {kg(stood)} stood."
+    else => "{cut.reason()}, so none of it stood."
   }
 }
 
