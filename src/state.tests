@@ -427,11 +427,14 @@ test "a trade is never edited or removed" {
 // Every other save waits for a closing. If any part of it, or of the rules, does work for each pair
 // of offers or of boats, this runs out of steps.
 test "10,000 boats' offers, all at different prices, are settled and saved in one change" {
+  // With 45 kg, each boat that leases out has one offer cut to half, and five to nothing.
+  (held, price, kilograms): (Kilograms, Price, Int) =
+    each((100, 499.90, 250_000), (45, 689.64, 155_200))
   var before = sample_state()
   for owner in ["ann", "bo"] { before.offers.remove((2, owner, 1)) }
   for boat in 0..10_000 {
     owner: Text = "{boat}"
-    before.adjustments.put((owner, 1), adjustment(:add, 100))
+    before.adjustments.put((owner, 1), adjustment(:add, held))
     for number in 1..=10 {
       limit = Price.units(boat * 10 + number)
       terms = if boat % 2 == 0 { lease(10, limit) } else { want(10, limit) }
@@ -443,6 +446,5 @@ test "10,000 boats' offers, all at different prices, are settled and saved in on
   closing.settle(edit after, edit tx, 2)
   saved_state.run_rules(before, after, edit tx)
   expect tx.broken_rule is none
-  expect after.rounds.get(2)?.status
-    == :closed(Outcome { at: Moment.epoch(), price: 499.90, kilograms: 250_000 })
+  expect after.rounds.get(2)?.status == :closed(Outcome { at: Moment.epoch(), price, kilograms })
 }

@@ -1,8 +1,9 @@
 #!/usr/bin/env python3
 """Runs a large round through the built server, which is killed before the round closes.
 
-Every boat makes as many offers as it may, each at a different price. The result is compared with
-one that's worked out here. Set BOATS to try a larger fleet.
+Every boat makes as many offers as it may, each at a different price. Then most boats land a catch,
+and the others' owners are disabled. The result is compared with one that's worked out here.
+Set BOATS to try a larger fleet.
 """
 import json
 import os
@@ -98,24 +99,45 @@ def make_offers(office):
     return offers
 
 
-def close_and_check(office, offers):
+def land_and_disable(office, offers):
+    """Returns the offers as they should stand at closing, and the kilograms that were landed."""
+    stood, landed = [], 0
+    for boat in office.call("fleet/list"):
+        number = int(boat["details"]["registration"].removeprefix("PD "))
+        if number % 5 == 0:
+            office.call("people/set_disabled", id=boat["owner_id"], is_disabled=True)
+            continue
+
+        entry = {"species_id": 1, "direction": "deduct", "kilograms": 80_000, "reason": "Landed"}
+        office.call("quota/adjust", owner_id=boat["owner_id"], entry=entry)
+        landed, left = landed + 80_000, 20_000
+        for side, kilograms, pence in sorted(offers[number::BOATS], key=lambda offer: offer[2]):
+            if side == "lease_out":
+                kilograms = min(kilograms, left)
+                left -= kilograms
+            if kilograms > 0:
+                stood.append((side, kilograms, pence))
+    return stood, landed
+
+
+def close_and_check(office, stood, landed):
     seen, began = office.call("market/round", number=1), time.monotonic()
     office.call("rounds/close", seen=seen)
-    print(f"Settled {len(offers)} offers in {time.monotonic() - began:.2f} s.")
+    print(f"Settled {BOATS * 10} offers, of which {len(stood)} stood, in {time.monotonic() - began:.2f} s.")
 
     [result] = Person().call("market/past_rounds")
-    assert (round(result["price"] * 100), result["kilograms"]) == expected_result(offers), result
-    assert sum(boat["held"] for boat in office.call("fleet/list")) == BOATS * 100_000
+    assert (round(result["price"] * 100), result["kilograms"]) == expected_result(stood), result
+    assert sum(boat["held"] for boat in office.call("fleet/list")) == BOATS * 100_000 - landed
 
 
 server = start_server()
 try:
     office = Person()
     office.call("account/sign_in", email="admin@example.com", password=PASSWORD)
-    offers = make_offers(office)
+    stood, landed = land_and_disable(office, make_offers(office))
     server.kill()
     server.wait()
     server = start_server()
-    close_and_check(office, offers)
+    close_and_check(office, stood, landed)
 finally:
     server.kill()
