@@ -5,15 +5,15 @@ import server/members { Members }
 import server/private_rows
 import server/private_rows { Private }
 import server/saved_state { Tx }
-import ../share/terms { Kilograms, Price }
+import ../share/terms { Kilograms, Price, Terms }
 import ./access
 import ./auction
 import ./auction { Fill, Order, Settlement }
 import ./roles { Role }
 import ./round_mail
 import ./state {
-  as_orders, database, is_own_trade, saved_weight, standing, Cuts, OfferKey, OfferRow, Outcome,
-  Round, State, Trade, Trades,
+  as_orders, database, is_own_cut, is_own_trade, saved_weight, standing, Cuts, OfferKey, OfferRow,
+  Outcome, Round, State, Trade, Trades,
 }
 
 // Runs until the server stops. A round that fell due while it was down is closed as it starts.
@@ -32,10 +32,11 @@ pub fn settle(edit db: State, edit tx: Tx, number: Int) {
 
   // The rules see to this, but a proof starts from any saved rows at all.
   if db.trades.count_under(number) > 0 { panic("an open round has no trades") }
+  if db.cuts.count_under(number) > 0 { panic("an open round has no cuts") }
 
   cut_offers(edit db, tx.members, number, round.species)
-  rows = standing_rows(db, number)
-  orders = unseal(rows)
+  rows = db.offers.all().under(number).to_list()
+  orders = standing_orders(rows, db.cuts)
   var outcome = Outcome { at: min(tx.now, round.closes_at), price: none, kilograms: 0 }
   prove every key: OfferKey {
     if key.0 == number { db.trades.row(key) is none }
@@ -46,7 +47,7 @@ pub fn settle(edit db: State, edit tx: Tx, number: Int) {
   if auction.settle(orders) is some(settlement) {
     outcome.price = settlement.price
     outcome.kilograms = settlement.taken_on.sum(fill => fill.kilograms)
-    save_trades(edit db.trades, rows, settlement, round.species, outcome)
+    save_trades(edit db.trades, rows, orders, settlement, round.species, outcome)
     proof auction.record_is_fair(orders, settlement, order => saved_weight(db.trades, rows, order))
   }
 
@@ -57,7 +58,19 @@ pub fn settle(edit db: State, edit tx: Tx, number: Int) {
 
 // Saves a cut for each of the round's offers that can't be honored in full.
 fn cut_offers(edit db: State, accounts: Members, number: Int, species: Int) {
+  claim identical(db, State { ..old db, cuts: db.cuts })
+  claim every key: OfferKey {
+    identical(db.cuts.row(key), (old db).cuts.row(key))
+      or (key.0 == number and is_own_cut(db.cuts.row(key), key, db.offers.row(key)))
+  }
+
   for owner_id in db.owners_in(number) {
+    invariant identical(db, State { ..old db, cuts: db.cuts })
+    invariant every key: OfferKey {
+      identical(db.cuts.row(key), (old db).cuts.row(key))
+        or (key.0 == number and is_own_cut(db.cuts.row(key), key, db.offers.row(key)))
+    }
+
     own = db.offers.all().under((number, owner_id)).to_list()
     if access.lapse(accounts, owner_id) is some(cut) {
       for (key, _) in own { db.cuts.insert(key, Private(key.1, cut)) }
@@ -68,22 +81,35 @@ fn cut_offers(edit db: State, accounts: Members, number: Int, species: Int) {
 }
 
 fn cut_to_fit(edit cuts: Cuts, own: [OfferRow], held: Int) {
+  claim every key: OfferKey {
+    identical(cuts.row(key), (old cuts).row(key))
+      or any row in own { row.0 == key and is_own_cut(cuts.row(key), key, row.1) }
+  }
+
   for share in auction.share_out(held, unseal(own)) {
+    invariant every key: OfferKey {
+      identical(cuts.row(key), (old cuts).row(key))
+        or any row in own { row.0 == key and is_own_cut(cuts.row(key), key, row.1) }
+    }
+
+    prove as_orders(own).has(share.order)
     if share.kilograms == share.order.terms.kilograms { continue }
     key = own[share.order.id].0
     cuts.insert(key, Private(key.1, :not_held(share.kilograms)))
   }
 }
 
-// The round's offers as they stood, leaving out those of which nothing did.
-fn standing_rows(db: State, number: Int) -> List<OfferRow> {
-  claim identical(result, standing(db.offers, db.cuts, number))
+// These offers as they stood, leaving out those of which nothing did.
+fn standing_orders(rows: [OfferRow], cuts: Cuts) -> List<Order> {
+  claim result == standing(rows, cuts)
+  claim result.all_distinct(it => it.id) and result.all(it => 0 <= it.id < rows.size)
 
-  db.offers.all().under(number).to_list().filter_map(((key, stored)) => {
-    cut = db.cuts.get(key) else return (key, stored)
-    var offer = opened(stored)
-    offer.terms.kilograms = try Kilograms.of(offer.terms.stood(opened(cut)))
-    (key, Private(stored.owner, offer))
+  made = unseal(rows)
+  proof state.ids_stay_apart(made, rows, cuts)
+  made.filter_map(order => {
+    cut = cuts.get(rows[order.id].0) else return order
+    kilograms = try Kilograms.of(order.terms.stood(opened(cut)))
+    Order { ..order, terms: Terms { ..order.terms, kilograms } }
   })
 }
 
@@ -105,11 +131,13 @@ fn unseal(rows: [OfferRow]) -> List<Order> {
 fn save_trades(
   edit trades: Trades,
   rows: [OfferRow],
+  orders: [Order],
   settlement: Settlement,
   species: Int,
   outcome: Outcome,
 ) {
-  proved require auction.is_settlement_of(settlement, as_orders(rows))
+  proved require auction.is_settlement_of(settlement, orders)
+  proved require orders.all_distinct(it => it.id) and orders.all(it => 0 <= it.id < rows.size)
   proved require outcome.price == settlement.price
   proved require rows.all_distinct(row => row.0)
   proved require every (key, _) in rows { trades.row(key) is none }
@@ -123,15 +151,11 @@ fn save_trades(
   }
 
   // Each fill leads back to a row of its own, so no trade is saved over another.
-  proof auction.each_order_has_one_fill(as_orders(rows), settlement)
-  prove every fill in settlement.fills() {
-    0 <= fill.order.id < rows.size and fill.order == as_orders(rows)[fill.order.id]
-  }
+  proof auction.each_order_has_one_fill(orders, settlement)
+  prove every fill in settlement.fills() { 0 <= fill.order.id < rows.size }
 
   filled = settlement.filled()
-  prove every fill in filled {
-    0 <= fill.order.id < rows.size and fill.order == as_orders(rows)[fill.order.id]
-  }
+  prove every fill in filled { 0 <= fill.order.id < rows.size }
 
   for done, fill in filled {
     invariant every i in 0..done {
@@ -147,13 +171,14 @@ fn save_trades(
         or is_own_trade(trades.row(key), key, rows, species, outcome)
     }
 
-    key = rows[fill.order.id].0
-    trades.insert(key, Private(key.1, trade_for(fill, species, settlement.price, outcome.at)))
+    (key, offer) = rows[fill.order.id]
+    trade = trade_for(fill, opened(offer).terms, species, settlement.price, outcome.at)
+    trades.insert(key, Private(key.1, trade))
     prove is_own_trade(trades.row(key), key, rows, species, outcome)
   }
 }
 
-fn trade_for(fill: Fill, species: Int, price: Price, at: Moment) -> Trade {
+fn trade_for(fill: Fill, terms: Terms, species: Int, price: Price, at: Moment) -> Trade {
   kilograms = Kilograms.of(fill.kilograms) else panic("a fill is no more than its offer")
-  Trade { species, terms: fill.order.terms, price, kilograms, at }
+  Trade { species, terms, price, kilograms, at }
 }

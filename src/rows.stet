@@ -120,8 +120,8 @@ pub type OfferRow = (OfferKey, Private<Offer>)
 pub type Offers = store.Table<OfferKey, Private<Offer>>
 pub type Cuts = store.Table<OfferKey, Private<Cut>>
 
-// What an offer traded, with its terms as they stood. One that's for more than that, or at a price
-// that's worse than its limit, can't be made or saved.
+// What an offer traded. One that's for more than was offered, or at a price that's worse than its
+// limit, can't be made or saved.
 pub data Trade { species: Int, terms: Terms, price: Price, kilograms: Kilograms, at: Moment }
   where kilograms <= terms.kilograms and terms.accepts(price)
 

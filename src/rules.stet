@@ -302,17 +302,15 @@ fn due_cut(order: auction.Order, own: [auction.Order], held: Int, owner: members
   if left < order.terms.kilograms { :not_held(max(left, 0)) } else { none }
 }
 
-// A closed round's offers as they stood, leaving out those of which nothing did.
-fn rows_that_stood(db: State, number: Int) -> List<OfferRow> {
-  db.offers.all().under(number).to_list().filter_map(row => as_it_stood(row, db.cuts.get(row.0)))
+// These offers as they stood, leaving out those of which nothing did.
+fn orders_that_stood(rows: [OfferRow], cuts: Cuts) -> List<auction.Order> {
+  orders_of(rows).filter_map(order => as_it_stood(order, cuts.get(rows[order.id].0)))
 }
 
-fn as_it_stood(row: OfferRow, cut: Private<Cut>?) -> OfferRow? {
-  stored = cut else return copy row
+fn as_it_stood(order: auction.Order, cut: Private<Cut>?) -> auction.Order? {
+  stored = cut else return order
   :not_held(stood) = unsealed(stored) else return none
-  offer = unsealed(row.1)
-  terms = Terms { ..offer.terms, kilograms: try Kilograms.of(stood) }
-  (row.0, Private(row.1.owner, Offer { ..offer, terms }))
+  auction.Order { ..order, terms: Terms { ..order.terms, kilograms: try Kilograms.of(stood) } }
 }
 
 // Each order's id is its row's index.
@@ -327,19 +325,19 @@ fn orders_of(rows: [OfferRow]) -> List<auction.Order> {
 // doesn't call `Settlement.filled`, since the closing does.
 fn follows_auction(db: State, number: Int) -> Bool {
   some(Round { species, status: :closed(outcome), .. }) = db.rounds.get(number) else return true
-  rows = rows_that_stood(db, number)
-  settlement = auction.settle(orders_of(rows))
+  rows = db.offers.all().under(number).to_list()
+  settlement = auction.settle(orders_that_stood(rows, db.cuts))
   fills = settlement.map(it => it.leased_out + it.taken_on) else []
 
   outcome.price == settlement?.price
     and outcome.kilograms * 2 == fills.sum(fill => fill.kilograms)
     and db.trades.count_under(number) == fills.count(fill => fill.kilograms > 0)
     and fills.all(fill => {
-      key = rows[fill.order.id].0
+      (key, offer) = rows[fill.order.id]
       stored = db.trades.get(key) else return fill.kilograms == 0
       trade = unsealed(stored)
       stored.owner == key.1
-        and (trade.species, trade.terms) == (species, fill.order.terms)
+        and (trade.species, trade.terms) == (species, unsealed(offer).terms)
         and outcome.price == trade.price
         and trade.kilograms == fill.kilograms
     })
@@ -349,7 +347,8 @@ fn follows_auction(db: State, number: Int) -> Bool {
 // price.
 fn has_own_chart(db: State, number: Int) -> Bool {
   if db.rounds.get(number)?.status is not some(:closed(_)) { return true }
-  offers = rows_that_stood(db, number).map(row => unsealed(row.1).terms)
+  rows = db.offers.all().under(number).to_list()
+  offers = orders_that_stood(rows, db.cuts).map(order => order.terms)
   var chart = List<Level>(), supply = 0
   var demand = offers.sum(offer => if offer.side is :take_on { offer.kilograms } else { 0 })
   for offer in offers.sorted_by(it => it.limit.units) {

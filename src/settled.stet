@@ -7,8 +7,8 @@ part of state
 pub spec fn State.is_settled(self, number: Int) -> Bool {
   some(Round { species, status: :closed(outcome), .. }) = @rounds.row(number) else return false
   chart = @charts.row(number) else return false
-  rows = standing(@offers, @cuts, number)
-  orders = as_orders(rows)
+  rows = @offers.all().under(number).to_list()
+  orders = standing(rows, @cuts)
   auction.is_fair(
     orders,
     outcome.price,
@@ -16,6 +16,9 @@ pub spec fn State.is_settled(self, number: Int) -> Bool {
     order => saved_weight(@trades, rows, order),
   )
     and auction.is_chart_of(chart, orders)
+    and (every key: OfferKey {
+      key.0 != number or @cuts.row(key) is none or is_own_cut(@cuts.row(key), key, @offers.row(key))
+    })
     and every key: OfferKey {
       key.0 != number
         or @trades.row(key) is none
@@ -23,8 +26,21 @@ pub spec fn State.is_settled(self, number: Int) -> Bool {
     }
 }
 
-pub spec fn standing(offers: Offers, cuts: Cuts, number: Int) -> [OfferRow] {
-  offers.all().under(number).to_list().filter_map(row => as_it_stood(row, cuts.row(row.0)))
+// The cut under this key is an offer's owner's, and leaves less than was offered.
+pub spec fn is_own_cut(row: Private<Cut>?, key: OfferKey, offer: Private<Offer>?) -> Bool {
+  (some(cut), some(offered)) = (row, offer) else return false
+  cut.owner == key.1
+    and if unsealed(cut) is :not_held(stood) { 0 <= stood < unsealed(offered).terms.kilograms }
+}
+
+// These offers as they stood, leaving out those of which nothing did.
+pub spec fn standing(rows: [OfferRow], cuts: Cuts) -> [auction.Order] {
+  as_orders(rows).filter_map(order => as_it_stood(order, saved_cut(cuts, rows, order)))
+}
+
+spec fn saved_cut(cuts: Cuts, rows: [OfferRow], order: auction.Order) -> Private<Cut>? {
+  (key, _) = try rows.get(order.id)
+  cuts.row(key)
 }
 
 // Each order's id is its row's index.
@@ -57,4 +73,13 @@ pub spec fn is_own_trade(
     and trade.species == species
     and outcome.price == trade.price
     and trade.at == outcome.at
+}
+
+pub proof fn ids_stay_apart(made: [auction.Order], rows: [OfferRow], cuts: Cuts) {
+  require made.all_distinct(it => it.id)
+  claim made
+    .filter_map(order => as_it_stood(order, saved_cut(cuts, rows, order)))
+    .all_distinct(it => it.id)
+
+  if made.size > 0 { ids_stay_apart(made[..made.size - 1], rows, cuts) }
 }

@@ -355,15 +355,6 @@ fn broken_after_cutting(make_edit: fn(edit State)) -> Text? {
   broken_by("olga", landed: 70, db => {
     force_close(edit db, 2.00, 30, 30)
     force_cut(edit db, "ann", :not_held(30))
-    trade = Trade {
-      species: cod,
-      terms: lease(30, 2.00),
-      price: 2.00,
-      kilograms: 30,
-      at: Moment.epoch(),
-    }
-
-    db.trades.put((2, "ann", 1), Private("ann", trade))
     db.charts.put(2, cod_chart.map(level => Level { ..level, supply: 30 }))
     make_edit(edit db)
   })
