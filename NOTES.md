@@ -1,16 +1,16 @@
 # Notes
 
 ## Open questions
-The brief doesn't settle this, so the app does what's said here until the owner decides.
+The brief and the tickets don't settle this, so the app does what's said here until the owner decides.
 
-- **When does a lease end?** Never, since the app knows no fishing year. An officer records landings and each new year's allowance by deducting and adding quota.
+- **May an upload write dates and weights in other ways?** No, only as 2027-01-04 and 1200. A spreadsheet may save those as 04/01/2027 and 1,200, but each of these can be read in two ways, so such a row is listed as one to correct.
 
 ## Rules that must always hold
 
 ### Who may see and do what
 - **Anyone,** signed in or not, sees the rounds, and each closed round's price, weight and chart.
-- **A boat owner** also sees their own boat, quota, offers and results, and nobody else's. Once an officer has registered their boat, they can make, change and withdraw their own offers.
-- **An officer** lists species, registers boats, adds and deducts quota, invites and disables owners, and opens, moves, closes and cancels rounds. They see every boat's quota, and everyone's offers in a round that has closed. They can't make offers, or adjust their own quota.
+- **A boat owner** also sees their own boat, quota, landings, offers and results, and what they owe, and nobody else's. Once an officer has registered their boat, they can make, change and withdraw their own offers.
+- **An officer** lists species, registers boats, adds and deducts quota, records, uploads and voids landings, ends a species' year, invites and disables owners, and opens, moves, closes and cancels rounds. They see every boat's quota, and everyone's offers in a round that has closed. They can't make offers, adjust their own quota, or record or void their own boat's landings.
 - **An admin** is an officer who also gives out roles.
 
 ### The auction
@@ -21,19 +21,27 @@ These hold of the offers that stood at closing.
 4. The best-priced offers are filled first, and then the earliest. Nobody trades more than they offered.
 
 ### Offers
-5. Nobody can see another person's offer before the round closes, or tell that it was made, changed or withdrawn, beyond the officers' count of boats. That includes what an officer is told on deducting quota or changing an account. A canceled round's offers stay sealed for good.
+5. Nobody can see another person's offer before the round closes, or tell that it was made, changed or withdrawn, beyond the officers' count of boats. That includes what an officer is told on deducting quota, changing an account, recording, uploading or voiding landings, or ending a year. A canceled round's offers stay sealed for good.
 6. Only its owner can make, change or withdraw an offer, and only before the closing time.
-7. A new or changed offer to lease out has to fit, with the boat's others, in what it holds. No boat leases out more than it holds at closing, and nobody's quota goes below zero.
+7. A new or changed offer to lease out has to fit, with the boat's others, in what it holds. No boat leases out more than it holds at closing.
 8. Nobody trades with themselves. If an owner is an officer, an admin or disabled when the round closes, all their offers in it lapse.
 
 ### The record
 9. A species has one open round at most.
 10. A round is settled once. Once it's closed or canceled, nothing about it changes.
-11. Quota only moves by a trade or by an officer's adjustment, and neither is ever edited or removed. An adjustment says which officer made it, and when.
+11. Quota only moves by a trade, an adjustment, a landing, a voiding or a lapse. Each is a line on the boat's statement, and is never edited or removed. All but a trade say which officer made them, and when.
 12. A closed round's price, trades and chart are those of its own offers, as they stood.
 13. A boat or a species is never removed.
 14. A closing time is within the 31 days after it's set, and is never brought forward.
 15. A round and its trades are dated when it closed. That's its closing time, unless an officer closed it early.
+
+### Landings and the fishing year
+16. What a boat holds of a species, less what it owes, is the sum of its statement's lines for that species. It never both holds and owes one species.
+17. Only a landing makes a boat owe more.
+18. Each landing counts exactly once until it's voided, however often it's sent. A sales note has at most one unvoided landing for each species, in all years together.
+19. An upload records all its new rows, or none.
+20. A landing is voided once at most, and only in the year in which it was recorded. That gives back just its weight.
+21. A species' year never ends while it has an open round. When it ends, all that each boat holds of it lapses, even the officer's own, and what's owed carries over. Nothing lapses at any other time.
 
 ## Other rules that you'd notice
 - Anyone can create an account. An account has one boat, which can be registered once its owner has joined or accepted their invitation.
@@ -48,13 +56,23 @@ These hold of the offers that stood at closing.
 - An offer can be partly filled. What's left of it lapses, and isn't carried into the next round.
 - A boat can have ten offers in a round. It can be on both sides, if all its limits to take on are below all its limits to lease out.
 - Changing an offer makes it the latest, so it loses its place among offers at the same price.
-- Quota that's taken on can be leased out in a later round.
+- Quota that's taken on can be leased out in a later round. A lease ends when the species' year does.
 - An officer can add quota, or deduct up to what a boat holds, at any time. That changes no offer, and its owner can still withdraw any offer, and make or change offers to take on.
 - While a boat's offers to lease out come to more than it holds, the round's page tells its owner by how much, and that they'll be cut.
 - At closing, a boat's offers to lease out stand only up to what it then holds: its lowest limit first, and then its earliest. An offer that's cut keeps its place. If nothing of it stood, its limit isn't an offered price.
 - If an owner is enabled or made an owner again before closing, their offers stand in their old places. An admin's offers, and a disabled officer's, are shown as having lapsed because the owner was an officer.
 - Holdings and accounts are read as the round is settled. For one that falls due, that's just after its closing time, or as the server starts if it was down.
 - An owner's result, the officers' table and the spreadsheet show what was offered and, where less stood, how much and why. Rounds that closed before offers could be cut stood in full.
+- A landing has a sales note's number of 1 to 40 characters, a date, a boat, a species and a weight. Notes match whatever their capitals and outer spaces, and those spaces aren't kept or counted.
+- A landing takes effect when it's recorded, and belongs to that fishing year, whatever its date. It's never refused for lack of quota, or because a round is open or the owner is disabled.
+- What a boat lands beyond its holding is owed, and whatever it gains of that species pays that off first. While it owes, it holds 0 kg, for offers, cuts and deductions alike. Owing gives no priority in a round.
+- An owner sees what they owe under My quota, and on the page of that species' open round. A statement's balance below zero reads as "300 kg owed".
+- An upload is a CSV file in UTF-8, with the headings Note, Date, Registration, Species and Kilograms, in that order and in any capitals. Blank rows, blank cells after the fifth, and spaces around a value are ignored. It can have 5,000 other rows, counting those that are skipped, and 10 MB.
+- In an upload, registrations and species match as they do when checking for doubles. If older data has two that match, the row is refused until one is corrected.
+- An upload skips a row whose five values all match an earlier row or a recorded landing, even a voided one, or one of the officer's own boat. If any other row can't be recorded, each such row is listed with its line in the file and the first thing that's wrong with it.
+- Voiding takes a reason. The note can then be used again, and the form accepts even the same five values.
+- An officer ends a species' year under Species, after confirming how many boats and kilograms will lapse. That's refused if those figures have since changed, or if someone else has since ended that year.
+- The Fleet list shows what each boat has landed this year, holds and owes of one species, which at first is the first in the alphabet. Voided landings don't count as landed, and nor do deductions, whatever their reason.
 - A statement lists each species' changes in the order that they happened, even if the server's clock was set back.
 - Renaming a species or a boat changes how it's shown everywhere, including in open and past rounds.
 - When a round closes or is canceled, each owner with an offer in it is sent one email, unless they've been disabled. It has the price and a link, and nothing private.
