@@ -18,6 +18,12 @@ pub fn check_may_adjust(tx: Tx, owner_id: Str) {
   }
 }
 
+pub fn check_may_land(tx: Tx, owner_id: Str) {
+  if owner_id == tx.user_id {
+    fail calls.forbidden("Another officer has to record or void your own boat's landings.")
+  }
+}
+
 // Returns why this person can't make offers, or none if they can.
 pub fn offer_refusal(db: State, user_id: Str, rank: Int) -> Str? {
   if rank >= Role.officer.rank() {

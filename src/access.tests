@@ -5,8 +5,8 @@ import server/two_worlds
 import ../share/terms { Kilograms }
 import ./account { joined, mailed_code, signed_in }
 import ./helpers {
-  add_species, Bar, busy_harbor, close_round, grant, harbor, Harbor, impose, lease, open_round,
-  owner, seen_round, want,
+  add_species, Bar, busy_harbor, close_round, grant, harbor, Harbor, impose, land, lease,
+  open_round, owner, seen_round, want,
 }
 import ./main { play }
 import ./offers { offers_of }
@@ -263,12 +263,13 @@ fn set_up_users(name: Str) -> Customer {
   crab = add_species(admin, "{name} crab")
   grant(admin, name, crab, 1_000)
   admin.send(Server.quota.adjust(id_of(admin, name), landing(crab, 10)))
+  land(admin, name, "{name} note", 10, species: crab)
   Customer {
     people: [user],
     staff: [copy admin, copy clerk],  // They may see every user's data.
     staff_only: [
-      "/rounds/*", "/_calls/book/*", "/_calls/fleet/*", "/_calls/people/*", "/_calls/quota/adjust",
-      "/_calls/quota/of_boat", "/_calls/rounds/*", "/_calls/species/*",
+      "/rounds/*", "/_calls/book/*", "/_calls/fleet/*", "/_calls/landings/*", "/_calls/people/*",
+      "/_calls/quota/adjust", "/_calls/quota/of_boat", "/_calls/rounds/*", "/_calls/species/*",
     ],
     refused: [(signed_out, "/_calls/account/is_admin"), (clerk, only_for_admins)],
     leavers: [(leaver, admin.new_call(Server.people.set_disabled(leaver_id, true)))],

@@ -1,11 +1,13 @@
 // What the scenes share.
 import calls { Seen }
 import test_tabs { BrowserTab, css }
+import time
 import unicode
 import server/scenarios { TestClient }
 import ../share/terms { Kilograms, Price, Terms }
 import ./account { joined, signed_in }
 import ./fleet
+import ./landings
 import ./market
 import ./offers
 import ./people { id_of }
@@ -15,8 +17,11 @@ import ./species
 
 // Has someone join, and registers a boat for them. Ann's is the "ann's boat", or "PD ann".
 pub fn owner(office: TestClient, name: Str) -> TestClient {
+  boat_owner(office, name, fleet.Details { name: "{name}'s boat", registration: "PD {name}" })
+}
+
+fn boat_owner(office: TestClient, name: Str, details: fleet.Details) -> TestClient {
   client = joined(name)
-  details = fleet.Details { name: "{name}'s boat", registration: "PD {name}" }
   office.send(Server.fleet.register(id_of(office, name), details))
   client
 }
@@ -38,10 +43,31 @@ pub fn grant(office: TestClient, name: Str, species: Int, kilograms: Kilograms) 
   office.send(Server.quota.adjust(id_of(office, name), entry))
 }
 
-// Records a landing of cod.
+// Deducts cod, as officers did for a landing before those could be recorded.
 pub fn deduct(office: TestClient, name: Str, kilograms: Kilograms) {
   entry = quota.Entry { species_id: 1, direction: :deduct, kilograms, reason: "Landed" }
   office.send(Server.quota.adjust(id_of(office, name), entry))
+}
+
+pub fn january(day: Int) -> time.Date { time.Date.of(2027, 1, day) else panic("that's a date") }
+
+// Records a landing that's dated January 4. Species 1 is cod.
+pub fn land(office: TestClient, name: Str, note: Str, kilograms: Kilograms, species: Int = 1) {
+  entry = landings.Entry { note, date: january(4), species_id: species, kilograms }
+  office.send(Server.landings.record(id_of(office, name), entry))
+}
+
+// What an owner is told that they hold of a species, and that they owe.
+pub fn standing(owner: TestClient, species: Int = 1) -> (Int, Int) {
+  holdings = owner.send(Server.quota.mine())?.holdings else []
+  holding = holdings.first_where(it => it.species_id == species) else return (0, 0)
+  (holding.kilograms, holding.owed)
+}
+
+// An owner's statement's balances for cod, from the oldest.
+pub fn balances(owner: TestClient) -> List<Int> {
+  lines = owner.send(Server.quota.mine())?.lines else []
+  lines.reversed().filter(line => line.species == "Cod").map(line => line.balance)
 }
 
 // A change to an owner's account that has their offers lapse.
@@ -104,6 +130,23 @@ pub fn busy_harbor() -> Harbor {
   people.cy.send(Server.offers.make(1, want(200, 2.50)))
   people.cy.send(Server.offers.make(1, want(900, 2.00)))
   people
+}
+
+// Cod and hake are listed, as species 1 and 2. There's no round, and nobody has any quota.
+pub type Port {
+  pub office: TestClient,
+  pub tern: TestClient,
+  pub skua: TestClient,
+  pub petrel: TestClient,
+}
+
+pub fn port() -> Port {
+  office = signed_in("admin")
+  for name in ["Cod", "Hake"] { _ = add_species(office, name) }
+  tern = boat_owner(office, "tern", fleet.Details { name: "Tern", registration: "PD 340" })
+  skua = boat_owner(office, "skua", fleet.Details { name: "Skua", registration: "PD 12" })
+  petrel = boat_owner(office, "petrel", fleet.Details { name: "Petrel", registration: "PD 9" })
+  Port { office, tern, skua, petrel }
 }
 
 // The round as an officer who is about to decide on it sees it now.

@@ -25,7 +25,7 @@ pub data Offer {
 }
 
 // Where the user stands in a round. `refusal` says why they can't make offers, if they can't.
-pub data Position { refusal: Text?, held: Int, offers: List<Offer> }
+pub data Position { refusal: Text?, held: Int, owed: Int, offers: List<Offer> }
 
 fn listed(db: State, user: User, round: Int) -> List<Offer> {
   access.own_offers(db, user, round).map(saved => shown(db, user, saved))
@@ -41,9 +41,11 @@ fn shown(db: State, user: User, saved: access.OwnOffer) -> Offer {
 // Returns none for a visitor.
 export query position(visitor: User?, db: State, round: Int) -> Position? by anyone {
   user = try visitor
+  species = market.saved_round(db, round).species
   Position {
     refusal: access.offer_refusal(db, user.id, user.role).map(reason => Text(reason)),
-    held: db.held(user.id, market.saved_round(db, round).species),
+    held: db.held(user.id, species),
+    owed: db.owed(user.id, species),
     offers: listed(db, user, round),
   }
 }
@@ -121,7 +123,7 @@ fn check_fits(terms: Terms, others: [Terms], held: Int) {
     fail calls.invalid("You can have {max_offers} offers in a round. Change or withdraw one.")
   }
 
-  // After a deduction, the others may come to more than the boat holds.
+  // After a deduction or a landing, the others may come to more than the boat holds.
   spare = max(held - leased_out(others), 0)
   if terms.side is :lease_out and terms.kilograms > spare {
     fail calls.invalid("You have {kg(spare)} left to lease out.", field: "kilograms")

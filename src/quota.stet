@@ -1,6 +1,7 @@
-// What each boat holds, and the statement of how it came to.
+// What each boat holds or owes, and the statement of how it came to.
 import calls
 import fields
+import time
 import server/backend { Staff, Tx, User }
 import ../share/amounts { kg }
 import ../share/terms { Kilograms, Price }
@@ -8,13 +9,17 @@ import ./access
 import ./account
 import ./fleet
 import ./species
-import ./state { Adjustment, Direction, OfferKey, Reason, State, Trade }
+import ./state { Adjustment, Direction, OfferKey, Posting, Reason, State, Trade }
 
-pub data Holding { key species_id: Int, species: Text, kilograms: Int }
+pub data Holding { key species_id: Int, species: Text, kilograms: Int, owed: Int }
 
-pub type Cause = adjusted(reason: Text, officer: Text) | traded(round: Int, price: Price)
+pub type Cause =
+  | adjusted(reason: Text, officer: Text)
+  | traded(round: Int, price: Price)
+  | landed(note: Text, date: time.Date, officer: Text)
 
-// `change` is negative if quota left the boat, and `balance` is what it then held of that species.
+// `change` is negative if quota left the boat, and `balance` is what it then held of that species,
+// less what it owed.
 pub data Line {
   key number: Int = 0,
   at: Moment,
@@ -50,31 +55,45 @@ fn statement(db: State, owner_id: Str, read_trade: fn(OfferKey) -> Trade?) -> St
     trade_line(db, key.0, trade)
   })
 
+  postings = db.postings.all()
+    .under(owner_id)
+    .values()
+    .map(it => (posting_line(db, it), some(it.lines_before)))
+
   all_species = species.all(db)
-  var lines = by_date(all_species.map(it => history(it.name, adjustments, trades)))
+  var lines = by_date(
+    all_species.map(it => history(it.name, postings, history(it.name, adjustments, trades)))
+  )
   add_balances(edit lines)
   holdings = all_species
     .filter(it => lines.any(line => line.species == it.name))
-    .map(it => Holding { species_id: it.id, species: it.name, kilograms: db.held(owner_id, it.id) })
+    .map(it => Holding {
+      species_id: it.id,
+      species: it.name,
+      kilograms: db.held(owner_id, it.id),
+      owed: db.owed(owner_id, it.id),
+    })
+
   Statement { boat, holdings, lines: lines.reversed() }
 }
 
-// One species' lines, in the order that they happened. Each adjustment has its `trades_before`.
-fn history(name: Str, adjustments: [(Line, Int?)], all_trades: [Line]) -> List<Line> {
-  trades = all_trades.filter(line => line.species == name)
-  var lines = List<Line>(), trades_listed = 0
-  for (line, trades_before) in adjustments {
+// One species' lines of two kinds, in the order that they happened. Each of `placed` says how many
+// of the others came before it, unless the first release saved it.
+fn history(name: Str, placed: [(Line, Int?)], all_others: [Line]) -> List<Line> {
+  others = all_others.filter(line => line.species == name)
+  var lines = List<Line>(), others_listed = 0
+  for (line, others_before) in placed {
     if line.species != name { continue }
-    place = trades_before else trades.count(trade => trade.at < line.at)
-    while trades_listed < place {
-      lines.push(trades[trades_listed])
-      trades_listed += 1
+    place = others_before else others.count(other => other.at < line.at)
+    while others_listed < place {
+      lines.push(others[others_listed])
+      others_listed += 1
     }
 
     lines.push(line)
   }
 
-  lines + trades[trades_listed..]
+  lines + others[others_listed..]
 }
 
 // Interleaves the species' histories, and keeps each in its own order even where its dates go back.
@@ -107,6 +126,18 @@ fn trade_line(db: State, round: Int, trade: Trade) -> Line {
     species: species.name_of(db, trade.species),
     cause: :traded(round, trade.price),
     change: trade.change(),
+  }
+}
+
+fn posting_line(db: State, posting: Posting) -> Line {
+  officer = account.name_of(db, posting.officer_id)
+  Line {
+    at: posting.at,
+    species: species.name_of(db, posting.species),
+    cause: match posting.event {
+      :landed(landing) => :landed(landing.note, landing.date, officer)
+    },
+    change: posting.change(),
   }
 }
 

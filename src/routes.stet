@@ -6,6 +6,7 @@ import ./account_mail
 import ./book
 import ./closing
 import ./fleet
+import ./landings
 import ./market
 import ./offers
 import ./people
@@ -28,6 +29,7 @@ pub fn add(edit router: backend.Router) {
   book.add_routes(edit router)
   book.add_download(edit router)
   fleet.add_routes(edit router)
+  landings.add_routes(edit router)
   market.add_routes(edit router)
   offers.add_routes(edit router)
   people.add_routes(edit router)

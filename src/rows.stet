@@ -57,7 +57,7 @@ pub type Reason = Text
 
 pub type Direction = add | deduct
 
-// A change that an officer made to a boat's quota, as for a year's allowance or a landing.
+// A change that an officer made to a boat's quota, as for a year's allowance.
 // `trades_before` is how many trades the boat had made in that species, which places it on the
 // statement even if the server's clock was changed. The first release didn't save that.
 pub data Adjustment {
@@ -82,6 +82,46 @@ pub Totals is store.Indexes<(Text, Int), Adjustment> {
     }
   }
 }
+
+// ## Landings
+
+pub type Note = Text where not it.is_blank() and it.char_count() <= 40
+
+pub data Landing { note: Note, date: time.Date, kilograms: Kilograms }
+
+// Notes match whatever their capitals and outer spaces.
+pub fn note_key(note: Str) -> Text { unicode.name_key(note) }
+
+pub type Event = landed(Landing)
+
+// A line on a boat's statement that's neither an adjustment nor a trade. `lines_before` is how many
+// of those the boat had in that species, which places it even if the server's clock was changed.
+pub data Posting { species: Int, event: Event, officer_id: Text, at: Moment, lines_before: Int }
+
+// The change to its boat's quota.
+pub fn Posting.change(self) -> Int {
+  match @event {
+    :landed(landing) => -Int(landing.kilograms)
+  }
+}
+
+// `lost` is as in Totals, and `note` has each landing's note and species.
+pub data PostingIndexes { lost: store.Index<(Text, Int)>, note: store.Index<(Text, Int)> }
+
+pub PostingIndexes is store.Indexes<PostingKey, Posting> {
+  fn add_keys(edit self, key: PostingKey, posting: Posting) {
+    match posting.event {
+      :landed(landing) => {
+        @lost.add_amount((key.0, posting.species), landing.kilograms)
+        @note.add((note_key(landing.note), posting.species))
+      }
+    }
+  }
+}
+
+// An owner's id, and a number that's counted from 1 for each.
+pub type PostingKey = (Text, Int)
+pub type Postings = store.Table<PostingKey, Posting, store.InMemory, PostingIndexes>
 
 // ## Rounds
 

@@ -15,6 +15,7 @@ pub State is saved_state.Stored {
       species,
       boats,
       adjustments,
+      postings,
       rounds,
       offers,
       last_place: _,
@@ -63,7 +64,27 @@ pub State is saved_state.Stored {
     kept_signature = tx.keeps_rule("an adjustment says who made it, and when", is_signed)
     proved require kept_signature
 
-    tx.guard_rule("nobody's quota goes below zero", is_never_overdrawn(before, after))
+    tx.guard_rule("only a landing makes a boat owe more", is_never_overdrawn(before, after))
+
+    // ## Landings
+
+    stays_posted = postings.all_old_rows(before.postings, _ => false)
+    kept_postings = tx.keeps_rule("a posting is never edited or removed", stays_posted)
+    proved require kept_postings
+
+    by_another =
+      postings.all_changes(before.postings, (key, _, _) => is_officer and key.0 != tx.user_id)
+    kept_poster = tx.keeps_rule("only an officer posts, and not their own landings", by_another)
+    proved require kept_poster
+
+    has_author = postings.all_changes(before.postings, (_, _, row) => {
+      row is some(posting) and posting.officer_id == tx.user_id and posting.at == tx.now
+    })
+
+    kept_author = tx.keeps_rule("a posting says who made it, and when", has_author)
+    proved require kept_author
+
+    tx.guard_rule("a note has one unvoided landing of a species", uses_notes_once(before, after))
 
     // ## Rounds
 
@@ -195,7 +216,7 @@ pub State is saved_state.Stored {
   // These are also tested of all the rows when a release starts on data that another one saved.
   // `rules` sees to it that nothing which they refer to is removed.
   fn invariants(before: State, after: State, edit checks: saved_state.Checks) {
-    State { species, boats, adjustments, rounds, offers, .. } = after
+    State { species, boats, adjustments, postings, rounds, offers, .. } = after
 
     is_registered = adjustments.all_changes(before.adjustments, (key, _, row) => {
       adjustment = row else return true
@@ -204,6 +225,14 @@ pub State is saved_state.Stored {
 
     kept_quota = checks.keeps_rule("an adjustment's boat and species exist", is_registered)
     proved require kept_quota
+
+    has_boat = postings.all_changes(before.postings, (key, _, row) => {
+      posting = row else return true
+      boats.has(key.0) and species.has(posting.species)
+    })
+
+    kept_posting = checks.keeps_rule("a posting's boat and species exist", has_boat)
+    proved require kept_posting
 
     is_listed = rounds.all_new_values(before.rounds, round => round.species, id => species.has(id))
     kept_round = checks.keeps_rule("a round's species exists", is_listed)
@@ -242,15 +271,26 @@ fn lists_no_double(before: State, after: State) -> Bool {
     })
 }
 
+fn owes_no_more(before: State, after: State, owner_id: Str, species: Int) -> Bool {
+  after.owed(owner_id, species) <= before.owed(owner_id, species)
+}
+
 fn is_never_overdrawn(before: State, after: State) -> Bool {
   after.adjustments.all_changes(before.adjustments, (key, _, row) => {
     adjustment = row else return true
-    after.held(key.0, adjustment.species) >= 0
+    owes_no_more(before, after, key.0, adjustment.species)
   })
     and after.trades.all_changes(before.trades, (key, _, row) => {
       stored = row else return true
-      after.held(key.1, unsealed(stored).species) >= 0
+      owes_no_more(before, after, key.1, unsealed(stored).species)
     })
+}
+
+fn uses_notes_once(before: State, after: State) -> Bool {
+  after.postings.all_changes(before.postings, (_, _, row) => {
+    some(Posting { species, event: :landed(landing), .. }) = row else return true
+    after.postings.count_by(it => it.note, (note_key(landing.note), species)) == 1
+  })
 }
 
 fn offers_go_last(before: State, after: State) -> Bool {
@@ -260,8 +300,8 @@ fn offers_go_last(before: State, after: State) -> Bool {
   })
 }
 
-// A deduction may have left the owner's other offers at more than they hold. That only stops a new
-// or changed offer to lease out.
+// A deduction or a landing may have left the owner's other offers at more than they hold. That only
+// stops a new or changed offer to lease out.
 fn can_meet_offer(db: State, key: OfferKey) -> Bool {
   (number, owner_id, _) = key
   round = db.rounds.get(number) else return false

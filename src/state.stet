@@ -4,6 +4,7 @@ part rows
 part rules
 part settled
 
+import time
 import unicode
 import server/members
 import server/private_rows
@@ -24,6 +25,7 @@ pub type State {
   pub boats: store.Table<Text, Boat, store.InMemory, BoatIndexes> = store.Table(),
   // By owner, and numbered from 1 for each.
   pub adjustments: store.Table<(Text, Int), Adjustment, store.InMemory, Totals> = store.Table(),
+  pub postings: Postings = store.Table(),
   // Numbered from 1, in the order that they were opened.
   pub rounds: store.Table<Int, Round, store.InMemory, RoundIndexes> = store.Table(),
   pub offers: store.Table<OfferKey, Private<Offer>> = store.Table(),
@@ -38,12 +40,41 @@ pub type State {
 
 pub State is store.Tables
 
-// The kilograms of a species that an owner holds.
-pub fn State.held(self, owner_id: Str, species: Int) -> Int {
+// The kilograms of a species that an owner holds. That's none while they owe some.
+pub fn State.held(self, owner_id: Str, species: Int) -> Int { max(@balance(owner_id, species), 0) }
+
+pub fn State.owed(self, owner_id: Str, species: Int) -> Int { max(-@balance(owner_id, species), 0) }
+
+// The sum of an owner's statement's lines for a species.
+fn State.balance(self, owner_id: Str, species: Int) -> Int {
   key: (Text, Int) = (owner_id, species)
   gained: Int = @adjustments.sum_by(it => it.gained, key) + @trades.sum_by(it => it.gained, key)
   lost: Int = @adjustments.sum_by(it => it.lost, key) + @trades.sum_by(it => it.lost, key)
-  gained - lost
+  gained - lost - @postings.sum_by(it => it.lost, key)
+}
+
+// The landings of a species that have been recorded on a note.
+pub fn State.landings_on(self, note: Str, species: Int) -> List<(PostingKey, Landing)> {
+  rows = @postings.all_with_key(it => it.note, (note_key(note), species)).to_list()
+  rows.map(((key, posting)) => {
+    :landed(landing) = posting.event
+    (key, landing)
+  })
+}
+
+// A posting that this change's officer makes now, for `post` to save.
+pub fn State.posting(self, tx: Tx, owner_id: Str, species: Int, event: Event) -> (Text, Posting) {
+  key: (Text, Int) = (owner_id, species)
+  adjusted = @adjustments.count_by(it => it.gained, key) + @adjustments.count_by(it => it.lost, key)
+  lines_before = adjusted + @trade_count(owner_id, species)
+  (owner_id, Posting { species, event, officer_id: tx.user_id, at: tx.now, lines_before })
+}
+
+// Adds each posting to the end of its owner's.
+pub fn post(edit postings: Postings, made: [(Text, Posting)]) {
+  for (owner_id, posting) in made {
+    postings.insert((owner_id, postings.count_under(owner_id) + 1), posting)
+  }
 }
 
 // How many trades an owner has made in a species.

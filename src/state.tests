@@ -1,7 +1,7 @@
 // These tests break each rule on purpose. The mutations never do, so nothing else would notice if a
 // rule were weakened or removed.
 import ./closing
-import ./helpers { lease, want }
+import ./helpers { january, lease, want }
 
 const cod = 1
 
@@ -55,7 +55,7 @@ fn broken_by(
   make_edit: fn(edit State),
 ) -> Text? {
   var before = sample_state()
-  if landed is some(kilograms) { land(edit before, kilograms) }
+  if landed is some(kilograms) { deduct(edit before, kilograms) }
   role = if user_id == "olga" { Role.officer } else { Role.owner }
   var after = copy before, tx = saved_state.fake_tx(user_id, Moment.epoch() + delay, role.rank())
   make_edit(edit after)
@@ -122,13 +122,73 @@ test "an adjustment's boat and species exist" {
     == "an adjustment's boat and species exist"
 }
 
-fn land(edit db: State, kilograms: Kilograms) {
+fn deduct(edit db: State, kilograms: Kilograms) {
   db.adjustments.put(("ann", 2), adjustment(:deduct, kilograms))
 }
 
-test "nobody's quota goes below zero" {
-  expect broken_by("olga", db => land(edit db, 100)) is none
-  expect broken_by("olga", db => land(edit db, 101)) == "nobody's quota goes below zero"
+fn landing(note: Note, kilograms: Kilograms) -> Event {
+  :landed(Landing { note, date: january(4), kilograms })
+}
+
+fn by_olga(event: Event) -> Posting {
+  Posting { species: cod, event, officer_id: "olga", at: Moment.epoch(), lines_before: 0 }
+}
+
+// Saves a posting without any of the mutations' checks.
+fn force_post(edit db: State, owner: Str, posting: Posting) {
+  db.postings.put((owner, db.postings.count_under(owner) + 1), posting)
+}
+
+// Returns the rule that stops Olga's edit, once Ann has landed 130 kg on note A1 and so owes 30.
+fn broken_after_landing(make_edit: fn(edit State)) -> Text? {
+  var before = sample_state()
+  force_post(edit before, "ann", by_olga(landing("A1", 130)))
+  var after = copy before, tx = saved_state.fake_tx("olga", Moment.epoch(), Role.officer.rank())
+  make_edit(edit after)
+  saved_state.run_rules(before, after, edit tx)
+  tx.broken_rule.map(rule => "{rule.text()}")
+}
+
+test "only a landing makes a boat owe more" {
+  rule = "only a landing makes a boat owe more"
+  expect broken_by("olga", db => deduct(edit db, 100)) is none
+  expect broken_by("olga", db => deduct(edit db, 101)) == rule
+  expect broken_after_landing(db => force_post(edit db, "ann", by_olga(landing("A2", 5)))) is none
+  expect broken_after_landing(db => db.adjustments.put(("ann", 2), adjustment(:add, 1))) is none
+  expect broken_after_landing(db => deduct(edit db, 1)) == rule
+  expect broken_after_landing(db => force_close(edit db, 2.00, 50, 50)) == rule
+}
+
+test "a posting is never edited or removed" {
+  rule = "a posting is never edited or removed"
+  expect broken_after_landing(db => db.postings.remove(("ann", 1))) == rule
+  expect broken_after_landing(db => db.postings.put(("ann", 1), by_olga(landing("A1", 13)))) == rule
+}
+
+test "only an officer posts, and not their own landings" {
+  (user, owner) = each(("ann", "bo"), ("olga", "olga"))
+  posting = Posting { ..by_olga(landing("A1", 5)), officer_id: user }
+  expect broken_by(user, db => force_post(edit db, owner, posting))
+    == "only an officer posts, and not their own landings"
+}
+
+test "a posting says who made it, and when" {
+  real = by_olga(landing("A1", 5))
+  forged = each(Posting { ..real, officer_id: "oscar" }, Posting { ..real, at: real.at + 1ms })
+  expect broken_by("olga", db => force_post(edit db, "bo", forged))
+    == "a posting says who made it, and when"
+}
+
+test "a posting's boat and species exist" {
+  (owner, species) = each(("stranger", cod), ("bo", 2))
+  posting = Posting { ..by_olga(landing("A1", 5)), species }
+  expect broken_by("olga", db => force_post(edit db, owner, posting))
+    == "a posting's boat and species exist"
+}
+
+test "a note has one unvoided landing of a species" {
+  expect broken_after_landing(db => force_post(edit db, "bo", by_olga(landing("a1", 5))))
+    == "a note has one unvoided landing of a species"
 }
 
 test "a round that's over never changes" {

@@ -1,6 +1,7 @@
 // One boat, as an officer sees it.
 import editing { Draft }
 import ../../src/fleet { Boat }
+import ../../src/landings
 import ../../src/quota
 import ../../src/species { Species }
 import ./layout { Field, FormButtons, FormDialog, Shell }
@@ -13,6 +14,7 @@ view BoatScreen(owner_id: Text) at "/fleet/{owner_id}" in Shell {
   live all_species = await Server.species.list()
   var is_correcting = false
   var is_adjusting = false
+  var is_recording = false
 
   <title>{@boat.details.name}</title>
   <header>
@@ -21,12 +23,16 @@ view BoatScreen(owner_id: Text) at "/fleet/{owner_id}" in Shell {
       <p>"{@boat.details.registration} · Owned by {@boat.owner_name}"</p>
     </hgroup>
     <button class="ghost" on.click={@is_correcting = true}>"Edit details"</button>
-    <button class="primary" on.click={@is_adjusting = true}>"Adjust quota"</button>
+    <button on.click={@is_adjusting = true}>"Adjust quota"</button>
+    <button class="primary" on.click={@is_recording = true}>"Record a landing"</button>
   </header>
   <Holdings holdings={@statement.holdings}/>
   <StatementTable lines={@statement.lines}/>
   if @is_adjusting {
     <AdjustDialog boat={@boat} all_species={@all_species} on.close={@is_adjusting = false}/>
+  }
+  if @is_recording {
+    <LandingDialog boat={@boat} all_species={@all_species} on.close={@is_recording = false}/>
   }
   if @is_correcting {
     <DetailsDialog boat={@boat} on.close={@is_correcting = false}/>
@@ -71,13 +77,26 @@ view AdjustDialog(boat: Boat, all_species: List<Species>, on.close) {
         </select>
       </label>
       <Field label="Kilograms" name="kilograms" inputmode="numeric" required autocomplete="off"/>
-      <Field
-        label="Reason"
-        name="reason"
-        required
-        placeholder="This year's allowance, or a landing"
-      />
+      <Field label="Reason" name="reason" required placeholder="This year's allowance"/>
       <FormButtons submit="Save" on.cancel={on.close()}/>
+    </form>
+  </FormDialog>
+}
+
+view LandingDialog(boat: Boat, all_species: List<Species>, on.close) {
+  <FormDialog title="Record a landing for {boat.details.name}" on.close={on.close()}>
+    <form
+      key={boat.owner_id}
+      on.submit={
+        await Server.landings.record(boat.owner_id, form)
+        on.close()
+      }
+    >
+      <Field label="Sales note's number" name="note" required autocomplete="off"/>
+      <Field label="Date landed" name="date" type="date" required/>
+      <SpeciesField choices={all_species}/>
+      <Field label="Kilograms" name="kilograms" inputmode="numeric" required autocomplete="off"/>
+      <FormButtons submit="Record" on.cancel={on.close()}/>
     </form>
   </FormDialog>
 }

@@ -103,6 +103,10 @@ view QuotaSummary(position: Position) {
     <dl class="facts position">
       <dt>"You hold"</dt>
       <dd>{kg(position.held)}</dd>
+      if position.owed > 0 {
+        <dt>"You owe"</dt>
+        <dd class="danger">{kg(position.owed)}</dd>
+      }
       <dt>"Offered to lease out"</dt>
       <dd>{kg(@offered)}</dd>
       <dt>"Left to offer"</dt>

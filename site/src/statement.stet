@@ -2,14 +2,18 @@
 import locale
 import extra/data_table
 import extra/data_table { DataTable, column }
-import ../../share/amounts { kg, pounds, signed_kg }
+import ../../share/amounts { held_or_owed, kg, pounds, signed_kg }
 import ../../src/quota { Holding, Line }
 
 pub view Holdings(holdings: List<Holding>) {
   if not holdings.is_empty() {
     <dl class="stats holdings">
       for holding in holdings {
-        <div><dt>{holding.species}</dt><dd>{kg(holding.kilograms)}</dd></div>
+        <div>
+          <dt>{holding.species}</dt>
+          <dd>{kg(holding.kilograms)}</dd>
+          if holding.owed > 0 { <dd class="danger">"{kg(holding.owed)} owed"</dd> }
+        </div>
       }
     </dl>
   }
@@ -37,7 +41,7 @@ pub view StatementTable(lines: List<Line>) {
         "species" => "{line.species}"
         "why" => <CauseText line={line}/>
         "change" => "{signed_kg(line.change)}"
-        else => "{kg(line.balance)}"
+        else => "{held_or_owed(line.balance)}"
       }
     }
   </DataTable>
@@ -45,7 +49,11 @@ pub view StatementTable(lines: List<Line>) {
 
 view CauseText(line: Line) {
   match line.cause {
-    :adjusted(reason, officer) => <span>{reason} <span class="muted">" ({officer})"</span></span>
+    :adjusted(reason, officer) => <Signed text={reason} officer={officer}/>
+    :landed(note, date, officer) => <Signed
+      text="Landed on {locale.date(date)}, note {note}"
+      officer={officer}
+    />
     :traded(round, price) => {
       verb = if line.change < 0 { "Leased out" } else { "Took on" }
       <span>
@@ -54,4 +62,8 @@ view CauseText(line: Line) {
       </span>
     }
   }
+}
+
+view Signed(text: Str, officer: Str) {
+  <span>{text} <span class="muted">" ({officer})"</span></span>
 }

@@ -1,0 +1,37 @@
+// How officers record what a boat has landed. Nothing here asks what a boat holds or has offered,
+// since a landing is never refused for either.
+import calls
+import time
+import unicode
+import server/backend { Staff, Tx }
+import ../share/amounts { kg }
+import ../share/terms { Kilograms }
+import ./access
+import ./species
+import ./state { Landing, Note, State }
+
+pub data Entry { note: Text, date: time.Date, species_id: Int, kilograms: Kilograms }
+
+export mutation record(_: Staff, edit db: State, edit tx: Tx, owner_id: Text, entry: Entry) {
+  access.check_may_land(tx, owner_id)
+  if not db.boats.has(owner_id) { fail calls.not_found("There's no such boat.") }
+  _ = species.name_of(db, entry.species_id)
+  landing = Landing { note: read_note(entry.note), date: entry.date, kilograms: entry.kilograms }
+  check_note_is_free(db, landing.note, entry.species_id)
+  state.post(edit db.postings, [db.posting(tx, owner_id, entry.species_id, :landed(landing))])
+}
+
+fn read_note(typed: Str) -> Note {
+  Note.of(unicode.trim(typed))
+    else fail calls.invalid("A sales note's number has 1 to 40 characters.", field: "note")
+}
+
+fn check_note_is_free(db: State, note: Note, species_id: Int) {
+  (key, other) = db.landings_on(note, species_id).first() else return
+  boat = db.boats.get(key.0) else panic("a posting's boat exists")
+  name = species.name_of(db, species_id)
+  fail calls.invalid(
+    "Note {other.note} already has {kg(other.kilograms)} of {name}, landed by {boat.registration} on {other.date}.",
+    field: "note",
+  )
+}

@@ -1,0 +1,124 @@
+import test_tabs { css }
+import server/scenarios { TestClient }
+import ./account { joined, signed_in }
+import ./helpers {
+  add_species, balances, close_round, deduct, grant, impose, january, land, lease, open_round, port,
+  Port, standing, table_rows, want,
+}
+import ./main { play }
+import ./offers { offers_of }
+import ./people { id_of }
+import ./book
+
+with scenarios
+
+test "an officer records a landing on a boat's page, and its owner sees what they owe"
+    with test_tabs {
+  play(() => {
+    Port { office, tern, .. } = port()
+    grant(office, "tern", 1, 200)
+    grant(office, "tern", 2, 100)
+    tab = office.open_tab("/fleet/{id_of(office, "tern")}")
+    tab.click("Record a landing")
+    tab.type("Sales note's number", "x".repeat(41))
+    tab.type("Date landed", "2027-01-04")
+    tab.type("Species", "Cod")
+    tab.type("Kilograms", "500")
+    tab.click("Record")
+    expect tab.is_visible("A sales note's number has 1 to 40 characters.")
+    tab.type("Sales note's number", " A1 ")
+    tab.click("Record")
+
+    own = tern.open_tab("/quota")
+    expect own.texts(css(".holdings div > *")) == ["Cod", "0 kg", "300 kg owed", "Hake", "100 kg"]
+    expect table_rows(own, "Statement") == [
+      "Mar 1, 2027 | Cod | Landed on Jan 4, 2027, note A1 (Admin) | −500 kg | 300 kg owed",
+      "Mar 1, 2027 | Hake | This year's allowance (Admin) | +100 kg | 100 kg",
+      "Mar 1, 2027 | Cod | This year's allowance (Admin) | +200 kg | 200 kg",
+    ]
+
+    own.visit("/rounds/{open_round(office, 1)}")
+    expect own.texts(css(".position > *"))[..4] == ["You hold", "0 kg", "You owe", "300 kg"]
+    own.visit("/rounds/{open_round(office, 2)}")
+    expect own.texts(css(".position dd")) == ["100 kg", "0 kg", "100 kg"]
+  })
+}
+
+test "a boat that owes holds nothing, and what it gains pays that off first" {
+  play(() => {
+    Port { office, tern, skua, .. } = port()
+    grant(office, "tern", 1, 200)
+    grant(office, "tern", 2, 100)
+    grant(office, "skua", 1, 250)
+    land(office, "tern", "A1", 500)
+    expect standing(tern) == (0, 300) and standing(tern, 2) == (100, 0)
+
+    round = open_round(office, 1)
+    expect deduct(office, "tern", 1) fails e and e.message == "This boat holds only 0 kg of Cod."
+    expect tern.send(Server.offers.make(round, lease(1, 2.00))) fails e
+      and e.message == "You have 0 kg left to lease out."
+    skua.send(Server.offers.make(round, lease(250, 2.00)))
+    tern.send(Server.offers.make(round, want(400, 3.00)))
+    close_round(office, round)
+    expect office.send(Server.book.entries(round)).map(it => it.amount) == [500.00, 500.00]
+    expect standing(tern) == (0, 50)
+
+    grant(office, "tern", 1, 80)
+    expect standing(tern) == (30, 0) and balances(tern) == [200, -300, -50, 30]
+  })
+}
+
+test "owing gives no priority in a round, and quota that's been leased out can't be landed" {
+  play(() => {
+    Port { office, tern, skua, petrel } = port()
+    land(office, "tern", "A1", 300)
+    grant(office, "skua", 1, 300)
+    round = open_round(office, 1)
+    skua.send(Server.offers.make(round, lease(300, 2.00)))
+    for owner in [petrel, tern] { owner.send(Server.offers.make(round, want(300, 2.00))) }
+    close_round(office, round)
+    land(office, "skua", "A2", 100)
+    expect (standing(petrel), standing(tern), standing(skua)) == ((300, 0), (0, 300), (0, 100))
+  })
+}
+
+test "a note has one landing of each species, whatever its capitals and outer spaces" {
+  play(() => {
+    Port { office, tern, skua, .. } = port()
+    land(office, "tern", "Bé 7", 400)
+    for note in ["Bé 7", " BÉ 7\u{a0}", "be\u{301} 7"] {
+      for name in ["tern", "skua"] {
+        expect land(office, name, note, 10) fails e
+          and e.message == "Note Bé 7 already has 400 kg of Cod, landed by PD 340 on 2027-01-04."
+      }
+    }
+
+    land(office, "tern", "bé 7", 10, species: 2)
+    for note in ["Bé7", " {"é".repeat(40)} "] { land(office, "skua", note, 10) }
+    expect (standing(tern), standing(tern, 2), standing(skua)) == ((0, 400), (0, 10), (0, 20))
+    expect land(office, "skua", each("", " "), 10) fails e and e.field == "note"
+  })
+}
+
+test "a landing is recorded for a disabled owner, but not for an officer's own boat" {
+  play(() => {
+    office = port().office
+    impose(office, "skua", :disabled)
+    impose(office, "tern", :made_officer)
+    officer = signed_in("tern")
+    land(officer, "skua", "A1", 10)
+    expect land(officer, "tern", "A2", 10) fails e
+      and e.message == "Another officer has to record or void your own boat's landings."
+    land(office, "tern", "A2", 10)
+  })
+}
+
+test "a landing needs a boat and a species that are listed" {
+  play(() => {
+    office = port().office
+    _ = joined("ann")
+    expect land(office, "ann", "A1", 10) fails e and e.message == "There's no such boat."
+    expect land(office, "tern", "A1", 10, species: 3) fails e
+      and e.message == "There's no such species."
+  })
+}
