@@ -57,6 +57,11 @@ pub fn land(office: TestClient, name: Str, note: Str, kilograms: Kilograms, spec
   office.send(Server.landings.record(id_of(office, name), entry))
 }
 
+// Voids the posting with this number, counting a boat's landings, voidings and lapses from 1.
+pub fn void(office: TestClient, name: Str, number: Int) {
+  office.send(Server.landings.void(id_of(office, name), number, "Misread"))
+}
+
 // What an owner is told that they hold of a species, and that they owe.
 pub fn standing(owner: TestClient, species: Int = 1) -> (Int, Int) {
   holdings = owner.send(Server.quota.mine())?.holdings else []

@@ -1,5 +1,5 @@
-// How officers record what a boat has landed. Nothing here asks what a boat holds or has offered,
-// since a landing is never refused for either.
+// How officers record what a boat has landed, and void a mistake. Nothing here asks what a boat
+// holds or has offered, since a landing is never refused for either.
 import calls
 import time
 import unicode
@@ -8,7 +8,7 @@ import ../share/amounts { kg }
 import ../share/terms { Kilograms }
 import ./access
 import ./species
-import ./state { Landing, Note, State }
+import ./state { Landing, Note, Posting, Reason, State }
 
 pub data Entry { note: Text, date: time.Date, species_id: Int, kilograms: Kilograms }
 
@@ -27,11 +27,33 @@ fn read_note(typed: Str) -> Note {
 }
 
 fn check_note_is_free(db: State, note: Note, species_id: Int) {
-  (key, other) = db.landings_on(note, species_id).first() else return
+  (key, other) =
+    db.landings_on(note, species_id).first_where(it => not db.is_voided(it.0)) else return
   boat = db.boats.get(key.0) else panic("a posting's boat exists")
   name = species.name_of(db, species_id)
   fail calls.invalid(
     "Note {other.note} already has {kg(other.kilograms)} of {name}, landed by {boat.registration} on {other.date}.",
     field: "note",
   )
+}
+
+// `number` is the landing's among its boat's postings. A landing never changes, so there's nothing
+// else that the officer could have seen.
+export mutation void(
+  _: Staff,
+  edit db: State,
+  edit tx: Tx,
+  owner_id: Text,
+  number: Int,
+  reason: Reason,
+) {
+  access.check_may_land(tx, owner_id)
+  some(Posting { species: species_id, event: :landed(landing), .. }) =
+    db.postings.get((owner_id, number)) else fail calls.not_found("There's no such landing.")
+  if db.is_voided((owner_id, number)) {
+    fail calls.invalid("That landing has already been voided.")
+  }
+
+  voiding = db.posting(tx, owner_id, species_id, :voided(number, landing, reason))
+  state.post(edit db.postings, [voiding])
 }

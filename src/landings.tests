@@ -1,9 +1,11 @@
+import tasks
 import test_tabs { css }
 import server/scenarios { TestClient }
+import server/scenarios { wait }
 import ./account { joined, signed_in }
 import ./helpers {
   add_species, balances, close_round, deduct, grant, impose, january, land, lease, open_round, port,
-  Port, standing, table_rows, want,
+  Port, standing, table_rows, void, want,
 }
 import ./main { play }
 import ./offers { offers_of }
@@ -120,5 +122,78 @@ test "a landing needs a boat and a species that are listed" {
     expect land(office, "ann", "A1", 10) fails e and e.message == "There's no such boat."
     expect land(office, "tern", "A1", 10, species: 3) fails e
       and e.message == "There's no such species."
+  })
+}
+
+// ## Voiding
+
+test "an officer finds a landing by its note and voids it, which frees the note" with test_tabs {
+  play(() => {
+    Port { office, tern, .. } = port()
+    grant(office, "tern", 1, 400)
+    land(office, "tern", "A1", 530)
+    land(office, "tern", "B2", 7, species: 2)
+    expect land(office, "tern", "A1", 350) fails e and e.field == "note"
+
+    tab = office.open_tab("/fleet/{id_of(office, "tern")}")
+    tab.type(css("input[type=search]"), "a1")
+    wait(1s)
+    expect table_rows(tab, "Statement").size == 1
+    tab.click("Void Cod on note A1")
+    expect tab.is_visible("The boat gets 530 kg of Cod back. This can't be undone.")
+    tab.type("Reason", "Misread")
+    tab.click("Void it")
+    expect standing(tern) == (400, 0) and not tab.is_visible("Void Cod on note A1")
+    expect void(office, "tern", 1) fails e and e.message == "That landing has already been voided."
+
+    land(office, "tern", "A1", 350)
+    expect table_rows(tern.open_tab("/quota"), "Statement").filter(it => it.contains("Cod")) == [
+      "Mar 1, 2027 | Cod | Landed on Jan 4, 2027, note A1 (Admin) | −350 kg | 50 kg",
+      "Mar 1, 2027 | Cod | Voided the landing on note A1: Misread (Admin) | +530 kg | 400 kg",
+      "Mar 1, 2027 | Cod | Landed on Jan 4, 2027, note A1 (Admin) | −530 kg | 130 kg owed",
+      "Mar 1, 2027 | Cod | This year's allowance (Admin) | +400 kg | 400 kg",
+    ]
+  })
+}
+
+test "a voiding pays off what's owed first, and the same landing can be recorded again" {
+  play(() => {
+    Port { office, tern, .. } = port()
+    land(office, "tern", "A1", 100)
+    land(office, "tern", "A2", 30)
+    void(office, "tern", 1)
+    expect standing(tern) == (0, 30)
+    land(office, "tern", "A1", 100)
+    expect balances(tern) == [-100, -130, -30, -130]
+  })
+}
+
+test "only a landing can be voided, and not by an officer whose boat it is" {
+  play(() => {
+    office = port().office
+    for note in ["A1", "A2"] { land(office, "tern", note, 100) }
+    void(office, "tern", 1)
+    for (name, number) in [("tern", 3), ("tern", 4), ("skua", 1)] {
+      expect void(office, name, number) fails e and e.message == "There's no such landing."
+    }
+
+    impose(office, "tern", :made_officer)
+    expect void(signed_in("tern"), "tern", 2) fails e and e.kind is :forbidden
+  })
+}
+
+test "a landing that's recorded or voided by several officers at once counts once" {
+  play(() => {
+    Port { office, tern, .. } = port()
+    id = id_of(office, "tern")
+    entry = Entry { note: "A1", date: january(4), species_id: 1, kilograms: 100 }
+    simulate(only: [], () => {
+      recorded =
+        tasks.map_index(3, _ => office.post_call(Server.landings.record(id, entry)).status())
+      voided =
+        tasks.map_index(3, _ => office.post_call(Server.landings.void(id, 1, "Oops")).status())
+      expect recorded.sorted() == [200, 400, 400] and voided.sorted() == [200, 400, 400]
+      expect balances(tern) == [-100, 0]
+    })
   })
 }

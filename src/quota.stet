@@ -9,17 +9,19 @@ import ./access
 import ./account
 import ./fleet
 import ./species
-import ./state { Adjustment, Direction, OfferKey, Posting, Reason, State, Trade }
+import ./state { Adjustment, Direction, OfferKey, Posting, PostingKey, Reason, State, Trade }
 
 pub data Holding { key species_id: Int, species: Text, kilograms: Int, owed: Int }
 
 pub type Cause =
   | adjusted(reason: Text, officer: Text)
   | traded(round: Int, price: Price)
-  | landed(note: Text, date: time.Date, officer: Text)
+  | landed(date: time.Date, officer: Text)
+  | voided(reason: Text, officer: Text)
 
 // `change` is negative if quota left the boat, and `balance` is what it then held of that species,
-// less what it owed.
+// less what it owed. `note` is blank but for a landing or a voiding. While a landing can be voided,
+// `voidable` is the number to void it by.
 pub data Line {
   key number: Int = 0,
   at: Moment,
@@ -27,6 +29,8 @@ pub data Line {
   cause: Cause,
   change: Int,
   balance: Int = 0,
+  note: Text = "",
+  voidable: Int? = none,
 }
 
 pub Line is fields.Fields
@@ -57,8 +61,8 @@ fn statement(db: State, owner_id: Str, read_trade: fn(OfferKey) -> Trade?) -> St
 
   postings = db.postings.all()
     .under(owner_id)
-    .values()
-    .map(it => (posting_line(db, it), some(it.lines_before)))
+    .to_list()
+    .map(((key, it)) => (posting_line(db, key, it), some(it.lines_before)))
 
   all_species = species.all(db)
   var lines = by_date(
@@ -129,15 +133,20 @@ fn trade_line(db: State, round: Int, trade: Trade) -> Line {
   }
 }
 
-fn posting_line(db: State, posting: Posting) -> Line {
+fn posting_line(db: State, key: PostingKey, posting: Posting) -> Line {
   officer = account.name_of(db, posting.officer_id)
+  (cause, note): (Cause, Text) = match posting.event {
+    :landed(landing) => (:landed(landing.date, officer), landing.note)
+    :voided(_, landing, reason) => (:voided(reason, officer), landing.note)
+  }
+
   Line {
     at: posting.at,
     species: species.name_of(db, posting.species),
-    cause: match posting.event {
-      :landed(landing) => :landed(landing.note, landing.date, officer)
-    },
+    cause,
     change: posting.change(),
+    note,
+    voidable: if posting.event is :landed(_) and not db.is_voided(key) { key.1 } else { none },
   }
 }
 

@@ -92,7 +92,8 @@ pub data Landing { note: Note, date: time.Date, kilograms: Kilograms }
 // Notes match whatever their capitals and outer spaces.
 pub fn note_key(note: Str) -> Text { unicode.name_key(note) }
 
-pub type Event = landed(Landing)
+// A voiding has the number of the boat's posting that it voids, and a copy of that landing.
+pub type Event = landed(Landing) | voided(number: Int, landing: Landing, reason: Reason)
 
 // A line on a boat's statement that's neither an adjustment nor a trade. `lines_before` is how many
 // of those the boat had in that species, which places it even if the server's clock was changed.
@@ -102,11 +103,16 @@ pub data Posting { species: Int, event: Event, officer_id: Text, at: Moment, lin
 pub fn Posting.change(self) -> Int {
   match @event {
     :landed(landing) => -Int(landing.kilograms)
+    :voided(_, landing, _) => landing.kilograms
   }
 }
 
-// `lost` is as in Totals, and `note` has each landing's note and species.
-pub data PostingIndexes { lost: store.Index<(Text, Int)>, note: store.Index<(Text, Int)> }
+pub data PostingIndexes {
+  gained: store.Index<(Text, Int)>,  // These two are as in Totals.
+  lost: store.Index<(Text, Int)>,
+  note: store.Index<(Text, Int)>,  // each landing's note and species
+  voids: store.Index<PostingKey>,  // each voiding's landing
+}
 
 pub PostingIndexes is store.Indexes<PostingKey, Posting> {
   fn add_keys(edit self, key: PostingKey, posting: Posting) {
@@ -114,6 +120,10 @@ pub PostingIndexes is store.Indexes<PostingKey, Posting> {
       :landed(landing) => {
         @lost.add_amount((key.0, posting.species), landing.kilograms)
         @note.add((note_key(landing.note), posting.species))
+      }
+      :voided(number, landing, _) => {
+        @gained.add_amount((key.0, posting.species), landing.kilograms)
+        @voids.add((key.0, number))
       }
     }
   }

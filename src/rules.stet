@@ -85,6 +85,7 @@ pub State is saved_state.Stored {
     proved require kept_author
 
     tx.guard_rule("a note has one unvoided landing of a species", uses_notes_once(before, after))
+    tx.guard_rule("a voiding gives back one landing, once", voids_once(before, after))
 
     // ## Rounds
 
@@ -289,7 +290,18 @@ fn is_never_overdrawn(before: State, after: State) -> Bool {
 fn uses_notes_once(before: State, after: State) -> Bool {
   after.postings.all_changes(before.postings, (_, _, row) => {
     some(Posting { species, event: :landed(landing), .. }) = row else return true
-    after.postings.count_by(it => it.note, (note_key(landing.note), species)) == 1
+    keys = after.postings.all_with_key(it => it.note, (note_key(landing.note), species)).keys()
+    keys.size - keys.sum(key => after.postings.count_by(it => it.voids, key)) <= 1
+  })
+}
+
+fn voids_once(before: State, after: State) -> Bool {
+  after.postings.all_changes(before.postings, (key, _, row) => {
+    some(Posting { species, event: :voided(number, landing, _), .. }) = row else return true
+    voided = before.postings.get((key.0, number)) else return false
+    voided.species == species
+      and voided.event == :landed(landing)
+      and after.postings.count_by(it => it.voids, (key.0, number)) == 1
   })
 }
 

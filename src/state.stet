@@ -50,16 +50,20 @@ fn State.balance(self, owner_id: Str, species: Int) -> Int {
   key: (Text, Int) = (owner_id, species)
   gained: Int = @adjustments.sum_by(it => it.gained, key) + @trades.sum_by(it => it.gained, key)
   lost: Int = @adjustments.sum_by(it => it.lost, key) + @trades.sum_by(it => it.lost, key)
-  gained - lost - @postings.sum_by(it => it.lost, key)
+  gained - lost + @postings.sum_by(it => it.gained, key) - @postings.sum_by(it => it.lost, key)
 }
 
-// The landings of a species that have been recorded on a note.
+// The landings of a species that have been recorded on a note, even if they've been voided.
 pub fn State.landings_on(self, note: Str, species: Int) -> List<(PostingKey, Landing)> {
   rows = @postings.all_with_key(it => it.note, (note_key(note), species)).to_list()
   rows.map(((key, posting)) => {
-    :landed(landing) = posting.event
+    :landed(landing) = posting.event else panic("the index only has landings")
     (key, landing)
   })
+}
+
+pub fn State.is_voided(self, landing: PostingKey) -> Bool {
+  @postings.count_by(it => it.voids, landing) > 0
 }
 
 // A posting that this change's officer makes now, for `post` to save.

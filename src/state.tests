@@ -191,6 +191,29 @@ test "a note has one unvoided landing of a species" {
     == "a note has one unvoided landing of a species"
 }
 
+fn voiding(number: Int, kilograms: Kilograms) -> Posting {
+  by_olga(:voided(number, Landing { note: "A1", date: january(4), kilograms }, "Misread"))
+}
+
+test "a voiding gives back one landing, once" {
+  rule = "a voiding gives back one landing, once"
+  expect broken_after_landing(db => {
+    force_post(edit db, "ann", voiding(1, 130))
+    force_post(edit db, "bo", by_olga(landing("A1", 5)))
+  }) is none
+
+  (owner, wrong) = each(
+    ("bo", voiding(1, 130)),
+    ("ann", voiding(2, 130)),
+    ("ann", voiding(1, 131)),
+    ("ann", Posting { ..voiding(1, 130), species: 2 }),
+  )
+  expect broken_after_landing(db => force_post(edit db, owner, wrong)) == rule
+  expect broken_after_landing(db => {
+    for _ in 0..2 { force_post(edit db, "ann", voiding(1, 130)) }
+  }) == rule
+}
+
 test "a round that's over never changes" {
   reworded = Round { ..cod_round, status: :canceled(Moment.epoch(), "Fog") }
   expect broken_by("olga", db => db.rounds.put(1, reworded)) == "a round that's over never changes"

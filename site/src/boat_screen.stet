@@ -1,8 +1,9 @@
 // One boat, as an officer sees it.
 import editing { Draft }
+import ../../share/amounts { kg }
 import ../../src/fleet { Boat }
 import ../../src/landings
-import ../../src/quota
+import ../../src/quota { Line }
 import ../../src/species { Species }
 import ./layout { Field, FormButtons, FormDialog, Shell }
 import ./species_screen { SpeciesField }
@@ -15,6 +16,7 @@ view BoatScreen(owner_id: Text) at "/fleet/{owner_id}" in Shell {
   var is_correcting = false
   var is_adjusting = false
   var is_recording = false
+  var voiding: Line? = none
 
   <title>{@boat.details.name}</title>
   <header>
@@ -27,7 +29,22 @@ view BoatScreen(owner_id: Text) at "/fleet/{owner_id}" in Shell {
     <button class="primary" on.click={@is_recording = true}>"Record a landing"</button>
   </header>
   <Holdings holdings={@statement.holdings}/>
-  <StatementTable lines={@statement.lines}/>
+  <StatementTable lines={@statement.lines}>
+    view controls(line) {
+      if line.voidable is not none {
+        <button
+          class="small ghost"
+          aria-label="Void {line.species} on note {line.note}"
+          on.click={@voiding = line}
+        >
+          "Void"
+        </button>
+      }
+    }
+  </StatementTable>
+  if @voiding is some(line) and line.voidable is some(number) {
+    <VoidDialog owner_id={owner_id} number={number} line={line} on.close={@voiding = none}/>
+  }
   if @is_adjusting {
     <AdjustDialog boat={@boat} all_species={@all_species} on.close={@is_adjusting = false}/>
   }
@@ -97,6 +114,25 @@ view LandingDialog(boat: Boat, all_species: List<Species>, on.close) {
       <SpeciesField choices={all_species}/>
       <Field label="Kilograms" name="kilograms" inputmode="numeric" required autocomplete="off"/>
       <FormButtons submit="Record" on.cancel={on.close()}/>
+    </form>
+  </FormDialog>
+}
+
+view VoidDialog(owner_id: Text, number: Int, line: Line, on.close) {
+  <FormDialog title="Void the landing on note {line.note}?" on.close={on.close()}>
+    <form
+      key={number}
+      on.submit={
+        await Server.landings.void(owner_id, number, form)
+        on.close()
+      }
+    >
+      <p>"The boat gets {kg(-line.change)} of {line.species} back. This can't be undone."</p>
+      <Field label="Reason" name="reason" required autocomplete="off"/>
+      <footer>
+        <button class="danger">"Void it"</button>
+        <button type="button" class="ghost" on.click={on.close()}>"Keep it"</button>
+      </footer>
     </form>
   </FormDialog>
 }

@@ -19,11 +19,12 @@ pub view Holdings(holdings: List<Holding>) {
   }
 }
 
-pub view StatementTable(lines: List<Line>) {
+// `controls` is drawn after what each line says.
+pub view StatementTable(lines: List<Line>, controls: view(Line) = view(_line) {}) {
   live columns = [
     column("at", "Date"),
     column("species", "Species", filter: true),
-    column("why", "What happened", cell_class: "wrap", has_data: false),
+    column("why", "What happened", cell_class: "wrap", also_shows: ["note"], has_data: false),
     column("change", "Change"),
     column("balance", "Balance", sortable: false),
   ]
@@ -39,7 +40,7 @@ pub view StatementTable(lines: List<Line>) {
       match field {
         "at" => "{locale.moment_date(line.at)}"
         "species" => "{line.species}"
-        "why" => <CauseText line={line}/>
+        "why" => { <CauseText line={line}/> controls(line) }
         "change" => "{signed_kg(line.change)}"
         else => "{held_or_owed(line.balance)}"
       }
@@ -50,8 +51,12 @@ pub view StatementTable(lines: List<Line>) {
 view CauseText(line: Line) {
   match line.cause {
     :adjusted(reason, officer) => <Signed text={reason} officer={officer}/>
-    :landed(note, date, officer) => <Signed
-      text="Landed on {locale.date(date)}, note {note}"
+    :landed(date, officer) => <Signed
+      text="Landed on {locale.date(date)}, note {line.note}"
+      officer={officer}
+    />
+    :voided(reason, officer) => <Signed
+      text="Voided the landing on note {line.note}: {reason}"
       officer={officer}
     />
     :traded(round, price) => {
