@@ -14,6 +14,7 @@ import ./people { id_of }
 import ./quota
 import ./rounds
 import ./species
+import ./years
 
 // Has someone join, and registers a boat for them. Ann's is the "ann's boat", or "PD ann".
 pub fn owner(office: TestClient, name: Str) -> TestClient {
@@ -60,6 +61,10 @@ pub fn land(office: TestClient, name: Str, note: Str, kilograms: Kilograms, spec
 // Voids the posting with this number, counting a boat's landings, voidings and lapses from 1.
 pub fn void(office: TestClient, name: Str, number: Int) {
   office.send(Server.landings.void(id_of(office, name), number, "Misread"))
+}
+
+pub fn end_year(office: TestClient, species: Int) {
+  office.send(Server.years.end(Seen.of(office.send(Server.years.figures(species)))))
 }
 
 // What an owner is told that they hold of a species, and that they owe.

@@ -48,10 +48,14 @@ export mutation void(
   reason: Reason,
 ) {
   access.check_may_land(tx, owner_id)
-  some(Posting { species: species_id, event: :landed(landing), .. }) =
+  some(Posting { species: species_id, year, event: :landed(landing), .. }) =
     db.postings.get((owner_id, number)) else fail calls.not_found("There's no such landing.")
   if db.is_voided((owner_id, number)) {
     fail calls.invalid("That landing has already been voided.")
+  }
+
+  if year != db.year(species_id) {
+    fail calls.invalid("That landing's year has ended, so it can't be voided.")
   }
 
   voiding = db.posting(tx, owner_id, species_id, :voided(number, landing, reason))

@@ -18,6 +18,7 @@ pub type Cause =
   | traded(round: Int, price: Price)
   | landed(date: time.Date, officer: Text)
   | voided(reason: Text, officer: Text)
+  | lapsed(officer: Text)
 
 // `change` is negative if quota left the boat, and `balance` is what it then held of that species,
 // less what it owed. `note` is blank but for a landing or a voiding. While a landing can be voided,
@@ -138,15 +139,19 @@ fn posting_line(db: State, key: PostingKey, posting: Posting) -> Line {
   (cause, note): (Cause, Text) = match posting.event {
     :landed(landing) => (:landed(landing.date, officer), landing.note)
     :voided(_, landing, reason) => (:voided(reason, officer), landing.note)
+    :lapsed(_) => (:lapsed(officer), "")
   }
 
+  can_be_voided = posting.event is :landed(_)
+    and posting.year == db.year(posting.species)
+    and not db.is_voided(key)
   Line {
     at: posting.at,
     species: species.name_of(db, posting.species),
     cause,
     change: posting.change(),
     note,
-    voidable: if posting.event is :landed(_) and not db.is_voided(key) { key.1 } else { none },
+    voidable: if can_be_voided { key.1 } else { none },
   }
 }
 

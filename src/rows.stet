@@ -83,7 +83,7 @@ pub Totals is store.Indexes<(Text, Int), Adjustment> {
   }
 }
 
-// ## Landings
+// ## Landings and the fishing year
 
 pub type Note = Text where not it.is_blank() and it.char_count() <= 40
 
@@ -93,17 +93,29 @@ pub data Landing { note: Note, date: time.Date, kilograms: Kilograms }
 pub fn note_key(note: Str) -> Text { unicode.name_key(note) }
 
 // A voiding has the number of the boat's posting that it voids, and a copy of that landing.
-pub type Event = landed(Landing) | voided(number: Int, landing: Landing, reason: Reason)
+pub type Event =
+  | landed(Landing)
+  | voided(number: Int, landing: Landing, reason: Reason)
+  | lapsed(kilograms: Size)
 
 // A line on a boat's statement that's neither an adjustment nor a trade. `lines_before` is how many
 // of those the boat had in that species, which places it even if the server's clock was changed.
-pub data Posting { species: Int, event: Event, officer_id: Text, at: Moment, lines_before: Int }
+// `year` is the species' fishing year when it was made.
+pub data Posting {
+  species: Int,
+  year: Int,
+  event: Event,
+  officer_id: Text,
+  at: Moment,
+  lines_before: Int,
+}
 
 // The change to its boat's quota.
 pub fn Posting.change(self) -> Int {
   match @event {
     :landed(landing) => -Int(landing.kilograms)
     :voided(_, landing, _) => landing.kilograms
+    :lapsed(kilograms) => -kilograms
   }
 }
 
@@ -125,6 +137,7 @@ pub PostingIndexes is store.Indexes<PostingKey, Posting> {
         @gained.add_amount((key.0, posting.species), landing.kilograms)
         @voids.add((key.0, number))
       }
+      :lapsed(kilograms) => @lost.add_amount((key.0, posting.species), kilograms)
     }
   }
 }
@@ -132,6 +145,8 @@ pub PostingIndexes is store.Indexes<PostingKey, Posting> {
 // An owner's id, and a number that's counted from 1 for each.
 pub type PostingKey = (Text, Int)
 pub type Postings = store.Table<PostingKey, Posting, store.InMemory, PostingIndexes>
+
+pub data YearEnd { officer_id: Text, at: Moment }
 
 // ## Rounds
 

@@ -16,6 +16,7 @@ pub State is saved_state.Stored {
       boats,
       adjustments,
       postings,
+      year_ends,
       rounds,
       offers,
       last_place: _,
@@ -66,26 +67,47 @@ pub State is saved_state.Stored {
 
     tx.guard_rule("only a landing makes a boat owe more", is_never_overdrawn(before, after))
 
-    // ## Landings
+    // ## Landings and the fishing year
 
     stays_posted = postings.all_old_rows(before.postings, _ => false)
-    kept_postings = tx.keeps_rule("a posting is never edited or removed", stays_posted)
+      and year_ends.all_old_rows(before.year_ends, _ => false)
+    kept_postings =
+      tx.keeps_rule("a posting or a year's end is never edited or removed", stays_posted)
     proved require kept_postings
 
-    by_another =
-      postings.all_changes(before.postings, (key, _, _) => is_officer and key.0 != tx.user_id)
+    by_another = postings.all_changes(before.postings, (key, _, row) => {
+      is_officer and (key.0 != tx.user_id or row?.event is some(:lapsed(_)))
+    })
+
     kept_poster = tx.keeps_rule("only an officer posts, and not their own landings", by_another)
     proved require kept_poster
 
     has_author = postings.all_changes(before.postings, (_, _, row) => {
-      row is some(posting) and posting.officer_id == tx.user_id and posting.at == tx.now
+      row is some(posting)
+        and (posting.officer_id, posting.at) == (tx.user_id, tx.now)
+        and posting.year == before.year(posting.species)
     })
 
     kept_author = tx.keeps_rule("a posting says who made it, and when", has_author)
     proved require kept_author
 
     tx.guard_rule("a note has one unvoided landing of a species", uses_notes_once(before, after))
-    tx.guard_rule("a voiding gives back one landing, once", voids_once(before, after))
+    tx.guard_rule(
+      "a voiding gives back one of this year's landings, once",
+      voids_once(before, after),
+    )
+
+    may_end = year_ends.all_changes(before.year_ends, (key, _, row) => {
+      is_officer
+        and row == YearEnd { officer_id: tx.user_id, at: tx.now }
+        and key.1 == before.year(key.0)
+        and rounds.count_by(it => it.open, key.0) == 0
+    })
+
+    kept_ending = tx.keeps_rule("only an officer ends a year, and not in an open round", may_end)
+    proved require kept_ending
+
+    tx.guard_rule("just what's held lapses, as its year ends", lapses_in_full(before, after))
 
     // ## Rounds
 
@@ -297,12 +319,22 @@ fn uses_notes_once(before: State, after: State) -> Bool {
 
 fn voids_once(before: State, after: State) -> Bool {
   after.postings.all_changes(before.postings, (key, _, row) => {
-    some(Posting { species, event: :voided(number, landing, _), .. }) = row else return true
+    some(Posting { species, year, event: :voided(number, landing, _), .. }) = row else return true
     voided = before.postings.get((key.0, number)) else return false
-    voided.species == species
+    (voided.species, voided.year) == (species, year)
       and voided.event == :landed(landing)
       and after.postings.count_by(it => it.voids, (key.0, number)) == 1
   })
+}
+
+fn lapses_in_full(before: State, after: State) -> Bool {
+  after.postings.all_changes(before.postings, (key, _, row) => {
+    some(Posting { species, year, event: :lapsed(kilograms), .. }) = row else return true
+    after.year_ends.has((species, year)) and 0 < kilograms == before.held(key.0, species)
+  })
+    and after.year_ends.all_changes(before.year_ends, ((species, _), _, _) => {
+      after.boats.all().keys().all(id => after.balance(id, species) == -before.owed(id, species))
+    })
 }
 
 fn offers_go_last(before: State, after: State) -> Bool {

@@ -25,7 +25,10 @@ pub type State {
   pub boats: store.Table<Text, Boat, store.InMemory, BoatIndexes> = store.Table(),
   // By owner, and numbered from 1 for each.
   pub adjustments: store.Table<(Text, Int), Adjustment, store.InMemory, Totals> = store.Table(),
+  // Each boat's landings, voidings and lapses.
   pub postings: Postings = store.Table(),
+  // By species, and the year that ended.
+  pub year_ends: store.Table<(Int, Int), YearEnd> = store.Table(),
   // Numbered from 1, in the order that they were opened.
   pub rounds: store.Table<Int, Round, store.InMemory, RoundIndexes> = store.Table(),
   pub offers: store.Table<OfferKey, Private<Offer>> = store.Table(),
@@ -53,6 +56,9 @@ fn State.balance(self, owner_id: Str, species: Int) -> Int {
   gained - lost + @postings.sum_by(it => it.gained, key) - @postings.sum_by(it => it.lost, key)
 }
 
+// A species' fishing years are numbered from 1.
+pub fn State.year(self, species: Int) -> Int { @year_ends.count_under(species) + 1 }
+
 // The landings of a species that have been recorded on a note, even if they've been voided.
 pub fn State.landings_on(self, note: Str, species: Int) -> List<(PostingKey, Landing)> {
   rows = @postings.all_with_key(it => it.note, (note_key(note), species)).to_list()
@@ -71,7 +77,17 @@ pub fn State.posting(self, tx: Tx, owner_id: Str, species: Int, event: Event) ->
   key: (Text, Int) = (owner_id, species)
   adjusted = @adjustments.count_by(it => it.gained, key) + @adjustments.count_by(it => it.lost, key)
   lines_before = adjusted + @trade_count(owner_id, species)
-  (owner_id, Posting { species, event, officer_id: tx.user_id, at: tx.now, lines_before })
+  (
+    owner_id,
+    Posting {
+      species,
+      year: @year(species),
+      event,
+      officer_id: tx.user_id,
+      at: tx.now,
+      lines_before,
+    },
+  )
 }
 
 // Adds each posting to the end of its owner's.

@@ -56,6 +56,15 @@ fn broken_by(
 ) -> Text? {
   var before = sample_state()
   if landed is some(kilograms) { deduct(edit before, kilograms) }
+  broken_from(before, user_id, delay, make_edit)
+}
+
+fn broken_from(
+  before: State,
+  user_id: Str,
+  delay: Duration = 0s,
+  make_edit: fn(edit State),
+) -> Text? {
   role = if user_id == "olga" { Role.officer } else { Role.owner }
   var after = copy before, tx = saved_state.fake_tx(user_id, Moment.epoch() + delay, role.rank())
   make_edit(edit after)
@@ -131,7 +140,7 @@ fn landing(note: Note, kilograms: Kilograms) -> Event {
 }
 
 fn by_olga(event: Event) -> Posting {
-  Posting { species: cod, event, officer_id: "olga", at: Moment.epoch(), lines_before: 0 }
+  Posting { species: cod, year: 1, event, officer_id: "olga", at: Moment.epoch(), lines_before: 0 }
 }
 
 // Saves a posting without any of the mutations' checks.
@@ -139,14 +148,15 @@ fn force_post(edit db: State, owner: Str, posting: Posting) {
   db.postings.put((owner, db.postings.count_under(owner) + 1), posting)
 }
 
-// Returns the rule that stops Olga's edit, once Ann has landed 130 kg on note A1 and so owes 30.
+// Ann has landed 130 kg on note A1, and so owes 30.
+fn state_after_landing() -> State {
+  var db = sample_state()
+  force_post(edit db, "ann", by_olga(landing("A1", 130)))
+  db
+}
+
 fn broken_after_landing(make_edit: fn(edit State)) -> Text? {
-  var before = sample_state()
-  force_post(edit before, "ann", by_olga(landing("A1", 130)))
-  var after = copy before, tx = saved_state.fake_tx("olga", Moment.epoch(), Role.officer.rank())
-  make_edit(edit after)
-  saved_state.run_rules(before, after, edit tx)
-  tx.broken_rule.map(rule => "{rule.text()}")
+  broken_from(state_after_landing(), "olga", make_edit)
 }
 
 test "only a landing makes a boat owe more" {
@@ -160,7 +170,7 @@ test "only a landing makes a boat owe more" {
 }
 
 test "a posting is never edited or removed" {
-  rule = "a posting is never edited or removed"
+  rule = "a posting or a year's end is never edited or removed"
   expect broken_after_landing(db => db.postings.remove(("ann", 1))) == rule
   expect broken_after_landing(db => db.postings.put(("ann", 1), by_olga(landing("A1", 13)))) == rule
 }
@@ -174,7 +184,11 @@ test "only an officer posts, and not their own landings" {
 
 test "a posting says who made it, and when" {
   real = by_olga(landing("A1", 5))
-  forged = each(Posting { ..real, officer_id: "oscar" }, Posting { ..real, at: real.at + 1ms })
+  forged = each(
+    Posting { ..real, officer_id: "oscar" },
+    Posting { ..real, at: real.at + 1ms },
+    Posting { ..real, year: 2 },
+  )
   expect broken_by("olga", db => force_post(edit db, "bo", forged))
     == "a posting says who made it, and when"
 }
@@ -195,8 +209,8 @@ fn voiding(number: Int, kilograms: Kilograms) -> Posting {
   by_olga(:voided(number, Landing { note: "A1", date: january(4), kilograms }, "Misread"))
 }
 
-test "a voiding gives back one landing, once" {
-  rule = "a voiding gives back one landing, once"
+test "a voiding gives back one of this year's landings, once" {
+  rule = "a voiding gives back one of this year's landings, once"
   expect broken_after_landing(db => {
     force_post(edit db, "ann", voiding(1, 130))
     force_post(edit db, "bo", by_olga(landing("A1", 5)))
@@ -212,6 +226,54 @@ test "a voiding gives back one landing, once" {
   expect broken_after_landing(db => {
     for _ in 0..2 { force_post(edit db, "ann", voiding(1, 130)) }
   }) == rule
+}
+
+const olgas_ending = YearEnd { officer_id: "olga", at: Moment.epoch() }
+
+// No round is open. Ann owes 30 kg, and Olga holds 5.
+fn state_at_years_end() -> State {
+  var db = state_after_landing()
+  db.rounds.put(2, canceled_round)
+  db.adjustments.put(("olga", 1), adjustment(:add, 5))
+  db
+}
+
+fn force_end(edit db: State, lapses: [(Str, Size)]) {
+  for (owner, kilograms) in lapses { force_post(edit db, owner, by_olga(:lapsed(kilograms))) }
+  db.year_ends.put((cod, 1), olgas_ending)
+}
+
+test "only an officer ends a year, and not in an open round" {
+  rule = "only an officer ends a year, and not in an open round"
+  before = state_at_years_end()
+  expect broken_after_landing(db => force_end(edit db, [])) == rule
+
+  (user, year, ending) = each(
+    ("ann", 1, YearEnd { ..olgas_ending, officer_id: "ann" }),
+    ("olga", 1, YearEnd { ..olgas_ending, officer_id: "oscar" }),
+    ("olga", 2, olgas_ending),
+  )
+  expect broken_from(before, user, db => db.year_ends.put((cod, year), ending)) == rule
+}
+
+test "just what's held lapses, as its year ends" {
+  (before, rule) = (state_at_years_end(), "just what's held lapses, as its year ends")
+  expect broken_from(before, "olga", db => force_end(edit db, [("olga", 5)])) is none
+  expect broken_from(before, "olga", db => force_post(edit db, "olga", by_olga(:lapsed(5)))) == rule
+
+  wrong: List<(Str, Size)> =
+    each([], [("olga", 4)], [("olga", 6)], [("olga", 5), ("olga", 5)], [("olga", 5), ("ann", 0)])
+  expect broken_from(before, "olga", db => force_end(edit db, wrong)) == rule
+}
+
+test "an ended year isn't reopened, and its landings aren't voided" {
+  var before = state_at_years_end()
+  force_end(edit before, [("olga", 5)])
+  expect broken_from(before, "olga", db => db.year_ends.remove((cod, 1)))
+    == "a posting or a year's end is never edited or removed"
+  late = Posting { ..voiding(1, 130), year: 2 }
+  expect broken_from(before, "olga", db => force_post(edit db, "ann", late))
+    == "a voiding gives back one of this year's landings, once"
 }
 
 test "a round that's over never changes" {

@@ -1,6 +1,11 @@
 // The officers' list of species.
+import calls { Seen }
 import editing { Draft }
+import widgets/dialog
+import widgets/toasts
+import ../../share/amounts { kg }
 import ../../src/species { Species }
+import ../../src/years
 import ./layout { Shell }
 
 view SpeciesScreen() at "/species" in Shell {
@@ -49,8 +54,30 @@ view SpeciesRow(species: Species) {
       <button class="small ghost" aria-label="Rename {species.name}" on.click={@is_renaming = true}>
         "Rename"
       </button>
+      <button
+        class="small"
+        aria-label="End the year for {species.name}"
+        on.click={await end_year(species)}
+      >
+        "End the year"
+      </button>
     }
   </li>
+}
+
+// The figures don't follow other people's changes, so the server is sent just those that were read.
+fn end_year(species: Species) {
+  figures = await Server.years.figures(species.id)
+  lapsing = "{kg(figures.kilograms)} will lapse, from {figures.boats.with_noun("boat", "boats")}."
+  if await dialog.confirm(
+    "End the year for {species.name}?",
+    detail: "{lapsing} What's owed carries over. This can't be undone.",
+    accept: "End it",
+    is_destructive: true,
+  ) {
+    await Server.years.end(Seen.of(figures))
+    toasts.show("{species.name}'s year has ended.", kind: :success)
+  }
 }
 
 view RenameForm(species: Species, on.close) {

@@ -59,6 +59,7 @@ view CauseText(line: Line) {
       text="Voided the landing on note {line.note}: {reason}"
       officer={officer}
     />
+    :lapsed(officer) => <Signed text="Lapsed at the year's end" officer={officer}/>
     :traded(round, price) => {
       verb = if line.change < 0 { "Leased out" } else { "Took on" }
       <span>
