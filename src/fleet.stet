@@ -5,13 +5,19 @@ import server/backend { Staff, Tx }
 import server/members
 import ./account
 import ./roles
+import ./species
 import ./state { database, Name, Registration, State }
 
 pub data Details { name: Name, registration: Registration }
 
-// `held` is the kilograms of all species together.
-pub data Boat { key owner_id: Text, owner_name: Text, details: Details, held: Int }
-pub Boat is fields.Fields
+pub data Boat { key owner_id: Text, owner_name: Text, details: Details }
+
+// A boat, with its kilograms of one species. `landed` is for this year.
+pub data Row { boat: Boat, landed: Int = 0, held: Int = 0, owed: Int = 0 }
+pub Row is fields.Fields
+
+// `species_id` is the one that the rows are for, and is none until a species is listed.
+pub data Listing { species_id: Int?, rows: List<Row> }
 
 // An owner who has an account, and no boat yet.
 pub data Newcomer { key id: Text, name: Text, email: Text }
@@ -19,12 +25,25 @@ pub data Newcomer { key id: Text, name: Text, email: Text }
 pub fn find(db: State, owner_id: Str) -> Boat {
   saved = db.boats.get(owner_id) else fail calls.not_found("There's no such boat.")
   details = Details { name: saved.name, registration: saved.registration }
-  held = db.species.all().keys().sum(species => db.held(owner_id, species))
-  Boat { owner_id, owner_name: account.name_of(db, owner_id), details, held }
+  Boat { owner_id, owner_name: account.name_of(db, owner_id), details }
 }
 
-export query list(_: Staff, db: State) -> List<Boat> {
-  db.boats.all().keys().map(id => find(db, id))
+// If no species is chosen, this is for the first in the alphabet.
+export query list(_: Staff, db: State, chosen: Int?) -> Listing {
+  species_id = if chosen is none { species.all(db).first()?.id } else { chosen }
+  if species_id is some(id) { _ = species.name_of(db, id) }
+  Listing { species_id, rows: db.boats.all().keys().map(id => row(db, id, species_id)) }
+}
+
+fn row(db: State, owner_id: Str, species_id: Int?) -> Row {
+  boat = find(db, owner_id)
+  id = species_id else return Row { boat }
+  Row {
+    boat,
+    landed: db.landed(owner_id, id),
+    held: db.held(owner_id, id),
+    owed: db.owed(owner_id, id),
+  }
 }
 
 export query one(_: Staff, db: State, owner_id: Text) -> Boat { find(db, owner_id) }

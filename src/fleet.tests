@@ -1,7 +1,7 @@
 import test_tabs { css }
 import server/scenarios { TestClient }
 import ./account { joined, signed_in }
-import ./helpers { owner, Spelling, table_rows }
+import ./helpers { deduct, end_year, grant, land, owner, port, Spelling, table_rows, void }
 import ./main { play }
 import ./people { id_of }
 
@@ -18,8 +18,63 @@ test "an officer registers a newcomer's boat, and corrects its name" with test_t
     tab.type("Boat's name", "Tern")
     tab.click("Save")
     tab.click("Fleet")
-    expect table_rows(tab, "Boats") == ["Tern | PD 340 | ann | 0 kg"]
+    expect table_rows(tab, "Boats") == ["Tern | PD 340 | ann | 0 kg | 0 kg | 0 kg"]
     expect not tab.has_text(css("main"), "Waiting")
+  })
+}
+
+// Each boat has the most of one figure, and sorting the weights as text would give other orders.
+fn fishing_office() -> TestClient {
+  office = port().office
+  grant(office, "tern", 1, 400)
+  land(office, "tern", "A1", 530)
+  void(office, "tern", 1)
+  land(office, "tern", "A1", 350)
+  land(office, "tern", "A1", 9, species: 2)
+  grant(office, "skua", 1, 1_300)
+  deduct(office, "skua", 300)
+  land(office, "petrel", "A2", 80)
+  office
+}
+
+test "the list has what each boat has landed this year, holds and owes of a chosen species"
+    with test_tabs {
+  play(() => {
+    office = fishing_office()
+    tab = office.open_tab("/fleet")
+    expect table_rows(tab, "Boats") == [
+      "Petrel | PD 9 | petrel | 80 kg | 0 kg | 80 kg",
+      "Skua | PD 12 | skua | 0 kg | 1,000 kg | 0 kg",
+      "Tern | PD 340 | tern | 350 kg | 50 kg | 0 kg",
+    ]
+
+    end_year(office, 1)
+    land(office, "skua", "A3", 5)
+    tab.reload()
+    expect table_rows(tab, "Boats") == [
+      "Petrel | PD 9 | petrel | 0 kg | 0 kg | 80 kg",
+      "Skua | PD 12 | skua | 5 kg | 0 kg | 5 kg",
+      "Tern | PD 340 | tern | 0 kg | 0 kg | 0 kg",
+    ]
+
+    tab.type("Species shown", "Hake")
+    expect table_rows(tab, "Boats")[2] == "Tern | PD 340 | tern | 9 kg | 0 kg | 9 kg"
+    tab.reload()
+    expect table_rows(tab, "Boats")[2] == "Tern | PD 340 | tern | 9 kg | 0 kg | 9 kg"
+  })
+}
+
+test "the list sorts by each weight" with test_tabs {
+  play(() => {
+    tab = fishing_office().open_tab("/fleet")
+    for (heading, order) in [
+      ("Landed this year", "Skua Petrel Tern"),
+      ("Holds", "Petrel Tern Skua"),
+      ("Owes", "Tern Skua Petrel"),
+    ] {
+      tab.click(heading)
+      expect tab.texts(css("tbody a")).join(" ") == order
+    }
   })
 }
 

@@ -11,7 +11,8 @@ import ./people { id_of }
 
 with scenarios
 
-test "an officer deducts a landing, and the owner's statement adds up" with test_tabs {
+test "an officer deducts quota, which isn't a landing, and the owner's statement adds up"
+    with test_tabs {
   play(() => {
     office = signed_in("admin")
     (ann, _) = (owner(office, "ann"), owner(office, "bo"))
@@ -33,8 +34,10 @@ test "an officer deducts a landing, and the owner's statement adds up" with test
     tab.type("Kilograms", "1200")
     tab.click("Save")
     tab.click("Fleet")
-    expect table_rows(tab, "Boats")
-      == ["ann's boat | PD ann | ann | 4,500 kg", "bo's boat | PD bo | bo | 90 kg"]
+    expect table_rows(tab, "Boats") == [
+      "ann's boat | PD ann | ann | 0 kg | 3,800 kg | 0 kg",
+      "bo's boat | PD bo | bo | 0 kg | 90 kg | 0 kg",
+    ]
 
     own = ann.open_tab("/quota")
     expect own.texts(css(".holdings div > *")) == ["Cod", "3,800 kg", "Hake", "700 kg"]

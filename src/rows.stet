@@ -122,6 +122,8 @@ pub fn Posting.change(self) -> Int {
 pub data PostingIndexes {
   gained: store.Index<(Text, Int)>,  // These two are as in Totals.
   lost: store.Index<(Text, Int)>,
+  landed: store.Index<(Text, Int, Int)>,  // These two are by owner, species and year.
+  voided: store.Index<(Text, Int, Int)>,
   note: store.Index<(Text, Int)>,  // each landing's note and species
   voids: store.Index<PostingKey>,  // each voiding's landing
 }
@@ -131,10 +133,12 @@ pub PostingIndexes is store.Indexes<PostingKey, Posting> {
     match posting.event {
       :landed(landing) => {
         @lost.add_amount((key.0, posting.species), landing.kilograms)
+        @landed.add_amount((key.0, posting.species, posting.year), landing.kilograms)
         @note.add((note_key(landing.note), posting.species))
       }
       :voided(number, landing, _) => {
         @gained.add_amount((key.0, posting.species), landing.kilograms)
+        @voided.add_amount((key.0, posting.species, posting.year), landing.kilograms)
         @voids.add((key.0, number))
       }
       :lapsed(kilograms) => @lost.add_amount((key.0, posting.species), kilograms)

@@ -58,7 +58,7 @@ pub type Query =
   | my_quota
   | round_totals
   | species
-  | fleet
+  | fleet(species_id: Int?)
   | boat(owner_id: Text)
   | boat_quota(owner_id: Text)
 
@@ -82,7 +82,7 @@ pub fn no_query_depends_on_offers(
     :my_quota => is_blind(db, sealed, it => quota.mine(user, it))
     :round_totals => is_blind(db, sealed, it => quota.round_totals(visitor, it))
     :species => is_blind(db, sealed, it => species.list(officer, it))
-    :fleet => is_blind(db, sealed, it => fleet.list(officer, it))
+    :fleet(id) => is_blind(db, sealed, it => fleet.list(officer, it, id))
     :boat(id) => is_blind(db, sealed, it => fleet.one(officer, it, id))
     :boat_quota(id) => is_blind(db, sealed, it => quota.of_boat(officer, it, id))
   }

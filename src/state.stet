@@ -59,6 +59,12 @@ fn State.balance(self, owner_id: Str, species: Int) -> Int {
 // A species' fishing years are numbered from 1.
 pub fn State.year(self, species: Int) -> Int { @year_ends.count_under(species) + 1 }
 
+// The kilograms of a species that an owner has landed this year, leaving out voided landings.
+pub fn State.landed(self, owner_id: Str, species: Int) -> Int {
+  key: (Text, Int, Int) = (owner_id, species, @year(species))
+  Int(@postings.sum_by(it => it.landed, key)) - @postings.sum_by(it => it.voided, key)
+}
+
 // The landings of a species that have been recorded on a note, even if they've been voided.
 pub fn State.landings_on(self, note: Str, species: Int) -> List<(PostingKey, Landing)> {
   rows = @postings.all_with_key(it => it.note, (note_key(note), species)).to_list()

@@ -102,7 +102,8 @@ def make_offers(office):
 def land_and_disable(office, offers):
     """Returns the offers as they should stand at closing, and the kilograms that were landed."""
     stood, landed = [], 0
-    for boat in office.call("fleet/list"):
+    for row in office.call("fleet/list", chosen=1)["rows"]:
+        boat = row["boat"]
         number = int(boat["details"]["registration"].removeprefix("PD "))
         if number % 5 == 0:
             office.call("people/set_disabled", id=boat["owner_id"], is_disabled=True)
@@ -127,7 +128,7 @@ def close_and_check(office, stood, landed):
 
     [result] = Person().call("market/past_rounds")
     assert (round(result["price"] * 100), result["kilograms"]) == expected_result(stood), result
-    assert sum(boat["held"] for boat in office.call("fleet/list")) == BOATS * 100_000 - landed
+    assert sum(row["held"] for row in office.call("fleet/list", chosen=1)["rows"]) == BOATS * 100_000 - landed
 
 
 server = start_server()

@@ -3,26 +3,30 @@ import router
 import extra/data_table { DataTable, column }
 import ../../share/amounts { kg }
 import ../../src/fleet { Newcomer }
+import ../../src/species
 import ./layout { Field, FormButtons, FormDialog, Shell }
 
-view FleetScreen() at "/fleet" in Shell {
-  live boats = await Server.fleet.list()
+view FleetScreen(edit species: Int? = none) at "/fleet" in Shell {
+  live listing = await Server.fleet.list(@species)
+  live all_species = await Server.species.list()
   live newcomers = await Server.fleet.newcomers()
   live columns = [
-    column("details.name", "Boat"),
-    column("details.registration", "Registration"),
-    column("owner_name", "Owner"),
-    column("held", "Quota held"),
+    column("boat.details.name", "Boat"),
+    column("boat.details.registration", "Registration"),
+    column("boat.owner_name", "Owner"),
+    column("landed", "Landed this year"),
+    column("held", "Holds"),
+    column("owed", "Owes"),
   ]
   live table =
-    data_table.table(@boats, boat => boat.owner_id, @columns, default_sort: "details.name")
+    data_table.table(@listing.rows, row => row.boat.owner_id, @columns, default_sort: "boat.details.name")
   var registering: Newcomer? = none
 
   <title>"Fleet"</title>
   <header>
     <hgroup>
       <h1>"Fleet"</h1>
-      <p>"Open a boat to see its quota, and to add or deduct some."</p>
+      <p>"Open a boat to see its statement, record a landing or adjust its quota."</p>
     </hgroup>
     <a class="button" href="/people">"Invite an owner"</a>
   </header>
@@ -34,11 +38,21 @@ view FleetScreen() at "/fleet" in Shell {
     label="Boats"
     empty="No boats yet. Owners appear here once they've joined."
   >
-    view cell(boat, field) {
+    view filters() {
+      if @listing.species_id is some(shown) {
+        <select aria-label="Species shown" value={shown} on.change={@species = value}>
+          for choice in @all_species { <option value="{choice.id}">{choice.name}</option> }
+        </select>
+      }
+    }
+    view cell(row, field) {
       match field {
-        "details.name" => <a class="row-link" href="/fleet/{boat.owner_id}">{boat.details.name}</a>
-        "held" => "{kg(boat.held)}"
-        else => "{@table.cell_text(boat, field)}"
+        "boat.details.name" =>
+          <a class="row-link" href="/fleet/{row.boat.owner_id}">{row.boat.details.name}</a>
+        "landed" => "{kg(row.landed)}"
+        "held" => "{kg(row.held)}"
+        "owed" => <span class.danger={row.owed > 0}>{kg(row.owed)}</span>
+        else => "{@table.cell_text(row, field)}"
       }
     }
   </DataTable>
