@@ -58,6 +58,11 @@ pub fn land(office: TestClient, name: Str, note: Str, kilograms: Kilograms, spec
   office.send(Server.landings.record(id_of(office, name), entry))
 }
 
+// A file of landings with these rows.
+pub fn sales(rows: [Str]) -> Text {
+  "Note,Date,Registration,Species,Kilograms\n{rows.map(row => "{row}\n").join("")}"
+}
+
 // Voids the posting with this number, counting a boat's landings, voidings and lapses from 1.
 pub fn void(office: TestClient, name: Str, number: Int) {
   office.send(Server.landings.void(id_of(office, name), number, "Misread"))

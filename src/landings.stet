@@ -2,11 +2,11 @@
 // holds or has offered, since a landing is never refused for either.
 import calls
 import time
-import unicode
 import server/backend { Staff, Tx }
 import ../share/amounts { kg }
 import ../share/terms { Kilograms }
 import ./access
+import ./sales_file { note_rule, read_note }
 import ./species
 import ./state { Landing, Note, Posting, Reason, State }
 
@@ -16,14 +16,10 @@ export mutation record(_: Staff, edit db: State, edit tx: Tx, owner_id: Text, en
   access.check_may_land(tx, owner_id)
   if not db.boats.has(owner_id) { fail calls.not_found("There's no such boat.") }
   _ = species.name_of(db, entry.species_id)
-  landing = Landing { note: read_note(entry.note), date: entry.date, kilograms: entry.kilograms }
-  check_note_is_free(db, landing.note, entry.species_id)
+  note = read_note(entry.note) else fail calls.invalid(note_rule, field: "note")
+  landing = Landing { note, date: entry.date, kilograms: entry.kilograms }
+  check_note_is_free(db, note, entry.species_id)
   state.post(edit db.postings, [db.posting(tx, owner_id, entry.species_id, :landed(landing))])
-}
-
-fn read_note(typed: Str) -> Note {
-  Note.of(unicode.trim(typed))
-    else fail calls.invalid("A sales note's number has 1 to 40 characters.", field: "note")
 }
 
 fn check_note_is_free(db: State, note: Note, species_id: Int) {

@@ -13,10 +13,12 @@ pub type Name = Text
 pub data Species { name: Name }
 pub data SpeciesIndexes { name: store.Index<Text> }
 
+pub fn Species.key(self) -> Text { species_key(@name) }
+
 // Names that read the same have one key, whichever spaces and dashes they were typed with.
-pub fn Species.key(self) -> Text {
+pub fn species_key(name: Str) -> Text {
   var plain = ""
-  for c in unicode.nfkc(@name).chars {
+  for c in unicode.nfkc(name).chars {
     if unicode.is_default_ignorable(c) { continue }
     plain.push_char(if unicode.category(c) is :dash_punctuation { '-' } else { c })
   }
@@ -36,10 +38,12 @@ pub type Registration = Text
 pub data Boat { name: Name, registration: Registration }
 pub data BoatIndexes { registration: store.Index<Text> }
 
+pub fn Boat.key(self) -> Text { registration_key(@registration) }
+
 // Only letters and digits count, since people write PD 340, PD-340 and pd.340 for the same boat.
-pub fn Boat.key(self) -> Text {
+pub fn registration_key(registration: Str) -> Text {
   var plain = ""
-  for c in unicode.nfkc(@registration).chars {
+  for c in unicode.nfkc(registration).chars {
     if unicode.is_letter(c) or unicode.is_digit(c) { plain.push_char(c) }
   }
 
