@@ -6,7 +6,7 @@ import ../share/terms { Kilograms }
 import ./account { joined, mailed_code, signed_in }
 import ./helpers {
   add_species, Bar, busy_harbor, close_round, grant, harbor, Harbor, impose, land, lease,
-  open_round, owner, seen_round, want,
+  open_round, owner, seen_round, send_rows, want,
 }
 import ./main { play }
 import ./offers { offers_of }
@@ -264,13 +264,14 @@ fn set_up_users(name: Str) -> Customer {
   grant(admin, name, crab, 1_000)
   admin.send(Server.quota.adjust(id_of(admin, name), landing(crab, 10)))
   land(admin, name, "{name} note", 10, species: crab)
+  _ = send_rows(admin, ["{name} slip,2027-01-04,PD {name},{name} crab,10"])
   Customer {
     people: [user],
     staff: [copy admin, copy clerk],  // They may see every user's data.
     staff_only: [
       "/rounds/*", "/_calls/book/*", "/_calls/fleet/*", "/_calls/landings/*", "/_calls/people/*",
       "/_calls/quota/adjust", "/_calls/quota/of_boat", "/_calls/rounds/*", "/_calls/species/*",
-      "/_calls/years/*",
+      "/_calls/upload/*", "/_calls/years/*",
     ],
     refused: [(signed_out, "/_calls/account/is_admin"), (clerk, only_for_admins)],
     leavers: [(leaver, admin.new_call(Server.people.set_disabled(leaver_id, true)))],

@@ -14,6 +14,7 @@ import ./people { id_of }
 import ./quota
 import ./rounds
 import ./species
+import ./upload
 import ./years
 
 // Has someone join, and registers a boat for them. Ann's is the "ann's boat", or "PD ann".
@@ -61,6 +62,14 @@ pub fn land(office: TestClient, name: Str, note: Str, kilograms: Kilograms, spec
 // A file of landings with these rows.
 pub fn sales(rows: [Str]) -> Text {
   "Note,Date,Registration,Species,Kilograms\n{rows.map(row => "{row}\n").join("")}"
+}
+
+pub fn csv_file(text: Str) -> calls.Upload<10_000_000> {
+  calls.Upload { client_file_name: "week.csv", client_content_type: "text/csv", bytes: text.bytes }
+}
+
+pub fn send_rows(office: TestClient, rows: [Str]) -> upload.Outcome {
+  office.send(Server.upload.send(csv_file(sales(rows))))
 }
 
 // Voids the posting with this number, counting a boat's landings, voidings and lapses from 1.

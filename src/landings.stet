@@ -22,7 +22,7 @@ export mutation record(_: Staff, edit db: State, edit tx: Tx, owner_id: Text, en
   state.post(edit db.postings, [db.posting(tx, owner_id, entry.species_id, :landed(landing))])
 }
 
-fn check_note_is_free(db: State, note: Note, species_id: Int) {
+pub fn check_note_is_free(db: State, note: Note, species_id: Int) {
   (key, other) =
     db.landings_on(note, species_id).first_where(it => not db.is_voided(it.0)) else return
   boat = db.boats.get(key.0) else panic("a posting's boat exists")

@@ -16,6 +16,7 @@ import ./round_mail
 import ./rounds
 import ./species
 import ./state { database }
+import ./upload
 import ./years
 
 pub fn config() -> http.Config {
@@ -38,6 +39,7 @@ pub fn add(edit router: backend.Router) {
   reset.add_routes(edit router)
   rounds.add_routes(edit router)
   species.add_routes(edit router)
+  upload.add_routes(edit router)
   years.add_routes(edit router)
   backend.add_sign_out(edit router, database)
   router.background(() => closing.close_when_due())

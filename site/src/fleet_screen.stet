@@ -18,8 +18,12 @@ view FleetScreen(edit species: Int? = none) at "/fleet" in Shell {
     column("held", "Holds"),
     column("owed", "Owes"),
   ]
-  live table =
-    data_table.table(@listing.rows, row => row.boat.owner_id, @columns, default_sort: "boat.details.name")
+  live table = data_table.table(
+    @listing.rows,
+    row => row.boat.owner_id,
+    @columns,
+    default_sort: "boat.details.name",
+  )
   var registering: Newcomer? = none
 
   <title>"Fleet"</title>
@@ -47,8 +51,9 @@ view FleetScreen(edit species: Int? = none) at "/fleet" in Shell {
     }
     view cell(row, field) {
       match field {
-        "boat.details.name" =>
-          <a class="row-link" href="/fleet/{row.boat.owner_id}">{row.boat.details.name}</a>
+        "boat.details.name" => <a class="row-link" href="/fleet/{row.boat.owner_id}">
+          {row.boat.details.name}
+        </a>
         "landed" => "{kg(row.landed)}"
         "held" => "{kg(row.held)}"
         "owed" => <span class.danger={row.owed > 0}>{kg(row.owed)}</span>

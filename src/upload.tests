@@ -1,0 +1,193 @@
+import tasks
+import test_tabs { css }
+import server/saved_state
+import server/scenarios { TestClient }
+import ./account { signed_in }
+import ./helpers {
+  balances, close_round, csv_file, end_year, grant, impose, land, lease, open_round, port, Port,
+  sales, send_rows, standing, void, want,
+}
+import ./main { play }
+import ./offers { offers_of }
+import ./people { invited }
+import ./market
+
+with scenarios
+
+// Tern holds 1,000 kg of cod, and Skua 500.
+fn stocked_port() -> Port {
+  people = port()
+  grant(people.office, "tern", 1, 1_000)
+  grant(people.office, "skua", 1, 500)
+  people
+}
+
+const weeks_rows: [Str] = [
+  "A1,2027-01-04,pd-340,COD,400",
+  "A1,2027-01-04,PD 340,Hake,50",
+  ",,,,",
+  "a1 ,2027-01-04,PD340,Cod,400",
+  `"B7, part 2",2027-01-05,PD 12,Cod,100`,
+]
+
+fn has_weeks_landings(people: Port) -> Bool {
+  (balances(people.tern), standing(people.tern, 2), balances(people.skua))
+    == ([1_000, 600], (0, 50), [500, 400])
+}
+
+test "a file's new rows are recorded, and sending it again records nothing" {
+  play(() => {
+    people = stocked_port()
+    plain = sales(weeks_rows)
+    file = csv_file(each(plain[..], "\u{feff}{plain.replace("\n", "\r\n")}"))
+    expect people.office.send(Server.upload.send(file)) == :recorded(3, 1)
+    expect people.office.send(Server.upload.send(file)) == :recorded(0, 4)
+    expect has_weeks_landings(people)
+  })
+}
+
+test "a file that two officers send at the same moment is recorded once" {
+  play(() => {
+    people = stocked_port()
+    officers = [copy people.office, invited("olga", :officer).0]
+    simulate(only: [], () => {
+      told = tasks.map(officers, officer => send_rows(officer, weeks_rows))
+      expect told.has(:recorded(3, 1)) and told.has(:recorded(0, 4)) and has_weeks_landings(people)
+    })
+  })
+}
+
+test "a file is recorded in full and once, even if the server crashes or its disk fails" {
+  set_time_limit(5m)
+  play(() => {
+    people = stocked_port()
+    _ = simulate(() => people.office.post_call(Server.upload.send(csv_file(sales(weeks_rows)))))
+    expect send_rows(people.office, weeks_rows) is :recorded(3, 1) | :recorded(0, 4)
+    expect has_weeks_landings(people)
+  })
+}
+
+const faulty_rows: [Str] = [
+  "C1,2027-01-06,PD 12,Cod,10",
+  "A1,2027-01-04,PD 340,Cod,450",
+  "",
+  "C2,2027-01-06,PD 999,Cod,10",
+  "C3,2027-01-06,PD 12,Cod,12.5",
+  "C4,2027-02-30,PD 12,Cod,10",
+  "C5,2027-01-06,PD 9,Cod,10",
+  "C1,2027-01-06,PD 340,Cod,10",
+]
+
+fn problems(outcome: Outcome) -> List<(Int, Text)> {
+  :refused(listed) = outcome else return []
+  listed.map(it => (it.line, copy it.reason))
+}
+
+test "if any row can't be recorded, each such row is listed and nothing is saved" {
+  play(() => {
+    people = stocked_port()
+    _ = send_rows(people.office, weeks_rows)
+    impose(people.office, "petrel", :made_officer)
+    expect problems(send_rows(signed_in("petrel"), faulty_rows)) == [
+      (3, "Note A1 already has 400 kg of Cod, landed by PD 340 on 2027-01-04."),
+      (5, "No boat is registered as PD 999."),
+      (6, "The weight has to be whole kilograms, from 1 to 10000000."),
+      (7, "The date has to be a real one, written like 2027-01-04."),
+      (8, "Another officer has to record or void your own boat's landings."),
+      (9, "Line 2 has another landing of this species on the same note."),
+    ]
+    expect has_weeks_landings(people)
+  })
+}
+
+test "a row is skipped only if its boat, date and weight are the recorded landing's too" {
+  play(() => {
+    office = port().office
+    land(office, "tern", "A1", 400)
+    row = each("A1,2027-01-04,PD 12,Cod,400", "A1,2027-01-05,PD 340,Cod,400")
+    expect problems(send_rows(office, [row, "A1,2027-01-04,PD 340,Ling,400"])) == [
+      (2, "Note A1 already has 400 kg of Cod, landed by PD 340 on 2027-01-04."),
+      (3, "No species is listed as Ling."),
+    ]
+  })
+}
+
+test "a voided landing's row is skipped, even in a later year or by the boat's own officer" {
+  play(() => {
+    Port { office, tern, .. } = port()
+    grant(office, "tern", 1, 400)
+    misread = "A1,2027-01-04,PD 340,Cod,530"
+    expect send_rows(office, [misread]) == :recorded(1, 0) and standing(tern) == (0, 130)
+    expect land(office, "tern", "A1", 350) fails e and e.field == "note"
+    void(office, "tern", 1)
+    expect send_rows(office, [misread]) == :recorded(0, 1) and standing(tern) == (400, 0)
+
+    // The correction comes by the form, or in a file that still has the mistake.
+    if each(false, true) {
+      land(office, "tern", "A1", 350)
+    } else {
+      expect send_rows(office, [misread, "A1,2027-01-04,PD 340,Cod,350"]) == :recorded(1, 1)
+    }
+
+    expect send_rows(office, [misread]) == :recorded(0, 1)
+      and balances(tern) == [400, -130, 400, 50]
+    end_year(office, 1)
+    impose(office, "tern", :made_officer)
+    expect send_rows(signed_in("tern"), [misread]) == :recorded(0, 1)
+  })
+}
+
+test "a landing cuts an offer at closing, unless it has been voided by then" with test_tabs {
+  play(() => {
+    Port { office, tern, skua, petrel } = port()
+    grant(office, "tern", 1, 1_000)
+    grant(office, "skua", 1, 300)
+    round = open_round(office, 1)
+    tern.send(Server.offers.make(round, lease(1_000, 1.00)))
+    skua.send(Server.offers.make(round, lease(300, 2.00)))
+    petrel.send(Server.offers.make(round, want(300, 3.00)))
+    expect send_rows(office, ["A1,2027-01-04,PD 340,Cod,1200"]) == :recorded(1, 0)
+    tab = tern.open_tab("/rounds/{round}")
+    expect tab.texts(css(".position > *"))[2..4] == ["You owe", "200 kg"]
+    expect tab.has_text(css(".alert"), "1,000 kg more than your boat holds")
+
+    is_voided = each(false, true)
+    if is_voided { void(office, "tern", 1) }
+    close_round(office, round)
+    expect office.send(Server.market.past_rounds())[0].price == if is_voided { 1.00 } else { 2.00 }
+    expect (offers_of(tern) + offers_of(skua)).map(it => (it.cut, it.traded))
+      == if is_voided { [(none, 300), (none, 0)] } else { [(:not_held(0), 0), (none, 300)] }
+  })
+}
+
+test "a file of 5,000 rows is recorded, and one of 5,001 isn't" {
+  set_time_limit(2m)
+  play(() => {
+    Port { office, tern, .. } = port()
+    rows = List.filled_by(5_001, i => "N{i},2027-01-04,PD 340,Cod,2")
+    expect send_rows(office, rows.map(row => row[..])) fails e and e.message.contains("5,000 rows")
+    expect send_rows(office, rows[1..].map(row => row[..])) == :recorded(5_000, 0)
+    expect standing(tern) == (0, 10_000)
+  })
+}
+
+test "a huge registration or species is a row's problem like any other" {
+  play(() => {
+    long = "x".repeat(40_000)
+    rows = ["A1,2027-01-04,{long},Cod,1", "A2,2027-01-04,PD 9,{long},1"]
+    expect problems(send_rows(port().office, rows.map(row => row[..]))) == [
+      (2, "No boat is registered as {long[..160]}."),
+      (3, "No species is listed as {long[..160]}."),
+    ]
+  })
+}
+
+test "a registration that two boats in older data share isn't guessed at" {
+  var db = State {}
+  db.species.put(1, state.Species { name: "Cod" })
+  db.boats.put("ann", state.Boat { name: "Tern", registration: "PD 340" })
+  db.boats.put("bo", state.Boat { name: "Skua", registration: "PD.340" })
+  row = sales_file.read(sales(["A1,2027-01-04,PD 340,Cod,1"]))[0]
+  expect judge(db, saved_state.fake_tx("olga", Moment.epoch(), 1), row)
+    == :refused("More than one boat is registered as PD 340.")
+}
