@@ -34,6 +34,8 @@
 .people { align-items: start }
 .people li { flex-wrap: wrap }
 .people li > div { flex-basis: 14rem }
+.sample { max-width: 100%; font-size: min(0.9rem, 2.8vw); text-align: start }
+.void { margin-inline-start: 0.75rem }
 .short-form { max-width: 32rem }
 
 tr:has(.chosen-price) { --row-background: color-mix(in srgb, var(--primary) 12%, var(--background)); font-weight: 600 }

@@ -1,11 +1,11 @@
 import tasks
-import test_tabs { css }
+import test_tabs { BrowserTab, css }
 import server/saved_state
-import server/scenarios { TestClient }
+import server/scenarios { wait }
 import ./account { signed_in }
 import ./helpers {
   balances, close_round, csv_file, end_year, grant, impose, land, lease, open_round, port, Port,
-  sales, send_rows, standing, void, want,
+  sales, send_rows, standing, table_rows, void, want,
 }
 import ./main { play }
 import ./offers { offers_of }
@@ -97,6 +97,39 @@ test "if any row can't be recorded, each such row is listed and nothing is saved
       (9, "Line 2 has another landing of this species on the same note."),
     ]
     expect has_weeks_landings(people)
+  })
+}
+
+fn choose(tab: BrowserTab, name: Str, text: Str) {
+  tab.add_file(name, "text/csv", text)
+  tab.type(css("input[type=file]"), name)
+}
+
+test "the page says what became of each file, and only of the latest" with test_tabs {
+  play(() => {
+    people = stocked_port()
+    tab = people.office.open_tab("/fleet")
+    tab.click("Upload landings")
+    choose(tab, "old.csv", "Note,Date,Boat,Species,Weight\n")
+    expect tab.screen().contains("these headings: Note,Date,Registration,Species,Kilograms")
+
+    // The officer is told the same if the first reply is lost.
+    tab.set_network(each(:ok, :lost_reply(1)))
+    choose(tab, "week.csv", sales(weeks_rows))
+    wait(10s)
+    expect tab.texts(css(".alert")) == ["week.csv: 3 rows recorded, and 1 skipped."]
+    expect not tab.screen().contains("old.csv")
+
+    choose(tab, "next.csv", sales(faulty_rows[..4]))
+    expect tab.texts(css(".alert")) == [
+      "next.csv: nothing was saved, since 2 rows can't be recorded. Correct the file, and upload it again.",
+    ]
+    expect table_rows(tab, "Rows to correct") == [
+      "3 | Note A1 already has 400 kg of Cod, landed by PD 340 on 2027-01-04.",
+      "5 | No boat is registered as PD 999.",
+    ]
+    expect has_weeks_landings(people)
+    expect not people.tern.open_tab("/fleet/upload").is_visible("Choose a file")
   })
 }
 

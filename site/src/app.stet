@@ -11,6 +11,7 @@ import ./market_screen
 import ./results_screen
 import ./round_screen
 import ./species_screen
+import ./upload_screen
 import ./sign_in { SignInForm }
 
 // This takes a screen's place if there's no such address, or if a query that the screen awaits is

@@ -33,7 +33,7 @@ view BoatScreen(owner_id: Text) at "/fleet/{owner_id}" in Shell {
     view controls(line) {
       if line.voidable is not none {
         <button
-          class="small ghost"
+          class="small void"
           aria-label="Void {line.species} on note {line.note}"
           on.click={@voiding = line}
         >
@@ -102,6 +102,7 @@ view AdjustDialog(boat: Boat, all_species: List<Species>, on.close) {
 
 view LandingDialog(boat: Boat, all_species: List<Species>, on.close) {
   <FormDialog title="Record a landing for {boat.details.name}" on.close={on.close()}>
+    // allow(unchecked-edit): it adds a line to the statement, and replaces nothing.
     <form
       key={boat.owner_id}
       on.submit={

@@ -33,6 +33,7 @@ view FleetScreen(edit species: Int? = none) at "/fleet" in Shell {
       <p>"Open a boat to see its statement, record a landing or adjust its quota."</p>
     </hgroup>
     <a class="button" href="/people">"Invite an owner"</a>
+    <a class="button primary" href="/fleet/upload">"Upload landings"</a>
   </header>
   if not @newcomers.is_empty() {
     <Waiting newcomers={@newcomers} on.pick={@registering = value}/>

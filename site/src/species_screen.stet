@@ -65,7 +65,6 @@ view SpeciesRow(species: Species) {
   </li>
 }
 
-// The figures don't follow other people's changes, so the server is sent just those that were read.
 fn end_year(species: Species) {
   figures = await Server.years.figures(species.id)
   lapsing = "{kg(figures.kilograms)} will lapse, from {figures.boats.with_noun("boat", "boats")}."
@@ -75,6 +74,7 @@ fn end_year(species: Species) {
     accept: "End it",
     is_destructive: true,
   ) {
+    // allow(unchecked-edit): nothing refreshes these figures, so they're just those that were read.
     await Server.years.end(Seen.of(figures))
     toasts.show("{species.name}'s year has ended.", kind: :success)
   }

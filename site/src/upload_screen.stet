@@ -1,0 +1,76 @@
+// Where an officer uploads a file of landings, and is told what became of it.
+import uploads
+import extra/data_table { DataTable, column }
+import ../../share/uploading { headings, max_rows }
+import ../../src/species
+import ../../src/upload { Outcome, Problem }
+import ./layout { Shell }
+
+data Report { file_name: Text, outcome: Outcome }
+
+view UploadScreen() at "/fleet/upload" in Shell {
+  // Only officers get this, so nobody else is shown the screen.
+  live listed = await Server.species.list()
+  var reports: List<Report> = []
+
+  // What was said of the last files goes first, so that it isn't taken to be about these.
+  fn send_all(files: List<File>) {
+    @reports = []
+    for entry in copy uploads.queue {
+      if entry.stage is :failed(..) { uploads.cancel(entry.id) }
+    }
+
+    for file in files { send(file) }
+  }
+
+  action send(file: File) {
+    overlap if running
+
+    outcome = await uploads.send(file, () => await Server.upload.send(file)) else return
+    @reports.push(Report { file_name: Files.name(file), outcome })
+  }
+
+  <title>"Upload landings"</title>
+  <header>
+    <hgroup>
+      <h1>"Upload landings"</h1>
+      <p>
+        "A file is recorded as soon as you choose it. Rows that are already recorded are skipped."
+      </p>
+    </hgroup>
+  </header>
+  <uploads.DropZone class="empty" on.files={send_all(value)}>
+    <p>
+      "Save the spreadsheet as CSV, with up to {max_rows.with_commas()} rows laid out like this, and drop it here."
+    </p>
+    <pre class="sample">
+      "{headings.join(",")}\nA1,2027-01-04,PD 340,{@listed.first()?.name else "Cod"},400"
+    </pre>
+    <uploads.FileButton class="primary" accept=".csv,text/csv" on.files={send_all(value)}>
+      "Choose a file"
+    </uploads.FileButton>
+  </uploads.DropZone>
+  <uploads.UploadList/>
+  for i, report in @reports key i {
+    match report.outcome {
+      :recorded(recorded, skipped) => {
+        <p class="alert success" role="status">
+          "{report.file_name}: {rows(recorded)} recorded, and {skipped.with_commas()} skipped."
+        </p>
+      }
+      :refused(problems) => <Problems file_name={report.file_name} problems={problems}/>
+    }
+  }
+}
+
+fn rows(count: Int) -> Text { count.with_noun("row", "rows") }
+
+view Problems(file_name: Str, problems: List<Problem>) {
+  live columns = [column("line", "Line"), column("reason", "Reason", cell_class: "wrap")]
+  live table = data_table.table(problems, problem => "{problem.line}", @columns)
+
+  <p class="alert danger" role="alert">
+    "{file_name}: nothing was saved, since {rows(problems.size)} can't be recorded. Correct the file, and upload it again."
+  </p>
+  <DataTable table={@table} label="Rows to correct"/>
+}
