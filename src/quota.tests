@@ -2,8 +2,8 @@ import test_tabs { css }
 import server/scenarios { move_clock, wait }
 import ./account { joined, signed_in }
 import ./helpers {
-  add_species, busy_harbor, close_round, grant, harbor, Harbor, lease, open_round, owner,
-  table_rows, want,
+  add_species, busy_harbor, close_round, end_year, grant, harbor, Harbor, land, lease, open_round,
+  owner, standing, table_rows, void, want,
 }
 import ./main { play }
 import ./offers
@@ -108,7 +108,7 @@ test "a landing follows the trade that it rests on, even if the server's clock w
   })
 }
 
-type Event = added | deducted | leased_out | taken_on
+type Event = added | deducted | leased_out | taken_on | landed | landed_and_voided | year_ended
 type Fish = cod | hake
 
 table Jump     | by: Duration {
@@ -118,8 +118,24 @@ table Jump     | by: Duration {
   back         | -1h
 }
 
-// Changes Ann's quota of a species, and returns by how much. Bo takes the other side of a trade.
-fn bring_about(people: Harbor, event: Event, species_id: Int, kilograms: Kilograms) -> Int {
+// Changes Ann's quota of a species, and returns each change. Bo takes the other side of a trade.
+fn bring_about(people: Harbor, event: Event, species_id: Int, kilograms: Kilograms) -> List<Int> {
+  if event is :year_ended {
+    (held, _) = standing(people.ann, species_id)
+    end_year(people.office, species_id)
+    for name in ["ann", "bo"] { grant(people.office, name, species_id, 1_000) }
+    return [-held, 1_000]
+  }
+
+  if event is :landed | :landed_and_voided {
+    land(people.office, "ann", "N{kilograms}", kilograms, species: species_id)
+    if event is :landed { return [-Int(kilograms)] }
+    lines = people.ann.send(Server.quota.mine())?.lines else []
+    number = lines.first_where(it => it.note == "N{kilograms}")?.voidable else panic("it's new")
+    void(people.office, "ann", number)
+    return [-Int(kilograms), kilograms]
+  }
+
   if event is :added | :deducted {
     direction = if event is :added { Direction.add } else { Direction.deduct }
     entry = Entry { species_id, direction, kilograms, reason: "Test" }
@@ -137,11 +153,11 @@ fn bring_about(people: Harbor, event: Event, species_id: Int, kilograms: Kilogra
     close_round(people.office, round)
   }
 
-  if event is :added | :taken_on { kilograms } else { -Int(kilograms) }
+  [if event is :added | :taken_on { kilograms } else { -Int(kilograms) }]
 }
 
 test "a statement has each species' changes as they happened, whatever the clock did" (
-  steps: [(Jump, Event, Fish); 8],
+  steps: [(Jump, Event, Fish); 12],
 ) {
   set_time_limit(2m)
   play(() => {
@@ -154,9 +170,9 @@ test "a statement has each species' changes as they happened, whatever the clock
     var expected: List<List<(Int, Int)>> = [[(1_000, 1_000)], [(1_000, 1_000)]]
     for i, (jump, event, fish) in steps {
       move_clock(jump.by)
-      change = bring_about(people, event, Int(fish) + 1, Kilograms(i + 1))
+      changes = bring_about(people, event, Int(fish) + 1, Kilograms(i + 1))
       edit history = expected[Int(fish)]
-      history.insert(0, (change, history[0].1 + change))
+      for change in changes { history.insert(0, (change, history[0].1 + change)) }
     }
 
     lines = people.ann.send(Server.quota.mine())?.lines else []

@@ -3,7 +3,9 @@
 import calls { Edit, Seen }
 import server/scenarios { TestClient, anonymous, kill, start, wait }
 import ../share/terms { Cut, Level, Price, Side, Terms }
-import ./helpers { add_species, Bar, harbor, Harbor, impose, restore, seen_round }
+import ./helpers {
+  add_species, Bar, harbor, Harbor, impose, january, restore, seen_round, send_rows,
+}
 import ./main { play }
 import ./people { id_of }
 
@@ -22,7 +24,7 @@ type Ending = close | cancel | fall_due | fall_due_while_down
 data Week {
   fish: Fish,
   made: [Wish; 6],
-  landed: [(Person, Lots); 3],
+  deducted: [(Person, Lots); 3],
   granted: (Person, Lots)?,
   changed: [Wish; 2],
   withdrawn_by: Person,
@@ -31,6 +33,18 @@ data Week {
   ending: Ending,
   adjusted: [(Person, state.Direction, Lots); 2],
 }
+
+// A landing. With so few notes, they often clash.
+type NoteNumber = Int where 1 <= it <= 6
+type Day = Int where 1 <= it <= 2
+data Slip { note: NoteNumber, day: Day, person: Person, fish: Fish, lots: Lots }
+
+// `upload_again` sends every landing that's been recorded, and then one more twice. `void` counts
+// round the landings.
+type Chore = record(Slip) | upload([Slip; 3]) | upload_again(Slip) | void(u8) | end_year(Fish)
+
+// What the office does while a week's round is open, and once it's over.
+data Chores { during: List<Chore> = [], afterward: List<Chore> = [] }
 
 fn Wish.terms(self) -> Terms {
   Terms { side: @side, kilograms: @lots * lot, limit: Price.units(@pence) }
@@ -41,11 +55,43 @@ fn Wish.terms(self) -> Terms {
 // `offers` are those of the open round, with the earliest first.
 type Model {
   held: Map<(Person, Fish), Int>,
+  owed: Map<(Person, Fish), Int> = Map(),
+  landings: List<Recorded> = [],
   offers: List<Wish> = [],
   barred: (Person, Bar)? = none,
 }
 
 fn Model.lots(self, person: Person, fish: Fish) -> Int { @held.get((person, fish)) else 0 }
+
+fn Model.lots_owed(self, person: Person, fish: Fish) -> Int { @owed.get((person, fish)) else 0 }
+
+// What's gained pays off what's owed first.
+fn Model.gain(edit self, person: Person, fish: Fish, lots: Int) {
+  paid = min(lots, @lots_owed(person, fish))
+  @owed[(person, fish)] = @lots_owed(person, fish) - paid
+  @held[(person, fish)] = @lots(person, fish) + lots - paid
+}
+
+data Recorded { slip: Slip, is_voided: Bool = false, is_this_years: Bool = true }
+
+// Returns false if the note is taken. What goes beyond the holding is owed.
+fn Model.land(edit self, slip: Slip) -> Bool {
+  Slip { note, person, fish, lots, .. } = slip
+  if @landings.any(it => it.slip.note == note and it.slip.fish == fish and not it.is_voided) {
+    return false
+  }
+
+  covered = min(lots, @lots(person, fish))
+  @held[(person, fish)] = @lots(person, fish) - covered
+  @owed[(person, fish)] = @lots_owed(person, fish) + lots - covered
+  @landings.push(Recorded { slip })
+  true
+}
+
+fn Model.lots_landed(self, person: Person, fish: Fish) -> Int {
+  counted = @landings.filter(it => it.is_this_years and not it.is_voided).map(it => it.slip)
+  counted.filter(it => it.person == person and it.fish == fish).sum(it => it.lots)
+}
 
 // Whether someone may make this offer, which is the last of `offers`.
 fn Model.allows(self, wish: Wish, fish: Fish, offers: [Wish]) -> Bool {
@@ -175,7 +221,7 @@ fn Run.withdraw(edit self, person: Person) {
 }
 
 fn Run.adjust(edit self, person: Person, direction: state.Direction, lots: Lots) {
-  left = @model.lots(person, @fish) + if direction is :add { lots } else { -lots }
+  is_allowed = direction is :add or lots <= @model.lots(person, @fish)
   entry = quota.Entry {
     species_id: Int(@fish) + 1,
     direction,
@@ -184,8 +230,86 @@ fn Run.adjust(edit self, person: Person, direction: state.Direction, lots: Lots)
   }
 
   reply = @office.post_call(Server.quota.adjust(id_of(@office, person.name), entry))
-  expect reply.status() == if left >= 0 { 200 } else { 400 }
-  if left >= 0 { @model.held[(person, @fish)] = left }
+  expect reply.status() == if is_allowed { 200 } else { 400 }
+  if direction is :add {
+    @model.gain(person, @fish, lots)
+  } else if is_allowed {
+    @model.held[(person, @fish)] = @model.lots(person, @fish) - lots
+  }
+}
+
+fn Run.record(edit self, slip: Slip) {
+  entry = landings.Entry {
+    note: "N{slip.note}",
+    date: january(slip.day),
+    species_id: Int(slip.fish) + 1,
+    kilograms: slip.lots * lot,
+  }
+
+  reply = @office.post_call(Server.landings.record(id_of(@office, slip.person.name), entry))
+  expect reply.status() == if @model.land(slip) { 200 } else { 400 }
+}
+
+fn Run.upload(edit self, slips: [Slip]) {
+  var wanted = copy @model, bad_lines = List<Int>(), skipped = 0
+  for i, slip in slips {
+    if slips[..i].has(slip) or @model.landings.any(it => it.slip == slip) {
+      skipped += 1
+    } else if not wanted.land(slip) {
+      bad_lines.push(i + 2)
+    }
+  }
+
+  rows = slips.map(it => {
+    "n{it.note},{january(it.day)},PD-{it.person.name},{it.fish.name},{it.lots * lot}"
+  })
+
+  told = send_rows(@office, rows.map(row => row[..]))
+  if bad_lines.is_empty() {
+    expect told == :recorded(slips.size - skipped, skipped)
+    @model = wanted
+  } else {
+    expect told is :refused(problems) and problems.map(it => it.line) == bad_lines
+  }
+}
+
+fn Run.void(edit self, index: Int) {
+  Recorded { slip, is_voided, is_this_years } = @model.landings[index]
+  if is_voided or not is_this_years { return }
+  id = id_of(@office, slip.person.name)
+  lines = @office.send(Server.quota.of_boat(id)).lines
+  offered = lines.filter(line => line.voidable is not none and line.note.ends_with("{slip.note}"))
+  number = offered.first_where(line => line.species.lower_ascii() == slip.fish.name)?.voidable
+  call = Server.landings.void(id, number else panic("it can be voided"), "Misread")
+  expect @office.post_call(call).status() == 200 and @office.post_call(call).status() == 400
+  @model.landings[index].is_voided = true
+  @model.gain(slip.person, slip.fish, slip.lots)
+}
+
+fn Run.end_year(edit self, fish: Fish, is_round_open: Bool) {
+  asking = Server.years.figures(Int(fish) + 1)
+  if is_round_open and fish == @fish {
+    expect @office.post_call(asking).status() == 400
+    return
+  }
+
+  (figures, lapsing) = (@office.send(asking), Person.all.map(person => @model.lots(person, fish)))
+  expect (figures.boats, figures.kilograms) == (lapsing.count(it => it > 0), lapsing.sum() * lot)
+  @office.send(Server.years.end(Seen.of(figures)))
+  for person in Person.all { @model.held[(person, fish)] = 0 }
+  for edit landing in @model.landings {
+    if landing.slip.fish == fish { landing.is_this_years = false }
+  }
+}
+
+fn Run.do_chore(edit self, chore: Chore, is_round_open: Bool) {
+  match chore {
+    :record(slip) => @record(slip)
+    :upload(slips) => @upload(slips)
+    :upload_again(slip) => @upload(@model.landings.map(it => it.slip) + [slip, slip])
+    :void(count) => if not @model.landings.is_empty() { @void(count % @model.landings.size) }
+    :end_year(fish) => @end_year(fish, is_round_open)
+  }
 }
 
 fn Run.bar(edit self, person: Person, bar: Bar) {
@@ -228,10 +352,10 @@ fn Run.compare_results(edit self, is_canceled: Bool) {
       if wish.person != person { continue }
       cut = if is_canceled { none } else { @model.cut_of(wish, stood[i]) }
       expected.push((wish.terms(), cut, traded[i] * lot))
-      @model.held.get_or_insert((person, @fish), 0) += if wish.side is :take_on {
-        traded[i]
+      if wish.side is :take_on {
+        @model.gain(person, @fish, traded[i])
       } else {
-        -traded[i]
+        @model.held.get_or_insert((person, @fish), 0) -= traded[i]
       }
     }
 
@@ -240,15 +364,30 @@ fn Run.compare_results(edit self, is_canceled: Bool) {
   }
 }
 
-// Each boat's holding, and the last balance on its statement, are the model's.
+// What each boat holds, owes and has landed is the model's, and its statement adds up to that.
 fn Run.compare_quota(self) {
   for person in Person.all {
     statement = @owners[Int(person)].send(Server.quota.mine()) else panic("they have a boat")
-    expect statement.lines.all(line => line.balance >= 0)
+    for line in statement.lines {
+      expect line.cause is :landed(..) or line.balance >= 0 or line.change > 0
+    }
+
     for (fish, name) in [(Fish.cod, "Cod"), (Fish.hake, "Hake")] {
-      holding = statement.holdings.first_where(it => it.species == name)?.kilograms else 0
-      balance = statement.lines.first_where(it => it.species == name)?.balance else 0
-      expect holding == @model.lots(person, fish) * lot and balance == holding
+      (held, owed) = (@model.lots(person, fish) * lot, @model.lots_owed(person, fish) * lot)
+      holding = statement.holdings.first_where(it => it.species == name)
+      expect (holding?.kilograms else 0, holding?.owed else 0) == (held, owed)
+
+      lines = statement.lines.filter(it => it.species == name)
+      expect (lines.first()?.balance else 0) == held - owed == lines.sum(it => it.change)
+      expect lines.count(it => it.voidable is not none) == @model.landings.count(it => {
+        it.slip.person == person and it.slip.fish == fish and it.is_this_years and not it.is_voided
+      })
+
+      rows = @office.send(Server.fleet.list(Int(fish) + 1)).rows
+      expect rows
+          .filter(it => it.boat.owner_name == person.name)
+          .map(it => (it.landed, it.held, it.owed))
+        == [(@model.lots_landed(person, fish) * lot, held, owed)]
     }
   }
 }
@@ -256,6 +395,18 @@ fn Run.compare_quota(self) {
 test "the server accepts, settles and accounts for just what a plain model does" (weeks: [Week; 3])
     with scenarios {
   set_time_limit(5m)
+  play_weeks(weeks.map(week => (week, Chores {})))
+}
+
+// Landings and lapses leave less to trade, so the test above does without them.
+test "so it does while landings are recorded and voided, and years end" (
+  weeks: [(Week, [Chore; 5], [Chore; 3]); 3],
+) with scenarios {
+  set_time_limit(5m)
+  play_weeks(weeks.map(((week, during, afterward)) => (week, Chores { during, afterward })))
+}
+
+fn play_weeks(weeks: [(Week, Chores)]) {
   play(() => {
     Harbor { office, ann, bo, cy } = harbor()
     _ = add_species(office, "Hake")
@@ -264,11 +415,12 @@ test "the server accepts, settles and accounts for just what a plain model does"
     for person in [Person.bo, :cy] { run.adjust(person, :add, 4) }
     run.end(:cancel)
 
-    for week in weeks {
+    for (week, chores) in weeks {
       run.fish = week.fish
       run.round = run.office.send(Server.rounds.open(Int(week.fish) + 1, Clock.now() + 24h))
       for wish in week.made { run.make(wish) }
-      for (person, lots) in week.landed { run.adjust(person, :deduct, lots) }
+      for (person, lots) in week.deducted { run.adjust(person, :deduct, lots) }
+      for chore in chores.during { run.do_chore(chore, is_round_open: true) }
       if week.granted is some((person, lots)) { run.adjust(person, :add, lots) }
       for wish in week.changed { run.change(wish) }
       run.withdraw(week.withdrawn_by)
@@ -283,6 +435,7 @@ test "the server accepts, settles and accounts for just what a plain model does"
       run.compare_results(week.ending is :cancel)
       run.model.barred = none
       for (person, direction, lots) in week.adjusted { run.adjust(person, direction, lots) }
+      for chore in chores.afterward { run.do_chore(chore, is_round_open: false) }
       run.compare_quota()
     }
   })
