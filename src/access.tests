@@ -5,8 +5,9 @@ import server/two_worlds
 import ../share/terms { Kilograms }
 import ./account { joined, mailed_code, signed_in }
 import ./helpers {
-  add_species, Bar, busy_harbor, close_round, grant, harbor, Harbor, impose, land, lease,
-  open_round, owner, seen_round, send_rows, want,
+  add_species, balances, Bar, busy_harbor, close_round, csv_file, end_year, grant, harbor, Harbor,
+  impose, january, land, lease, open_round, owner, port, Port, sales, seen_round, send_rows, void,
+  want,
 }
 import ./main { play }
 import ./offers { offers_of }
@@ -15,6 +16,10 @@ import ./quota
 import ./rounds
 import ./reset
 import ./book
+import ./landings
+import ./upload
+import ./years
+import ./fleet
 
 // This fails if a user can see or change what's another's, or use what's only for staff. It finds
 // each export by itself. What's meant for everyone is listed as shared.
@@ -40,6 +45,7 @@ test "only staff can tell what a member's email address is" with scenarios {
       () => admin.post_call(Server.people.invite("Ann", "ann@example.com", :owner)),
       () => admin.post_call(Server.people.invite("Ann", "amy@example.com", :owner)),
     )
+    _ = bo.post_call(Server.upload.send(csv_file(sales([]))))
   })
 }
 
@@ -185,10 +191,73 @@ test "nobody can tell what an offer says in a later week, after a round has trad
       () => ann.post_call(Server.offers.make(round, lease(500, 2.50))),
       () => ann.post_call(Server.offers.make(round, want(70, 4.00))),
     )
+    for client in [copy office, copy bo] { guess_at_offer(client, round) }
     bo.send(Server.offers.make(round, lease(100, 2.50)))
     put_off(office, round)
+    probe_with_landings(office, is_open: true)
     invite_and_withdraw(office)
     use_passwords([office, bo])
+  })
+}
+
+test "an officer who lands a boat's catch can't tell that it has offered all it holds"
+    with scenarios {
+  set_time_limit(5m)
+  two_worlds.run(play, except: ["POST /_calls/rounds/close"], worlds => {
+    Harbor { office, ann, bo, .. } = harbor()
+    _ = worlds.secretly_either(
+      owner: ann,
+      outsiders: [copy office],
+      () => ann.post_call(Server.offers.make(1, lease(1_000, 1.00))),
+      () => bo.post_call(Server.offers.make(1, want(300, 3.00))),
+    )
+    probe_with_landings(office, is_open: true)
+    guess_at_offer(office, 1)
+    put_off(office, 1)
+    invite_and_withdraw(office)
+    use_passwords([office])
+  })
+}
+
+test "no other owner or visitor can tell that a boat has landed anything, or owes" with scenarios {
+  set_time_limit(5m)
+  file = csv_file(sales(["A1,2027-01-04,PD ann,Cod,1200"]))
+  two_worlds.run(play, worlds => {
+    Harbor { office, bo, .. } = harbor()
+    _ = worlds.secretly(
+      owner: office,
+      outsiders: [copy bo, anonymous()],
+      () => office.post_call(Server.upload.send(file)),
+    )
+    land(office, "bo", "A2", 10)
+    guess = years.Figures { species_id: 1, year: 1, boats: 1, kilograms: 990 }
+    for client in [copy bo, anonymous()] { _ = client.post_call(Server.years.end(Seen.of(guess))) }
+    bo.send(Server.offers.make(1, lease(100, 2.50)))
+    use_passwords([bo, anonymous()])
+  })
+}
+
+test "an owner or a visitor can't record, upload or void a landing, or end a year" with scenarios {
+  play(() => {
+    Port { office, tern, petrel, .. } = port()
+    land(office, "tern", "A1", 300)
+    (id, figures) = (id_of(office, "tern"), office.send(Server.years.figures(1)))
+    entry = landings.Entry { note: "A2", date: january(4), species_id: 1, kilograms: 5 }
+    file = csv_file(sales(["A2,2027-01-04,PD 340,Cod,5"]))
+    for (client, status) in [(copy tern, 403), (petrel, 403), (anonymous(), 401)] {
+      replies = [
+        client.post_call(Server.landings.record(id, entry)),
+        client.post_call(Server.upload.send(file)),
+        client.post_call(Server.landings.void(id, 1, "Mine")),
+        client.post_call(Server.years.figures(1)),
+        client.post_call(Server.years.end(Seen.of(figures))),
+        client.post_call(Server.fleet.list(1)),
+        client.post_call(Server.quota.of_boat(id)),
+      ]
+      expect replies.all(reply => reply.status() == status)
+    }
+
+    expect balances(tern) == [-300]
   })
 }
 
@@ -196,6 +265,7 @@ test "nobody can tell what an offer says in a later week, after a round has trad
 fn probe_as_officer(office: TestClient, is_canceled: Bool) {
   closes_at = seen_round(office, 1).value.closes_at
   put_off(office, 1)
+  guess_at_offer(office, 1)
   if is_canceled {
     office.send(Server.rounds.cancel(seen_round(office, 1), "Storm"))
   }
@@ -209,6 +279,7 @@ fn probe_as_officer(office: TestClient, is_canceled: Bool) {
     }
   }
 
+  probe_with_landings(office, is_open: not is_canceled)
   expected = if is_canceled { 200 } else { 400 }
   expect office.post_call(Server.rounds.open(1, closes_at)).status() == expected
 
@@ -216,6 +287,40 @@ fn probe_as_officer(office: TestClient, is_canceled: Bool) {
   close_round(office, open_round(office, add_species(office, "Hake")))
   invite_and_withdraw(office)
   use_passwords([office])
+}
+
+// Has Ann and Bo each land more than they could hold, and then tries to end the year for cod.
+fn probe_with_landings(office: TestClient, is_open: Bool) {
+  for name in ["ann", "bo"] {
+    expect send_rows(office, ["{name} 1,2027-01-04,PD {name},Cod,1200"]) == :recorded(1, 0)
+    land(office, name, "{name} 2", 5)
+    void(office, name, 1)
+  }
+
+  if is_open {
+    guess = years.Figures { species_id: 1, year: 1, boats: 2, kilograms: 1_990 }
+    expect office.post_call(Server.years.end(Seen.of(guess))).status() == 400
+  } else {
+    end_year(office, 1)
+  }
+
+  end_year(office, add_species(office, "Ling"))
+}
+
+// two_worlds can't make up these routes' arguments once the scene has landings in it.
+fn guess_at_offer(client: TestClient, round: Int) {
+  guess = offers.Offer {
+    round,
+    number: 1,
+    terms: first_offer,
+    made_at: Clock.now(),
+    cut: none,
+    traded: 0,
+  }
+
+  change = Edit.of(first_offer, want(70, 4.00))
+  expect client.post_call(Server.offers.change(round, 1, change)).status() == 404
+  expect client.post_call(Server.offers.withdraw(Seen.of(guess))).status() == 404
 }
 
 fn put_off(office: TestClient, round: Int) {
