@@ -14,12 +14,16 @@ pub data Entry { note: Text, date: time.Date, species_id: Int, kilograms: Kilogr
 
 export mutation record(_: Staff, edit db: State, edit tx: Tx, owner_id: Text, entry: Entry) {
   access.check_may_land(tx, owner_id)
-  if not db.boats.has(owner_id) { fail calls.not_found("There's no such boat.") }
-  _ = species.name_of(db, entry.species_id)
+  check_listed(db, owner_id, entry.species_id)
   note = read_note(entry.note) else fail calls.invalid(note_rule, field: "note")
   landing = Landing { note, date: entry.date, kilograms: entry.kilograms }
   check_note_is_free(db, note, entry.species_id)
   state.post(edit db.postings, [db.posting(tx, owner_id, entry.species_id, :landed(landing))])
+}
+
+fn check_listed(db: State, owner_id: Str, species_id: Int) {
+  if not db.boats.has(owner_id) { fail calls.not_found("There's no such boat.") }
+  _ = species.name_of(db, species_id)
 }
 
 pub fn check_note_is_free(db: State, note: Note, species_id: Int) {
@@ -46,6 +50,7 @@ export mutation void(
   access.check_may_land(tx, owner_id)
   some(Posting { species: species_id, year, event: :landed(landing), .. }) =
     db.postings.get((owner_id, number)) else fail calls.not_found("There's no such landing.")
+  check_listed(db, owner_id, species_id)
   if db.is_voided((owner_id, number)) {
     fail calls.invalid("That landing has already been voided.")
   }

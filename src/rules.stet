@@ -92,10 +92,12 @@ pub State is saved_state.Stored {
     proved require kept_author
 
     tx.guard_rule("a note has one unvoided landing of a species", uses_notes_once(before, after))
-    tx.guard_rule(
+
+    kept_voiding = tx.keeps_rule(
       "a voiding gives back one of this year's landings, once",
       voids_once(before, after),
     )
+    proved require kept_voiding
 
     may_end = year_ends.all_changes(before.year_ends, (key, _, row) => {
       is_officer

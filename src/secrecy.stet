@@ -10,6 +10,7 @@ import ./access
 import ./account
 import ./book
 import ./fleet
+import ./landings
 import ./market
 import ./offers
 import ./people
@@ -18,6 +19,8 @@ import ./roles { Role }
 import ./rounds
 import ./species
 import ./state { Offer, OfferKey, Offers, Reason, State }
+import ./upload
+import ./years
 
 // Another history of the sealed offers, in which any of them was made, changed or withdrawn.
 pub data Sealed { offers: Offers, last_place: Int }
@@ -61,6 +64,7 @@ pub type Query =
   | fleet(species_id: Int?)
   | boat(owner_id: Text)
   | boat_quota(owner_id: Text)
+  | year_figures(species_id: Int)
 
 pub fn no_query_depends_on_offers(
   db: State,
@@ -85,6 +89,7 @@ pub fn no_query_depends_on_offers(
     :fleet(id) => is_blind(db, sealed, it => fleet.list(officer, it, id))
     :boat(id) => is_blind(db, sealed, it => fleet.one(officer, it, id))
     :boat_quota(id) => is_blind(db, sealed, it => quota.of_boat(officer, it, id))
+    :year_figures(id) => is_blind(db, sealed, it => years.figures(officer, it, id))
   }
 }
 
@@ -215,6 +220,67 @@ pub fn adjusting_ignores_offers(
     tx,
     (it, its_tx) => quota.adjust(officer, edit it, edit its_tx, owner_id, entry),
   )
+}
+
+pub fn recording_ignores_offers(
+  db: State,
+  sealed: Sealed,
+  officer: Staff,
+  tx: Tx,
+  owner_id: Text,
+  entry: landings.Entry,
+) -> ProofOnly<Bool> fails nothing {
+  claim result
+
+  acts_blindly(
+    db,
+    sealed,
+    tx,
+    (it, its_tx) => landings.record(officer, edit it, edit its_tx, owner_id, entry),
+  )
+}
+
+pub fn voiding_ignores_offers(
+  db: State,
+  sealed: Sealed,
+  officer: Staff,
+  tx: Tx,
+  owner_id: Text,
+  number: Int,
+  reason: Reason,
+) -> ProofOnly<Bool> fails nothing {
+  claim result
+
+  acts_blindly(
+    db,
+    sealed,
+    tx,
+    (it, its_tx) => landings.void(officer, edit it, edit its_tx, owner_id, number, reason),
+  )
+}
+
+pub fn uploading_ignores_offers(
+  db: State,
+  sealed: Sealed,
+  officer: Staff,
+  tx: Tx,
+  file: calls.Upload<10_000_000>,
+) -> ProofOnly<Bool> fails nothing {
+  claim result
+
+  acts_blindly(db, sealed, tx, (it, its_tx) => upload.send(officer, edit it, edit its_tx, file))
+}
+
+pub fn ending_ignores_offers(
+  db: State,
+  sealed: Sealed,
+  officer: Staff,
+  tx: Tx,
+  seen: Seen<years.Figures>,
+) -> ProofOnly<Bool> fails nothing {
+  claim result
+
+  acts_blindly(db, sealed, tx, (it, its_tx) => years.end(officer, edit it, edit its_tx, seen))
 }
 
 pub type RoundChange =

@@ -98,6 +98,13 @@ pub fn State.posting(self, tx: Tx, owner_id: Str, species: Int, event: Event) ->
 
 // Adds each posting to the end of its owner's.
 pub fn post(edit postings: Postings, made: [(Text, Posting)]) {
+  claim every key: PostingKey {
+    identical(postings.row(key), (old postings).row(key))
+      or ((old postings).row(key) is none and any (owner_id, posting) in made {
+        owner_id == key.0 and identical(postings.row(key), some(posting))
+      })
+  }
+
   for (owner_id, posting) in made {
     postings.insert((owner_id, postings.count_under(owner_id) + 1), posting)
   }

@@ -21,6 +21,8 @@ export mutation send(
   edit tx: Tx,
   file: calls.Upload<10_000_000>,
 ) -> Outcome {
+  claim if fails or result is :refused(_) { identical(db, old db) }
+
   rows = sales_file.read(file.bytes)
   (fresh, problems) = sift(rows.map(row => (row.line, judge(db, tx, row))))
   if not problems.is_empty() { return :refused(problems) }
@@ -74,6 +76,12 @@ fn the_only<T: Copy>(found: [T], what: Str, cell: Str) -> T {
 // Returns the landings to record, and the rows that can't be. Those include a row whose note and
 // species an earlier one has taken.
 fn sift(verdicts: [(Int, Verdict)]) -> (List<Fresh>, List<Problem>) {
+  claim every found in result.0 {
+    any (_, verdict) in verdicts { verdict == :fresh(found) }
+  }
+
+  claim result.0.size + result.1.size == verdicts.count(it => it.1 is not :skipped)
+
   var fresh = List<Fresh>(), problems = List<Problem>(), taken_by = Map<(Text, Int), Int>()
   for (line, verdict) in verdicts {
     match verdict {
