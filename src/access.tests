@@ -274,7 +274,7 @@ fn probe_as_officer(office: TestClient, is_canceled: Bool) {
   for name in ["ann", "bo"] {
     tries: List<(Kilograms, Int)> = [(1_001, 400), (1, 200), (500, 200), (499, 200), (1, 400)]
     for (kilograms, status) in tries {
-      deduction = Server.quota.adjust(id_of(office, name), landing(1, kilograms))
+      deduction = Server.quota.adjust(id_of(office, name), deducting(1, kilograms))
       expect office.post_call(deduction).status() == status
     }
   }
@@ -333,7 +333,7 @@ fn invite_and_withdraw(office: TestClient) {
   office.send(Server.people.withdraw(id_of(office, "di")))
 }
 
-fn landing(species_id: Int, kilograms: Kilograms) -> quota.Entry {
+fn deducting(species_id: Int, kilograms: Kilograms) -> quota.Entry {
   quota.Entry { species_id, direction: :deduct, kilograms, reason: "Landed" }
 }
 
@@ -367,7 +367,7 @@ fn set_up_users(name: Str) -> Customer {
   // This species has no round, so the test can open one.
   crab = add_species(admin, "{name} crab")
   grant(admin, name, crab, 1_000)
-  admin.send(Server.quota.adjust(id_of(admin, name), landing(crab, 10)))
+  admin.send(Server.quota.adjust(id_of(admin, name), deducting(crab, 10)))
   land(admin, name, "{name} note", 10, species: crab)
   _ = send_rows(admin, ["{name} slip,2027-01-04,PD {name},{name} crab,10"])
   Customer {

@@ -112,7 +112,7 @@ test "the earlier of two equal offers is filled first, unless it has been change
   })
 }
 
-test "what a boat lands while a round is open isn't leased out as well" {
+test "what's deducted while a round is open isn't leased out as well" {
   play(() => {
     Harbor { office, ann, cy, .. } = harbor()
     ann.send(Server.offers.make(1, lease(1_000, 2.00)))
@@ -279,19 +279,19 @@ test "an offer that races the closing is either refused or counted" {
   })
 }
 
-test "a landing that races the closing is either refused or cuts the offer" {
+test "a deduction that races the closing is either refused or cuts the offer" {
   play(() => {
     Harbor { office, ann, cy, .. } = harbor()
     ann.send(Server.offers.make(1, lease(1_000, 2.00)))
     cy.send(Server.offers.make(1, want(1_000, 3.00)))
     entry = quota.Entry { species_id: 1, direction: :deduct, kilograms: 400, reason: "Landed" }
-    landing = Server.quota.adjust(id_of(office, "ann"), entry)
+    deduction = Server.quota.adjust(id_of(office, "ann"), entry)
     close = Server.rounds.close(seen_round(office, 1))
     simulate(only: [], () => {
-      statuses = tasks.map([landing, close, landing], call => office.post_call(call).status())
-      landed = 400 * [statuses[0], statuses[2]].count(status => status == 200)
+      statuses = tasks.map([deduction, close, deduction], call => office.post_call(call).status())
+      deducted = 400 * [statuses[0], statuses[2]].count(status => status == 200)
       expect statuses[1] == 200 and statuses.all(status => status is 200 | 400)
-      expect (held(ann), held(cy)) == (0, 1_000 - landed)
+      expect (held(ann), held(cy)) == (0, 1_000 - deducted)
     })
   })
 }

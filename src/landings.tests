@@ -1,16 +1,18 @@
 import tasks
 import test_tabs { css }
-import server/scenarios { TestClient }
 import server/scenarios { wait }
 import ./account { joined, signed_in }
+import ./book
+import ./fleet
 import ./helpers {
   add_species, balances, close_round, deduct, grant, impose, january, land, lease, open_round, port,
-  Port, standing, table_rows, void, want,
+  Port, seen_round, standing, table_rows, void, want,
 }
 import ./main { play }
 import ./offers { offers_of }
 import ./people { id_of }
-import ./book
+import ./quota
+import ./rounds
 
 with scenarios
 
@@ -122,6 +124,54 @@ test "a landing needs a boat and a species that are listed" {
     expect land(office, "ann", "A1", 10) fails e and e.message == "There's no such boat."
     expect land(office, "tern", "A1", 10, species: 3) fails e
       and e.message == "There's no such species."
+  })
+}
+
+test "a landing counts whatever its date, and its line shows that" with test_tabs {
+  play(() => {
+    Port { office, tern, .. } = port()
+    for text in ["9999-12-31", "0001-01-01"] {
+      date = time.Date.parse(text) else panic("that's a date")
+      entry = Entry { note: text, date, species_id: 1, kilograms: 10 }
+      office.send(Server.landings.record(id_of(office, "tern"), entry))
+    }
+
+    expect table_rows(tern.open_tab("/quota"), "Statement") == [
+      "Mar 1, 2027 | Cod | Landed on Jan 1, 1, note 0001-01-01 (Admin) | −10 kg | 20 kg owed",
+      "Mar 1, 2027 | Cod | Landed on Dec 31, 9999, note 9999-12-31 (Admin) | −10 kg | 10 kg owed",
+    ]
+  })
+}
+
+test "a landing that races the closing cuts the offer, or else is owed" {
+  play(() => {
+    Port { office, tern, skua, .. } = port()
+    grant(office, "tern", 1, 1_000)
+    round = open_round(office, 1)
+    tern.send(Server.offers.make(round, lease(1_000, 2.00)))
+    skua.send(Server.offers.make(round, want(1_000, 3.00)))
+    entry = Entry { note: "A1", date: january(4), species_id: 1, kilograms: 400 }
+    landing = Server.landings.record(id_of(office, "tern"), entry)
+    close = Server.rounds.close(seen_round(office, round))
+    simulate(only: [], () => {
+      expect tasks.map([landing, close], call => office.post_call(call).status()) == [200, 200]
+      ending = (balances(tern), standing(skua))
+      expect ending == ([1_000, 600, 0], (600, 0)) or ending == ([1_000, 0, -400], (1_000, 0))
+    })
+  })
+}
+
+test "a deduction isn't a landing, whatever its reason, and the offer beside it stands" {
+  play(() => {
+    Port { office, tern, .. } = port()
+    grant(office, "tern", 1, 1_000)
+    deduct(office, "tern", 300)
+    tern.send(Server.offers.make(open_round(office, 1), lease(700, 2.00)))
+    lines = tern.send(Server.quota.mine())?.lines else []
+    expect (lines[0].cause, lines[0].voidable) == (:adjusted("Landed", "Admin"), none)
+    rows = office.send(Server.fleet.list(1)).rows.filter(it => it.boat.details.name == "Tern")
+    expect rows.map(it => (it.landed, it.held, it.owed)) == [(0, 700, 0)]
+    expect offers_of(tern).map(it => it.terms) == [lease(700, 2.00)]
   })
 }
 

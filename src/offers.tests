@@ -54,7 +54,7 @@ fn warning(excess: Str) -> List<Text> {
   ]
 }
 
-test "an owner who is watching is warned when a landing leaves their offer short" with test_tabs {
+test "an owner who is watching is warned when a deduction leaves their offer short" with test_tabs {
   play(() => {
     Harbor { office, ann, .. } = harbor()
     ann.send(Server.offers.make(1, lease(1_000, 2.00)))

@@ -95,14 +95,14 @@ test "trades are on the statement, in order, for the owner and for officers" wit
 }
 
 // The store's time stands still through a small step back, and follows a large one.
-test "a landing follows the trade that it rests on, even if the server's clock was set back" {
+test "a deduction follows the trade that it rests on, even if the server's clock was set back" {
   play(() => {
     Harbor { office, cy, .. } = busy_harbor()
     move_clock(-30s)
     close_round(office, 1)
     move_clock(each(0s, -1h))
-    landing = Entry { species_id: 1, direction: :deduct, kilograms: 700, reason: "Landed" }
-    office.send(Server.quota.adjust(id_of(office, "cy"), landing))
+    deduction = Entry { species_id: 1, direction: :deduct, kilograms: 700, reason: "Landed" }
+    office.send(Server.quota.adjust(id_of(office, "cy"), deduction))
     lines = cy.send(Server.quota.mine())?.lines else []
     expect lines.map(line => (line.change, line.balance)) == [(-700, 100), (200, 800), (600, 600)]
   })
