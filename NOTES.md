@@ -3,14 +3,14 @@
 ## Open questions
 The brief and the tickets don't settle this, so the app does what's said here until the owner decides.
 
-- **May an upload write dates and weights in other ways?** No, only as 2027-01-04 and 1200. A spreadsheet may save those as 04/01/2027 and 1,200, but each of these can be read in two ways, so such a row is listed as one to correct.
+- **May a reminder tell officers which boats have offered?** No, since rule 5 seals that. The ticket leaves out a boat that has offered to take quota on, and shows officers how many boats were reminded. But officers know who owes, so "1 boat" where two owe, or "There's nobody to remind." where one does, would give an offer away. So such a boat gets no email, as the ticket asks, but it's still counted, and the page says so. If every boat that owes has offered, the reminder is accepted and used up, though nobody is emailed.
 
 ## Rules that must always hold
 
 ### Who may see and do what
 - **Anyone,** signed in or not, sees the rounds, and each closed round's price, weight and chart.
 - **A boat owner** also sees their own boat, quota, landings, offers and results, and what they owe, and nobody else's. Once an officer has registered their boat, they can make, change and withdraw their own offers.
-- **An officer** lists species, registers boats, adds and deducts quota, records, uploads and voids landings, ends a species' year, invites and disables owners, and opens, moves, closes and cancels rounds. They see every boat's quota, and everyone's offers in a round that has closed. They can't make offers, adjust their own quota, or record or void their own boat's landings.
+- **An officer** lists species, registers boats, adds and deducts quota, records, uploads and voids landings, ends a species' year, invites and disables owners, opens, moves, closes and cancels rounds, and sends a round's reminder. They see every boat's quota, who sent a reminder, when and for how many boats, and everyone's offers in a round that has closed. They can't make offers, adjust their own quota, or record or void their own boat's landings.
 - **An admin** is an officer who also gives out roles.
 
 ### The auction
@@ -21,7 +21,7 @@ These hold of the offers that stood at closing.
 4. The best-priced offers are filled first, and then the earliest. Nobody trades more than they offered.
 
 ### Offers
-5. Nobody can see another person's offer before the round closes, or tell that it was made, changed or withdrawn, beyond the officers' count of boats. That includes what an officer is told on deducting quota, changing an account, recording, uploading or voiding landings, or ending a year. A canceled round's offers stay sealed for good.
+5. Nobody can see another person's offer before the round closes, or tell that it was made, changed or withdrawn, beyond the officers' count of boats. That includes what an officer is told on deducting quota, changing an account, recording, uploading or voiding landings, ending a year, or sending a reminder. A canceled round's offers stay sealed for good.
 6. Only its owner can make, change or withdraw an offer, and only before the closing time.
 7. A new or changed offer to lease out has to fit, with the boat's others, in what it holds. No boat leases out more than it holds at closing.
 8. Nobody trades with themselves. If an owner is an officer, an admin or disabled when the round closes, all their offers in it lapse.
@@ -42,6 +42,11 @@ These hold of the offers that stood at closing.
 19. An upload records all its new rows, or none.
 20. A landing is voided once at most, and only in the year in which it was recorded. That gives back just its weight.
 21. A species' year never ends while it has an open round. When it ends, all that each boat holds of it lapses, even the officer's own, and what's owed carries over. Nothing lapses at any other time.
+
+### Reminders
+22. A round has one reminder at most, even if its closing time is moved, and it's sent before that time. So no owner is reminded twice of one round.
+23. A restart doesn't lose a reminder.
+24. A reminder goes only to that boat's owner, says nothing of another boat, and changes no offer, holding or closing time.
 
 ## Other rules that you'd notice
 - Anyone can create an account. An account has one boat, which can be registered once its owner has joined or accepted their invitation.
@@ -68,12 +73,17 @@ These hold of the offers that stood at closing.
 - What a boat lands beyond its holding is owed, and whatever it gains of that species pays that off first. While it owes, it holds 0 kg, for offers, cuts and deductions alike. Owing gives no priority in a round.
 - An owner sees what they owe under My quota, and on the page of that species' open round. A statement's balance below zero reads as "300 kg owed".
 - An upload is a CSV file in UTF-8, with the headings Note, Date, Registration, Species and Kilograms, in that order and in any capitals. Blank rows, blank cells after the fifth, and spaces around a value are ignored. It can have 5,000 other rows, counting those that are skipped, and 10 MB.
+- An upload's dates are written like 2027-01-04 or 04/01/2027. The second always has the day first, with two digits each for the day and month and four for the year. A date matches itself in either form. Weights are in plain digits.
 - In an upload, registrations and species match as they do when checking for doubles. If older data has two that match, the row is refused until one is corrected.
 - An upload skips a row whose five values all match an earlier row or a recorded landing, even a voided one, or one of the officer's own boat. If any other row can't be recorded, each such row is listed with its line in the file and the first thing that's wrong with it.
 - Voiding takes a reason. The note can then be used again, and the form accepts even the same five values.
+- A statement marks a voided landing "Voided", even after its year has ended. Its weight and balance stay as they were.
 - An officer ends a species' year under Species, after confirming how many boats and kilograms will lapse. That's refused if those figures have since changed, or if someone else has since ended that year.
 - The Fleet list shows what each boat has landed this year, holds and owes of one species, which at first is the first in the alphabet. Voided landings don't count as landed, and nor do deductions, whatever their reason.
 - A statement lists each species' changes in the order that they happened, even if the server's clock was set back.
 - Renaming a species or a boat changes how it's shown everywhere, including in open and past rounds.
 - When a round closes or is canceled, each owner with an offer in it is sent one email, unless they've been disabled. It has the price and a link, and nothing private.
-- Times are shown and entered in the time zone of the reader's device.
+- A reminder is for each boat that owes the round's species, unless its owner is an officer, an admin or disabled. If there's none, it's refused with "There's nobody to remind.", and can be sent later.
+- Each of those owners is emailed, unless they have an offer to take some on in that round, of any size or limit. The email has the species, what the boat owes, the closing time in UTC and a link. Who gets one, and what it says, is settled when the officer sends it.
+- A reminder's email is tried until the mail relay takes it, even if the round is over by then. It's dropped if its owner has been disabled meanwhile.
+- Times on the page are shown and entered in the time zone of the reader's device.
