@@ -260,8 +260,10 @@ fn Run.upload(edit self, slips: [Slip]) {
     }
   }
 
-  rows = slips.map(it => {
-    "n{it.note},{january(it.day)},PD-{it.person.name},{it.fish.name},{it.lots * lot}"
+  rows = List.filled_by(slips.size, i => {
+    it = slips[i]
+    date: Text = if i % 2 == 0 { "2027-01-0{it.day}" } else { "0{it.day}/01/2027" }
+    "n{it.note},{date},PD-{it.person.name},{it.fish.name},{it.lots * lot}"
   })
 
   told = send_rows(@office, rows.map(row => row[..]))

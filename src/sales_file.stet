@@ -18,6 +18,9 @@ pub data Row { line: Int, reading: Reading }
 
 pub const note_rule = "A sales note's number has 1 to 40 characters."
 
+const date_rule =
+  "The date has to be a real one, written like 04/01/2027 (day first) or 2027-01-04."
+
 pub fn read_note(typed: Str) -> Note? { Note.of(unicode.trim(typed)) }
 
 // Returns the rows under the headings, leaving out blank ones.
@@ -95,21 +98,27 @@ fn are_headings(cells: [Text]) -> Bool {
 // Two rows have the same likeness if all their values match.
 fn likeness(cells: [Text]) -> List<Text> {
   [note, date, registration, species, kilograms] = cells else return cells
+  day: Text = read_date(date).map(it => "{it}") else date
   weight: Text = kilograms.parse_digits(10).map(number => "{number}") else kilograms
-  [note_key(note), date, registration_key(registration), species_key(species), weight]
+  [note_key(note), day, registration_key(registration), species_key(species), weight]
 }
 
 fn read_sale(cells: [Text]) -> Reading {
   [typed_note, typed_date, registration, species, weight] =
     cells else return :unreadable("A row needs 5 values, and this one has {cells.size}.")
   note = read_note(typed_note) else return :unreadable(note_rule)
-  date = time.Date.parse(typed_date)
-    else return :unreadable("The date has to be a real one, written like 2027-01-04.")
+  date = read_date(typed_date) else return :unreadable(date_rule)
   if registration.is_blank() { return :unreadable("The registration is missing.") }
   if species.is_blank() { return :unreadable("The species is missing.") }
   kilograms = read_weight(weight)
     else return :unreadable("The weight has to be whole kilograms, from 1 to 10000000.")
   :sale(Sale { landing: Landing { note, date, kilograms }, registration, species })
+}
+
+// `Date.parse` insists on four digits for the year, and two each for the month and the day.
+fn read_date(cell: Str) -> time.Date? {
+  [day, month, year] = cell.split('/').list() else return time.Date.parse(cell)
+  time.Date.parse("{year}-{month}-{day}")
 }
 
 fn read_weight(cell: Str) -> Kilograms? { Kilograms.of(try cell.parse_digits(10)) }

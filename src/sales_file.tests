@@ -56,13 +56,46 @@ test "each value that doesn't fit has its reason" {
     (",2027-01-04,PD 1,Cod,10", "1 to 40"),
     ("12345678901234567890123456789012345678901,2027-01-04,PD 1,Cod,10", "1 to 40"),
     ("A1,2027-02-30,PD 1,Cod,10", "date"),
-    ("A1,04/01/2027,PD 1,Cod,10", "date"),
+    ("A1,01/13/2027,PD 1,Cod,10", "date"),
     ("A1,2027-01-04, ,Cod,10", "registration"),
     ("A1,2027-01-04,PD 1,,10", "species"),
     ("A1,2027-01-04,PD 1,Cod", "has 4"),
     ("A1,2027-01-04,PD 1,Cod,1,200", "has 6"),
   )
   expect read(sales([row]))[0].reading is :unreadable(reason) and reason.contains(word)
+}
+
+test "any date is read in either form, and is the same in both" (date: time.Date) {
+  day_first = "{date.day.zero_pad(2)}/{date.month.zero_pad(2)}/{date.year.zero_pad(4)}"
+  (first, second): (Text, Text) = each((day_first, "{date}"), ("{date}", day_first))
+  rows = read(sales(["A1,{first},PD 1,Cod,10", "A1,{second},PD 1,Cod,10"]))
+  expect rows[0].reading is :sale(sale) and sale.landing.date == date
+  expect rows[1].reading is :repeat
+}
+
+test "a date with slashes is a real one, with two digits, two digits and four" {
+  wrong = each(
+    "29/02/2027",
+    "00/01/2027",
+    "04/00/2027",
+    "4/01/2027",
+    "04/1/2027",
+    "004/01/2027",
+    "04/01/27",
+    "04/01/02027",
+    "+4/01/2027",
+    "04/01/+027",
+    "04/ 1/2027",
+    "2027/01/04",
+    "04-01-2027",
+    "04/01",
+    "04/01/2027/",
+    "04/01/2027 09:00",
+    "//",
+    "/04/2027-01",
+    "04T09:00:00Z/01/2027",
+  )
+  expect summary(sales(["A1,{wrong},PD 1,Cod,10"])) == ["2: {date_rule}"]
 }
 
 test "a weight is whole kilograms, from 1 to 10,000,000" {

@@ -4,13 +4,14 @@ import server/saved_state
 import server/scenarios { wait }
 import ./account { signed_in }
 import ./helpers {
-  balances, close_round, csv_file, end_year, grant, impose, land, lease, open_round, port, Port,
-  sales, send_rows, standing, table_rows, void, want,
+  balances, close_round, csv_file, end_year, grant, impose, january, land, lease, open_round, port,
+  Port, sales, send_rows, standing, table_rows, void, want,
 }
 import ./main { play }
 import ./offers { offers_of }
 import ./people { invited }
 import ./market
+import ./quota
 
 with scenarios
 
@@ -92,11 +93,37 @@ test "if any row can't be recorded, each such row is listed and nothing is saved
       (3, "Note A1 already has 400 kg of Cod, landed by PD 340 on 2027-01-04."),
       (5, "No boat is registered as PD 999."),
       (6, "The weight has to be whole kilograms, from 1 to 10000000."),
-      (7, "The date has to be a real one, written like 2027-01-04."),
+      (7, "The date has to be a real one, written like 04/01/2027 (day first) or 2027-01-04."),
       (8, "Another officer has to record or void your own boat's landings."),
       (9, "Line 2 has another landing of this species on the same note."),
     ]
     expect has_weeks_landings(people)
+  })
+}
+
+test "a date can have the day first, and then matches the same date written the other way" {
+  play(() => {
+    Port { office, tern, .. } = stocked_port()
+    rows: [Str] = [
+      "A1,04/01/2027,PD 340,Cod,400",
+      "A1,2027-01-04,PD 340,Cod,400",
+      "A2,13/01/2027,PD 340,Cod,100",
+    ]
+    expect send_rows(office, rows) == :recorded(2, 1) and standing(tern) == (500, 0)
+    expect send_rows(office, ["A2,2027-01-13,PD 340,Cod,100", rows[0]]) == :recorded(0, 2)
+    lines = tern.send(Server.quota.mine())?.lines else []
+    expect lines[..2].map(it => it.cause)
+      == [:landed(january(13), "Admin"), :landed(january(4), "Admin")]
+
+    refused = problems(send_rows(office, [
+      "B1,01/13/2027,PD 340,Cod,10",
+      "B2,29/02/2027,PD 340,Cod,10",
+      "B3,4/1/2027,PD 340,Cod,10",
+      "B4,04/01/27,PD 340,Cod,10",
+      `B5,04/01/2027,PD 340,Cod,"1,200"`,
+    ]))
+    expect refused.map(((line, reason)) => "{line}: {reason.words().list()[1]}")
+      == ["2: date", "3: date", "4: date", "5: date", "6: weight"]
   })
 }
 
@@ -110,6 +137,9 @@ test "the page says what became of each file, and only of the latest" with test_
     people = stocked_port()
     tab = people.office.open_tab("/fleet")
     tab.click("Upload landings")
+    expect tab.is_visible(
+      "Write dates like 04/01/2027, with the day first, or like 2027-01-04. Write weights in plain digits, like 1200."
+    )
     choose(tab, "old.csv", "Note,Date,Boat,Species,Weight\n")
     expect tab.screen().contains("these headings: Note,Date,Registration,Species,Kilograms")
 

@@ -44,8 +44,11 @@ view UploadScreen() at "/fleet/upload" in Shell {
       "Save the spreadsheet as CSV, with up to {max_rows.with_commas()} rows laid out like this, and drop it here."
     </p>
     <pre class="sample">
-      "{headings.join(",")}\nA1,2027-01-04,PD 340,{@listed.first()?.name else "Cod"},400"
+      "{headings.join(",")}\nA1,04/01/2027,PD 340,{@listed.first()?.name else "Cod"},400"
     </pre>
+    <p>
+      "Write dates like 04/01/2027, with the day first, or like 2027-01-04. Write weights in plain digits, like 1200."
+    </p>
     <uploads.FileButton class="primary" accept=".csv,text/csv" on.files={send_all(value)}>
       "Choose a file"
     </uploads.FileButton>
