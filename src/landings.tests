@@ -5,8 +5,8 @@ import ./account { joined, signed_in }
 import ./book
 import ./fleet
 import ./helpers {
-  add_species, balances, close_round, deduct, grant, impose, january, land, lease, open_round, port,
-  Port, seen_round, standing, table_rows, void, want,
+  add_species, balances, close_round, deduct, end_year, grant, impose, january, land, lease,
+  open_round, port, Port, seen_round, standing, table_rows, void, want,
 }
 import ./main { play }
 import ./offers { offers_of }
@@ -200,9 +200,31 @@ test "an officer finds a landing by its note and voids it, which frees the note"
     expect table_rows(tern.open_tab("/quota"), "Statement").filter(it => it.contains("Cod")) == [
       "Mar 1, 2027 | Cod | Landed on Jan 4, 2027, note A1 (Admin) | −350 kg | 50 kg",
       "Mar 1, 2027 | Cod | Voided the landing on note A1: Misread (Admin) | +530 kg | 400 kg",
-      "Mar 1, 2027 | Cod | Landed on Jan 4, 2027, note A1 (Admin) | −530 kg | 130 kg owed",
+      "Mar 1, 2027 | Cod | Landed on Jan 4, 2027, note A1 (Admin) Voided | −530 kg | 130 kg owed",
       "Mar 1, 2027 | Cod | This year's allowance (Admin) | +400 kg | 400 kg",
     ]
+  })
+}
+
+test "only a voided landing is marked, for its owner and an officer, even in a later year"
+    with test_tabs {
+  play(() => {
+    Port { office, tern, skua, .. } = port()
+    grant(office, "tern", 1, 400)
+    land(office, "tern", "A1", 530)
+    land(office, "skua", "B1", 10)
+    void(office, "tern", 1)
+    land(office, "tern", "A1", 350)
+    if each(false, true) { end_year(office, 1) }
+
+    for tab in [tern.open_tab("/quota"), office.open_tab("/fleet/{id_of(office, "tern")}")] {
+      expect tab.texts(css("td .badge")) == ["Voided"]
+      expect table_rows(tab, "Statement").has(
+        "Mar 1, 2027 | Cod | Landed on Jan 4, 2027, note A1 (Admin) Voided | −530 kg | 130 kg owed"
+      )
+    }
+
+    expect skua.open_tab("/quota").count(css("td .badge")) == 0
   })
 }
 

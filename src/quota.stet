@@ -22,7 +22,7 @@ pub type Cause =
 
 // `change` is negative if quota left the boat, and `balance` is what it then held of that species,
 // less what it owed. `note` is blank but for a landing or a voiding. While a landing can be voided,
-// `voidable` is the number to void it by.
+// `voidable` is the number to void it by, and once it has been, it `is_voided`.
 pub data Line {
   key number: Int = 0,
   at: Moment,
@@ -32,6 +32,7 @@ pub data Line {
   balance: Int = 0,
   note: Text = "",
   voidable: Int? = none,
+  is_voided: Bool = false,
 }
 
 pub Line is fields.Fields
@@ -142,9 +143,9 @@ fn posting_line(db: State, key: PostingKey, posting: Posting) -> Line {
     :lapsed(_) => (:lapsed(officer), "")
   }
 
-  can_be_voided = posting.event is :landed(_)
-    and posting.year == db.year(posting.species)
-    and not db.is_voided(key)
+  is_voided = db.is_voided(key)
+  can_be_voided =
+    posting.event is :landed(_) and posting.year == db.year(posting.species) and not is_voided
   Line {
     at: posting.at,
     species: species.name_of(db, posting.species),
@@ -152,6 +153,7 @@ fn posting_line(db: State, key: PostingKey, posting: Posting) -> Line {
     change: posting.change(),
     note,
     voidable: if can_be_voided { key.1 } else { none },
+    is_voided,
   }
 }
 

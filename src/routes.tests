@@ -385,6 +385,12 @@ fn Run.compare_quota(self) {
         it.slip.person == person and it.slip.fish == fish and it.is_this_years and not it.is_voided
       })
 
+      voided = @model.landings.filter(
+        it => it.slip.person == person and it.slip.fish == fish and it.is_voided
+      )
+      expect lines.reversed().filter(it => it.is_voided).map(it => -it.change)
+        == voided.map(it => it.slip.lots * lot)
+
       rows = @office.send(Server.fleet.list(Int(fish) + 1)).rows
       expect rows
           .filter(it => it.boat.owner_name == person.name)

@@ -51,10 +51,10 @@ pub view StatementTable(lines: List<Line>, controls: view(Line) = view(_line) {}
 view CauseText(line: Line) {
   match line.cause {
     :adjusted(reason, officer) => <Signed text={reason} officer={officer}/>
-    :landed(date, officer) => <Signed
-      text="Landed on {locale.date(date)}, note {line.note}"
-      officer={officer}
-    />
+    :landed(date, officer) => {
+      <Signed text="Landed on {locale.date(date)}, note {line.note}" officer={officer}/>
+      if line.is_voided { " " <span class="badge warning">"Voided"</span> }
+    }
     :voided(reason, officer) => <Signed
       text="Voided the landing on note {line.note}: {reason}"
       officer={officer}
