@@ -375,8 +375,8 @@ fn set_up_users(name: Str) -> Customer {
     staff: [copy admin, copy clerk],  // They may see every user's data.
     staff_only: [
       "/rounds/*", "/_calls/book/*", "/_calls/fleet/*", "/_calls/landings/*", "/_calls/people/*",
-      "/_calls/quota/adjust", "/_calls/quota/of_boat", "/_calls/rounds/*", "/_calls/species/*",
-      "/_calls/upload/*", "/_calls/years/*",
+      "/_calls/quota/adjust", "/_calls/quota/of_boat", "/_calls/reminders/*", "/_calls/rounds/*",
+      "/_calls/species/*", "/_calls/upload/*", "/_calls/years/*",
     ],
     refused: [(signed_out, "/_calls/account/is_admin"), (clerk, only_for_admins)],
     leavers: [(leaver, admin.new_call(Server.people.set_disabled(leaver_id, true)))],

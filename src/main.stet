@@ -15,6 +15,7 @@ import server/saved_state
 import ./access
 import ./closing
 import ./people
+import ./round_mail
 import ./routes
 import ./secrecy
 import ./state { database }
@@ -28,6 +29,7 @@ claim never uses private_rows.read_as except [
   access.any_trade,
   access.any_cut,
   closing.settle,
+  round_mail.remind,
   state.State.rules,
 ]
 

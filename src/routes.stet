@@ -11,6 +11,7 @@ import ./market
 import ./offers
 import ./people
 import ./quota
+import ./reminders
 import ./reset
 import ./round_mail
 import ./rounds
@@ -36,6 +37,7 @@ pub fn add(edit router: backend.Router) {
   offers.add_routes(edit router)
   people.add_routes(edit router)
   quota.add_routes(edit router)
+  reminders.add_routes(edit router)
   reset.add_routes(edit router)
   rounds.add_routes(edit router)
   species.add_routes(edit router)
@@ -44,6 +46,7 @@ pub fn add(edit router: backend.Router) {
   backend.add_sign_out(edit router, database)
   router.background(() => closing.close_when_due())
   router.background(() => round_mail.send_notices())
+  router.background(() => round_mail.send_reminders())
   router.background(() => account_mail.send_codes(database))
   router.background(() => account_mail.send_links(database))
 }

@@ -180,6 +180,9 @@ pub RoundIndexes is store.Indexes<Int, Round> {
   }
 }
 
+// `boats` counts those that owed and could trade, whether or not they had offered.
+pub data Reminder { officer_id: Text, at: Moment, boats: Int }
+
 // ## Offers and trades
 
 // A round's number, an owner's id, and a number that tells their offers in that round apart. That's

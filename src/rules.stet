@@ -18,6 +18,7 @@ pub State is saved_state.Stored {
       postings,
       year_ends,
       rounds,
+      reminders,
       offers,
       last_place: _,
       cuts,
@@ -158,6 +159,23 @@ pub State is saved_state.Stored {
 
     kept_date = tx.keeps_rule("a round is dated when it closed", is_dated)
     proved require kept_date
+
+    // ## Reminders
+
+    stays_sent = reminders.all_old_rows(before.reminders, _ => false)
+    kept_reminder = tx.keeps_rule("a round's reminder is never replaced or removed", stays_sent)
+    proved require kept_reminder
+
+    may_remind = reminders.all_changes(before.reminders, (number, _, row) => {
+      (some(reminder), some(round)) = (row, before.rounds.get(number)) else return false
+      is_officer
+        and (reminder.officer_id, reminder.at) == (tx.user_id, tx.now)
+        and round.status is :open
+        and tx.now < round.closes_at
+    })
+
+    kept_sender = tx.keeps_rule("only an officer sends a reminder, before closing", may_remind)
+    proved require kept_sender
 
     // ## Offers
 

@@ -31,6 +31,8 @@ pub type State {
   pub year_ends: store.Table<(Int, Int), YearEnd> = store.Table(),
   // Numbered from 1, in the order that they were opened.
   pub rounds: store.Table<Int, Round, store.InMemory, RoundIndexes> = store.Table(),
+  // By the round's number.
+  pub reminders: store.Table<Int, Reminder> = store.Table(),
   pub offers: store.Table<OfferKey, Private<Offer>> = store.Table(),
   pub last_place: Int = 0,
   // Under the key of each offer that didn't stand in full when its round closed.

@@ -1,0 +1,38 @@
+// How officers remind the boats that owe of an open round. Officers know who owes, so a count or a
+// refusal that left out those who have offered would unseal their offers. Both therefore go by who
+// owes, and only round_mail, which tells the officer nothing, asks who has offered.
+import calls
+import server/backend { Staff, Tx }
+import server/members { Members }
+import ./access
+import ./account
+import ./round_mail
+import ./rounds
+import ./state { Reminder, State }
+
+export mutation send(_: Staff, edit db: State, edit tx: Tx, number: Int) {
+  round = rounds.still_open(db, number, tx.now)
+  if db.reminders.has(number) {
+    fail calls.invalid("A reminder has already been sent for round {number}.")
+  }
+
+  owing = debtors(db, tx.members, round.species)
+  if owing.is_empty() { fail calls.invalid("There's nobody to remind.") }
+  db.reminders.insert(number, Reminder { officer_id: tx.user_id, at: tx.now, boats: owing.size })
+  round_mail.remind(db, edit tx, number, round, owing)
+}
+
+// The ids of the owners who owe some of a species, and could trade.
+fn debtors(db: State, accounts: Members, species: Int) -> List<Text> {
+  db.boats.all()
+    .keys()
+    .filter(id => db.owed(id, species) > 0 and access.lapse(accounts, id) is none)
+}
+
+pub data Sent { officer: Text, at: Moment, boats: Int }
+
+// Returns none until the round's reminder has been sent.
+export query sent(_: Staff, db: State, number: Int) -> Sent? {
+  Reminder { officer_id, at, boats } = try db.reminders.get(number)
+  Sent { officer: account.name_of(db, officer_id), at, boats }
+}
