@@ -1,4 +1,5 @@
 import calls { Edit }
+import test_tabs { css }
 import time
 import server/scenarios { anonymous, Checkpoint, checkpoint, move_clock, TestClient, wait }
 import ./account { signed_in }
@@ -8,6 +9,7 @@ import ./helpers {
 import ./main { play }
 import ./offers { offers_of }
 import ./market
+import ./people { invited }
 
 with scenarios
 
@@ -139,6 +141,36 @@ test "a reminder is accepted even if every boat that owes has offered" {
     tern.send(Server.offers.make(1, want(300, 2.00)))
     remind(office)
     expect boats_counted(office) == 1 and reminded(since).is_empty()
+  })
+}
+
+test "every officer sees who sent the reminder in place of the button, and nobody else does"
+    with test_tabs {
+  play(() => {
+    Port { office, tern, .. } = port()
+    _ = open_round(office, 1)
+    (olga, _) = invited("olga", :officer)
+    (tab, other_tab) = (olga.open_tab("/rounds/1"), office.open_tab("/rounds/1"))
+    outsiders = [tern.open_tab("/rounds/1"), anonymous().open_tab("/rounds/1")]
+    tab.click("Send a reminder")
+    expect tab.screen().contains("There's nobody to remind.")
+
+    land(office, "tern", "A1", 300)
+    land(office, "skua", "A2", 1_250)
+    wait(2h)
+    expect outsiders.all(it => not it.screen().lower_ascii().contains("remind"))
+    since = checkpoint()
+    tab.set_network(each(:ok, :lost_reply(1)))
+    tab.click("Send a reminder")
+    expect reminded(since).size == 2 and not tab.screen().contains("already been sent")
+
+    for it in [tab, other_tab] {
+      expect it.texts(css(".reminded"))
+        == ["olga sent a reminder on Mar 1, 2027, 11:00 AM, for 2 boats."]
+      expect not it.is_visible("Send a reminder")
+    }
+
+    expect outsiders.all(it => not it.screen().lower_ascii().contains("remind"))
   })
 }
 

@@ -8,6 +8,7 @@ import time
 import widgets/dialog
 import ../../src/book
 import ../../src/market { Round }
+import ../../src/reminders
 import ../../src/rounds
 import ../../src/species
 import ./layout { Field, FormButtons, FormDialog }
@@ -95,6 +96,7 @@ pub view RoundControls(round: Round) {
       <button class="ghost" on.click={@step = :canceling}>"Cancel the round"</button>
     </div>
   </div>
+  <ReminderCard round={round}/>
   match @step {
     some(:moving) => <MoveDialog round={round} on.close={@step = none}/>
     some(:canceling) => {
@@ -113,6 +115,26 @@ pub view RoundControls(round: Round) {
     }
     none => {}
   }
+}
+
+view ReminderCard(round: Round) {
+  live answer = Server.reminders.sent(round.number)
+
+  <div class="card stack">
+    <h2>"Remind boats that owe"</h2>
+    match @answer {
+      none => <p>"Looking for a reminder…"</p>
+      some(none) => <div class="row">
+        <button on.click={await Server.reminders.send(round.number)}>"Send a reminder"</button>
+      </div>
+      some(some(sent)) => <p class="reminded" role="status">
+        "{sent.officer} sent a reminder on {locale.date_time(sent.at)}, for {sent.boats.with_noun("boat", "boats")}."
+      </p>
+    }
+    <p class="muted">
+      "A round has one reminder, for the boats that owe {round.species}. A boat that has already offered to take some on gets no email, but is still counted, since offers are sealed."
+    </p>
+  </div>
 }
 
 view MoveDialog(round: Round, on.close) {
