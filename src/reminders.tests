@@ -1,7 +1,10 @@
 import calls { Edit }
+import tasks
 import test_tabs { css }
 import time
-import server/scenarios { anonymous, Checkpoint, checkpoint, move_clock, TestClient, wait }
+import server/scenarios {
+  anonymous, Checkpoint, checkpoint, kill, move_clock, set_peer, start, TestClient, wait,
+}
 import ./account { signed_in }
 import ./helpers {
   Bar, close_round, grant, impose, land, lease, open_round, port, Port, seen_round, standing, want,
@@ -9,6 +12,7 @@ import ./helpers {
 import ./main { play }
 import ./offers { offers_of }
 import ./market
+import ./species
 import ./people { invited }
 
 with scenarios
@@ -206,5 +210,67 @@ test "a reminder is refused for a round that's over, past its closing time or un
         == if ending is :canceled { "Round 1 has been canceled." } else { "Round 1 has closed." }
     expect remind(office, 2) fails e and e.message == "There's no such round."
     expect boats_counted(office) is none and reminded(since).is_empty()
+  })
+}
+
+// ## Races and failures
+
+test "of two officers who send the reminder at the same moment, one is refused" {
+  play(() => {
+    officers = [owing_port().office, invited("olga", :officer).0]
+    since = checkpoint()
+    simulate(only: [], () => {
+      told = tasks.map(officers, officer => officer.post_call(Server.reminders.send(1)).status())
+      expect told.sorted() == [200, 400]
+    })
+
+    expect reminded(since) == [terns_reminder]
+  })
+}
+
+test "a reminder outlasts the relay's outage and a restart, with the figures that it was sent with" {
+  set_time_limit(5m)
+  play(() => {
+    (office, since) = (owing_port().office, checkpoint())
+    land(office, "skua", "A2", 10)
+    closes_at = moment("2027-03-05T07:05:00Z")
+    _ = office.send(
+      Server.rounds.move(1, Edit.of(seen_round(office, 1).value.closes_at, closes_at))
+    )
+    set_peer("smtp", :down)
+    remind(office)
+
+    land(office, "tern", "A3", 5)
+    impose(office, "skua", :disabled)
+    _ = office.send(Server.species.rename(1, Edit.of("Cod", "Torsk")))
+    _ = office.send(Server.rounds.move(1, Edit.of(closes_at, closes_at + 1h)))
+    kill()
+    start([])
+    wait(each(1m, 120h))
+    expect reminded(since).is_empty()
+
+    set_peer("smtp", :ok)
+    wait(1h)
+    expect reminded(since) == [terns_reminder]
+    expect since.outgoing_calls("MAIL")[0].body.contains("5 March 2027 at 07:05 UTC")
+  })
+}
+
+// If the server dies just as the relay takes a mail, it can't know that, and sends it again. A
+// mailbox goes by the Message-ID to tell that it's the same one.
+test "an owner gets one message, even if the server crashes or its disk or the relay fails" {
+  set_time_limit(5m)
+  play(() => {
+    (office, since) = (owing_port().office, checkpoint())
+    simulate(() => {
+      _ = office.post_call(Server.reminders.send(1))
+      wait(1s)
+    })
+
+    expect office.post_call(Server.reminders.send(1)).status() is 200 | 400
+    wait(1h)
+    copies = since.outgoing_calls("MAIL tern@example.com")
+    expect Set.of(copies.map(it => (it.header("message-id"), it.body))).size == 1
+    expect boats_counted(office) == 1 and not copies[0].header("message-id").is_empty()
   })
 }
