@@ -13,6 +13,7 @@ import ./main { play }
 import ./offers { offers_of }
 import ./people { id_of, invited }
 import ./quota
+import ./reminders
 import ./rounds
 import ./reset
 import ./book
@@ -216,6 +217,53 @@ test "an officer who lands a boat's catch can't tell that it has offered all it 
     put_off(office, 1)
     invite_and_withdraw(office)
     use_passwords([office])
+  })
+}
+
+// Ann owes. If Bo does too, there's someone to email in both worlds.
+test "a reminder doesn't tell an officer that a boat that owes has offered to take some on"
+    with scenarios {
+  set_time_limit(5m)
+  owing: List<Text> = each(["ann"], ["ann", "bo"])
+  two_worlds.run(play, except: ["POST /_calls/rounds/close"], worlds => {
+    Harbor { office, ann, cy, .. } = harbor()
+    for name in owing { land(office, name, "{name} 0", 1_300) }
+    _ = worlds.secretly_either(
+      owner: ann,
+      outsiders: [copy office],
+      () => ann.post_call(Server.offers.make(1, want(300, 3.00))),
+      () => cy.post_call(Server.offers.make(1, want(300, 3.00))),
+    )
+    office.send(Server.reminders.send(1))
+    expect office.send(Server.reminders.sent(1))?.boats == owing.size
+    probe_with_landings(office, is_open: true)
+    guess_at_offer(office, 1)
+    put_off(office, 1)
+    invite_and_withdraw(office)
+    use_passwords([office])
+  })
+}
+
+test "no owner or visitor can tell who sent a reminder" with scenarios {
+  set_time_limit(5m)
+  two_worlds.run(play, worlds => {
+    Harbor { office, ann, .. } = harbor()
+    (olga, _) = invited("olga", :officer)
+    land(office, "ann", "A1", 1_300)
+    _ = worlds.secretly_either(
+      owner: office,
+      outsiders: [copy ann, anonymous()],
+      () => office.post_call(Server.reminders.send(1)),
+      () => olga.post_call(Server.reminders.send(1)),
+    )
+    guess = years.Figures { species_id: 1, year: 1, boats: 1, kilograms: 1_000 }
+    for client in [copy ann, anonymous()] {
+      _ = client.post_call(Server.upload.send(csv_file(sales([]))))
+      _ = client.post_call(Server.years.end(Seen.of(guess)))
+    }
+
+    ann.send(Server.offers.make(1, want(300, 3.00)))
+    use_passwords([ann, anonymous()])
   })
 }
 
