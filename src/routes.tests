@@ -1,13 +1,14 @@
 // The whole server against a plain model of NOTES.md. The saved data's rules would hold of a server
 // that refused everything, so this also expects exactly which calls are accepted.
 import calls { Edit, Seen }
-import server/scenarios { TestClient, anonymous, kill, start, wait }
+import server/scenarios { TestClient, anonymous, checkpoint, kill, start, wait }
 import ../share/terms { Cut, Level, Price, Side, Terms }
 import ./helpers {
   add_species, Bar, harbor, Harbor, impose, january, restore, seen_round, send_rows,
 }
 import ./main { play }
 import ./people { id_of }
+import ./reminders
 
 // Weights are in lots of 250 kg, and prices in pence. With so few, ties and exact fits are common.
 const lot = 250
@@ -41,7 +42,13 @@ data Slip { note: NoteNumber, day: Day, person: Person, fish: Fish, lots: Lots }
 
 // `upload_again` sends every landing that's been recorded, and then one more twice. `void` counts
 // round the landings.
-type Chore = record(Slip) | upload([Slip; 3]) | upload_again(Slip) | void(u8) | end_year(Fish)
+type Chore =
+  | record(Slip)
+  | upload([Slip; 3])
+  | upload_again(Slip)
+  | void(u8)
+  | end_year(Fish)
+  | remind
 
 // What the office does while a week's round is open, and once it's over.
 data Chores { during: List<Chore> = [], afterward: List<Chore> = [] }
@@ -59,6 +66,7 @@ type Model {
   landings: List<Recorded> = [],
   offers: List<Wish> = [],
   barred: (Person, Bar)? = none,
+  reminded: Map<Int, Int> = Map(),  // the boats that each round's reminder counted
 }
 
 fn Model.lots(self, person: Person, fish: Fish) -> Int { @held.get((person, fish)) else 0 }
@@ -304,6 +312,28 @@ fn Run.end_year(edit self, fish: Fish, is_round_open: Bool) {
   }
 }
 
+// Whoever has offered to take some on is counted, but gets no mail.
+fn Run.remind(edit self, is_round_open: Bool) {
+  owing = Person.all.filter(it => @model.lots_owed(it, @fish) > 0 and @model.barred?.0 != it)
+  is_allowed = is_round_open and not @model.reminded.has(@round) and not owing.is_empty()
+  since = checkpoint()
+  reply = @office.post_call(Server.reminders.send(@round))
+  expect reply.status() == if is_allowed { 200 } else { 400 }
+  if is_allowed { @model.reminded[@round] = owing.size }
+  expect @office.send(Server.reminders.sent(@round))?.boats == @model.reminded.get(@round)
+
+  wait(5s)
+  for person in Person.all {
+    has_offered = @model.offers.any(it => it.person == person and it.side is :take_on)
+    mails = since.outgoing_calls("MAIL {person.name}@example.com").filter(it => it.contains("owes"))
+    expect mails.size == if is_allowed and owing.has(person) and not has_offered { 1 } else { 0 }
+    owed = @model.lots_owed(person, @fish) * lot
+    expect mails.all(
+      it => it.body.lower_ascii().contains(" {owed.with_commas()} kg of {@fish.name}")
+    )
+  }
+}
+
 fn Run.do_chore(edit self, chore: Chore, is_round_open: Bool) {
   match chore {
     :record(slip) => @record(slip)
@@ -311,6 +341,7 @@ fn Run.do_chore(edit self, chore: Chore, is_round_open: Bool) {
     :upload_again(slip) => @upload(@model.landings.map(it => it.slip) + [slip, slip])
     :void(count) => if not @model.landings.is_empty() { @void(count % @model.landings.size) }
     :end_year(fish) => @end_year(fish, is_round_open)
+    :remind => @remind(is_round_open)
   }
 }
 
@@ -433,6 +464,7 @@ fn play_weeks(weeks: [(Week, Chores)]) {
       for wish in week.changed { run.change(wish) }
       run.withdraw(week.withdrawn_by)
       if week.barred is some((person, bar)) { run.bar(person, bar) }
+      run.remind(is_round_open: true)
       if week.is_restored_in_time {
         run.restore_account()
         run.model.barred = none
