@@ -6,11 +6,20 @@ import server/backend { Staff, Tx }
 import server/members { Members }
 import ./access
 import ./account
+import ./roles { Role }
 import ./round_mail
 import ./rounds
 import ./state { Reminder, State }
 
 export mutation send(_: Staff, edit db: State, edit tx: Tx, number: Int) {
+  claim identical(db, State { ..old db, reminders: db.reminders })
+
+  // The mail is queued once, in the change that first saves the round's reminder.
+  claim round_mail.remind.calls.size == if succeeds { 1 } else { 0 }
+  claim if succeeds {
+    not (old db).reminders.has(number) and db.reminders.has(number)
+  }
+
   round = rounds.still_open(db, number, tx.now)
   if db.reminders.has(number) {
     fail calls.invalid("A reminder has already been sent for round {number}.")
@@ -24,6 +33,13 @@ export mutation send(_: Staff, edit db: State, edit tx: Tx, number: Int) {
 
 // The ids of the owners who owe some of a species, and could trade.
 fn debtors(db: State, accounts: Members, species: Int) -> List<Text> {
+  claim every id in result {
+    db.owed(id, species) > 0
+      and if accounts.get(id) is some(member) {
+        member.role < Role.officer.rank() and not member.disabled
+      }
+  }
+
   db.boats.all()
     .keys()
     .filter(id => db.owed(id, species) > 0 and access.lapse(accounts, id) is none)

@@ -11,7 +11,6 @@ import ./helpers {
 }
 import ./main { play }
 import ./offers { offers_of }
-import ./market
 import ./species
 import ./people { invited }
 

@@ -77,14 +77,23 @@ Reminders is jobs.Queue {
 // that saves the reminder. It reads sealed offers, so it mustn't return anything, or fail.
 pub fn remind(db: State, edit tx: Tx, number: Int, round: state.Round, owing: [Text])
     fails nothing {
+  // No mail has another boat's debt, or another round's closing time.
+  claim before queue_reminder(_, debt) {
+    owing.has(debt.owner_id)
+      and debt.kilograms == db.owed(debt.owner_id, round.species)
+      and (debt.round, debt.closes_at) == (number, round.closes_at)
+  }
+
   species = db.species.get(round.species)?.name else panic("a round's species exists")
   for owner_id in owing {
     if wants_quota(db, number, owner_id) { continue }
     kilograms = db.owed(owner_id, round.species)
     debt = Debt { round: number, owner_id, species, kilograms, closes_at: round.closes_at }
-    Reminders {}.add(edit tx, "round {number}", debt)
+    queue_reminder(edit tx, debt)
   }
 }
+
+fn queue_reminder(edit tx: Tx, debt: Debt) { Reminders {}.add(edit tx, "round {debt.round}", debt) }
 
 fn wants_quota(db: State, round: Int, owner_id: Str) -> Bool {
   db.offers.all().under((round, owner_id)).values().any(stored => {

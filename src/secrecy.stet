@@ -15,6 +15,7 @@ import ./market
 import ./offers
 import ./people
 import ./quota
+import ./reminders
 import ./roles { Role }
 import ./rounds
 import ./species
@@ -65,6 +66,7 @@ pub type Query =
   | boat(owner_id: Text)
   | boat_quota(owner_id: Text)
   | year_figures(species_id: Int)
+  | reminder(number: Int)
 
 pub fn no_query_depends_on_offers(
   db: State,
@@ -90,6 +92,7 @@ pub fn no_query_depends_on_offers(
     :boat(id) => is_blind(db, sealed, it => fleet.one(officer, it, id))
     :boat_quota(id) => is_blind(db, sealed, it => quota.of_boat(officer, it, id))
     :year_figures(id) => is_blind(db, sealed, it => years.figures(officer, it, id))
+    :reminder(number) => is_blind(db, sealed, it => reminders.sent(officer, it, number))
   }
 }
 
@@ -317,6 +320,24 @@ pub fn rounds_ignore_offers(
       (it, its_tx) => rounds.cancel(officer, edit it, edit its_tx, seen, reason),
     )
   }
+}
+
+// Who is mailed depends on the offers, but nothing that the officer can see does.
+pub fn reminding_ignores_offers(
+  db: State,
+  sealed: Sealed,
+  officer: Staff,
+  tx: Tx,
+  number: Int,
+) -> ProofOnly<Bool> fails nothing {
+  claim result
+
+  acts_blindly(
+    db,
+    sealed,
+    tx,
+    (it, its_tx) => reminders.send(officer, edit it, edit its_tx, number),
+  )
 }
 
 // Closing unseals the offers, but whether it's refused says nothing of them.
