@@ -1,15 +1,18 @@
 #!/usr/bin/env python3
-"""Sends the largest files of landings that are allowed to the built server, and then ends the year.
+"""Sends the largest files of landings that are allowed to the built server, reminds the boats that
+then owe, and ends the year.
 
-The server is killed in between. What each boat has landed, holds and owes is compared with what's
-worked out here. Set BOATS to try a larger fleet, and FILES for a longer year.
+The server is killed after the files. What each boat has landed, holds and owes is compared with
+what's worked out here. Set BOATS to try a larger fleet, and FILES for a longer year.
 """
 import os
 import random
+import re
 import time
 import urllib.error
+from datetime import datetime, timedelta, timezone
 
-from harbor import PASSWORD, Person, add_owner, start_server
+from harbor import PASSWORD, Person, add_owner, start_server, wait_for
 
 BOATS = int(os.environ.get("BOATS", 20))
 FILES = int(os.environ.get("FILES", 2))
@@ -51,6 +54,9 @@ def send_files(office):
 
     told = timed("The same file", lambda: upload(office, rows, filler=b"\n"))
     assert told == {"recorded": [0, ROWS]}, told
+    day_first = [row.replace("2027-01-04", "04/01/2027") for row in rows]
+    told = timed("The same with the day first", lambda: upload(office, day_first))
+    assert told == {"recorded": [0, ROWS]}, told
     told = timed("A file of clashes", lambda: upload(office, [f"{row}0" for row in rows]))
     assert [problem["line"] for problem in told["refused"]] == list(range(2, ROWS + 2))
     return landed
@@ -73,6 +79,20 @@ def check_fleet(office, landed, balances):
     assert shown == {f"PD {i}": (landed[i], max(left, 0), max(-left, 0)) for i, left in enumerate(balances)}
 
 
+def remind(office, balances):
+    closes_at = datetime.now(timezone.utc) + timedelta(hours=1)
+    office.call("rounds/open", species_id=1, closes_at=closes_at.isoformat(timespec="seconds"))
+    owed = sorted(f"{-left:,}" for left in balances if left < 0)
+    timed(f"Reminding {len(owed)} boats", lambda: office.call("reminders/send", number=1))
+    assert office.call("reminders/sent", number=1)["boats"] == len(owed)
+
+    def mailed():
+        return sorted(re.findall(r"Your boat owes ([\d,]+) kg of Cod", open("server.log").read()))
+
+    timed("Mailing them", lambda: wait_for(lambda: mailed() == owed))
+    office.call("rounds/close", seen=office.call("market/round", number=1))
+
+
 server = start_server()
 try:
     office = Person()
@@ -89,6 +109,7 @@ try:
     check_fleet(office, landed, balances)
     lines = timed("A statement", lambda: owners[0].call("quota/mine"))["lines"]
     assert lines[0]["balance"] == sum(line["change"] for line in lines) == balances[0]
+    remind(office, balances)
 
     figures, lapsing = office.call("years/figures", species_id=1), [left for left in balances if left > 0]
     assert (figures["boats"], figures["kilograms"]) == (len(lapsing), sum(lapsing)), figures
