@@ -62,6 +62,14 @@ def send_files(office):
     return landed
 
 
+def overfish(office, landed):
+    """Leaves every other boat owing, however large the fleet is."""
+    boats = range(0, BOATS, 2)
+    upload(office, [f"over {boat},04/01/2027,PD {boat},Cod,{ALLOWANCE + 1}" for boat in boats])
+    for boat in boats:
+        landed[boat] += ALLOWANCE + 1
+
+
 def send_damaged_files(office):
     for filler in [b",", b'"', b"x"]:
         told = timed(f"A row of {filler}", lambda: upload(office, [], filler))
@@ -100,6 +108,7 @@ try:
     office.call("species/add", name="Cod")
     owners = [add_owner(office, number) for number in range(BOATS)]
     landed = send_files(office)
+    overfish(office, landed)
     send_damaged_files(office)
     server.kill()
     server.wait()
