@@ -20,6 +20,16 @@ export mutation send(_: Staff, edit db: State, edit tx: Tx, number: Int) {
     not (old db).reminders.has(number) and db.reminders.has(number)
   }
 
+  // Nobody is chased for a debt that they don't have, or to a round that they can't trade in.
+  claim before round_mail.remind(_, _, mailed_number, mailed_round, mailed) {
+    mailed_number == number and (old db).rounds.row(number) == mailed_round and every id in mailed {
+      (old db).owed(id, mailed_round.species) > 0
+        and if (old tx).members.get(id) is some(member) {
+          member.role < Role.officer.rank() and not member.disabled
+        }
+    }
+  }
+
   round = rounds.still_open(db, number, tx.now)
   if db.reminders.has(number) {
     fail calls.invalid("A reminder has already been sent for round {number}.")
@@ -33,13 +43,6 @@ export mutation send(_: Staff, edit db: State, edit tx: Tx, number: Int) {
 
 // The ids of the owners who owe some of a species, and could trade.
 fn debtors(db: State, accounts: Members, species: Int) -> List<Text> {
-  claim every id in result {
-    db.owed(id, species) > 0
-      and if accounts.get(id) is some(member) {
-        member.role < Role.officer.rank() and not member.disabled
-      }
-  }
-
   db.boats.all()
     .keys()
     .filter(id => db.owed(id, species) > 0 and access.lapse(accounts, id) is none)
