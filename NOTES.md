@@ -3,7 +3,7 @@
 ## Open questions
 The brief and the tickets don't settle this, so the app does what's said here until the owner decides.
 
-- **May a reminder tell officers which boats have offered?** No, since rule 5 seals that. The ticket leaves out a boat that has offered to take quota on, and shows officers how many boats were reminded. But officers know who owes, so "1 boat" where two owe, or "There's nobody to remind." where one does, would give an offer away. So such a boat gets no email, as the ticket asks, but it's still counted, and the page says so. If every boat that owes has offered, the reminder is accepted and used up, though nobody is emailed.
+- **May a reminder tell officers which boats have offered?** No, since rule 5 seals that. The ticket leaves out a boat that has offered to take quota on, and shows officers how many boats were reminded. But officers know who owes, so "1 boat" where two owe, or "There's nobody to remind." where one does, would give an offer away. So such a boat gets no email, as the ticket asks, but it's still counted, and the page says so. If every boat that owes has offered, the reminder is accepted and used up, though nobody is emailed. The mail relay's records and any bounces still show who was emailed, so officers shouldn't be able to read those. Emailing every boat that owes would close that gap.
 
 ## Rules that must always hold
 
