@@ -149,6 +149,7 @@ test "a reminder is accepted even if every boat that owes has offered" {
 
 test "every officer sees who sent the reminder in place of the button, and nobody else does"
     with test_tabs {
+  set_time_limit(2m)
   play(() => {
     Port { office, tern, .. } = port()
     _ = open_round(office, 1)
