@@ -33,3 +33,34 @@ I saw each of these happen. Most are as README.md or NOTES.md describes, but cou
 - Files with stray quotes, mixed line ends, a second row of headings or 5,000 bad rows, and the same request sent twice.
 - Watching a visitor's live connection while offers were made, Back after signing out, an officer re-inviting an admin or an owner, and joining with an invited officer's address.
 - Weights and prices typed in ten ways, another time zone, a phone's width, and a closed round's chart, sums and spreadsheet.
+
+## 2027-01-09, a second review, of d47aac4
+The program is the same as in the review above, so its three bugs are still there. I looked where it didn't, with the built server and Chromium. I found one small bug, which is like its second, and none in the prices, trades, balances or sealed offers.
+
+### Bugs
+1. **The search of a closed round's "Every offer" table says "No results" for words that are in it.**
+   - *Input:* Tern offers to lease out 300 kg at £9.50 and Skua 1,000 kg at £2.00. Petrel offers to take on 1,200 kg at £10.25 and 50 kg at £100.00. Close the round. As an officer, search that table for `Pays`, or for `£9.50`.
+   - *Right answer:* Petrel's two rows, which say "Pays £11,400.00" and "Pays £475.00", or Tern's, whose limit is shown as "£9.50". The office collects the money from this table, and `Take on`, `1,200` and `9.50` do find their rows.
+   - *What it did:* It found no row either time. Nor did `Receives`, in another round that had traded.
+
+### For the owner to decide
+I saw each of these happen. They follow NOTES.md and the tickets, but could hurt someone.
+- **A landing that's recorded after its year has ended is owed in full.** Skua held 1,000 kg when cod's year was ended. A landing of 800 kg dated 30 December was then uploaded, and Skua owed 800 kg for a catch that its quota had covered. The confirmation doesn't say to record the last landings first, and the Species screen doesn't show whether a year has already been ended.
+- **A file counts twice if a species' name has been passed to another.** I uploaded `R1,04/01/2027,PD 340,Hake,400`, renamed Hake to "Hake, west", listed a new Hake, and uploaded the same file. Tern lost 400 kg of the first and owed 400 kg of the second. An office that splits a species by sea area, as the Species screen suggests, could do this.
+- **Two equal lots on one sales note count as one.** Two rows of 100 kg of hake on note L1 gave 1 recorded and 1 skipped, and the officer isn't told which. With 100 kg and 120 kg the file was refused, so only that case is sure to be noticed.
+- **A round settles after an outage in which nobody could withdraw.** The server was down over the closing time, and Tern's owner had confirmed Withdraw before that time. The round settled as the server started, Tern leased out its 100 kg, and its owner was told "Round 1 has closed."
+- **An owner who is made an officer isn't told that their offers will lapse.** The round's page lists them as before. With 500 kg offered and 300 kg held, it said that they "will be cut to what it then holds", and at closing none stood.
+- **A statement can't tell two officers of the same name apart.** Each admin that ADMIN_EMAIL adds is called "Admin", and nobody can be renamed once their account is in use. After I added a second, as README.md says to when none can sign in, both admins' adjustments were signed "(Admin)".
+- **The Fleet list's search doesn't match registrations as the rest of the app does.** `PD340` and `pd-340` don't find PD 340, though an upload takes either.
+
+### Tried, with no bug found
+- **Old data:** the first release's, with doubled species and registrations, an open round and one that fell due during the upgrade. I upgraded it directly, and by way of c16e73e. Going back to the first release was refused.
+- **Storage:** a second server on the same folder was refused. With its log cut short, the server either refused to start or started without the lost changes, and said so in its own log.
+- **A shared computer:** the browser's form history and storage, a second tab after signing out, signing out while offline, and another owner signing in after a session ended. None showed an offer, and nor did 600 first screens that the server drew for four callers at once.
+- **Accounts:** two admins disabling or demoting each other at once, an officer demoted with screens open, the links of disabled and deleted invitations, ADMIN_EMAIL set to an owner's or a demoted admin's address, joining with a taken address, and a changed password.
+- **Old screens:** changing, withdrawing, closing and canceling after another device had made a change, including an offer whose number had been used again.
+- **Uploads:** Cancel, a lost reply, an outage, a corrected file of the same name, files that are empty, too large or not CSV, and leaving by a link, Back or Sign out while five good files were being sent.
+- **The page:** numbers typed in eight locales, a closing time in the hour that clocks repeat, sorting by price and money, and the longest names and weights on a phone.
+- **Size:** 400 boats with 312,000 landings and 261 rounds. The officers' largest screens took about 0.2 s, and a restart 0.7 s. With 300 owners following their statements, no adjustment took over 10 ms, and 400 offers at once took 0.2 s.
+
+I couldn't try README.md's Dockerfile or backups, since `stet deploy` needs a tool that wasn't installed.
