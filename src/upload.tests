@@ -2,7 +2,7 @@ import tasks
 import test_tabs { BrowserTab, css }
 import server/saved_state
 import server/scenarios { wait }
-import ./account { signed_in }
+import ./account { sign_in_by_form, signed_in }
 import ./helpers {
   balances, close_round, csv_file, end_year, grant, impose, january, land, lease, open_round, port,
   Port, sales, send_rows, standing, table_rows, void, want,
@@ -160,6 +160,51 @@ test "the page says what became of each file, and only of the latest" with test_
     ]
     expect has_weeks_landings(people)
     expect not people.tern.open_tab("/fleet/upload").is_visible("Choose a file")
+  })
+}
+
+const nothing_saved = "Nothing of week.csv was saved."
+
+// Chooses week.csv on a slow line, and clicks Fleet before the answer comes.
+fn upload_and_leave(tab: BrowserTab, second_boat: Str) {
+  tab.set_network(:late_request(5s))
+  rows = ["A1,04/01/2027,PD 340,Cod,400", "A2,04/01/2027,{second_boat},Cod,100"]
+  choose(tab, "week.csv", sales(rows.map(row => row[..])))
+  tab.click("Fleet")
+  wait(1m)
+  expect tab.title() == "Fleet"
+}
+
+test "an officer who leaves before the answer is told that nothing was saved" with test_tabs {
+  play(() => {
+    Port { office, tern, .. } = stocked_port()
+    tab = office.open_tab("/fleet/upload")
+    upload_and_leave(tab, "PD 999")
+    expect tab.screen().contains(nothing_saved)
+    tab.click("Upload landings")
+    expect table_rows(tab, "Rows to correct") == ["3 | No boat is registered as PD 999."]
+    expect standing(tern) == (1_000, 0)
+
+    upload_and_leave(tab, "PD 12")
+    expect not tab.screen().contains("week.csv")
+    tab.click("Upload landings")
+    expect tab.texts(css(".alert")) == ["week.csv: 2 rows recorded, and 0 skipped."]
+    expect standing(tern) == (600, 0)
+  })
+}
+
+test "whoever signs in next sees nothing of an upload" with test_tabs {
+  play(() => {
+    (office, _) = (stocked_port().office, invited("olga", :officer))
+    tab = office.open_tab("/fleet/upload")
+    upload_and_leave(tab, each("PD 999", "PD 12"))
+    tab.click("Sign out")
+    expect not tab.screen().contains("week.csv")
+    sign_in_by_form(tab, "olga", "a-password")
+    for link in ["Fleet", "Upload landings"] {
+      tab.click(link)
+      expect tab.title() == link and not tab.screen().contains("week.csv")
+    }
   })
 }
 
