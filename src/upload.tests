@@ -193,6 +193,132 @@ test "an officer who leaves before the answer is told that nothing was saved" wi
   })
 }
 
+// Each way that an upload can turn out, and what the upload screen then says.
+table Fate       | said: Str {
+  recorded       | "1 row recorded"
+  bad_row        | "No boat is registered as PD 999."
+  wrong_headings | "The file has to begin with these headings"
+  outage         | "The server can't be reached."
+}
+
+type Leaving = link_at_once | back_at_once | link_afterward
+type Week = Int where 1 <= it <= 3
+
+// The second file is chosen while the first is still on its way.
+data Attempt { week: Week, first: Fate, second: Fate?, leaving: Leaving, is_dismissed: Bool }
+
+// A file with one landing.
+fn sales_for(fate: Fate, note: Str) -> Text {
+  row = "{note},04/01/2027,{if fate is :bad_row { "PD 999" } else { "PD 340" }},Cod,1"
+  if fate is :wrong_headings { row } else { sales([row]) }
+}
+
+const toast = "[data-kind=error]"
+
+fn warnings(tab: BrowserTab) -> List<Text> {
+  tab.texts(css(toast)).map(it => Text(it.cut_text(" Go to uploads").0)).sorted()
+}
+
+test "however an officer leaves, they're told of just the files that weren't saved" (
+  attempts: [Attempt; 4],
+) with test_tabs {
+  set_time_limit(2m)
+  play(() => {
+    Port { office, tern, .. } = stocked_port()
+    tab = office.open_tab("/fleet")
+    tab.click("Upload landings")
+    var unsaved = Set<Text>()
+    for i, Attempt { week, first, second, leaving, is_dismissed } in attempts {
+      var files: List<(Text, Fate)> = [("week {week}.csv", first)]
+      if second is some(fate) and first is not :outage and fate is not :outage {
+        files.push(("extra {week}.csv", fate))
+      }
+
+      tab.set_network(if first is :outage { :offline } else { :late_request(5s) })
+      for (name, fate) in files { choose(tab, name, sales_for(fate, "{name} {i}")) }
+      if leaving is :link_afterward { wait(1m) }
+      if leaving is :back_at_once { tab.back() } else { tab.click("Species") }
+      wait(1m)
+      tab.set_network(:ok)
+      wait(30s)
+
+      notes = (tern.send(Server.quota.mine())?.lines else []).map(line => line.note)
+      for (name, _) in files {
+        if notes.has("{name} {i}") { _ = unsaved.swap_remove(name) } else { _ = unsaved.add(name) }
+      }
+
+      for link in ["Results", "Your account", "Fleet"] {
+        tab.click(link)
+        expect warnings(tab) == unsaved.map(name => "Nothing of {name} was saved.").sorted()
+      }
+
+      if is_dismissed {
+        for _ in 0..unsaved.size { tab.click(css("{toast}:first-of-type [aria-label=Dismiss]")) }
+        unsaved.clear()
+      }
+
+      tab.click("Upload landings")
+      told = tab.texts(css(".alert, .uploads li"))
+      expect told.size == files.size
+      for place, (name, fate) in files {
+        expect told[place].contains(name) and tab.has_text(css("main"), fate.said)
+      }
+    }
+  })
+}
+
+test "a refusal isn't lost among other files that are dropped with it" with test_tabs {
+  play(() => {
+    Port { office, tern, .. } = stocked_port()
+    tab = office.open_tab("/fleet/upload")
+    names = List.filled_by(6, i => "day {i}.csv")
+    for i, name in names {
+      tab.add_file(name, "text/csv", sales_for(if i % 5 == 0 { :bad_row } else { :recorded }, name))
+    }
+
+    tab.set_network(:late_request(5s))
+    tab.drop_files(css(".drop-zone"), names.map(name => name[..]))
+    tab.click("Fleet")
+    wait(1m)
+    expect warnings(tab) == ["Nothing of day 0.csv was saved.", "Nothing of day 5.csv was saved."]
+    expect standing(tern) == (996, 0)
+    tab.click(css("{toast}:first-of-type button", text: "Go to uploads"))
+    expect tab.count(css(".alert")) == 6
+    tab.reload()
+    expect tab.count(css(".alert")) == 0
+  })
+}
+
+test "a file that's saved at the second try isn't said to be unsaved" with test_tabs {
+  play(() => {
+    Port { office, tern, .. } = stocked_port()
+    tab = office.open_tab("/fleet/upload")
+    tab.set_network(:offline)
+    choose(tab, "week.csv", sales_for(:recorded, "A1"))
+    wait(1m)
+    tab.set_network(:ok)
+    tab.click("Fleet")
+    expect warnings(tab) == [nothing_saved]
+    tab.click("Upload landings")
+    tab.click("Try again")
+    tab.click("Fleet")
+    expect not tab.screen().contains("week.csv") and standing(tern) == (999, 0)
+  })
+}
+
+test "a refusal isn't shown once the officer's session has ended" with test_tabs {
+  play(() => {
+    (office, (olga, id)) = (stocked_port().office, invited("olga", :officer))
+    tab = olga.open_tab("/fleet/upload")
+    upload_and_leave(tab, "PD 999")
+    office.send(Server.people.set_disabled(id, true))
+    wait(1m)
+    expect tab.is_visible("Your session has ended.") and not tab.screen().contains("week.csv")
+    sign_in_by_form(tab, "admin", "a-password")
+    expect tab.title() == "Fleet" and not tab.screen().contains("week.csv")
+  })
+}
+
 test "whoever signs in next sees nothing of an upload" with test_tabs {
   play(() => {
     (office, _) = (stocked_port().office, invited("olga", :officer))
