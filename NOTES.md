@@ -39,7 +39,7 @@ These hold of the offers that stood at closing.
 16. What a boat holds of a species, less what it owes, is the sum of its statement's lines for that species. It never both holds and owes one species.
 17. Only a landing makes a boat owe more.
 18. Each landing counts exactly once until it's voided, however often it's sent. A sales note has at most one unvoided landing for each species, in all years together.
-19. An upload records all its new rows, or none.
+19. An upload records all its new rows, or none. Moving between screens never makes a refused file look like a recorded one.
 20. A landing is voided once at most, and only in the year in which it was recorded. That gives back just its weight.
 21. A species' year never ends while it has an open round. When it ends, all that each boat holds of it lapses, even the officer's own, and what's owed carries over. Nothing lapses at any other time.
 
@@ -76,6 +76,8 @@ These hold of the offers that stood at closing.
 - An upload's dates are written like 2027-01-04 or 04/01/2027. The second always has the day first, with two digits each for the day and month and four for the year. A date matches itself in either form. Weights are in plain digits.
 - In an upload, registrations and species match as they do when checking for doubles. If older data has two that match, the row is refused until one is corrected.
 - An upload skips a row whose five values all match an earlier row or a recorded landing, even a voided one, or one of the officer's own boat. If any other row can't be recorded, each such row is listed with its line in the file and the first thing that's wrong with it.
+- The upload screen keeps what became of the latest files, with their counts or their rows to correct, until the officer chooses others, reloads or signs out.
+- Every other screen in that tab names each file of which nothing was saved, whatever the cause, and even if the officer saw that before leaving. The message stays until they dismiss it, send a file of that name again, reload or sign out. If the server can't say whether a file was saved, the message says that it may not have been. Whoever signs in next sees none of this.
 - Voiding takes a reason. The note can then be used again, and the form accepts even the same five values.
 - A statement marks a voided landing "Voided", even after its year has ended. Its weight and balance stay as they were.
 - An officer ends a species' year under Species, after confirming how many boats and kilograms will lapse. That's refused if those figures have since changed, or if someone else has since ended that year.

@@ -38,6 +38,9 @@
 .void { margin-inline-start: 0.75rem }
 .short-form { max-width: 32rem }
 
+/* A toast can stay until it's dismissed, so keep it off a phone's nav. */
+@media (width < 48rem) { .toasts { --toasts-inset: auto 1rem 4.5rem auto } }
+
 tr:has(.chosen-price) { --row-background: color-mix(in srgb, var(--primary) 12%, var(--background)); font-weight: 600 }
 
 .sign-in { width: 100%; max-width: 24rem; margin-inline: auto }

@@ -5,6 +5,7 @@ import router
 import widgets/dialog
 import widgets/toasts
 import ../../src/account { Me }
+import ./sent_files { UploadWarnings }
 import ./sign_in { SignInAgain }
 
 // Goes around every screen.
@@ -16,6 +17,7 @@ view Layout(children: view()) {
   <div class.signed-out={Server.session_ended}>children()</div>
   <dialog.ConfirmDialog/>
   <toasts.ToastList/>
+  if not Server.session_ended { <UploadWarnings/> }
 
   // The last title wins, and the screen's may be private.
   if Server.session_ended { <title>"Sign in again"</title> }

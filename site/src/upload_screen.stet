@@ -3,32 +3,13 @@ import uploads
 import extra/data_table { DataTable, column }
 import ../../share/uploading { headings, max_rows }
 import ../../src/species
-import ../../src/upload { Outcome, Problem }
+import ../../src/upload { Problem }
 import ./layout { Shell }
-
-data Report { file_name: Text, outcome: Outcome }
+import ./sent_files { send_all }
 
 view UploadScreen() at "/fleet/upload" in Shell {
   // Only officers get this, so nobody else is shown the screen.
   live listed = await Server.species.list()
-  var reports: List<Report> = []
-
-  // What was said of the last files goes first, so that it isn't taken to be about these.
-  fn send_all(files: List<File>) {
-    @reports = []
-    for entry in copy uploads.queue {
-      if entry.stage is :failed(..) { uploads.cancel(entry.id) }
-    }
-
-    for file in files { send(file) }
-  }
-
-  action send(file: File) {
-    overlap if running
-
-    outcome = await uploads.send(file, () => await Server.upload.send(file)) else return
-    @reports.push(Report { file_name: Files.name(file), outcome })
-  }
 
   <title>"Upload landings"</title>
   <header>
@@ -54,14 +35,17 @@ view UploadScreen() at "/fleet/upload" in Shell {
     </uploads.FileButton>
   </uploads.DropZone>
   <uploads.UploadList/>
-  for i, report in @reports key i {
-    match report.outcome {
-      :recorded(recorded, skipped) => {
+  for i, report in sent_files.reports key i {
+    match report.answer {
+      :read(:recorded(recorded, skipped)) => {
         <p class="alert success" role="status">
           "{report.file_name}: {rows(recorded)} recorded, and {skipped.with_commas()} skipped."
         </p>
       }
-      :refused(problems) => <Problems file_name={report.file_name} problems={problems}/>
+      :read(:refused(problems)) => <Problems file_name={report.file_name} problems={problems}/>
+      :turned_away(reason) => {
+        <p class="alert danger" role="alert">"{report.file_name}: nothing was saved. {reason}"</p>
+      }
     }
   }
 }
