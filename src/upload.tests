@@ -12,6 +12,7 @@ import ./offers { offers_of }
 import ./people { invited }
 import ./market
 import ./quota
+import ./roles { Role }
 
 with scenarios
 
@@ -346,6 +347,41 @@ test "a row is skipped only if its boat, date and weight are the recorded landin
   })
 }
 
+test "a note's leading zeros don't count, in a file or on the form" with test_tabs {
+  play(() => {
+    Port { office, tern, .. } = stocked_port()
+    rows: [Str] = ["00123,04/01/2027,PD 340,Cod,600", "123,04/01/2027,PD 340,Cod,600"]
+    if each(false, true) {
+      expect send_rows(office, rows) == :recorded(1, 1)
+    } else {
+      expect send_rows(office, rows[..1]) == :recorded(1, 0)
+      expect send_rows(office, rows[1..]) == :recorded(0, 1)
+    }
+
+    expect table_rows(tern.open_tab("/quota"), "Statement")[0]
+      == "Mar 1, 2027 | Cod | Landed on Jan 4, 2027, note 00123 (Admin) | −600 kg | 400 kg"
+
+    taken = "Note 00123 already has 600 kg of Cod, landed by PD 340 on 2027-01-04."
+    expect land(office, "tern", "0123", 50) fails e and e.message == taken
+    expect problems(send_rows(office, ["0123,04/01/2027,PD 340,Cod,50"])) == [(2, taken)]
+    void(office, "tern", 1)
+    land(office, "tern", "0123", 50)
+    expect standing(tern) == (950, 0)
+  })
+}
+
+test "a run of spaces in a note counts as one, and nothing more is guessed" {
+  play(() => {
+    Port { office, tern, .. } = stocked_port()
+    notes = ["SN 7", "SN  7", "SN\u{a0}7", "SN7", "A01", "A1", "0", "000"]
+    rows = notes.map(note => "{note},04/01/2027,PD 340,Cod,100")
+    expect send_rows(office, rows.map(row => row[..])) == :recorded(5, 3)
+    lines = tern.send(Server.quota.mine())?.lines else []
+    expect lines.reversed()[1..].map(line => line.note) == ["SN 7", "SN7", "A01", "A1", "0"]
+    expect standing(tern) == (500, 0)
+  })
+}
+
 test "a voided landing's row is skipped, even in a later year or by the boat's own officer" {
   play(() => {
     Port { office, tern, .. } = port()
@@ -424,4 +460,51 @@ test "a registration that two boats in older data share isn't guessed at" {
   row = sales_file.read(sales(["A1,2027-01-04,PD 340,Cod,1"]))[0]
   expect judge(db, saved_state.fake_tx("olga", Moment.epoch(), 1), row)
     == :refused("More than one boat is registered as PD 340.")
+}
+
+// The server no longer saves such data, so this builds it.
+test "two landings in older data whose notes now match both count, until each is voided" {
+  var db = State {}, tx = saved_state.fake_tx("olga", Moment.epoch(), Role.officer.rank())
+  db.species.put(1, state.Species { name: "Cod" })
+  db.boats.put("tern", state.Boat { name: "Tern", registration: "PD 340" })
+  db.boats.put("skua", state.Boat { name: "Skua", registration: "PD 12" })
+  db.adjustments.put(("tern", 1), state.Adjustment {
+    species: 1,
+    direction: :add,
+    kilograms: 1_000,
+    reason: "Allowance",
+    officer_id: "olga",
+    at: tx.now,
+  })
+
+  notes: List<state.Note> = ["00123", "123"]
+  doubles = notes.map(note => Landing { note, date: january(4), kilograms: 600 })
+  state.post(edit db.postings, doubles.map(it => db.posting(tx, "tern", 1, :landed(it))))
+  expect db.owed("tern", 1) == 200
+
+  for note in notes {
+    expect judge(db, tx, only_row("{note},04/01/2027,PD 340,Cod,600")) == :skipped
+  }
+
+  :fresh(skuas) = judge(db, tx, only_row("124,04/01/2027,PD 12,Cod,5")) else panic("124 is free")
+  post_by_rules(edit db, edit tx, "skua", :landed(skuas.landing))
+
+  for (number, held) in each([(2, 400), (1, 1_000)], [(1, 400), (2, 1_000)]) {
+    expect landings.check_note_is_free(db, "123", 1) fails e and e.field == "note"
+    post_by_rules(edit db, edit tx, "tern", :voided(number, doubles[number - 1], "Twice"))
+    expect db.held("tern", 1) == held
+  }
+
+  landings.check_note_is_free(db, "123", 1)
+  post_by_rules(edit db, edit tx, "tern", :landed(doubles[1]))
+}
+
+fn only_row(row: Str) -> Row { copy sales_file.read(sales([row]))[0] }
+
+// Saves a posting of cod, which the rules have to allow.
+fn post_by_rules(edit db: State, edit tx: Tx, owner_id: Str, event: state.Event) {
+  before = copy db
+  state.post(edit db.postings, [before.posting(tx, owner_id, 1, event)])
+  saved_state.run_rules(before, db, edit tx)
+  expect tx.broken_rule is none
 }
