@@ -6,7 +6,7 @@ import ./book
 import ./fleet
 import ./helpers {
   add_species, balances, close_round, deduct, end_year, grant, impose, january, land, lease,
-  open_round, port, Port, seen_round, standing, table_rows, void, want,
+  open_round, port, Port, seen_round, send_rows, standing, table_rows, void, want,
 }
 import ./main { play }
 import ./offers { offers_of }
@@ -101,6 +101,56 @@ test "a note has one landing of each species, whatever its capitals and outer sp
     for note in ["Bé7", " {"é".repeat(40)} "] { land(office, "skua", note, 10) }
     expect (standing(tern), standing(tern, 2), standing(skua)) == ((0, 400), (0, 10), (0, 20))
     expect land(office, "skua", each("", " "), 10) fails e and e.field == "note"
+  })
+}
+
+// No two of these are the same note. A `_` stands for any run of spaces, and a `#` for any zeros.
+const distinct_notes: List<Text> = [
+  "#0", "#7", "#70", "#707", "#99999999999999999998", "#99999999999999999999", "sn_7", "sn_07",
+  "sn7", "s_n_7", "sn-7", "7a", "07a", "0_7", "0_07", "+7", "7.0", "٧", "0٧",
+]
+
+const spaces = " \t\u{a0}\u{1680}\u{2003}\u{2007}\u{2009}\u{202f}\u{205f}\u{3000}"
+
+type Few = Int where 0 <= it <= 3
+data Writing { zeros: Few, gap: (u8, u8?), is_capitals: Bool }
+
+fn Writing.of(self, note: Str) -> Text {
+  kinds = spaces.chars.list()
+  var gap = "{kinds[@gap.0 % kinds.size]}"
+  if @gap.1 is some(second) { gap.push_char(kinds[second % kinds.size]) }
+  written = note.replace("#", "0".repeat(@zeros)).replace("_", gap)
+  if @is_capitals { written.upper_ascii() } else { written }
+}
+
+test "each note counts once, however it's written and sent, and is kept as it first came" (
+  writings: [Writing; 3],
+  is_form_first: Bool,
+) {
+  set_time_limit(2m)
+  play(() => {
+    Port { office, tern, .. } = port()
+    (first, second, third) = (writings[0], writings[1], writings[2])
+    count = distinct_notes.size
+    if is_form_first {
+      for note in distinct_notes { land(office, "tern", first.of(note), 1) }
+    }
+
+    rows = [first, second].flat_map(
+      it => distinct_notes.map(note => "{it.of(note)},04/01/2027,PD 340,Cod,1")
+    )
+    fresh = if is_form_first { 0 } else { count }
+    expect send_rows(office, rows.map(row => row[..])) == :recorded(fresh, 2 * count - fresh)
+
+    for note in distinct_notes {
+      expect land(office, "skua", third.of(note), 2) fails e and e.field == "note"
+    }
+
+    clashes = distinct_notes.map(note => "{third.of(note)},04/01/2027,PD 12,Cod,2")
+    expect send_rows(office, clashes.map(row => row[..])) is :refused(problems)
+      and problems.size == count
+    lines = tern.send(Server.quota.mine())?.lines else []
+    expect lines.reversed().map(line => line.note) == distinct_notes.map(note => first.of(note))
   })
 }
 

@@ -40,6 +40,12 @@ type NoteNumber = Int where 1 <= it <= 6
 type Day = Int where 1 <= it <= 2
 data Slip { note: NoteNumber, day: Day, person: Person, fish: Fish, lots: Lots }
 
+// One of the ways to write its note. Half of the notes are only digits.
+fn Slip.written(self, way: Int) -> Text {
+  starts: [Str] = if @note % 2 == 0 { ["", "0", "000"] } else { ["N ", "n  ", "n\u{a0}"] }
+  "{starts[way % 3]}{@note}"
+}
+
 // `upload_again` sends every landing that's been recorded, and then one more twice. `void` counts
 // round the landings.
 type Chore =
@@ -248,7 +254,7 @@ fn Run.adjust(edit self, person: Person, direction: state.Direction, lots: Lots)
 
 fn Run.record(edit self, slip: Slip) {
   entry = landings.Entry {
-    note: "N{slip.note}",
+    note: slip.written(@model.landings.size),
     date: january(slip.day),
     species_id: Int(slip.fish) + 1,
     kilograms: slip.lots * lot,
@@ -271,7 +277,7 @@ fn Run.upload(edit self, slips: [Slip]) {
   rows = List.filled_by(slips.size, i => {
     it = slips[i]
     date: Text = if i % 2 == 0 { "2027-01-0{it.day}" } else { "0{it.day}/01/2027" }
-    "n{it.note},{date},PD-{it.person.name},{it.fish.name},{it.lots * lot}"
+    "{it.written(i)},{date},PD-{it.person.name},{it.fish.name},{it.lots * lot}"
   })
 
   told = send_rows(@office, rows.map(row => row[..]))

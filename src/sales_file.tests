@@ -121,6 +121,11 @@ test "a row is a repeat only if all five of its values match" {
   expect rows.filter(row => row.reading is :repeat).map(row => row.line) == [8]
 }
 
+test "a missing note isn't a repeat of note 0" {
+  expect summary(sales(["0,2027-01-04,PD 1,Cod,10", ",2027-01-04,PD 1,Cod,10"]))
+    == ["2: 0", "3: {note_rule}"]
+}
+
 test "a damaged row costs only its own line, and a line break in a cell is counted" {
   expect summary(sales([
     "\"A\n1\",2027-01-04,PD 1,Cod,10",
