@@ -38,7 +38,7 @@ These hold of the offers that stood at closing.
 ### Landings and the fishing year
 16. What a boat holds of a species, less what it owes, is the sum of its statement's lines for that species. It never both holds and owes one species.
 17. Only a landing makes a boat owe more.
-18. Each landing counts exactly once until it's voided, however often it's sent. A sales note has at most one unvoided landing for each species, in all years together.
+18. Each landing counts exactly once until it's voided, however often it's sent and in whichever matching spelling. No landing is recorded on a sales note that has an unvoided one of that species, in any year.
 19. An upload records all its new rows, or none. Moving between screens never makes a refused file look like a recorded one.
 20. A landing is voided once at most, and only in the year in which it was recorded. That gives back just its weight.
 21. A species' year never ends while it has an open round. When it ends, all that each boat holds of it lapses, even the officer's own, and what's owed carries over. Nothing lapses at any other time.
@@ -68,7 +68,8 @@ These hold of the offers that stood at closing.
 - If an owner is enabled or made an owner again before closing, their offers stand in their old places. An admin's offers, and a disabled officer's, are shown as having lapsed because the owner was an officer.
 - Holdings and accounts are read as the round is settled. For one that falls due, that's just after its closing time, or as the server starts if it was down.
 - An owner's result, the officers' table and the spreadsheet show what was offered and, where less stood, how much and why. Rounds that closed before offers could be cut stood in full.
-- A landing has a sales note's number of 1 to 40 characters, a date, a boat, a species and a weight. Notes match whatever their capitals and outer spaces, and those spaces aren't kept or counted.
+- A landing has a sales note's number of 1 to 40 characters, a date, a boat, a species and a weight. A note is shown as it was written, but its outer spaces aren't kept or counted. README.md says which notes match.
+- Older data may have two landings of a species whose notes now match. Each counts until it's voided, and their note is free only once both have been.
 - A landing takes effect when it's recorded, and belongs to that fishing year, whatever its date. It's never refused for lack of quota, or because a round is open or the owner is disabled.
 - What a boat lands beyond its holding is owed, and whatever it gains of that species pays that off first. While it owes, it holds 0 kg, for offers, cuts and deductions alike. Owing gives no priority in a round.
 - An owner sees what they owe under My quota, and on the page of that species' open round. A statement's balance below zero reads as "300 kg owed".

@@ -93,8 +93,16 @@ pub type Note = Text where not it.is_blank() and it.char_count() <= 40
 
 pub data Landing { note: Note, date: time.Date, kilograms: Kilograms }
 
-// Notes match whatever their capitals and outer spaces.
-pub fn note_key(note: Str) -> Text { unicode.name_key(note) }
+// Notes match whatever their capitals and outer spaces, and a run of spaces counts as one. A
+// spreadsheet may save 00123 as 123, so a note that's only digits matches whatever its leading
+// zeros.
+pub fn note_key(note: Str) -> Text {
+  key = unicode.words(unicode.name_key(note)).join(" ")
+  if not key.bytes.all(byte => byte.is_digit()) { return key }
+  var number = key[..]
+  while number.size > 1 and number.strip_prefix("0") is some(rest) { number = rest }
+  Text(number)
+}
 
 // A voiding has the number of the boat's posting that it voids, and a copy of that landing.
 pub type Event =
@@ -128,7 +136,7 @@ pub data PostingIndexes {
   lost: store.Index<(Text, Int)>,
   landed: store.Index<(Text, Int, Int)>,  // These two are by owner, species and year.
   voided: store.Index<(Text, Int, Int)>,
-  note: store.Index<(Text, Int)>,  // each landing's note and species
+  note: store.Index<(Text, Int)>,  // each landing's note and species, which older data may repeat
   voids: store.Index<PostingKey>,  // each voiding's landing
 }
 
