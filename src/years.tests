@@ -1,10 +1,10 @@
 import tasks
 import test_tabs { css }
-import server/scenarios { TestClient, anonymous }
+import server/scenarios { TestClient, anonymous, wait }
 import ./account { signed_in }
 import ./helpers {
   balances, close_round, end_year, grant, impose, january, land, lease, open_round, port, Port,
-  standing, table_rows, void, want,
+  send_rows, standing, table_rows, void, want,
 }
 import ./landings
 import ./main { play }
@@ -29,7 +29,10 @@ fn late_in_the_year() -> Port {
   people
 }
 
-const question = "900 kg will lapse, from 2 boats. What's owed carries over. This can't be undone."
+const warning = "Record this year's last landings first. Any that are recorded afterwards count against the new year."
+
+const question =
+  "900 kg will lapse, from 2 boats. What's owed carries over. This can't be undone. {warning}"
 
 test "at the year's end all that's held lapses, and what's owed carries over" with test_tabs {
   play(() => {
@@ -51,6 +54,31 @@ test "at the year's end all that's held lapses, and what's owed carries over" wi
 
     grant(office, "skua", 1, 1_000)
     expect standing(skua) == (750, 0)
+  })
+}
+
+test "an officer is warned of late landings, and sees when each year was last ended"
+    with test_tabs {
+  play(() => {
+    Port { office, tern, .. } = port()
+    grant(office, "tern", 1, 1_000)
+    tab = office.open_tab("/species")
+    expect tab.texts(css("li > div > *")) == ["Cod", "Hake"]
+    tab.click("End the year for Cod")
+    expect tab.has_text(css("dialog"), "1,000 kg will lapse, from 1 boat.")
+    expect tab.has_text(css("dialog"), warning)
+    tab.click("End it")
+    expect tab.texts(css("li > div > *")) == ["Cod", "Year last ended on Mar 1, 2027", "Hake"]
+
+    expect send_rows(office, ["D1,30/12/2026,PD 340,Cod,800"]) == :recorded(1, 0)
+    expect standing(tern) == (0, 800)
+    grant(office, "tern", 1, 800)
+    expect standing(tern) == (0, 0)
+
+    wait(48h)
+    tab.click("End the year for Cod")
+    tab.click("End it")
+    expect tab.texts(css("li > div > *")) == ["Cod", "Year last ended on Mar 3, 2027", "Hake"]
   })
 }
 
