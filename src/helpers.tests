@@ -1,11 +1,11 @@
 // What the scenes share.
 import calls { Seen }
-import test_tabs { BrowserTab, css }
+import test_tabs { BrowserTab, css, open_blank_tab }
 import time
 import unicode
 import server/scenarios { TestClient }
 import ../share/terms { Kilograms, Price, Terms }
-import ./account { joined, signed_in }
+import ./account { joined, sign_in_by_form, signed_in }
 import ./fleet
 import ./landings
 import ./market
@@ -180,6 +180,16 @@ pub fn seen_round(office: TestClient, number: Int) -> Seen<market.Round> {
 
 pub fn close_round(office: TestClient, number: Int) {
   office.send(Server.rounds.close(seen_round(office, number)))
+}
+
+// Signs someone in, in a browser of their own that has this language and time zone.
+pub fn tab_abroad(name: Str, language: Str, zone: Str) -> BrowserTab {
+  tab = open_blank_tab(browser: "{name} abroad")
+  tab.set_language(language)
+  tab.set_time_zone(zone)
+  tab.visit("/")
+  sign_in_by_form(tab, name, "a-password")
+  tab
 }
 
 // Returns a table's rows as the page shows them, with " | " between the cells.

@@ -1,10 +1,10 @@
 import tasks
 import test_tabs { css }
-import server/scenarios { TestClient, anonymous, wait }
+import server/scenarios { TestClient, anonymous, move_clock, wait }
 import ./account { signed_in }
 import ./helpers {
   balances, close_round, end_year, grant, impose, january, land, lease, open_round, port, Port,
-  send_rows, standing, table_rows, void, want,
+  send_rows, standing, tab_abroad, table_rows, void, want,
 }
 import ./landings
 import ./main { play }
@@ -79,6 +79,29 @@ test "an officer is warned of late landings, and sees when each year was last en
     tab.click("End the year for Cod")
     tab.click("End it")
     expect tab.texts(css("li > div > *")) == ["Cod", "Year last ended on Mar 3, 2027", "Hake"]
+  })
+}
+
+type Days = Int where -2 <= it <= 2
+type SpeciesId = Int where 1 <= it <= 2
+
+test "each species shows the reader's date of its last ending, whatever the clock did" (
+  endings: [(Days, SpeciesId); 5],
+) with test_tabs {
+  set_time_limit(2m)
+  play(() => {
+    office = port().office
+    tab = tab_abroad("admin", "en-US", "Pacific/Honolulu")  // There it's still the day before.
+    move_clock(24h * 15)
+    var day = 15, expected: List<Text> = ["Cod", "Hake"]
+    for (days, id) in endings {
+      move_clock(24h * days)
+      day += days
+      end_year(office, id)
+      expected[id - 1] = "{["Cod", "Hake"][id - 1]} Year last ended on Mar {day}, 2027"
+      tab.visit("/species")
+      expect tab.texts(css("li > div")) == expected
+    }
   })
 }
 
