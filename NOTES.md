@@ -81,7 +81,8 @@ These hold of the offers that stood at closing.
 - Every other screen in that tab names each file of which nothing was saved, whatever the cause, and even if the officer saw that before leaving. The message stays until they dismiss it, send a file of that name again, reload or sign out. If the server can't say whether a file was saved, the message says that it may not have been. Whoever signs in next sees none of this.
 - Voiding takes a reason. The note can then be used again, and the form accepts even the same five values.
 - A statement marks a voided landing "Voided", even after its year has ended. Its weight and balance stay as they were.
-- An officer ends a species' year under Species, after confirming how many boats and kilograms will lapse. That's refused if those figures have since changed, or if someone else has since ended that year.
+- An officer ends a species' year under Species, after confirming how many boats and kilograms will lapse, and being told to record the year's last landings first. That's refused if those figures have since changed, or if someone else has since ended that year.
+- The Species screen shows the date on which each species' year was last ended, if ever.
 - The Fleet list shows what each boat has landed this year, holds and owes of one species, which at first is the first in the alphabet. Voided landings don't count as landed, and nor do deductions, whatever their reason.
 - A statement lists each species' changes in the order that they happened, even if the server's clock was set back.
 - Renaming a species or a boat changes how it's shown everywhere, including in open and past rounds.

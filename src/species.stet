@@ -6,11 +6,17 @@ import ./state { State }
 
 pub type Name = state.Name
 
-pub data Species { key id: Int, name: Name }
+// `year_ended_at` is when its year was last ended, if ever.
+pub data Species { key id: Int, name: Name, year_ended_at: Moment? }
 
 // In alphabetical order.
 pub fn all(db: State) -> List<Species> {
-  var listed = db.species.all().map(row => Species { id: row.key(), name: row.value().name })
+  var listed = db.species.all().map(row => Species {
+    id: row.key(),
+    name: row.value().name,
+    year_ended_at: db.year_ends.get((row.key(), db.year(row.key()) - 1))?.at,
+  })
+
   listed.sort_by(species => unicode.name_key(species.name))
   listed
 }

@@ -1,6 +1,7 @@
 // The officers' list of species.
 import calls { Seen }
 import editing { Draft }
+import locale
 import widgets/dialog
 import widgets/toasts
 import ../../share/amounts { kg }
@@ -50,7 +51,12 @@ view SpeciesRow(species: Species) {
     if @is_renaming {
       <RenameForm species={species} on.close={@is_renaming = false}/>
     } else {
-      <div><strong>{species.name}</strong></div>
+      <div>
+        <strong>{species.name}</strong>
+        if species.year_ended_at is some(at) {
+          <small>"Year last ended on {locale.moment_date(at)}"</small>
+        }
+      </div>
       <button class="small ghost" aria-label="Rename {species.name}" on.click={@is_renaming = true}>
         "Rename"
       </button>
@@ -65,12 +71,14 @@ view SpeciesRow(species: Species) {
   </li>
 }
 
+const late_landings = "Record this year's last landings first. Any that are recorded afterwards count against the new year."
+
 fn end_year(species: Species) {
   figures = await Server.years.figures(species.id)
   lapsing = "{kg(figures.kilograms)} will lapse, from {figures.boats.with_noun("boat", "boats")}."
   if await dialog.confirm(
     "End the year for {species.name}?",
-    detail: "{lapsing} What's owed carries over. This can't be undone.",
+    detail: "{lapsing} What's owed carries over. This can't be undone. {late_landings}",
     accept: "End it",
     is_destructive: true,
   ) {
