@@ -3,7 +3,7 @@ import server/scenarios { move_clock, wait }
 import ./account { joined, signed_in }
 import ./helpers {
   add_species, busy_harbor, close_round, end_year, grant, harbor, Harbor, land, lease, open_round,
-  owner, standing, table_rows, void, want,
+  owner, port, Port, send_rows, standing, table_rows, void, want,
 }
 import ./main { play }
 import ./offers
@@ -105,6 +105,35 @@ test "a deduction follows the trade that it rests on, even if the server's clock
     office.send(Server.quota.adjust(id_of(office, "cy"), deduction))
     lines = cy.send(Server.quota.mine())?.lines else []
     expect lines.map(line => (line.change, line.balance)) == [(-700, 100), (200, 800), (600, 600)]
+  })
+}
+
+// Each line's change and balance.
+fn figures(rows: [Text]) -> List<Text> {
+  rows.map(row => row.split_text(" | ").list()[3..].join(" | "))
+}
+
+test "sorted by date, one upload's landings are in the order that they happened" with test_tabs {
+  play(() => {
+    Port { office, tern, .. } = port()
+    grant(office, "tern", 1, 1_000)
+    _ = send_rows(office, [
+      "A1,04/01/2027,PD 340,Cod,100",
+      "A2,04/01/2027,PD 340,Cod,200",
+      "A3,04/01/2027,PD 340,Cod,900",
+    ])
+    oldest_first: List<Text> = [
+      "+1,000 kg | 1,000 kg",
+      "−100 kg | 900 kg",
+      "−200 kg | 700 kg",
+      "−900 kg | 200 kg owed",
+    ]
+    for tab in [tern.open_tab("/quota"), office.open_tab("/fleet/{id_of(office, "tern")}")] {
+      tab.click("Date")
+      expect figures(table_rows(tab, "Statement")) == oldest_first
+      tab.click("Date")
+      expect figures(table_rows(tab, "Statement")) == oldest_first.reversed()
+    }
   })
 }
 
