@@ -1,5 +1,6 @@
 import test_tabs { css }
 import server/scenarios { move_clock, wait }
+import ../share/amounts { held_or_owed, signed_kg }
 import ./account { joined, signed_in }
 import ./helpers {
   add_species, busy_harbor, close_round, end_year, grant, harbor, Harbor, land, lease, open_round,
@@ -137,7 +138,16 @@ test "sorted by date, one upload's landings are in the order that they happened"
   })
 }
 
-type Event = added | deducted | leased_out | taken_on | landed | landed_and_voided | year_ended
+type Event =
+  | added
+  | deducted
+  | leased_out
+  | taken_on
+  | landed
+  | landed_and_voided
+  | uploaded
+  | year_ended
+
 type Fish = cod | hake
 
 table Jump     | by: Duration {
@@ -154,6 +164,13 @@ fn bring_about(people: Harbor, event: Event, species_id: Int, kilograms: Kilogra
     end_year(people.office, species_id)
     for name in ["ann", "bo"] { grant(people.office, name, species_id, 1_000) }
     return [-held, 1_000]
+  }
+
+  if event is :uploaded {
+    weights = [Int(kilograms), kilograms + 20]
+    rows = weights.map(it => "U{it},04/01/2027,PD ann,{Fish.all[species_id - 1].name},{it}")
+    _ = send_rows(people.office, rows.map(row => row[..]))
+    return weights.map(it => -it)
   }
 
   if event is :landed | :landed_and_voided {
@@ -187,7 +204,7 @@ fn bring_about(people: Harbor, event: Event, species_id: Int, kilograms: Kilogra
 
 test "a statement has each species' changes as they happened, whatever the clock did" (
   steps: [(Jump, Event, Fish); 12],
-) {
+) with test_tabs {
   set_time_limit(2m)
   play(() => {
     people = harbor()
@@ -212,6 +229,19 @@ test "a statement has each species' changes as they happened, whatever the clock
 
     if steps.all(step => step.0.by >= 0s) {
       expect lines.reversed().map(it => it.at) == lines.map(it => it.at).sorted()
+    }
+
+    // So does the page, when it's sorted by date in either direction.
+    tab = people.ann.open_tab("/quota")
+    tab.type("Rows per page", "50")
+    for is_oldest_first in [true, false] {
+      tab.click("Date")
+      rows = table_rows(tab, "Statement")
+      for i, name in ["Cod", "Hake"] {
+        newest_first = expected[i].map(it => "{signed_kg(it.0)} | {held_or_owed(it.1)}")
+        expect figures(rows.filter(row => row.contains(name)))
+          == if is_oldest_first { newest_first.reversed() } else { newest_first }
+      }
     }
   })
 }
