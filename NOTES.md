@@ -36,7 +36,7 @@ These hold of the offers that stood at closing.
 15. A round and its trades are dated when it closed. That's its closing time, unless an officer closed it early.
 
 ### Landings and the fishing year
-16. What a boat holds of a species, less what it owes, is the sum of its statement's lines for that species. It never both holds and owes one species.
+16. What a boat holds of a species, less what it owes, is the sum of its statement's lines for that species. It never both holds and owes one species. Sorting a statement by date never puts its balances out of order.
 17. Only a landing makes a boat owe more.
 18. Each landing counts exactly once until it's voided, however often it's sent and in whichever matching spelling. No landing is recorded on a sales note that has an unvoided one of that species, in any year.
 19. An upload records all its new rows, or none. Moving between screens never makes a refused file look like a recorded one.
@@ -84,7 +84,7 @@ These hold of the offers that stood at closing.
 - An officer ends a species' year under Species, after confirming how many boats and kilograms will lapse, and being told to record the year's last landings first. That's refused if those figures have since changed, or if someone else has since ended that year.
 - The Species screen shows the date on which each species' year was last ended, if ever.
 - The Fleet list shows what each boat has landed this year, holds and owes of one species, which at first is the first in the alphabet. Voided landings don't count as landed, and nor do deductions, whatever their reason.
-- A statement lists each species' changes in the order that they happened, even if the server's clock was set back.
+- A statement lists each species' changes in the order that they happened, even if they were saved at the same moment or the server's clock was set back. Sorting it by Date follows that order, in either direction.
 - Renaming a species or a boat changes how it's shown everywhere, including in open and past rounds.
 - When a round closes or is canceled, each owner with an offer in it is sent one email, unless they've been disabled. It has the price and a link, and nothing private.
 - A reminder is for each boat that owes the round's species, unless its owner is an officer, an admin or disabled. If there's none, it's refused with "There's nobody to remind.", and can be sent later.

@@ -38,6 +38,10 @@
 .void { margin-inline-start: 0.75rem }
 .short-form { max-width: 32rem }
 
+/* A statement's dates are sorted by their lines' numbers, but aren't aligned as numbers are. */
+.statement .numeric:first-child { text-align: start }
+.statement th:first-child button { flex-direction: row }
+
 /* A toast can stay until it's dismissed, so keep it off a phone's nav. */
 @media (width < 48rem) { .toasts { --toasts-inset: auto 1rem 4.5rem auto } }
 

@@ -22,7 +22,8 @@ pub view Holdings(holdings: List<Holding>) {
 // `controls` is drawn after what each line says.
 pub view StatementTable(lines: List<Line>, controls: view(Line) = view(_line) {}) {
   live columns = [
-    column("at", "Date"),
+    // Lines can share a moment, and the clock can be set back, so only their numbers are in order.
+    column("number", "Date", searchable: false, also_shows: ["at"]),
     column("species", "Species", filter: true),
     column("why", "What happened", cell_class: "wrap", also_shows: ["note"], has_data: false),
     column("change", "Change"),
@@ -34,11 +35,12 @@ pub view StatementTable(lines: List<Line>, controls: view(Line) = view(_line) {}
   <DataTable
     table={@table}
     label="Statement"
+    class="statement"
     empty="The office hasn't given this boat any quota yet."
   >
     view cell(line, field) {
       match field {
-        "at" => "{locale.moment_date(line.at)}"
+        "number" => "{locale.moment_date(line.at)}"
         "species" => "{line.species}"
         "why" => { <CauseText line={line}/> controls(line) }
         "change" => "{signed_kg(line.change)}"
