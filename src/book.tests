@@ -1,8 +1,8 @@
 import test_tabs { css }
 import server/scenarios { anonymous }
 import ./helpers {
-  busy_harbor, close_round, deduct, grant, harbor, Harbor, impose, lease, restore, seen_round,
-  table_rows, want,
+  busy_harbor, close_round, deduct, grant, harbor, Harbor, impose, lease, open_round, port, Port,
+  restore, search, seen_round, table_rows, want,
 }
 import ./main { play }
 import ./offers
@@ -29,6 +29,28 @@ test "an officer sees how many boats have offered, and after closing sees every 
       "ann's boat (PD ann) | 7 | Lease out | £9.00 | 5 kg | 5 kg | 0 kg | –",
     ]
     expect not ann.open_tab("/rounds/1", browser: "ann").is_visible("Every offer")
+  })
+}
+
+test "the table's search finds who pays or receives, and sums as they're shown" with test_tabs {
+  play(() => {
+    Port { office, tern, skua, petrel } = port()
+    grant(office, "tern", 1, 300)
+    grant(office, "skua", 1, 1_000)
+    round = open_round(office, 1)
+    tern.send(Server.offers.make(round, lease(300, 9.50)))
+    skua.send(Server.offers.make(round, lease(1_000, 2.00)))
+    petrel.send(Server.offers.make(round, want(1_200, 10.25)))
+    petrel.send(Server.offers.make(round, want(50, 100.00)))
+    close_round(office, round)
+
+    tab = office.open_tab("/rounds/{round}")
+    rows = table_rows(tab, "Offers")
+    expect rows.map(row => row.cut(' ').0) == ["Tern", "Skua", "Petrel", "Petrel"]
+    expect search(tab, "Offers", "Pays") == rows[2..]
+    expect search(tab, "Offers", "Receives") == rows[..2]
+    for typed in ["£9.50", "9.50"] { expect search(tab, "Offers", typed).has(rows[0]) }
+    expect search(tab, "Offers", "£11,400.00") == [rows[2]]
   })
 }
 

@@ -3,7 +3,7 @@ import calls { Seen }
 import test_tabs { BrowserTab, css, open_blank_tab }
 import time
 import unicode
-import server/scenarios { TestClient }
+import server/scenarios { TestClient, wait }
 import ../share/terms { Kilograms, Price, Terms }
 import ./account { joined, sign_in_by_form, signed_in }
 import ./fleet
@@ -199,6 +199,13 @@ pub fn table_rows(tab: BrowserTab, label: Str) -> List<Text> {
   var rows = List<Text>()
   for row in cells.chunks(tab.count(css("{table} thead th"))) { rows.push(row.join(" | ")) }
   rows
+}
+
+// Returns the rows that a table's search finds.
+pub fn search(tab: BrowserTab, label: Str, typed: Str) -> List<Text> {
+  tab.type(css("input[type=search]"), typed)
+  wait(1s)
+  if tab.screen().contains("No results") { [] } else { table_rows(tab, label) }
 }
 
 // What someone might type, or paste, between two words.

@@ -2,8 +2,8 @@ import test_tabs { css }
 import server/scenarios { anonymous, wait }
 import ./account { joined, signed_in }
 import ./helpers {
-  add_species, busy_harbor, close_round, harbor, Harbor, lease, open_round, seen_round, table_rows,
-  want,
+  add_species, busy_harbor, close_round, harbor, Harbor, lease, open_round, search, seen_round,
+  table_rows, want,
 }
 import ./main { play }
 import ./offers
@@ -94,6 +94,13 @@ test "the results list every round that's over, with the owner's own part in eac
     ]
     expect table_rows(anonymous().open_tab("/results", browser: "visitor"), "Results")[4]
       == "Cod | 1 | Mar 2, 2027 | £2.50 | 800 kg"
+  })
+}
+
+test "the results' search finds the round that was canceled" with test_tabs {
+  play(() => {
+    tab = six_rounds().office.open_tab("/results")
+    expect search(tab, "Results", "Canceled") == ["Cod | 2 | Mar 2, 2027 | Canceled | 0 kg"]
   })
 }
 

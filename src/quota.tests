@@ -4,7 +4,7 @@ import ../share/amounts { held_or_owed, signed_kg }
 import ./account { joined, signed_in }
 import ./helpers {
   add_species, busy_harbor, close_round, end_year, grant, harbor, Harbor, land, lease, open_round,
-  owner, port, Port, send_rows, standing, table_rows, void, want,
+  owner, port, Port, search, send_rows, standing, table_rows, void, want,
 }
 import ./main { play }
 import ./offers
@@ -92,6 +92,29 @@ test "trades are on the statement, in order, for the owner and for officers" wit
     expect tab.texts(css(".holdings dd")) == ["800 kg"]
     expect table_rows(tab, "Statement")[0]
       == "Mar 2, 2027 | Cod | Took on at £2.50, for £500.00, in round 1 | +200 kg | 800 kg"
+  })
+}
+
+test "a statement's search finds the lines that show what was typed" with test_tabs {
+  play(() => {
+    Port { office, tern, skua, .. } = port()
+    grant(office, "tern", 1, 1_000)
+    round = open_round(office, 1)
+    tern.send(Server.offers.make(round, lease(100, 2.00)))
+    skua.send(Server.offers.make(round, want(100, 2.00)))
+    close_round(office, round)
+    land(office, "tern", "A1", 530)
+    void(office, "tern", 1)
+
+    for tab in [tern.open_tab("/quota"), office.open_tab("/fleet/{id_of(office, "tern")}")] {
+      [voiding, landing, trade, allowance] = table_rows(tab, "Statement") else panic("it has four")
+      expect search(tab, "Statement", "ALLOWANCE") == [allowance]
+      for typed in ["Leased", "round 1"] { expect search(tab, "Statement", typed) == [trade] }
+      for typed in ["Voided", "A1"] { expect search(tab, "Statement", typed) == [voiding, landing] }
+      expect search(tab, "Statement", "Misread") == [voiding]
+      for typed in ["Jan 4, 2027", "-530"] { expect search(tab, "Statement", typed) == [landing] }
+      expect search(tab, "Statement", "haddock").is_empty()
+    }
   })
 }
 
