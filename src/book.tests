@@ -1,8 +1,8 @@
 import test_tabs { css }
 import server/scenarios { anonymous }
 import ./helpers {
-  busy_harbor, close_round, deduct, grant, harbor, Harbor, impose, lease, open_round, port, Port,
-  restore, search, seen_round, table_rows, want,
+  busy_harbor, close_round, deduct, expect_search_finds_all, grant, harbor, Harbor, impose, lease,
+  open_round, port, Port, Reader, restore, search, seen_round, table_rows, want,
 }
 import ./main { play }
 import ./offers
@@ -51,6 +51,17 @@ test "the table's search finds who pays or receives, and sums as they're shown" 
     expect search(tab, "Offers", "Receives") == rows[..2]
     for typed in ["£9.50", "9.50"] { expect search(tab, "Offers", typed).has(rows[0]) }
     expect search(tab, "Offers", "£11,400.00") == [rows[2]]
+  })
+}
+
+test "the table's search finds an offer by all that it shows" with test_tabs {
+  set_time_limit(2m)
+  play(() => {
+    Harbor { office, cy, .. } = busy_harbor()
+    cy.send(Server.offers.make(1, want(1_200, 1_000.00)))
+    deduct(office, "bo", 500)
+    close_round(office, 1)
+    expect_search_finds_all(each(Reader.all).tab("admin", "/rounds/1"), "Offers")
   })
 }
 

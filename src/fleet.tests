@@ -1,7 +1,10 @@
 import test_tabs { css }
 import server/scenarios { TestClient }
 import ./account { joined, signed_in }
-import ./helpers { deduct, end_year, grant, land, owner, port, Spelling, table_rows, void }
+import ./helpers {
+  deduct, end_year, expect_search_finds_all, grant, land, owner, port, Reader, Spelling, table_rows,
+  void,
+}
 import ./main { play }
 import ./people { id_of }
 
@@ -75,6 +78,14 @@ test "the list sorts by each weight" with test_tabs {
       tab.click(heading)
       expect tab.texts(css("tbody a")).join(" ") == order
     }
+  })
+}
+
+test "the list's search finds a boat by all that it shows" with test_tabs {
+  set_time_limit(2m)
+  play(() => {
+    _ = fishing_office()
+    expect_search_finds_all(each(Reader.all).tab("admin", "/fleet"), "Boats")
   })
 }
 

@@ -208,6 +208,33 @@ pub fn search(tab: BrowserTab, label: Str, typed: Str) -> List<Text> {
   if tab.screen().contains("No results") { [] } else { table_rows(tab, label) }
 }
 
+// People whose pages write dates and numbers in different ways.
+pub table Reader | language: Str | zone: Str {
+  scot           | "en-GB"       | "Europe/London"
+  german         | "de-DE"       | "Pacific/Honolulu"
+  french         | "fr-FR"       | "Europe/Paris"
+  egyptian       | "ar-EG"       | "Africa/Cairo"
+}
+
+pub fn Reader.tab(self, name: Str, address: Str) -> BrowserTab {
+  tab = tab_abroad(name, @language, @zone)
+  tab.visit(address)
+  tab
+}
+
+// Searches for each cell's text, as it's shown and in capitals, and expects to find its row.
+pub fn expect_search_finds_all(tab: BrowserTab, label: Str) {
+  rows = table_rows(tab, label)
+  expect rows.size > 1
+  for cell in Set.of(rows.flat_map(row => row.split_text(" | ").list().map(it => Text(it)))) {
+    shown = cell.strip_suffix("Void") else cell  // That's a button.
+    for typed in Set.of([Text(shown), unicode.upper(shown)]) {
+      found = search(tab, label, typed)
+      expect rows.filter(row => row.contains(shown) and not found.has(row)) == []
+    }
+  }
+}
+
 // What someone might type, or paste, between two words.
 pub table Gap | text: Str {
   space       | " "

@@ -2,8 +2,8 @@ import test_tabs { css }
 import server/scenarios { anonymous, wait }
 import ./account { joined, signed_in }
 import ./helpers {
-  add_species, busy_harbor, close_round, harbor, Harbor, lease, open_round, search, seen_round,
-  table_rows, want,
+  add_species, busy_harbor, close_round, expect_search_finds_all, harbor, Harbor, lease, open_round,
+  Reader, search, seen_round, table_rows, want,
 }
 import ./main { play }
 import ./offers
@@ -101,6 +101,14 @@ test "the results' search finds the round that was canceled" with test_tabs {
   play(() => {
     tab = six_rounds().office.open_tab("/results")
     expect search(tab, "Results", "Canceled") == ["Cod | 2 | Mar 2, 2027 | Canceled | 0 kg"]
+  })
+}
+
+test "the results' search finds a round by all that it shows" with test_tabs {
+  set_time_limit(2m)
+  play(() => {
+    _ = six_rounds()
+    expect_search_finds_all(each(Reader.all).tab("cy", "/results"), "Results")
   })
 }
 

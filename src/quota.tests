@@ -3,8 +3,9 @@ import server/scenarios { move_clock, wait }
 import ../share/amounts { held_or_owed, signed_kg }
 import ./account { joined, signed_in }
 import ./helpers {
-  add_species, busy_harbor, close_round, end_year, grant, harbor, Harbor, land, lease, open_round,
-  owner, port, Port, search, send_rows, standing, table_rows, void, want,
+  add_species, busy_harbor, close_round, end_year, expect_search_finds_all, grant, harbor, Harbor,
+  land, lease, open_round, owner, port, Port, Reader, search, send_rows, standing, table_rows, void,
+  want,
 }
 import ./main { play }
 import ./offers
@@ -115,6 +116,20 @@ test "a statement's search finds the lines that show what was typed" with test_t
       for typed in ["Jan 4, 2027", "-530"] { expect search(tab, "Statement", typed) == [landing] }
       expect search(tab, "Statement", "haddock").is_empty()
     }
+  })
+}
+
+test "a statement's search finds every kind of line by all that it shows" with test_tabs {
+  set_time_limit(2m)
+  play(() => {
+    people = harbor()
+    close_round(people.office, 1)
+    land(people.office, "ann", "Sé  7", 1_200)
+    grant(people.office, "ann", 1, 3_000)
+    for i, event in Event.all { _ = bring_about(people, event, 1, Kilograms(i + 1)) }
+    (name, address): (Text, Text) =
+      each(("ann", "/quota"), ("admin", "/fleet/{id_of(people.office, "ann")}"))
+    expect_search_finds_all(each(Reader.all).tab(name, address), "Statement")
   })
 }
 

@@ -4,8 +4,8 @@ import server/saved_state
 import server/scenarios { wait }
 import ./account { sign_in_by_form, signed_in }
 import ./helpers {
-  balances, close_round, csv_file, end_year, grant, impose, january, land, lease, open_round, port,
-  Port, sales, send_rows, standing, table_rows, void, want,
+  balances, close_round, csv_file, end_year, expect_search_finds_all, grant, impose, january, land,
+  lease, open_round, port, Port, Reader, sales, send_rows, standing, table_rows, void, want,
 }
 import ./main { play }
 import ./offers { offers_of }
@@ -161,6 +161,16 @@ test "the page says what became of each file, and only of the latest" with test_
     ]
     expect has_weeks_landings(people)
     expect not people.tern.open_tab("/fleet/upload").is_visible("Choose a file")
+  })
+}
+
+test "the search finds a row to correct by all that it shows" with test_tabs {
+  set_time_limit(2m)
+  play(() => {
+    _ = stocked_port()
+    tab = each(Reader.all).tab("admin", "/fleet/upload")
+    choose(tab, "week.csv", sales(faulty_rows) + "\n".repeat(12_000) + "C9,04/01/2027,PD 1,Cod,1")
+    expect_search_finds_all(tab, "Rows to correct")
   })
 }
 
