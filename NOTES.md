@@ -48,6 +48,9 @@ These hold of the offers that stood at closing.
 23. A restart doesn't lose a reminder.
 24. A reminder goes only to that boat's owner, says nothing of another boat, and changes no offer, holding or closing time.
 
+### Tables
+25. A search never hides a row that shows what was typed, as it's shown to that reader and whatever its capitals. A button's label needn't count.
+
 ## Other rules that you'd notice
 - Anyone can create an account. An account has one boat, which can be registered once its owner has joined or accepted their invitation.
 - No two boats have the same registration, counting only its letters and digits. No two species have the same name, whatever its capitals, or its kinds of space and dash.
@@ -85,6 +88,7 @@ These hold of the offers that stood at closing.
 - The Species screen shows the date on which each species' year was last ended, if ever.
 - The Fleet list shows what each boat has landed this year, holds and owes of one species, which at first is the first in the alphabet. Voided landings don't count as landed, and nor do deductions, whatever their reason.
 - A statement lists each species' changes in the order that they happened, even if they were saved at the same moment or the server's clock was set back. Sorting it by Date follows that order, in either direction.
+- A search finds the rows that have every word that was typed, in any order, even inside a longer word or in a column that's been hidden.
 - Renaming a species or a boat changes how it's shown everywhere, including in open and past rounds.
 - When a round closes or is canceled, each owner with an offer in it is sent one email, unless they've been disabled. It has the price and a link, and nothing private.
 - A reminder is for each boat that owes the round's species, unless its owner is an officer, an admin or disabled. If there's none, it's refused with "There's nobody to remind.", and can be sent later.

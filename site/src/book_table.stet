@@ -1,54 +1,67 @@
 // Everyone's offers in a closed round, for officers.
 import icons { Icon }
-import extra/data_table
-import extra/data_table { DataTable, column }
+import extra/data_table { column }
 import ../../share/amounts { kg, pounds }
 import ../../src/book { Entry }
+import ./worded_table { WordedTable }
 
 pub view BookTable(number: Int) {
   live entries = Server.book.entries(number)
   live columns = [
-    column("boat", "Boat", also_shows: ["registration"]),
+    column("boat", "Boat"),
     column("order", "Order made"),
     column("side", "Side"),
     column("limit", "Limit"),
     column("offered", "Offered"),
-    column("stood", "Stood", also_shows: ["why_cut"]),
+    column("stood", "Stood"),
     column("traded", "Traded"),
     column("amount", "Money"),
   ]
-  live table = data_table.table(@entries, entry => "{entry.order}", @columns)
 
   <section>
     <hgroup>
       <h2>"Every offer"</h2>
       <p>"Only officers can see this."</p>
     </hgroup>
-    <DataTable table={@table} label="Offers" empty="Nobody made an offer.">
+    <WordedTable
+      records={@entries}
+      id_of={entry => "{entry.order}"}
+      columns={@columns}
+      texts_of={entry => @columns.map(it => cell_text(entry, it.field))}
+      label="Offers"
+      empty="Nobody made an offer."
+    >
       view buttons() {
         <a class="button" href="/rounds/{number}/offers.csv" download="">
           <Icon name={icons.download}/>"Download CSV"
         </a>
       }
       view cell(entry, field) {
+        text = cell_text(entry, field)
         match field {
-          "boat" => <a href="/fleet/{entry.owner_id}">"{entry.boat} ({entry.registration})"</a>
-          "order" => "{entry.order}"
-          "side" => <span class="side-text {entry.side.name}">{entry.side.label()}</span>
-          "limit" => "{pounds(entry.limit)}"
-          "offered" => "{kg(entry.offered)}"
-          "stood" => {
-            "{kg(entry.stood)}"
-            if not entry.why_cut.is_empty() {
-              " " <small class="why-cut muted">{entry.why_cut}</small>
-            }
+          "boat" => <a href="/fleet/{entry.owner_id}">{text}</a>
+          "side" => <span class="side-text {entry.side.name}">{text}</span>
+          "stood" if not entry.why_cut.is_empty() => {
+            "{kg(entry.stood)} " <small class="why-cut muted">{entry.why_cut}</small>
           }
-          "traded" => "{kg(entry.traded)}"
-          else => "{money_due(entry)}"
+          else => "{text}"
         }
       }
-    </DataTable>
+    </WordedTable>
   </section>
+}
+
+fn cell_text(entry: Entry, field: Str) -> Text {
+  match field {
+    "boat" => "{entry.boat} ({entry.registration})"
+    "order" => "{entry.order}"
+    "side" => entry.side.label()
+    "limit" => pounds(entry.limit)
+    "offered" => kg(entry.offered)
+    "stood" => "{kg(entry.stood)} {entry.why_cut}".trim()
+    "traded" => kg(entry.traded)
+    else => money_due(entry)
+  }
 }
 
 fn money_due(entry: Entry) -> Text {

@@ -1,10 +1,11 @@
 // The officers' register of boats, and the owners who are waiting to be added to it.
 import router
-import extra/data_table { DataTable, column }
+import extra/data_table { column }
 import ../../share/amounts { kg }
-import ../../src/fleet { Newcomer }
+import ../../src/fleet { Newcomer, Row }
 import ../../src/species
 import ./layout { Field, FormButtons, FormDialog, Shell }
+import ./worded_table { WordedTable }
 
 view FleetScreen(edit species: Int? = none) at "/fleet" in Shell {
   live listing = await Server.fleet.list(@species)
@@ -18,12 +19,6 @@ view FleetScreen(edit species: Int? = none) at "/fleet" in Shell {
     column("held", "Holds"),
     column("owed", "Owes"),
   ]
-  live table = data_table.table(
-    @listing.rows,
-    row => row.boat.owner_id,
-    @columns,
-    default_sort: "boat.details.name",
-  )
   var registering: Newcomer? = none
 
   <title>"Fleet"</title>
@@ -38,8 +33,12 @@ view FleetScreen(edit species: Int? = none) at "/fleet" in Shell {
   if not @newcomers.is_empty() {
     <Waiting newcomers={@newcomers} on.pick={@registering = value}/>
   }
-  <DataTable
-    table={@table}
+  <WordedTable
+    records={@listing.rows}
+    id_of={row => row.boat.owner_id}
+    columns={@columns}
+    texts_of={row => @columns.map(it => cell_text(row, it.field))}
+    default_sort="boat.details.name"
     label="Boats"
     empty="No boats yet. Owners appear here once they've joined."
   >
@@ -51,19 +50,27 @@ view FleetScreen(edit species: Int? = none) at "/fleet" in Shell {
       }
     }
     view cell(row, field) {
+      text = cell_text(row, field)
       match field {
-        "boat.details.name" => <a class="row-link" href="/fleet/{row.boat.owner_id}">
-          {row.boat.details.name}
-        </a>
-        "landed" => "{kg(row.landed)}"
-        "held" => "{kg(row.held)}"
-        "owed" => <span class.danger={row.owed > 0}>{kg(row.owed)}</span>
-        else => "{@table.cell_text(row, field)}"
+        "boat.details.name" => <a class="row-link" href="/fleet/{row.boat.owner_id}">{text}</a>
+        "owed" => <span class.danger={row.owed > 0}>{text}</span>
+        else => "{text}"
       }
     }
-  </DataTable>
+  </WordedTable>
   if @registering is some(newcomer) {
     <RegisterDialog newcomer={newcomer} on.close={@registering = none}/>
+  }
+}
+
+fn cell_text(row: Row, field: Str) -> Text {
+  match field {
+    "boat.details.name" => row.boat.details.name
+    "boat.details.registration" => row.boat.details.registration
+    "boat.owner_name" => row.boat.owner_name
+    "landed" => kg(row.landed)
+    "held" => kg(row.held)
+    else => kg(row.owed)
   }
 }
 

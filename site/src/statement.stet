@@ -1,9 +1,9 @@
 // A boat's quota, as its owner and the officers both see it.
 import locale
-import extra/data_table
-import extra/data_table { DataTable, column }
+import extra/data_table { column }
 import ../../share/amounts { held_or_owed, kg, pounds, signed_kg }
 import ../../src/quota { Holding, Line }
+import ./worded_table { WordedTable }
 
 pub view Holdings(holdings: List<Holding>) {
   if not holdings.is_empty() {
@@ -23,55 +23,69 @@ pub view Holdings(holdings: List<Holding>) {
 pub view StatementTable(lines: List<Line>, controls: view(Line) = view(_line) {}) {
   live columns = [
     // Lines can share a moment, and the clock can be set back, so only their numbers are in order.
-    column("number", "Date", searchable: false, also_shows: ["at"]),
+    column("number", "Date", searchable: false),
     column("species", "Species", filter: true),
-    column("why", "What happened", cell_class: "wrap", also_shows: ["note"], has_data: false),
+    column("why", "What happened", cell_class: "wrap", has_data: false),
     column("change", "Change"),
     column("balance", "Balance", sortable: false),
   ]
-  live table = data_table.table(lines, line => "{line.number}", @columns)
 
   <h2>"Statement"</h2>
-  <DataTable
-    table={@table}
+  <WordedTable
+    records={lines}
+    id_of={line => "{line.number}"}
+    columns={@columns}
+    texts_of={line => @columns.map(it => cell_text(line, it.field))}
     label="Statement"
     class="statement"
     empty="The office hasn't given this boat any quota yet."
   >
     view cell(line, field) {
-      match field {
-        "number" => "{locale.moment_date(line.at)}"
-        "species" => "{line.species}"
-        "why" => { <CauseText line={line}/> controls(line) }
-        "change" => "{signed_kg(line.change)}"
-        else => "{held_or_owed(line.balance)}"
+      if field == "why" {
+        <CauseText line={line}/> controls(line)
+      } else {
+        "{cell_text(line, field)}"
       }
     }
-  </DataTable>
+  </WordedTable>
 }
 
-view CauseText(line: Line) {
+fn cell_text(line: Line, field: Str) -> Text {
+  match field {
+    "number" => locale.moment_date(line.at)
+    "species" => line.species
+    "why" => "{wording(line).join(" ")} {if line.is_voided { voided_mark } else { "" }}"
+    "change" => signed_kg(line.change)
+    else => held_or_owed(line.balance)
+  }
+}
+
+const voided_mark = "Voided"
+
+// What happened, and then which officer did it, or in which round.
+fn wording(line: Line) -> [Text; 2] {
   match line.cause {
-    :adjusted(reason, officer) => <Signed text={reason} officer={officer}/>
-    :landed(date, officer) => {
-      <Signed text="Landed on {locale.date(date)}, note {line.note}" officer={officer}/>
-      if line.is_voided { " " <span class="badge warning">"Voided"</span> }
-    }
-    :voided(reason, officer) => <Signed
-      text="Voided the landing on note {line.note}: {reason}"
-      officer={officer}
-    />
-    :lapsed(officer) => <Signed text="Lapsed at the year's end" officer={officer}/>
+    :adjusted(reason, officer) => [reason, "({officer})"]
+    :landed(date, officer) => ["Landed on {locale.date(date)}, note {line.note}", "({officer})"]
+    :voided(reason, officer) => ["Voided the landing on note {line.note}: {reason}", "({officer})"]
+    :lapsed(officer) => ["Lapsed at the year's end", "({officer})"]
     :traded(round, price) => {
       verb = if line.change < 0 { "Leased out" } else { "Took on" }
-      <span>
-        "{verb} at {pounds(price)}, for {pounds(price * line.change.abs())}, in "
-        <a href="/rounds/{round}">"round {round}"</a>
-      </span>
+      ["{verb} at {pounds(price)}, for {pounds(price * line.change.abs())}, in", "round {round}"]
     }
   }
 }
 
-view Signed(text: Str, officer: Str) {
-  <span>{text} <span class="muted">" ({officer})"</span></span>
+view CauseText(line: Line) {
+  [what, source] = wording(line)
+
+  <span>
+    "{what} "
+    if line.cause is :traded(round, _) {
+      <a href="/rounds/{round}">{source}</a>
+    } else {
+      <span class="muted">{source}</span>
+    }
+  </span>
+  if line.is_voided { " " <span class="badge warning">{voided_mark}</span> }
 }
