@@ -317,6 +317,21 @@ test "a file that's saved at the second try isn't said to be unsaved" with test_
   })
 }
 
+test "if the server can't say what became of a file, it isn't said that nothing was saved"
+    with test_tabs {
+  play(() => {
+    (Port { office, tern, .. }, (olga, id)) = (stocked_port(), invited("olga", :officer))
+    tab = olga.open_tab("/fleet/upload")
+    tab.set_network(:lost_reply(1))
+    choose(tab, "week.csv", sales_for(:recorded, "A1"))
+    for is_disabled in [true, false] { office.send(Server.people.set_disabled(id, is_disabled)) }
+    wait(1m)
+    sign_in_by_form(tab, "olga", "a-password")
+    tab.click("Fleet")
+    expect warnings(tab) == ["week.csv may not have been saved."] and standing(tern) == (999, 0)
+  })
+}
+
 test "a refusal isn't shown once the officer's session has ended" with test_tabs {
   play(() => {
     (office, (olga, id)) = (stocked_port().office, invited("olga", :officer))
