@@ -26,6 +26,7 @@
 .card.stack:has(> .list) { --gap: 0.5rem }
 .own-result { border-color: transparent; background: color-mix(in srgb, var(--primary) 7%, var(--card)) }
 .own-result h2 { font-size: 1.3rem }
+.year-ended { white-space: normal }
 .why-cut { display: block; white-space: normal }
 .turnout { font-family: var(--font-heading); font-size: 1.6rem; font-weight: 700 }
 .facts { display: grid; grid-template-columns: 1fr auto; align-items: baseline; gap: 0.5rem 1rem; margin: 0 }

@@ -54,7 +54,7 @@ view SpeciesRow(species: Species) {
       <div>
         <strong>{species.name}</strong>
         if species.year_ended_at is some(at) {
-          <small>"Year last ended on {locale.moment_date(at)}"</small>
+          <small class="year-ended">"Year last ended on {locale.moment_date(at)}"</small>
         }
       </div>
       <button class="small ghost" aria-label="Rename {species.name}" on.click={@is_renaming = true}>
