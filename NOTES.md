@@ -1,9 +1,7 @@
 # Notes
 
 ## Open questions
-The brief and the tickets don't settle this, so the app does what's said here until the owner decides.
-
-- **May a reminder tell officers which boats have offered?** No, since rule 5 seals that. The ticket leaves out a boat that has offered to take quota on, and shows officers how many boats were reminded. But officers know who owes, so "1 boat" where two owe, or "There's nobody to remind." where one does, would give an offer away. So such a boat gets no email, as the ticket asks, but it's still counted, and the page says so. If every boat that owes has offered, the reminder is accepted and used up, though nobody is emailed. The mail relay's records and any bounces still show who was emailed, so officers shouldn't be able to read those. Emailing every boat that owes would close that gap.
+There are none.
 
 ## Rules that must always hold
 
@@ -46,7 +44,7 @@ These hold of the offers that stood at closing.
 ### Reminders
 22. A round has one reminder at most, even if its closing time is moved, and it's sent before that time. So no owner is reminded twice of one round.
 23. A restart doesn't lose a reminder.
-24. A reminder goes only to that boat's owner, says nothing of another boat, and changes no offer, holding or closing time.
+24. A reminder goes only to that boat's owner, says nothing of another boat, and changes no offer, holding or closing time. It never tells officers which boats have offered. Whoever runs the mail relay is trusted as whoever runs the server is.
 
 ### Tables
 25. A search never hides a row that shows what was typed, as it's shown to that reader and whatever its capitals. A button's label needn't count.
@@ -93,5 +91,6 @@ These hold of the offers that stood at closing.
 - When a round closes or is canceled, each owner with an offer in it is sent one email, unless they've been disabled. It has the price and a link, and nothing private.
 - A reminder is for each boat that owes the round's species, unless its owner is an officer, an admin or disabled. If there's none, it's refused with "There's nobody to remind.", and can be sent later.
 - Each of those owners is emailed, unless they have an offer to take some on in that round, of any size or limit. The email has the species, what the boat owes, the closing time in UTC and a link. Who gets one, and what it says, is settled when the officer sends it.
+- A boat that gets no email because it has offered is still counted, and the page says so, since officers know who owes. If every boat that owes has offered, the reminder is accepted and used up, though nobody is emailed.
 - A reminder's email is tried until the mail relay takes it, even if the round is over by then. It's dropped if its owner has been disabled meanwhile.
 - Times on the page are shown and entered in the time zone of the reader's device.
