@@ -1,11 +1,12 @@
+import calls { Edit }
 import test_tabs { css }
 import server/scenarios { move_clock, wait }
 import ../share/amounts { held_or_owed, signed_kg }
 import ./account { joined, signed_in }
 import ./helpers {
-  add_species, busy_harbor, close_round, end_year, expect_search_finds_all, grant, harbor, Harbor,
-  land, lease, open_round, owner, port, Port, Reader, search, send_rows, standing, table_rows, void,
-  want,
+  add_species, busy_harbor, close_round, deduct, end_year, expect_search_finds_all, grant, harbor,
+  Harbor, land, lease, open_round, owner, port, Port, Reader, search, send_rows, standing,
+  table_rows, void, want,
 }
 import ./main { play }
 import ./offers
@@ -144,6 +145,32 @@ test "a deduction follows the trade that it rests on, even if the server's clock
     office.send(Server.quota.adjust(id_of(office, "cy"), deduction))
     lines = cy.send(Server.quota.mine())?.lines else []
     expect lines.map(line => (line.change, line.balance)) == [(-700, 100), (200, 800), (600, 600)]
+  })
+}
+
+test "a species keeps its own lines and balances when its name passes to another" {
+  play(() => {
+    Port { office, tern, skua, .. } = port()
+    grant(office, "tern", 1, 1_000)
+    round = open_round(office, 1)
+    tern.send(Server.offers.make(round, lease(400, 2.00)))
+    skua.send(Server.offers.make(round, want(400, 2.00)))
+    land(office, "tern", "A1", 100)
+    close_round(office, round)
+    _ = office.send(Server.species.rename(1, Edit.of("Cod", "Torsk")))
+    grant(office, "tern", 2, 70)
+    deduct(office, "tern", 50)
+    _ = office.send(Server.species.rename(2, Edit.of("Hake", "Cod")))
+
+    own = tern.send(Server.quota.mine()) else panic("they have a boat")
+    expect own.holdings.map(it => (it.species, it.kilograms)) == [("Cod", 70), ("Torsk", 450)]
+    expect own.lines.map(it => (it.number, it.species, it.change, it.balance)) == [
+      (5, "Torsk", -50, 450),
+      (4, "Cod", 70, 70),
+      (3, "Torsk", -400, 500),
+      (2, "Torsk", -100, 900),
+      (1, "Torsk", 1_000, 1_000),
+    ]
   })
 }
 

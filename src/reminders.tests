@@ -137,6 +137,19 @@ test "only an offer to take on, in that round, spares a boat the mail, and it's 
   })
 }
 
+test "a boat that has offered for its debt is counted with the others, and only they are mailed" {
+  play(() => {
+    (Port { office, tern, .. }, since) = (owing_port(), checkpoint())
+    land(office, "skua", "A2", 20)
+    land(office, "petrel", "A3", 900)
+    tern.send(Server.offers.make(1, want(300, 2.00)))
+    remind(office)
+    expect boats_counted(office) == 3
+    expect reminded(since)
+      == ["petrel: Your boat owes 900 kg of Cod.", "skua: Your boat owes 20 kg of Cod."]
+  })
+}
+
 // To refuse it would tell the officer that Tern has offered.
 test "a reminder is accepted even if every boat that owes has offered" {
   play(() => {

@@ -1,7 +1,12 @@
-import server/scenarios { Checkpoint, checkpoint, last_as_reply, wait }
-import ./helpers { busy_harbor, close_round, harbor, Harbor, lease, seen_round }
+import server/scenarios { Checkpoint, checkpoint, kill, last_as_reply, set_peer, start, wait }
+import ./helpers {
+  busy_harbor, close_round, grant, harbor, Harbor, land, lease, open_round, port, Port, seen_round,
+  standing, want,
+}
 import ./main { play }
 import ./offers
+import ./quota
+import ./reminders
 import ./people { id_of }
 import ./rounds
 
@@ -51,4 +56,73 @@ test "only those who made offers are told of a round that came to nothing" {
       }
     )
   })
+}
+
+// ## Mail that has to wait
+
+// The subjects of the mail that Tern's, Skua's and Petrel's owners have been sent.
+fn subjects(since: Checkpoint) -> List<List<Text>> {
+  ["tern", "skua", "petrel"].map(name => {
+    since.outgoing_calls("MAIL {name}@example.com").map(it => Text(it.header("subject")))
+  })
+}
+
+// Tern owes 300 kg of cod, and Skua offers its 500 kg in round 1. The relay is down, and the
+// round's reminder is waiting for it.
+fn port_with_reminder_waiting() -> Port {
+  people = port()
+  land(people.office, "tern", "A1", 300)
+  grant(people.office, "skua", 1, 500)
+  people.skua.send(Server.offers.make(open_round(people.office, 1), lease(500, 2.00)))
+  set_peer("smtp", :down)
+  people.office.send(Server.reminders.send(1))
+  people
+}
+
+test "a reminder waits for the relay however long it takes, and a notice for only three days" {
+  set_time_limit(5m)
+  (outage, skuas): (Duration, List<Text>) = each((48h, ["Round 1 is over"]), (120h, []))
+  play(() => {
+    office = port_with_reminder_waiting().office
+    since = checkpoint()
+    close_round(office, 1)
+    wait(outage)
+    set_peer("smtp", :ok)
+    wait(1h)
+    expect subjects(since) == [["Round 1 is open for Cod"], skuas, []]
+  })
+}
+
+test "both kinds of mail outlast a restart, and the round goes on" {
+  play(() => {
+    Port { office, tern, skua, petrel } = port_with_reminder_waiting()
+    petrel.send(Server.offers.make(open_round(office, 2), want(10, 1.00)))
+    office.send(Server.rounds.cancel(seen_round(office, 2), "Storm"))
+    (owners, since) = ([copy tern, copy skua, petrel], checkpoint())
+    statements = owners.map(owner => owner.send(Server.quota.mine()))
+
+    kill()
+    set_peer("smtp", :ok)
+    start([])
+    wait(1h)
+    expect owners.map(owner => owner.send(Server.quota.mine())) == statements
+    expect subjects(since) == [["Round 1 is open for Cod"], [], ["Round 2 is over"]]
+    expect office.send(Server.reminders.send(1)) fails e
+      and e.message == "A reminder has already been sent for round 1."
+
+    tern.send(Server.offers.make(1, want(300, 2.40)))
+    close_round(office, 1)
+    expect office.send(Server.market.round(1)).status is :closed(outcome)
+      and (outcome.price, outcome.kilograms) == (2.00, 300)
+    expect standing(tern) == (0, 0) and standing(skua) == (200, 0)
+  })
+}
+
+// A job that an earlier release queued is found by its queue's name, and read by its fields' names.
+test "mail is queued under the names that it always had" {
+  expect Notices.name == "round-notices" and Reminders.name == "round-reminders"
+  expect json.encode(Notice { round: 2, owner_id: "a" }) == `{"round":2,"owner_id":"a"}`
+  debt = Debt { round: 1, owner_id: "a", species: "Cod", kilograms: 3, closes_at: Moment.epoch() }
+  expect json.encode(debt)
+    == `{"round":1,"owner_id":"a","species":"Cod","kilograms":3,"closes_at":"1970-01-01T00:00:00.000Z"}`
 }

@@ -121,6 +121,20 @@ test "a row is a repeat only if all five of its values match" {
   expect rows.filter(row => row.reading is :repeat).map(row => row.line) == [8]
 }
 
+test "a row that can't be read is a repeat too, unless it's damaged" {
+  (first, second, is_repeat) = each(
+    ("A1,2027-01-04,PD 1,Cod,0", "a1,04/01/2027,pd1,COD,00", true),
+    ("A1,2027-01-04,PD 1,Cod,0", "A1,2027-01-04,PD 1,Cod,10000001", false),
+    ("A1,2027-01-04,PD 1,Cod,ten", "A1,2027-01-04,PD 1,Cod,ten", true),
+    ("A1,2027-01-04,PD 1,Cod,ten", "A1,2027-01-04,PD 1,Cod,TEN", false),
+    ("A1,2027-01-04,PD 1,Cod", "A1, 2027-01-04,PD 1,Cod", true),
+    ("A1,2027-01-04,PD 1,Cod", "a1,2027-01-04,PD 1,Cod", false),
+    ("A\"1,2027-01-04,PD 1,Cod,10", "A\"1,2027-01-04,PD 1,Cod,10", false),
+  )
+  rows = read(sales([first, second]))
+  expect rows[0].reading is :unreadable(_) and (rows[1].reading is :repeat) == is_repeat
+}
+
 test "a missing note isn't a repeat of note 0" {
   expect summary(sales(["0,2027-01-04,PD 1,Cod,10", ",2027-01-04,PD 1,Cod,10"]))
     == ["2: 0", "3: {note_rule}"]

@@ -1,3 +1,4 @@
+import calls { Edit }
 import tasks
 import test_tabs { BrowserTab, css }
 import server/saved_state
@@ -13,6 +14,7 @@ import ./people { invited }
 import ./market
 import ./quota
 import ./roles { Role }
+import ./species
 
 with scenarios
 
@@ -369,6 +371,53 @@ test "a row is skipped only if its boat, date and weight are the recorded landin
       (2, "Note A1 already has 400 kg of Cod, landed by PD 340 on 2027-01-04."),
       (3, "No species is listed as Ling."),
     ]
+  })
+}
+
+test "a file goes by a species' present name, and its row is skipped under that" {
+  play(() => {
+    Port { office, tern, .. } = stocked_port()
+    expect send_rows(office, ["R1,04/01/2027,PD 340,Cod,400"]) == :recorded(1, 0)
+    _ = office.send(Server.species.rename(1, Edit.of("Cod", "Torsk")))
+    expect problems(send_rows(office, ["R1,04/01/2027,PD 340,Cod,400"]))
+      == [(2, "No species is listed as Cod.")]
+    expect send_rows(office, ["R1,04/01/2027,PD 340,Torsk,400"]) == :recorded(0, 1)
+    expect standing(tern) == (600, 0)
+  })
+}
+
+test "a row is listed for the first thing that's wrong with it, unless it repeats another" {
+  play(() => {
+    Port { office, tern, .. } = port()
+    refused = problems(send_rows(office, [
+      "A1,31/02/2027,PD 340,Cod,10",
+      "a1,31/02/2027,pd-340,COD,010",
+      "A1,2027-02-31,PD 340,Cod,10",
+      ",31/02/2027,PD 999,Cod,0",
+      "A2,04/01/2027,PD 999,Ling,0",
+      "A3,04/01/2027,PD 999,Ling,10",
+    ]))
+    bad_date = "The date has to be a real one, written like 04/01/2027 (day first) or 2027-01-04."
+    expect refused == [
+      (2, bad_date),
+      (4, bad_date),
+      (5, "A sales note's number has 1 to 40 characters."),
+      (6, "The weight has to be whole kilograms, from 1 to 10000000."),
+      (7, "No boat is registered as PD 999."),
+    ]
+    expect balances(tern).is_empty()
+  })
+}
+
+test "two equal lots on one note count as one, and two that differ are refused" {
+  play(() => {
+    Port { office, tern, .. } = stocked_port()
+    lot = "L1,04/01/2027,PD 340,Cod,100"
+    expect send_rows(office, [lot, lot]) == :recorded(1, 1)
+    unequal = send_rows(office, ["L2,04/01/2027,PD 340,Cod,100", "L2,04/01/2027,PD 340,Cod,120"])
+    expect problems(unequal)
+      == [(3, "Line 2 has another landing of this species on the same note.")]
+    expect standing(tern) == (900, 0)
   })
 }
 
