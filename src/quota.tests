@@ -310,10 +310,3 @@ test "a statement has each species' changes as they happened, whatever the clock
     }
   })
 }
-
-test "an adjustment that the first release saved goes by its date" {
-  start = Line { at: Moment.epoch(), species: "Cod", cause: :adjusted("Test", "Olga"), change: 1 }
-  lines = List.filled_by(5, i => Line { ..start, at: start.at + 1h * i, change: i })
-  adjustments: List<(Line, Int?)> = [(lines[0], none), (lines[2], none), (lines[3], 1)]
-  expect history("Cod", adjustments, [lines[1], lines[4]]) == lines
-}

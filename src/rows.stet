@@ -63,7 +63,7 @@ pub type Direction = add | deduct
 
 // A change that an officer made to a boat's quota, as for a year's allowance.
 // `trades_before` is how many trades the boat had made in that species, which places it on the
-// statement even if the server's clock was changed. The first release didn't save that.
+// statement (`statements.history_of`). The first release didn't save that.
 pub data Adjustment {
   species: Int,
   direction: Direction,
@@ -111,7 +111,7 @@ pub type Event =
   | lapsed(kilograms: Size)
 
 // A line on a boat's statement that's neither an adjustment nor a trade. `lines_before` is how many
-// of those the boat had in that species, which places it even if the server's clock was changed.
+// of those the boat had in that species, which places it there (`statements.history_of`).
 // `year` is the species' fishing year when it was made.
 pub data Posting {
   species: Int,

@@ -3,8 +3,9 @@ import editing { Draft }
 import ../../share/amounts { kg }
 import ../../src/fleet { Boat }
 import ../../src/landings
-import ../../src/quota { Line }
+import ../../src/quota
 import ../../src/species { Species }
+import ../../src/statements { Line }
 import ./layout { Field, FormButtons, FormDialog, Shell }
 import ./species_screen { SpeciesField }
 import ./statement { Holdings, StatementTable }

@@ -2,7 +2,7 @@
 import locale
 import extra/data_table { column }
 import ../../share/amounts { held_or_owed, kg, pounds, signed_kg }
-import ../../src/quota { Holding, Line }
+import ../../src/statements { Holding, Line }
 import ./worded_table { WordedTable }
 
 pub view Holdings(holdings: List<Holding>) {
