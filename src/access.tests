@@ -290,7 +290,7 @@ test "an owner or a visitor can't record, upload or void a landing, or end a yea
     Port { office, tern, petrel, .. } = port()
     land(office, "tern", "A1", 300)
     (id, figures) = (id_of(office, "tern"), office.send(Server.years.figures(1)))
-    entry = landings.Entry { note: "A2", date: january(4), species_id: 1, kilograms: 5 }
+    entry = landings.NewLanding { note: "A2", date: january(4), species_id: 1, kilograms: 5 }
     file = csv_file(sales(["A2,2027-01-04,PD 340,Cod,5"]))
     for (client, status) in [(copy tern, 403), (petrel, 403), (anonymous(), 401)] {
       replies = [
@@ -381,8 +381,8 @@ fn invite_and_withdraw(office: TestClient) {
   office.send(Server.people.withdraw(id_of(office, "di")))
 }
 
-fn deducting(species_id: Int, kilograms: Kilograms) -> quota.Entry {
-  quota.Entry { species_id, direction: :deduct, kilograms, reason: "Landed" }
+fn deducting(species_id: Int, kilograms: Kilograms) -> quota.NewAdjustment {
+  quota.NewAdjustment { species_id, direction: :deduct, kilograms, reason: "Landed" }
 }
 
 // two_worlds can't make up these routes' arguments by itself.

@@ -284,7 +284,13 @@ test "a deduction that races the closing is either refused or cuts the offer" {
     Harbor { office, ann, cy, .. } = harbor()
     ann.send(Server.offers.make(1, lease(1_000, 2.00)))
     cy.send(Server.offers.make(1, want(1_000, 3.00)))
-    entry = quota.Entry { species_id: 1, direction: :deduct, kilograms: 400, reason: "Landed" }
+    entry = quota.NewAdjustment {
+      species_id: 1,
+      direction: :deduct,
+      kilograms: 400,
+      reason: "Landed",
+    }
+
     deduction = Server.quota.adjust(id_of(office, "ann"), entry)
     close = Server.rounds.close(seen_round(office, 1))
     simulate(only: [], () => {

@@ -35,7 +35,7 @@ pub fn add_species(office: TestClient, name: Str) -> Int {
 }
 
 pub fn grant(office: TestClient, name: Str, species: Int, kilograms: Kilograms) {
-  entry = quota.Entry {
+  entry = quota.NewAdjustment {
     species_id: species,
     direction: :add,
     kilograms,
@@ -47,7 +47,7 @@ pub fn grant(office: TestClient, name: Str, species: Int, kilograms: Kilograms) 
 
 // Deducts cod, as officers did for a landing before those could be recorded.
 pub fn deduct(office: TestClient, name: Str, kilograms: Kilograms) {
-  entry = quota.Entry { species_id: 1, direction: :deduct, kilograms, reason: "Landed" }
+  entry = quota.NewAdjustment { species_id: 1, direction: :deduct, kilograms, reason: "Landed" }
   office.send(Server.quota.adjust(id_of(office, name), entry))
 }
 
@@ -55,7 +55,7 @@ pub fn january(day: Int) -> time.Date { time.Date.of(2027, 1, day) else panic("t
 
 // Records a landing that's dated January 4. Species 1 is cod.
 pub fn land(office: TestClient, name: Str, note: Str, kilograms: Kilograms, species: Int = 1) {
-  entry = landings.Entry { note, date: january(4), species_id: species, kilograms }
+  entry = landings.NewLanding { note, date: january(4), species_id: species, kilograms }
   office.send(Server.landings.record(id_of(office, name), entry))
 }
 

@@ -10,9 +10,9 @@ import ./sales_file { note_rule, read_note }
 import ./species
 import ./state { Landing, Note, Posting, Reason, State }
 
-pub data Entry { note: Text, date: time.Date, species_id: Int, kilograms: Kilograms }
+pub data NewLanding { note: Text, date: time.Date, species_id: Int, kilograms: Kilograms }
 
-export mutation record(_: Staff, edit db: State, edit tx: Tx, owner_id: Text, entry: Entry) {
+export mutation record(_: Staff, edit db: State, edit tx: Tx, owner_id: Text, entry: NewLanding) {
   access.check_may_land(tx, owner_id)
   check_listed(db, owner_id, entry.species_id)
   note = read_note(entry.note) else fail calls.invalid(note_rule, field: "note")

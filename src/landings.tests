@@ -182,7 +182,7 @@ test "a landing counts whatever its date, and its line shows that" with test_tab
     Port { office, tern, .. } = port()
     for text in ["9999-12-31", "0001-01-01"] {
       date = time.Date.parse(text) else panic("that's a date")
-      entry = Entry { note: text, date, species_id: 1, kilograms: 10 }
+      entry = NewLanding { note: text, date, species_id: 1, kilograms: 10 }
       office.send(Server.landings.record(id_of(office, "tern"), entry))
     }
 
@@ -200,7 +200,7 @@ test "a landing that races the closing cuts the offer, or else is owed" {
     round = open_round(office, 1)
     tern.send(Server.offers.make(round, lease(1_000, 2.00)))
     skua.send(Server.offers.make(round, want(1_000, 3.00)))
-    entry = Entry { note: "A1", date: january(4), species_id: 1, kilograms: 400 }
+    entry = NewLanding { note: "A1", date: january(4), species_id: 1, kilograms: 400 }
     landing = Server.landings.record(id_of(office, "tern"), entry)
     close = Server.rounds.close(seen_round(office, round))
     simulate(only: [], () => {
@@ -308,7 +308,7 @@ test "a landing that's recorded or voided by several officers at once counts onc
   play(() => {
     Port { office, tern, .. } = port()
     id = id_of(office, "tern")
-    entry = Entry { note: "A1", date: january(4), species_id: 1, kilograms: 100 }
+    entry = NewLanding { note: "A1", date: january(4), species_id: 1, kilograms: 100 }
     simulate(only: [], () => {
       recorded =
         tasks.map_index(3, _ => office.post_call(Server.landings.record(id, entry)).status())

@@ -62,7 +62,7 @@ test "nobody gives themselves quota, even once they're an officer" {
   play(() => {
     office = signed_in("admin")
     (ann, id) = (owner(office, "ann"), id_of(office, "ann"))
-    gift = Entry {
+    gift = NewAdjustment {
       species_id: add_species(office, "Cod"),
       direction: :add,
       kilograms: 9,
@@ -141,7 +141,13 @@ test "a deduction follows the trade that it rests on, even if the server's clock
     move_clock(-30s)
     close_round(office, 1)
     move_clock(each(0s, -1h))
-    deduction = Entry { species_id: 1, direction: :deduct, kilograms: 700, reason: "Landed" }
+    deduction = NewAdjustment {
+      species_id: 1,
+      direction: :deduct,
+      kilograms: 700,
+      reason: "Landed",
+    }
+
     office.send(Server.quota.adjust(id_of(office, "cy"), deduction))
     lines = cy.send(Server.quota.mine())?.lines else []
     expect lines.map(line => (line.change, line.balance)) == [(-700, 100), (200, 800), (600, 600)]
@@ -249,7 +255,7 @@ fn bring_about(people: Harbor, event: Event, species_id: Int, kilograms: Kilogra
 
   if event is :added | :deducted {
     direction = if event is :added { Direction.add } else { Direction.deduct }
-    entry = Entry { species_id, direction, kilograms, reason: "Test" }
+    entry = NewAdjustment { species_id, direction, kilograms, reason: "Test" }
     people.office.send(Server.quota.adjust(id_of(people.office, "ann"), entry))
   } else {
     (leaser, taker) = if event is :leased_out {

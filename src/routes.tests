@@ -236,7 +236,7 @@ fn Run.withdraw(edit self, person: Person) {
 
 fn Run.adjust(edit self, person: Person, direction: state.Direction, lots: Lots) {
   is_allowed = direction is :add or lots <= @model.lots(person, @fish)
-  entry = quota.Entry {
+  entry = quota.NewAdjustment {
     species_id: Int(@fish) + 1,
     direction,
     kilograms: lots * lot,
@@ -253,7 +253,7 @@ fn Run.adjust(edit self, person: Person, direction: state.Direction, lots: Lots)
 }
 
 fn Run.record(edit self, slip: Slip) {
-  entry = landings.Entry {
+  entry = landings.NewLanding {
     note: slip.written(@model.landings.size),
     date: january(slip.day),
     species_id: Int(slip.fish) + 1,

@@ -213,7 +213,7 @@ pub fn adjusting_ignores_offers(
   officer: Staff,
   tx: Tx,
   owner_id: Text,
-  entry: quota.Entry,
+  entry: quota.NewAdjustment,
 ) -> ProofOnly<Bool> fails nothing {
   claim result
 
@@ -231,7 +231,7 @@ pub fn recording_ignores_offers(
   officer: Staff,
   tx: Tx,
   owner_id: Text,
-  entry: landings.Entry,
+  entry: landings.NewLanding,
 ) -> ProofOnly<Bool> fails nothing {
   claim result
 
