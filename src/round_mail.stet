@@ -1,10 +1,10 @@
-// The mail that owners get about a round.
+// The two kinds of mail that owners get about a round: a notice that it's over, and a reminder to
+// those who owe. Each waits in a queue of its own, since they're given up at different times.
 import error
 import json { Json }
 import smtp
 import time
 import server/jobs
-import server/mail
 import server/private_rows
 import server/saved_state { Tx }
 import ../share/amounts { kg, pounds }
@@ -14,40 +14,68 @@ import ./market
 import ./market { Round }
 import ./state { database, State }
 
+// ## Sending
+
+// A notice only repeats what the round's page says, so it's given up after three days.
+pub fn send_notices() {
+  send_queued(NoticeQueue {}, give_up: :after(72h), word_notice)
+}
+
+// A round can't have a second reminder, so however long the relay is down, this keeps trying.
+pub fn send_reminders() {
+  send_queued(ReminderQueue {}, give_up: :not_ever, word_reminder)
+}
+
+data Letter { owner_id: Text, subject: Text, text: Text }
+
+// Sends a queue's mail until the server stops. account_mail logs what's wrong with the settings.
+fn send_queued<Q: jobs.Queue>(
+  queue: Q,
+  give_up: jobs.GiveUp,
+  word: concurrent fn(Q.Value, Href) -> Letter,
+) {
+  (mailer, site_url) = (mail_settings.mailer(), mail_settings.site_url()) catch _ { return }
+  queue.run_calls(
+    database,
+    :one_peer,
+    job => send_letter(mailer, word(job.value, site_url), job.idempotency_key),
+    options: jobs.Options { give_up },
+  )
+}
+
+fn send_letter(mailer: Mailer, letter: Letter, key: Str) {
+  member = database.members().get(letter.owner_id) else return
+  if member.disabled { return }
+  address =
+    smtp.Address.parse_international(member.name) else fail jobs.give_up(error.other("bad address"))
+  mailer.send(address, letter.subject, letter.text, key: key)
+}
+
 // ## Telling each owner who made an offer that the round is over
 
 // The mail says only what's public, and links to their own result.
-data Notice { round: Int, owner_id: Text }
-Notice is Json { is_saved = true }
+data NoticeMail { round: Int, owner_id: Text }
+NoticeMail is Json { is_saved = true }
 
-data Notices {}
+data NoticeQueue {}
 
-Notices is jobs.Queue {
+NoticeQueue is jobs.Queue {
   name = "round-notices"
-  Value = Notice
+  Value = NoticeMail
 }
 
 // Call this in the change that ends the round, so that a crash can't lose the mail.
 pub fn announce(db: State, edit tx: Tx, round: Int) {
   for owner_id in db.owners_in(round) {
-    Notices {}.add(edit tx, "round {round}", Notice { round, owner_id })
+    NoticeQueue {}.add(edit tx, "round {round}", NoticeMail { round, owner_id })
   }
 }
 
-// Sends the notices until the server stops. account_mail logs what's wrong with the settings.
-pub fn send_notices() {
-  (mailer, site_url) = (mail_settings.mailer(), mail_settings.site_url()) catch _ { return }
-  Notices {}.run_calls(database, :one_peer, job => send_notice(mailer, site_url, job))
-}
-
-fn send_notice(mailer: Mailer, site_url: Href, job: jobs.Job<Notice>) {
-  round = market.shown(database.state(), job.value.round) catch _ {
-    panic("a round is never removed")
-  }
-
+fn word_notice(mail: NoticeMail, site_url: Href) -> Letter {
+  round = market.shown(database.state(), mail.round) catch _ { panic("a round is never removed") }
   link: Href = "{site_url}/rounds/{round.number}"
   text = "{summary(round)}\n\nSee the round, and your own result:\n{link}\n"
-  send(mailer, job.idempotency_key, job.value.owner_id, "Round {round.number} is over", text)
+  Letter { owner_id: mail.owner_id, subject: "Round {round.number} is over", text }
 }
 
 fn summary(round: Round) -> Text {
@@ -62,15 +90,15 @@ fn summary(round: Round) -> Text {
 
 // ## Reminding an owner who owes
 
-// This has all that the mail says, so that a later try sends the same figures.
-data Debt { round: Int, owner_id: Text, species: Text, kilograms: Int, closes_at: Moment }
-Debt is Json { is_saved = true }
+// One owner's mail. It has all that it says, so that a later try sends the same figures.
+data ReminderMail { round: Int, owner_id: Text, species: Text, kilograms: Int, closes_at: Moment }
+ReminderMail is Json { is_saved = true }
 
-data Reminders {}
+data ReminderQueue {}
 
-Reminders is jobs.Queue {
+ReminderQueue is jobs.Queue {
   name = "round-reminders"
-  Value = Debt
+  Value = ReminderMail
 }
 
 // Queues a mail for each of these owners who hasn't offered to take any on. Call this in the change
@@ -78,22 +106,24 @@ Reminders is jobs.Queue {
 pub fn remind(db: State, edit tx: Tx, number: Int, round: state.Round, owing: [Text])
     fails nothing {
   // No mail has another boat's debt, or another round's closing time.
-  claim before queue_reminder(_, debt) {
-    owing.has(debt.owner_id)
-      and debt.kilograms == db.owed(debt.owner_id, round.species)
-      and (debt.round, debt.closes_at) == (number, round.closes_at)
+  claim before queue_reminder(_, mail) {
+    owing.has(mail.owner_id)
+      and mail.kilograms == db.owed(mail.owner_id, round.species)
+      and (mail.round, mail.closes_at) == (number, round.closes_at)
   }
 
   species = db.species.get(round.species)?.name else panic("a round's species exists")
   for owner_id in owing {
     if wants_quota(db, number, owner_id) { continue }
     kilograms = db.owed(owner_id, round.species)
-    debt = Debt { round: number, owner_id, species, kilograms, closes_at: round.closes_at }
-    queue_reminder(edit tx, debt)
+    mail = ReminderMail { round: number, owner_id, species, kilograms, closes_at: round.closes_at }
+    queue_reminder(edit tx, mail)
   }
 }
 
-fn queue_reminder(edit tx: Tx, debt: Debt) { Reminders {}.add(edit tx, "round {debt.round}", debt) }
+fn queue_reminder(edit tx: Tx, mail: ReminderMail) {
+  ReminderQueue {}.add(edit tx, "round {mail.round}", mail)
+}
 
 fn wants_quota(db: State, round: Int, owner_id: Str) -> Bool {
   db.offers.all().under((round, owner_id)).values().any(stored => {
@@ -101,20 +131,8 @@ fn wants_quota(db: State, round: Int, owner_id: Str) -> Bool {
   })
 }
 
-// A round can't have a second reminder, so however long the relay is down, this keeps trying.
-pub fn send_reminders() {
-  (mailer, site_url) = (mail_settings.mailer(), mail_settings.site_url()) catch _ { return }
-  options = jobs.Options { give_up: :not_ever }
-  Reminders {}.run_calls(
-    database,
-    :one_peer,
-    job => send_reminder(mailer, site_url, job),
-    options: options,
-  )
-}
-
-fn send_reminder(mailer: Mailer, site_url: Href, job: jobs.Job<Debt>) {
-  Debt { round, owner_id, species, kilograms, closes_at } = job.value
+fn word_reminder(mail: ReminderMail, site_url: Href) -> Letter {
+  ReminderMail { round, owner_id, species, kilograms, closes_at } = mail
   link: Href = "{site_url}/rounds/{round}"
   text = """
     Your boat owes {kg(kilograms)} of {species}.
@@ -123,29 +141,11 @@ fn send_reminder(mailer: Mailer, site_url: Href, job: jobs.Job<Debt>) {
     {link}
 
     """
-  send(mailer, job.idempotency_key, owner_id, "Round {round} is open for {species}", text)
+  Letter { owner_id, subject: "Round {round} is open for {species}", text }
 }
 
 fn in_utc(at: Moment) -> Text {
   (date, clock) = (time.date(at), time.time_of_day(at))
   day = "{date.day} {time.month_names[date.month - 1]} {date.year}"
   "{day} at {clock.hour.zero_pad(2)}:{clock.minute.zero_pad(2)} UTC"
-}
-
-// ## Sending
-
-// If this fails, its job is tried again later. `key` lets a mailbox hide a second copy.
-fn send(mailer: Mailer, key: Str, owner_id: Str, subject: Str, text: Str) {
-  member = database.members().get(owner_id) else return
-  if member.disabled { return }
-  address =
-    smtp.Address.parse_international(member.name) else fail jobs.give_up(error.other("bad address"))
-  message = smtp.Mail {
-    sender: smtp.Mailbox { name: "", address: mailer.sender },
-    to: [smtp.Mailbox { name: "", address }],
-    subject,
-    text,
-  }
-
-  with mail.Transport = mailer.relay { jobs.require_sent(mail.try_send(key, message)) }
 }

@@ -120,9 +120,16 @@ test "both kinds of mail outlast a restart, and the round goes on" {
 
 // A job that an earlier release queued is found by its queue's name, and read by its fields' names.
 test "mail is queued under the names that it always had" {
-  expect Notices.name == "round-notices" and Reminders.name == "round-reminders"
-  expect json.encode(Notice { round: 2, owner_id: "a" }) == `{"round":2,"owner_id":"a"}`
-  debt = Debt { round: 1, owner_id: "a", species: "Cod", kilograms: 3, closes_at: Moment.epoch() }
-  expect json.encode(debt)
+  expect NoticeQueue.name == "round-notices" and ReminderQueue.name == "round-reminders"
+  expect json.encode(NoticeMail { round: 2, owner_id: "a" }) == `{"round":2,"owner_id":"a"}`
+  reminder = ReminderMail {
+    round: 1,
+    owner_id: "a",
+    species: "Cod",
+    kilograms: 3,
+    closes_at: Moment.epoch(),
+  }
+
+  expect json.encode(reminder)
     == `{"round":1,"owner_id":"a","species":"Cod","kilograms":3,"closes_at":"1970-01-01T00:00:00.000Z"}`
 }
