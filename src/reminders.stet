@@ -9,15 +9,15 @@ import ./account
 import ./roles { Role }
 import ./round_mail
 import ./rounds
-import ./state { Reminder, State }
+import ./state { SentReminder, State }
 
 export mutation send(_: Staff, edit db: State, edit tx: Tx, number: Int) {
-  claim identical(db, State { ..old db, reminders: db.reminders })
+  claim identical(db, State { ..old db, sent_reminders: db.sent_reminders })
 
   // The mail is queued once, in the change that first saves the round's reminder.
   claim round_mail.remind.calls.size == if succeeds { 1 } else { 0 }
   claim if succeeds {
-    not (old db).reminders.has(number) and db.reminders.has(number)
+    not (old db).sent_reminders.has(number) and db.sent_reminders.has(number)
   }
 
   // Nobody is chased for a debt that they don't have, or to a round that they can't trade in.
@@ -31,13 +31,18 @@ export mutation send(_: Staff, edit db: State, edit tx: Tx, number: Int) {
   }
 
   round = rounds.still_open(db, number, tx.now)
-  if db.reminders.has(number) {
+  if db.sent_reminders.has(number) {
     fail calls.invalid("A reminder has already been sent for round {number}.")
   }
 
   owing = debtors(db, tx.members, round.species)
   if owing.is_empty() { fail calls.invalid("There's nobody to remind.") }
-  db.reminders.insert(number, Reminder { officer_id: tx.user_id, at: tx.now, boats: owing.size })
+  db.sent_reminders.insert(number, SentReminder {
+    officer_id: tx.user_id,
+    at: tx.now,
+    boats: owing.size,
+  })
+
   round_mail.remind(db, edit tx, number, round, owing)
 }
 
@@ -52,6 +57,6 @@ pub data Sent { officer: Text, at: Moment, boats: Int }
 
 // Returns none until the round's reminder has been sent.
 export query sent(_: Staff, db: State, number: Int) -> Sent? {
-  Reminder { officer_id, at, boats } = try db.reminders.get(number)
+  SentReminder { officer_id, at, boats } = try db.sent_reminders.get(number)
   Sent { officer: account.name_of(db, officer_id), at, boats }
 }

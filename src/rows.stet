@@ -188,8 +188,9 @@ pub RoundIndexes is store.Indexes<Int, Round> {
   }
 }
 
-// `boats` counts those that owed and could trade, whether or not they had offered.
-pub data Reminder { officer_id: Text, at: Moment, boats: Int }
+// The record that an officer sent a round's reminder. Each owner's mail is a job in
+// round_mail.stet. `boats` counts those that owed and could trade, whether or not they had offered.
+pub data SentReminder { officer_id: Text, at: Moment, boats: Int }
 
 // ## Offers and trades
 

@@ -18,7 +18,7 @@ pub State is saved_state.Stored {
       postings,
       year_ends,
       rounds,
-      reminders,
+      sent_reminders,
       offers,
       last_place: _,
       cuts,
@@ -162,11 +162,11 @@ pub State is saved_state.Stored {
 
     // ## Reminders
 
-    stays_sent = reminders.all_old_rows(before.reminders, _ => false)
+    stays_sent = sent_reminders.all_old_rows(before.sent_reminders, _ => false)
     kept_reminder = tx.keeps_rule("a round's reminder is never replaced or removed", stays_sent)
     proved require kept_reminder
 
-    may_remind = reminders.all_changes(before.reminders, (number, _, row) => {
+    may_remind = sent_reminders.all_changes(before.sent_reminders, (number, _, row) => {
       (some(reminder), some(round)) = (row, before.rounds.get(number)) else return false
       is_officer
         and (reminder.officer_id, reminder.at) == (tx.user_id, tx.now)

@@ -32,7 +32,7 @@ pub type State {
   // Numbered from 1, in the order that they were opened.
   pub rounds: store.Table<Int, Round, store.InMemory, RoundIndexes> = store.Table(),
   // By the round's number.
-  pub reminders: store.Table<Int, Reminder> = store.Table(),
+  pub sent_reminders: store.Table<Int, SentReminder> = store.Table(),
   pub offers: store.Table<OfferKey, Private<Offer>> = store.Table(),
   pub last_place: Int = 0,
   // Under the key of each offer that didn't stand in full when its round closed.
@@ -43,7 +43,7 @@ pub type State {
   pub charts: store.Table<Int, List<Level>> = store.Table(),
 }
 
-pub State is store.Tables
+pub State is store.Tables { sent_reminders as "reminders" }
 
 // The kilograms of a species that an owner holds. That's none while they owe some.
 pub fn State.held(self, owner_id: Str, species: Int) -> Int { max(@balance(owner_id, species), 0) }

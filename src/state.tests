@@ -276,28 +276,28 @@ test "an ended year isn't reopened, and its landings aren't voided" {
     == "a voiding gives back one of this year's landings, once"
 }
 
-const olgas_reminder = Reminder { officer_id: "olga", at: Moment.epoch(), boats: 1 }
+const olgas_reminder = SentReminder { officer_id: "olga", at: Moment.epoch(), boats: 1 }
 
 test "a round's reminder is never replaced or removed" {
   var before = sample_state()
-  before.reminders.put(2, olgas_reminder)
+  before.sent_reminders.put(2, olgas_reminder)
   rule = "a round's reminder is never replaced or removed"
-  second = Reminder { ..olgas_reminder, at: Moment.epoch() + 1h }
-  expect broken_from(before, "olga", 1h, db => db.reminders.put(2, second)) == rule
-  expect broken_from(before, "olga", db => db.reminders.remove(2)) == rule
+  second = SentReminder { ..olgas_reminder, at: Moment.epoch() + 1h }
+  expect broken_from(before, "olga", 1h, db => db.sent_reminders.put(2, second)) == rule
+  expect broken_from(before, "olga", db => db.sent_reminders.remove(2)) == rule
 }
 
 test "only an officer sends a reminder, before closing" {
-  expect broken_by("olga", db => db.reminders.put(2, olgas_reminder)) is none
+  expect broken_by("olga", db => db.sent_reminders.put(2, olgas_reminder)) is none
   (user, delay, round, reminder) = each(
-    ("ann", 0h, 2, Reminder { ..olgas_reminder, officer_id: "ann" }),
-    ("olga", 0h, 2, Reminder { ..olgas_reminder, officer_id: "oscar" }),
+    ("ann", 0h, 2, SentReminder { ..olgas_reminder, officer_id: "ann" }),
+    ("olga", 0h, 2, SentReminder { ..olgas_reminder, officer_id: "oscar" }),
     ("olga", 1h, 2, olgas_reminder),
-    ("olga", 24h, 2, Reminder { ..olgas_reminder, at: cod_round.closes_at }),
+    ("olga", 24h, 2, SentReminder { ..olgas_reminder, at: cod_round.closes_at }),
     ("olga", 0h, 1, olgas_reminder),
     ("olga", 0h, 3, olgas_reminder),
   )
-  expect broken_by(user, delay, db => db.reminders.put(round, reminder))
+  expect broken_by(user, delay, db => db.sent_reminders.put(round, reminder))
     == "only an officer sends a reminder, before closing"
 }
 
