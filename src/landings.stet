@@ -6,9 +6,8 @@ import server/backend { Staff, Tx }
 import ../share/amounts { kg }
 import ../share/terms { Kilograms }
 import ./access
-import ./sales_file { note_rule, read_note }
 import ./species
-import ./state { Landing, Note, Posting, Reason, State }
+import ./state { note_rule, read_note, Landing, Note, Posting, Reason, State }
 
 pub data NewLanding { note: Text, date: time.Date, species_id: Int, kilograms: Kilograms }
 

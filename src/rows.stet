@@ -91,6 +91,11 @@ pub Totals is store.Indexes<(Text, Int), Adjustment> {
 
 pub type Note = Text where not it.is_blank() and it.char_count() <= 40
 
+pub const note_rule = "A sales note's number has 1 to 40 characters."
+
+// For a note that was typed on the form, or is in a file.
+pub fn read_note(typed: Str) -> Note? { Note.of(unicode.trim(typed)) }
+
 pub data Landing { note: Note, date: time.Date, kilograms: Kilograms }
 
 // Notes match whatever their capitals and outer spaces, and a run of spaces counts as one. A

@@ -6,7 +6,7 @@ import time
 import unicode
 import ../share/terms { Kilograms }
 import ../share/uploading { headings, max_rows }
-import ./state { note_key, registration_key, species_key, Landing, Note }
+import ./state { note_key, note_rule, read_note, registration_key, species_key, Landing }
 
 pub data Sale { landing: Landing, registration: Text, species: Text }
 
@@ -16,12 +16,8 @@ pub type Reading = sale(Sale) | repeat | unreadable(reason: Text)
 // `line` is the one that the row starts on, counting every line of the file from 1.
 pub data Row { line: Int, reading: Reading }
 
-pub const note_rule = "A sales note's number has 1 to 40 characters."
-
 const date_rule =
   "The date has to be a real one, written like 04/01/2027 (day first) or 2027-01-04."
-
-pub fn read_note(typed: Str) -> Note? { Note.of(unicode.trim(typed)) }
 
 // Returns the rows under the headings, leaving out blank ones.
 pub fn read(bytes: [u8]) -> List<Row> {
