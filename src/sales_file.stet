@@ -8,54 +8,54 @@ import ../share/terms { Kilograms }
 import ../share/uploading { headings, max_rows }
 import ./state { note_key, note_rule, read_note, registration_key, species_key, Landing }
 
-pub data Sale { landing: Landing, registration: Text, species: Text }
+// A row goes through three steps, each of which passes on what it has learned or settles the row.
+// `split` passes on its cells, `read_sale` a Sale, and `upload.judge` the landing to record. `line`
+// is the one that the row starts on, counting every line of the file from 1.
+pub data Row<T> { line: Int, verdict: Verdict<T> }
 
-// A repeat's five values all match an earlier row's.
-pub type Reading = sale(Sale) | repeat | unreadable(reason: Text)
+pub type Verdict<T> = passed(T) | skipped | refused(reason: Text)
 
-// `line` is the one that the row starts on, counting every line of the file from 1.
-pub data Row { line: Int, reading: Reading }
+// Takes a row through its next step, unless it has already been skipped or refused.
+pub fn Row.then<T, Next>(self, step: fn(T) -> Verdict<Next>) -> Row<Next> {
+  verdict: Verdict<Next> = match @verdict {
+    :passed(value) => step(value)
+    :skipped => :skipped
+    :refused(reason) => :refused(reason)
+  }
 
-const date_rule =
-  "The date has to be a real one, written like 04/01/2027 (day first) or 2027-01-04."
+  Row { line: @line, verdict }
+}
 
-// Returns the rows under the headings, leaving out blank ones.
-pub fn read(bytes: [u8]) -> List<Row> {
+pub data Sale { landing: Landing, registration: Text, species: Text, likeness: Likeness }
+
+// Returns the rows under the headings, leaving out blank ones. One that repeats an earlier row is
+// skipped, even if that was refused.
+pub fn read(bytes: [u8]) -> List<Row<Sale>> {
   // To guess at another encoding could spell a note in two ways, and so count its landing twice.
   text = bytes.utf8() else fail calls.invalid("Save the file as CSV UTF-8, and upload it again.")
-  records = split(text)
-  if not (records.first()?.cells is some(:read(cells)) and are_headings(cells)) {
+  rows = split(text)
+  if not (rows.first()?.verdict is some(:passed(cells)) and are_headings(cells)) {
     fail calls.invalid("The file has to begin with these headings: {headings.join(",")}")
   }
 
-  if records.size - 1 > max_rows {
+  if rows.size - 1 > max_rows {
     fail calls.invalid("A file can have up to {max_rows.with_commas()} rows. Split this one up.")
   }
 
-  var seen = Set<List<Text>>(), rows = List<Row>()
-  for record in records[1..] {
-    reading: Reading = match record.cells {
-      :read(cells) => if seen.add(likeness(cells)) { read_sale(cells) } else { :repeat }
-      :damaged(kind) => :unreadable("This row can't be read, since {kind.message()}.")
-    }
-
-    rows.push(Row { line: record.line, reading })
-  }
-
-  rows
+  var earlier = EarlierRows {}
+  rows[1..].map(row => row.then(cells => read_sale(cells, edit earlier)))
 }
 
-type Cells = read(List<Text>) | damaged(csv.ErrorKind)
-data Record { line: Int, cells: Cells }
+// ## From text to cells
 
 // Returns the rows that aren't blank, headings and all, and stops once there are too many. It goes
 // on past a damaged row, so that those after it can be listed too.
-fn split(text: Str) -> List<Record> {
-  var reader = csv.line_reader(','), records = List<Record>()
+fn split(text: Str) -> List<Row<List<Text>>> {
+  var reader = csv.line_reader(','), rows = List<Row<List<Text>>>()
   reader.reread_after_error = true
   repaired = csv.repair(text, ',')  // An old Mac ends its lines in CR.
   var rest: Str? = repaired[..]
-  while records.size <= max_rows + 1 {
+  while rows.size <= max_rows + 1 {
     step = if reader.reread_next() is some(again) {
       again
     } else if rest is some(unread) {
@@ -70,14 +70,17 @@ fn split(text: Str) -> List<Record> {
 
     match step {
       :row => if not reader.row.all(cell => cell.is_blank()) {
-        records.push(Record { line: reader.line, cells: :read(tidied(reader.row)) })
+        rows.push(Row { line: reader.line, verdict: :passed(tidied(reader.row)) })
       }
-      :invalid(kind) => records.push(Record { line: reader.line, cells: :damaged(kind) })
+      :invalid(kind) => {
+        reason = "This row can't be read, since {kind.message()}."
+        rows.push(Row { line: reader.line, verdict: :refused(reason) })
+      }
       :need_input => {}
     }
   }
 
-  records
+  rows
 }
 
 // Drops the spaces around each cell, and the blank cells that a spreadsheet may add to a row.
@@ -91,24 +94,38 @@ fn are_headings(cells: [Text]) -> Bool {
   cells.map(cell => cell.lower_ascii()) == headings.map(heading => heading.lower_ascii())
 }
 
-// Two rows have the same likeness if all their values match.
-fn likeness(cells: [Text]) -> List<Text> {
-  [note, date, registration, species, kilograms] = cells else return cells
-  day: Text = read_date(date).map(it => "{it}") else date
-  weight: Text = kilograms.parse_digits(10).map(number => "{number}") else kilograms
-  [note_key(note), day, registration_key(registration), species_key(species), weight]
-}
+// ## From cells to a sale
 
-fn read_sale(cells: [Text]) -> Reading {
-  [typed_note, typed_date, registration, species, weight] =
-    cells else return :unreadable("A row needs 5 values, and this one has {cells.size}.")
-  note = read_note(typed_note) else return :unreadable(note_rule)
-  date = read_date(typed_date) else return :unreadable(date_rule)
-  if registration.is_blank() { return :unreadable("The registration is missing.") }
-  if species.is_blank() { return :unreadable("The species is missing.") }
-  kilograms = read_weight(weight)
-    else return :unreadable("The weight has to be whole kilograms, from 1 to 10000000.")
-  :sale(Sale { landing: Landing { note, date, kilograms }, registration, species })
+const date_rule =
+  "The date has to be a real one, written like 04/01/2027 (day first) or 2027-01-04."
+
+const weight_rule = "The weight has to be whole kilograms, from 1 to 10000000."
+
+// A row that doesn't have five values has no likeness, and only matches an exact copy.
+data EarlierRows { likenesses: Set<Likeness> = Set(), misshapen: Set<List<Text>> = Set() }
+
+fn read_sale(cells: [Text], edit earlier: EarlierRows) -> Verdict<Sale> {
+  [typed_note, typed_date, registration, species, typed_weight] = cells else {
+    if not earlier.misshapen.add(cells) { return :skipped }
+    return :refused("A row needs 5 values, and this one has {cells.size}.")
+  }
+
+  likeness = Likeness(
+    typed_note,
+    Parsed.or_text(read_date(typed_date), typed_date),
+    registration,
+    species,
+    Parsed.or_text(typed_weight.parse_digits(10), typed_weight),
+  )
+  if not earlier.likenesses.add(likeness) { return :skipped }
+
+  note = read_note(typed_note) else return :refused(note_rule)
+  :value(date) = likeness.date else return :refused(date_rule)
+  if registration.is_blank() { return :refused("The registration is missing.") }
+  if species.is_blank() { return :refused("The species is missing.") }
+  :value(weight) = likeness.weight else return :refused(weight_rule)
+  kilograms = Kilograms.of(weight) else return :refused(weight_rule)
+  :passed(Sale { landing: Landing { note, date, kilograms }, registration, species, likeness })
 }
 
 // `Date.parse` insists on four digits for the year, and two each for the month and the day.
@@ -117,4 +134,36 @@ fn read_date(cell: Str) -> time.Date? {
   time.Date.parse("{year}-{month}-{day}")
 }
 
-fn read_weight(cell: Str) -> Kilograms? { Kilograms.of(try cell.parse_digits(10)) }
+// ## The same five values
+
+// A row matches an earlier row, or a recorded landing, just if their likenesses are equal.
+pub type Likeness {
+  note: Text,
+  date: Parsed<time.Date>,
+  pub readonly registration: Text,
+  pub readonly species: Text,
+  weight: Parsed<Int>,
+}
+
+pub fn Likeness.new(
+  note: Str,
+  date: Parsed<time.Date>,
+  registration: Str,
+  species: Str,
+  weight: Parsed<Int>,
+) -> Likeness {
+  Likeness {
+    note: note_key(note),
+    date,
+    registration: registration_key(registration),
+    species: species_key(species),
+    weight,
+  }
+}
+
+// A cell that can't be parsed is compared as it was written.
+pub type Parsed<T> = value(T) | text(Text)
+
+fn Parsed.or_text<T: Copy>(parsed: T?, cell: Str) -> Parsed<T> {
+  if parsed is some(value) { :value(value) } else { :text(cell) }
+}

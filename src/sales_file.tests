@@ -2,10 +2,10 @@ import ./helpers { january, sales }
 
 // Each row's line, and its note, or else why it has none.
 fn summary(file: Str) -> List<Text> {
-  read(file).map(row => match row.reading {
-    :sale(sale) => "{row.line}: {sale.landing.note}"
-    :repeat => "{row.line} repeats"
-    :unreadable(reason) => "{row.line}: {reason}"
+  read(file).map(row => match row.verdict {
+    :passed(sale) => "{row.line}: {sale.landing.note}"
+    :skipped => "{row.line} repeats"
+    :refused(reason) => "{row.line}: {reason}"
   })
 }
 
@@ -23,7 +23,8 @@ test "a file is read with or without a byte order mark, whatever ends its lines"
   expect summary(file) == ["2: A1", "3: A1", "5 repeats", "7: B7, part 2"]
 
   landing = Landing { note: "A1", date: january(4), kilograms: 400 }
-  expect read(file)[0].reading == :sale(Sale { landing, registration: "pd-340", species: "COD" })
+  expect read(file)[0].verdict is :passed(sale)
+    and (sale.landing, sale.registration, sale.species) == (landing, "pd-340", "COD")
 }
 
 test "headings can have other capitals, quotes and blank cells, but no other words or order" {
@@ -62,15 +63,15 @@ test "each value that doesn't fit has its reason" {
     ("A1,2027-01-04,PD 1,Cod", "has 4"),
     ("A1,2027-01-04,PD 1,Cod,1,200", "has 6"),
   )
-  expect read(sales([row]))[0].reading is :unreadable(reason) and reason.contains(word)
+  expect read(sales([row]))[0].verdict is :refused(reason) and reason.contains(word)
 }
 
 test "any date is read in either form, and is the same in both" (date: time.Date) {
   day_first = "{date.day.zero_pad(2)}/{date.month.zero_pad(2)}/{date.year.zero_pad(4)}"
   (first, second): (Text, Text) = each((day_first, "{date}"), ("{date}", day_first))
   rows = read(sales(["A1,{first},PD 1,Cod,10", "A1,{second},PD 1,Cod,10"]))
-  expect rows[0].reading is :sale(sale) and sale.landing.date == date
-  expect rows[1].reading is :repeat
+  expect rows[0].verdict is :passed(sale) and sale.landing.date == date
+  expect rows[1].verdict is :skipped
 }
 
 test "a date with slashes is a real one, with two digits, two digits and four" {
@@ -118,7 +119,7 @@ test "a row is a repeat only if all five of its values match" {
     "A1,2027-01-04,PD 1,Sea bass,11",
     " a1, 2027-01-04,p.d.1,SEA  BASS,010",
   ]))
-  expect rows.filter(row => row.reading is :repeat).map(row => row.line) == [8]
+  expect rows.filter(row => row.verdict is :skipped).map(row => row.line) == [8]
 }
 
 test "a row that can't be read is a repeat too, unless it's damaged" {
@@ -132,7 +133,7 @@ test "a row that can't be read is a repeat too, unless it's damaged" {
     ("A\"1,2027-01-04,PD 1,Cod,10", "A\"1,2027-01-04,PD 1,Cod,10", false),
   )
   rows = read(sales([first, second]))
-  expect rows[0].reading is :unreadable(_) and (rows[1].reading is :repeat) == is_repeat
+  expect rows[0].verdict is :refused(_) and (rows[1].verdict is :skipped) == is_repeat
 }
 
 test "a missing note isn't a repeat of note 0" {
@@ -163,8 +164,8 @@ test "whatever a spreadsheet has in its notes is read back" (notes: List<Text>) 
     sheet.write_row([note, "2027-01-04", "PD 1", "Cod", "{i + 1}"])
   }
 
-  read_back = read(sheet.take_text()).map(row => match row.reading {
-    :sale(sale) => some(copy sale.landing.note)
+  read_back = read(sheet.take_text()).map(row => match row.verdict {
+    :passed(sale) => some(copy sale.landing.note)
     else => none
   })
 

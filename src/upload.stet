@@ -5,8 +5,8 @@ import fields
 import server/backend { Staff, Tx }
 import ./access
 import ./landings
-import ./sales_file { Row, Sale }
-import ./state { note_key, registration_key, species_key, Landing, State }
+import ./sales_file { Likeness, Row, Sale, Verdict }
+import ./state { note_key, Landing, State }
 
 pub data Problem { key line: Int, reason: Text }
 pub Problem is fields.Fields
@@ -24,43 +24,42 @@ export mutation send(
   claim if fails or result is :refused(_) { identical(db, old db) }
 
   rows = sales_file.read(file.bytes)
-  (fresh, problems) = sift(rows.map(row => (row.line, judge(db, tx, row))))
+  (to_record, problems) = sift(rows.map(row => row.then(sale => judge(db, tx, sale))))
   if not problems.is_empty() { return :refused(problems) }
 
-  postings = fresh.map(it => db.posting(tx, it.owner_id, it.species_id, :landed(it.landing)))
+  postings = to_record.map(it => db.posting(tx, it.owner_id, it.species_id, :landed(it.landing)))
   state.post(edit db.postings, postings)
-  :recorded(fresh.size, rows.size - fresh.size)
+  :recorded(to_record.size, rows.size - to_record.size)
 }
 
-// A landing that hasn't been recorded.
-data Fresh { owner_id: Text, species_id: Int, landing: Landing }
+// A sale whose boat and species have been found, and that hasn't been recorded.
+data Unrecorded { owner_id: Text, species_id: Int, landing: Landing }
 
-type Verdict = fresh(Fresh) | skipped | refused(reason: Text)
+// Judges a sale by what's saved, as if it were the only one.
+fn judge(db: State, tx: Tx, sale: Sale) -> Verdict<Unrecorded> {
+  {
+    owners = db.boats.all_with_key(it => it.registration, sale.likeness.registration).keys()
+    owner_id = the_only(owners, "boat is registered as", sale.registration)
+    listed = db.species.all_with_key(it => it.name, sale.likeness.species).keys()
+    species_id = the_only(listed, "species is listed as", sale.species)
+    if is_recorded(db, sale, species_id) { return :skipped }
 
-// Judges a row by what's saved, as if it were the only one.
-fn judge(db: State, tx: Tx, row: Row) -> Verdict {
-  match row.reading {
-    :repeat => :skipped
-    :unreadable(reason) => :refused(reason)
-    :sale(sale) => judge_sale(db, tx, sale) catch refusal { :refused(refusal.message) }
+    access.check_may_land(tx, owner_id)
+    landings.check_note_is_free(db, sale.landing.note, species_id)
+    :passed(Unrecorded { owner_id, species_id, landing: sale.landing })
+  } catch refusal {
+    :refused(refusal.message)
   }
 }
 
-fn judge_sale(db: State, tx: Tx, sale: Sale) -> Verdict {
-  owners = db.boats.all_with_key(it => it.registration, registration_key(sale.registration)).keys()
-  owner_id = the_only(owners, "boat is registered as", sale.registration)
-  listed = db.species.all_with_key(it => it.name, species_key(sale.species)).keys()
-  species_id = the_only(listed, "species is listed as", sale.species)
-
-  Landing { note, date, kilograms } = sale.landing
-  is_recorded = db.landings_on(note, species_id).any(((key, other)) => {
-    key.0 == owner_id and other.date == date and other.kilograms == kilograms
+// A landing that has been voided counts too, so that its row can stay in the office's file.
+fn is_recorded(db: State, sale: Sale, species_id: Int) -> Bool {
+  db.landings_on(sale.landing.note, species_id).any(((key, landing)) => {
+    boat = db.boats.get(key.0) else panic("a posting's boat exists")
+    Landing { note, date, kilograms } = landing
+    Likeness(note, :value(date), boat.registration, sale.species, :value(kilograms))
+      == sale.likeness
   })
-
-  if is_recorded { return :skipped }
-  access.check_may_land(tx, owner_id)
-  landings.check_note_is_free(db, note, species_id)
-  :fresh(Fresh { owner_id, species_id, landing: sale.landing })
 }
 
 // An early release could list two boats, or two species, that now count as the same.
@@ -75,30 +74,30 @@ fn the_only<T: Copy>(found: [T], what: Str, cell: Str) -> T {
 
 // Returns the landings to record, and the rows that can't be. Those include a row whose note and
 // species an earlier one has taken.
-fn sift(verdicts: [(Int, Verdict)]) -> (List<Fresh>, List<Problem>) {
+fn sift(rows: [Row<Unrecorded>]) -> (List<Unrecorded>, List<Problem>) {
   claim every found in result.0 {
-    any (_, verdict) in verdicts { verdict == :fresh(found) }
+    any row in rows { row.verdict == :passed(found) }
   }
 
-  claim result.0.size + result.1.size == verdicts.count(it => it.1 is not :skipped)
+  claim result.0.size + result.1.size == rows.count(row => row.verdict is not :skipped)
 
-  var fresh = List<Fresh>(), problems = List<Problem>(), taken_by = Map<(Text, Int), Int>()
-  for (line, verdict) in verdicts {
+  var to_record = List<Unrecorded>(), problems = List<Problem>(), taken_by = Map<(Text, Int), Int>()
+  for Row { line, verdict } in rows {
     match verdict {
       :skipped => {}
       :refused(reason) => problems.push(Problem { line, reason })
-      :fresh(found) => {
+      :passed(found) => {
         key = (note_key(found.landing.note), found.species_id)
         if taken_by.get(key) is some(earlier) {
           reason = "Line {earlier} has another landing of this species on the same note."
           problems.push(Problem { line, reason })
         } else {
           taken_by[key] = line
-          fresh.push(found)
+          to_record.push(found)
         }
       }
     }
   }
 
-  (fresh, problems)
+  (to_record, problems)
 }

@@ -531,8 +531,8 @@ test "a registration that two boats in older data share isn't guessed at" {
   db.species.put(1, state.Species { name: "Cod" })
   db.boats.put("ann", state.Boat { name: "Tern", registration: "PD 340" })
   db.boats.put("bo", state.Boat { name: "Skua", registration: "PD.340" })
-  row = sales_file.read(sales(["A1,2027-01-04,PD 340,Cod,1"]))[0]
-  expect judge(db, saved_state.fake_tx("olga", Moment.epoch(), 1), row)
+  sale = sale_in("A1,2027-01-04,PD 340,Cod,1")
+  expect judge(db, saved_state.fake_tx("olga", Moment.epoch(), 1), sale)
     == :refused("More than one boat is registered as PD 340.")
 }
 
@@ -557,10 +557,10 @@ test "two landings in older data whose notes now match both count, until each is
   expect db.owed("tern", 1) == 200
 
   for note in notes {
-    expect judge(db, tx, only_row("{note},04/01/2027,PD 340,Cod,600")) == :skipped
+    expect judge(db, tx, sale_in("{note},04/01/2027,PD 340,Cod,600")) == :skipped
   }
 
-  :fresh(skuas) = judge(db, tx, only_row("124,04/01/2027,PD 12,Cod,5")) else panic("124 is free")
+  :passed(skuas) = judge(db, tx, sale_in("124,04/01/2027,PD 12,Cod,5")) else panic("124 is free")
   post_by_rules(edit db, edit tx, "skua", :landed(skuas.landing))
 
   for (number, held) in each([(2, 400), (1, 1_000)], [(1, 400), (2, 1_000)]) {
@@ -573,7 +573,10 @@ test "two landings in older data whose notes now match both count, until each is
   post_by_rules(edit db, edit tx, "tern", :landed(doubles[1]))
 }
 
-fn only_row(row: Str) -> Row { copy sales_file.read(sales([row]))[0] }
+fn sale_in(row: Str) -> Sale {
+  :passed(sale) = sales_file.read(sales([row]))[0].verdict else panic("that row can be read")
+  copy sale
+}
 
 // Saves a posting of cod, which the rules have to allow.
 fn post_by_rules(edit db: State, edit tx: Tx, owner_id: Str, event: state.Event) {
