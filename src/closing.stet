@@ -1,5 +1,9 @@
 // Closing a round. Its offers are unsealed, cut to what can be honored, settled and saved as trades
 // in one change, so a crash can't leave it half done.
+//
+// `orders_made` and `orders_that_stood` each have two twins that check them, and must stay apart
+// from them. They're proved equal to the `spec_` ones in settled.stet, and what's saved is compared
+// with the `rechecked_` ones in rules.stet at each closing.
 import server/jobs
 import server/members { Members }
 import server/private_rows
@@ -12,8 +16,8 @@ import ./auction { Fill, Order, Settlement }
 import ./roles { Role }
 import ./round_mail
 import ./state {
-  as_orders, database, is_own_cut, is_own_trade, saved_weight, standing, Cuts, OfferKey, OfferRow,
-  Outcome, Round, State, Trade, Trades,
+  spec_orders_made, database, is_own_cut, is_own_trade, saved_weight, spec_orders_that_stood, Cuts,
+  OfferKey, OfferRow, Outcome, Round, State, Trade, Trades,
 }
 
 // Runs until the server stops. A round that fell due while it was down is closed as it starts.
@@ -36,7 +40,7 @@ pub fn settle(edit db: State, edit tx: Tx, number: Int) {
 
   cut_offers(edit db, tx.members, number, round.species)
   rows = db.offers.all().under(number).to_list()
-  orders = standing_orders(rows, db.cuts)
+  orders = orders_that_stood(rows, db.cuts)
   var outcome = Outcome { at: min(tx.now, round.closes_at), price: none, kilograms: 0 }
   prove every key: OfferKey {
     if key.0 == number { db.trades.row(key) is none }
@@ -86,13 +90,13 @@ fn cut_to_fit(edit cuts: Cuts, own: [OfferRow], held: Int) {
       or any row in own { row.0 == key and is_own_cut(cuts.row(key), key, row.1) }
   }
 
-  for share in auction.share_out(held, unseal(own)) {
+  for share in auction.share_out(held, orders_made(own)) {
     invariant every key: OfferKey {
       identical(cuts.row(key), (old cuts).row(key))
         or any row in own { row.0 == key and is_own_cut(cuts.row(key), key, row.1) }
     }
 
-    prove as_orders(own).has(share.order)
+    prove spec_orders_made(own).has(share.order)
     if share.kilograms == share.order.terms.kilograms { continue }
     key = own[share.order.id].0
     cuts.insert(key, Private(key.1, :not_held(share.kilograms)))
@@ -100,11 +104,11 @@ fn cut_to_fit(edit cuts: Cuts, own: [OfferRow], held: Int) {
 }
 
 // These offers as they stood, leaving out those of which nothing did.
-fn standing_orders(rows: [OfferRow], cuts: Cuts) -> List<Order> {
-  claim result == standing(rows, cuts)
+fn orders_that_stood(rows: [OfferRow], cuts: Cuts) -> List<Order> {
+  claim result == spec_orders_that_stood(rows, cuts)
   claim result.all_distinct(it => it.id) and result.all(it => 0 <= it.id < rows.size)
 
-  made = unseal(rows)
+  made = orders_made(rows)
   proof state.ids_stay_apart(made, rows, cuts)
   made.filter_map(order => {
     cut = cuts.get(rows[order.id].0) else return order
@@ -118,8 +122,8 @@ fn opened<T: Copy>(stored: Private<T>) -> T {
 }
 
 // Returns these offers as the auction takes them. Each order's id is its row's index.
-fn unseal(rows: [OfferRow]) -> List<Order> {
-  claim result == as_orders(rows)
+fn orders_made(rows: [OfferRow]) -> List<Order> {
+  claim result == spec_orders_made(rows)
 
   List.filled_by(rows.size, id => {
     offer = opened(rows[id].1)

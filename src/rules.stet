@@ -31,19 +31,20 @@ pub State is saved_state.Stored {
     // ## The register
 
     own_name = names.all_changes(before.names, (id, _, _) => id == tx.user_id)
-    kept_name = tx.keeps_rule("only an officer sets someone else's name", own_name or is_officer)
-    proved require kept_name
+    kept_who_sets_names =
+      tx.keeps_rule("only an officer sets someone else's name", own_name or is_officer)
+    proved require kept_who_sets_names
 
     by_office = species.all_changes(before.species, (_, _, _) => is_officer)
       and boats.all_changes(before.boats, (_, _, _) => is_officer)
-    kept_register = tx.keeps_rule("only an officer changes the register", by_office)
-    proved require kept_register
+    kept_who_registers = tx.keeps_rule("only an officer changes the register", by_office)
+    proved require kept_who_registers
 
     // Quota, offers and trades refer to these, and a new species is numbered by counting the rest.
     stays_listed = species.all_changes(before.species, (_, _, row) => row is not none)
       and boats.all_changes(before.boats, (_, _, row) => row is not none)
-    kept_listing = tx.keeps_rule("a species or a boat is never removed", stays_listed)
-    proved require kept_listing
+    kept_register_whole = tx.keeps_rule("a species or a boat is never removed", stays_listed)
+    proved require kept_register_whole
 
     tx.guard_rule("a species or a boat is only listed once", lists_no_double(before, after))
 
@@ -51,37 +52,39 @@ pub State is saved_state.Stored {
 
     is_fixed = adjustments.all_old_rows(before.adjustments, _ => false)
       and trades.all_old_rows(before.trades, _ => false)
-    kept_record = tx.keeps_rule("an adjustment or a trade is never edited or removed", is_fixed)
-    proved require kept_record
+    kept_quota_history =
+      tx.keeps_rule("an adjustment or a trade is never edited or removed", is_fixed)
+    proved require kept_quota_history
 
     for_another =
       adjustments.all_changes(before.adjustments, (key, _, _) => is_officer and key.0 != tx.user_id)
-    kept_adjuster = tx.keeps_rule("only an officer adjusts quota, and never their own", for_another)
-    proved require kept_adjuster
+    kept_who_adjusts =
+      tx.keeps_rule("only an officer adjusts quota, and never their own", for_another)
+    proved require kept_who_adjusts
 
     is_signed = adjustments.all_changes(before.adjustments, (_, _, row) => {
       row is some(adjustment) and adjustment.officer_id == tx.user_id and adjustment.at == tx.now
     })
 
-    kept_signature = tx.keeps_rule("an adjustment says who made it, and when", is_signed)
-    proved require kept_signature
+    kept_adjustments_signed = tx.keeps_rule("an adjustment says who made it, and when", is_signed)
+    proved require kept_adjustments_signed
 
-    tx.guard_rule("only a landing makes a boat owe more", is_never_overdrawn(before, after))
+    tx.guard_rule("only a landing makes a boat owe more", only_landings_add_debt(before, after))
 
     // ## Landings and the fishing year
 
     stays_posted = postings.all_old_rows(before.postings, _ => false)
       and year_ends.all_old_rows(before.year_ends, _ => false)
-    kept_postings =
+    kept_posting_history =
       tx.keeps_rule("a posting or a year's end is never edited or removed", stays_posted)
-    proved require kept_postings
+    proved require kept_posting_history
 
     by_another = postings.all_changes(before.postings, (key, _, row) => {
       is_officer and (key.0 != tx.user_id or row?.event is some(:lapsed(_)))
     })
 
-    kept_poster = tx.keeps_rule("only an officer posts, and not their own landings", by_another)
-    proved require kept_poster
+    kept_who_posts = tx.keeps_rule("only an officer posts, and not their own landings", by_another)
+    proved require kept_who_posts
 
     has_author = postings.all_changes(before.postings, (_, _, row) => {
       row is some(posting)
@@ -89,16 +92,16 @@ pub State is saved_state.Stored {
         and posting.year == before.year(posting.species)
     })
 
-    kept_author = tx.keeps_rule("a posting says who made it, and when", has_author)
-    proved require kept_author
+    kept_postings_signed = tx.keeps_rule("a posting says who made it, and when", has_author)
+    proved require kept_postings_signed
 
     tx.guard_rule("a note has one unvoided landing of a species", uses_notes_once(before, after))
 
-    kept_voiding = tx.keeps_rule(
+    kept_voidings_exact = tx.keeps_rule(
       "a voiding gives back one of this year's landings, once",
       voids_once(before, after),
     )
-    proved require kept_voiding
+    proved require kept_voidings_exact
 
     may_end = year_ends.all_changes(before.year_ends, (key, _, row) => {
       is_officer
@@ -107,40 +110,42 @@ pub State is saved_state.Stored {
         and rounds.count_by(it => it.open, key.0) == 0
     })
 
-    kept_ending = tx.keeps_rule("only an officer ends a year, and not in an open round", may_end)
-    proved require kept_ending
+    kept_who_ends_years =
+      tx.keeps_rule("only an officer ends a year, and not in an open round", may_end)
+    proved require kept_who_ends_years
 
     tx.guard_rule("just what's held lapses, as its year ends", lapses_in_full(before, after))
 
     // ## Rounds
 
     was_open = rounds.all_old_rows(before.rounds, round => round.status is :open)
-    kept_final = tx.keeps_rule("a round that's over never changes", was_open)
-    proved require kept_final
+    kept_past_rounds_fixed = tx.keeps_rule("a round that's over never changes", was_open)
+    proved require kept_past_rounds_fixed
 
     same_species = rounds.all_changes(before.rounds, (_, old_round, new_round) => {
       old_round is none or old_round?.species == new_round?.species
     })
 
-    kept_species = tx.keeps_rule("a round is never removed, or given another species", same_species)
-    proved require kept_species
+    kept_round_species_fixed =
+      tx.keeps_rule("a round is never removed, or given another species", same_species)
+    proved require kept_round_species_fixed
 
     is_allowed = rounds.all_changes(before.rounds, (_, old_round, new_round) => {
       is_due = old_round is some(round) and tx.now >= round.closes_at
       if is_due { new_round?.status is some(:closed(_)) } else { is_officer }
     })
 
-    kept_runner =
+    kept_who_runs_rounds =
       tx.keeps_rule("only an officer changes a round, and a due one can only close", is_allowed)
-    proved require kept_runner
+    proved require kept_who_runs_rounds
 
     only_later = rounds.all_changes(before.rounds, (_, old_round, new_round) => {
       (some(was), some(round)) = (old_round, new_round) else return true
       round.closes_at >= was.closes_at
     })
 
-    kept_notice = tx.keeps_rule("a closing time is never brought forward", only_later)
-    proved require kept_notice
+    kept_closing_no_earlier = tx.keeps_rule("a closing time is never brought forward", only_later)
+    proved require kept_closing_no_earlier
 
     is_near = rounds.all_new_values(
       before.rounds,
@@ -148,8 +153,8 @@ pub State is saved_state.Stored {
       closes_at => tx.now < closes_at and closes_at <= tx.now + 24h * 31,
     )
 
-    kept_near = tx.keeps_rule("a closing time is within the next 31 days", is_near)
-    proved require kept_near
+    kept_closing_in_31_days = tx.keeps_rule("a closing time is within the next 31 days", is_near)
+    proved require kept_closing_in_31_days
 
     // One that fell due while the server was down stopped taking offers at its closing time.
     is_dated = rounds.all_changes(before.rounds, (_, old_round, new_round) => {
@@ -157,14 +162,15 @@ pub State is saved_state.Stored {
       old_round is some(was) and outcome.at == min(tx.now, was.closes_at)
     })
 
-    kept_date = tx.keeps_rule("a round is dated when it closed", is_dated)
-    proved require kept_date
+    kept_closing_dated = tx.keeps_rule("a round is dated when it closed", is_dated)
+    proved require kept_closing_dated
 
     // ## Reminders
 
     stays_sent = sent_reminders.all_old_rows(before.sent_reminders, _ => false)
-    kept_reminder = tx.keeps_rule("a round's reminder is never replaced or removed", stays_sent)
-    proved require kept_reminder
+    kept_reminders_fixed =
+      tx.keeps_rule("a round's reminder is never replaced or removed", stays_sent)
+    proved require kept_reminders_fixed
 
     may_remind = sent_reminders.all_changes(before.sent_reminders, (number, _, row) => {
       (some(reminder), some(round)) = (row, before.rounds.get(number)) else return false
@@ -174,8 +180,8 @@ pub State is saved_state.Stored {
         and tx.now < round.closes_at
     })
 
-    kept_sender = tx.keeps_rule("only an officer sends a reminder, before closing", may_remind)
-    proved require kept_sender
+    kept_who_reminds = tx.keeps_rule("only an officer sends a reminder, before closing", may_remind)
+    proved require kept_who_reminds
 
     // ## Offers
 
@@ -183,25 +189,26 @@ pub State is saved_state.Stored {
       key.1 == tx.user_id and (row is none or row?.owner == tx.user_id)
     })
 
-    kept_owner = tx.keeps_rule("only its owner makes, changes or withdraws an offer", own_offers)
-    proved require kept_owner
+    kept_who_changes_offers =
+      tx.keeps_rule("only its owner makes, changes or withdraws an offer", own_offers)
+    proved require kept_who_changes_offers
 
     in_time = offers.all_changes(before.offers, (key, _, _) => {
       before.rounds.get(key.0) is some(round) and round.status is :open and tx.now < round.closes_at
     })
 
-    kept_deadline = tx.keeps_rule("an offer only changes before its round closes", in_time)
-    proved require kept_deadline
+    kept_offers_in_time = tx.keeps_rule("an offer only changes before its round closes", in_time)
+    proved require kept_offers_in_time
 
     may_offer = offers.all_changes(before.offers, (_, _, row) => {
       row is none or (before.boats.has(tx.user_id) and not is_officer)
     })
 
-    kept_offerer = tx.keeps_rule("only a boat's owner makes offers, and no officer", may_offer)
-    proved require kept_offerer
+    kept_who_offers = tx.keeps_rule("only a boat's owner makes offers, and no officer", may_offer)
+    proved require kept_who_offers
 
-    kept_queue = tx.keeps_rule("nobody jumps the queue", offers_go_last(before, after))
-    proved require kept_queue
+    kept_queue_order = tx.keeps_rule("nobody jumps the queue", offers_go_last(before, after))
+    proved require kept_queue_order
 
     can_be_met = offers.all_changes(before.offers, (key, _, _) => can_meet_offer(after, key))
     tx.guard_rule("nobody offers more than they hold, or to trade with themselves", can_be_met)
@@ -210,9 +217,9 @@ pub State is saved_state.Stored {
 
     at_closing = trades.all_changes(before.trades, (key, _, _) => is_closing(before, after, key.0))
       and charts.all_changes(before.charts, (number, _, _) => is_closing(before, after, number))
-    kept_closing =
+    kept_trades_at_closing =
       tx.keeps_rule("trades and charts are only made as their round closes", at_closing)
-    proved require kept_closing
+    proved require kept_trades_at_closing
 
     by_owners = trades.all_changes(before.trades, (key, _, _) => {
       member = tx.members.get(key.1) else return true
@@ -222,8 +229,8 @@ pub State is saved_state.Stored {
     tx.guard_rule("no officer or disabled owner trades", by_owners)
 
     cut_at_closing = cuts.all_changes(before.cuts, (key, _, _) => is_closing(before, after, key.0))
-    kept_cuts = tx.keeps_rule("an offer is only cut as its round closes", cut_at_closing)
-    proved require kept_cuts
+    kept_cuts_at_closing = tx.keeps_rule("an offer is only cut as its round closes", cut_at_closing)
+    proved require kept_cuts_at_closing
 
     is_cut = rounds.all_changes(
       before.rounds,
@@ -266,35 +273,36 @@ pub State is saved_state.Stored {
       boats.has(key.0) and species.has(adjustment.species)
     })
 
-    kept_quota = checks.keeps_rule("an adjustment's boat and species exist", is_registered)
-    proved require kept_quota
+    kept_adjustment_references =
+      checks.keeps_rule("an adjustment's boat and species exist", is_registered)
+    proved require kept_adjustment_references
 
     has_boat = postings.all_changes(before.postings, (key, _, row) => {
       posting = row else return true
       boats.has(key.0) and species.has(posting.species)
     })
 
-    kept_posting = checks.keeps_rule("a posting's boat and species exist", has_boat)
-    proved require kept_posting
+    kept_posting_references = checks.keeps_rule("a posting's boat and species exist", has_boat)
+    proved require kept_posting_references
 
     is_listed = rounds.all_new_values(before.rounds, round => round.species, id => species.has(id))
-    kept_round = checks.keeps_rule("a round's species exists", is_listed)
-    proved require kept_round
+    kept_round_references = checks.keeps_rule("a round's species exists", is_listed)
+    proved require kept_round_references
 
     is_placed = offers.all_changes(before.offers, (key, _, row) => {
       row is none or (rounds.has(key.0) and boats.has(key.1))
     })
 
-    kept_offer = checks.keeps_rule("an offer's round and boat exist", is_placed)
-    proved require kept_offer
+    kept_offer_references = checks.keeps_rule("an offer's round and boat exist", is_placed)
+    proved require kept_offer_references
 
     is_alone = rounds.all_changes(before.rounds, (_, old_round, new_round) => {
       round = new_round else return true
       old_round is not none or rounds.count_by(it => it.open, round.species) <= 1
     })
 
-    kept_alone = checks.keeps_rule("a species has one open round at most", is_alone)
-    proved require kept_alone
+    kept_one_open_round = checks.keeps_rule("a species has one open round at most", is_alone)
+    proved require kept_one_open_round
   }
 }
 
@@ -318,7 +326,7 @@ fn owes_no_more(before: State, after: State, owner_id: Str, species: Int) -> Boo
   after.owed(owner_id, species) <= before.owed(owner_id, species)
 }
 
-fn is_never_overdrawn(before: State, after: State) -> Bool {
+fn only_landings_add_debt(before: State, after: State) -> Bool {
   after.adjustments.all_changes(before.adjustments, (key, _, row) => {
     adjustment = row else return true
     owes_no_more(before, after, key.0, adjustment.species)
@@ -385,7 +393,7 @@ fn has_due_cuts(before: State, after: State, accounts: members.Members, number: 
   some(Round { species, status: :closed(_), .. }) = after.rounds.get(number) else return true
   after.owners_in(number).all(owner_id => {
     rows = after.offers.all().under((number, owner_id)).to_list()
-    (own, held) = (orders_of(rows), before.held(owner_id, species))
+    (own, held) = (rechecked_orders_made(rows), before.held(owner_id, species))
     owner = accounts.get(owner_id)
     own.all(order => {
       due = due_cut(order, own, held, owner)
@@ -406,19 +414,20 @@ fn due_cut(order: auction.Order, own: [auction.Order], held: Int, owner: members
   if left < order.terms.kilograms { :not_held(max(left, 0)) } else { none }
 }
 
-// These offers as they stood, leaving out those of which nothing did.
-fn orders_that_stood(rows: [OfferRow], cuts: Cuts) -> List<auction.Order> {
-  orders_of(rows).filter_map(order => as_it_stood(order, cuts.get(rows[order.id].0)))
+// Checks `closing.orders_that_stood` at each closing, so the two mustn't share code.
+fn rechecked_orders_that_stood(rows: [OfferRow], cuts: Cuts) -> List<auction.Order> {
+  rechecked_orders_made(rows).filter_map(order => as_it_stood(order, cuts.get(rows[order.id].0)))
 }
 
+// settled.stet uses this too. Both check the closing, which has its own.
 fn as_it_stood(order: auction.Order, cut: Private<Cut>?) -> auction.Order? {
   stored = cut else return order
   :not_held(stood) = unsealed(stored) else return none
   auction.Order { ..order, terms: Terms { ..order.terms, kilograms: try Kilograms.of(stood) } }
 }
 
-// Each order's id is its row's index.
-fn orders_of(rows: [OfferRow]) -> List<auction.Order> {
+// Checks `closing.orders_made` in the same way. Each order's id is its row's index.
+fn rechecked_orders_made(rows: [OfferRow]) -> List<auction.Order> {
   List.filled_by(rows.size, id => {
     offer = unsealed(rows[id].1)
     auction.Order { id, place: offer.place, terms: offer.terms }
@@ -430,7 +439,7 @@ fn orders_of(rows: [OfferRow]) -> List<auction.Order> {
 fn follows_auction(db: State, number: Int) -> Bool {
   some(Round { species, status: :closed(outcome), .. }) = db.rounds.get(number) else return true
   rows = db.offers.all().under(number).to_list()
-  settlement = auction.settle(orders_that_stood(rows, db.cuts))
+  settlement = auction.settle(rechecked_orders_that_stood(rows, db.cuts))
   fills = settlement.map(it => it.leased_out + it.taken_on) else []
 
   outcome.price == settlement?.price
@@ -452,7 +461,7 @@ fn follows_auction(db: State, number: Int) -> Bool {
 fn has_own_chart(db: State, number: Int) -> Bool {
   if db.rounds.get(number)?.status is not some(:closed(_)) { return true }
   rows = db.offers.all().under(number).to_list()
-  offers = orders_that_stood(rows, db.cuts).map(order => order.terms)
+  offers = rechecked_orders_that_stood(rows, db.cuts).map(order => order.terms)
   var chart = List<Level>(), supply = 0
   var demand = offers.sum(offer => if offer.side is :take_on { offer.kilograms } else { 0 })
   for offer in offers.sorted_by(it => it.limit.units) {

@@ -8,7 +8,7 @@ pub spec fn State.is_settled(self, number: Int) -> Bool {
   some(Round { species, status: :closed(outcome), .. }) = @rounds.row(number) else return false
   chart = @charts.row(number) else return false
   rows = @offers.all().under(number).to_list()
-  orders = standing(rows, @cuts)
+  orders = spec_orders_that_stood(rows, @cuts)
   auction.is_fair(
     orders,
     outcome.price,
@@ -33,9 +33,10 @@ pub spec fn is_own_cut(row: Private<Cut>?, key: OfferKey, offer: Private<Offer>?
     and if unsealed(cut) is :not_held(stood) { 0 <= stood < unsealed(offered).terms.kilograms }
 }
 
-// These offers as they stood, leaving out those of which nothing did.
-pub spec fn standing(rows: [OfferRow], cuts: Cuts) -> [auction.Order] {
-  as_orders(rows).filter_map(order => as_it_stood(order, saved_cut(cuts, rows, order)))
+// What `closing.orders_that_stood` is proved to return: these offers as they stood, leaving out
+// those of which nothing did.
+pub spec fn spec_orders_that_stood(rows: [OfferRow], cuts: Cuts) -> [auction.Order] {
+  spec_orders_made(rows).filter_map(order => as_it_stood(order, saved_cut(cuts, rows, order)))
 }
 
 spec fn saved_cut(cuts: Cuts, rows: [OfferRow], order: auction.Order) -> Private<Cut>? {
@@ -43,8 +44,8 @@ spec fn saved_cut(cuts: Cuts, rows: [OfferRow], order: auction.Order) -> Private
   cuts.row(key)
 }
 
-// Each order's id is its row's index.
-pub spec fn as_orders(rows: [OfferRow]) -> [auction.Order] {
+// What `closing.orders_made` is proved to return. Each order's id is its row's index.
+pub spec fn spec_orders_made(rows: [OfferRow]) -> [auction.Order] {
   range_list(0, rows.size).map(id => {
     offer = unsealed(rows[id].1)
     auction.Order { id, place: offer.place, terms: offer.terms }
