@@ -11,252 +11,37 @@ pub State is saved_state.Stored {
   fn rules(before: State, after: State, edit tx: Tx) {
     // A new table won't compile until it's listed here, as a reminder to give it a rule.
     State {
-      names,
-      species,
-      boats,
-      adjustments,
-      postings,
-      year_ends,
-      rounds,
-      sent_reminders,
-      offers,
+      names: _,
+      species: _,
+      boats: _,
+      adjustments: _,
+      postings: _,
+      year_ends: _,
+      rounds: _,
+      sent_reminders: _,
+      offers: _,
       last_place: _,
-      cuts,
-      trades,
-      charts,
+      cuts: _,
+      trades: _,
+      charts: _,
     } = after
 
     is_officer = tx.role >= Role.officer.rank()
+    register_rules(before, after, edit tx, is_officer)
+    quota_rules(before, after, edit tx, is_officer)
+    landing_rules(before, after, edit tx, is_officer)
+    round_rules(before, after, edit tx, is_officer)
+    reminder_rules(before, after, edit tx, is_officer)
+    offer_rules(before, after, edit tx, is_officer)
+    closing_rules(before, after, edit tx)
 
-    // ## The register
-
-    own_name = names.all_changes(before.names, (id, _, _) => id == tx.user_id)
-    kept_who_sets_names =
-      tx.keeps_rule("only an officer sets someone else's name", own_name or is_officer)
-    proved require kept_who_sets_names
-
-    by_office = species.all_changes(before.species, (_, _, _) => is_officer)
-      and boats.all_changes(before.boats, (_, _, _) => is_officer)
-    kept_who_registers = tx.keeps_rule("only an officer changes the register", by_office)
-    proved require kept_who_registers
-
-    // Quota, offers and trades refer to these, and a new species is numbered by counting the rest.
-    stays_listed = species.all_changes(before.species, (_, _, row) => row is not none)
-      and boats.all_changes(before.boats, (_, _, row) => row is not none)
-    kept_register_whole = tx.keeps_rule("a species or a boat is never removed", stays_listed)
-    proved require kept_register_whole
-
-    tx.guard_rule("a species or a boat is only listed once", lists_no_double(before, after))
-
-    // ## Quota
-
-    is_fixed = adjustments.all_old_rows(before.adjustments, _ => false)
-      and trades.all_old_rows(before.trades, _ => false)
-    kept_quota_history =
-      tx.keeps_rule("an adjustment or a trade is never edited or removed", is_fixed)
-    proved require kept_quota_history
-
-    for_another =
-      adjustments.all_changes(before.adjustments, (key, _, _) => is_officer and key.0 != tx.user_id)
-    kept_who_adjusts =
-      tx.keeps_rule("only an officer adjusts quota, and never their own", for_another)
-    proved require kept_who_adjusts
-
-    is_signed = adjustments.all_changes(before.adjustments, (_, _, row) => {
-      row is some(adjustment) and adjustment.officer_id == tx.user_id and adjustment.at == tx.now
-    })
-
-    kept_adjustments_signed = tx.keeps_rule("an adjustment says who made it, and when", is_signed)
-    proved require kept_adjustments_signed
-
-    tx.guard_rule("only a landing makes a boat owe more", only_landings_add_debt(before, after))
-
-    // ## Landings and the fishing year
-
-    stays_posted = postings.all_old_rows(before.postings, _ => false)
-      and year_ends.all_old_rows(before.year_ends, _ => false)
-    kept_posting_history =
-      tx.keeps_rule("a posting or a year's end is never edited or removed", stays_posted)
-    proved require kept_posting_history
-
-    by_another = postings.all_changes(before.postings, (key, _, row) => {
-      is_officer and (key.0 != tx.user_id or row?.event is some(:lapsed(_)))
-    })
-
-    kept_who_posts = tx.keeps_rule("only an officer posts, and not their own landings", by_another)
-    proved require kept_who_posts
-
-    has_author = postings.all_changes(before.postings, (_, _, row) => {
-      row is some(posting)
-        and (posting.officer_id, posting.at) == (tx.user_id, tx.now)
-        and posting.year == before.year(posting.species)
-    })
-
-    kept_postings_signed = tx.keeps_rule("a posting says who made it, and when", has_author)
-    proved require kept_postings_signed
-
-    tx.guard_rule("a note has one unvoided landing of a species", uses_notes_once(before, after))
-
-    kept_voidings_exact = tx.keeps_rule(
-      "a voiding gives back one of this year's landings, once",
-      voids_once(before, after),
-    )
-    proved require kept_voidings_exact
-
-    may_end = year_ends.all_changes(before.year_ends, (key, _, row) => {
-      is_officer
-        and row == YearEnd { officer_id: tx.user_id, at: tx.now }
-        and key.1 == before.year(key.0)
-        and rounds.count_by(it => it.open, key.0) == 0
-    })
-
-    kept_who_ends_years =
-      tx.keeps_rule("only an officer ends a year, and not in an open round", may_end)
-    proved require kept_who_ends_years
-
-    tx.guard_rule("just what's held lapses, as its year ends", lapses_in_full(before, after))
-
-    // ## Rounds
-
-    was_open = rounds.all_old_rows(before.rounds, round => round.status is :open)
-    kept_past_rounds_fixed = tx.keeps_rule("a round that's over never changes", was_open)
-    proved require kept_past_rounds_fixed
-
-    same_species = rounds.all_changes(before.rounds, (_, old_round, new_round) => {
-      old_round is none or old_round?.species == new_round?.species
-    })
-
-    kept_round_species_fixed =
-      tx.keeps_rule("a round is never removed, or given another species", same_species)
-    proved require kept_round_species_fixed
-
-    is_allowed = rounds.all_changes(before.rounds, (_, old_round, new_round) => {
-      is_due = old_round is some(round) and tx.now >= round.closes_at
-      if is_due { new_round?.status is some(:closed(_)) } else { is_officer }
-    })
-
-    kept_who_runs_rounds =
-      tx.keeps_rule("only an officer changes a round, and a due one can only close", is_allowed)
-    proved require kept_who_runs_rounds
-
-    only_later = rounds.all_changes(before.rounds, (_, old_round, new_round) => {
-      (some(was), some(round)) = (old_round, new_round) else return true
-      round.closes_at >= was.closes_at
-    })
-
-    kept_closing_no_earlier = tx.keeps_rule("a closing time is never brought forward", only_later)
-    proved require kept_closing_no_earlier
-
-    is_near = rounds.all_new_values(
-      before.rounds,
-      round => round.closes_at,
-      closes_at => tx.now < closes_at and closes_at <= tx.now + 24h * 31,
-    )
-
-    kept_closing_in_31_days = tx.keeps_rule("a closing time is within the next 31 days", is_near)
-    proved require kept_closing_in_31_days
-
-    // One that fell due while the server was down stopped taking offers at its closing time.
-    is_dated = rounds.all_changes(before.rounds, (_, old_round, new_round) => {
-      some(Round { status: :closed(outcome), .. }) = new_round else return true
-      old_round is some(was) and outcome.at == min(tx.now, was.closes_at)
-    })
-
-    kept_closing_dated = tx.keeps_rule("a round is dated when it closed", is_dated)
-    proved require kept_closing_dated
-
-    // ## Reminders
-
-    stays_sent = sent_reminders.all_old_rows(before.sent_reminders, _ => false)
-    kept_reminders_fixed =
-      tx.keeps_rule("a round's reminder is never replaced or removed", stays_sent)
-    proved require kept_reminders_fixed
-
-    may_remind = sent_reminders.all_changes(before.sent_reminders, (number, _, row) => {
-      (some(reminder), some(round)) = (row, before.rounds.get(number)) else return false
-      is_officer
-        and (reminder.officer_id, reminder.at) == (tx.user_id, tx.now)
-        and round.status is :open
-        and tx.now < round.closes_at
-    })
-
-    kept_who_reminds = tx.keeps_rule("only an officer sends a reminder, before closing", may_remind)
-    proved require kept_who_reminds
-
-    // ## Offers
-
-    own_offers = offers.all_changes(before.offers, (key, _, row) => {
-      key.1 == tx.user_id and (row is none or row?.owner == tx.user_id)
-    })
-
-    kept_who_changes_offers =
-      tx.keeps_rule("only its owner makes, changes or withdraws an offer", own_offers)
-    proved require kept_who_changes_offers
-
-    in_time = offers.all_changes(before.offers, (key, _, _) => {
-      before.rounds.get(key.0) is some(round) and round.status is :open and tx.now < round.closes_at
-    })
-
-    kept_offers_in_time = tx.keeps_rule("an offer only changes before its round closes", in_time)
-    proved require kept_offers_in_time
-
-    may_offer = offers.all_changes(before.offers, (_, _, row) => {
-      row is none or (before.boats.has(tx.user_id) and not is_officer)
-    })
-
-    kept_who_offers = tx.keeps_rule("only a boat's owner makes offers, and no officer", may_offer)
-    proved require kept_who_offers
-
-    kept_queue_order = tx.keeps_rule("nobody jumps the queue", offers_go_last(before, after))
-    proved require kept_queue_order
-
-    can_be_met = offers.all_changes(before.offers, (key, _, _) => can_meet_offer(after, key))
-    tx.guard_rule("nobody offers more than they hold, or to trade with themselves", can_be_met)
-
-    // ## Trades
-
-    at_closing = trades.all_changes(before.trades, (key, _, _) => is_closing(before, after, key.0))
-      and charts.all_changes(before.charts, (number, _, _) => is_closing(before, after, number))
-    kept_trades_at_closing =
-      tx.keeps_rule("trades and charts are only made as their round closes", at_closing)
-    proved require kept_trades_at_closing
-
-    by_owners = trades.all_changes(before.trades, (key, _, _) => {
-      member = tx.members.get(key.1) else return true
-      member.role < Role.officer.rank() and not member.disabled
-    })
-
-    tx.guard_rule("no officer or disabled owner trades", by_owners)
-
-    cut_at_closing = cuts.all_changes(before.cuts, (key, _, _) => is_closing(before, after, key.0))
-    kept_cuts_at_closing = tx.keeps_rule("an offer is only cut as its round closes", cut_at_closing)
-    proved require kept_cuts_at_closing
-
-    is_cut = rounds.all_changes(
-      before.rounds,
-      (number, _, _) => has_due_cuts(before, after, tx.members, number),
-    )
-    tx.guard_rule("just what can be honored stands at closing", is_cut)
-
-    is_balanced = rounds.all_changes(before.rounds, (number, _, _) => {
-      trades.all().under(number).values().sum(stored => unsealed(stored).change()) == 0
-    })
-
-    tx.guard_rule("the kilograms leased out equal the kilograms taken on", is_balanced)
-
-    by_auction = rounds.all_changes(before.rounds, (number, _, _) => follows_auction(after, number))
-    tx.guard_rule(
-      "a round closes with just the price and the trades that the auction gives",
-      by_auction,
-    )
-
-    is_charted = rounds.all_changes(before.rounds, (number, _, _) => has_own_chart(after, number))
-    tx.guard_rule("a round closes with the chart of its own offers", is_charted)
-
-    // Those three are checked as a round closes, and this proves the same of every change.
+    // `closing_rules` checks a round's price, trades and chart as it closes, and this proves the
+    // same of every change. It has to stay in this function. The helpers' `proved require` lines
+    // only pass up to the mutations and jobs, which can prove them, while `rules` has one of its
+    // own.
     if not tx.skips_proof {
       proved require every number: Int {
-        if rounds.row(number)?.status is some(:closed(_)) {
+        if after.rounds.row(number)?.status is some(:closed(_)) {
           before.rounds.row(number)?.status is some(:closed(_)) or after.is_settled(number)
         }
       }
@@ -311,6 +96,30 @@ fn unsealed<T: Copy>(stored: Private<T>) -> T {
   copy (stored.read(private_rows.read_as(stored.owner)) else panic("the reader is its owner's"))
 }
 
+// ## The register
+
+fn register_rules(before: State, after: State, edit tx: Tx, is_officer: Bool) {
+  State { names, species, boats, .. } = after
+
+  own_name = names.all_changes(before.names, (id, _, _) => id == tx.user_id)
+  kept_who_sets_names =
+    tx.keeps_rule("only an officer sets someone else's name", own_name or is_officer)
+  proved require kept_who_sets_names
+
+  by_office = species.all_changes(before.species, (_, _, _) => is_officer)
+    and boats.all_changes(before.boats, (_, _, _) => is_officer)
+  kept_who_registers = tx.keeps_rule("only an officer changes the register", by_office)
+  proved require kept_who_registers
+
+  // Quota, offers and trades refer to these, and a new species is numbered by counting the rest.
+  stays_listed = species.all_changes(before.species, (_, _, row) => row is not none)
+    and boats.all_changes(before.boats, (_, _, row) => row is not none)
+  kept_register_whole = tx.keeps_rule("a species or a boat is never removed", stays_listed)
+  proved require kept_register_whole
+
+  tx.guard_rule("a species or a boat is only listed once", lists_no_double(before, after))
+}
+
 fn lists_no_double(before: State, after: State) -> Bool {
   after.species.all_changes(before.species, (_, _, row) => {
     species = row else return true
@@ -320,6 +129,33 @@ fn lists_no_double(before: State, after: State) -> Bool {
       boat = row else return true
       after.boats.count_by(it => it.registration, boat.key()) == 1
     })
+}
+
+// ## Quota
+
+fn quota_rules(before: State, after: State, edit tx: Tx, is_officer: Bool) {
+  State { adjustments, trades, .. } = after
+
+  is_fixed = adjustments.all_old_rows(before.adjustments, _ => false)
+    and trades.all_old_rows(before.trades, _ => false)
+  kept_quota_history =
+    tx.keeps_rule("an adjustment or a trade is never edited or removed", is_fixed)
+  proved require kept_quota_history
+
+  for_another =
+    adjustments.all_changes(before.adjustments, (key, _, _) => is_officer and key.0 != tx.user_id)
+  kept_who_adjusts =
+    tx.keeps_rule("only an officer adjusts quota, and never their own", for_another)
+  proved require kept_who_adjusts
+
+  is_signed = adjustments.all_changes(before.adjustments, (_, _, row) => {
+    row is some(adjustment) and adjustment.officer_id == tx.user_id and adjustment.at == tx.now
+  })
+
+  kept_adjustments_signed = tx.keeps_rule("an adjustment says who made it, and when", is_signed)
+  proved require kept_adjustments_signed
+
+  tx.guard_rule("only a landing makes a boat owe more", only_landings_add_debt(before, after))
 }
 
 fn owes_no_more(before: State, after: State, owner_id: Str, species: Int) -> Bool {
@@ -335,6 +171,55 @@ fn only_landings_add_debt(before: State, after: State) -> Bool {
       stored = row else return true
       owes_no_more(before, after, key.1, unsealed(stored).species)
     })
+}
+
+// ## Landings and the fishing year
+
+fn landing_rules(before: State, after: State, edit tx: Tx, is_officer: Bool) {
+  State { postings, year_ends, rounds, .. } = after
+
+  stays_posted = postings.all_old_rows(before.postings, _ => false)
+    and year_ends.all_old_rows(before.year_ends, _ => false)
+  kept_posting_history =
+    tx.keeps_rule("a posting or a year's end is never edited or removed", stays_posted)
+  proved require kept_posting_history
+
+  by_another = postings.all_changes(before.postings, (key, _, row) => {
+    is_officer and (key.0 != tx.user_id or row?.event is some(:lapsed(_)))
+  })
+
+  kept_who_posts = tx.keeps_rule("only an officer posts, and not their own landings", by_another)
+  proved require kept_who_posts
+
+  has_author = postings.all_changes(before.postings, (_, _, row) => {
+    row is some(posting)
+      and (posting.officer_id, posting.at) == (tx.user_id, tx.now)
+      and posting.year == before.year(posting.species)
+  })
+
+  kept_postings_signed = tx.keeps_rule("a posting says who made it, and when", has_author)
+  proved require kept_postings_signed
+
+  tx.guard_rule("a note has one unvoided landing of a species", uses_notes_once(before, after))
+
+  kept_voidings_exact = tx.keeps_rule(
+    "a voiding gives back one of this year's landings, once",
+    voids_once(before, after),
+  )
+  proved require kept_voidings_exact
+
+  may_end = year_ends.all_changes(before.year_ends, (key, _, row) => {
+    is_officer
+      and row == YearEnd { officer_id: tx.user_id, at: tx.now }
+      and key.1 == before.year(key.0)
+      and rounds.count_by(it => it.open, key.0) == 0
+  })
+
+  kept_who_ends_years =
+    tx.keeps_rule("only an officer ends a year, and not in an open round", may_end)
+  proved require kept_who_ends_years
+
+  tx.guard_rule("just what's held lapses, as its year ends", lapses_in_full(before, after))
 }
 
 fn uses_notes_once(before: State, after: State) -> Bool {
@@ -365,6 +250,115 @@ fn lapses_in_full(before: State, after: State) -> Bool {
     })
 }
 
+// ## Rounds
+
+fn round_rules(before: State, after: State, edit tx: Tx, is_officer: Bool) {
+  State { rounds, .. } = after
+
+  was_open = rounds.all_old_rows(before.rounds, round => round.status is :open)
+  kept_past_rounds_fixed = tx.keeps_rule("a round that's over never changes", was_open)
+  proved require kept_past_rounds_fixed
+
+  same_species = rounds.all_changes(before.rounds, (_, old_round, new_round) => {
+    old_round is none or old_round?.species == new_round?.species
+  })
+
+  kept_round_species_fixed =
+    tx.keeps_rule("a round is never removed, or given another species", same_species)
+  proved require kept_round_species_fixed
+
+  is_allowed = rounds.all_changes(before.rounds, (_, old_round, new_round) => {
+    is_due = old_round is some(round) and tx.now >= round.closes_at
+    if is_due { new_round?.status is some(:closed(_)) } else { is_officer }
+  })
+
+  kept_who_runs_rounds =
+    tx.keeps_rule("only an officer changes a round, and a due one can only close", is_allowed)
+  proved require kept_who_runs_rounds
+
+  only_later = rounds.all_changes(before.rounds, (_, old_round, new_round) => {
+    (some(was), some(round)) = (old_round, new_round) else return true
+    round.closes_at >= was.closes_at
+  })
+
+  kept_closing_no_earlier = tx.keeps_rule("a closing time is never brought forward", only_later)
+  proved require kept_closing_no_earlier
+
+  is_near = rounds.all_new_values(
+    before.rounds,
+    round => round.closes_at,
+    closes_at => tx.now < closes_at and closes_at <= tx.now + 24h * 31,
+  )
+
+  kept_closing_in_31_days = tx.keeps_rule("a closing time is within the next 31 days", is_near)
+  proved require kept_closing_in_31_days
+
+  // One that fell due while the server was down stopped taking offers at its closing time.
+  is_dated = rounds.all_changes(before.rounds, (_, old_round, new_round) => {
+    some(Round { status: :closed(outcome), .. }) = new_round else return true
+    old_round is some(was) and outcome.at == min(tx.now, was.closes_at)
+  })
+
+  kept_closing_dated = tx.keeps_rule("a round is dated when it closed", is_dated)
+  proved require kept_closing_dated
+}
+
+// ## Reminders
+
+fn reminder_rules(before: State, after: State, edit tx: Tx, is_officer: Bool) {
+  State { sent_reminders, .. } = after
+
+  stays_sent = sent_reminders.all_old_rows(before.sent_reminders, _ => false)
+  kept_reminders_fixed =
+    tx.keeps_rule("a round's reminder is never replaced or removed", stays_sent)
+  proved require kept_reminders_fixed
+
+  may_remind = sent_reminders.all_changes(before.sent_reminders, (number, _, row) => {
+    (some(reminder), some(round)) = (row, before.rounds.get(number)) else return false
+    is_officer
+      and (reminder.officer_id, reminder.at) == (tx.user_id, tx.now)
+      and round.status is :open
+      and tx.now < round.closes_at
+  })
+
+  kept_who_reminds = tx.keeps_rule("only an officer sends a reminder, before closing", may_remind)
+  proved require kept_who_reminds
+}
+
+// ## Offers
+
+fn offer_rules(before: State, after: State, edit tx: Tx, is_officer: Bool) {
+  State { offers, .. } = after
+
+  own_offers = offers.all_changes(before.offers, (key, _, row) => {
+    key.1 == tx.user_id and (row is none or row?.owner == tx.user_id)
+  })
+
+  kept_who_changes_offers =
+    tx.keeps_rule("only its owner makes, changes or withdraws an offer", own_offers)
+  proved require kept_who_changes_offers
+
+  in_time = offers.all_changes(before.offers, (key, _, _) => {
+    before.rounds.get(key.0) is some(round) and round.status is :open and tx.now < round.closes_at
+  })
+
+  kept_offers_in_time = tx.keeps_rule("an offer only changes before its round closes", in_time)
+  proved require kept_offers_in_time
+
+  may_offer = offers.all_changes(before.offers, (_, _, row) => {
+    row is none or (before.boats.has(tx.user_id) and not is_officer)
+  })
+
+  kept_who_offers = tx.keeps_rule("only a boat's owner makes offers, and no officer", may_offer)
+  proved require kept_who_offers
+
+  kept_queue_order = tx.keeps_rule("nobody jumps the queue", offers_go_last(before, after))
+  proved require kept_queue_order
+
+  can_be_met = offers.all_changes(before.offers, (key, _, _) => can_meet_offer(after, key))
+  tx.guard_rule("nobody offers more than they hold, or to trade with themselves", can_be_met)
+}
+
 fn offers_go_last(before: State, after: State) -> Bool {
   after.last_place >= before.last_place and after.offers.all_changes(before.offers, (_, _, row) => {
     stored = row else return true
@@ -381,6 +375,50 @@ fn can_meet_offer(db: State, key: OfferKey) -> Bool {
   offers = db.offers.all().under((number, owner_id)).values().map(stored => unsealed(stored).terms)
   (side is :take_on or leased_out(offers) <= db.held(owner_id, round.species))
     and not offers.any(a => offers.any(b => a.meets(b)))
+}
+
+// ## Closing a round
+
+fn closing_rules(before: State, after: State, edit tx: Tx) {
+  State { rounds, cuts, trades, charts, .. } = after
+
+  at_closing = trades.all_changes(before.trades, (key, _, _) => is_closing(before, after, key.0))
+    and charts.all_changes(before.charts, (number, _, _) => is_closing(before, after, number))
+  kept_trades_at_closing =
+    tx.keeps_rule("trades and charts are only made as their round closes", at_closing)
+  proved require kept_trades_at_closing
+
+  by_owners = trades.all_changes(before.trades, (key, _, _) => {
+    member = tx.members.get(key.1) else return true
+    member.role < Role.officer.rank() and not member.disabled
+  })
+
+  tx.guard_rule("no officer or disabled owner trades", by_owners)
+
+  cut_at_closing = cuts.all_changes(before.cuts, (key, _, _) => is_closing(before, after, key.0))
+  kept_cuts_at_closing = tx.keeps_rule("an offer is only cut as its round closes", cut_at_closing)
+  proved require kept_cuts_at_closing
+
+  is_cut = rounds.all_changes(
+    before.rounds,
+    (number, _, _) => has_due_cuts(before, after, tx.members, number),
+  )
+  tx.guard_rule("just what can be honored stands at closing", is_cut)
+
+  is_balanced = rounds.all_changes(before.rounds, (number, _, _) => {
+    trades.all().under(number).values().sum(stored => unsealed(stored).change()) == 0
+  })
+
+  tx.guard_rule("the kilograms leased out equal the kilograms taken on", is_balanced)
+
+  by_auction = rounds.all_changes(before.rounds, (number, _, _) => follows_auction(after, number))
+  tx.guard_rule(
+    "a round closes with just the price and the trades that the auction gives",
+    by_auction,
+  )
+
+  is_charted = rounds.all_changes(before.rounds, (number, _, _) => has_own_chart(after, number))
+  tx.guard_rule("a round closes with the chart of its own offers", is_charted)
 }
 
 fn is_closing(before: State, after: State, number: Int) -> Bool {
