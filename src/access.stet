@@ -1,8 +1,9 @@
-// Who may see and do what. An export that takes `Staff` is only for officers, and every other test
-// of who the user is lives here.
+// Who may see and do what. An export that takes `Staff` is only for officers, and the app's other
+// refusals that go by who the user is are here. Stet's server/members makes its own as it changes
+// an account. rules.stet and `closing.settle` test the user again, but only to catch a bug.
 import calls
 import server/backend { Staff, Tx, User }
-import server/members { Members }
+import server/members { Member, Members }
 import server/private_rows
 import server/private_rows { Private }
 import ../share/terms { Cut, Terms }
@@ -10,6 +11,18 @@ import ./roles { Role }
 import ./state { Offer, OfferKey, Offers, State, Trade }
 
 pub fn is_officer(user: User) -> Bool { user.role >= Role.officer.rank() }
+
+pub fn is_admin(user: User) -> Bool { user.role >= Role.admin.rank() }
+
+pub fn check_may_give_roles(staff: Staff) {
+  if staff.role < Role.admin.rank() { fail calls.forbidden("You aren't allowed to do that.") }
+}
+
+// Whether the page should offer to change this account. server/members refuses the others.
+pub fn may_change_account(staff: Staff, member: Member) -> Bool {
+  member.role < staff.role
+    or (member.role == staff.role and staff.role >= Role.admin.rank() and member.id != staff.id)
+}
 
 // An owner who has become an officer still has their boat.
 pub fn check_may_adjust(tx: Tx, owner_id: Str) {
