@@ -97,6 +97,23 @@ test "the results list every round that's over, with the owner's own part in eac
   })
 }
 
+test "an owner who is watching the results gets their own column with their first trade"
+    with test_tabs {
+  play(() => {
+    Harbor { office, ann, .. } = busy_harbor()
+    close_round(office, open_round(office, add_species(office, "Hake")))
+    tab = ann.open_tab("/results")
+    expect search(tab, "Results", "kg") == ["Hake | 2 | Mar 1, 2027 | No trade | 0 kg"]
+    close_round(office, 1)
+    wait(5s)
+    expect table_rows(tab, "Results") == [
+      "Hake | 2 | Mar 1, 2027 | No trade | 0 kg | –",
+      "Cod | 1 | Mar 1, 2027 | £2.50 | 800 kg | Leased out 500 kg",
+    ]
+    expect search(tab, "Results", "Leased").size == 1
+  })
+}
+
 test "the results' search finds the round that was canceled" with test_tabs {
   play(() => {
     tab = six_rounds().office.open_tab("/results")

@@ -1,22 +1,12 @@
 // Everyone's offers in a closed round, for officers.
 import icons { Icon }
-import extra/data_table { column }
+import extra/data_table { column, Column }
 import ../../share/amounts { kg, pounds }
 import ../../src/book { Entry }
 import ./worded_table { WordedTable }
 
 pub view BookTable(number: Int) {
   live entries = Server.book.entries(number)
-  live columns = [
-    column("boat", "Boat"),
-    column("order", "Order made"),
-    column("side", "Side"),
-    column("limit", "Limit"),
-    column("offered", "Offered"),
-    column("stood", "Stood"),
-    column("traded", "Traded"),
-    column("amount", "Money"),
-  ]
 
   <section>
     <hgroup>
@@ -26,8 +16,9 @@ pub view BookTable(number: Int) {
     <WordedTable
       records={@entries}
       id_of={entry => "{entry.order}"}
-      columns={@columns}
-      texts_of={entry => @columns.map(it => cell_text(entry, it.field))}
+      columns={BookColumn.all}
+      layout_of={layout}
+      text_of={((entry, shown)) => cell_text(entry, shown)}
       label="Offers"
       empty="Nobody made an offer."
     >
@@ -36,12 +27,11 @@ pub view BookTable(number: Int) {
           <Icon name={icons.download}/>"Download CSV"
         </a>
       }
-      view cell(entry, field) {
-        text = cell_text(entry, field)
-        match field {
-          "boat" => <a href="/fleet/{entry.owner_id}">{text}</a>
-          "side" => <span class="side-text {entry.side.name}">{text}</span>
-          "stood" if not entry.why_cut.is_empty() => {
+      view cell(entry, shown, text) {
+        match shown {
+          :boat => <a href="/fleet/{entry.owner_id}">{text}</a>
+          :side => <span class="side-text {entry.side.name}">{text}</span>
+          :stood if not entry.why_cut.is_empty() => {
             "{kg(entry.stood)} " <small class="why-cut muted">{entry.why_cut}</small>
           }
           else => "{text}"
@@ -51,16 +41,31 @@ pub view BookTable(number: Int) {
   </section>
 }
 
-fn cell_text(entry: Entry, field: Str) -> Text {
-  match field {
-    "boat" => "{entry.boat} ({entry.registration})"
-    "order" => "{entry.order}"
-    "side" => entry.side.label()
-    "limit" => pounds(entry.limit)
-    "offered" => kg(entry.offered)
-    "stood" => "{kg(entry.stood)} {entry.why_cut}".trim()
-    "traded" => kg(entry.traded)
-    else => money_due(entry)
+type BookColumn = boat | order | side | limit | offered | stood | traded | money
+
+fn layout(shown: BookColumn) -> Column {
+  match shown {
+    :boat => column("boat", "Boat")
+    :order => column("order", "Order made")
+    :side => column("side", "Side")
+    :limit => column("limit", "Limit")
+    :offered => column("offered", "Offered")
+    :stood => column("stood", "Stood")
+    :traded => column("traded", "Traded")
+    :money => column("amount", "Money")
+  }
+}
+
+fn cell_text(entry: Entry, shown: BookColumn) -> Text {
+  match shown {
+    :boat => "{entry.boat} ({entry.registration})"
+    :order => "{entry.order}"
+    :side => entry.side.label()
+    :limit => pounds(entry.limit)
+    :offered => kg(entry.offered)
+    :stood => "{kg(entry.stood)} {entry.why_cut}".trim()
+    :traded => kg(entry.traded)
+    :money => money_due(entry)
   }
 }
 

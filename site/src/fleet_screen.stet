@@ -1,6 +1,6 @@
 // The officers' register of boats, and the owners who are waiting to be added to it.
 import router
-import extra/data_table { column }
+import extra/data_table { column, Column }
 import ../../share/amounts { kg }
 import ../../src/fleet { Newcomer, Row }
 import ../../src/species
@@ -11,14 +11,6 @@ view FleetScreen(edit species: Int? = none) at "/fleet" in Shell {
   live listing = await Server.fleet.list(@species)
   live all_species = await Server.species.list()
   live newcomers = await Server.fleet.newcomers()
-  live columns = [
-    column("boat.details.name", "Boat"),
-    column("boat.details.registration", "Registration"),
-    column("boat.owner_name", "Owner"),
-    column("landed", "Landed this year"),
-    column("held", "Holds"),
-    column("owed", "Owes"),
-  ]
   var registering: Newcomer? = none
 
   <title>"Fleet"</title>
@@ -36,9 +28,10 @@ view FleetScreen(edit species: Int? = none) at "/fleet" in Shell {
   <WordedTable
     records={@listing.rows}
     id_of={row => row.boat.owner_id}
-    columns={@columns}
-    texts_of={row => @columns.map(it => cell_text(row, it.field))}
-    default_sort="boat.details.name"
+    columns={FleetColumn.all}
+    layout_of={layout}
+    text_of={((row, shown)) => cell_text(row, shown)}
+    default_sort={FleetColumn.boat}
     label="Boats"
     empty="No boats yet. Owners appear here once they've joined."
   >
@@ -49,11 +42,10 @@ view FleetScreen(edit species: Int? = none) at "/fleet" in Shell {
         </select>
       }
     }
-    view cell(row, field) {
-      text = cell_text(row, field)
-      match field {
-        "boat.details.name" => <a class="row-link" href="/fleet/{row.boat.owner_id}">{text}</a>
-        "owed" => <span class.danger={row.owed > 0}>{text}</span>
+    view cell(row, shown, text) {
+      match shown {
+        :boat => <a class="row-link" href="/fleet/{row.boat.owner_id}">{text}</a>
+        :owed => <span class.danger={row.owed > 0}>{text}</span>
         else => "{text}"
       }
     }
@@ -63,14 +55,27 @@ view FleetScreen(edit species: Int? = none) at "/fleet" in Shell {
   }
 }
 
-fn cell_text(row: Row, field: Str) -> Text {
-  match field {
-    "boat.details.name" => row.boat.details.name
-    "boat.details.registration" => row.boat.details.registration
-    "boat.owner_name" => row.boat.owner_name
-    "landed" => kg(row.landed)
-    "held" => kg(row.held)
-    else => kg(row.owed)
+type FleetColumn = boat | registration | owner | landed | held | owed
+
+fn layout(shown: FleetColumn) -> Column {
+  match shown {
+    :boat => column("boat.details.name", "Boat")
+    :registration => column("boat.details.registration", "Registration")
+    :owner => column("boat.owner_name", "Owner")
+    :landed => column("landed", "Landed this year")
+    :held => column("held", "Holds")
+    :owed => column("owed", "Owes")
+  }
+}
+
+fn cell_text(row: Row, shown: FleetColumn) -> Text {
+  match shown {
+    :boat => row.boat.details.name
+    :registration => row.boat.details.registration
+    :owner => row.boat.owner_name
+    :landed => kg(row.landed)
+    :held => kg(row.held)
+    :owed => kg(row.owed)
   }
 }
 

@@ -1,6 +1,6 @@
 // A boat's quota, as its owner and the officers both see it.
 import locale
-import extra/data_table { column }
+import extra/data_table { column, Column }
 import ../../share/amounts { held_or_owed, kg, pounds, signed_kg }
 import ../../src/statements { Holding, Line }
 import ./worded_table { WordedTable }
@@ -21,42 +21,47 @@ pub view Holdings(holdings: List<Holding>) {
 
 // `controls` is drawn after what each line says.
 pub view StatementTable(lines: List<Line>, controls: view(Line) = view(_line) {}) {
-  live columns = [
-    // Lines can share a moment, and the clock can be set back, so only their numbers are in order.
-    column("number", "Date", searchable: false),
-    column("species", "Species", filter: true),
-    column("why", "What happened", cell_class: "wrap", has_data: false),
-    column("change", "Change"),
-    column("balance", "Balance", sortable: false),
-  ]
-
   <h2>"Statement"</h2>
   <WordedTable
     records={lines}
     id_of={line => "{line.number}"}
-    columns={@columns}
-    texts_of={line => @columns.map(it => cell_text(line, it.field))}
+    columns={StatementColumn.all}
+    layout_of={layout}
+    text_of={((line, shown)) => cell_text(line, shown)}
     label="Statement"
     class="statement"
     empty="The office hasn't given this boat any quota yet."
   >
-    view cell(line, field) {
-      if field == "why" {
+    view cell(line, shown, text) {
+      if shown is :why {
         <CauseText line={line}/> controls(line)
       } else {
-        "{cell_text(line, field)}"
+        "{text}"
       }
     }
   </WordedTable>
 }
 
-fn cell_text(line: Line, field: Str) -> Text {
-  match field {
-    "number" => locale.moment_date(line.at)
-    "species" => line.species
-    "why" => "{wording(line).join(" ")} {if line.is_voided { voided_mark } else { "" }}"
-    "change" => signed_kg(line.change)
-    else => held_or_owed(line.balance)
+type StatementColumn = date | species | why | change | balance
+
+fn layout(shown: StatementColumn) -> Column {
+  match shown {
+    // Lines can share a moment, and the clock can be set back, so only their numbers are in order.
+    :date => column("number", "Date", searchable: false)
+    :species => column("species", "Species", filter: true)
+    :why => column("why", "What happened", cell_class: "wrap", has_data: false)
+    :change => column("change", "Change")
+    :balance => column("balance", "Balance", sortable: false)
+  }
+}
+
+fn cell_text(line: Line, shown: StatementColumn) -> Text {
+  match shown {
+    :date => locale.moment_date(line.at)
+    :species => line.species
+    :why => "{wording(line).join(" ")} {if line.is_voided { voided_mark } else { "" }}"
+    :change => signed_kg(line.change)
+    :balance => held_or_owed(line.balance)
   }
 }
 

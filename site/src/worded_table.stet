@@ -10,39 +10,51 @@ Worded<T: fields.Fields> is fields.Fields
 // What a record's field is called in a Worded begins with this.
 const prefix = "record."
 
-// `texts_of` gives all that a row's cells show, apart from buttons. Have `cell` draw the same
-// texts.
-pub view WordedTable<T: fields.Fields + Owned + Copy>(
+// A table's columns are the cases of a variant, C, so that one can't be mistyped or left without
+// its text. `layout_of` gives a column's heading and the field that it sorts by. `text_of` gives
+// all that a cell shows, apart from buttons, and `cell` is passed that text to draw.
+pub view WordedTable<T: fields.Fields + Owned + Copy, C: Owned + Copy>(
   records: [T]?,
   id_of: fn(T) -> Text,
-  columns: List<Column>,
-  texts_of: fn(T) -> List<Text>,
+  columns: [C],
+  layout_of: fn(C) -> Column,
+  // This takes a pair because of a fault in Stet 56. If it takes two arguments, `stet build`
+  // refuses two claims about reminders (other-route), which it has no part in, though `stet check`
+  // passes.
+  text_of: fn((read T, C)) -> Text,
   label: Str,
   empty: Str,
-  default_sort: Str = "",
-  cell: view(T, Text),
+  default_sort: C? = none,
+  cell: view(T, C, Text),
   filters: view(),
   buttons: view(),
   ...DataTable,
 ) {
   var query = Query {}
 
+  fn field_of(column: C) -> Text { "{prefix}{layout_of(column).field}" }
+
+  live by_field = Map.of(columns, it => (field_of(it), it))
+
   // A long table takes a while to put into words, so that waits for a search.
   live is_searching = not @query.search.is_empty()
   live rows = records.map(all => all.map(record => Worded {
     record,
-    words: if @is_searching { texts_of(record).join(" ") } else { "" },
+    words: if @is_searching { columns.map(it => text_of((record, it))).join(" ") } else { "" },
   }))
   live table = data_table.table(
     @rows,
     row => id_of(row.record),
-    columns.map(it => Column { ..it, field: "{prefix}{it.field}", also_shows: ["words"] }),
+    columns.map(it => Column { ..layout_of(it), field: field_of(it), also_shows: ["words"] }),
     @query,
-    default_sort: if default_sort.is_empty() { "" } else { "{prefix}{default_sort}" },
+    default_sort: default_sort.map(it => field_of(it)) else "",
     on.query: @query = value,
   )
 
   <DataTable table={@table} label={label} empty={empty} filters={filters} buttons={buttons} ...>
-    view cell(row, field) { cell(row.record, field[prefix.size..]) }
+    view cell(row, field) {
+      column = @by_field.get(field) else panic("the table only has these columns")
+      cell(row.record, column, text_of((row.record, column)))
+    }
   </DataTable>
 }
