@@ -382,7 +382,7 @@ fn invite_and_withdraw(office: TestClient) {
 }
 
 fn deducting(species_id: Int, kilograms: Kilograms) -> quota.NewAdjustment {
-  quota.NewAdjustment { species_id, direction: :deduct, kilograms, reason: "Landed" }
+  quota.NewAdjustment { species_id, direction: :deduct, kilograms, reason: "Penalty" }
 }
 
 // two_worlds can't make up these routes' arguments by itself.

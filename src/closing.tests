@@ -288,7 +288,7 @@ test "a deduction that races the closing is either refused or cuts the offer" {
       species_id: 1,
       direction: :deduct,
       kilograms: 400,
-      reason: "Landed",
+      reason: "Penalty",
     }
 
     deduction = Server.quota.adjust(id_of(office, "ann"), entry)

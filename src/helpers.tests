@@ -16,6 +16,7 @@ import ./rounds
 import ./species
 import ./upload
 import ./years
+import ./state
 
 // Has someone join, and registers a boat for them. Ann's is the "ann's boat", or "PD ann".
 pub fn owner(office: TestClient, name: Str) -> TestClient {
@@ -45,9 +46,14 @@ pub fn grant(office: TestClient, name: Str, species: Int, kilograms: Kilograms) 
   office.send(Server.quota.adjust(id_of(office, name), entry))
 }
 
-// Deducts cod, as officers did for a landing before those could be recorded.
-pub fn deduct(office: TestClient, name: Str, kilograms: Kilograms) {
-  entry = quota.NewAdjustment { species_id: 1, direction: :deduct, kilograms, reason: "Landed" }
+// Deducts cod. That's an adjustment, and not a landing.
+pub fn deduct(
+  office: TestClient,
+  name: Str,
+  kilograms: Kilograms,
+  reason: state.Reason = "Penalty",
+) {
+  entry = quota.NewAdjustment { species_id: 1, direction: :deduct, kilograms, reason }
   office.send(Server.quota.adjust(id_of(office, name), entry))
 }
 
@@ -82,7 +88,7 @@ pub fn end_year(office: TestClient, species: Int) {
 }
 
 // What an owner is told that they hold of a species, and that they owe.
-pub fn standing(owner: TestClient, species: Int = 1) -> (Int, Int) {
+pub fn held_and_owed(owner: TestClient, species: Int = 1) -> (Int, Int) {
   holdings = owner.send(Server.quota.mine())?.holdings else []
   holding = holdings.first_where(it => it.species_id == species) else return (0, 0)
   (holding.kilograms, holding.owed)

@@ -6,7 +6,7 @@ import ./book
 import ./fleet
 import ./helpers {
   add_species, balances, close_round, deduct, end_year, grant, impose, january, land, lease,
-  open_round, port, Port, seen_round, send_rows, standing, table_rows, void, want,
+  open_round, port, Port, seen_round, send_rows, held_and_owed, table_rows, void, want,
 }
 import ./main { play }
 import ./offers { offers_of }
@@ -55,7 +55,7 @@ test "a boat that owes holds nothing, and what it gains pays that off first" {
     grant(office, "tern", 2, 100)
     grant(office, "skua", 1, 250)
     land(office, "tern", "A1", 500)
-    expect standing(tern) == (0, 300) and standing(tern, 2) == (100, 0)
+    expect held_and_owed(tern) == (0, 300) and held_and_owed(tern, 2) == (100, 0)
 
     round = open_round(office, 1)
     expect deduct(office, "tern", 1) fails e and e.message == "This boat holds only 0 kg of Cod."
@@ -65,10 +65,10 @@ test "a boat that owes holds nothing, and what it gains pays that off first" {
     tern.send(Server.offers.make(round, want(400, 3.00)))
     close_round(office, round)
     expect office.send(Server.book.entries(round)).map(it => it.amount) == [500.00, 500.00]
-    expect standing(tern) == (0, 50)
+    expect held_and_owed(tern) == (0, 50)
 
     grant(office, "tern", 1, 80)
-    expect standing(tern) == (30, 0) and balances(tern) == [200, -300, -50, 30]
+    expect held_and_owed(tern) == (30, 0) and balances(tern) == [200, -300, -50, 30]
   })
 }
 
@@ -82,7 +82,8 @@ test "owing gives no priority in a round, and quota that's been leased out can't
     for owner in [petrel, tern] { owner.send(Server.offers.make(round, want(300, 2.00))) }
     close_round(office, round)
     land(office, "skua", "A2", 100)
-    expect (standing(petrel), standing(tern), standing(skua)) == ((300, 0), (0, 300), (0, 100))
+    expect (held_and_owed(petrel), held_and_owed(tern), held_and_owed(skua))
+      == ((300, 0), (0, 300), (0, 100))
   })
 }
 
@@ -99,7 +100,8 @@ test "a note has one landing of each species, whatever its capitals and outer sp
 
     land(office, "tern", "bé 7", 10, species: 2)
     for note in ["Bé7", " {"é".repeat(40)} "] { land(office, "skua", note, 10) }
-    expect (standing(tern), standing(tern, 2), standing(skua)) == ((0, 400), (0, 10), (0, 20))
+    expect (held_and_owed(tern), held_and_owed(tern, 2), held_and_owed(skua))
+      == ((0, 400), (0, 10), (0, 20))
     expect land(office, "skua", each("", " "), 10) fails e and e.field == "note"
   })
 }
@@ -205,7 +207,7 @@ test "a landing that races the closing cuts the offer, or else is owed" {
     close = Server.rounds.close(seen_round(office, round))
     simulate(only: [], () => {
       expect tasks.map([landing, close], call => office.post_call(call).status()) == [200, 200]
-      ending = (balances(tern), standing(skua))
+      ending = (balances(tern), held_and_owed(skua))
       expect ending == ([1_000, 600, 0], (600, 0)) or ending == ([1_000, 0, -400], (1_000, 0))
     })
   })
@@ -215,7 +217,7 @@ test "a deduction isn't a landing, whatever its reason, and the offer beside it 
   play(() => {
     Port { office, tern, .. } = port()
     grant(office, "tern", 1, 1_000)
-    deduct(office, "tern", 300)
+    deduct(office, "tern", 300, reason: "Landed")
     tern.send(Server.offers.make(open_round(office, 1), lease(700, 2.00)))
     lines = tern.send(Server.quota.mine())?.lines else []
     expect (lines[0].cause, lines[0].voidable) == (:adjusted("Landed", "Admin"), none)
@@ -243,7 +245,7 @@ test "an officer finds a landing by its note and voids it, which frees the note"
     expect tab.is_visible("The boat gets 530 kg of Cod back. This can't be undone.")
     tab.type("Reason", "Misread")
     tab.click("Void it")
-    expect standing(tern) == (400, 0) and not tab.is_visible("Void Cod on note A1")
+    expect held_and_owed(tern) == (400, 0) and not tab.is_visible("Void Cod on note A1")
     expect void(office, "tern", 1) fails e and e.message == "That landing has already been voided."
 
     land(office, "tern", "A1", 350)
@@ -284,7 +286,7 @@ test "a voiding pays off what's owed first, and the same landing can be recorded
     land(office, "tern", "A1", 100)
     land(office, "tern", "A2", 30)
     void(office, "tern", 1)
-    expect standing(tern) == (0, 30)
+    expect held_and_owed(tern) == (0, 30)
     land(office, "tern", "A1", 100)
     expect balances(tern) == [-100, -130, -30, -130]
   })

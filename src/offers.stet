@@ -24,7 +24,7 @@ pub data Offer {
   traded: Int,
 }
 
-// Where the user stands in a round. `refusal` says why they can't make offers, if they can't.
+// The user's position in a round. `refusal` says why they can't make offers, if they can't.
 pub data Position { refusal: Text?, held: Int, owed: Int, offers: List<Offer> }
 
 fn listed(db: State, user: User, round: Int) -> List<Offer> {
@@ -50,7 +50,7 @@ export query position(visitor: User?, db: State, round: Int) -> Position? by any
   }
 }
 
-// The user's offers in all the rounds that are open.
+// The user's standing offers, which are those in all the rounds that are open.
 export query standing(visitor: User?, db: State) -> List<Offer> by anyone {
   user = visitor else return []
   open_rounds = db.rounds.all_by(it => it.open).keys()

@@ -5,7 +5,7 @@ import ../share/amounts { held_or_owed, signed_kg }
 import ./account { joined, signed_in }
 import ./helpers {
   add_species, busy_harbor, close_round, deduct, end_year, expect_search_finds_all, grant, harbor,
-  Harbor, land, lease, open_round, owner, port, Port, Reader, search, send_rows, standing,
+  Harbor, land, lease, open_round, owner, port, Port, Reader, search, send_rows, held_and_owed,
   table_rows, void, want,
 }
 import ./main { play }
@@ -145,7 +145,7 @@ test "a deduction follows the trade that it rests on, even if the server's clock
       species_id: 1,
       direction: :deduct,
       kilograms: 700,
-      reason: "Landed",
+      reason: "Penalty",
     }
 
     office.send(Server.quota.adjust(id_of(office, "cy"), deduction))
@@ -231,7 +231,7 @@ table Jump     | by: Duration {
 // Changes Ann's quota of a species, and returns each change. Bo takes the other side of a trade.
 fn bring_about(people: Harbor, event: Event, species_id: Int, kilograms: Kilograms) -> List<Int> {
   if event is :year_ended {
-    (held, _) = standing(people.ann, species_id)
+    (held, _) = held_and_owed(people.ann, species_id)
     end_year(people.office, species_id)
     for name in ["ann", "bo"] { grant(people.office, name, species_id, 1_000) }
     return [-held, 1_000]

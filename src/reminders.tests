@@ -7,7 +7,8 @@ import server/scenarios {
 }
 import ./account { signed_in }
 import ./helpers {
-  Bar, close_round, grant, impose, land, lease, open_round, port, Port, seen_round, standing, want,
+  Bar, close_round, grant, impose, land, lease, open_round, port, Port, seen_round, held_and_owed,
+  want,
 }
 import ./main { play }
 import ./offers { offers_of }
@@ -128,11 +129,11 @@ test "only an offer to take on, in that round, spares a boat the mail, and it's 
     petrel.send(Server.offers.make(1, want(1, 0.01)))
 
     (owners, round, since) = ([tern, skua, petrel], seen_round(office, 1).value, checkpoint())
-    before = owners.map(it => (offers_of(it), standing(it)))
+    before = owners.map(it => (offers_of(it), held_and_owed(it)))
     remind(office)
     expect reminded(since) == ["skua: Your boat owes 20 kg of Cod.", terns_reminder]
     expect boats_counted(office) == 3
-    expect owners.map(it => (offers_of(it), standing(it))) == before
+    expect owners.map(it => (offers_of(it), held_and_owed(it))) == before
     expect seen_round(office, 1).value == round
   })
 }

@@ -1,7 +1,7 @@
 import server/scenarios { Checkpoint, checkpoint, kill, last_as_reply, set_peer, start, wait }
 import ./helpers {
   busy_harbor, close_round, grant, harbor, Harbor, land, lease, open_round, port, Port, seen_round,
-  standing, want,
+  held_and_owed, want,
 }
 import ./main { play }
 import ./offers
@@ -114,7 +114,7 @@ test "both kinds of mail outlast a restart, and the round goes on" {
     close_round(office, 1)
     expect office.send(Server.market.round(1)).status is :closed(outcome)
       and (outcome.price, outcome.kilograms) == (2.00, 300)
-    expect standing(tern) == (0, 0) and standing(skua) == (200, 0)
+    expect held_and_owed(tern) == (0, 0) and held_and_owed(skua) == (200, 0)
   })
 }
 

@@ -47,15 +47,15 @@ fn sample_state() -> State {
 }
 
 // Returns the name of the rule that stops this edit, or none if it's allowed. Olga is the officer.
-// `landed` has already been deducted from Ann.
+// `deducted` has already been taken from Ann.
 fn broken_by(
   user_id: Str,
   delay: Duration = 0s,
-  landed: Kilograms? = none,
+  deducted: Kilograms? = none,
   make_edit: fn(edit State),
 ) -> Text? {
   var before = sample_state()
-  if landed is some(kilograms) { deduct(edit before, kilograms) }
+  if deducted is some(kilograms) { deduct(edit before, kilograms) }
   broken_from(before, user_id, delay, make_edit)
 }
 
@@ -392,11 +392,12 @@ test "nobody offers more than they hold, or to trade with themselves" {
 }
 
 test "after a deduction, only a new or changed offer to lease out has to fit" {
-  expect broken_by("ann", landed: 70, db => force_offer(edit db, "ann", 2, want(5, 1.00))) is none
-  expect broken_by("ann", landed: 70, db => force_offer(edit db, "ann", 1, lease(30, 2.00))) is none
+  expect broken_by("ann", deducted: 70, db => force_offer(edit db, "ann", 2, want(5, 1.00))) is none
+  expect broken_by("ann", deducted: 70, db => force_offer(edit db, "ann", 1, lease(30, 2.00)))
+    is none
   expect broken_by(
     "ann",
-    landed: 70,
+    deducted: 70,
     db => force_offer(edit db, "ann", each(1, 2), lease(31, 2.00)),
   ) == "nobody offers more than they hold, or to trade with themselves"
 }
@@ -516,13 +517,13 @@ fn force_cut(edit db: State, owner: Str, cut: Cut) {
 }
 
 test "an offer is only cut as its round closes" {
-  expect broken_by("olga", landed: 70, db => force_cut(edit db, "ann", :not_held(30)))
+  expect broken_by("olga", deducted: 70, db => force_cut(edit db, "ann", :not_held(30)))
     == "an offer is only cut as its round closes"
 }
 
-// Closes round 2 as it should be once Ann has landed 70 kg, and then makes the edit.
+// Closes round 2 as it should be once 70 kg have been deducted from Ann, and then makes the edit.
 fn broken_after_cutting(make_edit: fn(edit State)) -> Text? {
-  broken_by("olga", landed: 70, db => {
+  broken_by("olga", deducted: 70, db => {
     force_close(edit db, 2.00, 30, 30)
     force_cut(edit db, "ann", :not_held(30))
     db.charts.put(2, cod_chart.map(level => Level { ..level, supply: 30 }))

@@ -6,7 +6,7 @@ import server/scenarios { wait }
 import ./account { sign_in_by_form, signed_in }
 import ./helpers {
   balances, close_round, csv_file, end_year, expect_search_finds_all, grant, impose, january, land,
-  lease, open_round, port, Port, Reader, sales, send_rows, standing, table_rows, void, want,
+  lease, open_round, port, Port, Reader, sales, send_rows, held_and_owed, table_rows, void, want,
 }
 import ./main { play }
 import ./offers { offers_of }
@@ -35,7 +35,7 @@ const weeks_rows: [Str] = [
 ]
 
 fn has_weeks_landings(people: Port) -> Bool {
-  (balances(people.tern), standing(people.tern, 2), balances(people.skua))
+  (balances(people.tern), held_and_owed(people.tern, 2), balances(people.skua))
     == ([1_000, 600], (0, 50), [500, 400])
 }
 
@@ -112,7 +112,7 @@ test "a date can have the day first, and then matches the same date written the 
       "A1,2027-01-04,PD 340,Cod,400",
       "A2,13/01/2027,PD 340,Cod,100",
     ]
-    expect send_rows(office, rows) == :recorded(2, 1) and standing(tern) == (500, 0)
+    expect send_rows(office, rows) == :recorded(2, 1) and held_and_owed(tern) == (500, 0)
     expect send_rows(office, ["A2,2027-01-13,PD 340,Cod,100", rows[0]]) == :recorded(0, 2)
     lines = tern.send(Server.quota.mine())?.lines else []
     expect lines[..2].map(it => it.cause)
@@ -196,13 +196,13 @@ test "an officer who leaves before the answer is told that nothing was saved" wi
     expect tab.screen().contains(nothing_saved)
     tab.click("Upload landings")
     expect table_rows(tab, "Rows to correct") == ["3 | No boat is registered as PD 999."]
-    expect standing(tern) == (1_000, 0)
+    expect held_and_owed(tern) == (1_000, 0)
 
     upload_and_leave(tab, "PD 12")
     expect not tab.screen().contains("week.csv")
     tab.click("Upload landings")
     expect tab.texts(css(".alert")) == ["week.csv: 2 rows recorded, and 0 skipped."]
-    expect standing(tern) == (600, 0)
+    expect held_and_owed(tern) == (600, 0)
   })
 }
 
@@ -294,7 +294,7 @@ test "a refusal isn't lost among other files that are dropped with it" with test
     tab.click("Fleet")
     wait(1m)
     expect warnings(tab) == ["Nothing of day 0.csv was saved.", "Nothing of day 5.csv was saved."]
-    expect standing(tern) == (996, 0)
+    expect held_and_owed(tern) == (996, 0)
     tab.click(css("{toast}:first-of-type button", text: "Go to uploads"))
     expect tab.count(css(".alert")) == 6
     tab.reload()
@@ -315,7 +315,7 @@ test "a file that's saved at the second try isn't said to be unsaved" with test_
     tab.click("Upload landings")
     tab.click("Try again")
     tab.click("Fleet")
-    expect not tab.screen().contains("week.csv") and standing(tern) == (999, 0)
+    expect not tab.screen().contains("week.csv") and held_and_owed(tern) == (999, 0)
   })
 }
 
@@ -330,7 +330,8 @@ test "if the server can't say what became of a file, it isn't said that nothing 
     wait(1m)
     sign_in_by_form(tab, "olga", "a-password")
     tab.click("Fleet")
-    expect warnings(tab) == ["week.csv may not have been saved."] and standing(tern) == (999, 0)
+    expect warnings(tab) == ["week.csv may not have been saved."]
+      and held_and_owed(tern) == (999, 0)
   })
 }
 
@@ -382,7 +383,7 @@ test "a file goes by a species' present name, and its row is skipped under that"
     expect problems(send_rows(office, ["R1,04/01/2027,PD 340,Cod,400"]))
       == [(2, "No species is listed as Cod.")]
     expect send_rows(office, ["R1,04/01/2027,PD 340,Torsk,400"]) == :recorded(0, 1)
-    expect standing(tern) == (600, 0)
+    expect held_and_owed(tern) == (600, 0)
   })
 }
 
@@ -417,7 +418,7 @@ test "two equal lots on one note count as one, and two that differ are refused" 
     unequal = send_rows(office, ["L2,04/01/2027,PD 340,Cod,100", "L2,04/01/2027,PD 340,Cod,120"])
     expect problems(unequal)
       == [(3, "Line 2 has another landing of this species on the same note.")]
-    expect standing(tern) == (900, 0)
+    expect held_and_owed(tern) == (900, 0)
   })
 }
 
@@ -440,7 +441,7 @@ test "a note's leading zeros don't count, in a file or on the form" with test_ta
     expect problems(send_rows(office, ["0123,04/01/2027,PD 340,Cod,50"])) == [(2, taken)]
     void(office, "tern", 1)
     land(office, "tern", "0123", 50)
-    expect standing(tern) == (950, 0)
+    expect held_and_owed(tern) == (950, 0)
   })
 }
 
@@ -452,7 +453,7 @@ test "a run of spaces in a note counts as one, and nothing more is guessed" {
     expect send_rows(office, rows.map(row => row[..])) == :recorded(5, 3)
     lines = tern.send(Server.quota.mine())?.lines else []
     expect lines.reversed()[1..].map(line => line.note) == ["SN 7", "SN7", "A01", "A1", "0"]
-    expect standing(tern) == (500, 0)
+    expect held_and_owed(tern) == (500, 0)
   })
 }
 
@@ -461,10 +462,10 @@ test "a voided landing's row is skipped, even in a later year or by the boat's o
     Port { office, tern, .. } = port()
     grant(office, "tern", 1, 400)
     misread = "A1,2027-01-04,PD 340,Cod,530"
-    expect send_rows(office, [misread]) == :recorded(1, 0) and standing(tern) == (0, 130)
+    expect send_rows(office, [misread]) == :recorded(1, 0) and held_and_owed(tern) == (0, 130)
     expect land(office, "tern", "A1", 350) fails e and e.field == "note"
     void(office, "tern", 1)
-    expect send_rows(office, [misread]) == :recorded(0, 1) and standing(tern) == (400, 0)
+    expect send_rows(office, [misread]) == :recorded(0, 1) and held_and_owed(tern) == (400, 0)
 
     // The correction comes by the form, or in a file that still has the mistake.
     if each(false, true) {
@@ -511,7 +512,7 @@ test "a file of 5,000 rows is recorded, and one of 5,001 isn't" {
     rows = List.filled_by(5_001, i => "N{i},2027-01-04,PD 340,Cod,2")
     expect send_rows(office, rows.map(row => row[..])) fails e and e.message.contains("5,000 rows")
     expect send_rows(office, rows[1..].map(row => row[..])) == :recorded(5_000, 0)
-    expect standing(tern) == (0, 10_000)
+    expect held_and_owed(tern) == (0, 10_000)
   })
 }
 

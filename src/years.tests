@@ -4,7 +4,7 @@ import server/scenarios { TestClient, anonymous, move_clock, wait }
 import ./account { signed_in }
 import ./helpers {
   balances, close_round, end_year, grant, impose, january, land, lease, open_round, port, Port,
-  send_rows, standing, tab_abroad, table_rows, void, want,
+  send_rows, held_and_owed, tab_abroad, table_rows, void, want,
 }
 import ./landings
 import ./main { play }
@@ -48,12 +48,12 @@ test "at the year's end all that's held lapses, and what's owed carries over" wi
     expect table_rows(tern.open_tab("/quota"), "Statement")[0]
       == "Mar 1, 2027 | Cod | Lapsed at the year's end (Admin) | −500 kg | 0 kg"
     expect balances(tern) == [1_000, 600, 500, 0] and balances(petrel) == [400, 0]
-    expect balances(skua) == [-250] and standing(tern, 2) == (70, 0)
+    expect balances(skua) == [-250] and held_and_owed(tern, 2) == (70, 0)
     expect office.send(Server.market.round(1)) == round
     expect office.send(Server.book.entries(1)) == book
 
     grant(office, "skua", 1, 1_000)
-    expect standing(skua) == (750, 0)
+    expect held_and_owed(skua) == (750, 0)
   })
 }
 
@@ -71,9 +71,9 @@ test "an officer is warned of late landings, and sees when each year was last en
     expect tab.texts(css("li > div > *")) == ["Cod", "Year last ended on Mar 1, 2027", "Hake"]
 
     expect send_rows(office, ["D1,30/12/2026,PD 340,Cod,800"]) == :recorded(1, 0)
-    expect standing(tern) == (0, 800)
+    expect held_and_owed(tern) == (0, 800)
     grant(office, "tern", 1, 800)
-    expect standing(tern) == (0, 0)
+    expect held_and_owed(tern) == (0, 0)
 
     wait(48h)
     tab.click("End the year for Cod")
@@ -132,7 +132,7 @@ test "a year can't end while its species has an open round" with test_tabs {
     expect office.send(Server.years.end(seen)) fails e and e.message == refusal
     tab = office.open_tab("/species")
     tab.click("End the year for Cod")
-    expect tab.screen().contains(refusal) and standing(tern) == (500, 0)
+    expect tab.screen().contains(refusal) and held_and_owed(tern) == (500, 0)
   })
 }
 
@@ -149,11 +149,11 @@ test "nothing lapses if the figures have changed since the officer was shown the
       land(office, "tern", "A3", 510)
     }
 
-    before = (standing(tern), standing(petrel))
+    before = (held_and_owed(tern), held_and_owed(petrel))
     expect tab.is_visible(question)
     tab.click("End it")
     expect tab.screen().contains("Those figures have changed, so nothing has lapsed.")
-    expect (standing(tern), standing(petrel)) == before
+    expect (held_and_owed(tern), held_and_owed(petrel)) == before
   })
 }
 
@@ -165,7 +165,7 @@ test "a late confirmation doesn't end the next year too, even if that has the sa
     end_year(office, 1)
     grant(office, "tern", 1, 1_000)
     expect office.send(late) fails e and e.message.starts_with("Those figures have changed")
-    expect standing(tern) == (1_000, 0)
+    expect held_and_owed(tern) == (1_000, 0)
   })
 }
 

@@ -41,9 +41,9 @@ def make_offers(office):
     return offers
 
 
-def land_and_disable(office, offers):
-    """Returns the offers as they should stand at closing, and the kilograms that were landed."""
-    stood, landed = [], 0
+def deduct_and_disable(office, offers):
+    """Returns the offers as they should stand at closing, and the kilograms that were deducted."""
+    stood, deducted = [], 0
     for row in office.call("fleet/list", chosen=1)["rows"]:
         boat = row["boat"]
         number = int(boat["details"]["registration"].removeprefix("PD "))
@@ -51,36 +51,36 @@ def land_and_disable(office, offers):
             office.call("people/set_disabled", id=boat["owner_id"], is_disabled=True)
             continue
 
-        entry = {"species_id": 1, "direction": "deduct", "kilograms": 80_000, "reason": "Landed"}
+        entry = {"species_id": 1, "direction": "deduct", "kilograms": 80_000, "reason": "Penalty"}
         office.call("quota/adjust", owner_id=boat["owner_id"], entry=entry)
-        landed, left = landed + 80_000, 20_000
+        deducted, left = deducted + 80_000, 20_000
         for side, kilograms, pence in sorted(offers[number::BOATS], key=lambda offer: offer[2]):
             if side == "lease_out":
                 kilograms = min(kilograms, left)
                 left -= kilograms
             if kilograms > 0:
                 stood.append((side, kilograms, pence))
-    return stood, landed
+    return stood, deducted
 
 
-def close_and_check(office, stood, landed):
+def close_and_check(office, stood, deducted):
     seen, began = office.call("market/round", number=1), time.monotonic()
     office.call("rounds/close", seen=seen)
     print(f"Settled {BOATS * 10} offers, of which {len(stood)} stood, in {time.monotonic() - began:.2f} s.")
 
     [result] = Person().call("market/past_rounds")
     assert (round(result["price"] * 100), result["kilograms"]) == expected_result(stood), result
-    assert sum(row["held"] for row in office.call("fleet/list", chosen=1)["rows"]) == BOATS * 100_000 - landed
+    assert sum(row["held"] for row in office.call("fleet/list", chosen=1)["rows"]) == BOATS * 100_000 - deducted
 
 
 server = start_server()
 try:
     office = Person()
     office.call("account/sign_in", email="admin@example.com", password=PASSWORD)
-    stood, landed = land_and_disable(office, make_offers(office))
+    stood, deducted = deduct_and_disable(office, make_offers(office))
     server.kill()
     server.wait()
     server = start_server()
-    close_and_check(office, stood, landed)
+    close_and_check(office, stood, deducted)
 finally:
     server.kill()
