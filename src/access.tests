@@ -5,9 +5,9 @@ import server/two_worlds
 import ../share/terms { Kilograms }
 import ./account { joined, mailed_code, signed_in }
 import ./helpers {
-  add_species, balances, Bar, busy_harbor, close_round, csv_file, end_year, grant, harbor, Harbor,
-  impose, january, land, lease, open_round, owner, port, Port, sales, seen_round, send_rows, void,
-  want,
+  add_species, balances, Bar, busy_harbor, cancel_round, close_round, csv_file, end_year, grant,
+  harbor, Harbor, impose, january, land, lease, open_round, owner, port, Port, sales, seen_round,
+  send_rows, void, want,
 }
 import ./main { play }
 import ./offers { offers_of }
@@ -314,9 +314,7 @@ fn probe_as_officer(office: TestClient, is_canceled: Bool) {
   closes_at = seen_round(office, 1).value.closes_at
   put_off(office, 1)
   guess_at_offer(office, 1)
-  if is_canceled {
-    office.send(Server.rounds.cancel(seen_round(office, 1), "Storm"))
-  }
+  if is_canceled { cancel_round(office, 1) }
 
   // A boat that has offered all that it holds has nothing to spare, and one that hasn't does.
   for name in ["ann", "bo"] {

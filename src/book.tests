@@ -1,12 +1,11 @@
 import test_tabs { css }
 import server/scenarios { anonymous }
 import ./helpers {
-  busy_harbor, close_round, deduct, expect_search_finds_all, grant, harbor, Harbor, impose, lease,
-  open_round, port, Port, Reader, restore, search, seen_round, table_rows, want,
+  busy_harbor, cancel_round, close_round, deduct, expect_search_finds_all, grant, harbor, Harbor,
+  impose, lease, open_round, port, Port, Reader, restore, search, table_rows, want,
 }
 import ./main { play }
 import ./offers
-import ./rounds
 
 with scenarios
 
@@ -121,9 +120,7 @@ test "a closed round stays as it stood, whatever then happens to its owners' acc
 test "an officer can't read the offers of an open or a canceled round" {
   play(() => {
     office = busy_harbor().office
-    if each(false, true) {
-      office.send(Server.rounds.cancel(seen_round(office, 1), "Storm"))
-    }
+    if each(false, true) { cancel_round(office, 1) }
 
     expect office.send(Server.book.entries(1)) fails e and e.message.contains("stay sealed")
     expect office.get("/rounds/1/offers.csv").status() == 403

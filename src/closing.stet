@@ -16,7 +16,7 @@ import ./auction { Fill, Order, Settlement }
 import ./roles { Role }
 import ./round_mail
 import ./state {
-  spec_orders_made, database, is_own_cut, is_own_trade, saved_weight, spec_orders_that_stood, Cuts,
+  database, is_own_cut, is_own_trade, saved_weight, spec_orders_made, spec_orders_that_stood, Cuts,
   OfferKey, OfferRow, Outcome, Round, State, Trade, Trades,
 }
 

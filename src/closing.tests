@@ -4,8 +4,8 @@ import test_tabs { css }
 import server/scenarios { TestClient, anonymous, becomes_true, kill, start, wait }
 import ../share/terms { Side, Terms }
 import ./helpers {
-  Bar, busy_harbor, close_round, deduct, grant, harbor, Harbor, impose, lease, open_round, restore,
-  seen_round, table_rows, want,
+  Bar, busy_harbor, cancel_round, close_round, deduct, grant, harbor, Harbor, impose, lease,
+  open_round, restore, seen_round, statement_lines, table_rows, want,
 }
 import ./main { play }
 import ./market
@@ -69,7 +69,7 @@ test "a round that's closed early, and its trades, are dated when it closed" wit
     expect ann.open_tab("/rounds/{round}")
       .has_text(css("main"), "Closed early by the office, on Mar 3, 2027, 2:00 PM")
     for owner in [ann, cy] {
-      lines = owner.send(Server.quota.mine())?.lines else []
+      lines = statement_lines(owner)
       expect lines[0].cause == :traded(round, 2.00)
       expect "{lines[0].at}".starts_with("2027-03-03T14:00:")
     }
@@ -362,7 +362,7 @@ fn take_step(office: TestClient, owners: [TestClient], round: Int, step: Step) -
       }
     }
     :close => close_round(office, round)
-    :cancel => office.send(Server.rounds.cancel(seen_round(office, round), "Storm"))
+    :cancel => cancel_round(office, round)
     :let_it_fall_due => wait(24h + 1s)
   }
 

@@ -17,6 +17,7 @@ import ./species
 import ./upload
 import ./years
 import ./state
+import ./statements
 
 // Has someone join, and registers a boat for them. Ann's is the "ann's boat", or "PD ann".
 pub fn owner(office: TestClient, name: Str) -> TestClient {
@@ -66,7 +67,7 @@ pub fn land(office: TestClient, name: Str, note: Str, kilograms: Kilograms, spec
 }
 
 // A file of landings with these rows.
-pub fn sales(rows: [Str]) -> Text {
+pub fn sales(rows: [Text]) -> Text {
   "Note,Date,Registration,Species,Kilograms\n{rows.map(row => "{row}\n").join("")}"
 }
 
@@ -74,7 +75,7 @@ pub fn csv_file(text: Str) -> calls.Upload<10_000_000> {
   calls.Upload { client_file_name: "week.csv", client_content_type: "text/csv", bytes: text.bytes }
 }
 
-pub fn send_rows(office: TestClient, rows: [Str]) -> upload.Outcome {
+pub fn send_rows(office: TestClient, rows: [Text]) -> upload.Outcome {
   office.send(Server.upload.send(csv_file(sales(rows))))
 }
 
@@ -94,10 +95,14 @@ pub fn held_and_owed(owner: TestClient, species: Int = 1) -> (Int, Int) {
   (holding.kilograms, holding.owed)
 }
 
+// The lines of an owner's own statement, from the newest.
+pub fn statement_lines(owner: TestClient) -> List<statements.Line> {
+  owner.send(Server.quota.mine())?.lines else []
+}
+
 // An owner's statement's balances for cod, from the oldest.
 pub fn balances(owner: TestClient) -> List<Int> {
-  lines = owner.send(Server.quota.mine())?.lines else []
-  lines.reversed().filter(line => line.species == "Cod").map(line => line.balance)
+  statement_lines(owner).reversed().filter(line => line.species == "Cod").map(line => line.balance)
 }
 
 // A change to an owner's account that has their offers lapse.
@@ -186,6 +191,10 @@ pub fn seen_round(office: TestClient, number: Int) -> Seen<market.Round> {
 
 pub fn close_round(office: TestClient, number: Int) {
   office.send(Server.rounds.close(seen_round(office, number)))
+}
+
+pub fn cancel_round(office: TestClient, number: Int) {
+  office.send(Server.rounds.cancel(seen_round(office, number), "Storm"))
 }
 
 // Signs someone in, in a browser of their own that has this language and time zone.

@@ -5,13 +5,12 @@ import ./account { joined, signed_in }
 import ./book
 import ./fleet
 import ./helpers {
-  add_species, balances, close_round, deduct, end_year, grant, impose, january, land, lease,
-  open_round, port, Port, seen_round, send_rows, held_and_owed, table_rows, void, want,
+  balances, close_round, deduct, end_year, grant, held_and_owed, impose, january, land, lease,
+  open_round, port, Port, seen_round, send_rows, statement_lines, table_rows, void, want,
 }
 import ./main { play }
 import ./offers { offers_of }
 import ./people { id_of }
-import ./quota
 import ./rounds
 
 with scenarios
@@ -142,16 +141,15 @@ test "each note counts once, however it's written and sent, and is kept as it fi
       it => distinct_notes.map(note => "{it.of(note)},04/01/2027,PD 340,Cod,1")
     )
     fresh = if is_form_first { 0 } else { count }
-    expect send_rows(office, rows.map(row => row[..])) == :recorded(fresh, 2 * count - fresh)
+    expect send_rows(office, rows) == :recorded(fresh, 2 * count - fresh)
 
     for note in distinct_notes {
       expect land(office, "skua", third.of(note), 2) fails e and e.field == "note"
     }
 
     clashes = distinct_notes.map(note => "{third.of(note)},04/01/2027,PD 12,Cod,2")
-    expect send_rows(office, clashes.map(row => row[..])) is :refused(problems)
-      and problems.size == count
-    lines = tern.send(Server.quota.mine())?.lines else []
+    expect send_rows(office, clashes) is :refused(problems) and problems.size == count
+    lines = statement_lines(tern)
     expect lines.reversed().map(line => line.note) == distinct_notes.map(note => first.of(note))
   })
 }
@@ -219,7 +217,7 @@ test "a deduction isn't a landing, whatever its reason, and the offer beside it 
     grant(office, "tern", 1, 1_000)
     deduct(office, "tern", 300, reason: "Landed")
     tern.send(Server.offers.make(open_round(office, 1), lease(700, 2.00)))
-    lines = tern.send(Server.quota.mine())?.lines else []
+    lines = statement_lines(tern)
     expect (lines[0].cause, lines[0].voidable) == (:adjusted("Landed", "Admin"), none)
     rows = office.send(Server.fleet.list(1)).rows.filter(it => it.boat.details.name == "Tern")
     expect rows.map(it => (it.landed, it.held, it.owed)) == [(0, 700, 0)]

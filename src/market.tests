@@ -2,12 +2,11 @@ import test_tabs { css }
 import server/scenarios { anonymous, wait }
 import ./account { joined, signed_in }
 import ./helpers {
-  add_species, busy_harbor, close_round, expect_search_finds_all, harbor, Harbor, lease, open_round,
-  Reader, search, seen_round, table_rows, want,
+  add_species, busy_harbor, cancel_round, close_round, expect_search_finds_all, harbor, Harbor,
+  lease, open_round, Reader, search, table_rows, want,
 }
 import ./main { play }
 import ./offers
-import ./rounds
 
 with scenarios
 
@@ -66,9 +65,7 @@ test "a round with no offers has no chart" with test_tabs {
 fn six_rounds() -> Harbor {
   people = busy_harbor()
   wait(24h)
-  people.office.send(
-    Server.rounds.cancel(seen_round(people.office, open_round(people.office, 1)), "Storm")
-  )
+  cancel_round(people.office, open_round(people.office, 1))
   prices: List<Price> = [3.10, 2.90]
   for price in prices {
     number = open_round(people.office, 1)

@@ -1,7 +1,7 @@
 import test_tabs { BrowserTab, css }
 import server/scenarios { TestClient, anonymous, becomes_true, wait }
 import ./account { joined }
-import ./helpers { busy_harbor, close_round, deduct, harbor, Harbor, lease, seen_round, want }
+import ./helpers { busy_harbor, cancel_round, close_round, deduct, harbor, Harbor, lease, want }
 import ./main { play }
 
 with scenarios
@@ -219,11 +219,7 @@ test "an offer can't be made, changed or withdrawn once its round is over" {
     ann.send(Server.offers.make(1, lease(600, 2.00)))
     seen = Seen.of(offers_of(ann)[0])
     refusal = each("Round 1 has closed.", "Round 1 has been canceled.")
-    if refusal.contains("closed") {
-      wait(24h)
-    } else {
-      office.send(Server.rounds.cancel(seen_round(office, 1), "Storm"))
-    }
+    if refusal.contains("closed") { wait(24h) } else { cancel_round(office, 1) }
 
     expect ann.send(Server.offers.make(1, lease(1, 2.00))) fails e and e.message == refusal
     expect ann.send(Server.offers.change(1, 1, Edit.of(lease(600, 2.00), lease(1, 2.00)))) fails e

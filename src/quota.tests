@@ -5,8 +5,8 @@ import ../share/amounts { held_or_owed, signed_kg }
 import ./account { joined, signed_in }
 import ./helpers {
   add_species, busy_harbor, close_round, deduct, end_year, expect_search_finds_all, grant, harbor,
-  Harbor, land, lease, open_round, owner, port, Port, Reader, search, send_rows, held_and_owed,
-  table_rows, void, want,
+  Harbor, held_and_owed, land, lease, open_round, owner, port, Port, Reader, search, send_rows,
+  statement_lines, table_rows, void, want,
 }
 import ./main { play }
 import ./offers
@@ -149,7 +149,7 @@ test "a deduction follows the trade that it rests on, even if the server's clock
     }
 
     office.send(Server.quota.adjust(id_of(office, "cy"), deduction))
-    lines = cy.send(Server.quota.mine())?.lines else []
+    lines = statement_lines(cy)
     expect lines.map(line => (line.change, line.balance)) == [(-700, 100), (200, 800), (600, 600)]
   })
 }
@@ -240,14 +240,14 @@ fn bring_about(people: Harbor, event: Event, species_id: Int, kilograms: Kilogra
   if event is :uploaded {
     weights = [Int(kilograms), kilograms + 20]
     rows = weights.map(it => "U{it},04/01/2027,PD ann,{Fish.all[species_id - 1].name},{it}")
-    _ = send_rows(people.office, rows.map(row => row[..]))
+    _ = send_rows(people.office, rows)
     return weights.map(it => -it)
   }
 
   if event is :landed | :landed_and_voided {
     land(people.office, "ann", "N{kilograms}", kilograms, species: species_id)
     if event is :landed { return [-Int(kilograms)] }
-    lines = people.ann.send(Server.quota.mine())?.lines else []
+    lines = statement_lines(people.ann)
     number = lines.first_where(it => it.note == "N{kilograms}")?.voidable else panic("it's new")
     void(people.office, "ann", number)
     return [-Int(kilograms), kilograms]
@@ -292,7 +292,7 @@ test "a statement has each species' changes as they happened, whatever the clock
       for change in changes { history.insert(0, (change, history[0].1 + change)) }
     }
 
-    lines = people.ann.send(Server.quota.mine())?.lines else []
+    lines = statement_lines(people.ann)
     for i, name in ["Cod", "Hake"] {
       expect lines.filter(it => it.species == name).map(it => (it.change, it.balance))
         == expected[i]

@@ -7,8 +7,8 @@ import server/scenarios {
 }
 import ./account { signed_in }
 import ./helpers {
-  Bar, close_round, grant, impose, land, lease, open_round, port, Port, seen_round, held_and_owed,
-  want,
+  Bar, cancel_round, close_round, grant, held_and_owed, impose, land, lease, open_round, port, Port,
+  seen_round, want,
 }
 import ./main { play }
 import ./offers { offers_of }
@@ -215,7 +215,7 @@ test "a reminder is refused for a round that's over, past its closing time or un
     ending = each(Ending.closed, :canceled, :due)
     match ending {
       :closed => close_round(office, 1)
-      :canceled => office.send(Server.rounds.cancel(seen_round(office, 1), "Storm"))
+      :canceled => cancel_round(office, 1)
       :due => move_clock(24h)
     }
 

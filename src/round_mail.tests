@@ -1,14 +1,13 @@
 import server/scenarios { Checkpoint, checkpoint, kill, last_as_reply, set_peer, start, wait }
 import ./helpers {
-  busy_harbor, close_round, grant, harbor, Harbor, land, lease, open_round, port, Port, seen_round,
-  held_and_owed, want,
+  busy_harbor, cancel_round, close_round, grant, harbor, Harbor, held_and_owed, land, lease,
+  open_round, port, Port, want,
 }
 import ./main { play }
 import ./offers
 import ./quota
 import ./reminders
 import ./people { id_of }
-import ./rounds
 
 with scenarios
 
@@ -40,11 +39,7 @@ test "only those who made offers are told of a round that came to nothing" {
     Harbor { office, ann, .. } = harbor()
     ann.send(Server.offers.make(1, lease(100, 2.00)))
     (since, is_canceled) = (checkpoint(), each(false, true))
-    if is_canceled {
-      office.send(Server.rounds.cancel(seen_round(office, 1), "Storm"))
-    } else {
-      close_round(office, 1)
-    }
+    if is_canceled { cancel_round(office, 1) } else { close_round(office, 1) }
 
     wait(1m)
     expect mail_count(since, "bo") == 0
@@ -97,7 +92,7 @@ test "both kinds of mail outlast a restart, and the round goes on" {
   play(() => {
     Port { office, tern, skua, petrel } = port_with_reminder_waiting()
     petrel.send(Server.offers.make(open_round(office, 2), want(10, 1.00)))
-    office.send(Server.rounds.cancel(seen_round(office, 2), "Storm"))
+    cancel_round(office, 2)
     (owners, since) = ([copy tern, copy skua, petrel], checkpoint())
     statements = owners.map(owner => owner.send(Server.quota.mine()))
 

@@ -1,7 +1,7 @@
 import test_tabs { css, open_blank_tab }
 import server/scenarios { anonymous, wait }
 import ./account { joined, sign_in_by_form, signed_in }
-import ./helpers { add_species, grant, open_round, owner, seen_round }
+import ./helpers { add_species, open_round, owner, seen_round }
 import ./main { play }
 
 with scenarios

@@ -4,7 +4,7 @@ import calls { Edit, Seen }
 import server/scenarios { TestClient, anonymous, checkpoint, kill, start, wait }
 import ../share/terms { Cut, Level, Price, Side, Terms }
 import ./helpers {
-  add_species, Bar, harbor, Harbor, impose, january, restore, seen_round, send_rows,
+  add_species, Bar, cancel_round, close_round, harbor, Harbor, impose, january, restore, send_rows,
 }
 import ./main { play }
 import ./people { id_of }
@@ -280,7 +280,7 @@ fn Run.upload(edit self, slips: [Slip]) {
     "{it.written(i)},{date},PD-{it.person.name},{it.fish.name},{it.lots * lot}"
   })
 
-  told = send_rows(@office, rows.map(row => row[..]))
+  told = send_rows(@office, rows)
   if bad_lines.is_empty() {
     expect told == :recorded(slips.size - skipped, skipped)
     @model = wanted
@@ -363,8 +363,8 @@ fn Run.restore_account(edit self) {
 
 fn Run.end(self, ending: Ending) {
   match ending {
-    :close => @office.send(Server.rounds.close(seen_round(@office, @round)))
-    :cancel => @office.send(Server.rounds.cancel(seen_round(@office, @round), "Storm"))
+    :close => close_round(@office, @round)
+    :cancel => cancel_round(@office, @round)
     :fall_due => wait(24h + 1s)
     :fall_due_while_down => {
       kill()

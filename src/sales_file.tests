@@ -153,8 +153,8 @@ test "a damaged row costs only its own line, and a line break in a cell is count
 
 test "a file has up to 5,000 rows, not counting blank ones" {
   rows = List.filled_by(5_001, i => "N{i},2027-01-04,PD 1,Cod,10\n,,,,")
-  expect read(sales(rows[1..].map(row => row[..]))).size == 5_000
-  expect read(sales(rows.map(row => row[..]))) fails e and e.message.contains("up to 5,000 rows")
+  expect read(sales(rows[1..])).size == 5_000
+  expect read(sales(rows)) fails e and e.message.contains("up to 5,000 rows")
 }
 
 test "whatever a spreadsheet has in its notes is read back" (notes: List<Text>) {

@@ -5,14 +5,14 @@ import server/saved_state
 import server/scenarios { wait }
 import ./account { sign_in_by_form, signed_in }
 import ./helpers {
-  balances, close_round, csv_file, end_year, expect_search_finds_all, grant, impose, january, land,
-  lease, open_round, port, Port, Reader, sales, send_rows, held_and_owed, table_rows, void, want,
+  balances, close_round, csv_file, end_year, expect_search_finds_all, grant, held_and_owed, impose,
+  january, land, lease, open_round, port, Port, Reader, sales, send_rows, statement_lines,
+  table_rows, void, want,
 }
 import ./main { play }
 import ./offers { offers_of }
 import ./people { invited }
 import ./market
-import ./quota
 import ./roles { Role }
 import ./species
 
@@ -26,7 +26,7 @@ fn stocked_port() -> Port {
   people
 }
 
-const weeks_rows: [Str] = [
+const weeks_rows: List<Text> = [
   "A1,2027-01-04,pd-340,COD,400",
   "A1,2027-01-04,PD 340,Hake,50",
   ",,,,",
@@ -71,7 +71,7 @@ test "a file is recorded in full and once, even if the server crashes or its dis
   })
 }
 
-const faulty_rows: [Str] = [
+const faulty_rows: List<Text> = [
   "C1,2027-01-06,PD 12,Cod,10",
   "A1,2027-01-04,PD 340,Cod,450",
   "",
@@ -107,14 +107,14 @@ test "if any row can't be recorded, each such row is listed and nothing is saved
 test "a date can have the day first, and then matches the same date written the other way" {
   play(() => {
     Port { office, tern, .. } = stocked_port()
-    rows: [Str] = [
+    rows: List<Text> = [
       "A1,04/01/2027,PD 340,Cod,400",
       "A1,2027-01-04,PD 340,Cod,400",
       "A2,13/01/2027,PD 340,Cod,100",
     ]
     expect send_rows(office, rows) == :recorded(2, 1) and held_and_owed(tern) == (500, 0)
     expect send_rows(office, ["A2,2027-01-13,PD 340,Cod,100", rows[0]]) == :recorded(0, 2)
-    lines = tern.send(Server.quota.mine())?.lines else []
+    lines = statement_lines(tern)
     expect lines[..2].map(it => it.cause)
       == [:landed(january(13), "Admin"), :landed(january(4), "Admin")]
 
@@ -182,7 +182,7 @@ const nothing_saved = "Nothing of week.csv was saved."
 fn upload_and_leave(tab: BrowserTab, second_boat: Str) {
   tab.set_network(:late_request(5s))
   rows = ["A1,04/01/2027,PD 340,Cod,400", "A2,04/01/2027,{second_boat},Cod,100"]
-  choose(tab, "week.csv", sales(rows.map(row => row[..])))
+  choose(tab, "week.csv", sales(rows))
   tab.click("Fleet")
   wait(1m)
   expect tab.title() == "Fleet"
@@ -255,7 +255,7 @@ test "however an officer leaves, they're told of just the files that weren't sav
       tab.set_network(:ok)
       wait(30s)
 
-      notes = (tern.send(Server.quota.mine())?.lines else []).map(line => line.note)
+      notes = statement_lines(tern).map(line => line.note)
       for (name, _) in files {
         if notes.has("{name} {i}") { _ = unsaved.swap_remove(name) } else { _ = unsaved.add(name) }
       }
@@ -425,7 +425,7 @@ test "two equal lots on one note count as one, and two that differ are refused" 
 test "a note's leading zeros don't count, in a file or on the form" with test_tabs {
   play(() => {
     Port { office, tern, .. } = stocked_port()
-    rows: [Str] = ["00123,04/01/2027,PD 340,Cod,600", "123,04/01/2027,PD 340,Cod,600"]
+    rows: List<Text> = ["00123,04/01/2027,PD 340,Cod,600", "123,04/01/2027,PD 340,Cod,600"]
     if each(false, true) {
       expect send_rows(office, rows) == :recorded(1, 1)
     } else {
@@ -450,8 +450,8 @@ test "a run of spaces in a note counts as one, and nothing more is guessed" {
     Port { office, tern, .. } = stocked_port()
     notes = ["SN 7", "SN  7", "SN\u{a0}7", "SN7", "A01", "A1", "0", "000"]
     rows = notes.map(note => "{note},04/01/2027,PD 340,Cod,100")
-    expect send_rows(office, rows.map(row => row[..])) == :recorded(5, 3)
-    lines = tern.send(Server.quota.mine())?.lines else []
+    expect send_rows(office, rows) == :recorded(5, 3)
+    lines = statement_lines(tern)
     expect lines.reversed()[1..].map(line => line.note) == ["SN 7", "SN7", "A01", "A1", "0"]
     expect held_and_owed(tern) == (500, 0)
   })
@@ -510,8 +510,8 @@ test "a file of 5,000 rows is recorded, and one of 5,001 isn't" {
   play(() => {
     Port { office, tern, .. } = port()
     rows = List.filled_by(5_001, i => "N{i},2027-01-04,PD 340,Cod,2")
-    expect send_rows(office, rows.map(row => row[..])) fails e and e.message.contains("5,000 rows")
-    expect send_rows(office, rows[1..].map(row => row[..])) == :recorded(5_000, 0)
+    expect send_rows(office, rows) fails e and e.message.contains("5,000 rows")
+    expect send_rows(office, rows[1..]) == :recorded(5_000, 0)
     expect held_and_owed(tern) == (0, 10_000)
   })
 }
@@ -520,7 +520,7 @@ test "a huge registration or species is a row's problem like any other" {
   play(() => {
     long = "x".repeat(40_000)
     rows = ["A1,2027-01-04,{long},Cod,1", "A2,2027-01-04,PD 9,{long},1"]
-    expect problems(send_rows(port().office, rows.map(row => row[..]))) == [
+    expect problems(send_rows(port().office, rows)) == [
       (2, "No boat is registered as {long[..160]}."),
       (3, "No species is listed as {long[..160]}."),
     ]

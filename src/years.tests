@@ -3,8 +3,8 @@ import test_tabs { css }
 import server/scenarios { TestClient, anonymous, move_clock, wait }
 import ./account { signed_in }
 import ./helpers {
-  balances, close_round, end_year, grant, impose, january, land, lease, open_round, port, Port,
-  send_rows, held_and_owed, tab_abroad, table_rows, void, want,
+  balances, close_round, end_year, grant, held_and_owed, impose, land, lease, open_round, port,
+  Port, send_rows, tab_abroad, table_rows, void, want,
 }
 import ./landings
 import ./main { play }
