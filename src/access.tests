@@ -5,9 +5,9 @@ import server/two_worlds
 import ../share/terms { Kilograms }
 import ./account { joined, mailed_code, signed_in }
 import ./helpers {
-  add_species, balances, Bar, busy_harbor, cancel_round, close_round, csv_file, end_year, grant,
-  harbor, Harbor, impose, january, land, lease, open_round, owner, port, Port, sales, seen_round,
-  send_rows, void, want,
+  add_species, balances, Bar, cancel_round, close_round, csv_file, end_year, Fleet,
+  fleet_without_quota, grant, impose, january, land, lease, open_round, owner, sales, seen_round,
+  send_rows, Traders, traders_in_open_round, traders_with_offers, void, want,
 }
 import ./main { play }
 import ./offers { offers_of }
@@ -66,7 +66,7 @@ fn make_move(client: TestClient, move: Move, seen: Seen<offers.Offer>) -> Reply 
 test "no other owner or visitor can tell that an offer has been made" with scenarios {
   set_time_limit(5m)
   two_worlds.run(play, worlds => {
-    Harbor { ann, bo, .. } = harbor()
+    Traders { ann, bo, .. } = traders_in_open_round()
     _ = worlds.secretly(
       owner: ann,
       outsiders: [copy bo, anonymous()],
@@ -82,7 +82,7 @@ test "no other owner can tell that an offer was added to, changed or withdrawn, 
   set_time_limit(5m)
   secret = each(Move.make, :change, :withdraw)
   two_worlds.run(play, worlds => {
-    Harbor { ann, bo, .. } = harbor()
+    Traders { ann, bo, .. } = traders_in_open_round()
     ann.send(Server.offers.make(1, first_offer))
     seen = Seen.of(offers_of(ann)[0])
     _ = worlds.secretly(
@@ -102,7 +102,7 @@ test "no other owner can tell that an offer was added to, changed or withdrawn, 
 test "after closing, the chart doesn't tell other owners whose offer was whose" with scenarios {
   set_time_limit(5m)
   two_worlds.run(play, worlds => {
-    Harbor { office, ann, bo, cy } = harbor()
+    Traders { office, ann, bo, cy } = traders_in_open_round()
     _ = worlds.secretly_either(
       owner: ann,
       outsiders: [copy cy, anonymous()],
@@ -120,7 +120,7 @@ test "not even an officer can tell what an offer says, or can once they've cance
   set_time_limit(5m)
   is_canceled = each(false, true)
   two_worlds.run(play, except: ["POST /_calls/rounds/close"], worlds => {
-    Harbor { office, ann, .. } = harbor()
+    Traders { office, ann, .. } = traders_in_open_round()
     _ = worlds.secretly_either(
       owner: ann,
       outsiders: [copy office],
@@ -135,7 +135,7 @@ test "an officer can't tell which boat made an offer" with scenarios {
   set_time_limit(5m)
   is_canceled = each(false, true)
   two_worlds.run(play, except: ["POST /_calls/rounds/close"], worlds => {
-    Harbor { office, ann, bo, .. } = harbor()
+    Traders { office, ann, bo, .. } = traders_in_open_round()
     _ = worlds.secretly_either(
       owner: ann,
       outsiders: [copy office],
@@ -149,7 +149,7 @@ test "an officer can't tell which boat made an offer" with scenarios {
 test "changing an owner's account doesn't tell an officer whether they've offered" with scenarios {
   set_time_limit(5m)
   two_worlds.run(play, except: ["POST /_calls/rounds/close"], worlds => {
-    Harbor { office, ann, bo, .. } = harbor()
+    Traders { office, ann, bo, .. } = traders_in_open_round()
     _ = worlds.secretly_either(
       owner: ann,
       outsiders: [copy office],
@@ -170,7 +170,7 @@ test "an officer can't tell that an offer was added to, changed or withdrawn" wi
   set_time_limit(5m)
   secret = each(Move.make, :change, :withdraw)
   two_worlds.run(play, except: ["POST /_calls/rounds/close"], worlds => {
-    Harbor { office, ann, .. } = harbor()
+    Traders { office, ann, .. } = traders_in_open_round()
     ann.send(Server.offers.make(1, first_offer))
     ann.send(Server.offers.make(1, want(10, 1.00)))
     seen = Seen.of(offers_of(ann)[0])
@@ -183,7 +183,7 @@ test "an officer can't tell that an offer was added to, changed or withdrawn" wi
 test "nobody can tell what an offer says in a later week, after a round has traded" with scenarios {
   set_time_limit(5m)
   two_worlds.run(play, except: ["POST /_calls/rounds/close"], worlds => {
-    Harbor { office, ann, bo, .. } = busy_harbor()
+    Traders { office, ann, bo, .. } = traders_with_offers()
     close_round(office, 1)
     round = open_round(office, 1)
     _ = worlds.secretly_either(
@@ -205,7 +205,7 @@ test "an officer who lands a boat's catch can't tell that it has offered all it 
     with scenarios {
   set_time_limit(5m)
   two_worlds.run(play, except: ["POST /_calls/rounds/close"], worlds => {
-    Harbor { office, ann, bo, .. } = harbor()
+    Traders { office, ann, bo, .. } = traders_in_open_round()
     _ = worlds.secretly_either(
       owner: ann,
       outsiders: [copy office],
@@ -226,7 +226,7 @@ test "a reminder doesn't tell an officer that a boat that owes has offered to ta
   set_time_limit(5m)
   owing: List<Text> = each(["ann"], ["ann", "bo"])
   two_worlds.run(play, except: ["POST /_calls/rounds/close"], worlds => {
-    Harbor { office, ann, cy, .. } = harbor()
+    Traders { office, ann, cy, .. } = traders_in_open_round()
     for name in owing { land(office, name, "{name} 0", 1_300) }
     _ = worlds.secretly_either(
       owner: ann,
@@ -247,7 +247,7 @@ test "a reminder doesn't tell an officer that a boat that owes has offered to ta
 test "no owner or visitor can tell who sent a reminder" with scenarios {
   set_time_limit(5m)
   two_worlds.run(play, worlds => {
-    Harbor { office, ann, .. } = harbor()
+    Traders { office, ann, .. } = traders_in_open_round()
     (olga, _) = invited("olga", :officer)
     land(office, "ann", "A1", 1_300)
     _ = worlds.secretly_either(
@@ -271,7 +271,7 @@ test "no other owner or visitor can tell that a boat has landed anything, or owe
   set_time_limit(5m)
   file = csv_file(sales(["A1,2027-01-04,PD ann,Cod,1200"]))
   two_worlds.run(play, worlds => {
-    Harbor { office, bo, .. } = harbor()
+    Traders { office, bo, .. } = traders_in_open_round()
     _ = worlds.secretly(
       owner: office,
       outsiders: [copy bo, anonymous()],
@@ -287,7 +287,7 @@ test "no other owner or visitor can tell that a boat has landed anything, or owe
 
 test "an owner or a visitor can't record, upload or void a landing, or end a year" with scenarios {
   play(() => {
-    Port { office, tern, petrel, .. } = port()
+    Fleet { office, tern, petrel, .. } = fleet_without_quota()
     land(office, "tern", "A1", 300)
     (id, figures) = (id_of(office, "tern"), office.send(Server.years.figures(1)))
     entry = landings.NewLanding { note: "A2", date: january(4), species_id: 1, kilograms: 5 }

@@ -1,8 +1,9 @@
 import test_tabs { css }
 import server/scenarios { anonymous }
 import ./helpers {
-  busy_harbor, cancel_round, close_round, deduct, expect_search_finds_all, grant, harbor, Harbor,
-  impose, lease, open_round, port, Port, Reader, restore, search, table_rows, want,
+  cancel_round, close_round, deduct, expect_search_finds_all, Fleet, fleet_without_quota, grant,
+  impose, lease, open_round, Reader, restore, search, table_rows, Traders, traders_in_open_round,
+  traders_with_offers, want,
 }
 import ./main { play }
 import ./offers
@@ -12,7 +13,7 @@ with scenarios
 test "an officer sees how many boats have offered, and after closing sees every offer"
     with test_tabs {
   play(() => {
-    Harbor { office, ann, .. } = busy_harbor()
+    Traders { office, ann, .. } = traders_with_offers()
     ann.send(Server.offers.make(1, lease(5, 9.00)))
     tab = office.open_tab("/rounds/1")
     expect tab.texts(css(".turnout")) == ["3 boats have made offers."]
@@ -33,7 +34,7 @@ test "an officer sees how many boats have offered, and after closing sees every 
 
 test "the table's search finds who pays or receives, and sums as they're shown" with test_tabs {
   play(() => {
-    Port { office, tern, skua, petrel } = port()
+    Fleet { office, tern, skua, petrel } = fleet_without_quota()
     grant(office, "tern", 1, 300)
     grant(office, "skua", 1, 1_000)
     round = open_round(office, 1)
@@ -56,7 +57,7 @@ test "the table's search finds who pays or receives, and sums as they're shown" 
 test "the table's search finds an offer by all that it shows" with test_tabs {
   set_time_limit(2m)
   play(() => {
-    Harbor { office, cy, .. } = busy_harbor()
+    Traders { office, cy, .. } = traders_with_offers()
     cy.send(Server.offers.make(1, want(1_200, 1_000.00)))
     deduct(office, "bo", 500)
     close_round(office, 1)
@@ -66,7 +67,7 @@ test "the table's search finds an offer by all that it shows" with test_tabs {
 
 test "the spreadsheet says what each boat pays or receives" {
   play(() => {
-    Harbor { office, ann, cy, .. } = harbor()
+    Traders { office, ann, cy, .. } = traders_in_open_round()
     ann.send(Server.offers.make(1, lease(500, 2.00)))
     cy.send(Server.offers.make(1, want(300, 2.40)))
     close_round(office, 1)
@@ -80,7 +81,7 @@ test "the spreadsheet says what each boat pays or receives" {
 
 test "the table and the spreadsheet say how much of a cut offer stood, and why" with test_tabs {
   play(() => {
-    Harbor { office, ann, cy, .. } = harbor()
+    Traders { office, ann, cy, .. } = traders_in_open_round()
     ann.send(Server.offers.make(1, lease(1_000, 2.00)))
     cy.send(Server.offers.make(1, want(1_000, 3.00)))
     deduct(office, "ann", 800)
@@ -102,7 +103,7 @@ test "the table and the spreadsheet say how much of a cut offer stood, and why" 
 
 test "a closed round stays as it stood, whatever then happens to its owners' accounts" {
   play(() => {
-    office = busy_harbor().office
+    office = traders_with_offers().office
     impose(office, "ann", :disabled)
     close_round(office, 1)
     shown = (office.send(Server.market.round(1)), office.send(Server.market.chart(1)))
@@ -119,7 +120,7 @@ test "a closed round stays as it stood, whatever then happens to its owners' acc
 
 test "an officer can't read the offers of an open or a canceled round" {
   play(() => {
-    office = busy_harbor().office
+    office = traders_with_offers().office
     if each(false, true) { cancel_round(office, 1) }
 
     expect office.send(Server.book.entries(1)) fails e and e.message.contains("stay sealed")
@@ -129,7 +130,7 @@ test "an officer can't read the offers of an open or a canceled round" {
 
 test "an owner or a visitor can't read everyone's offers, even after closing" {
   play(() => {
-    Harbor { office, ann, .. } = busy_harbor()
+    Traders { office, ann, .. } = traders_with_offers()
     expect ann.send(Server.book.turnout(1)) fails e and e.kind is :forbidden
     close_round(office, 1)
     expect ann.send(Server.book.entries(1)) fails e and e.kind is :forbidden

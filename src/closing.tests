@@ -4,8 +4,8 @@ import test_tabs { css }
 import server/scenarios { TestClient, anonymous, becomes_true, kill, start, wait }
 import ../share/terms { Side, Terms }
 import ./helpers {
-  Bar, busy_harbor, cancel_round, close_round, deduct, grant, harbor, Harbor, impose, lease,
-  open_round, restore, seen_round, statement_lines, table_rows, want,
+  Bar, cancel_round, close_round, deduct, grant, impose, lease, open_round, restore, seen_round,
+  statement_lines, table_rows, Traders, traders_in_open_round, traders_with_offers, want,
 }
 import ./main { play }
 import ./market
@@ -34,7 +34,7 @@ fn chart() -> List<(Price, Int, Int)> {
 
 test "a round closes by itself at its time, and quota moves" {
   play(() => {
-    Harbor { ann, bo, cy, .. } = busy_harbor()
+    Traders { ann, bo, cy, .. } = traders_with_offers()
     wait(24h - 1m)
     expect price_and_weight(1) is none and held(ann) == 1_000
     wait(1m)
@@ -46,7 +46,7 @@ test "a round closes by itself at its time, and quota moves" {
 
 test "an officer closes a round early, and an owner who is watching sees the price" with test_tabs {
   play(() => {
-    Harbor { office, ann, .. } = busy_harbor()
+    Traders { office, ann, .. } = traders_with_offers()
     (watcher, desk) = (ann.open_tab("/rounds/1"), office.open_tab("/rounds/1"))
     desk.click("Close it now")
     desk.click("Close and settle")
@@ -58,7 +58,7 @@ test "an officer closes a round early, and an owner who is watching sees the pri
 
 test "a round that's closed early, and its trades, are dated when it closed" with test_tabs {
   play(() => {
-    Harbor { office, ann, cy, .. } = harbor()
+    Traders { office, ann, cy, .. } = traders_in_open_round()
     close_round(office, 1)
     round = office.send(Server.rounds.open(1, Clock.now() + 24h * 4))
     ann.send(Server.offers.make(round, lease(500, 2.00)))
@@ -78,7 +78,7 @@ test "a round that's closed early, and its trades, are dated when it closed" wit
 
 test "an owner can't close a round, and an officer can't close one twice" {
   play(() => {
-    Harbor { office, ann, .. } = busy_harbor()
+    Traders { office, ann, .. } = traders_with_offers()
     close = Server.rounds.close(seen_round(office, 1))
     expect ann.send(close) fails e and e.kind is :forbidden
     office.send(close)
@@ -90,7 +90,7 @@ test "an owner can't close a round, and an officer can't close one twice" {
 
 test "a round whose offers don't meet closes with no price" with test_tabs {
   play(() => {
-    Harbor { office, ann, cy, .. } = harbor()
+    Traders { office, ann, cy, .. } = traders_in_open_round()
     ann.send(Server.offers.make(1, lease(500, 2.01)))
     cy.send(Server.offers.make(1, want(500, 2.00)))
     close_round(office, 1)
@@ -101,7 +101,7 @@ test "a round whose offers don't meet closes with no price" with test_tabs {
 
 test "the earlier of two equal offers is filled first, unless it has been changed since" {
   play(() => {
-    Harbor { office, ann, bo, cy } = harbor()
+    Traders { office, ann, bo, cy } = traders_in_open_round()
     bo.send(Server.offers.make(1, lease(300, 2.00)))
     ann.send(Server.offers.make(1, lease(300, 2.00)))
     cy.send(Server.offers.make(1, want(400, 2.00)))
@@ -114,7 +114,7 @@ test "the earlier of two equal offers is filled first, unless it has been change
 
 test "what's deducted while a round is open isn't leased out as well" {
   play(() => {
-    Harbor { office, ann, cy, .. } = harbor()
+    Traders { office, ann, cy, .. } = traders_in_open_round()
     ann.send(Server.offers.make(1, lease(1_000, 2.00)))
     cy.send(Server.offers.make(1, want(1_000, 3.00)))
 
@@ -134,7 +134,7 @@ test "what's deducted while a round is open isn't leased out as well" {
 
 test "a boat's lowest limit stands first, and then its earliest offer" {
   play(() => {
-    Harbor { office, ann, cy, .. } = harbor()
+    Traders { office, ann, cy, .. } = traders_in_open_round()
     for terms in [lease(300, 2.50), lease(400, 1.00), lease(200, 2.50), lease(100, 2.80)] {
       ann.send(Server.offers.make(1, terms))
     }
@@ -150,7 +150,7 @@ test "a boat's lowest limit stands first, and then its earliest offer" {
 
 test "an offer that's cut keeps its place, and isn't cut if the quota is back in time" {
   play(() => {
-    Harbor { office, ann, bo, cy } = harbor()
+    Traders { office, ann, bo, cy } = traders_in_open_round()
     for name in ["ann", "bo"] { deduct(office, name, 500) }
     for owner in [ann, bo] { owner.send(Server.offers.make(1, lease(500, 2.00))) }
     cy.send(Server.offers.make(1, want(400, 2.00)))
@@ -163,8 +163,8 @@ test "an offer that's cut keeps its place, and isn't cut if the quota is back in
 }
 
 // Ann's offer undercuts Bo's.
-fn rival_harbor() -> Harbor {
-  people = harbor()
+fn traders_with_rival_offers() -> Traders {
+  people = traders_in_open_round()
   people.ann.send(Server.offers.make(1, lease(1_000, 1.00)))
   people.bo.send(Server.offers.make(1, lease(600, 2.00)))
   people.cy.send(Server.offers.make(1, want(600, 3.00)))
@@ -174,7 +174,7 @@ fn rival_harbor() -> Harbor {
 test "an officer's, an admin's or a disabled owner's offers lapse, though they're still counted" {
   (bar, is_early) = (each(Bar.made_officer, :made_admin, :disabled), each(false, true))
   play(() => {
-    Harbor { office, bo, cy, .. } = rival_harbor()
+    Traders { office, bo, cy, .. } = traders_with_rival_offers()
     impose(office, "ann", bar)
     expect office.send(Server.book.turnout(1)) == 3
     if is_early { close_round(office, 1) } else { wait(24h) }
@@ -185,7 +185,7 @@ test "an officer's, an admin's or a disabled owner's offers lapse, though they'r
 
 test "an owner whose account is restored before closing keeps their offers, and their places" {
   play(() => {
-    Harbor { office, bo, .. } = rival_harbor()
+    Traders { office, bo, .. } = traders_with_rival_offers()
     impose(office, "ann", each(Bar.made_officer, :made_admin, :disabled))
     bo.send(Server.offers.make(1, lease(400, 1.00)))
     ann = restore(office, "ann")
@@ -196,7 +196,7 @@ test "an owner whose account is restored before closing keeps their offers, and 
 
 test "a round has no price if the only offer to take on lapses" {
   play(() => {
-    office = rival_harbor().office
+    office = traders_with_rival_offers().office
     impose(office, "cy", :disabled)
     close_round(office, 1)
     expect price_and_weight(1) == (none, 0) and chart() == [(1.00, 1_000, 0), (2.00, 1_600, 0)]
@@ -205,7 +205,7 @@ test "a round has no price if the only offer to take on lapses" {
 
 test "a new officer who closes the round sees that their own offer lapsed" with test_tabs {
   play(() => {
-    impose(rival_harbor().office, "ann", :made_officer)
+    impose(traders_with_rival_offers().office, "ann", :made_officer)
     tab = signed_in("ann").open_tab("/rounds/1")
     tab.click("Close it now")
     tab.click("Close and settle")
@@ -221,7 +221,7 @@ test "a new officer who closes the round sees that their own offer lapsed" with 
 
 test "the next round starts empty, with the quota that the last one left" {
   play(() => {
-    Harbor { office, ann, cy, .. } = busy_harbor()
+    Traders { office, ann, cy, .. } = traders_with_offers()
     close_round(office, 1)
     next = open_round(office, 1)
     expect ann.send(Server.offers.make(next, lease(501, 2.00))) fails e
@@ -235,7 +235,7 @@ test "the next round starts empty, with the quota that the last one left" {
 
 test "a round that falls due while the server is down is settled when it starts" {
   play(() => {
-    cy = busy_harbor().cy
+    cy = traders_with_offers().cy
     kill()
     wait(30h)
     start([])
@@ -250,7 +250,7 @@ test "a round that falls due while the server is down is settled when it starts"
 test "a round is settled once and in full, even if the server crashes or its disk fails" {
   set_time_limit(5m)
   play(() => {
-    Harbor { office, ann, bo, cy } = busy_harbor()
+    Traders { office, ann, bo, cy } = traders_with_offers()
     close = Server.rounds.close(seen_round(office, 1))
     same_call = office.with_header("idempotency-key", "closing")
     _ = simulate(() => same_call.post_call(close))
@@ -261,7 +261,7 @@ test "a round is settled once and in full, even if the server crashes or its dis
 
 test "an offer that races the closing is either refused or counted" {
   play(() => {
-    Harbor { office, ann, bo, cy } = harbor()
+    Traders { office, ann, bo, cy } = traders_in_open_round()
     cy.send(Server.offers.make(1, want(900, 3.00)))
     close = Server.rounds.close(seen_round(office, 1))
     simulate(only: [], () => {
@@ -281,7 +281,7 @@ test "an offer that races the closing is either refused or counted" {
 
 test "a deduction that races the closing is either refused or cuts the offer" {
   play(() => {
-    Harbor { office, ann, cy, .. } = harbor()
+    Traders { office, ann, cy, .. } = traders_in_open_round()
     ann.send(Server.offers.make(1, lease(1_000, 2.00)))
     cy.send(Server.offers.make(1, want(1_000, 3.00)))
     entry = quota.NewAdjustment {
@@ -304,7 +304,7 @@ test "a deduction that races the closing is either refused or cuts the offer" {
 
 test "of an owner's offers from several devices at once, only those that they can meet are taken" {
   play(() => {
-    ann = harbor().ann
+    ann = traders_in_open_round().ann
     simulate(only: [], () => {
       replies = tasks.map_index(4, _ => ann.post_call(Server.offers.make(1, lease(400, 2.00))))
       expect replies.count(reply => reply.status() == 200) == 2 and offers_of(ann).size == 2
@@ -327,7 +327,7 @@ test "whatever people do, no quota is made or lost, and each boat's follows its 
 ) {
   set_time_limit(5m)
   play(() => {
-    Harbor { office, ann, bo, cy } = harbor()
+    Traders { office, ann, bo, cy } = traders_in_open_round()
     owners = [ann, bo, cy]
     var round = 1, expected = [1_000, 1_000, 0]
     for step in steps {

@@ -2,8 +2,8 @@ import test_tabs { css }
 import server/scenarios { TestClient }
 import ./account { joined, signed_in }
 import ./helpers {
-  deduct, end_year, expect_search_finds_all, grant, land, owner, port, Reader, Spelling, table_rows,
-  void,
+  deduct, end_year, expect_search_finds_all, fleet_without_quota, grant, land, owner, Reader,
+  Spelling, table_rows, void,
 }
 import ./main { play }
 import ./people { id_of }
@@ -28,7 +28,7 @@ test "an officer registers a newcomer's boat, and corrects its name" with test_t
 
 // Each boat has the most of one figure, and sorting the weights as text would give other orders.
 fn fishing_office() -> TestClient {
-  office = port().office
+  office = fleet_without_quota().office
   grant(office, "tern", 1, 400)
   land(office, "tern", "A1", 530)
   void(office, "tern", 1)

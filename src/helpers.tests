@@ -138,26 +138,27 @@ pub fn want(kilograms: Kilograms, limit: Price) -> Terms {
   Terms { side: :take_on, kilograms, limit }
 }
 
-// Round 1 is open, for cod. Ann and Bo each hold 1,000 kg of it, and Cy has none.
-pub type Harbor {
+// Three owners for a scene about a round, which is already under way.
+pub type Traders {
   pub office: TestClient,
   pub ann: TestClient,
   pub bo: TestClient,
   pub cy: TestClient,
 }
 
-pub fn harbor() -> Harbor {
+// Round 1 is open, for cod. Ann and Bo each hold 1,000 kg of it, and Cy has none.
+pub fn traders_in_open_round() -> Traders {
   office = signed_in("admin")
   (ann, bo, cy) = (owner(office, "ann"), owner(office, "bo"), owner(office, "cy"))
   cod = add_species(office, "Cod")
   for name in ["ann", "bo"] { grant(office, name, cod, 1_000) }
   _ = open_round(office, cod)
-  Harbor { office, ann, bo, cy }
+  Traders { office, ann, bo, cy }
 }
 
 // At £2.50, 900 kg are on offer and 800 are wanted, which beats the 500 at £2.00 and 600 at £3.00.
-pub fn busy_harbor() -> Harbor {
-  people = harbor()
+pub fn traders_with_offers() -> Traders {
+  people = traders_in_open_round()
   people.ann.send(Server.offers.make(1, lease(500, 2.00)))
   people.bo.send(Server.offers.make(1, lease(400, 2.50)))
   people.bo.send(Server.offers.make(1, lease(300, 3.20)))
@@ -167,21 +168,22 @@ pub fn busy_harbor() -> Harbor {
   people
 }
 
-// Cod and hake are listed, as species 1 and 2. There's no round, and nobody has any quota.
-pub type Port {
+// Three named boats, for a scene that gives out its own quota and opens its own rounds.
+pub type Fleet {
   pub office: TestClient,
   pub tern: TestClient,
   pub skua: TestClient,
   pub petrel: TestClient,
 }
 
-pub fn port() -> Port {
+// Cod and hake are listed, as species 1 and 2. There's no round, and nobody has any quota.
+pub fn fleet_without_quota() -> Fleet {
   office = signed_in("admin")
   for name in ["Cod", "Hake"] { _ = add_species(office, name) }
   tern = boat_owner(office, "tern", fleet.Details { name: "Tern", registration: "PD 340" })
   skua = boat_owner(office, "skua", fleet.Details { name: "Skua", registration: "PD 12" })
   petrel = boat_owner(office, "petrel", fleet.Details { name: "Petrel", registration: "PD 9" })
-  Port { office, tern, skua, petrel }
+  Fleet { office, tern, skua, petrel }
 }
 
 // The round as an officer who is about to decide on it sees it now.

@@ -5,8 +5,8 @@ import ./account { joined, signed_in }
 import ./book
 import ./fleet
 import ./helpers {
-  balances, close_round, deduct, end_year, grant, held_and_owed, impose, january, land, lease,
-  open_round, port, Port, seen_round, send_rows, statement_lines, table_rows, void, want,
+  balances, close_round, deduct, end_year, Fleet, fleet_without_quota, grant, held_and_owed, impose,
+  january, land, lease, open_round, seen_round, send_rows, statement_lines, table_rows, void, want,
 }
 import ./main { play }
 import ./offers { offers_of }
@@ -18,7 +18,7 @@ with scenarios
 test "an officer records a landing on a boat's page, and its owner sees what they owe"
     with test_tabs {
   play(() => {
-    Port { office, tern, .. } = port()
+    Fleet { office, tern, .. } = fleet_without_quota()
     grant(office, "tern", 1, 200)
     grant(office, "tern", 2, 100)
     tab = office.open_tab("/fleet/{id_of(office, "tern")}")
@@ -49,7 +49,7 @@ test "an officer records a landing on a boat's page, and its owner sees what the
 
 test "a boat that owes holds nothing, and what it gains pays that off first" {
   play(() => {
-    Port { office, tern, skua, .. } = port()
+    Fleet { office, tern, skua, .. } = fleet_without_quota()
     grant(office, "tern", 1, 200)
     grant(office, "tern", 2, 100)
     grant(office, "skua", 1, 250)
@@ -73,7 +73,7 @@ test "a boat that owes holds nothing, and what it gains pays that off first" {
 
 test "owing gives no priority in a round, and quota that's been leased out can't be landed" {
   play(() => {
-    Port { office, tern, skua, petrel } = port()
+    Fleet { office, tern, skua, petrel } = fleet_without_quota()
     land(office, "tern", "A1", 300)
     grant(office, "skua", 1, 300)
     round = open_round(office, 1)
@@ -88,7 +88,7 @@ test "owing gives no priority in a round, and quota that's been leased out can't
 
 test "a note has one landing of each species, whatever its capitals and outer spaces" {
   play(() => {
-    Port { office, tern, skua, .. } = port()
+    Fleet { office, tern, skua, .. } = fleet_without_quota()
     land(office, "tern", "Bé 7", 400)
     for note in ["Bé 7", " BÉ 7\u{a0}", "be\u{301} 7"] {
       for name in ["tern", "skua"] {
@@ -130,7 +130,7 @@ test "each note counts once, however it's written and sent, and is kept as it fi
 ) {
   set_time_limit(2m)
   play(() => {
-    Port { office, tern, .. } = port()
+    Fleet { office, tern, .. } = fleet_without_quota()
     (first, second, third) = (writings[0], writings[1], writings[2])
     count = distinct_notes.size
     if is_form_first {
@@ -156,7 +156,7 @@ test "each note counts once, however it's written and sent, and is kept as it fi
 
 test "a landing is recorded for a disabled owner, but not for an officer's own boat" {
   play(() => {
-    office = port().office
+    office = fleet_without_quota().office
     impose(office, "skua", :disabled)
     impose(office, "tern", :made_officer)
     officer = signed_in("tern")
@@ -169,7 +169,7 @@ test "a landing is recorded for a disabled owner, but not for an officer's own b
 
 test "a landing needs a boat and a species that are listed" {
   play(() => {
-    office = port().office
+    office = fleet_without_quota().office
     _ = joined("ann")
     expect land(office, "ann", "A1", 10) fails e and e.message == "There's no such boat."
     expect land(office, "tern", "A1", 10, species: 3) fails e
@@ -179,7 +179,7 @@ test "a landing needs a boat and a species that are listed" {
 
 test "a landing counts whatever its date, and its line shows that" with test_tabs {
   play(() => {
-    Port { office, tern, .. } = port()
+    Fleet { office, tern, .. } = fleet_without_quota()
     for text in ["9999-12-31", "0001-01-01"] {
       date = time.Date.parse(text) else panic("that's a date")
       entry = NewLanding { note: text, date, species_id: 1, kilograms: 10 }
@@ -195,7 +195,7 @@ test "a landing counts whatever its date, and its line shows that" with test_tab
 
 test "a landing that races the closing cuts the offer, or else is owed" {
   play(() => {
-    Port { office, tern, skua, .. } = port()
+    Fleet { office, tern, skua, .. } = fleet_without_quota()
     grant(office, "tern", 1, 1_000)
     round = open_round(office, 1)
     tern.send(Server.offers.make(round, lease(1_000, 2.00)))
@@ -213,7 +213,7 @@ test "a landing that races the closing cuts the offer, or else is owed" {
 
 test "a deduction isn't a landing, whatever its reason, and the offer beside it stands" {
   play(() => {
-    Port { office, tern, .. } = port()
+    Fleet { office, tern, .. } = fleet_without_quota()
     grant(office, "tern", 1, 1_000)
     deduct(office, "tern", 300, reason: "Landed")
     tern.send(Server.offers.make(open_round(office, 1), lease(700, 2.00)))
@@ -229,7 +229,7 @@ test "a deduction isn't a landing, whatever its reason, and the offer beside it 
 
 test "an officer finds a landing by its note and voids it, which frees the note" with test_tabs {
   play(() => {
-    Port { office, tern, .. } = port()
+    Fleet { office, tern, .. } = fleet_without_quota()
     grant(office, "tern", 1, 400)
     land(office, "tern", "A1", 530)
     land(office, "tern", "B2", 7, species: 2)
@@ -259,7 +259,7 @@ test "an officer finds a landing by its note and voids it, which frees the note"
 test "only a voided landing is marked, for its owner and an officer, even in a later year"
     with test_tabs {
   play(() => {
-    Port { office, tern, skua, .. } = port()
+    Fleet { office, tern, skua, .. } = fleet_without_quota()
     grant(office, "tern", 1, 400)
     land(office, "tern", "A1", 530)
     land(office, "skua", "B1", 10)
@@ -280,7 +280,7 @@ test "only a voided landing is marked, for its owner and an officer, even in a l
 
 test "a voiding pays off what's owed first, and the same landing can be recorded again" {
   play(() => {
-    Port { office, tern, .. } = port()
+    Fleet { office, tern, .. } = fleet_without_quota()
     land(office, "tern", "A1", 100)
     land(office, "tern", "A2", 30)
     void(office, "tern", 1)
@@ -292,7 +292,7 @@ test "a voiding pays off what's owed first, and the same landing can be recorded
 
 test "only a landing can be voided, and not by an officer whose boat it is" {
   play(() => {
-    office = port().office
+    office = fleet_without_quota().office
     for note in ["A1", "A2"] { land(office, "tern", note, 100) }
     void(office, "tern", 1)
     for (name, number) in [("tern", 3), ("tern", 4), ("skua", 1)] {
@@ -306,7 +306,7 @@ test "only a landing can be voided, and not by an officer whose boat it is" {
 
 test "a landing that's recorded or voided by several officers at once counts once" {
   play(() => {
-    Port { office, tern, .. } = port()
+    Fleet { office, tern, .. } = fleet_without_quota()
     id = id_of(office, "tern")
     entry = NewLanding { note: "A1", date: january(4), species_id: 1, kilograms: 100 }
     simulate(only: [], () => {

@@ -2,8 +2,8 @@ import test_tabs { css }
 import server/scenarios { anonymous, wait }
 import ./account { joined, signed_in }
 import ./helpers {
-  add_species, busy_harbor, cancel_round, close_round, expect_search_finds_all, harbor, Harbor,
-  lease, open_round, Reader, search, table_rows, want,
+  add_species, cancel_round, close_round, expect_search_finds_all, lease, open_round, Reader,
+  search, table_rows, Traders, traders_in_open_round, traders_with_offers, want,
 }
 import ./main { play }
 import ./offers
@@ -12,7 +12,7 @@ with scenarios
 
 test "a visitor sees a round's chart and its figures, once it has closed" with test_tabs {
   play(() => {
-    office = busy_harbor().office
+    office = traders_with_offers().office
     expect anonymous().send(Server.market.chart(1)).is_empty()
     close_round(office, 1)
     tab = anonymous().open_tab("/rounds/1")
@@ -43,7 +43,7 @@ test "a visitor sees a round's chart and its figures, once it has closed" with t
 
 test "a tie between prices is explained" with test_tabs {
   play(() => {
-    Harbor { office, ann, cy, .. } = harbor()
+    Traders { office, ann, cy, .. } = traders_in_open_round()
     ann.send(Server.offers.make(1, lease(100, 2.00)))
     cy.send(Server.offers.make(1, want(100, 5.00)))
     close_round(office, 1)
@@ -54,7 +54,7 @@ test "a tie between prices is explained" with test_tabs {
 
 test "a round with no offers has no chart" with test_tabs {
   play(() => {
-    close_round(harbor().office, 1)
+    close_round(traders_in_open_round().office, 1)
     tab = anonymous().open_tab("/rounds/1")
     expect tab.has_text(css("main"), "No offers met") and tab.count(css("figure")) == 0
   })
@@ -62,8 +62,8 @@ test "a round with no offers has no chart" with test_tabs {
 
 // Cod goes for £2.50, is canceled, goes for £3.10 and then £2.90, and is open again. Hake has one
 // round, with no trade.
-fn six_rounds() -> Harbor {
-  people = busy_harbor()
+fn six_rounds() -> Traders {
+  people = traders_with_offers()
   wait(24h)
   cancel_round(people.office, open_round(people.office, 1))
   prices: List<Price> = [3.10, 2.90]
@@ -97,7 +97,7 @@ test "the results list every round that's over, with the owner's own part in eac
 test "an owner who is watching the results gets their own column with their first trade"
     with test_tabs {
   play(() => {
-    Harbor { office, ann, .. } = busy_harbor()
+    Traders { office, ann, .. } = traders_with_offers()
     close_round(office, open_round(office, add_species(office, "Hake")))
     tab = ann.open_tab("/results")
     expect search(tab, "Results", "kg") == ["Hake | 2 | Mar 1, 2027 | No trade | 0 kg"]
@@ -139,7 +139,7 @@ test "the market shows each species' latest price, and how it has moved" with te
 
 test "one species' offers, quota and prices don't show on another's round" with test_tabs {
   play(() => {
-    Harbor { office, ann, .. } = six_rounds()
+    Traders { office, ann, .. } = six_rounds()
     wait(1m)
     hake_round = open_round(office, 2)
     ann.send(Server.offers.make(6, lease(10, 2.00)))

@@ -1,7 +1,10 @@
 import test_tabs { BrowserTab, css }
 import server/scenarios { TestClient, anonymous, becomes_true, wait }
 import ./account { joined }
-import ./helpers { busy_harbor, cancel_round, close_round, deduct, harbor, Harbor, lease, want }
+import ./helpers {
+  cancel_round, close_round, deduct, lease, Traders, traders_in_open_round, traders_with_offers,
+  want,
+}
 import ./main { play }
 
 with scenarios
@@ -24,7 +27,7 @@ pub fn fill_in_offer(tab: BrowserTab, side: Str, kilograms: Str, limit: Str) {
 test "an owner makes, changes and withdraws offers, and sees what they've committed"
     with test_tabs {
   play(() => {
-    tab = harbor().ann.open_tab("/rounds/1")
+    tab = traders_in_open_round().ann.open_tab("/rounds/1")
     fill_in_offer(tab, "Lease out", "600", "2.50")
     expect tab.texts(css("output")) == ["If it's all filled, you'll receive at least £1,500.00."]
     tab.click("Make a sealed offer")
@@ -56,7 +59,7 @@ fn warning(excess: Str) -> List<Text> {
 
 test "an owner who is watching is warned when a deduction leaves their offer short" with test_tabs {
   play(() => {
-    Harbor { office, ann, .. } = harbor()
+    Traders { office, ann, .. } = traders_in_open_round()
     ann.send(Server.offers.make(1, lease(1_000, 2.00)))
     tab = ann.open_tab("/rounds/1")
     expect tab.count(css(".alert")) == 0
@@ -68,7 +71,7 @@ test "an owner who is watching is warned when a deduction leaves their offer sho
 
 test "an owner whose offers are short can take on, withdraw, and make them fit" with test_tabs {
   play(() => {
-    Harbor { office, ann, .. } = harbor()
+    Traders { office, ann, .. } = traders_in_open_round()
     for terms in [lease(600, 2.00), lease(400, 2.50)] { ann.send(Server.offers.make(1, terms)) }
     deduct(office, "ann", 900)
     shrink = Server.offers.change(1, 1, Edit.of(lease(600, 2.00), lease(100, 2.00)))
@@ -92,7 +95,7 @@ test "a mistake in an offer is explained, and what was typed stays" with test_ta
     ("1001", "2", "You have 1,000 kg left to lease out."),
   )
   play(() => {
-    ann = harbor().ann
+    ann = traders_in_open_round().ann
     tab = ann.open_tab("/rounds/1")
     fill_in_offer(tab, "Lease out", kilograms, limit)
     tab.click("Make a sealed offer")
@@ -103,7 +106,7 @@ test "a mistake in an offer is explained, and what was typed stays" with test_ta
 
 test "an offer is made once, whatever the network does" with test_tabs {
   play(() => {
-    ann = harbor().ann
+    ann = traders_in_open_round().ann
     tab = ann.open_tab("/rounds/1")
     fill_in_offer(tab, "Lease out", "100", "2")
     tab.set_network(each(:lost_request(1), :lost_reply(1), :repeat(5s)))
@@ -115,7 +118,7 @@ test "an offer is made once, whatever the network does" with test_tabs {
 
 test "an offer that arrives just too late is refused, and its owner is told" with test_tabs {
   play(() => {
-    Harbor { office, ann, .. } = harbor()
+    Traders { office, ann, .. } = traders_in_open_round()
     tab = ann.open_tab("/rounds/1")
     fill_in_offer(tab, "Lease out", "100", "2")
     tab.set_network(:late_request(2s))
@@ -129,7 +132,7 @@ test "an offer that arrives just too late is refused, and its owner is told" wit
 
 test "a weight can be typed as the page writes it" with test_tabs {
   play(() => {
-    ann = harbor().ann
+    ann = traders_in_open_round().ann
     tab = ann.open_tab("/rounds/1")
     fill_in_offer(tab, "Lease out", "1,000", "2.5")
     tab.click("Make a sealed offer")
@@ -139,7 +142,7 @@ test "a weight can be typed as the page writes it" with test_tabs {
 
 test "those who can't make an offer get no form, and are told why" with test_tabs {
   play(() => {
-    office = harbor().office
+    office = traders_in_open_round().office
     (client, words) = each(
       (anonymous(), "Sign in to make an offer"),
       (joined("di"), "once the office has registered your boat"),
@@ -154,7 +157,7 @@ test "those who can't make an offer get no form, and are told why" with test_tab
 
 test "an owner's offers together can't lease out more than they hold" {
   play(() => {
-    ann = harbor().ann
+    ann = traders_in_open_round().ann
     ann.send(Server.offers.make(1, lease(600, 2.00)))
     expect ann.send(Server.offers.make(1, lease(401, 3.00))) fails e
       and e.message == "You have 400 kg left to lease out."
@@ -169,7 +172,7 @@ test "an owner's offers together can't lease out more than they hold" {
 
 test "an owner can be on both sides, unless that could trade with themselves" {
   play(() => {
-    ann = harbor().ann
+    ann = traders_in_open_round().ann
     ann.send(Server.offers.make(1, lease(100, 3.00)))
     expect ann.send(Server.offers.make(1, want(100, 3.00))) fails e
       and e.message == "That could trade with your own offer. Choose a limit below £3.00."
@@ -181,7 +184,7 @@ test "an owner can be on both sides, unless that could trade with themselves" {
 
 test "an eleventh offer is refused" {
   play(() => {
-    cy = harbor().cy
+    cy = traders_in_open_round().cy
     for _ in 0..10 { cy.send(Server.offers.make(1, want(10, 2.00))) }
     expect cy.send(Server.offers.make(1, want(10, 2.00))) fails e
       and e.message.contains("10 offers")
@@ -190,7 +193,7 @@ test "an eleventh offer is refused" {
 
 test "a visitor, an officer and someone with no boat can't make an offer" {
   play(() => {
-    (office, offer) = (harbor().office, Server.offers.make(1, want(10, 2.00)))
+    (office, offer) = (traders_in_open_round().office, Server.offers.make(1, want(10, 2.00)))
     expect anonymous().send(offer) fails e and e.kind is :signed_out
     expect office.send(offer) fails e and e.message.starts_with("Officers run the exchange")
     expect joined("di").send(offer) fails e and e.message.contains("registered your boat")
@@ -199,7 +202,7 @@ test "a visitor, an officer and someone with no boat can't make an offer" {
 
 test "nobody changes or withdraws another's offer, or their own from an old screen" {
   play(() => {
-    Harbor { ann, bo, .. } = harbor()
+    Traders { ann, bo, .. } = traders_in_open_round()
     ann.send(Server.offers.make(1, lease(600, 2.00)))
     withdraw = Server.offers.withdraw(Seen.of(offers_of(ann)[0]))
     cheapen = Server.offers.change(1, 1, Edit.of(lease(600, 2.00), lease(600, 0.01)))
@@ -215,7 +218,7 @@ test "nobody changes or withdraws another's offer, or their own from an old scre
 
 test "an offer can't be made, changed or withdrawn once its round is over" {
   play(() => {
-    Harbor { office, ann, .. } = harbor()
+    Traders { office, ann, .. } = traders_in_open_round()
     ann.send(Server.offers.make(1, lease(600, 2.00)))
     seen = Seen.of(offers_of(ann)[0])
     refusal = each("Round 1 has closed.", "Round 1 has been canceled.")
@@ -232,7 +235,7 @@ test "an offer can't be made, changed or withdrawn once its round is over" {
 
 test "each owner sees what became of their own offers, and why" with test_tabs {
   play(() => {
-    Harbor { office, ann, bo, cy } = busy_harbor()
+    Traders { office, ann, bo, cy } = traders_with_offers()
     close_round(office, 1)
     result = css(".own-result h2, .own-result small, .own-result .badge")
     expect ann.open_tab("/rounds/1", browser: "ann").texts(result) == [
@@ -262,7 +265,7 @@ test "each owner sees what became of their own offers, and why" with test_tabs {
 
 test "an owner whose offer met no other is told so" with test_tabs {
   play(() => {
-    Harbor { office, ann, .. } = harbor()
+    Traders { office, ann, .. } = traders_in_open_round()
     ann.send(Server.offers.make(1, lease(600, 2.00)))
     close_round(office, 1)
     expect ann.open_tab("/rounds/1").texts(css(".own-result h2, .own-result small"))
@@ -272,7 +275,7 @@ test "an owner whose offer met no other is told so" with test_tabs {
 
 test "an owner whose offers were cut sees how much of each stood, and why" with test_tabs {
   play(() => {
-    Harbor { office, bo, .. } = busy_harbor()
+    Traders { office, bo, .. } = traders_with_offers()
     deduct(office, "bo", 800)
     close_round(office, 1)
     expect bo.open_tab("/rounds/1")

@@ -4,9 +4,9 @@ import server/scenarios { move_clock, wait }
 import ../share/amounts { held_or_owed, signed_kg }
 import ./account { joined, signed_in }
 import ./helpers {
-  add_species, busy_harbor, close_round, deduct, end_year, expect_search_finds_all, grant, harbor,
-  Harbor, held_and_owed, land, lease, open_round, owner, port, Port, Reader, search, send_rows,
-  statement_lines, table_rows, void, want,
+  add_species, close_round, deduct, end_year, expect_search_finds_all, Fleet, fleet_without_quota,
+  grant, held_and_owed, land, lease, open_round, owner, Reader, search, send_rows, statement_lines,
+  table_rows, Traders, traders_in_open_round, traders_with_offers, void, want,
 }
 import ./main { play }
 import ./offers
@@ -79,7 +79,7 @@ test "nobody gives themselves quota, even once they're an officer" {
 
 test "trades are on the statement, in order, for the owner and for officers" with test_tabs {
   play(() => {
-    Harbor { office, bo, cy, .. } = busy_harbor()
+    Traders { office, bo, cy, .. } = traders_with_offers()
     wait(25h)
     grant(office, "bo", 1, 50)
     expected: List<Text> = [
@@ -99,7 +99,7 @@ test "trades are on the statement, in order, for the owner and for officers" wit
 
 test "a statement's search finds the lines that show what was typed" with test_tabs {
   play(() => {
-    Port { office, tern, skua, .. } = port()
+    Fleet { office, tern, skua, .. } = fleet_without_quota()
     grant(office, "tern", 1, 1_000)
     round = open_round(office, 1)
     tern.send(Server.offers.make(round, lease(100, 2.00)))
@@ -123,7 +123,7 @@ test "a statement's search finds the lines that show what was typed" with test_t
 test "a statement's search finds every kind of line by all that it shows" with test_tabs {
   set_time_limit(2m)
   play(() => {
-    people = harbor()
+    people = traders_in_open_round()
     close_round(people.office, 1)
     land(people.office, "ann", "Sé  7", 1_200)
     grant(people.office, "ann", 1, 3_000)
@@ -137,7 +137,7 @@ test "a statement's search finds every kind of line by all that it shows" with t
 // The store's time stands still through a small step back, and follows a large one.
 test "a deduction follows the trade that it rests on, even if the server's clock was set back" {
   play(() => {
-    Harbor { office, cy, .. } = busy_harbor()
+    Traders { office, cy, .. } = traders_with_offers()
     move_clock(-30s)
     close_round(office, 1)
     move_clock(each(0s, -1h))
@@ -156,7 +156,7 @@ test "a deduction follows the trade that it rests on, even if the server's clock
 
 test "a species keeps its own lines and balances when its name passes to another" {
   play(() => {
-    Port { office, tern, skua, .. } = port()
+    Fleet { office, tern, skua, .. } = fleet_without_quota()
     grant(office, "tern", 1, 1_000)
     round = open_round(office, 1)
     tern.send(Server.offers.make(round, lease(400, 2.00)))
@@ -187,7 +187,7 @@ fn figures(rows: [Text]) -> List<Text> {
 
 test "sorted by date, one upload's landings are in the order that they happened" with test_tabs {
   play(() => {
-    Port { office, tern, .. } = port()
+    Fleet { office, tern, .. } = fleet_without_quota()
     grant(office, "tern", 1, 1_000)
     _ = send_rows(office, [
       "A1,04/01/2027,PD 340,Cod,100",
@@ -229,7 +229,7 @@ table Jump     | by: Duration {
 }
 
 // Changes Ann's quota of a species, and returns each change. Bo takes the other side of a trade.
-fn bring_about(people: Harbor, event: Event, species_id: Int, kilograms: Kilograms) -> List<Int> {
+fn bring_about(people: Traders, event: Event, species_id: Int, kilograms: Kilograms) -> List<Int> {
   if event is :year_ended {
     (held, _) = held_and_owed(people.ann, species_id)
     end_year(people.office, species_id)
@@ -278,7 +278,7 @@ test "a statement has each species' changes as they happened, whatever the clock
 ) with test_tabs {
   set_time_limit(2m)
   play(() => {
-    people = harbor()
+    people = traders_in_open_round()
     close_round(people.office, 1)
     hake = add_species(people.office, "Hake")
     for name in ["ann", "bo"] { grant(people.office, name, hake, 1_000) }

@@ -7,8 +7,8 @@ import server/scenarios {
 }
 import ./account { signed_in }
 import ./helpers {
-  Bar, cancel_round, close_round, grant, held_and_owed, impose, land, lease, open_round, port, Port,
-  seen_round, want,
+  Bar, cancel_round, close_round, Fleet, fleet_without_quota, grant, held_and_owed, impose, land,
+  lease, open_round, seen_round, want,
 }
 import ./main { play }
 import ./offers { offers_of }
@@ -18,8 +18,8 @@ import ./people { invited }
 with scenarios
 
 // Round 1 is open for cod, and Tern owes 300 kg of it.
-fn owing_port() -> Port {
-  people = port()
+fn fleet_with_debt() -> Fleet {
+  people = fleet_without_quota()
   land(people.office, "tern", "A1", 300)
   _ = open_round(people.office, 1)
   people
@@ -49,7 +49,7 @@ fn moment(text: Str) -> Moment { time.parse(text) else panic("that's a time") }
 test "each boat that owes is told its own figure, once in each round" {
   play(() => {
     move_clock(moment("2027-01-09T09:00:00Z") - Clock.now())
-    Port { office, .. } = port()
+    Fleet { office, .. } = fleet_without_quota()
     land(office, "tern", "A1", 300)
     land(office, "skua", "A2", 1_250)
     grant(office, "petrel", 1, 500)
@@ -88,7 +88,7 @@ test "each boat that owes is told its own figure, once in each round" {
 
 test "a reminder with nobody to remind is refused, and can be sent later" {
   play(() => {
-    office = port().office
+    office = fleet_without_quota().office
     grant(office, "tern", 1, 200)
     (round, since) = (open_round(office, 1), checkpoint())
     expect remind(office, round) fails e and e.message == "There's nobody to remind."
@@ -102,7 +102,7 @@ test "a reminder with nobody to remind is refused, and can be sent later" {
 
 test "officers and disabled owners are neither reminded nor counted" {
   play(() => {
-    office = port().office
+    office = fleet_without_quota().office
     for name in ["tern", "skua", "petrel"] { land(office, name, name, 100) }
     impose(office, "skua", :disabled)
     impose(office, "petrel", each(Bar.made_officer, :made_admin))
@@ -120,7 +120,7 @@ test "officers and disabled owners are neither reminded nor counted" {
 
 test "only an offer to take on, in that round, spares a boat the mail, and it's still counted" {
   play(() => {
-    Port { office, tern, skua, petrel } = owing_port()
+    Fleet { office, tern, skua, petrel } = fleet_with_debt()
     grant(office, "skua", 1, 50)
     skua.send(Server.offers.make(1, lease(50, 2.00)))
     land(office, "skua", "A2", 70)
@@ -140,7 +140,7 @@ test "only an offer to take on, in that round, spares a boat the mail, and it's 
 
 test "a boat that has offered for its debt is counted with the others, and only they are mailed" {
   play(() => {
-    (Port { office, tern, .. }, since) = (owing_port(), checkpoint())
+    (Fleet { office, tern, .. }, since) = (fleet_with_debt(), checkpoint())
     land(office, "skua", "A2", 20)
     land(office, "petrel", "A3", 900)
     tern.send(Server.offers.make(1, want(300, 2.00)))
@@ -154,7 +154,7 @@ test "a boat that has offered for its debt is counted with the others, and only 
 // To refuse it would tell the officer that Tern has offered.
 test "a reminder is accepted even if every boat that owes has offered" {
   play(() => {
-    (Port { office, tern, .. }, since) = (owing_port(), checkpoint())
+    (Fleet { office, tern, .. }, since) = (fleet_with_debt(), checkpoint())
     tern.send(Server.offers.make(1, want(300, 2.00)))
     remind(office)
     expect boats_counted(office) == 1 and reminded(since).is_empty()
@@ -165,7 +165,7 @@ test "every officer sees who sent the reminder in place of the button, and nobod
     with test_tabs {
   set_time_limit(2m)
   play(() => {
-    Port { office, tern, .. } = port()
+    Fleet { office, tern, .. } = fleet_without_quota()
     _ = open_round(office, 1)
     (olga, _) = invited("olga", :officer)
     (tab, other_tab) = (olga.open_tab("/rounds/1"), office.open_tab("/rounds/1"))
@@ -194,7 +194,7 @@ test "every officer sees who sent the reminder in place of the button, and nobod
 
 test "an owner or a visitor can't send a reminder, or ask about one" {
   play(() => {
-    (Port { office, tern, .. }, since) = (owing_port(), checkpoint())
+    (Fleet { office, tern, .. }, since) = (fleet_with_debt(), checkpoint())
     for is_sent in [false, true] {
       if is_sent { remind(office) }
       for (client, status) in [(copy tern, 403), (anonymous(), 401)] {
@@ -211,7 +211,7 @@ type Ending = closed | canceled | due
 
 test "a reminder is refused for a round that's over, past its closing time or unknown" {
   play(() => {
-    (office, since) = (owing_port().office, checkpoint())
+    (office, since) = (fleet_with_debt().office, checkpoint())
     ending = each(Ending.closed, :canceled, :due)
     match ending {
       :closed => close_round(office, 1)
@@ -231,7 +231,7 @@ test "a reminder is refused for a round that's over, past its closing time or un
 
 test "of two officers who send the reminder at the same moment, one is refused" {
   play(() => {
-    officers = [owing_port().office, invited("olga", :officer).0]
+    officers = [fleet_with_debt().office, invited("olga", :officer).0]
     since = checkpoint()
     simulate(only: [], () => {
       told = tasks.map(officers, officer => officer.post_call(Server.reminders.send(1)).status())
@@ -245,7 +245,7 @@ test "of two officers who send the reminder at the same moment, one is refused" 
 test "a reminder outlasts the relay's outage and a restart, with the figures that it was sent with" {
   set_time_limit(5m)
   play(() => {
-    (office, since) = (owing_port().office, checkpoint())
+    (office, since) = (fleet_with_debt().office, checkpoint())
     land(office, "skua", "A2", 10)
     closes_at = moment("2027-03-05T07:05:00Z")
     _ = office.send(
@@ -275,7 +275,7 @@ test "a reminder outlasts the relay's outage and a restart, with the figures tha
 test "an owner gets one message, even if the server crashes or its disk or the relay fails" {
   set_time_limit(5m)
   play(() => {
-    (office, since) = (owing_port().office, checkpoint())
+    (office, since) = (fleet_with_debt().office, checkpoint())
     simulate(() => {
       _ = office.post_call(Server.reminders.send(1))
       wait(1s)

@@ -1,7 +1,7 @@
 import server/scenarios { Checkpoint, checkpoint, kill, last_as_reply, set_peer, start, wait }
 import ./helpers {
-  busy_harbor, cancel_round, close_round, grant, harbor, Harbor, held_and_owed, land, lease,
-  open_round, port, Port, want,
+  cancel_round, close_round, Fleet, fleet_without_quota, grant, held_and_owed, land, lease,
+  open_round, Traders, traders_in_open_round, traders_with_offers, want,
 }
 import ./main { play }
 import ./offers
@@ -21,7 +21,7 @@ fn last_mail(since: Checkpoint, name: Str) -> Text {
 
 test "each owner who made offers gets one mail with the price, unless they've been disabled" {
   play(() => {
-    (office, since) = (busy_harbor().office, checkpoint())
+    (office, since) = (traders_with_offers().office, checkpoint())
     office.send(Server.people.set_disabled(id_of(office, "ann"), true))
     wait(25h)
     expect ["ann", "bo", "cy"].map(name => mail_count(since, name)) == [0, 1, 1]
@@ -36,7 +36,7 @@ test "each owner who made offers gets one mail with the price, unless they've be
 
 test "only those who made offers are told of a round that came to nothing" {
   play(() => {
-    Harbor { office, ann, .. } = harbor()
+    Traders { office, ann, .. } = traders_in_open_round()
     ann.send(Server.offers.make(1, lease(100, 2.00)))
     (since, is_canceled) = (checkpoint(), each(false, true))
     if is_canceled { cancel_round(office, 1) } else { close_round(office, 1) }
@@ -64,8 +64,8 @@ fn subjects(since: Checkpoint) -> List<List<Text>> {
 
 // Tern owes 300 kg of cod, and Skua offers its 500 kg in round 1. The relay is down, and the
 // round's reminder is waiting for it.
-fn port_with_reminder_waiting() -> Port {
-  people = port()
+fn fleet_with_reminder_waiting() -> Fleet {
+  people = fleet_without_quota()
   land(people.office, "tern", "A1", 300)
   grant(people.office, "skua", 1, 500)
   people.skua.send(Server.offers.make(open_round(people.office, 1), lease(500, 2.00)))
@@ -78,7 +78,7 @@ test "a reminder waits for the relay however long it takes, and a notice for onl
   set_time_limit(5m)
   (outage, skuas): (Duration, List<Text>) = each((48h, ["Round 1 is over"]), (120h, []))
   play(() => {
-    office = port_with_reminder_waiting().office
+    office = fleet_with_reminder_waiting().office
     since = checkpoint()
     close_round(office, 1)
     wait(outage)
@@ -90,7 +90,7 @@ test "a reminder waits for the relay however long it takes, and a notice for onl
 
 test "both kinds of mail outlast a restart, and the round goes on" {
   play(() => {
-    Port { office, tern, skua, petrel } = port_with_reminder_waiting()
+    Fleet { office, tern, skua, petrel } = fleet_with_reminder_waiting()
     petrel.send(Server.offers.make(open_round(office, 2), want(10, 1.00)))
     cancel_round(office, 2)
     (owners, since) = ([copy tern, copy skua, petrel], checkpoint())

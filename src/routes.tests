@@ -4,7 +4,8 @@ import calls { Edit, Seen }
 import server/scenarios { TestClient, anonymous, checkpoint, kill, start, wait }
 import ../share/terms { Cut, Level, Price, Side, Terms }
 import ./helpers {
-  add_species, Bar, cancel_round, close_round, harbor, Harbor, impose, january, restore, send_rows,
+  add_species, Bar, cancel_round, close_round, impose, january, restore, send_rows, Traders,
+  traders_in_open_round,
 }
 import ./main { play }
 import ./people { id_of }
@@ -453,7 +454,7 @@ test "so it does while landings are recorded and voided, and years end" (
 
 fn play_weeks(weeks: [(Week, Chores)]) {
   play(() => {
-    Harbor { office, ann, bo, cy } = harbor()
+    Traders { office, ann, bo, cy } = traders_in_open_round()
     _ = add_species(office, "Hake")
     model = Model { held: Map.of([Person.ann, :bo], person => ((person, Fish.cod), 4)) }
     var run = Run { office, owners: [ann, bo, cy], model, fish: :hake }

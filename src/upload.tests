@@ -5,9 +5,9 @@ import server/saved_state
 import server/scenarios { wait }
 import ./account { sign_in_by_form, signed_in }
 import ./helpers {
-  balances, close_round, csv_file, end_year, expect_search_finds_all, grant, held_and_owed, impose,
-  january, land, lease, open_round, port, Port, Reader, sales, send_rows, statement_lines,
-  table_rows, void, want,
+  balances, close_round, csv_file, end_year, expect_search_finds_all, Fleet, fleet_without_quota,
+  grant, held_and_owed, impose, january, land, lease, open_round, Reader, sales, send_rows,
+  statement_lines, table_rows, void, want,
 }
 import ./main { play }
 import ./offers { offers_of }
@@ -19,8 +19,8 @@ import ./species
 with scenarios
 
 // Tern holds 1,000 kg of cod, and Skua 500.
-fn stocked_port() -> Port {
-  people = port()
+fn fleet_with_quota() -> Fleet {
+  people = fleet_without_quota()
   grant(people.office, "tern", 1, 1_000)
   grant(people.office, "skua", 1, 500)
   people
@@ -34,14 +34,14 @@ const weeks_rows: List<Text> = [
   `"B7, part 2",2027-01-05,PD 12,Cod,100`,
 ]
 
-fn has_weeks_landings(people: Port) -> Bool {
+fn has_weeks_landings(people: Fleet) -> Bool {
   (balances(people.tern), held_and_owed(people.tern, 2), balances(people.skua))
     == ([1_000, 600], (0, 50), [500, 400])
 }
 
 test "a file's new rows are recorded, and sending it again records nothing" {
   play(() => {
-    people = stocked_port()
+    people = fleet_with_quota()
     plain = sales(weeks_rows)
     file = csv_file(each(plain[..], "\u{feff}{plain.replace("\n", "\r\n")}"))
     expect people.office.send(Server.upload.send(file)) == :recorded(3, 1)
@@ -52,7 +52,7 @@ test "a file's new rows are recorded, and sending it again records nothing" {
 
 test "a file that two officers send at the same moment is recorded once" {
   play(() => {
-    people = stocked_port()
+    people = fleet_with_quota()
     officers = [copy people.office, invited("olga", :officer).0]
     simulate(only: [], () => {
       told = tasks.map(officers, officer => send_rows(officer, weeks_rows))
@@ -64,7 +64,7 @@ test "a file that two officers send at the same moment is recorded once" {
 test "a file is recorded in full and once, even if the server crashes or its disk fails" {
   set_time_limit(5m)
   play(() => {
-    people = stocked_port()
+    people = fleet_with_quota()
     _ = simulate(() => people.office.post_call(Server.upload.send(csv_file(sales(weeks_rows)))))
     expect send_rows(people.office, weeks_rows) is :recorded(3, 1) | :recorded(0, 4)
     expect has_weeks_landings(people)
@@ -89,7 +89,7 @@ fn problems(outcome: Outcome) -> List<(Int, Text)> {
 
 test "if any row can't be recorded, each such row is listed and nothing is saved" {
   play(() => {
-    people = stocked_port()
+    people = fleet_with_quota()
     _ = send_rows(people.office, weeks_rows)
     impose(people.office, "petrel", :made_officer)
     expect problems(send_rows(signed_in("petrel"), faulty_rows)) == [
@@ -106,7 +106,7 @@ test "if any row can't be recorded, each such row is listed and nothing is saved
 
 test "a date can have the day first, and then matches the same date written the other way" {
   play(() => {
-    Port { office, tern, .. } = stocked_port()
+    Fleet { office, tern, .. } = fleet_with_quota()
     rows: List<Text> = [
       "A1,04/01/2027,PD 340,Cod,400",
       "A1,2027-01-04,PD 340,Cod,400",
@@ -137,7 +137,7 @@ fn choose(tab: BrowserTab, name: Str, text: Str) {
 
 test "the page says what became of each file, and only of the latest" with test_tabs {
   play(() => {
-    people = stocked_port()
+    people = fleet_with_quota()
     tab = people.office.open_tab("/fleet")
     tab.click("Upload landings")
     expect tab.is_visible(
@@ -169,7 +169,7 @@ test "the page says what became of each file, and only of the latest" with test_
 test "the search finds a row to correct by all that it shows" with test_tabs {
   set_time_limit(2m)
   play(() => {
-    _ = stocked_port()
+    _ = fleet_with_quota()
     tab = each(Reader.all).tab("admin", "/fleet/upload")
     choose(tab, "week.csv", sales(faulty_rows) + "\n".repeat(12_000) + "C9,04/01/2027,PD 1,Cod,1")
     expect_search_finds_all(tab, "Rows to correct")
@@ -190,7 +190,7 @@ fn upload_and_leave(tab: BrowserTab, second_boat: Str) {
 
 test "an officer who leaves before the answer is told that nothing was saved" with test_tabs {
   play(() => {
-    Port { office, tern, .. } = stocked_port()
+    Fleet { office, tern, .. } = fleet_with_quota()
     tab = office.open_tab("/fleet/upload")
     upload_and_leave(tab, "PD 999")
     expect tab.screen().contains(nothing_saved)
@@ -237,7 +237,7 @@ test "however an officer leaves, they're told of just the files that weren't sav
 ) with test_tabs {
   set_time_limit(2m)
   play(() => {
-    Port { office, tern, .. } = stocked_port()
+    Fleet { office, tern, .. } = fleet_with_quota()
     tab = office.open_tab("/fleet")
     tab.click("Upload landings")
     var unsaved = Set<Text>()
@@ -282,7 +282,7 @@ test "however an officer leaves, they're told of just the files that weren't sav
 
 test "a refusal isn't lost among other files that are dropped with it" with test_tabs {
   play(() => {
-    Port { office, tern, .. } = stocked_port()
+    Fleet { office, tern, .. } = fleet_with_quota()
     tab = office.open_tab("/fleet/upload")
     names = List.filled_by(6, i => "day {i}.csv")
     for i, name in names {
@@ -304,7 +304,7 @@ test "a refusal isn't lost among other files that are dropped with it" with test
 
 test "a file that's saved at the second try isn't said to be unsaved" with test_tabs {
   play(() => {
-    Port { office, tern, .. } = stocked_port()
+    Fleet { office, tern, .. } = fleet_with_quota()
     tab = office.open_tab("/fleet/upload")
     tab.set_network(:offline)
     choose(tab, "week.csv", sales_for(:recorded, "A1"))
@@ -322,7 +322,7 @@ test "a file that's saved at the second try isn't said to be unsaved" with test_
 test "if the server can't say what became of a file, it isn't said that nothing was saved"
     with test_tabs {
   play(() => {
-    (Port { office, tern, .. }, (olga, id)) = (stocked_port(), invited("olga", :officer))
+    (Fleet { office, tern, .. }, (olga, id)) = (fleet_with_quota(), invited("olga", :officer))
     tab = olga.open_tab("/fleet/upload")
     tab.set_network(:lost_reply(1))
     choose(tab, "week.csv", sales_for(:recorded, "A1"))
@@ -337,7 +337,7 @@ test "if the server can't say what became of a file, it isn't said that nothing 
 
 test "a refusal isn't shown once the officer's session has ended" with test_tabs {
   play(() => {
-    (office, (olga, id)) = (stocked_port().office, invited("olga", :officer))
+    (office, (olga, id)) = (fleet_with_quota().office, invited("olga", :officer))
     tab = olga.open_tab("/fleet/upload")
     upload_and_leave(tab, "PD 999")
     office.send(Server.people.set_disabled(id, true))
@@ -350,7 +350,7 @@ test "a refusal isn't shown once the officer's session has ended" with test_tabs
 
 test "whoever signs in next sees nothing of an upload" with test_tabs {
   play(() => {
-    (office, _) = (stocked_port().office, invited("olga", :officer))
+    (office, _) = (fleet_with_quota().office, invited("olga", :officer))
     tab = office.open_tab("/fleet/upload")
     upload_and_leave(tab, each("PD 999", "PD 12"))
     tab.click("Sign out")
@@ -365,7 +365,7 @@ test "whoever signs in next sees nothing of an upload" with test_tabs {
 
 test "a row is skipped only if its boat, date and weight are the recorded landing's too" {
   play(() => {
-    office = port().office
+    office = fleet_without_quota().office
     land(office, "tern", "A1", 400)
     row = each("A1,2027-01-04,PD 12,Cod,400", "A1,2027-01-05,PD 340,Cod,400")
     expect problems(send_rows(office, [row, "A1,2027-01-04,PD 340,Ling,400"])) == [
@@ -377,7 +377,7 @@ test "a row is skipped only if its boat, date and weight are the recorded landin
 
 test "a file goes by a species' present name, and its row is skipped under that" {
   play(() => {
-    Port { office, tern, .. } = stocked_port()
+    Fleet { office, tern, .. } = fleet_with_quota()
     expect send_rows(office, ["R1,04/01/2027,PD 340,Cod,400"]) == :recorded(1, 0)
     _ = office.send(Server.species.rename(1, Edit.of("Cod", "Torsk")))
     expect problems(send_rows(office, ["R1,04/01/2027,PD 340,Cod,400"]))
@@ -389,7 +389,7 @@ test "a file goes by a species' present name, and its row is skipped under that"
 
 test "a row is listed for the first thing that's wrong with it, unless it repeats another" {
   play(() => {
-    Port { office, tern, .. } = port()
+    Fleet { office, tern, .. } = fleet_without_quota()
     refused = problems(send_rows(office, [
       "A1,31/02/2027,PD 340,Cod,10",
       "a1,31/02/2027,pd-340,COD,010",
@@ -412,7 +412,7 @@ test "a row is listed for the first thing that's wrong with it, unless it repeat
 
 test "two equal lots on one note count as one, and two that differ are refused" {
   play(() => {
-    Port { office, tern, .. } = stocked_port()
+    Fleet { office, tern, .. } = fleet_with_quota()
     lot = "L1,04/01/2027,PD 340,Cod,100"
     expect send_rows(office, [lot, lot]) == :recorded(1, 1)
     unequal = send_rows(office, ["L2,04/01/2027,PD 340,Cod,100", "L2,04/01/2027,PD 340,Cod,120"])
@@ -424,7 +424,7 @@ test "two equal lots on one note count as one, and two that differ are refused" 
 
 test "a note's leading zeros don't count, in a file or on the form" with test_tabs {
   play(() => {
-    Port { office, tern, .. } = stocked_port()
+    Fleet { office, tern, .. } = fleet_with_quota()
     rows: List<Text> = ["00123,04/01/2027,PD 340,Cod,600", "123,04/01/2027,PD 340,Cod,600"]
     if each(false, true) {
       expect send_rows(office, rows) == :recorded(1, 1)
@@ -447,7 +447,7 @@ test "a note's leading zeros don't count, in a file or on the form" with test_ta
 
 test "a run of spaces in a note counts as one, and nothing more is guessed" {
   play(() => {
-    Port { office, tern, .. } = stocked_port()
+    Fleet { office, tern, .. } = fleet_with_quota()
     notes = ["SN 7", "SN  7", "SN\u{a0}7", "SN7", "A01", "A1", "0", "000"]
     rows = notes.map(note => "{note},04/01/2027,PD 340,Cod,100")
     expect send_rows(office, rows) == :recorded(5, 3)
@@ -459,7 +459,7 @@ test "a run of spaces in a note counts as one, and nothing more is guessed" {
 
 test "a voided landing's row is skipped, even in a later year or by the boat's own officer" {
   play(() => {
-    Port { office, tern, .. } = port()
+    Fleet { office, tern, .. } = fleet_without_quota()
     grant(office, "tern", 1, 400)
     misread = "A1,2027-01-04,PD 340,Cod,530"
     expect send_rows(office, [misread]) == :recorded(1, 0) and held_and_owed(tern) == (0, 130)
@@ -484,7 +484,7 @@ test "a voided landing's row is skipped, even in a later year or by the boat's o
 
 test "a landing cuts an offer at closing, unless it has been voided by then" with test_tabs {
   play(() => {
-    Port { office, tern, skua, petrel } = port()
+    Fleet { office, tern, skua, petrel } = fleet_without_quota()
     grant(office, "tern", 1, 1_000)
     grant(office, "skua", 1, 300)
     round = open_round(office, 1)
@@ -508,7 +508,7 @@ test "a landing cuts an offer at closing, unless it has been voided by then" wit
 test "a file of 5,000 rows is recorded, and one of 5,001 isn't" {
   set_time_limit(2m)
   play(() => {
-    Port { office, tern, .. } = port()
+    Fleet { office, tern, .. } = fleet_without_quota()
     rows = List.filled_by(5_001, i => "N{i},2027-01-04,PD 340,Cod,2")
     expect send_rows(office, rows) fails e and e.message.contains("5,000 rows")
     expect send_rows(office, rows[1..]) == :recorded(5_000, 0)
@@ -520,7 +520,7 @@ test "a huge registration or species is a row's problem like any other" {
   play(() => {
     long = "x".repeat(40_000)
     rows = ["A1,2027-01-04,{long},Cod,1", "A2,2027-01-04,PD 9,{long},1"]
-    expect problems(send_rows(port().office, rows)) == [
+    expect problems(send_rows(fleet_without_quota().office, rows)) == [
       (2, "No boat is registered as {long[..160]}."),
       (3, "No species is listed as {long[..160]}."),
     ]

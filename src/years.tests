@@ -3,8 +3,8 @@ import test_tabs { css }
 import server/scenarios { TestClient, anonymous, move_clock, wait }
 import ./account { signed_in }
 import ./helpers {
-  balances, close_round, end_year, grant, held_and_owed, impose, land, lease, open_round, port,
-  Port, send_rows, tab_abroad, table_rows, void, want,
+  balances, close_round, end_year, Fleet, fleet_without_quota, grant, held_and_owed, impose, land,
+  lease, open_round, send_rows, tab_abroad, table_rows, void, want,
 }
 import ./landings
 import ./main { play }
@@ -16,8 +16,8 @@ import ./book
 with scenarios
 
 // Of cod, Tern holds 500 kg and Petrel 400, and Skua owes 250. Tern holds 70 kg of hake too.
-fn late_in_the_year() -> Port {
-  people = port()
+fn late_in_the_year() -> Fleet {
+  people = fleet_without_quota()
   grant(people.office, "tern", 1, 1_000)
   grant(people.office, "tern", 2, 70)
   round = open_round(people.office, 1)
@@ -36,7 +36,7 @@ const question =
 
 test "at the year's end all that's held lapses, and what's owed carries over" with test_tabs {
   play(() => {
-    Port { office, tern, skua, petrel } = late_in_the_year()
+    Fleet { office, tern, skua, petrel } = late_in_the_year()
     (round, book) = (office.send(Server.market.round(1)), office.send(Server.book.entries(1)))
     _ = open_round(office, 2)
     tab = office.open_tab("/species")
@@ -60,7 +60,7 @@ test "at the year's end all that's held lapses, and what's owed carries over" wi
 test "an officer is warned of late landings, and sees when each year was last ended"
     with test_tabs {
   play(() => {
-    Port { office, tern, .. } = port()
+    Fleet { office, tern, .. } = fleet_without_quota()
     grant(office, "tern", 1, 1_000)
     tab = office.open_tab("/species")
     expect tab.texts(css("li > div > *")) == ["Cod", "Hake"]
@@ -90,7 +90,7 @@ test "each species shows the reader's date of its last ending, whatever the cloc
 ) with test_tabs {
   set_time_limit(2m)
   play(() => {
-    office = port().office
+    office = fleet_without_quota().office
     tab = tab_abroad("admin", "en-US", "Pacific/Honolulu")  // There it's still the day before.
     move_clock(24h * 15)
     var day = 15, expected: List<Text> = ["Cod", "Hake"]
@@ -125,7 +125,7 @@ test "an ended year's landings can't be voided, and keep their notes" with test_
 
 test "a year can't end while its species has an open round" with test_tabs {
   play(() => {
-    Port { office, tern, .. } = late_in_the_year()
+    Fleet { office, tern, .. } = late_in_the_year()
     seen = Seen.of(office.send(Server.years.figures(1)))
     _ = open_round(office, 1)
     refusal = "Cod's year can't end while round 2 is open."
@@ -138,7 +138,7 @@ test "a year can't end while its species has an open round" with test_tabs {
 
 test "nothing lapses if the figures have changed since the officer was shown them" with test_tabs {
   play(() => {
-    Port { office, tern, petrel, .. } = late_in_the_year()
+    Fleet { office, tern, petrel, .. } = late_in_the_year()
     tab = office.open_tab("/species")
     tab.click("End the year for Cod")
     grant(office, "tern", 1, 10)
@@ -159,7 +159,7 @@ test "nothing lapses if the figures have changed since the officer was shown the
 
 test "a late confirmation doesn't end the next year too, even if that has the same figures" {
   play(() => {
-    Port { office, tern, .. } = port()
+    Fleet { office, tern, .. } = fleet_without_quota()
     grant(office, "tern", 1, 1_000)
     late = Server.years.end(Seen.of(office.send(Server.years.figures(1))))
     end_year(office, 1)
@@ -171,7 +171,7 @@ test "a late confirmation doesn't end the next year too, even if that has the sa
 
 test "an officer's own holding lapses, and so does one that's more than any single weight" {
   play(() => {
-    Port { office, skua, .. } = port()
+    Fleet { office, skua, .. } = fleet_without_quota()
     for name in ["tern", "skua", "skua"] { grant(office, name, 1, 10_000_000) }
     impose(office, "tern", :made_officer)
     officer = signed_in("tern")
@@ -182,7 +182,7 @@ test "an officer's own holding lapses, and so does one that's more than any sing
 
 test "a year can end with nothing left to lapse" {
   play(() => {
-    Port { office, tern, .. } = port()
+    Fleet { office, tern, .. } = fleet_without_quota()
     land(office, "tern", "A1", 100)
     end_year(office, 1)
     expect balances(tern) == [-100]
@@ -192,7 +192,7 @@ test "a year can end with nothing left to lapse" {
 
 test "a voiding that races the year's end is refused, or else the ending is" {
   play(() => {
-    Port { office, tern, .. } = late_in_the_year()
+    Fleet { office, tern, .. } = late_in_the_year()
     end = Server.years.end(Seen.of(office.send(Server.years.figures(1))))
     voiding = Server.landings.void(id_of(office, "tern"), 1, "Misread")
     simulate(only: [], () => {

@@ -10,7 +10,7 @@ import random
 import time
 from datetime import datetime, timedelta, timezone
 
-from harbor import PASSWORD, Person, add_owner, start_server
+from helpers import PASSWORD, Person, add_owner, start_server
 
 BOATS = int(os.environ.get("BOATS", 40))
 

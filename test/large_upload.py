@@ -12,7 +12,7 @@ import time
 import urllib.error
 from datetime import datetime, timedelta, timezone
 
-from harbor import PASSWORD, Person, add_owner, start_server, wait_for
+from helpers import PASSWORD, Person, add_owner, start_server, wait_for
 
 BOATS = int(os.environ.get("BOATS", 20))
 FILES = int(os.environ.get("FILES", 2))
